@@ -1,0 +1,73 @@
+// The numbers at the start of a line, such as "4.", "4A.—(1)", "4.2" or "(a)".
+
+const digits = ascii_set_where(c => c is '0'..='9')
+const capitals = ascii_set_where(c => c is 'A'..='Z')
+const small_letters = ascii_set_where(c => c is 'a'..='z')
+const roman_digits = ascii_set("ivx")
+const spaces = ascii_set(" \t")
+
+// Where one number is in its line. It takes in brackets, as in "(a)", but not the stop in "4.".
+pub data Mark { start: Size, end: Size }
+
+// `words_start` is where the line's own words begin, after its numbers.
+pub data Label { marks: List<Mark> = [], words_start: Size = 0 }
+
+pub fn Mark.text(self, line: Str) -> Str { line[@start..@end] }
+
+pub fn of(line: Str) -> Label {
+  var marks = List<Mark>(), end: Size = 0
+  if main_number(line) is some((mark, after)) {
+    marks.push(mark)
+    end = after
+  }
+
+  while bracketed_number(line, skip_joiner(line, end)) is some(mark) {
+    marks.push(mark)
+    end = mark.end
+  }
+
+  words_start = line.bytes.skip(end, spaces)
+  if marks.is_empty() or words_start == end and end < line.size { return Label {} }
+  Label { marks, words_start }
+}
+
+pub fn is_roman(letters: Str) -> Bool { letters.bytes.all(c => roman_digits.has(c)) }
+
+// Reads "4.", "4A)" or "4.2", and returns where that ends too. A bare "30" is just a word.
+fn main_number(line: Str) -> (Mark, Size)? {
+  var end = try figure_end(line, 0)
+  first_end = end
+  while line.get(end) == '.' and figure_end(line, end + 1) is some(next) { end = next }
+  mark = Mark { start: 0, end }
+  if line.get(end) is some('.' | ')') { return (mark, end + 1) }
+  if end > first_end { (mark, end) } else { none }
+}
+
+// Reads "(1)", "(1A)", "(a)", "(aa)", "(viii)" or "(A)", but not a word in brackets.
+fn bracketed_number(line: Str, start: Size) -> Mark? {
+  if line.get(start) != '(' { return none }
+  first = start + 1
+  end = figure_end(line, first) else letters_end(line, first)
+  if end > first and line.get(end) == ')' { Mark { start, end: end + 1 } } else { none }
+}
+
+fn figure_end(line: Str, start: Size) -> Size? {
+  end = line.bytes.skip(start, digits)
+  if end > start { line.bytes.skip(end, capitals) } else { none }
+}
+
+fn letters_end(line: Str, start: Size) -> Size {
+  if line.get(start) is some('A'..='Z') { return start + 1 }
+  end = line.bytes.skip(start, small_letters)
+  if end - start <= 2 or is_roman(line[start..end]) { end } else { start }
+}
+
+// Skips the dash or the spaces that may come between two numbers.
+fn skip_joiner(line: Str, at: Size) -> Size {
+  if at == 0 { return 0 }
+  for dash in ["—", "–", "-"] {
+    if line[at..].starts_with(dash) { return at + dash.size }
+  }
+
+  line.bytes.skip(at, spaces)
+}

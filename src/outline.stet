@@ -1,0 +1,110 @@
+// Works out from their numbers how a regulation's lines nest into paragraphs and sub-paragraphs.
+import unicode
+import ./label { Mark }
+
+// A paragraph is the lines `start..end`, which take in its sub-paragraphs. Every line starts one,
+// and a line such as "4.—(1) …" starts two.
+pub data Paragraph { number: Number?, start: Size, end: Size, depth: Size }
+
+// `full` is how it's cited, such as "4(1)(a)", and `mark` is where the "(a)" is in its line.
+pub data Number { full: Text, mark: Mark }
+
+type Series = main | figures | letters | roman | capitals
+
+// How a line ends says whether what follows is part of it.
+type Ending = introduces | closes | runs_on
+
+// A numbered paragraph that later lines may still belong to, and its position in the outline.
+type Level { series: Series, full: Text, index: Size }
+
+// Returns the paragraphs in order, each before its sub-paragraphs.
+pub fn of(lines: [Text]) -> List<Paragraph> {
+  var paragraphs = List<Paragraph>(), open = List<Level>()
+  for at, line in lines {
+    marks = label.of(line).marks
+    if marks.is_empty() {
+      open.truncate(depth_of_unnumbered(lines, at, open, paragraphs))
+      paragraphs.push(Paragraph { number: none, start: at, end: at + 1, depth: open.size })
+    }
+
+    for position, mark in marks {
+      own = mark.text(line)
+      series = series_of(own, lines, at, open)
+
+      // A line's second number is always inside its first.
+      if position == 0 { open.truncate(depth_of_numbered(own, series, open)) }
+      parent = if series is not :main and open.last() is some(level) { level.full[..] } else { "" }
+      full = "{parent}{own}"
+      number = Number { full, mark }
+      paragraphs.push(Paragraph { number, start: at, end: at + 1, depth: open.size })
+      open.push(Level { series, full, index: paragraphs.size - 1 })
+    }
+
+    for level in open { paragraphs[level.index].end = at + 1 }
+  }
+
+  paragraphs
+}
+
+// Returns true if one line can take the other's place without any change to the outline.
+pub fn is_same_shape(a: Str, b: Str) -> Bool {
+  numbers(a) == numbers(b) and is_heading(a) == is_heading(b) and ending(a) == ending(b)
+}
+
+// Returns how many paragraphs each line is inside, apart from those that it starts.
+pub fn depths(paragraphs: [Paragraph]) -> List<Size> {
+  paragraphs.chunks_by(paragraph => paragraph.start).map(started => started[0].depth)
+}
+
+fn depth_of_numbered(own: Str, series: Series, open: [Level]) -> Size {
+  if series is :main {
+    open.count(level => level.series is :main and own.starts_with("{level.full}."))
+  } else {
+    open.find_where(level => level.series == series) else open.size
+  }
+}
+
+// A heading stands alone. A definition, or the words after a list, belong to the paragraph above.
+fn depth_of_unnumbered(lines: [Text], at: Size, open: [Level], paragraphs: [Paragraph]) -> Size {
+  if is_heading(lines[at]) { return 0 }
+  follows_item = open.size > 1
+    and paragraphs[open[open.size - 1].index].start == at - 1
+    and ending(lines[at - 1]) is :closes
+  if follows_item { open.size - 1 } else { open.size }
+}
+
+fn series_of(own: Str, lines: [Text], at: Size, open: [Level]) -> Series {
+  inside = own.strip_prefix("(") else return :main
+  if inside[0].is_digit() { return :figures }
+  if inside[0] is 'A'..='Z' { return :capitals }
+  letters = inside.trim_suffix(")")
+  if not label.is_roman(letters) { return :letters }
+  if letters.size > 1 { return :roman }
+
+  // "(i)", "(v)" and "(x)" are both letters and numerals.
+  is_numeral = if letters == "i" {
+    not open.any(level => level.series is :letters)
+      or ending(lines[at - 1]) is :introduces
+      or lines.get(at + 1) is some(next) and numbers(next).starts_with("(ii)")
+  } else {
+    open.any(level => level.series is :roman)
+  }
+
+  if is_numeral { :roman } else { :letters }
+}
+
+fn numbers(line: Str) -> Str { line[..label.of(line).words_start] }
+
+fn is_heading(line: Str) -> Bool {
+  var rest = line
+  rest.next_char() is some(first) and unicode.is_upper(first)
+}
+
+fn ending(line: Str) -> Ending {
+  var rest = line
+  match rest.next_back() {
+    some('—' | '–' | '-' | ':') => :introduces
+    some('.' | ',' | ';') => :closes
+    else => :runs_on
+  }
+}

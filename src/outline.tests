@@ -1,0 +1,45 @@
+// Writes each paragraph as its number and how many lines it has.
+fn summary(lines: [Text]) -> Text {
+  of(lines)
+    .map(paragraph => "{paragraph.number?.full else "-"}:{paragraph.end - paragraph.start}")
+    .join(" ")
+}
+
+test "sub-paragraphs nest, and are numbered in full" {
+  expect summary(["Title", "1.—(1) If—", "(a) x—", "(i) y;", "(b) z.", "(2) Then.", "2. End."])
+    == "-:1 1:5 1(1):4 1(1)(a):2 1(1)(a)(i):1 1(1)(b):1 1(2):1 2:1"
+  expect summary(["4. Fees", "4.1 One:", "(a) x", "4.2 Two", "41. Other"])
+    == "4:4 4.1:2 4.1(a):1 4.2:1 41:1"
+  expect summary(["(a) x", "(1) y", "(A) z", "(b) w"]) == "(a):3 (a)(1):2 (a)(1)(A):1 (b):1"
+}
+
+test "(i) is a letter after (h), unless it begins a list" {
+  expect summary(["(h) x;", "(i) y;", "(j) z"]) == "(h):1 (i):1 (j):1"
+  expect summary(["(h) x—", "(i) y;"]) == "(h):2 (h)(i):1"
+  expect summary(["(h) x", "(i) y;", "(ii) z", "(v) w"]) == "(h):4 (h)(i):1 (h)(ii):1 (h)(v):1"
+  expect summary(["(u) x;", "(v) y;"]) == "(u):1 (v):1"
+}
+
+test "definitions and closing words belong to the paragraph above, and headings don't" {
+  expect summary(["1. Here—", "“dog” means x;", "“cat” means y.", "Fees", "2. Pay."])
+    == "1:3 -:1 -:1 -:1 2:1"
+  expect summary(["1. One who—", "(a) x,", "is guilty."]) == "1:3 1(a):1 -:1"
+}
+
+test "each line has a depth" {
+  expect depths(of(["Title", "1.—(1) If—", "(a) x", "(2) y"])) == [0, 0, 2, 1]
+}
+
+test "a line of the same shape leaves the outline as it was" {
+  samples: List<Text> = [
+    "1. a", "1. b", "(h) a;", "(h) b—", "(i) a", "(ii) a", "(ii)a", "Head", "tail", "more,",
+  ]
+  (a, b) = (samples[each(0..10)], samples[each(0..10)])
+  if not is_same_shape(a, b) { return }
+  for before in samples {
+    for after in samples {
+      expect of(["(g) x", before, a, after]) == of(["(g) x", before, b, after])
+      expect of(["(g) x", before, after, a]) == of(["(g) x", before, after, b])
+    }
+  }
+}
