@@ -1,0 +1,63 @@
+// What it means for quoted words to occur in a line.
+import unicode
+import ./label
+
+// The words that an instruction quotes are all in one line, after its numbers, and whole.
+pub fn occurs_at(line: Str, quoted: Str, at: Int) -> Bool {
+  0 <= at <= line.size - quoted.size
+    and line.bytes[at..at + quoted.size] == quoted.bytes
+    and is_between_words(line, at)
+    and is_between_words(line, at + quoted.size)
+    and label.of(line).words_start <= at
+}
+
+// Returns where each occurrence starts, in order, including those that overlap.
+pub fn occurrences(line: Str, quoted: Str) -> List<Size> {
+  var found = List<Size>()
+  first = quoted.get(0) else return found
+  for at, byte in line.bytes {
+    if byte == first and occurs_at(line, quoted, at) { found.push(at) }
+  }
+
+  found
+}
+
+// Returns true if a reader can tell exactly what's between the marks when this is put in “ and ”.
+pub fn is_quotable(words: Str) -> Bool {
+  not words.is_empty() and unicode.trim(words) == words and has_paired_marks(words)
+}
+
+pub fn has_paired_marks(words: Str) -> Bool {
+  var open = 0
+  for char in words.chars {
+    if char == '“' { open += 1 }
+    if char == '”' { open -= 1 }
+    if open < 0 { return false }
+  }
+
+  open == 0
+}
+
+pub fn is_word_char(char: Char) -> Bool {
+  char is 'a'..='z' | 'A'..='Z' | '0'..='9'
+    or Int(char) > 0x7f and unicode.category(char).label[0] is 'L' | 'M' | 'N'
+}
+
+pub fn has_word(text: Str) -> Bool { text.chars.any(is_word_char) }
+
+// A figure such as "1,500" or "2.5" is one word.
+fn is_between_words(line: Str, at: Int) -> Bool {
+  var before = line.slice(0, at) else return false
+  var after = line.slice(at, line.size) else return false
+  last = before.next_back() else return true
+  next = after.next_char() else return true
+  not (is_word_char(last) and is_word_char(next))
+    and not is_figure_separator(line, at)
+    and not is_figure_separator(line, at - 1)
+}
+
+fn is_figure_separator(line: Str, at: Int) -> Bool {
+  line.get(at) is some('.' | ',')
+    and line.get(at - 1) is some('0'..='9')
+    and line.get(at + 1) is some('0'..='9')
+}

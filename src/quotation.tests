@@ -1,0 +1,25 @@
+test "a quotation matches whole words, with the same capitals" {
+  expect occurrences("Notice, notices, a notice's notice-board", "notice") == [19, 28]
+  expect occurrences("café caf e\u{301} e", "caf") == [6]
+  expect occurrences("e\u{301} e", "e") == [4]
+  expect occurrences("one, two, three", ",") == [3, 8]
+}
+
+test "a figure is one word" {
+  expect occurrences("£5, 2.5, 5,000 or 15", "5") == [2]
+  expect occurrences("Pay 2.5.", ".") == [7]
+}
+
+test "a paragraph's number isn't one of its words" {
+  expect occurrences("(a) a dog", "a") == [4]
+  expect occurrences("4. See 4.", "4") == [7]
+}
+
+test "occurrences that overlap are all counted" {
+  expect occurrences("had had had", "had had") == [0, 4]
+}
+
+test "words can be quoted only if it's clear where they end" {
+  expect is_quotable("“dog” means") and is_quotable(`a "dog`)
+  for words in ["", " a", "a\u{a0}", "“dog", "dog” or “cat"] { expect not is_quotable(words) }
+}
