@@ -1,0 +1,97 @@
+// A regulation's text at one moment, and how its paragraphs are cited.
+import ./outline { Paragraph }
+import ./quotation
+
+// Unnumbered paragraphs are known by their first words, which may be none.
+pub type Name = number(Text) | beginning(Text)
+
+// `ordinal` counts from 1, and chooses among the paragraphs that share a name.
+pub data Citation { name: Name, ordinal: Size? = none }
+
+pub type CitationError = no_such_paragraph | ambiguous_paragraph
+
+// Puts `lines` in place of the lines `start..end`.
+pub data Splice { start: Size, end: Size, lines: List<Text> }
+
+pub type Regulation { pub readonly lines: List<Text>, pub readonly paragraphs: List<Paragraph> }
+
+// A citation quotes at least the first of these counts of words, and gives up at the second.
+const beginning_words = (2, 8)
+
+pub fn Regulation.new(lines: [Text]) -> Regulation {
+  Regulation { lines, paragraphs: outline.of(lines) }
+}
+
+pub fn Regulation.splice(edit self, splice: Splice) {
+  keeps_outline = splice.end == splice.start + 1
+    and splice.lines is [line]
+    and outline.is_same_shape(@lines[splice.start], line)
+  @lines.replace_range(splice.start, splice.end, splice.lines)
+  if not keeps_outline { @paragraphs = outline.of(@lines) }
+}
+
+// Returns the paragraph that a citation means, and refuses to guess between two.
+pub fn Regulation.find(self, citation: Citation) -> Paragraph {
+  named = @all_named(citation.name)
+  if citation.ordinal is none and named.size > 1 { fail CitationError.ambiguous_paragraph }
+  index = named.get((citation.ordinal else 1) - 1) else fail CitationError.no_such_paragraph
+  @paragraphs[index]
+}
+
+// Returns a short citation of the paragraph at this position in the outline.
+pub fn Regulation.cite(self, index: Size) -> Citation {
+  paragraph = @paragraphs[index]
+  name: Name = if paragraph.number is some(number) {
+    :number(number.full)
+  } else {
+    :beginning(@telling_beginning(@lines[paragraph.start]))
+  }
+
+  named = @all_named(name)
+  position = named.find(index) else panic("a paragraph has its own name")
+  Citation { name, ordinal: if named.size > 1 { position + 1 } else { none } }
+}
+
+// Returns the positions in the outline of the paragraphs that a line starts, outermost first.
+pub fn Regulation.started_by(self, line: Size) -> List<Size> {
+  first = @paragraphs.partition_point(paragraph => paragraph.start < line)
+  end = @paragraphs.partition_point(paragraph => paragraph.start <= line)
+  List.filled_by(end - first, offset => first + offset)
+}
+
+// Cites the smallest paragraph that has this line in it.
+pub fn Regulation.cite_line(self, line: Size) -> Citation {
+  @cite(@started_by(line).last() else panic("every line starts a paragraph"))
+}
+
+fn Regulation.has_name(self, paragraph: Paragraph, name: Name) -> Bool {
+  match name {
+    :number(full) => paragraph.number is some(number) and number.full == full
+    :beginning(words) =>
+      paragraph.number is none and quotation.occurs_at(@lines[paragraph.start], words, 0)
+  }
+}
+
+fn Regulation.all_named(self, name: Name) -> List<Size> {
+  var named = List<Size>()
+  for index, paragraph in @paragraphs {
+    if @has_name(paragraph, name) { named.push(index) }
+  }
+
+  named
+}
+
+// Returns the first few words of an unnumbered line: as few as tell it from the others, if any do.
+fn Regulation.telling_beginning(self, line: Str) -> Text {
+  var ends = List<Size>()
+  for at, byte in line.bytes {
+    if byte == ' ' and ends.size < beginning_words.1 { ends.push(at) }
+  }
+
+  if ends.size < beginning_words.1 { ends.push(line.size) }
+  beginnings = ends[min(beginning_words.0, ends.size) - 1..]
+    .map(end => Text(line[..end]))
+    .filter(words => quotation.is_quotable(words))
+  telling = beginnings.first_where(words => @all_named(:beginning(words)).size == 1)
+  telling else beginnings.first() else ""
+}

@@ -1,0 +1,44 @@
+const sample: List<Text> = [
+  "The Dog Regulations",
+  "1.—(1) Here—",
+  "“guide dog” means a trained dog;",
+  "“guide dog trainer” means its trainer.",
+  "(2) Dogs bark.",
+  "Schedule",
+  "1. Fees.",
+  "Schedule",
+  "“Unclosed and unclear",
+]
+
+test "a paragraph is cited by its number, or else by its first words" {
+  text = Regulation.new(sample)
+  expect text.cite_line(0) == Citation { name: :beginning("The Dog") }
+  expect text.cite_line(1) == Citation { name: :number("1(1)") }
+  expect text.cite_line(3) == Citation { name: :beginning("“guide dog trainer”") }
+}
+
+test "paragraphs that share a name are counted" {
+  text = Regulation.new(sample)
+  expect text.cite_line(6) == Citation { name: :number("1"), ordinal: 2 }
+  expect text.cite_line(7) == Citation { name: :beginning("Schedule"), ordinal: 2 }
+  expect text.cite_line(8) == Citation { name: :beginning(""), ordinal: 6 }
+}
+
+test "a citation that fits two paragraphs, or none, is refused" {
+  text = Regulation.new(sample)
+  expect text.find(Citation { name: :number("1") }) fails :ambiguous_paragraph
+  expect text.find(Citation { name: :number("2") }) fails :no_such_paragraph
+  expect text.find(Citation { name: :number("1"), ordinal: each(0, 3) }) fails :no_such_paragraph
+}
+
+test "every paragraph is found by its own citation" (picks: List<u8>, odd_line: Text) {
+  text = Regulation.new(picks.map(pick => sample[pick % sample.size]) + [odd_line])
+  for index, paragraph in text.paragraphs { expect text.find(text.cite(index)) == paragraph }
+}
+
+test "a splice keeps the outline up to date" {
+  var text = Regulation.new(sample)
+  at = each(0..sample.size)
+  text.splice(Splice { start: at, end: at + each(0, 1), lines: [sample[each(0..sample.size)]] })
+  expect text.paragraphs == outline.of(text.lines)
+}
