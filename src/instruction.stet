@@ -1,0 +1,186 @@
+// Amending instructions, and exactly what each one does to a regulation.
+import ./label
+import ./quotation
+import ./regulation { Citation, Regulation, Splice }
+
+pub type Instruction =
+  | amend_words(Amendment)
+  | add_words(Citation, Side, Text)  // at the beginning or the end of a paragraph
+  | renumber(Citation, Text)
+  | replace(Extent, List<Text>)  // With no lines, this omits it.
+  | insert(Side, Citation, List<Text>)
+  | fill(List<Text>)  // for a regulation with no paragraph to cite
+
+pub data Amendment { scope: Scope, quoted: Text, which: Which, change: Change }
+
+pub type Scope = paragraphs(List<Citation>) | all_except(List<Citation>)
+
+// Which occurrences are meant. `counted` has ordinals, from 1 and in order.
+pub type Which = only | counted(List<Size>) | wherever
+
+pub type Change = substitute(Text) | omit | insert(Side, Text)
+pub type Side = before | after
+
+// A paragraph with its sub-paragraphs, or just its first line.
+pub type Extent = whole(Citation) | opening(Citation)
+
+pub type Refusal = words_not_found | ambiguous_words | unquotable | not_numbered | not_empty
+
+// Where an occurrence starts.
+pub data Place { line: Size, at: Size }
+
+const closing_marks = ",;:.?!)]”’—"
+const opening_marks = "([“‘"
+
+pub fn Instruction.apply(self, edit text: Regulation) {
+  splices = @effect(text)
+  for _, splice in reverse splices { text.splice(splice) }
+}
+
+// Returns what the instruction would change, in order. It fails if its place isn't clear.
+pub fn Instruction.effect(self, text: Regulation) -> List<Splice> {
+  match self {
+    :amend_words(amendment) => amendment.places(text).chunks_by(place => place.line).map(same => {
+      line = same[0].line
+      one_line(line, amendment.made(text.lines[line], same.map(place => place.at)))
+    })
+    :add_words(citation, side, words) => [words_added(text, citation, side, words)]
+    :renumber(citation, number) => [renumbered(text, citation, number)]
+    :replace(:whole(citation), lines) => {
+      paragraph = text.find(citation)
+      [Splice { start: paragraph.start, end: paragraph.end, lines }]
+    }
+    :replace(:opening(citation), lines) => {
+      start = text.find(citation).start
+      [Splice { start, end: start + 1, lines }]
+    }
+    :insert(side, citation, lines) => {
+      paragraph = text.find(citation)
+      at = if side is :before { paragraph.start } else { paragraph.end }
+      [Splice { start: at, end: at, lines }]
+    }
+    :fill(lines) => {
+      if not text.lines.is_empty() { fail Refusal.not_empty }
+      [Splice { start: 0, end: 0, lines }]
+    }
+  }
+}
+
+pub fn one_line(at: Size, take line: Text) -> Splice {
+  Splice { start: at, end: at + 1, lines: [line] }
+}
+
+// Returns every occurrence of the quoted words in the scope, in order.
+pub fn Scope.occurrences(self, text: Regulation, quoted: Str) -> List<Place> {
+  cited = @citations().map(citation => text.find(citation))
+  var found = List<Place>()
+  for line, words in text.lines {
+    if cited.any(paragraph => paragraph.start <= line < paragraph.end) == (self is :paragraphs(_)) {
+      for at in quotation.occurrences(words, quoted) { found.push(Place { line, at }) }
+    }
+  }
+
+  found
+}
+
+fn Scope.citations(self) -> [Citation] {
+  match self {
+    :paragraphs(citations) | :all_except(citations) => citations
+  }
+}
+
+// Returns the occurrences that the amendment changes.
+fn Amendment.places(self, text: Regulation) -> List<Place> {
+  if not quotation.is_quotable(@quoted) { fail Refusal.unquotable }
+  if @change is :substitute(words) | :insert(_, words) and not quotation.is_quotable(words) {
+    fail Refusal.unquotable
+  }
+
+  found = @scope.occurrences(text, @quoted)
+  if found.is_empty() { fail Refusal.words_not_found }
+
+  // Readers would disagree about how often "had had" occurs in "had had had".
+  if overlap(found, @quoted.size) { fail Refusal.ambiguous_words }
+  match @which {
+    :only => if found.size == 1 { found } else { fail Refusal.ambiguous_words }
+    :counted(ordinals) => {
+      if ordinals.is_empty() or not is_rising(ordinals) { fail Refusal.ambiguous_words }
+      ordinals.map(ordinal => found.get(ordinal - 1) else fail Refusal.words_not_found)
+    }
+    :wherever => found
+  }
+}
+
+fn overlap(places: [Place], size: Size) -> Bool {
+  for i in 1..places.size {
+    if places[i].line == places[i - 1].line and places[i].at - places[i - 1].at < size {
+      return true
+    }
+  }
+
+  false
+}
+
+fn is_rising(ordinals: [Size]) -> Bool {
+  for i in 1..ordinals.size {
+    if ordinals[i] <= ordinals[i - 1] { return false }
+  }
+
+  true
+}
+
+// Returns the line with the change made at each of `starts`. An instruction quotes no spaces at its
+// ends, so words come and go with the one space that a reader would expect.
+fn Amendment.made(self, line: Str, starts: [Size]) -> Text {
+  var made = "", done: Size = 0
+  for start in starts {
+    made.add(line[done..start])
+    done = start + @quoted.size
+    match @change {
+      :substitute(words) => made.add(words)
+      :insert(:before, words) => made.add(spaced_before(words, @quoted))
+      :insert(:after, words) => made.add(spaced_after(@quoted, words))
+      :omit => if made.ends_with(" ") {
+        _ = made.pop()
+      } else if (made.is_empty() or ends_open(made)) and line.get(done) == ' ' {
+        done += 1
+      }
+    }
+  }
+
+  made + line[done..]
+}
+
+fn words_added(text: Regulation, citation: Citation, side: Side, words: Str) -> Splice {
+  if not quotation.is_quotable(words) { fail Refusal.unquotable }
+  paragraph = text.find(citation)
+  match side {
+    :before => {
+      line = text.lines[paragraph.start]
+      start = label.of(line).words_start
+      one_line(paragraph.start, "{line[..start]}{spaced_before(words, line[start..])}")
+    }
+    :after => one_line(paragraph.end - 1, spaced_after(text.lines[paragraph.end - 1], words))
+  }
+}
+
+fn renumbered(text: Regulation, citation: Citation, new_number: Str) -> Splice {
+  paragraph = text.find(citation)
+  mark = paragraph.number?.mark else fail Refusal.not_numbered
+  line = text.lines[paragraph.start]
+  one_line(paragraph.start, "{line[..mark.start]}{new_number}{line[mark.end..]}")
+}
+
+fn spaced_before(inserted: Str, existing: Str) -> Text {
+  if ends_open(inserted) { "{inserted}{existing}" } else { "{inserted} {existing}" }
+}
+
+fn spaced_after(existing: Str, inserted: Str) -> Text {
+  is_closing = closing_marks.contains(inserted.first_chars(1))
+  if is_closing { "{existing}{inserted}" } else { "{existing} {inserted}" }
+}
+
+fn ends_open(words: Str) -> Bool {
+  var rest = words
+  rest.next_back() is some(last) and opening_marks.chars.has(last)
+}

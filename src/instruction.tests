@@ -1,0 +1,75 @@
+const sample: List<Text> = [
+  "3. A notice (a short one) lapses.",
+  "4. Give notice, then a second notice—",
+  "(a) by notice;",
+  "(b) had had had.",
+]
+
+fn number(full: Str) -> Citation { Citation { name: :number(full) } }
+
+fn applied(instruction: Instruction) -> List<Text> {
+  var text = Regulation.new(sample)
+  instruction.apply(edit text)
+  text.lines
+}
+
+fn amended(full: Str, quoted: Str, which: Which, change: Change) -> List<Text> {
+  applied(:amend_words(Amendment { scope: :paragraphs([number(full)]), quoted, which, change }))
+}
+
+test "words are inserted with the space that a reader expects" {
+  expect amended("4", "notice", :counted([2]), :insert(:after, "in writing"))[1]
+    == "4. Give notice, then a second notice in writing—"
+  expect amended("4(a)", "notice", :only, :insert(:after, ", if any"))[2]
+    == "(a) by notice, if any;"
+  expect amended("4(a)", "notice", :only, :insert(:before, "due"))[2] == "(a) by due notice;"
+  expect applied(:add_words(number("4(a)"), :before, "only"))[2] == "(a) only by notice;"
+  expect applied(:add_words(number("4(a)"), :after, "or"))[2] == "(a) by notice; or"
+}
+
+test "omitted words take one space with them, and punctuation takes none" {
+  expect amended("3", "short", :only, :omit)[0] == "3. A notice (a one) lapses."
+  expect amended("3", "a", :only, :omit)[0] == "3. A notice (short one) lapses."
+  expect amended("3", "A", :only, :omit)[0] == "3. notice (a short one) lapses."
+  expect amended("4", ",", :only, :omit)[1] == "4. Give notice then a second notice—"
+}
+
+test "a paragraph takes in its sub-paragraphs" {
+  expect amended("4", "notice", :wherever, :substitute("word"))
+    == [sample[0], "4. Give word, then a second word—", "(a) by word;", sample[3]]
+  expect amended("4", "notice", :counted([3]), :substitute("word"))[2] == "(a) by word;"
+  expect applied(:replace(:whole(number("4")), [])) == [sample[0]]
+  expect applied(:replace(:opening(number("4")), ["4. So—"]))[1..3] == ["4. So—", sample[2]]
+  expect applied(:insert(:after, number("4"), ["5. New."])) == sample + ["5. New."]
+  expect applied(:insert(:before, number("4(a)"), ["(za) new;"]))[2] == "(za) new;"
+}
+
+test "an exception is left alone" {
+  scope: Scope = :all_except([number("4")])
+  expect applied(:amend_words(Amendment {
+    scope,
+    quoted: "notice",
+    which: :wherever,
+    change: :omit,
+  })) == ["3. A (a short one) lapses.", sample[1], sample[2], sample[3]]
+}
+
+test "renumbering changes only the number" {
+  expect applied(:renumber(number("3"), "3A"))[0] == "3A. A notice (a short one) lapses."
+  expect applied(:renumber(number("4(b)"), "(c)"))[3] == "(c) had had had."
+}
+
+test "an instruction whose place isn't clear is refused" {
+  expect amended("4", "notice", :only, :omit) fails Refusal.ambiguous_words
+  expect amended(
+    "4",
+    "had had",
+    each<Which>(:only, :counted([1]), :wherever),
+    :omit,
+  ) fails Refusal.ambiguous_words
+  expect amended("4", "notice", :counted([2, 2]), :omit) fails Refusal.ambiguous_words
+  expect amended("4", "notice", :counted([each(0, 4)]), :omit) fails Refusal.words_not_found
+  expect amended("4", "lapses", :wherever, :omit) fails Refusal.words_not_found
+  expect amended("3", "lapses", :only, :substitute("ends”")) fails Refusal.unquotable
+  expect applied(:fill(["1. New."])) fails Refusal.not_empty
+}
