@@ -1,0 +1,117 @@
+// Decides which line of the original became which line of the edited text. A poor guess here makes
+// the instructions longer, but not wrong.
+import diff
+import unicode
+import ./label
+import ./quotation
+
+// A line's position in the original and in the edited text. It's in at least one of them.
+pub data Row { before: Size?, after: Size? }
+
+// The lines that are still to be paired.
+data Gap { before_start: Size, before_end: Size, after_start: Size, after_end: Size }
+
+// What two lines must share to be paired, from the best evidence to the worst.
+type Evidence = whole_line | words | likeness | numbers
+
+// Comparing each line of a gap with each other is too slow for typing beyond this many pairs.
+const max_compared_pairs = 40_000
+
+// Likeness is a percentage. Lines with different numbers need this much to be paired, and the same
+// number adds this much.
+const min_likeness = 40
+
+// Returns a row for every line of both texts, in order.
+pub fn rows(before: [Text], after: [Text]) -> List<Row> {
+  var found = List<Row>()
+  everything = Gap {
+    before_start: 0,
+    before_end: before.size,
+    after_start: 0,
+    after_end: after.size,
+  }
+
+  add_rows(edit found, before, after, everything, :whole_line)
+  found
+}
+
+fn add_rows(edit found: List<Row>, before: [Text], after: [Text], gap: Gap, evidence: Evidence?) {
+  (olds, news) = (before[gap.before_start..gap.before_end], after[gap.after_start..gap.after_end])
+  if olds.is_empty() or news.is_empty() or evidence is none {
+    for at in gap.before_start..gap.before_end { found.push(Row { before: at, after: none }) }
+    for at in gap.after_start..gap.after_end { found.push(Row { before: none, after: at }) }
+    return
+  }
+
+  (pairs, next): (List<(Size, Size)>, Evidence?) = match evidence {
+    some(:whole_line) => (equal_pairs(olds, news), :words)
+    some(:words) => (equal_pairs(olds.map(words_of), news.map(words_of)), :likeness)
+    some(:likeness) if olds.size * news.size <= max_compared_pairs =>
+      (alike_pairs(olds, news), none)
+    some(:likeness) => ([], :numbers)
+    else => (equal_pairs(olds.map(numbers_of), news.map(numbers_of)), none)
+  }
+
+  var rest = gap
+  for (i, j) in pairs {
+    (was, now) = (gap.before_start + i, gap.after_start + j)
+    add_rows(edit found, before, after, Gap { ..rest, before_end: was, after_end: now }, next)
+    found.push(Row { before: was, after: now })
+    rest = Gap { ..rest, before_start: was + 1, after_start: now + 1 }
+  }
+
+  add_rows(edit found, before, after, rest, next)
+}
+
+fn equal_pairs(before: [Text], after: [Text]) -> List<(Size, Size)> {
+  diff.items(before, after).filter_map(item => if item is :same(i, j) { (i, j) } else { none })
+}
+
+// Returns the pairs, in order, whose likenesses add up to the most.
+fn alike_pairs(before: [Text], after: [Text]) -> List<(Size, Size)> {
+  (olds, news) = (before.map(profile), after.map(profile))
+
+  // best[i][j] is the greatest total for the lines from before[i] and after[j] on.
+  var best = List.filled(olds.size + 1, List.filled(news.size + 1, 0))
+  for i in reverse 0..olds.size {
+    for j in reverse 0..news.size {
+      paired = likeness(olds[i], news[j]) + best[i + 1][j + 1]
+      best[i][j] = max(paired, max(best[i + 1][j], best[i][j + 1]))
+    }
+  }
+
+  var pairs = List<(Size, Size)>(), i: Size = 0, j: Size = 0
+  while i < olds.size and j < news.size {
+    if best[i][j] == best[i + 1][j] {
+      i += 1
+    } else if best[i][j] == best[i][j + 1] {
+      j += 1
+    } else {
+      pairs.push((i, j))
+      (i, j) = (i + 1, j + 1)
+    }
+  }
+
+  pairs
+}
+
+type Profile { numbers: Text, words: Set<Text> }
+
+fn profile(line: Text) -> Profile {
+  words = unicode
+    .split_where(words_of(line), char => not quotation.is_word_char(char))
+    .filter_map(word => if word.is_empty() { none } else { unicode.lower(word) })
+  Profile { numbers: numbers_of(line), words: Set.of(words) }
+}
+
+// Returns 0 for lines that shouldn't be paired.
+fn likeness(a: Profile, b: Profile) -> Int {
+  shared = a.words.count(word => b.words.has(word))
+  percent = if shared == 0 { 0 } else { 200 * shared / (a.words.size + b.words.size) }
+  if not a.numbers.is_empty() and a.numbers == b.numbers { return percent + min_likeness }
+  if percent >= min_likeness { percent } else { 0 }
+}
+
+fn words_of(line: Text) -> Text { line[label.of(line).words_start..] }
+
+fn numbers_of(line: Text) -> Text { line[..label.of(line).words_start] }
