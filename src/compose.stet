@@ -1,0 +1,83 @@
+// Composes the instructions that turn the original into the edited text. Each is applied as it's
+// written, so that the next one is worded for the text as it will then stand.
+import ./instruction { Extent, Instruction, Side }
+import ./plan { Passage }
+import ./regulation { Regulation }
+import ./schedule { Entry, Schedule }
+
+type Composer {
+  text: Regulation,  // as the instructions so far leave it
+  edited: Regulation,
+  passages: List<Passage>,
+  sizes: List<Size>,  // how many lines each passage has in `text`
+  entries: List<Entry> = [],
+}
+
+// Returns none only if the composer has a bug, which the schedule's check has caught.
+pub fn compose(original: [Text], edited: [Text]) -> Schedule? {
+  (before, after) = (Regulation.new(original), Regulation.new(edited))
+  passages = plan.passages(before, after)
+  sizes = passages.map(passage => passage.before.size())
+  var composer = Composer { text: before, edited: after, passages, sizes }
+  composer.amend_all()
+  Schedule.checked(original, edited, composer.entries)
+}
+
+fn Composer.amend_all(edit self) {
+  for index in 0..@passages.size {
+    if @passages[index].method is :whole { @replace(index) }
+  }
+}
+
+// Returns where a passage now starts.
+fn Composer.position(self, index: Size) -> Size { @sizes[..index].sum() }
+
+// Writes the first of these instructions, which all have the same effect on a passage.
+fn Composer.write(edit self, index: Size, phrasings: [Instruction]) {
+  chosen = phrasings[0]
+  chosen.apply(edit @text) catch _ { panic("only instructions that apply are written") }
+  @entries.push(Entry { instruction: chosen, line: @passages[index].after.start })
+}
+
+// Omits a passage's lines a paragraph at a time, and substitutes its new lines for the last.
+fn Composer.replace(edit self, index: Size) {
+  (start, after) = (@position(index), @passages[index].after)
+  lines = copy @edited.lines[after.start..after.end]
+  var left = @sizes[index]
+  if left == 0 { @write(index, @insertions(start, lines, after.start)) }
+  while left > 0 {
+    (extent, size) = @largest_extent(start, left)
+    left -= size
+    @write(index, [:replace(extent, if left == 0 { lines } else { [] })])
+  }
+
+  @sizes[index] = after.size()
+}
+
+// Returns the most that one citation can cover of the `size` lines from `start`, and its size.
+fn Composer.largest_extent(self, start: Size, size: Size) -> (Extent, Size) {
+  for index in @text.started_by(start) {
+    covered = @text.paragraphs[index].end - start
+    if covered <= size { return (:whole(@text.cite(index)), covered) }
+  }
+
+  (:opening(@text.cite_line(start)), 1)
+}
+
+// Returns the ways to insert lines at a position. The best follows a paragraph of their own depth.
+fn Composer.insertions(self, at: Size, lines: [Text], edited_line: Size) -> List<Instruction> {
+  if @text.lines.is_empty() { return [:fill(lines)] }
+  depth = @edited.paragraphs[@edited.started_by(edited_line)[0]].depth
+  var anchors = List<(Side, Size)>()
+  for index, paragraph in @text.paragraphs {
+    if paragraph.end == at { anchors.push((:after, index)) }
+    if paragraph.start == at { anchors.push((:before, index)) }
+  }
+
+  anchors.sort_by(((side, index)) => {
+    anchor = @text.paragraphs[index]
+    (anchor.depth != depth, anchor.number is none, side is :before)
+  })
+
+  anchors.map(((side, index)) => Instruction.insert(side, @text.cite(index), lines))
+}

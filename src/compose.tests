@@ -1,0 +1,67 @@
+import ./lines
+import ./reader
+import ./samples { Sample }
+
+fn composed(original: [Text], edited: [Text]) -> Schedule {
+  compose(original, edited) else panic("the instructions failed their check")
+}
+
+// Returns the instructions for two texts, one to a line, with what's set out after a slash.
+fn said(original: Str, edited: Str) -> List<Text> {
+  composed(lines.of(original), lines.of(edited)).entries
+    .map(entry => { entry.text().replace("\n    ", " / ") })
+}
+
+// Follows the English of the instructions, and not the values that it was made from.
+fn expect_exact(made: Schedule, original: [Text], edited: [Text]) {
+  var text = Regulation.new(original)
+  for entry in made.entries { reader.read(entry.text()).apply(edit text) }
+  expect text.lines == edited
+}
+
+const list = "1. Sit.\n2. Bring—\n(a) a lead;\n(b) a bowl.\n3. Stay."
+
+test "a change of layout needs no instruction" {
+  expect said(list, "\n" + list.replace("\n", " \n\n  ")).is_empty()
+}
+
+test "a paragraph is omitted with its sub-paragraphs" {
+  expect said(list, "1. Sit.\n3. Stay.") == ["Omit paragraph 2."]
+  expect said(list, "1. Sit.") == ["Omit paragraph 2.", "Omit paragraph 3."]
+  expect said(list, list.replace("2. Bring—\n", ""))
+    == ["Omit the number and opening words of paragraph 2."]
+}
+
+test "a paragraph is inserted beside one of its own depth" {
+  expect said(list, list.replace("3.", "2A. Heel.\n3."))
+    == ["After paragraph 2, insert— / 2A. Heel."]
+  expect said(list, list.replace("3.", "(c) food.\n3."))
+    == ["After paragraph 2(b), insert— / (c) food."]
+  expect said(list, list.replace("(a)", "(za) food;\n(a)"))
+    == ["Before paragraph 2(a), insert— / (za) food;"]
+  expect said("", "1. Sit.\n2. Stay.") == ["Insert— / 1. Sit. / 2. Stay."]
+}
+
+test "a rewritten paragraph is replaced" {
+  expect said(list, list.replace("Stay.", "Roll over."))
+    == ["For paragraph 3, substitute— / 3. Roll over."]
+}
+
+test "the instructions give the edited text" (sample: Sample) {
+  (original, edited) = (sample.original(), sample.edited())
+  expect_exact(composed(original, edited), original, edited)
+}
+
+test "the instructions give the edited text, in longer regulations" (seed: u64) {
+  for offset in 0..10 {
+    sample = samples.seeded(seed +% u64(offset))
+    (original, edited) = (sample.original(), sample.edited())
+    expect_exact(composed(original, edited), original, edited)
+  }
+}
+
+test "the instructions give the edited text, whatever its characters" (a: Text, b: Text, c: Text) {
+  (original, edited) =
+    (lines.of("1. Keep these {a} words {b}"), lines.of("1. Keep these {c} words {b}"))
+  expect_exact(composed(original, edited), original, edited)
+}

@@ -1,0 +1,43 @@
+// A list of instructions that is known to turn one text into another. The composer is clever and
+// unproved, so nothing that it makes is shown or exported until it has passed the check here.
+import ./instruction { Instruction }
+import ./regulation { Regulation }
+import ./wording
+
+pub data Entry {
+  instruction: Instruction,
+  line: Size,  // the first line of the edited text that it's about
+}
+
+pub type Schedule {
+  pub readonly original: List<Text>,
+  pub readonly edited: List<Text>,
+  pub readonly entries: List<Entry>,
+}
+  claim outcome(@original, @entries) == @edited
+
+pub fn Schedule.checked(original: [Text], edited: [Text], take entries: List<Entry>) -> Schedule? {
+  claim (result is not none) == (outcome(original, entries) == edited)
+  claim if result is some(made) { made.original == original and made.edited == edited }
+
+  if outcome(original, entries) != edited { return none }
+  Schedule { original, edited, entries }
+}
+
+// Applies the instructions in order. Returns none if one of them has no clear place by its turn.
+pub fn outcome(original: [Text], entries: [Entry]) -> List<Text>? {
+  var text = Regulation.new(original)
+  for entry in entries {
+    entry.instruction.apply(edit text) catch _ { return none }
+  }
+
+  text.lines
+}
+
+pub fn Entry.text(self) -> Text { wording.of(@instruction) }
+
+// Returns the numbered list, as it's exported.
+pub fn Schedule.text(self) -> Text {
+  if @entries.is_empty() { return "No amendments.\n" }
+  List.filled_by(@entries.size, at => "{at + 1}. {@entries[at].text()}\n").join("\n")
+}
