@@ -66,6 +66,11 @@ pub fn Instruction.effect(self, text: Regulation) -> List<Splice> {
   }
 }
 
+pub fn Instruction.has_effect(self, text: Regulation, expected: [Splice]) -> Bool {
+  splices = @effect(text) catch _ { return false }
+  splices == expected
+}
+
 pub fn one_line(at: Size, take line: Text) -> Splice {
   Splice { start: at, end: at + 1, lines: [line] }
 }

@@ -1,0 +1,50 @@
+fn ways(before: Text, after: Text) -> List<Text> {
+  phrasings(Regulation.new([before]), 0, edits.between(before, after))
+    .map(found => Text(wording.of(found).trim_prefix("In paragraph 4, ")))
+}
+
+test "an insertion can be placed in several ways" {
+  expect ways(
+    "4. Give notice, and a further notice later.",
+    "4. Give notice, and a further notice in writing later.",
+  )
+    == [
+      "after “further notice”, insert “in writing”.",
+      "before “later”, insert “in writing”.",
+      "after the second occurrence of “notice”, insert “in writing”.",
+      "for “later”, substitute “in writing later”.",
+      "for the second occurrence of “notice”, substitute “notice in writing”.",
+    ]
+}
+
+test "a quotation grows only until it identifies its place" {
+  expect ways("4. The fee is a small fee.", "4. The fee is a small sum.") == [
+    "for “small fee”, substitute “small sum”.",
+    "for the second occurrence of “fee”, substitute “sum”.",
+  ]
+  expect ways("4. Pay the fee now.", "4. Pay the fee.")[0] == "omit “now”."
+}
+
+test "occurrences are counted when no short quotation would do" {
+  phrase = "one two three four five six seven notice one two three four five six seven"
+  expect ways("4. {phrase} {phrase}", "4. {phrase} {phrase.replace("notice", "order")}")
+    == ["for the second occurrence of “notice”, substitute “order”."]
+}
+
+test "words can be added at either end" {
+  expect ways("4. A dog;", "4. A dog; or")[0] == "At the end of paragraph 4, insert “or”."
+  expect ways("4. dogs bark", "4. some dogs bark")[0]
+    == "At the beginning of paragraph 4, insert “some”."
+}
+
+test "spacing that an instruction wouldn't imply is quoted" {
+  expect ways("4. A guide dog.", "4. A guide  dog.")
+    == ["for “guide dog”, substitute “guide  dog”."]
+}
+
+test "repeats are said once, and wherever only if no occurrence is left" {
+  expect ways("4. A cat bites a cat.", "4. A dog bites a dog.")
+    == ["for “cat”, wherever it occurs, substitute “dog”."]
+  expect ways("4. One cat sees that cat and my cat.", "4. One dog sees that cat and my dog.")
+    == ["for the first and third occurrences of “cat”, substitute “dog”."]
+}
