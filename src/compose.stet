@@ -1,6 +1,8 @@
 // Composes the instructions that turn the original into the edited text. Each is applied as it's
 // written, so that the next one is worded for the text as it will then stand.
+import ./edits { Edit }
 import ./instruction { Extent, Instruction, Side }
+import ./phrasing
 import ./plan { Passage }
 import ./regulation { Regulation }
 import ./schedule { Entry, Schedule }
@@ -25,8 +27,33 @@ pub fn compose(original: [Text], edited: [Text]) -> Schedule? {
 
 fn Composer.amend_all(edit self) {
   for index in 0..@passages.size {
+    @amend_words(index)
     if @passages[index].method is :whole { @replace(index) }
   }
+}
+
+// Writes a line's edits from left to right, each together with its repeats if that can be said.
+fn Composer.amend_words(edit self, index: Size) {
+  while @passages[index].method is :piecemeal(pending) and not pending.is_empty() {
+    first = copy pending[0]
+    repeats = pending.filter(other => other.gist() == first.gist())
+    if repeats.size > 1 and @try_edits(index, repeats) { continue }
+    if not @try_edits(index, [first]) { @passages[index].method = :whole }
+  }
+}
+
+// Writes one instruction for these edits, and returns false if there's no way to phrase it.
+fn Composer.try_edits(edit self, index: Size, made: [Edit]) -> Bool {
+  phrasings = phrasing.phrasings(@text, @position(index), made)
+  if phrasings.is_empty() { return false }
+  @write(index, phrasings)
+  @mark_done(index, made)
+  true
+}
+
+fn Composer.mark_done(edit self, index: Size, made: [Edit]) {
+  :piecemeal(pending) = @passages[index].method else panic("edits come from a piecemeal passage")
+  @passages[index].method = :piecemeal(edits.remaining(pending, made))
 }
 
 // Returns where a passage now starts.

@@ -47,6 +47,39 @@ test "a rewritten paragraph is replaced" {
     == ["For paragraph 3, substitute— / 3. Roll over."]
 }
 
+const notices = "4. The keeper must give notice to the council, and the council must give notice to the owner of the dog."
+
+test "a few changes are made piecemeal, each worded for the text that the last one left" {
+  edited = notices.replace("keeper", "owner").replace("the owner of", "the finder of")
+  expect said(notices, edited) == [
+    "In paragraph 4, for “keeper”, substitute “owner”.",
+    "In paragraph 4, for “the owner”, substitute “the finder”.",
+  ]
+}
+
+test "many changes close together replace the paragraph" {
+  edited =
+    notices.replace("keeper", "finder").replace("and the", "and then the").replace("dog", "cat")
+  expect said(notices, edited) == ["For paragraph 4, substitute— / {edited}"]
+}
+
+test "a quotation must be clear in the sub-paragraphs too" {
+  expect said(
+    "1. A dog may enter if—\n(a) the dog is small.",
+    "1. A cat may enter if—\n(a) the dog is small.",
+  ) == ["In paragraph 1, for “A dog”, substitute “A cat”."]
+}
+
+test "repeats within a paragraph are one instruction" {
+  expect said(notices, notices.replace("council", "warden"))
+    == ["In paragraph 4, for “council”, wherever it occurs, substitute “warden”."]
+}
+
+test "a quotation mark without its partner isn't quoted" {
+  edited = notices.replace("keeper", "“keeper")
+  expect said(notices, edited) == ["For paragraph 4, substitute— / {edited}"]
+}
+
 test "the instructions give the edited text" (sample: Sample) {
   (original, edited) = (sample.original(), sample.edited())
   expect_exact(composed(original, edited), original, edited)
