@@ -114,4 +114,4 @@ fn likeness(a: Profile, b: Profile) -> Int {
 
 fn words_of(line: Text) -> Text { line[label.of(line).words_start..] }
 
-fn numbers_of(line: Text) -> Text { line[..label.of(line).words_start] }
+fn numbers_of(line: Text) -> Text { label.text(line) }

@@ -2,9 +2,10 @@
 // written, so that the next one is worded for the text as it will then stand.
 import ./edits { Edit }
 import ./instruction { Extent, Instruction, Side }
+import ./label
 import ./phrasing
 import ./plan { Passage }
-import ./regulation { Regulation }
+import ./regulation { Name, Regulation }
 import ./schedule { Entry, Schedule }
 
 type Composer {
@@ -25,11 +26,55 @@ pub fn compose(original: [Text], edited: [Text]) -> Schedule? {
   Schedule.checked(original, edited, composer.entries)
 }
 
+// Goes through the text in order, except that a paragraph waits for its new number to be free. So
+// to make room for a new paragraph 4, 5 becomes 6, and only then 4 becomes 5.
 fn Composer.amend_all(edit self) {
+  var waiting = List<Size>()
   for index in 0..@passages.size {
+    if @passages[index].method is :keep { continue }
     @amend_words(index)
-    if @passages[index].method is :whole { @replace(index) }
+    waiting.push(index)
+    while waiting.last() is some(last) and not @would_repeat_number(last) {
+      @finish(last)
+      waiting.pop()
+    }
   }
+
+  while waiting.pop() is some(last) { @finish(last) }
+}
+
+// Returns true if finishing a passage now would use a number more often than the edited text does.
+fn Composer.would_repeat_number(self, index: Size) -> Bool {
+  (start, after) = (@position(index), @passages[index].after)
+  if after.size() == 0 or @sizes[index] == 1 and @has_same_label(start, after.start) {
+    return false
+  }
+
+  @edited.started_by(after.start).any(started => {
+    number = @edited.paragraphs[started].number else return false
+    name: Name = :number(number.full)
+    elsewhere = @text.all_named(name).count(other => {
+      not (start <= @text.paragraphs[other].start < start + @sizes[index])
+    })
+
+    elsewhere >= @edited.all_named(name).size
+  })
+}
+
+fn Composer.has_same_label(self, line: Size, edited_line: Size) -> Bool {
+  label.text(@text.lines[line]) == label.text(@edited.lines[edited_line])
+}
+
+// Does what's left once a passage's words have been amended.
+fn Composer.finish(edit self, index: Size) {
+  if @passages[index].method is :whole { return @replace(index) }
+  line = @position(index)
+  wanted = @edited.lines[@passages[index].after.start]
+  if @text.lines[line] == wanted { return }
+
+  (position, number) =
+    label.renumbering(@text.lines[line], wanted) else panic("only its number is left to change")
+  @write(index, [:renumber(@text.cite(@text.started_by(line)[position]), number)])
 }
 
 // Writes a line's edits from left to right, each together with its repeats if that can be said.

@@ -80,6 +80,24 @@ test "a quotation mark without its partner isn't quoted" {
   expect said(notices, edited) == ["For paragraph 4, substitute— / {edited}"]
 }
 
+test "paragraphs move up to make room, and no number is ever used twice" {
+  expect said(
+    "1. Sit.\n2. Stay by me.\n3. Fetch.",
+    "1. Sit.\n2. Heel.\n3. Stay with me.\n4. Fetch.",
+  )
+    == [
+      "In paragraph 2, for “by”, substitute “with”.",
+      "Renumber paragraph 3 as 4.",
+      "Renumber paragraph 2 as 3.",
+      "After paragraph 1, insert— / 2. Heel.",
+    ]
+}
+
+test "paragraphs move down into a gap, and take their sub-paragraphs with them" {
+  expect said(list, "1. Bring—\n(a) a lead;\n(b) a bowl.\n2. Stay.")
+    == ["Omit paragraph 1.", "Renumber paragraph 2 as 1.", "Renumber paragraph 3 as 2."]
+}
+
 test "the instructions give the edited text" (sample: Sample) {
   (original, edited) = (sample.original(), sample.edited())
   expect_exact(composed(original, edited), original, edited)

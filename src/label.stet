@@ -31,6 +31,22 @@ pub fn of(line: Str) -> Label {
   Label { marks, words_start }
 }
 
+// Returns a line's numbers, with the punctuation and spaces that go with them.
+pub fn text(line: Str) -> Str { line[..of(line).words_start] }
+
+// If two labels differ in just one number, returns that number's position and its new text.
+pub fn renumbering(before: Str, after: Str) -> (Size, Text)? {
+  (olds, news) = (of(before).marks, of(after).marks)
+  if olds.size != news.size { return none }
+  for position, mark in olds {
+    number = news[position].text(after)
+    renumbered = "{before[..mark.start]}{number}{text(before)[mark.end..]}"
+    if number != mark.text(before) and renumbered == text(after) { return (position, number) }
+  }
+
+  none
+}
+
 pub fn is_roman(letters: Str) -> Bool { letters.bytes.all(c => roman_digits.has(c)) }
 
 // Reads "4.", "4A)" or "4.2", and returns where that ends too. A bare "30" is just a word.

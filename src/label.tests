@@ -22,3 +22,8 @@ test "leaves alone what only looks like a number" {
 }
 
 test "any line can be read" (line: Text) { expect of(line).words_start <= line.size }
+
+test "a renumbering changes one number and nothing else" {
+  expect renumbering("4.—(1) A", "4.—(2) B") == (1, "(2)")
+  expect renumbering("4.—(1) A", each("5.—(2) A", "4.—(1) B", "5. (1) A", "5. A", "A")) is none
+}

@@ -48,7 +48,7 @@ pub fn of(lines: [Text]) -> List<Paragraph> {
 
 // Returns true if one line can take the other's place without any change to the outline.
 pub fn is_same_shape(a: Str, b: Str) -> Bool {
-  numbers(a) == numbers(b) and is_heading(a) == is_heading(b) and ending(a) == ending(b)
+  label.text(a) == label.text(b) and is_heading(a) == is_heading(b) and ending(a) == ending(b)
 }
 
 // Returns how many paragraphs each line is inside, apart from those that it starts.
@@ -85,15 +85,13 @@ fn series_of(own: Str, lines: [Text], at: Size, open: [Level]) -> Series {
   is_numeral = if letters == "i" {
     not open.any(level => level.series is :letters)
       or ending(lines[at - 1]) is :introduces
-      or lines.get(at + 1) is some(next) and numbers(next).starts_with("(ii)")
+      or lines.get(at + 1) is some(next) and label.text(next).starts_with("(ii)")
   } else {
     open.any(level => level.series is :roman)
   }
 
   if is_numeral { :roman } else { :letters }
 }
-
-fn numbers(line: Str) -> Str { line[..label.of(line).words_start] }
 
 fn is_heading(line: Str) -> Bool {
   var rest = line

@@ -8,7 +8,7 @@ import ./regulation { Regulation }
 // The lines `start..end`.
 pub data Span { start: Size, end: Size } where start <= end
 
-// A passage that's amended piecemeal is one line.
+// A passage that's amended piecemeal is one line, which may be renumbered too.
 pub type Method = keep | whole | piecemeal(List<Edit>)
 
 // Lines of the original, and the lines of the edited text that take their place.
@@ -99,7 +99,7 @@ fn add_unpaired(edit found: List<Passage>, before: Span, after: Span) {
 
 fn finest_method(before: Str, after: Str) -> Method {
   if before == after { return :keep }
-  if before[..label.of(before).words_start] != after[..label.of(after).words_start] {
+  if label.text(before) != label.text(after) and label.renumbering(before, after) is none {
     return :whole
   }
 

@@ -72,7 +72,8 @@ fn Regulation.has_name(self, paragraph: Paragraph, name: Name) -> Bool {
   }
 }
 
-fn Regulation.all_named(self, name: Name) -> List<Size> {
+// Returns the positions in the outline of the paragraphs with this name.
+pub fn Regulation.all_named(self, name: Name) -> List<Size> {
   var named = List<Size>()
   for index, paragraph in @paragraphs {
     if @has_name(paragraph, name) { named.push(index) }
