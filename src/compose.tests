@@ -98,6 +98,24 @@ test "paragraphs move down into a gap, and take their sub-paragraphs with them" 
     == ["Omit paragraph 1.", "Renumber paragraph 2 as 1.", "Renumber paragraph 3 as 2."]
 }
 
+test "a paragraph whose sub-paragraphs are mostly rewritten is replaced with them" {
+  expect said(list, "1. Sit.\n2. Bring—\n(a) some food;\n(b) fresh water.\n3. Stay.")
+    == ["For paragraph 2, substitute— / 2. Bring— / (a) some food; / (b) fresh water."]
+}
+
+test "adding an item to a list doesn't replace the list" {
+  expect said(list, list.replace("bowl.", "bowl; and\n(c) food.")) == [
+    "In paragraph 2(b), for “.”, substitute “; and”.",
+    "After paragraph 2(b), insert— / (c) food.",
+  ]
+}
+
+test "a paragraph is replaced if the line with its number comes or goes" {
+  (one, two) = ("3. Sit.\n4. Stay by me.", "3. Sit.\n4.—(1) Heel.\n(2) Stay by me.")
+  expect said(one, two) == ["For paragraph 4, substitute— / 4.—(1) Heel. / (2) Stay by me."]
+  expect said(two, one) == ["For paragraph 4, substitute— / 4. Stay by me."]
+}
+
 test "the instructions give the edited text" (sample: Sample) {
   (original, edited) = (sample.original(), sample.edited())
   expect_exact(composed(original, edited), original, edited)

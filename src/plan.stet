@@ -20,40 +20,113 @@ data Upheaval { changes: Size, words_lost: Size, words: Size }
 // How often each edit is made, and in how many lines.
 data Frequency { times: Size = 0, lines: Size = 0 }
 
+type Planner {
+  original: read Regulation,
+  edited: read Regulation,
+  frequencies: Map<Gist, Frequency>,
+}
+
 // Three or more changes are hard to follow if they come closer together than this, in words.
 const min_words_per_change = 8
 
 pub fn Span.size(self) -> Size { @end - @start }
 
+fn Passage.is_pair(self) -> Bool { @before.size() == 1 and @after.size() == 1 }
+
 // Returns passages that cover both texts, in order.
 pub fn passages(original: Regulation, edited: Regulation) -> List<Passage> {
-  var found = line_by_line(original.lines, edited.lines)
-  frequencies = count_edits(found)
-  for edit passage in found {
-    :piecemeal(raw) = passage.method else continue
-    line = original.lines[passage.before.start]
-    joined = edits.joined(line, raw, one => frequency(frequencies, one).times > 1)
-    is_clear = joined.all(one => one.is_quotable())
-      and not upheaval(line, joined, frequencies).is_hard_to_read()
-    passage.method = if is_clear { :piecemeal(joined) } else { :whole }
+  lines = line_by_line(original.lines, edited.lines)
+  planner = Planner { original, edited, frequencies: count_edits(lines) }
+  decided = lines.map(passage => planner.decide_line(passage))
+  var found = List<Passage>(), next: Size = 0
+  while next < decided.size {
+    rewritten = planner.enclosing(decided[next..]).first_where(run => planner.is_rewritten(run))
+    found.push(if rewritten is some(run) { merged(run) } else { decided[next] })
+    next += rewritten?.size else 1
   }
 
   found
+}
+
+fn Planner.decide_line(self, passage: Passage) -> Passage {
+  :piecemeal(raw) = passage.method else return passage
+  line = @original.lines[passage.before.start]
+  joined = edits.joined(line, raw, one => frequency(@frequencies, one).times > 1)
+  piecemeal = Passage { ..passage, method: :piecemeal(joined) }
+  is_clear = joined.all(one => one.is_quotable()) and not @upheaval([piecemeal]).is_hard_to_read()
+  if is_clear { piecemeal } else { Passage { ..passage, method: :whole } }
+}
+
+// Returns the runs at the start of `rest` that are one paragraph in both texts, with more than one
+// of its lines changed. The outermost paragraph comes first.
+fn Planner.enclosing(self, rest: [Passage]) -> List<[Passage]> {
+  var runs = List<[Passage]>()
+  head = rest[0]
+  for index in @original.started_by(head.before.start) {
+    paragraph = @original.paragraphs[index]
+    successor = @edited.started_by(head.after.start)
+        .map(started => @edited.paragraphs[started])
+        .first_where(other => {
+          other.depth == paragraph.depth
+            and (head.is_pair() or other.number?.full == paragraph.number?.full)
+        })
+      else continue
+    last = rest.find_where(passage => {
+      passage.before.end >= paragraph.end and passage.after.end >= successor.end
+    }) else panic("the passages cover both texts")
+
+    run = rest[..last + 1]
+    is_exact = run[last].before.end == paragraph.end and run[last].after.end == successor.end
+    if is_exact and run.count(passage => passage.method is not :keep) > 1 { runs.push(run) }
+  }
+
+  runs
+}
+
+// If the line with a paragraph's number comes or goes, its other lines would be adrift meanwhile.
+fn Planner.is_rewritten(self, run: [Passage]) -> Bool {
+  not run[0].is_pair() or @upheaval(run).is_hard_to_read()
+}
+
+fn merged(run: [Passage]) -> Passage {
+  (first, last) = (run[0], run[run.size - 1])
+  Passage {
+    before: Span { start: first.before.start, end: last.before.end },
+    after: Span { start: first.after.start, end: last.after.end },
+    method: :whole,
+  }
 }
 
 fn Upheaval.is_hard_to_read(self) -> Bool {
   2 * @words_lost > @words or @changes >= 3 and @changes * min_words_per_change > @words
 }
 
-// Repeats are combined, so they count once, or not at all if other lines share their instruction.
-fn upheaval(line: Str, made: [Edit], frequencies: Map<Gist, Frequency>) -> Upheaval {
-  own = made.filter(one => frequency(frequencies, one).lines <= 1)
-  gists = Set.of(own.map(one => one.gist())).keys()
-  Upheaval {
-    changes: gists.size,
-    words_lost: gists.sum(gist => word_count(gist.removed)),
-    words: word_count(line[label.of(line).words_start..]),
+fn Planner.upheaval(self, run: [Passage]) -> Upheaval {
+  var total = Upheaval { changes: 0, words_lost: 0, words: 0 }
+  for passage in run {
+    words = @original.lines[passage.before.start..passage.before.end].sum(
+      line => word_count(line[label.of(line).words_start..])
+    )
+    total.words += words
+    match passage.method {
+      :keep => {}
+      :whole => {
+        total.changes += 1
+
+        // An omission is easy to read, however long the paragraph was.
+        if passage.after.size() > 0 { total.words_lost += words }
+      }
+      :piecemeal(made) => {
+        // Repeats are combined, so they count once, or not at all if other lines share them.
+        own = made.filter(one => frequency(@frequencies, one).lines <= 1)
+        gists = Set.of(own.map(one => one.gist())).keys()
+        total.changes += gists.size
+        total.words_lost += gists.sum(gist => word_count(gist.removed))
+      }
+    }
   }
+
+  total
 }
 
 fn word_count(text: Str) -> Size { text.words().filter(quotation.has_word).size }
