@@ -1,8 +1,8 @@
 // Decides which line of the original became which line of the edited text. A poor guess here makes
 // the instructions longer, but not wrong.
-import diff
 import unicode
 import ./label
+import ./pairing
 import ./quotation
 
 // A line's position in the original and in the edited text. It's in at least one of them.
@@ -44,12 +44,12 @@ fn add_rows(edit found: List<Row>, before: [Text], after: [Text], gap: Gap, evid
   }
 
   (pairs, next): (List<(Size, Size)>, Evidence?) = match evidence {
-    some(:whole_line) => (equal_pairs(olds, news), :words)
-    some(:words) => (equal_pairs(olds.map(words_of), news.map(words_of)), :likeness)
+    some(:whole_line) => (pairing.equal(olds, news), :words)
+    some(:words) => (pairing.equal(olds.map(words_of), news.map(words_of)), :likeness)
     some(:likeness) if olds.size * news.size <= max_compared_pairs =>
       (alike_pairs(olds, news), none)
     some(:likeness) => ([], :numbers)
-    else => (equal_pairs(olds.map(numbers_of), news.map(numbers_of)), none)
+    else => (pairing.equal(olds.map(numbers_of), news.map(numbers_of)), none)
   }
 
   var rest = gap
@@ -63,36 +63,9 @@ fn add_rows(edit found: List<Row>, before: [Text], after: [Text], gap: Gap, evid
   add_rows(edit found, before, after, rest, next)
 }
 
-fn equal_pairs(before: [Text], after: [Text]) -> List<(Size, Size)> {
-  diff.items(before, after).filter_map(item => if item is :same(i, j) { (i, j) } else { none })
-}
-
-// Returns the pairs, in order, whose likenesses add up to the most.
 fn alike_pairs(before: [Text], after: [Text]) -> List<(Size, Size)> {
   (olds, news) = (before.map(profile), after.map(profile))
-
-  // best[i][j] is the greatest total for the lines from before[i] and after[j] on.
-  var best = List.filled(olds.size + 1, List.filled(news.size + 1, 0))
-  for i in reverse 0..olds.size {
-    for j in reverse 0..news.size {
-      paired = likeness(olds[i], news[j]) + best[i + 1][j + 1]
-      best[i][j] = max(paired, max(best[i + 1][j], best[i][j + 1]))
-    }
-  }
-
-  var pairs = List<(Size, Size)>(), i: Size = 0, j: Size = 0
-  while i < olds.size and j < news.size {
-    if best[i][j] == best[i + 1][j] {
-      i += 1
-    } else if best[i][j] == best[i][j + 1] {
-      j += 1
-    } else {
-      pairs.push((i, j))
-      (i, j) = (i + 1, j + 1)
-    }
-  }
-
-  pairs
+  pairing.best(olds.size, news.size, (i, j) => likeness(olds[i], news[j]))
 }
 
 type Profile { numbers: Text, words: Set<Text> }

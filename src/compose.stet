@@ -1,11 +1,12 @@
 // Composes the instructions that turn the original into the edited text. Each is applied as it's
 // written, so that the next one is worded for the text as it will then stand.
-import ./edits { Edit }
+import ./edits { Edit, Gist }
 import ./instruction { Extent, Instruction, Side }
 import ./label
 import ./phrasing
 import ./plan { Passage }
 import ./regulation { Name, Regulation }
+import ./repeats { Repeat }
 import ./schedule { Entry, Schedule }
 
 type Composer {
@@ -22,8 +23,37 @@ pub fn compose(original: [Text], edited: [Text]) -> Schedule? {
   passages = plan.passages(before, after)
   sizes = passages.map(passage => passage.before.size())
   var composer = Composer { text: before, edited: after, passages, sizes }
+  composer.combine_repeats()
   composer.amend_all()
   Schedule.checked(original, edited, composer.entries)
+}
+
+// Writes the instructions that span several lines. They come first, so that they can't catch words
+// that other instructions bring in, and every line is still where the original has it.
+fn Composer.combine_repeats(edit self) {
+  var passages_with = Map<Gist, List<Size>>()
+  for index, passage in @passages {
+    :piecemeal(pending) = passage.method else continue
+    for gist, _ in pending.group_by(one => one.gist()) {
+      passages_with.get_or_insert(gist, []).push(index)
+    }
+  }
+
+  for gist, indexes in passages_with {
+    if indexes.size < 2 { continue }
+    passage_at = Map.of(indexes, index => (@passages[index].before.start, index))
+    while repeats.combine(@text, @pending_repeats(gist, indexes)) is some(combination) {
+      @write(passage_at[combination.done[0].line], combination.phrasings)
+      for repeat in combination.done { @mark_done(passage_at[repeat.line], repeat.edits) }
+    }
+  }
+}
+
+fn Composer.pending_repeats(self, gist: Gist, indexes: [Size]) -> List<Repeat> {
+  indexes.filter_map(index => {
+    :piecemeal(pending) = @passages[index].method else return none
+    Repeat { line: @passages[index].before.start, edits: pending.filter(one => one.gist() == gist) }
+  })
 }
 
 // Goes through the text in order, except that a paragraph waits for its new number to be free. So
@@ -81,8 +111,8 @@ fn Composer.finish(edit self, index: Size) {
 fn Composer.amend_words(edit self, index: Size) {
   while @passages[index].method is :piecemeal(pending) and not pending.is_empty() {
     first = copy pending[0]
-    repeats = pending.filter(other => other.gist() == first.gist())
-    if repeats.size > 1 and @try_edits(index, repeats) { continue }
+    alike = pending.filter(other => other.gist() == first.gist())
+    if alike.size > 1 and @try_edits(index, alike) { continue }
     if not @try_edits(index, [first]) { @passages[index].method = :whole }
   }
 }
@@ -120,7 +150,7 @@ fn Composer.replace(edit self, index: Size) {
   while left > 0 {
     (extent, size) = @largest_extent(start, left)
     left -= size
-    @write(index, [:replace(extent, if left == 0 { lines } else { [] })])
+    @write(index, [:replace(extent, if left == 0 { copy lines } else { [] })])
   }
 
   @sizes[index] = after.size()

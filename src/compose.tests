@@ -1,3 +1,4 @@
+import random
 import ./lines
 import ./reader
 import ./samples { Sample }
@@ -114,6 +115,80 @@ test "a paragraph is replaced if the line with its number comes or goes" {
   (one, two) = ("3. Sit.\n4. Stay by me.", "3. Sit.\n4.—(1) Heel.\n(2) Stay by me.")
   expect said(one, two) == ["For paragraph 4, substitute— / 4.—(1) Heel. / (2) Stay by me."]
   expect said(two, one) == ["For paragraph 4, substitute— / 4. Stay by me."]
+}
+
+// Returns a regulation in which paragraph n is about the nth of these.
+fn about(subjects: [Text]) -> Text {
+  List
+    .filled_by(subjects.size, n => "{n + 1}. Rule {n + 1} binds the {subjects[n]} in full.")
+    .join("\n")
+}
+
+fn said_about(before: Str, after: Str) -> List<Text> {
+  said(
+    about(before.split(',').map(part => Text(part))),
+    about(after.split(',').map(part => Text(part))),
+  )
+}
+
+test "a substitution that's made everywhere is one instruction" {
+  expect said_about("cat,cat,owl,cat", "dog,dog,owl,dog")
+    == ["Throughout the regulation, for “cat”, wherever it occurs, substitute “dog”."]
+}
+
+test "the paragraphs in which an occurrence stays are left out" {
+  expect said_about("cat,cat,cat,cat", "dog,cat,cat,dog")
+    == ["In paragraphs 1 and 4, for “cat”, wherever it occurs, substitute “dog”."]
+  expect said_about("cat,".repeat(15) + "cat", "dog,".repeat(15) + "cat") == [
+    "Throughout the regulation, except in paragraph 16, for “cat”, wherever it occurs, substitute “dog”.",
+  ]
+}
+
+test "a longer quotation is used if it has changed everywhere" {
+  expect said_about("big cat,big cat and wild cat,big cat", "big dog,big dog and wild cat,big dog")
+    == ["Throughout the regulation, for “big cat”, wherever it occurs, substitute “big dog”."]
+}
+
+test "words that are swapped aren't swapped back" {
+  expect said_about("cat,cat,dog,dog", "dog,dog,cat,cat") == [
+    "In paragraphs 1 and 2, for “cat”, wherever it occurs, substitute “dog”.",
+    "In paragraphs 3 and 4, for “dog”, wherever it occurs, substitute “cat”.",
+  ]
+}
+
+test "repeats in sub-paragraphs cite their paragraph" {
+  expect said(list, list.replace(" a ", " one "))
+    == ["In paragraph 2, for “a”, wherever it occurs, substitute “one”."]
+}
+
+// Each "cat" that the drafter changed becomes "dog", which the original doesn't have.
+test "wherever is never said of a paragraph in which an occurrence stays" (seed: u64) {
+  var rng = random.new(seed), original = List<Text>(), edited = List<Text>()
+  for n in 0..1 + rng.below(9) {
+    start = if n == 0 or rng.below(2) == 0 {
+      "{n + 1}. Rule {n}"
+    } else {
+      "({Char(u8(97 + n))}) rule {n}"
+    }
+
+    var before = start, after = start
+    for _ in 0..rng.below(9) {
+      word = ["cat", "cat", "the", "big", "cats", "shall"][rng.below(6)]
+      before.add(" {word}")
+      after.add(" {if word == "cat" and rng.below(5) > 0 { "dog" } else { word }}")
+    }
+
+    original.push(before)
+    edited.push(after)
+  }
+
+  made = composed(original, edited)
+  expect_exact(made, original, edited)
+  for entry in made.entries {
+    if entry.instruction is :amend_words(amendment) and amendment.which is :wherever {
+      expect amendment.scope.occurrences(Regulation.new(edited), amendment.quoted).is_empty()
+    }
+  }
 }
 
 test "the instructions give the edited text" (sample: Sample) {

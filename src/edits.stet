@@ -1,7 +1,7 @@
 // The changes within one line, word by word.
-import diff
 import unicode
 import ./label
+import ./pairing
 import ./quotation
 
 // Puts `added` in place of `removed`, which is at `start` in the line.
@@ -15,6 +15,9 @@ pub data Token { start: Size, end: Size }
 
 // Unchanged text with at most this many letters isn't worth keeping between two changes.
 const max_bridged_letters = 3
+
+// Comparing each token of a line with each other is too slow for typing beyond this many pairs.
+const max_compared_pairs = 250_000
 
 pub fn Edit.end(self) -> Size { @start + @removed.size }
 
@@ -30,8 +33,7 @@ pub fn Edit.is_quotable(self) -> Bool {
 pub fn between(before: Str, after: Str) -> List<Edit> {
   (olds, news) = (tokens(before), tokens(after))
   var found = List<Edit>(), was = label.of(before).words_start, now = label.of(after).words_start
-  for item in diff.items(texts(before, olds), texts(after, news)) {
-    :same(i, j) = item else continue
+  for (i, j) in unchanged(texts(before, olds), texts(after, news)) {
     add_difference(edit found, was, before[was..olds[i].start], after[now..news[j].start])
     (was, now) = (olds[i].end, news[j].end)
   }
@@ -135,6 +137,15 @@ fn trailing_mark(word: Str) -> Size? {
   }
 
   none
+}
+
+// An ordinary diff may read "cat cat" to "dog cat" as an insertion and an omission. Some credit
+// for a word that takes another's place makes it one substitution.
+fn unchanged(before: [Text], after: [Text]) -> List<(Size, Size)> {
+  if before.size * after.size > max_compared_pairs { return pairing.equal(before, after) }
+  pairing
+    .best(before.size, after.size, (i, j) => if before[i] == after[j] { 5 } else { 2 })
+    .filter(((i, j)) => before[i] == after[j])
 }
 
 fn texts(line: Str, found: [Token]) -> List<Text> {

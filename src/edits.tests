@@ -15,6 +15,10 @@ test "an edit is of whole words" {
   expect shown(between("Give notice", "Give  notice")) == ["> "]
 }
 
+test "a word that takes another's place is one edit, even beside its twin" {
+  expect shown(between("cat cat shall", "dog cat shall")) == ["cat>dog"]
+}
+
 test "edits are joined across a short word, unless they're repeats" {
   line = "a cat or a dog barks loudly"
   found = between(line, "a cow or the dog barks softly")

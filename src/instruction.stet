@@ -88,7 +88,7 @@ pub fn Scope.occurrences(self, text: Regulation, quoted: Str) -> List<Place> {
   found
 }
 
-fn Scope.citations(self) -> [Citation] {
+pub fn Scope.citations(self) -> [Citation] {
   match self {
     :paragraphs(citations) | :all_except(citations) => citations
   }

@@ -97,7 +97,7 @@ pub fn effort(given: Instruction, gist: edits.Gist) -> Int {
     else => 0
   }
 
-  length + counting + indirectness
+  length + counting + indirectness + 2 * amendment.scope.citations().size
 }
 
 fn add_form(edit found: List<PlacedForm>, line: Str, start: Size, end: Size, change: Change) {

@@ -59,10 +59,12 @@ pub fn Regulation.started_by(self, line: Size) -> List<Size> {
   List.filled_by(end - first, offset => first + offset)
 }
 
-// Cites the smallest paragraph that has this line in it.
-pub fn Regulation.cite_line(self, line: Size) -> Citation {
-  @cite(@started_by(line).last() else panic("every line starts a paragraph"))
+// Returns the position in the outline of the smallest paragraph that has this line in it.
+pub fn Regulation.smallest_at(self, line: Size) -> Size {
+  @started_by(line).last() else panic("every line starts a paragraph")
 }
+
+pub fn Regulation.cite_line(self, line: Size) -> Citation { @cite(@smallest_at(line)) }
 
 fn Regulation.has_name(self, paragraph: Paragraph, name: Name) -> Bool {
   match name {

@@ -1,0 +1,142 @@
+// Combines an edit that's repeated in several lines into one "wherever it occurs" instruction.
+import ./edits { Edit }
+import ./instruction { Amendment, Instruction, Scope }
+import ./phrasing { Form }
+import ./quotation
+import ./regulation { Regulation }
+
+// The times that the edit is made in one line.
+pub data Repeat { line: Size, edits: List<Edit> }
+
+// Instructions that each make exactly the edits in `done`, the most readable first.
+pub data Combination { phrasings: List<Instruction>, done: List<Repeat> }
+
+// A scope for a form, as positions in the outline, and the edits that it would make there.
+data Proposal { form: Form, paragraphs: List<Size>, is_exception: Bool, done: List<Repeat> }
+
+// "local authority" may have changed everywhere though "authority" hasn't, so some context is
+// tried.
+const max_context = 2
+
+// These bound the search, and the list of phrasings that the drafter is offered.
+const max_forms = 8
+const max_phrasings = 4
+
+// Returns the combination that takes in most of the edits, if any spans two lines. The repeats must
+// be in order.
+pub fn combine(text: Regulation, repeats: [Repeat]) -> Combination? {
+  proposals = shared_forms(text, repeats)
+    .flat_map(((form, able)) => proposals_for(text, form, able))
+    .filter(proposal => proposal.done.size > 1)
+    .sorted_by(
+      proposal => (-proposal.done.sum(repeat => repeat.edits.size), proposal.rough_length())
+    )
+  done = try proposals.first()?.done
+  expected = done.map(repeat => {
+    instruction.one_line(repeat.line, edits.made(text.lines[repeat.line], repeat.edits))
+  })
+
+  phrasings = proposals
+    .filter(proposal => proposal.done == done)
+    .first_items(max_phrasings)
+    .map(proposal => proposal.instruction(text))
+    .filter(candidate => candidate.has_effect(text, expected))
+  if phrasings.is_empty() { return none }
+  gist = done[0].edits[0].gist()
+  Combination {
+    phrasings: phrasings.sorted_by(candidate => phrasing.effort(candidate, gist)),
+    done,
+  }
+}
+
+// Returns the forms that most lines share, each with the edits that it can express.
+fn shared_forms(text: Regulation, repeats: [Repeat]) -> List<(Form, List<Repeat>)> {
+  var able = Map<Form, List<Repeat>>()
+  for repeat in repeats {
+    line = text.lines[repeat.line]
+    tokens = edits.tokens(line)
+    for one in repeat.edits {
+      for placed in phrasing.forms(line, tokens, one, max_context) {
+        edit found = able.get_or_insert(placed.form, [])
+        if found.last()?.line != repeat.line { found.push(Repeat { line: repeat.line, edits: [] }) }
+        found[found.size - 1].edits.push_unique(one)
+      }
+    }
+  }
+
+  var shared = able.filter_map((form, found) => {
+    if found.size > 1 and quotation.has_word(form.quoted) { (form, found) } else { none }
+  })
+
+  shared.sort_by(((form, found)) => (-found.size, form.quoted.size))
+  shared.truncate(max_forms)
+  shared
+}
+
+// Proposes scopes that keep clear of every line in which an occurrence has to stay.
+fn proposals_for(text: Regulation, form: Form, able: [Repeat]) -> List<Proposal> {
+  fitting =
+    able.filter(repeat => changes_every_occurrence(text.lines[repeat.line], form, repeat.edits))
+  if fitting.size < 2 { return [] }
+  var is_barred = text.lines.map(line => not quotation.occurrences(line, form.quoted).is_empty())
+  for repeat in fitting { is_barred[repeat.line] = false }
+
+  var listed = List<Size>(), excepted = List<Size>()
+  for repeat in fitting {
+    own = text.smallest_at(repeat.line)
+    if is_clear(text, own, is_barred) { add_unless_covered(edit listed, text, own) }
+  }
+
+  for line, barred in is_barred {
+    if barred {
+      add_unless_covered(edit excepted, text, text.smallest_at(line))
+    }
+  }
+
+  var scopes: List<(List<Size>, Bool)> = [(listed, false), (excepted, true)]
+  (first, last) = (fitting[0].line, fitting[fitting.size - 1].line)
+  around_all =
+    text.paragraphs.find_last_where(around => around.start <= first and last < around.end)
+  if around_all is some(index) and is_clear(text, index, is_barred) {
+    scopes.push_unique(([index], false))
+  }
+
+  scopes.map(((paragraphs, is_exception)) => {
+    done = fitting.filter(repeat => covers(text, paragraphs, repeat.line) != is_exception)
+    Proposal { form, paragraphs, is_exception, done }
+  })
+}
+
+fn changes_every_occurrence(line: Text, form: Form, made: [Edit]) -> Bool {
+  expected = instruction.one_line(0, edits.made(line, made))
+  wherever(:all_except([]), form).has_effect(Regulation.new([line]), [expected])
+}
+
+fn is_clear(text: Regulation, index: Size, is_barred: [Bool]) -> Bool {
+  paragraph = text.paragraphs[index]
+  not is_barred[paragraph.start..paragraph.end].has(true)
+}
+
+fn add_unless_covered(edit paragraphs: List<Size>, text: Regulation, index: Size) {
+  if not covers(text, paragraphs, text.paragraphs[index].start) { paragraphs.push(index) }
+}
+
+// The paragraphs are in order, and don't overlap.
+fn covers(text: Regulation, paragraphs: [Size], line: Size) -> Bool {
+  started = paragraphs.partition_point(index => text.paragraphs[index].start <= line)
+  started > 0 and line < text.paragraphs[paragraphs[started - 1]].end
+}
+
+// Citing is slow, so proposals are shortlisted by a guess at the length of their wording.
+fn Proposal.rough_length(self) -> Int {
+  2 * @form.quoted.size + 4 * @paragraphs.size + if @is_exception { 12 } else { 0 }
+}
+
+fn Proposal.instruction(self, text: Regulation) -> Instruction {
+  citations = @paragraphs.map(index => text.cite(index))
+  wherever(if @is_exception { :all_except(citations) } else { :paragraphs(citations) }, @form)
+}
+
+fn wherever(scope: Scope, form: Form) -> Instruction {
+  :amend_words(Amendment { scope, quoted: form.quoted, which: :wherever, change: form.change })
+}
