@@ -1,28 +1,32 @@
 // Composes the instructions that turn the original into the edited text. Each is applied as it's
 // written, so that the next one is worded for the text as it will then stand.
+import ./choices { Choices, Offer, Topic }
 import ./edits { Edit, Gist }
-import ./instruction { Extent, Instruction, Side }
+import ./instruction { Instruction, Side }
 import ./label
 import ./phrasing
 import ./plan { Passage }
 import ./regulation { Name, Regulation }
 import ./repeats { Repeat }
 import ./schedule { Entry, Schedule }
+import ./wording { Voice }
 
 type Composer {
   text: Regulation,  // as the instructions so far leave it
   edited: Regulation,
   passages: List<Passage>,
   sizes: List<Size>,  // how many lines each passage has in `text`
+  choices: read Choices,
   entries: List<Entry> = [],
+  topics: Set<Topic> = Set(),
 }
 
 // Returns none only if the composer has a bug, which the schedule's check has caught.
-pub fn compose(original: [Text], edited: [Text]) -> Schedule? {
+pub fn compose(original: [Text], edited: [Text], choices: Choices) -> Schedule? {
   (before, after) = (Regulation.new(original), Regulation.new(edited))
-  passages = plan.passages(before, after)
+  passages = plan.passages(before, after, choices)
   sizes = passages.map(passage => passage.before.size())
-  var composer = Composer { text: before, edited: after, passages, sizes }
+  var composer = Composer { text: before, edited: after, passages, sizes, choices }
   composer.combine_repeats()
   composer.amend_all()
   Schedule.checked(original, edited, composer.entries)
@@ -40,10 +44,10 @@ fn Composer.combine_repeats(edit self) {
   }
 
   for gist, indexes in passages_with {
-    if indexes.size < 2 { continue }
+    if indexes.size < 2 or @choices.is_separate(gist) { continue }
     passage_at = Map.of(indexes, index => (@passages[index].before.start, index))
     while repeats.combine(@text, @pending_repeats(gist, indexes)) is some(combination) {
-      @write(passage_at[combination.done[0].line], combination.phrasings)
+      @write(passage_at[combination.done[0].line], combination.phrasings, [offer_separate(gist)])
       for repeat in combination.done { @mark_done(passage_at[repeat.line], repeat.edits) }
     }
   }
@@ -104,7 +108,8 @@ fn Composer.finish(edit self, index: Size) {
 
   (position, number) =
     label.renumbering(@text.lines[line], wanted) else panic("only its number is left to change")
-  @write(index, [:renumber(@text.cite(@text.started_by(line)[position]), number)])
+  citation = @text.cite(@text.started_by(line)[position])
+  @write(index, [:renumber(citation, number)], @passages[index].offers)
 }
 
 // Writes a line's edits from left to right, each together with its repeats if that can be said.
@@ -112,7 +117,10 @@ fn Composer.amend_words(edit self, index: Size) {
   while @passages[index].method is :piecemeal(pending) and not pending.is_empty() {
     first = copy pending[0]
     alike = pending.filter(other => other.gist() == first.gist())
-    if alike.size > 1 and @try_edits(index, alike) { continue }
+    if alike.size > 1 and not @choices.is_separate(first.gist()) and @try_edits(index, alike) {
+      continue
+    }
+
     if not @try_edits(index, [first]) { @passages[index].method = :whole }
   }
 }
@@ -121,7 +129,11 @@ fn Composer.amend_words(edit self, index: Size) {
 fn Composer.try_edits(edit self, index: Size, made: [Edit]) -> Bool {
   phrasings = phrasing.phrasings(@text, @position(index), made)
   if phrasings.is_empty() { return false }
-  @write(index, phrasings)
+  gist = made[0].gist()
+  var offers = copy @passages[index].offers
+  if made.size > 1 { offers.insert(0, offer_separate(gist)) }
+  if @choices.is_separate(gist) { offers.insert(0, offer_combined(gist)) }
+  @write(index, phrasings, offers)
   @mark_done(index, made)
   true
 }
@@ -134,11 +146,42 @@ fn Composer.mark_done(edit self, index: Size, made: [Edit]) {
 // Returns where a passage now starts.
 fn Composer.position(self, index: Size) -> Size { @sizes[..index].sum() }
 
-// Writes the first of these instructions, which all have the same effect on a passage.
-fn Composer.write(edit self, index: Size, phrasings: [Instruction]) {
-  chosen = phrasings[0]
-  chosen.apply(edit @text) catch _ { panic("only instructions that apply are written") }
-  @entries.push(Entry { instruction: chosen, line: @passages[index].after.start })
+// Writes one of these instructions, which all have the same effect: the one that the drafter chose,
+// or else the first. `methods` are the offers that would change other instructions too.
+fn Composer.write(edit self, index: Size, phrasings: [Instruction], methods: [Offer]) {
+  wordings = phrasings.map(given => wording.of(given))
+  var topic = Topic { line: @passages[index].before.start, usual: wordings[0], twins: 0 }
+  while @topics.has(topic) { topic.twins += 1 }
+  _ = @topics.add(topic)
+
+  (position, voice) = chosen(phrasings, @choices.wordings.get(topic)) else (0, Voice.traditional)
+  labels = wordings + [wording.of(phrasings[position], :plain)]
+  offers = labels.map(text => Offer { label: text, choice: :wording(topic, text) }) + methods
+  phrasings[position].apply(edit @text) catch _ {
+    panic("only instructions that apply are written")
+  }
+
+  line = @passages[index].after.start
+  @entries.push(Entry { instruction: phrasings[position], voice, line, offers })
+}
+
+fn chosen(phrasings: [Instruction], wanted: Text?) -> (Size, Voice)? {
+  text = try wanted
+  for position, given in phrasings {
+    for voice in Voice.all {
+      if wording.of(given, voice) == text { return (position, voice) }
+    }
+  }
+
+  none
+}
+
+fn offer_separate(gist: Gist) -> Offer {
+  Offer { label: "Give each place its own instruction", choice: :keep_separate(gist, true) }
+}
+
+fn offer_combined(gist: Gist) -> Offer {
+  Offer { label: "Combine it with its repeats", choice: :keep_separate(gist, false) }
 }
 
 // Omits a passage's lines a paragraph at a time, and substitutes its new lines for the last.
@@ -146,24 +189,18 @@ fn Composer.replace(edit self, index: Size) {
   (start, after) = (@position(index), @passages[index].after)
   lines = copy @edited.lines[after.start..after.end]
   var left = @sizes[index]
-  if left == 0 { @write(index, @insertions(start, lines, after.start)) }
+  if left == 0 {
+    @write(index, @insertions(start, lines, after.start), @passages[index].offers)
+  }
+
   while left > 0 {
-    (extent, size) = @largest_extent(start, left)
+    (extent, size) = instruction.largest_extent(@text, start, left)
     left -= size
-    @write(index, [:replace(extent, if left == 0 { copy lines } else { [] })])
+    replacement = if left == 0 { copy lines } else { [] }
+    @write(index, [:replace(extent, replacement)], @passages[index].offers)
   }
 
   @sizes[index] = after.size()
-}
-
-// Returns the most that one citation can cover of the `size` lines from `start`, and its size.
-fn Composer.largest_extent(self, start: Size, size: Size) -> (Extent, Size) {
-  for index in @text.started_by(start) {
-    covered = @text.paragraphs[index].end - start
-    if covered <= size { return (:whole(@text.cite(index)), covered) }
-  }
-
-  (:opening(@text.cite_line(start)), 1)
 }
 
 // Returns the ways to insert lines at a position. The best follows a paragraph of their own depth.

@@ -3,13 +3,13 @@ import ./lines
 import ./reader
 import ./samples { Sample }
 
-fn composed(original: [Text], edited: [Text]) -> Schedule {
-  compose(original, edited) else panic("the instructions failed their check")
+fn composed(original: [Text], edited: [Text], chosen: Choices = Choices {}) -> Schedule {
+  compose(original, edited, chosen) else panic("the instructions failed their check")
 }
 
 // Returns the instructions for two texts, one to a line, with what's set out after a slash.
-fn said(original: Str, edited: Str) -> List<Text> {
-  composed(lines.of(original), lines.of(edited)).entries
+fn said(original: Str, edited: Str, chosen: Choices = Choices {}) -> List<Text> {
+  composed(lines.of(original), lines.of(edited), chosen).entries
     .map(entry => { entry.text().replace("\n    ", " / ") })
 }
 
@@ -208,4 +208,63 @@ test "the instructions give the edited text, whatever its characters" (a: Text, 
   (original, edited) =
     (lines.of("1. Keep these {a} words {b}"), lines.of("1. Keep these {c} words {b}"))
   expect_exact(composed(original, edited), original, edited)
+}
+
+// Takes the first offer, for any instruction, whose label has these words.
+fn choose(edit chosen: Choices, original: Str, edited: Str, words: Str) {
+  offers =
+    composed(lines.of(original), lines.of(edited), chosen).entries.flat_map(entry => entry.offers)
+  chosen.make(
+    offers.first_where(offer => offer.label.contains(words))?.choice else panic("no {words}")
+  )
+}
+
+test "a chosen phrasing lasts through other edits" {
+  var chosen = Choices {}
+  edited = notices.replace("notice to the owner", "notice in writing to the owner")
+  choose(edit chosen, notices, edited, "after the second")
+  choose(edit chosen, notices, edited, "add “in writing”")
+  expect said(notices, edited.replace("keeper", "finder"), chosen) == [
+    "In paragraph 4, for “keeper”, substitute “finder”.",
+    "In paragraph 4, add “in writing” after the second occurrence of “notice”.",
+  ]
+}
+
+test "a line or a paragraph can be replaced, and then amended piecemeal again" {
+  var chosen = Choices {}
+  edited = list.replace("bowl.", "bowl; and\n(c) food.")
+  choose(edit chosen, list, edited, "Replace paragraph 2(b) as")
+  expect said(list, edited, chosen)[0] == "For paragraph 2(b), substitute— / (b) a bowl; and"
+  choose(edit chosen, list, edited, "Replace paragraph 2 as")
+  expect said(list, edited, chosen).size == 1
+  for _ in 0..2 { choose(edit chosen, list, edited, "one at a time") }
+  expect said(list, edited, chosen) == said(list, edited)
+}
+
+test "repeats can be separated, and combined again" {
+  var chosen = Choices {}
+  edited = list.replace(" a ", " one ")
+  choose(edit chosen, list, edited, "its own instruction")
+  expect said(list, edited, chosen) == [
+    "In paragraph 2(a), for “a”, substitute “one”.",
+    "In paragraph 2(b), for “a”, substitute “one”.",
+  ]
+  choose(edit chosen, list, edited, "Combine")
+  expect said(list, edited, chosen) == said(list, edited)
+}
+
+test "every instruction has another phrasing, and any choices give the edited text" (seed: u64) {
+  sample = samples.seeded(seed)
+  (original, edited) = (sample.original(), sample.edited())
+  var rng = random.new(seed), chosen = Choices {}, made = composed(original, edited)
+  for _ in 0..12 {
+    expect made.entries.all(entry => entry.offers.any(offer => offer.label != entry.text()))
+    at = rng.below(max(made.entries.size, 1))
+    offers = made.entries.get(at)?.offers else return
+    offer = copy offers[rng.below(offers.size)]
+    chosen.make(offer.choice)
+    made = composed(original, edited, chosen)
+    expect_exact(made, original, edited)
+    if offer.choice is :wording(_, _) { expect made.entries[at].text() == offer.label }
+  }
 }

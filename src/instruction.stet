@@ -75,6 +75,16 @@ pub fn one_line(at: Size, take line: Text) -> Splice {
   Splice { start: at, end: at + 1, lines: [line] }
 }
 
+// Returns the most that one citation can cover of the `size` lines from `start`, and its size.
+pub fn largest_extent(text: Regulation, start: Size, size: Size) -> (Extent, Size) {
+  for index in text.started_by(start) {
+    covered = text.paragraphs[index].end - start
+    if covered <= size { return (:whole(text.cite(index)), covered) }
+  }
+
+  (:opening(text.cite_line(start)), 1)
+}
+
 // Returns every occurrence of the quoted words in the scope, in order.
 pub fn Scope.occurrences(self, text: Regulation, quoted: Str) -> List<Place> {
   cited = @citations().map(citation => text.find(citation))

@@ -1,9 +1,12 @@
 // Divides the two texts into matching passages, and decides how each is to be amended.
 import ./align
+import ./choices { Choices, Offer, Part }
 import ./edits { Edit, Gist }
+import ./instruction
 import ./label
 import ./quotation
 import ./regulation { Regulation }
+import ./wording
 
 // The lines `start..end`.
 pub data Span { start: Size, end: Size } where start <= end
@@ -11,8 +14,12 @@ pub data Span { start: Size, end: Size } where start <= end
 // A passage that's amended piecemeal is one line, which may be renumbered too.
 pub type Method = keep | whole | piecemeal(List<Edit>)
 
-// Lines of the original, and the lines of the edited text that take their place.
-pub data Passage { before: Span, after: Span, method: Method }
+// Lines of the original, and the lines of the edited text that take their place. `offers` are the
+// other methods that the drafter could choose for it.
+pub data Passage { before: Span, after: Span, method: Method, offers: List<Offer> = [] }
+
+// A run of passages that make up the paragraph at this position in the original's outline.
+data Run { paragraph: Size, passages: [Passage] }
 
 // How much of a passage piecemeal instructions would disturb.
 data Upheaval { changes: Size, words_lost: Size, words: Size }
@@ -23,6 +30,7 @@ data Frequency { times: Size = 0, lines: Size = 0 }
 type Planner {
   original: read Regulation,
   edited: read Regulation,
+  choices: read Choices,
   frequencies: Map<Gist, Frequency>,
 }
 
@@ -34,33 +42,73 @@ pub fn Span.size(self) -> Size { @end - @start }
 fn Passage.is_pair(self) -> Bool { @before.size() == 1 and @after.size() == 1 }
 
 // Returns passages that cover both texts, in order.
-pub fn passages(original: Regulation, edited: Regulation) -> List<Passage> {
+pub fn passages(original: Regulation, edited: Regulation, choices: Choices) -> List<Passage> {
   lines = line_by_line(original.lines, edited.lines)
-  planner = Planner { original, edited, frequencies: count_edits(lines) }
-  decided = lines.map(passage => planner.decide_line(passage))
-  var found = List<Passage>(), next: Size = 0
-  while next < decided.size {
-    rewritten = planner.enclosing(decided[next..]).first_where(run => planner.is_rewritten(run))
-    found.push(if rewritten is some(run) { merged(run) } else { decided[next] })
-    next += rewritten?.size else 1
+  planner = Planner { original, edited, choices, frequencies: count_edits(lines) }
+  finest = lines.map(passage => planner.with_joined_edits(passage))
+
+  // A paragraph is judged by its lines' usual methods, so that one choice doesn't set off another.
+  usual = finest.map(passage => Passage { ..passage, method: planner.usual_method(passage) })
+  var found = List<Passage>(), offers = List.filled(finest.size, List<Offer>()), next: Size = 0
+  while next < finest.size {
+    var passage = planner.decide_line(finest[next], usual[next].method), size: Size = 1
+    for run in planner.enclosing(usual[next..]) {
+      part: Part = :paragraph(run.paragraph)
+      if choices.wholes.get(part) else planner.is_rewritten(run.passages) {
+        (passage, size) = (merged(run.passages), run.passages.size)
+        passage.offers.push(offer_piecemeal(part))
+        break
+      }
+
+      offer = offer_whole(part, wording.paragraph(original.cite(run.paragraph)))
+      for edit inside in offers[next..next + run.passages.size] { inside.insert(0, copy offer) }
+    }
+
+    passage.offers.extend(offers[next])
+    found.push(passage)
+    next += size
   }
 
   found
 }
 
-fn Planner.decide_line(self, passage: Passage) -> Passage {
+fn Planner.with_joined_edits(self, passage: Passage) -> Passage {
   :piecemeal(raw) = passage.method else return passage
   line = @original.lines[passage.before.start]
   joined = edits.joined(line, raw, one => frequency(@frequencies, one).times > 1)
-  piecemeal = Passage { ..passage, method: :piecemeal(joined) }
-  is_clear = joined.all(one => one.is_quotable()) and not @upheaval([piecemeal]).is_hard_to_read()
-  if is_clear { piecemeal } else { Passage { ..passage, method: :whole } }
+  method: Method = if joined.all(one => one.is_quotable()) { :piecemeal(joined) } else { :whole }
+  Passage { ..passage, method }
+}
+
+fn Planner.usual_method(self, passage: Passage) -> Method {
+  is_hard = passage.method is :piecemeal(_) and @upheaval([passage]).is_hard_to_read()
+  if is_hard { :whole } else { passage.method }
+}
+
+// Settles the method of a line that could be amended either way.
+fn Planner.decide_line(self, finest: Passage, usual: Method) -> Passage {
+  if finest.method is not :piecemeal(_) { return finest }
+  line = finest.before.start
+  if @choices.wholes.get(:line(line)) else (usual is :whole) {
+    return Passage { ..finest, method: :whole, offers: [offer_piecemeal(:line(line))] }
+  }
+
+  (extent, _) = instruction.largest_extent(@original, line, 1)
+  Passage { ..finest, offers: [offer_whole(:line(line), wording.extent(extent))] }
+}
+
+fn offer_whole(part: Part, name: Str) -> Offer {
+  Offer { label: "Replace {name} as a whole", choice: :replace_whole(part, true) }
+}
+
+fn offer_piecemeal(part: Part) -> Offer {
+  Offer { label: "Make its changes one at a time", choice: :replace_whole(part, false) }
 }
 
 // Returns the runs at the start of `rest` that are one paragraph in both texts, with more than one
 // of its lines changed. The outermost paragraph comes first.
-fn Planner.enclosing(self, rest: [Passage]) -> List<[Passage]> {
-  var runs = List<[Passage]>()
+fn Planner.enclosing(self, rest: [Passage]) -> List<Run> {
+  var runs = List<Run>()
   head = rest[0]
   for index in @original.started_by(head.before.start) {
     paragraph = @original.paragraphs[index]
@@ -77,7 +125,9 @@ fn Planner.enclosing(self, rest: [Passage]) -> List<[Passage]> {
 
     run = rest[..last + 1]
     is_exact = run[last].before.end == paragraph.end and run[last].after.end == successor.end
-    if is_exact and run.count(passage => passage.method is not :keep) > 1 { runs.push(run) }
+    if is_exact and run.count(passage => passage.method is not :keep) > 1 {
+      runs.push(Run { paragraph: index, passages: run })
+    }
   }
 
   runs

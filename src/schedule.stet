@@ -1,12 +1,15 @@
 // A list of instructions that is known to turn one text into another. The composer is clever and
 // unproved, so nothing that it makes is shown or exported until it has passed the check here.
+import ./choices { Offer }
 import ./instruction { Instruction }
 import ./regulation { Regulation }
-import ./wording
+import ./wording { Voice }
 
 pub data Entry {
   instruction: Instruction,
-  line: Size,  // the first line of the edited text that it's about
+  voice: Voice = :traditional,
+  line: Size,                // the first line of the edited text that it's about
+  offers: List<Offer> = [],  // the ways to phrase it, including the one that it has
 }
 
 pub type Schedule {
@@ -34,7 +37,7 @@ pub fn outcome(original: [Text], entries: [Entry]) -> List<Text>? {
   text.lines
 }
 
-pub fn Entry.text(self) -> Text { wording.of(@instruction) }
+pub fn Entry.text(self) -> Text { wording.of(@instruction, @voice) }
 
 // Returns the numbered list, as it's exported.
 pub fn Schedule.text(self) -> Text {

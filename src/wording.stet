@@ -46,7 +46,7 @@ pub fn paragraph(citation: Citation) -> Text {
   }
 }
 
-fn extent(part: Extent) -> Text {
+pub fn extent(part: Extent) -> Text {
   match part {
     :whole(citation) => paragraph(citation)
     :opening(citation) => "the number and opening words of {paragraph(citation)}"
