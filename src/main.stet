@@ -32,7 +32,7 @@ fn run_on_screen(edit text: List<Text>) -> ui.Ending {
 
 fn main() -> u8 {
   options = cli.read<Options>("amend") catch e { return cli.report(e) }
-  var text = lines.of(io.read_text(options.regulation.path())) catch e {
+  var text = lines.of_file(io.read_text(options.regulation.path())) catch e {
     return io.report(1, "amend: {e}")
   }
 
