@@ -1,11 +1,12 @@
 // amend REGULATION
 //
-// Shows a regulation on the terminal until the user quits.
+// Edits a regulation on the terminal until the user quits.
 import cli
 import io
 import screen_io { ScreenIo }
 import terminal
 import extra/term_ui as ui
+import ./app { App }
 import ./lines
 import ./view
 
@@ -18,10 +19,10 @@ Options is cli.Cli { regulation as "REGULATION" }
 const time_to_stop = 5s
 
 // Takes over the terminal, runs the view until it ends, and then puts the terminal back.
-fn run_on_screen(edit text: List<Text>) -> ui.Ending {
+fn run_on_screen(edit state: App) -> ui.Ending {
   (ending, received) = terminal.full_screen(time_to_stop, screen => with ScreenIo = screen.io() {
-    ui.run(edit text, (edit shown, edit provider) => with ui.View = edit provider {
-      view.show(shown)
+    ui.run(edit state, (edit next, edit provider) => with ui.View = edit provider {
+      view.show(edit next)
     })
   })
 
@@ -32,11 +33,12 @@ fn run_on_screen(edit text: List<Text>) -> ui.Ending {
 
 fn main() -> u8 {
   options = cli.read<Options>("amend") catch e { return cli.report(e) }
-  var text = lines.of_file(io.read_text(options.regulation.path())) catch e {
+  original = lines.of_file(io.read_text(options.regulation.path())) catch e {
     return io.report(1, "amend: {e}")
   }
 
-  ending = run_on_screen(edit text) catch e {
+  var state = App.new(original, original)
+  ending = run_on_screen(edit state) catch e {
     return io.report(1, "amend: can't use the terminal: {e}")
   }
 
