@@ -1,14 +1,30 @@
 // What the screen shows, and what each key does. This runs again after every key or timer.
 import extra/term_ui as ui
-import extra/tui { Event }
+import extra/tui { Event, Run, Style }
 import ./app { App }
 
 const rows_per_wheel_turn = 3
+const typing_pause = 80ms
+
+const quoted_style = Style { color: :cyan }
+const faint = Style { dim: true }
 
 pub fn show(edit state: App) {
-  ui.panel("Regulation", width: :fill, height: :fill, () => text_pane(edit state))
+  if state.is_stale() and ui.after("compose {state.draft.revision}", typing_pause) {
+    state.catch_up()
+  }
+
+  ui.row(height: :fill, () => {
+    ui.panel("Regulation", width: :weighted(5), height: :fill, () => text_pane(edit state))
+    ui.panel("Instructions", width: :weighted(4), height: :fill, padding: (1, 0), () => {
+      instruction_pane(edit state)
+    })
+  })
+
+  if ui.is_pressed(:char('p'), mods: :ctrl, help: "phrasing") { state.open_phrasings() }
   if ui.is_pressed(:char('q'), mods: :ctrl, help: "quit") { ui.quit() }
   ui.key_help()
+  if state.dialog is some(:phrasings(selected)) { phrasings_dialog(edit state, selected) }
 }
 
 fn text_pane(edit state: App) {
@@ -27,10 +43,11 @@ fn handle_text_event(edit state: App, event: Event) -> Bool {
   } else if event is :mouse(mouse) and mouse.act is :press(:left) {
     state.page.click(edit state.draft, mouse.column, mouse.row)
     ui.focus("text")
-  } else {
-    return state.draft.handle(event)
+  } else if not state.draft.handle(event) {
+    return false
   }
 
+  state.follow_cursor()
   true
 }
 
@@ -44,4 +61,66 @@ fn rows_moved(event: Event, page: Int) -> Int? {
     :mouse(mouse) if mouse.act is :scroll_down => rows_per_wheel_turn
     else => none
   }
+}
+
+fn instruction_pane(edit state: App) {
+  entries = state.entries() else return ui.text(app.failed_check, style: ui.theme().error)
+  if entries.is_empty() {
+    return ui.text("Edit the regulation, and its instructions will appear here.", style: faint)
+  }
+
+  number_width = "{entries.size}.".size
+  selected = ui.list("instructions", entries.size, state.selected, index => ui.row(gap: 1, () => {
+    ui.label("{index + 1}.", style: faint, align: :right, width: :fixed(number_width))
+    instruction_text(entries[index].text())
+  }))
+
+  if selected != state.selected { state.select(selected) }
+  if ui.is_pressed(:enter) { state.open_phrasings() }
+  if ui.is_pressed(:escape) { ui.focus("text") }
+}
+
+fn phrasings_dialog(edit state: App, selected: Size) {
+  offers = copy state.selected_entry()?.offers else return
+  ui.dialog(
+    "phrasings",
+    "Phrasings of instruction {state.selected + 1}",
+    width: :percent(80),
+    height: :percent(70),
+    () => {
+      now = ui.list("offers", offers.size, selected, index => ui.row(gap: 1, () => {
+        ui.label(if offers[index].choice is :wording(_, _) { "•" } else { "→" }, width: :fixed(1))
+        instruction_text(offers[index].label)
+      }))
+
+      if now != selected { state.dialog = :phrasings(now) }
+      if ui.is_pressed(:enter, help: "use this") { state.take_offer(now) }
+      if ui.is_pressed(:escape, help: "leave it") { state.dialog = none }
+      ui.key_help()
+    },
+  )
+}
+
+// Shows an instruction with the regulation's words in color.
+fn instruction_text(english: Str) {
+  lines = english.split('\n').list()
+  ui.column(width: :fill, () => {
+    ui.styled_text(with_quotations_picked_out(lines[0]))
+    for line in lines[1..] {
+      ui.column(padding: (2, 0), () => ui.text(line.trim_start(), style: quoted_style))
+    }
+  })
+}
+
+fn with_quotations_picked_out(sentence: Str) -> List<Run> {
+  var runs = List<Run>(), open = 0
+  for char in sentence.chars {
+    if char == '“' { open += 1 }
+    style = if open > 0 { quoted_style } else { Style {} }
+    if runs.last()?.style != style { runs.push(Run { text: "", style }) }
+    runs[runs.size - 1].text.push_char(char)
+    if char == '”' { open -= 1 }
+  }
+
+  runs
 }

@@ -1,5 +1,6 @@
 // A Session runs the view with no terminal.
 import ./lines
+import ./schedule
 
 const sample: List<Text> = [
   "3. Keep dogs in.",
@@ -9,8 +10,12 @@ const sample: List<Text> = [
 
 const up = "\x1b[A"
 const down = "\x1b[B"
+const left = "\x1b[D"
 const right = "\x1b[C"
 const end = "\x1b[F"
+const escape = "\x1b"
+const ctrl_p = "\x10"
+const ctrl_z = "\x1a"
 const page_down = "\x1b[6~"
 
 type Desk { state: App, session: ui.Session }
@@ -26,11 +31,15 @@ fn Desk.frame(edit self) -> tui.Frame {
   @session.render((edit provider) => with ui.View = edit provider { show(edit state) })
 }
 
-// Returns the screen after these keys.
+// Returns the screen after these keys and a pause.
 fn Desk.press(edit self, keys: Str) -> Text {
   @session.send_keys(keys)
+  _ = @frame()
+  @session.advance(1s)
   @frame().text()
 }
+
+fn Desk.instructions(self) -> List<Text> { (@state.entries() else []).map(entry => entry.text()) }
 
 fn Desk.lines(self) -> List<Text> { @state.draft.edited.value }
 
@@ -42,7 +51,7 @@ test "the regulation is laid out, and changed lines are marked" {
 }
 
 test "Up and Down go by rows, skip the gaps between paragraphs and keep their column" {
-  var at = desk(size: (40, 20))
+  var at = desk(size: (70, 20))
   _ = at.press("{right.repeat(3)}{down}A{down.repeat(9)}{end}B{up.repeat(9)}C")
   expect at.lines()[1].starts_with("4. AThe") and at.lines()[2] == "(a) by post.B"
   expect at.lines()[0].contains("C")
@@ -58,6 +67,71 @@ test "the text scrolls to keep the cursor in view" {
   var at = desk(List.filled_by(200, n => "{n + 1}. Rule."))
   screen = at.press("{page_down.repeat(5)}{end}!")
   expect screen.contains("Rule.!") and not screen.contains(" 1. Rule.")
+}
+
+// Types "in writing" after the second "notice" of paragraph 4.
+fn in_writing() -> Text { "{down}{end}{left.repeat(14)} in writing" }
+
+test "instructions appear as she types, and go when she undoes it" {
+  var at = desk(size: (180, 20))
+  expect at.press(in_writing())
+    .contains("1. In paragraph 4, after “then notice”, insert “in writing”.")
+  expect at.press(ctrl_z.repeat(3)).contains("its instructions will appear here")
+}
+
+test "she chooses another phrasing for the instruction at the cursor" {
+  var at = desk()
+  screen = at.press("{end}!{in_writing()}{ctrl_p}")
+  expect screen.contains("Phrasings of instruction 2") and screen.contains("Replace the number")
+  offers = at.state.selected_entry()?.offers else []
+  wanted = offers.find_where(offer => offer.label.contains("after the second")) else 0
+  _ = at.press("{down.repeat(wanted)}\r")
+  expect at.instructions()[1]
+    == "In paragraph 4, after the second occurrence of “notice”, insert “in writing”."
+}
+
+test "leaving the phrasings changes nothing" {
+  var at = desk()
+  _ = at.press(in_writing())
+  before = at.instructions()
+  _ = at.press("{ctrl_p}{down}")
+  expect not at.press(escape).contains("Phrasings") and at.instructions() == before
+}
+
+test "selecting an instruction goes to its paragraph" {
+  var at = desk()
+  _ = at.press("{end}!{in_writing()}")
+  _ = at.press("\t{up}")
+  expect at.state.draft.cursor().0 == 0
+  expect at.press("\r").contains("Phrasings of instruction 1")
+}
+
+test "whatever she does, the instructions shown after a pause are for her text" (steps: List<u8>) {
+  keys: List<Text> = [
+    up,
+    down,
+    right,
+    end,
+    escape,
+    ctrl_p,
+    ctrl_z,
+    "\t",
+    "\r",
+    "\x7f",
+    "\x0b",
+    "a",
+    " the ",
+    "5. ",
+  ]
+  var at = desk()
+  for step in steps.first_items(60) {
+    at.session.send_keys(keys[step % keys.size], uses_alt: false)
+    _ = at.frame()
+    if step > 128 { _ = at.press("") }
+  }
+
+  _ = at.press("")
+  expect schedule.outcome(sample, at.state.entries() else []) == at.lines()
 }
 
 test "the cursor is on the screen after any keys" (text: Text, events: List<Event>, width: u8) {
