@@ -7,14 +7,21 @@ import ./schedule { Entry, Schedule }
 
 pub const failed_check = "The instructions failed their check, which is a bug in this program."
 
-pub type Dialog = phrasings(selected: Size)
+pub type Dialog = phrasings(selected: Size) | quit
+pub type Notice = news(Text) | warning(Text)
+
+// Asks for the draft to be saved, and for what else is to follow if that works.
+pub data Request { exports: Bool = false, quits: Bool = false }
 
 pub type App {
   pub draft: Draft,
   pub page: Page = Page.new(),
   pub dialog: Dialog? = none,
+  pub notice: Notice? = none,
   pub readonly selected: Size = 0,  // an instruction
   choices: Choices = Choices {},
+  saved: Frozen<List<Text>>,
+  pub readonly has_unexported_choices: Bool = false,
 
   // Composing waits for a pause in the typing, so what's shown may be for an earlier revision.
   shown: Frozen<Schedule>? = none,
@@ -22,7 +29,7 @@ pub type App {
 }
 
 pub fn App.new(original: [Text], edited: [Text]) -> App {
-  var state = App { draft: Draft.new(original, edited) }
+  var state = App { draft: Draft.new(original, edited), saved: Frozen.of(copy edited) }
   state.recompose()
   state
 }
@@ -38,6 +45,12 @@ pub fn App.entries(self) -> [Entry]? {
 }
 
 pub fn App.selected_entry(self) -> read Entry? { (try @entries()).get(@selected) }
+
+pub fn App.has_unsaved_edits(self) -> Bool { @draft.edited.value != @saved.value }
+
+pub fn App.mark_saved(edit self) { @saved = @draft.edited }
+
+pub fn App.mark_exported(edit self) { @has_unexported_choices = false }
 
 pub fn App.is_stale(self) -> Bool { @shown_revision != @draft.revision }
 
@@ -76,6 +89,7 @@ pub fn App.take_offer(edit self, index: Size) {
   entry = @selected_entry() else panic("phrasings are only offered for an instruction")
   (line, choice) = (entry.line, copy entry.offers[index].choice)
   @choices.make(choice)
+  @has_unexported_choices = true
   @dialog = none
   @recompose()
 

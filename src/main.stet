@@ -1,28 +1,71 @@
-// amend REGULATION
+// amend REGULATION [--draft FILE] [--out FILE]
 //
-// Edits a regulation on the terminal until the user quits.
+// Edits a copy of a regulation on the terminal, and exports the changes as amending instructions.
 import cli
 import io
+import printf
 import screen_io { ScreenIo }
+import system
 import terminal
 import extra/term_ui as ui
-import ./app { App }
-import ./lines
+import ./app { App, Request }
+import ./files { Paths }
 import ./view
 
-// Turns your edits to a regulation into amending instructions.
-data Options { regulation: cli.File }
+// Turns your edits to a regulation into amending instructions. The regulation itself isn't changed.
+data Options {
+  regulation: cli.File,
+  draft: cli.File?,  // where the edited text is kept (default: ./NAME.draft.txt)
+  out: cli.File?,    // where the instructions are exported (default: ./NAME.amendments.txt)
+}
 
 Options is cli.Cli { regulation as "REGULATION" }
+
+// `stored` is what the draft's file last held. Once she's been told that something else changed the
+// file, the next save `overwrites` it.
+type State { app: App, stored: Text?, overwrites: Bool = false }
 
 // How long the program has to finish after a signal such as SIGTERM.
 const time_to_stop = 5s
 
+fn main() -> u8 {
+  options = cli.read<Options>("amend") catch e { return cli.report(e) }
+  name = stem(options.regulation.text())
+  places = Paths {
+    regulation: options.regulation.path(),
+    draft: options.draft?.path() else "./{name}.draft.txt",
+    instructions: options.out?.path() else "./{name}.amendments.txt",
+  }
+
+  opened = files.open(places) catch e {
+    return match e {
+      io.Error(reason) => io.report(1, "amend: {reason}")
+      files.Problem(problem) => io.report(1, "amend: {system.unquoted_line(problem.message)}")
+    }
+  }
+
+  var state = State { app: App.new(opened.original, opened.edited), stored: opened.stored }
+  if state.stored is not none {
+    state.app.notice = :news("Carrying on from {places.draft.display()}")
+  }
+
+  ending = run_on_screen(places, edit state) catch e {
+    _ = rescue(places, edit state)
+    return io.report(1, "amend: can't use the terminal: {e}")
+  }
+
+  if ending is :quit { 0 } else { rescue(places, edit state) }
+}
+
+// Returns a file's name, without its folder or ".txt".
+fn stem(path: Str) -> Str { (path.cut_last('/').1 else path).trim_suffix(".txt") }
+
 // Takes over the terminal, runs the view until it ends, and then puts the terminal back.
-fn run_on_screen(edit state: App) -> ui.Ending {
+fn run_on_screen(places: Paths, edit state: State) -> ui.Ending {
   (ending, received) = terminal.full_screen(time_to_stop, screen => with ScreenIo = screen.io() {
-    ui.run(edit state, (edit next, edit provider) => with ui.View = edit provider {
-      view.show(edit next)
+    options = ui.Options { theme: view.theme }
+    ui.run(edit state, options, (edit next, edit provider) => with ui.View = edit provider {
+      if view.show(edit next.app) is some(request) { carry_out(request, places, edit next) }
     })
   })
 
@@ -31,19 +74,62 @@ fn run_on_screen(edit state: App) -> ui.Ending {
   ending
 }
 
-fn main() -> u8 {
-  options = cli.read<Options>("amend") catch e { return cli.report(e) }
-  original = lines.of_file(io.read_text(options.regulation.path())) catch e {
-    return io.report(1, "amend: {e}")
+// An export saves the draft too, so that the two files match.
+fn carry_out(request: Request, places: Paths, edit state: State) {
+  if not save(places, edit state) { return }
+  if request.exports and not export(places, edit state.app) { return }
+  if request.quits { ui.quit() }
+}
+
+fn save(places: Paths, edit state: State) -> Bool {
+  files.save_draft(
+    places,
+    state.app.draft.edited.value,
+    edit state.stored,
+    state.overwrites,
+  ) catch e {
+    state.overwrites = e is files.Problem(:draft_changed)
+    state.app.notice = :warning(match e {
+      io.Error(reason) => "Not saved: {reason}"
+      files.Problem(:draft_changed) =>
+        "Not saved: its file has changed. Save again to overwrite it."
+      files.Problem(problem) => "Not saved: {problem.message}"
+    })
+
+    return false
   }
 
-  var state = App.new(original, original)
-  ending = run_on_screen(edit state) catch e {
-    return io.report(1, "amend: can't use the terminal: {e}")
+  state.overwrites = false
+  state.app.mark_saved()
+  state.app.notice = :news("Saved the draft in {places.draft.display()}")
+  true
+}
+
+fn export(places: Paths, edit state: App) -> Bool {
+  instructions = state.schedule() else {
+    state.notice = :warning("Not exported. {app.failed_check}")
+    return false
   }
 
-  match ending {
-    :quit => 0
-    :interrupted => 130  // as a shell reports Ctrl-C
+  files.export(places, instructions) catch e {
+    state.notice = :warning(match e {
+      io.Error(reason) => "Not exported: {reason}"
+      files.Problem(problem) => "Not exported: {problem.message}"
+    })
+
+    return false
   }
+
+  state.mark_exported()
+  count = instructions.entries.size.with_noun("instruction", "instructions")
+  state.notice = :news("Exported {count} to {places.instructions.display()}")
+  true
+}
+
+// Keeps her edits when the program ends without asking her, and returns the exit code.
+fn rescue(places: Paths, edit state: State) -> u8 {
+  state.overwrites = false
+  if not state.app.has_unsaved_edits() or save(places, edit state) { return 130 }
+  for line in state.app.draft.edited.value { Console.print(printf.replace_control_chars(line)) }
+  io.report(1, "amend: the draft couldn't be saved, so it's printed above")
 }

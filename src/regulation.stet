@@ -30,6 +30,17 @@ pub fn Regulation.splice(edit self, splice: Splice) {
   if not keeps_outline { @paragraphs = outline.of(@lines) }
 }
 
+// Returns the text for a file: sub-paragraphs are indented, and other lines follow a blank one.
+pub fn Regulation.laid_out(self) -> Text {
+  var text = ""
+  for at, depth in outline.depths(@paragraphs) {
+    if at > 0 and depth == 0 { text.add("\n") }
+    text.add("{"    ".repeat(depth)}{@lines[at]}\n")
+  }
+
+  text
+}
+
 // Returns the paragraph that a citation means, and refuses to guess between two.
 pub fn Regulation.find(self, citation: Citation) -> Paragraph {
   named = @all_named(citation.name)

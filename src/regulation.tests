@@ -1,3 +1,5 @@
+import ./lines
+
 const sample: List<Text> = [
   "The Dog Regulations",
   "1.—(1) Here—",
@@ -44,4 +46,11 @@ test "a splice keeps the outline up to date" {
   at = each(0..sample.size)
   text.splice(Splice { start: at, end: at + each(0, 1), lines: [sample[each(0..sample.size)]] })
   expect text.paragraphs == outline.of(text.lines)
+}
+
+test "a regulation that's laid out reads back the same" (text: Text) {
+  expect Regulation.new(sample[..3]).laid_out()
+    == "The Dog Regulations\n\n1.—(1) Here—\n        “guide dog” means a trained dog;\n"
+  given = sample + lines.of(text)
+  expect lines.of_file(Regulation.new(given).laid_out()) == given
 }

@@ -1,7 +1,7 @@
 // What the screen shows, and what each key does. This runs again after every key or timer.
 import extra/term_ui as ui
 import extra/tui { Event, Run, Style }
-import ./app { App }
+import ./app { App, Request }
 
 const rows_per_wheel_turn = 3
 const typing_pause = 80ms
@@ -9,22 +9,80 @@ const typing_pause = 80ms
 const quoted_style = Style { color: :cyan }
 const faint = Style { dim: true }
 
-pub fn show(edit state: App) {
+pub const theme = ui.Theme { inactive_selection: Style { bold: true } }
+
+// Returns what the drafter has asked to have done with her files.
+pub fn show(edit state: App) -> Request? {
+  // A notice stays until the next key.
+  ui.intercept_keys(_ => {
+    state.notice = none
+    false
+  })
+
   if state.is_stale() and ui.after("compose {state.draft.revision}", typing_pause) {
     state.catch_up()
   }
 
   ui.row(height: :fill, () => {
-    ui.panel("Regulation", width: :weighted(5), height: :fill, () => text_pane(edit state))
+    title = if state.has_unsaved_edits() { "Regulation (not saved)" } else { "Regulation" }
+    ui.panel(title, width: :weighted(5), height: :fill, () => text_pane(edit state))
     ui.panel("Instructions", width: :weighted(4), height: :fill, padding: (1, 0), () => {
       instruction_pane(edit state)
     })
   })
 
+  request = shortcuts(edit state)
+  match state.notice {
+    none => ui.key_help()
+    some(:news(text)) => ui.text(text, style: Style { color: :green })
+    some(:warning(text)) => ui.text(text, style: Style { color: :red, bold: true })
+  }
+
+  match state.dialog {
+    none => {}
+    some(:phrasings(selected)) => phrasings_dialog(edit state, selected)
+    some(:quit) => return quit_dialog(edit state) else request
+  }
+
+  request
+}
+
+fn shortcuts(edit state: App) -> Request? {
+  var request: Request? = none
   if ui.is_pressed(:char('p'), mods: :ctrl, help: "phrasing") { state.open_phrasings() }
-  if ui.is_pressed(:char('q'), mods: :ctrl, help: "quit") { ui.quit() }
-  ui.key_help()
-  if state.dialog is some(:phrasings(selected)) { phrasings_dialog(edit state, selected) }
+  if ui.is_pressed(:char('s'), mods: :ctrl, help: "save") { request = Request {} }
+  if ui.is_pressed(:char('e'), mods: :ctrl, help: "export") { request = Request { exports: true } }
+  if ui.is_pressed(:char('q'), mods: :ctrl, help: "quit")
+      or ui.is_pressed(:char('c'), mods: :ctrl) {
+    if state.has_unsaved_edits() or state.has_unexported_choices {
+      state.dialog = :quit
+    } else {
+      ui.quit()
+    }
+  }
+
+  request
+}
+
+fn quit_dialog(edit state: App) -> Request? {
+  var request: Request? = none
+  ui.dialog("quit", "Quit", width: :fixed(64), gap: 1, () => {
+    if state.has_unsaved_edits() { ui.text("Your edits haven't been saved.") }
+    if state.has_unexported_choices {
+      ui.text("The phrasings that you chose are kept only if you export them.")
+    }
+
+    if ui.is_pressed(:char('e'), help: "export") {
+      request = Request { exports: true, quits: true }
+    }
+
+    if ui.is_pressed(:char('s'), help: "save") { request = Request { quits: true } }
+    if ui.is_pressed(:char('d'), help: "discard") { ui.quit() }
+    if ui.is_pressed(:escape, help: "go back") or request is not none { state.dialog = none }
+    ui.key_help()
+  })
+
+  request
 }
 
 fn text_pane(edit state: App) {

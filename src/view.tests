@@ -28,7 +28,7 @@ fn desk(text: [Text] = sample, size: (Int, Int) = (100, 20)) -> Desk {
 
 fn Desk.frame(edit self) -> tui.Frame {
   edit state = @state
-  @session.render((edit provider) => with ui.View = edit provider { show(edit state) })
+  @session.render((edit provider) => with ui.View = edit provider { _ = show(edit state) })
 }
 
 // Returns the screen after these keys and a pause.

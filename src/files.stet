@@ -1,0 +1,57 @@
+// Reads the regulation, and saves the draft and the instructions.
+import io
+import ./lines
+import ./regulation { Regulation }
+import ./schedule { Schedule }
+
+pub data Paths { regulation: Path, draft: Path, instructions: Path }
+
+pub table Problem | message: Str {
+  same_file       | "the regulation, the draft and the instructions must be three different files"
+  draft_changed   | "something else has changed the draft's file"
+}
+
+// `stored` is what the draft's file held, if there was one.
+pub data Opened { original: List<Text>, edited: List<Text>, stored: Text? }
+
+pub fn open(paths: Paths) -> Opened {
+  original = lines.of_file(io.read_text(paths.regulation))
+  keep_apart(paths)
+  stored = io.read_text(paths.draft) catch io.Error { reason: :missing, .. } {
+    return Opened { original, edited: original, stored: none }
+  }
+
+  Opened { original, edited: lines.of_file(stored), stored }
+}
+
+// Saves the edited text, and updates `stored`. Unless it's to overwrite, it fails if the file no
+// longer holds `stored`, as when the same draft is open in two terminals.
+pub fn save_draft(paths: Paths, edited: [Text], edit stored: Text?, overwrites: Bool) {
+  keep_apart(paths)
+  text = Regulation.new(edited).laid_out()
+  io.update(paths.draft, found => {
+    if not overwrites
+        and found is some(bytes)
+        and not (stored is some(known) and known.bytes == bytes) {
+      fail Problem.draft_changed
+    }
+
+    copy text.bytes
+  })
+
+  stored = text
+}
+
+pub fn export(paths: Paths, instructions: Schedule) {
+  keep_apart(paths)
+  io.save(paths.instructions, instructions.text())
+}
+
+// Two names can come to mean one file at any time, so this is asked before every write.
+fn keep_apart(paths: Paths) {
+  if io.is_same_file(paths.draft, paths.regulation)
+      or io.is_same_file(paths.instructions, paths.regulation)
+      or io.is_same_file(paths.instructions, paths.draft) {
+    fail Problem.same_file
+  }
+}
