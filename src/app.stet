@@ -7,7 +7,7 @@ import ./schedule { Entry, Schedule }
 
 pub const failed_check = "The instructions failed their check, which is a bug in this program."
 
-pub type Dialog = phrasings(selected: Size) | quit
+pub type Dialog = phrasings(selected: Size) | find | quit
 pub type Notice = news(Text) | warning(Text)
 
 // Asks for the draft to be saved, and for what else is to follow if that works.
@@ -18,6 +18,7 @@ pub type App {
   pub page: Page = Page.new(),
   pub dialog: Dialog? = none,
   pub notice: Notice? = none,
+  pub sought: Text = "",
   pub readonly selected: Size = 0,  // an instruction
   choices: Choices = Choices {},
   saved: Frozen<List<Text>>,
@@ -76,6 +77,15 @@ pub fn App.select(edit self, index: Size) {
   if line == @cursor_line() { return }
   typed = @draft.typed.value
   @draft.move_to(typed.partition_point(other => other.number <= line) - 1, 0)
+}
+
+pub fn App.find_next(edit self) {
+  @dialog = none
+  if @draft.find(@sought) {
+    @follow_cursor()
+  } else {
+    @notice = :warning("“{@sought}” isn't in the text.")
+  }
 }
 
 pub fn App.open_phrasings(edit self) {

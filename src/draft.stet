@@ -50,6 +50,17 @@ pub fn Draft.move_to(edit self, line: Size, at: Size) {
   @editor.set_cursor(@typed.value[line].offset + at)
 }
 
+// Moves the cursor to the next match after it, going round at the end. Returns false if there's
+// none.
+pub fn Draft.find(edit self, wanted: Str) -> Bool {
+  (text, lower) = (@editor.text().lower_ascii(), wanted.lower_ascii())
+  from = min(@editor.before_cursor.size + 1, text.size)
+  found =
+    text.bytes[from..].find_bytes(lower).map(at => from + at) else text.bytes.find_bytes(lower)
+  @editor.set_cursor(found else return false)
+  true
+}
+
 // Returns false for a key that doesn't edit the text or move the cursor along it.
 pub fn Draft.handle(edit self, event: Event) -> Bool {
   before = @editor.text()

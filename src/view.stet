@@ -6,6 +6,8 @@ import ./app { App, Request }
 const rows_per_wheel_turn = 3
 const typing_pause = 80ms
 
+const key_help = "^P phrasing  ^E export  ^S save  ^F find  ^Z undo  ^R redo  Tab pane  ^Q quit"
+
 const quoted_style = Style { color: :cyan }
 const faint = Style { dim: true }
 
@@ -33,7 +35,7 @@ pub fn show(edit state: App) -> Request? {
 
   request = shortcuts(edit state)
   match state.notice {
-    none => ui.key_help()
+    none => ui.text(key_help, style: faint)
     some(:news(text)) => ui.text(text, style: Style { color: :green })
     some(:warning(text)) => ui.text(text, style: Style { color: :red, bold: true })
   }
@@ -41,6 +43,7 @@ pub fn show(edit state: App) -> Request? {
   match state.dialog {
     none => {}
     some(:phrasings(selected)) => phrasings_dialog(edit state, selected)
+    some(:find) => find_dialog(edit state)
     some(:quit) => return quit_dialog(edit state) else request
   }
 
@@ -49,11 +52,11 @@ pub fn show(edit state: App) -> Request? {
 
 fn shortcuts(edit state: App) -> Request? {
   var request: Request? = none
-  if ui.is_pressed(:char('p'), mods: :ctrl, help: "phrasing") { state.open_phrasings() }
-  if ui.is_pressed(:char('s'), mods: :ctrl, help: "save") { request = Request {} }
-  if ui.is_pressed(:char('e'), mods: :ctrl, help: "export") { request = Request { exports: true } }
-  if ui.is_pressed(:char('q'), mods: :ctrl, help: "quit")
-      or ui.is_pressed(:char('c'), mods: :ctrl) {
+  if ui.is_pressed(:char('p'), mods: :ctrl) { state.open_phrasings() }
+  if ui.is_pressed(:char('f'), mods: :ctrl) { state.dialog = :find }
+  if ui.is_pressed(:char('s'), mods: :ctrl) { request = Request {} }
+  if ui.is_pressed(:char('e'), mods: :ctrl) { request = Request { exports: true } }
+  if ui.is_pressed(:char('q'), mods: :ctrl) or ui.is_pressed(:char('c'), mods: :ctrl) {
     if state.has_unsaved_edits() or state.has_unexported_choices {
       state.dialog = :quit
     } else {
@@ -62,6 +65,13 @@ fn shortcuts(edit state: App) -> Request? {
   }
 
   request
+}
+
+fn find_dialog(edit state: App) {
+  ui.dialog("find", "Find", () => {
+    if ui.text_input("sought", edit state.sought) { state.find_next() }
+    if ui.is_pressed(:escape) { state.dialog = none }
+  })
 }
 
 fn quit_dialog(edit state: App) -> Request? {

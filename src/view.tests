@@ -14,6 +14,7 @@ const left = "\x1b[D"
 const right = "\x1b[C"
 const end = "\x1b[F"
 const escape = "\x1b"
+const ctrl_f = "\x06"
 const ctrl_p = "\x10"
 const ctrl_z = "\x1a"
 const page_down = "\x1b[6~"
@@ -67,6 +68,15 @@ test "the text scrolls to keep the cursor in view" {
   var at = desk(List.filled_by(200, n => "{n + 1}. Rule."))
   screen = at.press("{page_down.repeat(5)}{end}!")
   expect screen.contains("Rule.!") and not screen.contains(" 1. Rule.")
+}
+
+test "Find goes from one match to the next, and round again" {
+  var at = desk()
+  _ = at.press("{ctrl_f}KEEP\r1{ctrl_f}\r2")
+  expect at.lines()[0] == "3. 1Keep dogs in." and at.lines()[1].starts_with("4. The 2keeper")
+  _ = at.press("{ctrl_f}\r3")
+  expect at.lines()[0] == "3. 13Keep dogs in."
+  expect at.press("{ctrl_f}s\r").contains("“KEEPs” isn't in the text.")
 }
 
 // Types "in writing" after the second "notice" of paragraph 4.
