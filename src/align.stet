@@ -17,9 +17,10 @@ type Evidence = whole_line | words | likeness | numbers
 // Comparing each line of a gap with each other is too slow for typing beyond this many pairs.
 const max_compared_pairs = 40_000
 
-// Likeness is a percentage. Lines with different numbers need this much to be paired, and the same
-// number adds this much.
+// Likeness is a percentage. Lines with different numbers need this much to be paired. The same
+// number adds only a little, since numbers shift when a paragraph is inserted.
 const min_likeness = 40
+const same_number_bonus = 15
 
 // Returns a row for every line of both texts, in order.
 pub fn rows(before: [Text], after: [Text]) -> List<Row> {
@@ -81,7 +82,7 @@ fn profile(line: Text) -> Profile {
 fn likeness(a: Profile, b: Profile) -> Int {
   shared = a.words.count(word => b.words.has(word))
   percent = if shared == 0 { 0 } else { 200 * shared / (a.words.size + b.words.size) }
-  if not a.numbers.is_empty() and a.numbers == b.numbers { return percent + min_likeness }
+  if not a.numbers.is_empty() and a.numbers == b.numbers { return percent + same_number_bonus }
   if percent >= min_likeness { percent } else { 0 }
 }
 

@@ -8,6 +8,16 @@ test "a renumbered paragraph is paired by its words, even if a few of them chang
   expect pairs(before, after) == [(0, 1), (1, 2)]
 }
 
+test "alike words count for more than equal numbers" {
+  before: List<Text> = ["5. A keeper who fails to pay offends.", "6. Publish the report."]
+  after: List<Text> = [
+    "5. A warden may enter.",
+    "6. A keeper who refuses to pay offends.",
+    "7. Fees.",
+  ]
+  expect pairs(before, after).has((0, 1))
+}
+
 test "a rewritten paragraph is paired by its number, and an unrelated one isn't paired" {
   expect pairs(["1. Bark.", "2. Sit."], ["2. Stay here.", "3. Fetch."]) == [(1, 0)]
   expect pairs(["Fees"], ["Offences"]).is_empty()

@@ -97,7 +97,14 @@ pub fn effort(given: Instruction, gist: edits.Gist) -> Int {
     else => 0
   }
 
-  length + counting + indirectness + 2 * amendment.scope.citations().size
+  // Little words such as "to the" are hard to spot, even where they're unique.
+  is_faint =
+    amendment.change is :insert(_, _) and amendment.quoted.words().all(word => word.size < 4)
+  length
+    + counting
+    + indirectness
+    + (if is_faint { 25 } else { 0 })
+    + 2 * amendment.scope.citations().size
 }
 
 fn add_form(edit found: List<PlacedForm>, line: Str, start: Size, end: Size, change: Change) {

@@ -25,6 +25,14 @@ test "a quotation grows only until it identifies its place" {
   expect ways("4. Pay the fee now.", "4. Pay the fee.")[0] == "omit “now”."
 }
 
+test "an insertion is placed by a word that stands out" {
+  before = "4. Give notice to its keeper and give notice to the police."
+  expect ways(before, before.replace("to the", "in writing to the"))[0]
+    == "after “give notice”, insert “in writing”."
+  expect ways("4. A big dog is to be led.", "4. A big dog is not to be led.")[0]
+    == "after “is”, insert “not”."
+}
+
 test "occurrences are counted when no short quotation would do" {
   phrase = "one two three four five six seven notice one two three four five six seven"
   expect ways("4. {phrase} {phrase}", "4. {phrase} {phrase.replace("notice", "order")}")
