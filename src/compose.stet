@@ -23,6 +23,8 @@ type Composer {
 
 // Returns none only if the composer has a bug, which the schedule's check has caught.
 pub fn compose(original: [Text], edited: [Text], choices: Choices) -> Schedule? {
+  claim if result is some(made) { made.original == original and made.edited == edited }
+
   (before, after) = (Regulation.new(original), Regulation.new(edited))
   passages = plan.passages(before, after, choices)
   sizes = passages.map(passage => passage.before.size())

@@ -27,6 +27,10 @@ pub fn open(paths: Paths) -> Opened {
 // Saves the edited text, and updates `stored`. Unless it's to overwrite, it fails if the file no
 // longer holds `stored`, as when the same draft is open in two terminals.
 pub fn save_draft(paths: Paths, edited: [Text], edit stored: Text?, overwrites: Bool) {
+  claim before io.update(path, _, _, _) {
+    last io.is_same_file(path, paths.regulation) returned false
+  }
+
   keep_apart(paths)
   text = Regulation.new(edited).laid_out()
   io.update(paths.draft, found => {
@@ -43,6 +47,8 @@ pub fn save_draft(paths: Paths, edited: [Text], edit stored: Text?, overwrites: 
 }
 
 pub fn export(paths: Paths, instructions: Schedule) {
+  claim before io.save(path, _, _) { last io.is_same_file(path, paths.regulation) returned false }
+
   keep_apart(paths)
   io.save(paths.instructions, instructions.text())
 }

@@ -87,15 +87,35 @@ pub fn largest_extent(text: Regulation, start: Size, size: Size) -> (Extent, Siz
 
 // Returns every occurrence of the quoted words in the scope, in order.
 pub fn Scope.occurrences(self, text: Regulation, quoted: Str) -> List<Place> {
+  claim if succeeds and quoted.size > 0 {
+    every place: Place { result.has(place) == @has_occurrence(text, quoted, place) }
+  }
+
   cited = @citations().map(citation => text.find(citation))
   var found = List<Place>()
   for line, words in text.lines {
+    invariant quoted.size == 0 or every place: Place {
+      found.has(place) == (place.line < line and @has_occurrence(text, quoted, place))
+    }
+
     if cited.any(paragraph => paragraph.start <= line < paragraph.end) == (self is :paragraphs(_)) {
-      for at in quotation.occurrences(words, quoted) { found.push(Place { line, at }) }
+      found.append(quotation.occurrences(words, quoted).map(at => Place { line, at }))
     }
   }
 
   found
+}
+
+spec fn Scope.has_line(self, text: Regulation, line: Int) -> Bool {
+  is_cited = any citation in @citations() {
+    text.meaning(citation) is some(paragraph) and paragraph.start <= line < paragraph.end
+  }
+
+  0 <= line < text.lines.size and is_cited == (self is :paragraphs(_))
+}
+
+spec fn Scope.has_occurrence(self, text: Regulation, quoted: Str, place: Place) -> Bool {
+  @has_line(text, place.line) and quotation.occurs_at(text.lines[place.line], quoted, place.at)
 }
 
 pub fn Scope.citations(self) -> [Citation] {
@@ -106,6 +126,25 @@ pub fn Scope.citations(self) -> [Citation] {
 
 // Returns the occurrences that the amendment changes.
 fn Amendment.places(self, text: Regulation) -> List<Place> {
+  // Only occurrences of the quoted words, within the scope, are changed.
+  claim if succeeds {
+    every place in result { @scope.has_occurrence(text, @quoted, place) }
+  }
+
+  // Each ordinal picks the occurrence with that number.
+  claim if succeeds and @which is :counted(ordinals) {
+    result == ordinals.map(n => @scope.occurrences(text, @quoted)[n - 1])
+  }
+
+  // Unless the instruction counts occurrences, it leaves none of them out.
+  claim if succeeds and @which is not :counted(_) {
+    every place: Place {
+      if @scope.has_occurrence(text, @quoted, place) { result.has(place) }
+    }
+  }
+
+  claim if succeeds and @which is :only { result.size == 1 }
+
   if not quotation.is_quotable(@quoted) { fail Refusal.unquotable }
   if @change is :substitute(words) | :insert(_, words) and not quotation.is_quotable(words) {
     fail Refusal.unquotable

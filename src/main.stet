@@ -106,6 +106,12 @@ fn save(places: Paths, edit state: State) -> Bool {
 }
 
 fn export(places: Paths, edit state: App) -> Bool {
+  // What's exported is for the text as it is now, even if the screen hasn't caught up.
+  claim before files.export(_, exported) {
+    exported.original == (old state).draft.original.value
+      and exported.edited == (old state).draft.edited.value
+  }
+
   instructions = state.schedule() else {
     state.notice = :warning("Not exported. {app.failed_check}")
     return false

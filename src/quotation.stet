@@ -13,9 +13,19 @@ pub fn occurs_at(line: Str, quoted: Str, at: Int) -> Bool {
 
 // Returns where each occurrence starts, in order, including those that overlap.
 pub fn occurrences(line: Str, quoted: Str) -> List<Size> {
+  claim every at: Size {
+    result.has(at) == (quoted.size > 0 and occurs_at(line, quoted, at))
+  }
+
+  claim every i in 1..result.size { result[i - 1] < result[i] }
+
   var found = List<Size>()
   first = quoted.get(0) else return found
   for at, byte in line.bytes {
+    invariant every start: Size {
+      found.has(start) == (start < at and occurs_at(line, quoted, start))
+    }
+
     if byte == first and occurs_at(line, quoted, at) { found.push(at) }
   }
 

@@ -41,8 +41,19 @@ pub fn Regulation.laid_out(self) -> Text {
   text
 }
 
+// A citation without an ordinal means a paragraph only if no other has the same name.
+pub spec fn Regulation.meaning(self, citation: Citation) -> Paragraph? {
+  namesakes = @paragraphs.filter(paragraph => @has_name(paragraph, citation.name))
+  match citation.ordinal {
+    none => if namesakes.size == 1 { namesakes[0] } else { none }
+    some(n) => if 1 <= n <= namesakes.size { namesakes[n - 1] } else { none }
+  }
+}
+
 // Returns the paragraph that a citation means, and refuses to guess between two.
 pub fn Regulation.find(self, citation: Citation) -> Paragraph {
+  claim if @meaning(citation) is some(meant) { succeeds and result == meant } else { fails }
+
   named = @all_named(citation.name)
   if citation.ordinal is none and named.size > 1 { fail CitationError.ambiguous_paragraph }
   index = named.get((citation.ordinal else 1) - 1) else fail CitationError.no_such_paragraph
@@ -87,6 +98,10 @@ fn Regulation.has_name(self, paragraph: Paragraph, name: Name) -> Bool {
 
 // Returns the positions in the outline of the paragraphs with this name.
 pub fn Regulation.all_named(self, name: Name) -> List<Size> {
+  claim every index in result { index < @paragraphs.size }
+  claim result.map(index => @paragraphs[index])
+    == @paragraphs.filter(paragraph => @has_name(paragraph, name))
+
   var named = List<Size>()
   for index, paragraph in @paragraphs {
     if @has_name(paragraph, name) { named.push(index) }
