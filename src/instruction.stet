@@ -39,6 +39,15 @@ pub fn Instruction.apply(self, edit text: Regulation) {
 
 // Returns what the instruction would change, in order. It fails if its place isn't clear.
 pub fn Instruction.effect(self, text: Regulation) -> List<Splice> {
+  // An amendment of words never adds or drops a line, or touches one outside its scope.
+  claim if succeeds and self is :amend_words(amendment) {
+    every splice in result {
+      splice.end == splice.start + 1
+        and splice.lines.size == 1
+        and amendment.scope.has_line(text, splice.start)
+    }
+  }
+
   match self {
     :amend_words(amendment) => amendment.places(text).chunks_by(place => place.line).map(same => {
       line = same[0].line
@@ -91,9 +100,12 @@ pub fn Scope.occurrences(self, text: Regulation, quoted: Str) -> List<Place> {
     every place: Place { result.has(place) == @has_occurrence(text, quoted, place) }
   }
 
+  claim if succeeds { is_in_reading_order(result) }
+
   cited = @citations().map(citation => text.find(citation))
   var found = List<Place>()
   for line, words in text.lines {
+    invariant is_in_reading_order(found) and every place in found { place.line < line }
     invariant quoted.size == 0 or every place: Place {
       found.has(place) == (place.line < line and @has_occurrence(text, quoted, place))
     }
@@ -104,6 +116,13 @@ pub fn Scope.occurrences(self, text: Regulation, quoted: Str) -> List<Place> {
   }
 
   found
+}
+
+spec fn is_in_reading_order(places: [Place]) -> Bool {
+  every i in 1..places.size {
+    places[i - 1].line < places[i].line
+      or places[i - 1].line == places[i].line and places[i - 1].at < places[i].at
+  }
 }
 
 spec fn Scope.has_line(self, text: Regulation, line: Int) -> Bool {

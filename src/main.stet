@@ -9,7 +9,7 @@ import system
 import terminal
 import extra/term_ui as ui
 import ./app { App, Request }
-import ./files { Paths }
+import ./store { Paths }
 import ./view
 
 // Turns your edits to a regulation into amending instructions. The regulation itself isn't changed.
@@ -28,6 +28,9 @@ type State { app: App, stored: Text?, overwrites: Bool = false }
 // How long the program has to finish after a signal such as SIGTERM.
 const time_to_stop = 5s
 
+// These two functions are the only ways to write a file, and both keep clear of the regulation.
+claim never uses files except [files.read, store.save_draft, store.export]
+
 fn main() -> u8 {
   options = cli.read<Options>("amend") catch e { return cli.report(e) }
   name = stem(options.regulation.text())
@@ -37,10 +40,10 @@ fn main() -> u8 {
     instructions: options.out?.path() else "./{name}.amendments.txt",
   }
 
-  opened = files.open(places) catch e {
+  opened = store.open(places) catch e {
     return match e {
       io.Error(reason) => io.report(1, "amend: {reason}")
-      files.Problem(problem) => io.report(1, "amend: {system.unquoted_line(problem.message)}")
+      store.Problem(problem) => io.report(1, "amend: {system.unquoted_line(problem.message)}")
     }
   }
 
@@ -82,18 +85,18 @@ fn carry_out(request: Request, places: Paths, edit state: State) {
 }
 
 fn save(places: Paths, edit state: State) -> Bool {
-  files.save_draft(
+  store.save_draft(
     places,
     state.app.draft.edited.value,
     edit state.stored,
     state.overwrites,
   ) catch e {
-    state.overwrites = e is files.Problem(:draft_changed)
+    state.overwrites = e is store.Problem(:draft_changed)
     state.app.notice = :warning(match e {
       io.Error(reason) => "Not saved: {reason}"
-      files.Problem(:draft_changed) =>
+      store.Problem(:draft_changed) =>
         "Not saved: its file has changed. Save again to overwrite it."
-      files.Problem(problem) => "Not saved: {problem.message}"
+      store.Problem(problem) => "Not saved: {problem.message}"
     })
 
     return false
@@ -107,7 +110,7 @@ fn save(places: Paths, edit state: State) -> Bool {
 
 fn export(places: Paths, edit state: App) -> Bool {
   // What's exported is for the text as it is now, even if the screen hasn't caught up.
-  claim before files.export(_, exported) {
+  claim before store.export(_, exported) {
     exported.original == (old state).draft.original.value
       and exported.edited == (old state).draft.edited.value
   }
@@ -117,10 +120,10 @@ fn export(places: Paths, edit state: App) -> Bool {
     return false
   }
 
-  files.export(places, instructions) catch e {
+  store.export(places, instructions) catch e {
     state.notice = :warning(match e {
       io.Error(reason) => "Not exported: {reason}"
-      files.Problem(problem) => "Not exported: {problem.message}"
+      store.Problem(problem) => "Not exported: {problem.message}"
     })
 
     return false
