@@ -1,3 +1,5 @@
+import ./regulation { Regulation }
+
 const sample: List<Text> = ["1. Sit—", "(a) here.", "2. Stay."]
 
 fn after_keys(events: [Event]) -> Draft {
@@ -21,6 +23,12 @@ test "each line knows its depth and where it came from" {
   expect edited.typed.value.map(line => line.source)
     == [:changed(0), :inserted, :unchanged, :unchanged]
   expect after_keys([:key(:char('k'), :ctrl)]).typed.value[1].follows_omission
+}
+
+test "a byte-order mark that's typed is a character like any other" {
+  edited = after_keys([:key(:char('\u{feff}'), :plain), enter])
+  expect edited.edited.value == ["\u{feff}"] + sample
+  expect lines.of_file(Regulation.new(edited.edited.value).laid_out()) == edited.edited.value
 }
 
 test "an edit can be undone and redone" {

@@ -4,7 +4,7 @@ import unicode
 // Returns the lines of a text, without its layout.
 pub fn of(text: Str) -> List<Text> {
   var found = List<Text>()
-  for line in text.lines() {
+  for line in text.split('\n') {
     trimmed = unicode.trim(line)
     if not trimmed.is_empty() { found.push(trimmed) }
   }

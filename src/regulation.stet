@@ -32,7 +32,8 @@ pub fn Regulation.splice(edit self, splice: Splice) {
 
 // Returns the text for a file: sub-paragraphs are indented, and other lines follow a blank one.
 pub fn Regulation.laid_out(self) -> Text {
-  var text = ""
+  // At the very start of a file, this character would be taken for a byte-order mark.
+  var text = if @lines.first() is some(first) and first.starts_with("\u{feff}") { "\n" } else { "" }
   for at, depth in outline.depths(@paragraphs) {
     if at > 0 and depth == 0 { text.add("\n") }
     text.add("{"    ".repeat(depth)}{@lines[at]}\n")
