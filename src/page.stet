@@ -21,7 +21,7 @@ const added_style = Style { color: :green, underline: true }
 
 pub fn Page.new() -> Page { Page {} }
 
-// Takes on a size, and scrolls as little as will keep the cursor in view.
+// Takes on a size, and scrolls as little as will keep the cursor and a few rows below it in view.
 pub fn Page.fit(edit self, text: Draft, width: Size, height: Size) {
   (@width, @height) = (width, height)
   (cursor, _) = @cursor(text)
@@ -29,7 +29,8 @@ pub fn Page.fit(edit self, text: Draft, width: Size, height: Size) {
     @top = cursor
   } else {
     @top.row = min(@top.row, @rows(text, @top.line).size - 1)
-    @top = max(@top, @step(text, cursor, 1 - max(height, 1)))
+    bottom = @step(text, cursor, height / 6)
+    @top = max(@top, @step(text, bottom, 1 - max(height, 1)))
   }
 }
 

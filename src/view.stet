@@ -153,8 +153,8 @@ fn phrasings_dialog(edit state: App, selected: Size) {
   ui.dialog(
     "phrasings",
     "Phrasings of instruction {state.selected + 1}",
-    width: :percent(80),
-    height: :percent(70),
+    width: :percent(94),
+    height: :percent(84),
     () => {
       now = ui.list("offers", offers.size, selected, index => ui.row(gap: 1, () => {
         ui.label(if offers[index].choice is :wording(_, _) { "•" } else { "→" }, width: :fixed(1))

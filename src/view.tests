@@ -68,6 +68,7 @@ test "the text scrolls to keep the cursor in view" {
   var at = desk(List.filled_by(200, n => "{n + 1}. Rule."))
   screen = at.press("{page_down.repeat(5)}{end}!")
   expect screen.contains("Rule.!") and not screen.contains(" 1. Rule.")
+  expect screen.cut_text("Rule.!").1?.contains("Rule.") == true
 }
 
 test "Find goes from one match to the next, and round again" {
