@@ -18,3 +18,28 @@
 3. An instruction says "wherever it occurs" only if I changed every occurrence that it covers.
 4. What I export is the list for the text as it is now, and never an out-of-date one.
 5. The original regulation is never written to, and my edits aren't lost unless I discard them.
+
+## Other rules
+- A paragraph includes its sub-paragraphs, for counting occurrences, omitting, replacing and
+  inserting after it. Its first line alone is "the number and opening words of" it.
+- An unnumbered line that begins with a capital stands alone, as a heading does. Any other belongs to
+  the paragraph above. Either is cited by its first words.
+- Paragraphs with the same number, as in a schedule, are cited as "the second paragraph numbered 1".
+- A line such as "4.—(1) …" is all part of paragraph 4(1), including its "4.—".
+- A paragraph's own number isn't among its words, and a figure such as "1,500" is one word.
+- Inserted words bring one space, unless they're punctuation that takes none, and omitted words take
+  one away. Any other spacing is spelled out in a substitution.
+- Words with an unpaired “ or ” are never quoted. Their line is replaced, and set out below the
+  instruction.
+- A paragraph is replaced whole if more than half of its words go, or if it has three or more changes
+  and fewer than eight words for each. A repeated change counts once, or not at all if other lines
+  have it too.
+- Instructions that span several lines of the regulation with "wherever it occurs" come first. The
+  rest follow the text, except that an insertion or a renumbering waits for its number to be free.
+- The editor doesn't renumber paragraphs or mend cross-references. It reports what the drafter typed.
+- A moved paragraph is omitted and inserted again.
+- A chosen phrasing lasts while it still fits the text, until the program ends. It isn't saved with
+  the draft.
+- With no changes, the export says "No amendments."
+- If something else has changed the draft's file, a save is refused once, and the next overwrites it.
+- After a signal, unsaved edits are saved, or printed if they can't be.
