@@ -94,6 +94,69 @@ test "paragraphs move up to make room, and no number is ever used twice" {
     ]
 }
 
+const dogs_file: [u8] = embed "../examples/dogs.txt"
+
+fn dogs() -> Text { dogs_file.utf8_lossy() }
+
+test "several new paragraphs wait until all their numbers are free" {
+  added = "5. A keeper may appeal against a seizure.\n6. The court decides."
+  edited = dogs().replace("\n6.", "\n8.").replace("\n5.", "\n7.")
+  expect said(dogs(), edited.replace("Offences", "{added}\nOffences")) == [
+    "Renumber paragraph 5 as 7.",
+    "Renumber paragraph 6 as 8.",
+    "After paragraph 4, insert— / 5. A keeper may appeal against a seizure. / 6. The court decides.",
+  ]
+}
+
+test "a new heading waits for the number of the paragraph under it" {
+  added = "Seizure\n4. A warden may seize a stray."
+  edited = dogs().replace("\n6.", "\n7.").replace("\n5.", "\n6.").replace("\n4.", "\n{added}\n5.")
+  expect said(dogs(), edited) == [
+    "Renumber paragraph 6 as 7.",
+    "Renumber paragraph 5 as 6.",
+    "Renumber paragraph 4 as 5.",
+    "After paragraph 3, insert— / Seizure / 4. A warden may seize a stray.",
+  ]
+}
+
+const fees = "1. Dogs must be kept on a lead.\n2. The fee is £15 for each dog."
+
+test "a paragraph that makes room for several lines isn't cited by count" {
+  first = each("Appeals", "1A. Cats need no lead.")
+  edited = fees.replace("2.", "{first}\n2. A keeper may appeal.\n3.").replace("£15", "£20")
+  expect said(fees, edited) == [
+    "In paragraph 2, for “£15”, substitute “£20”.",
+    "Renumber paragraph 2 as 3.",
+    "After paragraph 1, insert— / {first} / 2. A keeper may appeal.",
+  ]
+}
+
+test "several new items wait until all their letters are free" {
+  original = """
+    1. An application to the council for a licence to keep a dog must give—
+    (a) the name and address of the keeper;
+    (b) the breed and age of the dog;
+    (c) the date on which the keeper took charge of it.
+    """
+  edited = original.replace("(c)", "(e)").replace("(b)", "(b) a photograph;\n(c) a receipt;\n(d)")
+  expect said(original, edited) == [
+    "Renumber paragraph 1(b) as (d).",
+    "Renumber paragraph 1(c) as (e).",
+    "After paragraph 1(a), insert— / (b) a photograph; / (c) a receipt;",
+  ]
+}
+
+test "a schedule that starts again at 1 is cited by count" {
+  original = "{fees}\nSCHEDULE\n1. A copy of a licence costs £5 in all cases."
+  expect said(original, original.replace("£5", "£6"))
+    == ["In the second paragraph numbered 1, for “£5”, substitute “£6”."]
+}
+
+test "two numbers can be swapped" {
+  expect said(fees, "2. Dogs must be kept on a lead.\n1. The fee is £15 for each dog.")
+    == ["Renumber paragraph 2 as 1.", "Renumber the first paragraph numbered 1 as 2."]
+}
+
 test "paragraphs move down into a gap, and take their sub-paragraphs with them" {
   expect said(list, "1. Bring—\n(a) a lead;\n(b) a bowl.\n2. Stay.")
     == ["Omit paragraph 1.", "Renumber paragraph 2 as 1.", "Renumber paragraph 3 as 2."]
