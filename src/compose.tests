@@ -1,6 +1,7 @@
 import random
 import ./lines
 import ./reader
+import ./rising
 import ./samples { Sample }
 
 fn composed(original: [Text], edited: [Text], chosen: Choices = Choices {}) -> Schedule {
@@ -329,5 +330,40 @@ test "every instruction has another phrasing, and any choices give the edited te
     made = composed(original, edited, chosen)
     expect_exact(made, original, edited)
     if offer.choice is :wording(_, _) { expect made.entries[at].text() == offer.label }
+  }
+}
+
+fn numbers_used_twice(text: [Text]) -> List<Text> {
+  numbers = Regulation.new(text).paragraphs.filter_map(paragraph => paragraph.number?.full)
+  numbers.filter(number => numbers.count(other => other == number) > 1)
+}
+
+// Follows the English of the instructions, and reads the numbers afresh after each.
+fn expect_numbers_apart(made: Schedule) {
+  var text = Regulation.new(made.original)
+  for entry in made.entries {
+    reader.read(entry.text()).apply(edit text)
+    expect numbers_used_twice(text.lines) == []
+  }
+
+  expect text.lines == made.edited
+}
+
+test "if the numbers rise, no instruction doubles one, whatever is chosen" (seed: u64) {
+  var rng = random.new(seed), chosen = Choices {}
+  (original, edited) = rising.texts(edit rng)
+
+  // Lists that skip a level, or that have (i) as a letter and a numeral, may repeat a number.
+  if numbers_used_twice(original) + numbers_used_twice(edited) != [] { return }
+  for _ in 0..8 {
+    made = composed(original, edited, chosen)
+    expect_numbers_apart(made)
+
+    // Most offers are wordings, so the other kinds get their own turns.
+    wants_wording = rng.below(3) == 0
+    offers = made.entries
+      .flat_map(entry => entry.offers)
+      .filter(offer => (offer.choice is :wording(_, _)) == wants_wording)
+    if rng.choice(offers) is some(offer) { chosen.make(offer.choice) }
   }
 }
