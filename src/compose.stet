@@ -17,6 +17,7 @@ type Composer {
   passages: List<Passage>,
   sizes: List<Size>,  // how many lines each passage has in `text`
   choices: read Choices,
+  keeps_numbers_apart: Bool,  // whether to hold back an instruction that would double a number
   entries: List<Entry> = [],
   topics: Set<Topic> = Set(),
 }
@@ -28,7 +29,16 @@ pub fn compose(original: [Text], edited: [Text], choices: Choices) -> Schedule? 
   (before, after) = (Regulation.new(original), Regulation.new(edited))
   passages = plan.passages(before, after, choices)
   sizes = passages.map(passage => passage.before.size())
-  var composer = Composer { text: before, edited: after, passages, sizes, choices }
+  keeps_numbers_apart = regulation.numbers_rise(before, after)
+  var composer = Composer {
+    text: before,
+    edited: after,
+    passages,
+    sizes,
+    choices,
+    keeps_numbers_apart,
+  }
+
   composer.combine_repeats()
   composer.amend_all()
   Schedule.checked(original, edited, composer.entries)
@@ -49,7 +59,8 @@ fn Composer.combine_repeats(edit self) {
     if indexes.size < 2 or @choices.is_separate(gist) { continue }
     passage_at = Map.of(indexes, index => (@passages[index].before.start, index))
     while repeats.combine(@text, @pending_repeats(gist, indexes)) is some(combination) {
-      @write(passage_at[combination.done[0].line], combination.phrasings, [offer_separate(gist)])
+      first = passage_at[combination.done[0].line]
+      if not @try_write(first, combination.phrasings, [offer_separate(gist)]) { break }
       for repeat in combination.done { @mark_done(passage_at[repeat.line], repeat.edits) }
     }
   }
@@ -70,17 +81,28 @@ fn Composer.amend_all(edit self) {
     if @passages[index].method is :keep { continue }
     @amend_words(index)
     waiting.push(index)
-    while waiting.last() is some(last) and not @would_repeat_number(last) {
-      @finish(last)
+    while waiting.last() is some(last) and not @is_first_number_taken(last) and @try_finish(last) {
       waiting.pop()
     }
   }
 
-  while waiting.pop() is some(last) { @finish(last) }
+  // Paragraphs that move up are freed from the last to the first, and those that move down from the
+  // first to the last. So go back and forth over what's left, for as long as that gets anywhere.
+  loop {
+    written = @entries.size
+    var left = List<Size>()
+    while waiting.pop() is some(last) {
+      if not @try_finish(last) { left.push(last) }
+    }
+
+    if @entries.size == written { return }
+    waiting = left
+  }
 }
 
-// Returns true if finishing a passage now would use a number more often than the edited text does.
-fn Composer.would_repeat_number(self, index: Size) -> Bool {
+// Returns true if a number that the passage begins with in the edited text is already used
+// elsewhere, as often as the edited text uses it.
+fn Composer.is_first_number_taken(self, index: Size) -> Bool {
   (start, after) = (@position(index), @passages[index].after)
   if after.size() == 0 or @sizes[index] == 1 and @has_same_label(start, after.start) {
     return false
@@ -101,17 +123,17 @@ fn Composer.has_same_label(self, line: Size, edited_line: Size) -> Bool {
   label.text(@text.lines[line]) == label.text(@edited.lines[edited_line])
 }
 
-// Does what's left once a passage's words have been amended.
-fn Composer.finish(edit self, index: Size) {
-  if @passages[index].method is :whole { return @replace(index) }
+// Does what's left once a passage's words have been amended. Returns false if it has to wait.
+fn Composer.try_finish(edit self, index: Size) -> Bool {
+  if @passages[index].method is :whole { return @try_replace(index) }
   line = @position(index)
   wanted = @edited.lines[@passages[index].after.start]
-  if @text.lines[line] == wanted { return }
+  if @text.lines[line] == wanted { return true }
 
   (position, number) =
     label.renumbering(@text.lines[line], wanted) else panic("only its number is left to change")
   citation = @text.cite(@text.started_by(line)[position])
-  @write(index, [:renumber(citation, number)], @passages[index].offers)
+  @try_write(index, [:renumber(citation, number)], @passages[index].offers)
 }
 
 // Writes a line's edits from left to right, each together with its repeats if that can be said.
@@ -127,7 +149,7 @@ fn Composer.amend_words(edit self, index: Size) {
   }
 }
 
-// Writes one instruction for these edits, and returns false if there's no way to phrase it.
+// Writes one instruction for these edits, and returns false if none can be written.
 fn Composer.try_edits(edit self, index: Size, made: [Edit]) -> Bool {
   phrasings = phrasing.phrasings(@text, @position(index), made)
   if phrasings.is_empty() { return false }
@@ -135,7 +157,7 @@ fn Composer.try_edits(edit self, index: Size, made: [Edit]) -> Bool {
   var offers = copy @passages[index].offers
   if made.size > 1 { offers.insert(0, offer_separate(gist)) }
   if @choices.is_separate(gist) { offers.insert(0, offer_combined(gist)) }
-  @write(index, phrasings, offers)
+  if not @try_write(index, phrasings, offers) { return false }
   @mark_done(index, made)
   true
 }
@@ -150,7 +172,9 @@ fn Composer.position(self, index: Size) -> Size { @sizes[..index].sum() }
 
 // Writes one of these instructions, which all have the same effect: the one that the drafter chose,
 // or else the first. `methods` are the offers that would change other instructions too.
-fn Composer.write(edit self, index: Size, phrasings: [Instruction], methods: [Offer]) {
+// Returns false, and writes nothing, if it would double a number.
+fn Composer.try_write(edit self, index: Size, phrasings: [Instruction], methods: [Offer]) -> Bool {
+  if not @try_apply(phrasings[0]) { return false }
   wordings = phrasings.map(given => wording.of(given))
   var topic = Topic { line: @passages[index].before.start, usual: wordings[0], twins: 0 }
   while @topics.has(topic) { topic.twins += 1 }
@@ -159,12 +183,20 @@ fn Composer.write(edit self, index: Size, phrasings: [Instruction], methods: [Of
   (position, voice) = chosen(phrasings, @choices.wordings.get(topic)) else (0, Voice.traditional)
   labels = wordings + [wording.of(phrasings[position], :plain)]
   offers = labels.map(text => Offer { label: text, choice: :wording(topic, text) }) + methods
-  phrasings[position].apply(edit @text) catch _ {
-    panic("only instructions that apply are written")
-  }
-
   line = @passages[index].after.start
   @entries.push(Entry { instruction: phrasings[position], voice, line, offers })
+  true
+}
+
+// A paragraph's full number depends on the lines above it, so an instruction can double one in a
+// line that it doesn't touch. The sure way to know is to try it.
+fn Composer.try_apply(edit self, given: Instruction) -> Bool {
+  splices = given.effect(@text) catch _ { panic("only instructions that apply are written") }
+  inverses = splices.map(splice => @text.inverse(splice))
+  for _, splice in reverse splices { @text.splice(splice) }
+  if not (@keeps_numbers_apart and @text.doubles_number) { return true }
+  for inverse in inverses { @text.splice(inverse) }
+  false
 }
 
 fn chosen(phrasings: [Instruction], wanted: Text?) -> (Size, Voice)? {
@@ -186,23 +218,43 @@ fn offer_combined(gist: Gist) -> Offer {
   Offer { label: "Combine it with its repeats", choice: :keep_separate(gist, false) }
 }
 
-// Omits a passage's lines a paragraph at a time, and substitutes its new lines for the last.
-fn Composer.replace(edit self, index: Size) {
+// Omits a passage's lines a paragraph at a time, and substitutes its new lines for the last one
+// left. Returns false if some of that has to wait.
+fn Composer.try_replace(edit self, index: Size) -> Bool {
   (start, after) = (@position(index), @passages[index].after)
   lines = copy @edited.lines[after.start..after.end]
-  var left = @sizes[index]
-  if left == 0 {
-    @write(index, @insertions(start, lines, after.start), @passages[index].offers)
+  while @sizes[index] > 0
+      and instruction.largest_extent(@text, start, @sizes[index]).1 < @sizes[index] {
+    if not @try_omit_one(index) { return false }
   }
 
-  while left > 0 {
-    (extent, size) = instruction.largest_extent(@text, start, left)
-    left -= size
-    replacement = if left == 0 { copy lines } else { [] }
-    @write(index, [:replace(extent, replacement)], @passages[index].offers)
+  phrasings: List<Instruction> = if @sizes[index] == 0 {
+    @insertions(start, lines, after.start)
+  } else {
+    [:replace(instruction.largest_extent(@text, start, @sizes[index]).0, lines)]
   }
 
+  if not @try_write(index, phrasings, @passages[index].offers) { return false }
   @sizes[index] = after.size()
+  true
+}
+
+// Omits the first of a passage's paragraphs that can go. Opening words may have to outlast their
+// sub-paragraphs, which would otherwise join the paragraph above.
+fn Composer.try_omit_one(edit self, index: Size) -> Bool {
+  var at = @position(index)
+  end = at + @sizes[index]
+  while at < end {
+    (extent, size) = instruction.largest_extent(@text, at, end - at)
+    if @try_write(index, [:replace(extent, [])], @passages[index].offers) {
+      @sizes[index] -= size
+      return true
+    }
+
+    at += size
+  }
+
+  false
 }
 
 // Returns the ways to insert lines at a position. The best follows a paragraph of their own depth.

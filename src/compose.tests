@@ -147,6 +147,46 @@ test "several new items wait until all their letters are free" {
   ]
 }
 
+test "a substitution waits for the numbers that it brings in" {
+  expect said("1. Sit.\n2. Stay by me.", "1A. Roll over.\n2. Heel.\n3. Stay by me.")
+    == ["Renumber paragraph 2 as 3.", "For paragraph 1, substitute— / 1A. Roll over. / 2. Heel."]
+}
+
+const one_list = "1. Bring—\n(a) a lead;\n(b) a bowl.\n2. Stay."
+const two_lists = "1. Bring—\n(a) a lead;\n2. Wash—\n(a) a bowl.\n3. Stay."
+
+test "a list is split before its second half starts again at (a)" {
+  expect said(one_list, two_lists) == [
+    "Renumber paragraph 2 as 3.",
+    "After paragraph 1(a), insert— / 2. Wash—",
+    "Renumber paragraph 2(b) as (a).",
+  ]
+}
+
+test "two lists are joined once their letters differ" {
+  expect said(two_lists, one_list) == [
+    "Renumber paragraph 2(a) as (b).",
+    "Omit the number and opening words of paragraph 2.",
+    "Renumber paragraph 3 as 2.",
+  ]
+}
+
+test "an item is omitted before the opening words that keep it out of the list above" {
+  expect said(two_lists.replace("(a) a bowl", "(a) the dog;\n(b) a bowl"), one_list) == [
+    "Omit paragraph 2(a).",
+    "Omit the number and opening words of paragraph 2.",
+    "Renumber paragraph 3 as 2.",
+  ]
+}
+
+test "a change of words waits if it would turn the numeral (i) into a second letter (i)" {
+  original = "1. Bring—\n(a) a lead of your own—\n(i) a collar;\n(h) a bowl;\n(i) a bed."
+  expect said(original, original.replace("own—\n(i)", "own;\n(b)")) == [
+    "Renumber paragraph 1(a)(i) as (b).",
+    "For paragraph 1(a), substitute— / (a) a lead of your own;",
+  ]
+}
+
 test "a schedule that starts again at 1 is cited by count" {
   original = "{fees}\nSCHEDULE\n1. A copy of a licence costs £5 in all cases."
   expect said(original, original.replace("£5", "£6"))

@@ -51,6 +51,16 @@ pub fn is_same_shape(a: Str, b: Str) -> Bool {
   label.text(a) == label.text(b) and is_heading(a) == is_heading(b) and ending(a) == ending(b)
 }
 
+// Returns true if two paragraphs have the same full number.
+pub fn doubles_number(paragraphs: [Paragraph]) -> Bool {
+  var seen = Set<Str>()
+  for paragraph in paragraphs {
+    if paragraph.number is some(number) and not seen.add(number.full) { return true }
+  }
+
+  false
+}
+
 // Returns how many paragraphs each line is inside, apart from those that it starts.
 pub fn depths(paragraphs: [Paragraph]) -> List<Size> {
   paragraphs.chunks_by(paragraph => paragraph.start).map(started => started[0].depth)

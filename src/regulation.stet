@@ -13,13 +13,18 @@ pub type CitationError = no_such_paragraph | ambiguous_paragraph
 // Puts `lines` in place of the lines `start..end`.
 pub data Splice { start: Size, end: Size, lines: List<Text> }
 
-pub type Regulation { pub readonly lines: List<Text>, pub readonly paragraphs: List<Paragraph> }
+pub type Regulation {
+  pub readonly lines: List<Text>,
+  pub readonly paragraphs: List<Paragraph>,
+  pub readonly doubles_number: Bool,
+}
 
 // A citation quotes at least the first of these counts of words, and gives up at the second.
 const beginning_words = (2, 8)
 
 pub fn Regulation.new(lines: [Text]) -> Regulation {
-  Regulation { lines, paragraphs: outline.of(lines) }
+  paragraphs = outline.of(lines)
+  Regulation { lines, paragraphs, doubles_number: outline.doubles_number(paragraphs) }
 }
 
 pub fn Regulation.splice(edit self, splice: Splice) {
@@ -27,7 +32,30 @@ pub fn Regulation.splice(edit self, splice: Splice) {
     and splice.lines is [line]
     and outline.is_same_shape(@lines[splice.start], line)
   @lines.replace_range(splice.start, splice.end, splice.lines)
-  if not keeps_outline { @paragraphs = outline.of(@lines) }
+  if keeps_outline { return }
+  @paragraphs = outline.of(@lines)
+  @doubles_number = outline.doubles_number(@paragraphs)
+}
+
+// Returns the splice that would undo this one.
+pub fn Regulation.inverse(self, splice: Splice) -> Splice {
+  Splice {
+    ..splice,
+    end: splice.start + splice.lines.size,
+    lines: @lines[splice.start..splice.end],
+  }
+}
+
+// Returns true if the numbers could be rising through both texts: neither uses one twice, and those
+// that both have come in the same order. So nothing has to know whether (za) comes before (a).
+pub fn numbers_rise(original: Regulation, edited: Regulation) -> Bool {
+  if original.doubles_number or edited.doubles_number { return false }
+  (olds, news) = (original.numbers(), edited.numbers())
+  olds.keys().filter(number => news.has(number)) == news.keys().filter(number => olds.has(number))
+}
+
+fn Regulation.numbers(self) -> Set<Text> {
+  Set.of(@paragraphs.filter_map(paragraph => paragraph.number?.full))
 }
 
 // Returns the text for a file: sub-paragraphs are indented, and other lines follow a blank one.

@@ -54,3 +54,13 @@ test "a regulation that's laid out reads back the same" (text: Text) {
   given = sample + lines.of(text)
   expect lines.of_file(Regulation.new(given).laid_out()) == given
 }
+
+test "numbers rise unless one is used twice, or two change places" {
+  text = Regulation.new(["1. x", "(a) x", "2. x", "(a) x"])
+  expect numbers_rise(text, Regulation.new(["Fees", "1. x", "(za) x", "(a) x", "1A. x", "10. x"]))
+  expect numbers_rise(text, Regulation.new([]))
+  for other in [["1. x", "1. y", "Fees"], ["3. x", "(a) x", "(a) y"], ["2. x", "1. x", "Fees"]] {
+    odd = Regulation.new(other.map(line => Text(line)))
+    expect not numbers_rise(text, odd) and not numbers_rise(odd, text)
+  }
+}
