@@ -9,6 +9,7 @@ import ./plan { Passage }
 import ./regulation { Name, Regulation }
 import ./repeats { Repeat }
 import ./schedule { Entry, Schedule }
+import ./tangles
 import ./wording { Voice }
 
 type Composer {
@@ -27,21 +28,24 @@ pub fn compose(original: [Text], edited: [Text], choices: Choices) -> Schedule? 
   claim if result is some(made) { made.original == original and made.edited == edited }
 
   (before, after) = (Regulation.new(original), Regulation.new(edited))
-  passages = plan.passages(before, after, choices)
-  sizes = passages.map(passage => passage.before.size())
   keeps_numbers_apart = regulation.numbers_rise(before, after)
-  var composer = Composer {
-    text: before,
-    edited: after,
-    passages,
-    sizes,
-    choices,
-    keeps_numbers_apart,
-  }
+  var passages = plan.passages(before, after, choices)
+  loop {
+    sizes = passages.map(passage => passage.before.size())
+    var composer = Composer {
+      text: before,
+      edited: after,
+      passages,
+      sizes,
+      choices,
+      keeps_numbers_apart,
+    }
 
-  composer.combine_repeats()
-  composer.amend_all()
-  Schedule.checked(original, edited, composer.entries)
+    composer.combine_repeats()
+    stuck = composer.amend_all()
+    if stuck.is_empty() { return Schedule.checked(original, edited, composer.entries) }
+    passages = try tangles.merged(before, after, passages, Set.of(stuck))
+  }
 }
 
 // Writes the instructions that span several lines. They come first, so that they can't catch words
@@ -74,8 +78,9 @@ fn Composer.pending_repeats(self, gist: Gist, indexes: [Size]) -> List<Repeat> {
 }
 
 // Goes through the text in order, except that a paragraph waits for its new number to be free. So
-// to make room for a new paragraph 4, 5 becomes 6, and only then 4 becomes 5.
-fn Composer.amend_all(edit self) {
+// to make room for a new paragraph 4, 5 becomes 6, and only then 4 becomes 5. Returns the passages
+// whose turn never came.
+fn Composer.amend_all(edit self) -> List<Size> {
   var waiting = List<Size>()
   for index in 0..@passages.size {
     if @passages[index].method is :keep { continue }
@@ -95,7 +100,7 @@ fn Composer.amend_all(edit self) {
       if not @try_finish(last) { left.push(last) }
     }
 
-    if @entries.size == written { return }
+    if @entries.size == written { return left }
     waiting = left
   }
 }

@@ -187,6 +187,42 @@ test "a change of words waits if it would turn the numeral (i) into a second let
   ]
 }
 
+test "paragraphs are replaced together if every order would double a number" {
+  original = "1. Bring—\n(a) a lead;\n(b) a bowl;\n2. Wash—\n(a) a bed.\n3. Stay—\n(a) here."
+  edited =
+    "1. Bring—\n(a) a lead;\n2. Sit.\n3. Clean—\n(a) a bowl;\n(b) a bed.\n4. Stay—\n(a) here."
+  expect said(original, edited) == [
+    "Omit paragraph 1.",
+    "Renumber paragraph 3 as 4.",
+    "For paragraph 2, substitute— / 1. Bring— / (a) a lead; / 2. Sit. / 3. Clean— / (a) a bowl; / (b) a bed.",
+  ]
+}
+
+test "a paragraph that only waits for those is just renumbered" {
+  original =
+    "1. Stay—\n(a) here.\n2. Bring—\n(a) a lead;\n(b) a bowl;\n3. Sit.\n4. Wash—\n(a) a bed."
+  edited = "2. Stay—\n(a) here.\n3. Bring—\n(a) a lead;\n4. Clean—\n(a) a bowl;\n(b) a bed."
+  expect said(original, edited) == [
+    "Omit paragraph 2.",
+    "Omit paragraph 3.",
+    "For paragraph 4, substitute— / 3. Bring— / (a) a lead; / 4. Clean— / (a) a bowl; / (b) a bed.",
+    "Renumber paragraph 1 as 2.",
+  ]
+}
+
+test "sub-paragraphs are replaced together without the rest of their paragraph" {
+  original = "1.—(1) Sit.\n(2) Bring—\n(a) a lead;\n(b) a bowl;\n(3) Wash—\n(a) a bed.\n(4) Stay."
+  edited = original.replace("(b) a bowl;\n(3) Wash—\n(a)", "(3) Clean—\n(a) a bowl;\n(b)")
+  expect said(original, edited) == [
+    "Omit paragraph 1(2).",
+    "For paragraph 1(3), substitute— / (2) Bring— / (a) a lead; / (3) Clean— / (a) a bowl; / (b) a bed.",
+  ]
+
+  var chosen = Choices {}
+  choose(edit chosen, original, edited, "Replace paragraph 1 as")
+  expect said(original, edited, chosen).size == 1
+}
+
 test "a schedule that starts again at 1 is cited by count" {
   original = "{fees}\nSCHEDULE\n1. A copy of a licence costs £5 in all cases."
   expect said(original, original.replace("£5", "£6"))
@@ -389,12 +425,10 @@ fn expect_numbers_apart(made: Schedule) {
   expect text.lines == made.edited
 }
 
-test "if the numbers rise, no instruction doubles one, whatever is chosen" (seed: u64) {
-  var rng = random.new(seed), chosen = Choices {}
-  (original, edited) = rising.texts(edit rng)
-
+fn expect_numbers_apart_with_choices(original: [Text], edited: [Text], edit rng: random.Rng) {
   // Lists that skip a level, or that have (i) as a letter and a numeral, may repeat a number.
   if numbers_used_twice(original) + numbers_used_twice(edited) != [] { return }
+  var chosen = Choices {}
   for _ in 0..8 {
     made = composed(original, edited, chosen)
     expect_numbers_apart(made)
@@ -405,5 +439,16 @@ test "if the numbers rise, no instruction doubles one, whatever is chosen" (seed
       .flat_map(entry => entry.offers)
       .filter(offer => (offer.choice is :wording(_, _)) == wants_wording)
     if rng.choice(offers) is some(offer) { chosen.make(offer.choice) }
+  }
+}
+
+test "if the numbers rise, no instruction doubles one, whatever is chosen" (seed: u64) {
+  var rng = random.new(seed)
+  for _ in 0..3 {
+    (original, edited) = rising.texts(edit rng)
+    expect_numbers_apart_with_choices(original, edited, edit rng)
+
+    // The lines of unrelated texts are paired by chance, which tangles them more often.
+    expect_numbers_apart_with_choices(original, rising.texts(edit rng).1, edit rng)
   }
 }

@@ -39,7 +39,7 @@ const min_words_per_change = 8
 
 pub fn Span.size(self) -> Size { @end - @start }
 
-fn Passage.is_pair(self) -> Bool { @before.size() == 1 and @after.size() == 1 }
+pub fn Passage.is_pair(self) -> Bool { @before.size() == 1 and @after.size() == 1 }
 
 // Returns passages that cover both texts, in order.
 pub fn passages(original: Regulation, edited: Regulation, choices: Choices) -> List<Passage> {
@@ -138,7 +138,7 @@ fn Planner.is_rewritten(self, run: [Passage]) -> Bool {
   not run[0].is_pair() or @upheaval(run).is_hard_to_read()
 }
 
-fn merged(run: [Passage]) -> Passage {
+pub fn merged(run: [Passage]) -> Passage {
   (first, last) = (run[0], run[run.size - 1])
   Passage {
     before: Span { start: first.before.start, end: last.before.end },
