@@ -51,9 +51,20 @@ pub fn is_same_shape(a: Str, b: Str) -> Bool {
   label.text(a) == label.text(b) and is_heading(a) == is_heading(b) and ending(a) == ending(b)
 }
 
-// Returns true if two paragraphs have the same full number.
+// No two paragraphs have the same full number.
+pub spec fn has_distinct_numbers(paragraphs: [Paragraph]) -> Bool {
+  every j in 0..paragraphs.size {
+    every i in 0..j {
+      if paragraphs[i].number is some(a) and paragraphs[j].number is some(b) { a.full != b.full }
+    }
+  }
+}
+
 pub fn doubles_number(paragraphs: [Paragraph]) -> Bool {
+  claim result == not has_distinct_numbers(paragraphs)
+
   var seen = Set<Str>()
+  seen.reserve(paragraphs.size)
   for paragraph in paragraphs {
     if paragraph.number is some(number) and not seen.add(number.full) { return true }
   }

@@ -18,6 +18,7 @@ pub type Regulation {
   pub readonly paragraphs: List<Paragraph>,
   pub readonly doubles_number: Bool,
 }
+  claim @doubles_number == not outline.has_distinct_numbers(@paragraphs)
 
 // A citation quotes at least the first of these counts of words, and gives up at the second.
 const beginning_words = (2, 8)

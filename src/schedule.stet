@@ -2,6 +2,7 @@
 // unproved, so nothing that it makes is shown or exported until it has passed the check here.
 import ./choices { Offer }
 import ./instruction { Instruction }
+import ./outline
 import ./regulation { Regulation }
 import ./wording { Voice }
 
@@ -17,24 +18,33 @@ pub type Schedule {
   pub readonly edited: List<Text>,
   pub readonly entries: List<Entry>,
 }
-  claim outcome(@original, @entries) == @edited
+  claim outcome(@original, @edited, @entries) == @edited
 
 pub fn Schedule.checked(original: [Text], edited: [Text], take entries: List<Entry>) -> Schedule? {
-  claim (result is not none) == (outcome(original, entries) == edited)
+  claim (result is not none) == (outcome(original, edited, entries) == edited)
   claim if result is some(made) { made.original == original and made.edited == edited }
 
-  if outcome(original, entries) != edited { return none }
+  if outcome(original, edited, entries) != edited { return none }
   Schedule { original, edited, entries }
 }
 
-// Applies the instructions in order. Returns none if one of them has no clear place by its turn.
-pub fn outcome(original: [Text], entries: [Entry]) -> List<Text>? {
+// Applies the instructions in order. Returns none if one of them has no clear place by its turn, or
+// doubles a number though the numbers rise through both texts.
+pub fn outcome(original: [Text], edited: [Text], entries: [Entry]) -> List<Text>? {
   var text = Regulation.new(original)
+  keeps_numbers_apart = regulation.numbers_rise(text, Regulation.new(edited))
   for entry in entries {
-    entry.instruction.apply(edit text) catch _ { return none }
+    if not try_follow(entry.instruction, edit text, keeps_numbers_apart) { return none }
   }
 
   text.lines
+}
+
+fn try_follow(given: Instruction, edit text: Regulation, keeps_numbers_apart: Bool) -> Bool {
+  claim if result and keeps_numbers_apart { outline.has_distinct_numbers(text.paragraphs) }
+
+  given.apply(edit text) catch _ { return false }
+  not (keeps_numbers_apart and text.doubles_number)
 }
 
 pub fn Entry.text(self) -> Text { wording.of(@instruction, @voice) }

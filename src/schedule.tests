@@ -22,4 +22,18 @@ test "the check refuses instructions that give another text" {
 test "the check refuses an instruction that an earlier one has made ambiguous" {
   listed = entries([:insert(:after, two, ["2. Stay."]), :replace(:whole(two), [])])
   expect Schedule.checked(original, original, listed) is none
+
+  // These numbers don't rise, so only the ambiguity is against it.
+  expect Schedule.checked(original.reversed(), original.reversed(), listed) is none
+}
+
+test "the check refuses a list that doubles a number on the way, if the numbers rise" {
+  edited: List<Text> = ["1. Sit.", "2. Heel.", "3. Stay."]
+  insertion: Instruction = :insert(:after, Citation { name: :number("1") }, ["2. Heel."])
+  expect Schedule.checked(original, edited, entries([:renumber(two, "3"), insertion])) is not none
+
+  hasty = entries([insertion, :renumber(Citation { ..two, ordinal: 2 }, "3")])
+  expect Schedule.checked(original, edited, hasty) is none
+  annex: List<Text> = ["9. Beg.", "9. Fetch."]
+  expect Schedule.checked(original + annex, edited + annex, hasty) is not none
 }

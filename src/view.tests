@@ -142,7 +142,7 @@ test "whatever she does, the instructions shown after a pause are for her text" 
   }
 
   _ = at.press("")
-  expect schedule.outcome(sample, at.state.entries() else []) == at.lines()
+  expect schedule.outcome(sample, at.lines(), at.state.entries() else []) == at.lines()
 }
 
 test "the cursor is on the screen after any keys" (text: Text, events: List<Event>, width: u8) {
