@@ -91,18 +91,28 @@ fn Composer.amend_all(edit self) -> List<Size> {
     }
   }
 
-  // Paragraphs that move up are freed from the last to the first, and those that move down from the
-  // first to the last. So go back and forth over what's left, for as long as that gets anywhere.
+  var near = waiting.size
   loop {
     written = @entries.size
-    var left = List<Size>()
-    while waiting.pop() is some(last) {
-      if not @try_finish(last) { left.push(last) }
+    if @finish_nearest(waiting, near) is some(done) {
+      _ = waiting.remove(done)
+      near = done
+    } else if @entries.size == written {
+      return waiting
     }
-
-    if @entries.size == written { return left }
-    waiting = left
   }
+}
+
+// Finishes one waiting passage, if any can be, and returns its position in the list. A passage
+// usually frees its neighbours, on either side, so the search spreads out from the last one.
+fn Composer.finish_nearest(edit self, waiting: [Size], near: Size) -> Size? {
+  for distance in 0..waiting.size {
+    for at in [near - 1 - distance, near + distance] {
+      if waiting.get(at) is some(index) and @try_finish(index) { return at }
+    }
+  }
+
+  none
 }
 
 // Returns true if a number that the passage begins with in the edited text is already used

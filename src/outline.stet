@@ -15,11 +15,17 @@ type Series = main | figures | letters | roman | capitals
 type Ending = introduces | closes | runs_on
 
 // A numbered paragraph that later lines may still belong to, and its position in the outline.
-type Level { series: Series, full: Text, index: Size }
+type Level { series: Series, index: Size }
+
+fn Level.full(self, paragraphs: [Paragraph]) -> Str {
+  some(number) = paragraphs[@index].number else panic("a level is a numbered paragraph")
+  number.full
+}
 
 // Returns the paragraphs in order, each before its sub-paragraphs.
 pub fn of(lines: [Text]) -> List<Paragraph> {
   var paragraphs = List<Paragraph>(), open = List<Level>()
+  paragraphs.reserve(lines.size)
   for at, line in lines {
     marks = label.of(line).marks
     if marks.is_empty() {
@@ -32,12 +38,19 @@ pub fn of(lines: [Text]) -> List<Paragraph> {
       series = series_of(own, lines, at, open)
 
       // A line's second number is always inside its first.
-      if position == 0 { open.truncate(depth_of_numbered(own, series, open)) }
-      parent = if series is not :main and open.last() is some(level) { level.full[..] } else { "" }
-      full = "{parent}{own}"
-      number = Number { full, mark }
+      if position == 0 {
+        open.truncate(depth_of_numbered(own, series, open, paragraphs))
+      }
+
+      parent = if series is not :main and open.last() is some(level) {
+        level.full(paragraphs)
+      } else {
+        ""
+      }
+
+      number = Number { full: "{parent}{own}", mark }
       paragraphs.push(Paragraph { number, start: at, end: at + 1, depth: open.size })
-      open.push(Level { series, full, index: paragraphs.size - 1 })
+      open.push(Level { series, index: paragraphs.size - 1 })
     }
 
     for level in open { paragraphs[level.index].end = at + 1 }
@@ -77,9 +90,9 @@ pub fn depths(paragraphs: [Paragraph]) -> List<Size> {
   paragraphs.chunks_by(paragraph => paragraph.start).map(started => started[0].depth)
 }
 
-fn depth_of_numbered(own: Str, series: Series, open: [Level]) -> Size {
+fn depth_of_numbered(own: Str, series: Series, open: [Level], paragraphs: [Paragraph]) -> Size {
   if series is :main {
-    open.count(level => level.series is :main and own.starts_with("{level.full}."))
+    open.count(level => level.series is :main and own.starts_with("{level.full(paragraphs)}."))
   } else {
     open.find_where(level => level.series == series) else open.size
   }

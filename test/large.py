@@ -14,6 +14,8 @@ cases = {
     "every paragraph renumbered": [regulations.paragraph(rng)] + before,
     "500 scattered edits": regulations.edited(rng, before, 500),
     "everything rewritten": [regulations.paragraph(rng) for _ in range(1000)],
+    "items moved between lists": regulations.items_moved(before),
+    "those, and two new paragraphs": [regulations.paragraph(rng) for _ in range(2)] + regulations.items_moved(before),
 }
 for name, after in cases.items():
     started = time.monotonic()

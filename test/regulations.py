@@ -36,6 +36,15 @@ def edited(rng, regulation, edits):
     return result
 
 
+def items_moved(regulation):
+    """Moves the last item of every other list to the start of the next, under new opening words."""
+    result = [list(lines) for lines in regulation]
+    for n, (giver, taker) in enumerate(zip(result[::2], result[1::2])):
+        if len(giver) > 2 and len(taker) > 1:
+            taker[:1] = [f"Rule {n}—", giver.pop()]
+    return result
+
+
 def renamed(rng, regulation, old, new, share):
     def choose(match):
         return new if rng.random() < share else old
