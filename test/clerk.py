@@ -1,7 +1,7 @@
 """A clerk who follows exported instructions to the letter, and stops at any doubt.
 
 It shares nothing with the program. It knows paragraphs such as "4." with items such as "(a)",
-and text without quotation marks.
+and text without quotation marks. The numbers must rise through both texts, so none may be doubled.
 """
 import re
 
@@ -18,7 +18,18 @@ def follow(original, exported):
         sentence, *set_out = item.split("\n    ")
         assert sentence.startswith(f"{number}. "), item
         apply(lines, sentence.split(" ", 1)[1][:-1], set_out)
+        assert len(set(numbers(lines))) == len(lines), f"a number is doubled after {item}"
     return lines
+
+
+def numbers(lines):
+    """Yields each line's full number, such as 4 or 4(a)."""
+    parent = ""
+    for line in lines:
+        own = line[:line.index(" ")]
+        if own.endswith("."):
+            parent, own = own[:-1], ""
+        yield parent + own
 
 
 def apply(lines, sentence, set_out):
@@ -78,16 +89,9 @@ def covered(lines, citations):
 
 def find(lines, citation):
     """Returns the lines start..end of the one paragraph that's cited."""
-    counted, number = re.fullmatch(r"(?:the (\w+) paragraph numbered |paragraph )?(\S+)", citation).groups()
-    found, parent = [], ""
-    for at, line in enumerate(lines):
-        own = line[:line.index(" ")]
-        if own.endswith("."):
-            parent, own = own[:-1], ""
-        if parent + own == number:
-            end = at + 1
-            while not own and end < len(lines) and lines[end].startswith("("):
-                end += 1
-            found.append((at, end))
-    assert counted or len(found) == 1, (citation, found)
-    return found[position(counted) if counted else 0]
+    number = citation.removeprefix("paragraph ")
+    start = list(numbers(lines)).index(number)
+    end = start + 1
+    while "(" not in number and end < len(lines) and lines[end].startswith("("):
+        end += 1
+    return start, end
