@@ -9,6 +9,10 @@
   lines one by one.
 - **What is an occurrence?** Whole words, with the same capitals. "notice" doesn't occur in
   "notices" or "Notice", but does in "notice's" and "notice-board".
+- **When do the numbers rise?** When neither text uses a full number such as 4(1)(a) twice, and those
+  that both texts have come in the same order. That's judged for the whole text, so rule 6 doesn't
+  apply anywhere in one whose schedule starts again at 1, or in which two definitions in a paragraph
+  each have an (a).
 
 ## Rules that must always hold
 1. Applying my instructions in order to the original gives exactly the text that I edited,
@@ -18,6 +22,8 @@
 3. An instruction says "wherever it occurs" only if I changed every occurrence that it covers.
 4. What I export is the list for the text as it is now, and never an out-of-date one.
 5. The original regulation is never written to, and my edits aren't lost unless I discard them.
+6. If the numbers rise through both texts, with none used twice, no two paragraphs share a number
+   after any instruction, at any depth and whichever phrasings I chose.
 
 ## Other rules
 - A paragraph includes its sub-paragraphs, for counting occurrences, omitting, replacing and
@@ -35,7 +41,12 @@
   and fewer than eight words for each. A repeated change counts once, or not at all if other lines
   have it too.
 - Instructions that span several lines of the regulation with "wherever it occurs" come first. The
-  rest follow the text, except that an insertion or a renumbering waits for its number to be free.
+  rest follow the text, except that an insertion, a substitution or a renumbering waits for its first
+  line's number to be free. Where the numbers rise, any instruction waits until it doubles no number.
+- Where the numbers rise, a change of words that would double one, by changing how the lines nest, is
+  made by replacing its line.
+- Where the numbers rise and changes wait for one another, as when an item moves to the next list, the
+  paragraphs around them are replaced together, whatever was chosen for their parts.
 - The editor doesn't renumber paragraphs or mend cross-references. It reports what the drafter typed.
 - A moved paragraph is omitted and inserted again.
 - A chosen phrasing lasts while it still fits the text, until the program ends. It isn't saved with

@@ -37,27 +37,31 @@ In the margin, `~` marks a changed line, `+` a new one, and `^` a line that foll
 ## How sure it is
 **Checked on every call.** Before a list is shown or exported, its instructions are applied in order
 to the original. Each must have a clear place when its turn comes, and the result must be exactly the
-edited text. It's proved that no list gets past that check. That the composer always finds a list
-that passes is only tested. If it didn't, the program would say so and export nothing.
+edited text. If the numbers rise through both texts, with none used twice, no instruction may leave
+two paragraphs with the same number. It's proved that no list gets past that check. That the composer
+always finds a list that passes is only tested. If it didn't, the program would say so and export
+nothing.
 
 **Proved:**
 - A citation is accepted exactly when it fits one paragraph, or counts among several that it fits.
 - An instruction that just quotes words is accepted only if they occur once in the paragraphs that it
   covers. One that counts occurrences counts them in reading order. "Wherever it occurs" selects them all.
 - An instruction about quoted words never adds or drops a line, or touches one that it doesn't cover.
+- The check finds a doubled number exactly when two paragraphs have the same full number.
 - The list that's exported is for the text as it is at that moment, even if the pane hasn't caught up.
 - Before each write, the file is checked not to be the regulation.
 
 **Only tested:**
 - What those proofs take as given: how lines nest into paragraphs, which name a paragraph has, where
   a word begins and ends, and how a changed line is put together.
+- Telling whether the numbers rise.
 - That the English says what the instruction does. The tests read each wording back, and
   test/clerk.py, which shares no code with the program, follows the exported lists.
 - That "wherever it occurs" isn't used of a paragraph in which you left an occurrence.
 - The choice of phrasings, the screen and its keys, and saving your edits.
 
 At 1,000 paragraphs (370 KB), a key takes 2 to 15 ms. The instructions are composed when typing pauses,
-which holds up the screen for about 0.7 s if there are more than a thousand of them.
+which holds up the screen for about a second if there are more than a thousand of them.
 
 ## The code
 | In src/ | What it has |
@@ -65,7 +69,7 @@ which holds up the screen for about 0.7 s if there are more than a thousand of t
 | lines, label, outline, regulation | The text, its numbering, and citations |
 | quotation, instruction, wording | What an instruction means, and its English |
 | align, pairing, edits, plan | What changed, and whether to say it piecemeal or whole |
-| phrasing, repeats, choices, compose | Finding, combining and ordering the instructions |
+| phrasing, repeats, choices, compose, tangles | Finding, combining and ordering the instructions |
 | schedule | The check that every list must pass |
 | draft, page, app, view | The editor and the screen |
 | store, main | Files and the terminal |
