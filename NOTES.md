@@ -9,10 +9,10 @@
   lines one by one.
 - **What is an occurrence?** Whole words, with the same capitals. "notice" doesn't occur in
   "notices" or "Notice", but does in "notice's" and "notice-board".
-- **When do the numbers rise?** When neither text uses a full number such as 4(1)(a) twice, and those
-  that both texts have come in the same order. That's judged for the whole text, so rule 6 doesn't
-  apply anywhere in one whose schedule starts again at 1, or in which two definitions in a paragraph
-  each have an (a).
+- **When do the numbers rise?** They're taken to if neither text uses a full number such as 4(1)(a)
+  twice, and the unbracketed numbers that both texts have come in the same order. That's judged for the
+  whole text, so rule 6 doesn't apply anywhere in one whose schedule starts again at 1, or in which two
+  definitions in a paragraph each have an (a).
 
 ## Rules that must always hold
 1. Applying my instructions in order to the original gives exactly the text that I edited,
@@ -45,8 +45,9 @@
   line's number to be free. Where the numbers rise, any instruction waits until it doubles no number.
 - Where the numbers rise, a change of words that would double one, by changing how the lines nest, is
   made by replacing its line.
-- Where the numbers rise and changes wait for one another, as when an item moves to the next list, the
-  paragraphs around them are replaced together, whatever was chosen for their parts.
+- Where the numbers rise and changes wait for one another, as when an item moves to the next list or
+  two letters are swapped, the paragraphs around them are replaced together, whatever was chosen for
+  their parts. If no paragraph is around them, the whole text is.
 - The editor doesn't renumber paragraphs or mend cross-references. It reports what the drafter typed.
 - A moved paragraph is omitted and inserted again.
 - A chosen phrasing lasts while it still fits the text, until the program ends. It isn't saved with

@@ -223,6 +223,17 @@ test "sub-paragraphs are replaced together without the rest of their paragraph" 
   expect said(original, edited, chosen).size == 1
 }
 
+test "numbers are kept apart though a numeral (i) is taken for a letter out of order" {
+  original = "1. Bring—\n(a) a lead with\n(i) a tag;\n(b) a bowl.\n2. Stay."
+  edited = "1. Bring—\n(b) a lead with\n(i) a tag;\n(c) a bowl.\nFees\n2. Pay.\n3. Stay."
+  expect_numbers_apart(composed(lines.of(original), lines.of(edited)))
+}
+
+test "a paragraph is replaced if two of its letters are swapped" {
+  expect said(list, "1. Sit.\n2. Bring—\n(b) a lead;\n(a) a bowl.\n3. Stay.")
+    == ["For paragraph 2, substitute— / 2. Bring— / (b) a lead; / (a) a bowl."]
+}
+
 test "a schedule that starts again at 1 is cited by count" {
   original = "{fees}\nSCHEDULE\n1. A copy of a licence costs £5 in all cases."
   expect said(original, original.replace("£5", "£6"))

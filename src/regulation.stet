@@ -47,16 +47,19 @@ pub fn Regulation.inverse(self, splice: Splice) -> Splice {
   }
 }
 
-// Returns true if the numbers could be rising through both texts: neither uses one twice, and those
-// that both have come in the same order. So nothing has to know whether (za) comes before (a).
+// Returns true if the numbers could be rising through both texts: neither uses one twice, and the
+// main numbers that both have come in the same order. The order of bracketed numbers isn't held
+// against a text, since the drafter may not nest them as the outline does.
 pub fn numbers_rise(original: Regulation, edited: Regulation) -> Bool {
   if original.doubles_number or edited.doubles_number { return false }
-  (olds, news) = (original.numbers(), edited.numbers())
+  (olds, news) = (original.main_numbers(), edited.main_numbers())
   olds.keys().filter(number => news.has(number)) == news.keys().filter(number => olds.has(number))
 }
 
-fn Regulation.numbers(self) -> Set<Text> {
-  Set.of(@paragraphs.filter_map(paragraph => paragraph.number?.full))
+fn Regulation.main_numbers(self) -> Set<Text> {
+  Set.of(
+    @paragraphs.filter_map(paragraph => paragraph.number?.full).filter(full => not full.has('('))
+  )
 }
 
 // Returns the text for a file: sub-paragraphs are indented, and other lines follow a blank one.

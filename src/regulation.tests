@@ -55,7 +55,7 @@ test "a regulation that's laid out reads back the same" (text: Text) {
   expect lines.of_file(Regulation.new(given).laid_out()) == given
 }
 
-test "numbers rise unless one is used twice, or two change places" {
+test "numbers rise unless one is used twice, or two main ones change places" {
   text = Regulation.new(["1. x", "(a) x", "2. x", "(a) x"])
   expect numbers_rise(text, Regulation.new(["Fees", "1. x", "(za) x", "(a) x", "1A. x", "10. x"]))
   expect numbers_rise(text, Regulation.new([]))
