@@ -312,6 +312,12 @@ test "repeats in sub-paragraphs cite their paragraph" {
     == ["In paragraph 2, for “a”, wherever it occurs, substitute “one”."]
 }
 
+test "a repeat is combined in a line that begins with a letter and a numeral" {
+  original = "1. Bring—\n(a)(i) one lead for the cat;\n(ii) one bowl for the cat."
+  expect said(original, original.replace("cat", "dog"))
+    == ["In paragraph 1(a), for “cat”, wherever it occurs, substitute “dog”."]
+}
+
 // Each "cat" that the drafter changed becomes "dog", which the original doesn't have.
 test "wherever is never said of a paragraph in which an occurrence stays" (seed: u64) {
   var rng = random.new(seed), original = List<Text>(), edited = List<Text>()

@@ -35,7 +35,7 @@ pub fn of(lines: [Text]) -> List<Paragraph> {
 
     for position, mark in marks {
       own = mark.text(line)
-      series = series_of(own, lines, at, open)
+      series = series_of(own, position, lines, at, open)
 
       // A line's second number is always inside its first.
       if position == 0 {
@@ -107,7 +107,7 @@ fn depth_of_unnumbered(lines: [Text], at: Size, open: [Level], paragraphs: [Para
   if follows_item { open.size - 1 } else { open.size }
 }
 
-fn series_of(own: Str, lines: [Text], at: Size, open: [Level]) -> Series {
+fn series_of(own: Str, position: Size, lines: [Text], at: Size, open: [Level]) -> Series {
   inside = own.strip_prefix("(") else return :main
   if inside[0].is_digit() { return :figures }
   if inside[0] is 'A'..='Z' { return :capitals }
@@ -117,7 +117,8 @@ fn series_of(own: Str, lines: [Text], at: Size, open: [Level]) -> Series {
 
   // "(i)", "(v)" and "(x)" are both letters and numerals.
   is_numeral = if letters == "i" {
-    not open.any(level => level.series is :letters)
+    position > 0
+      or not open.any(level => level.series is :letters)
       or ending(lines[at - 1]) is :introduces
       or lines.get(at + 1) is some(next) and label.text(next).starts_with("(ii)")
   } else {

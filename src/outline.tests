@@ -20,6 +20,12 @@ test "(i) is a letter after (h), unless it begins a list" {
   expect summary(["(u) x;", "(v) y;"]) == "(u):1 (v):1"
 }
 
+test "(i) is a numeral after another number in its line" {
+  expect summary(["(a)(i) x"]) == "(a):1 (a)(i):1"
+  expect summary(["(g) x;", "(h) (i) y—", "(A) z;", "(ii) w"])
+    == "(g):1 (h):3 (h)(i):2 (h)(i)(A):1 (h)(ii):1"
+}
+
 test "definitions and closing words belong to the paragraph above, and headings don't" {
   expect summary(["1. Here—", "“dog” means x;", "“cat” means y.", "Fees", "2. Pay."])
     == "1:3 -:1 -:1 -:1 2:1"
