@@ -14,6 +14,19 @@ type Series = main | figures | letters | roman | capitals
 // How a line ends says whether what follows is part of it.
 type Ending = introduces | closes | runs_on
 
+// All that the outline needs to know of a line. `label` is its numbers, which `marks` pick out.
+pub type Shape { label: Text, marks: List<Mark>, is_heading: Bool, ending: Ending }
+
+pub fn Shape.of(line: Str) -> Shape {
+  found = label.of(line)
+  Shape {
+    label: line[..found.words_start],
+    marks: found.marks,
+    is_heading: is_heading(line),
+    ending: ending(line),
+  }
+}
+
 // A numbered paragraph that later lines may still belong to, and its position in the outline.
 type Level { series: Series, index: Size }
 
@@ -23,18 +36,19 @@ fn Level.full(self, paragraphs: [Paragraph]) -> Str {
 }
 
 // Returns the paragraphs in order, each before its sub-paragraphs.
-pub fn of(lines: [Text]) -> List<Paragraph> {
+pub fn of(lines: [Text]) -> List<Paragraph> { of_shapes(lines.map(line => Shape.of(line))) }
+
+pub fn of_shapes(lines: [Shape]) -> List<Paragraph> {
   var paragraphs = List<Paragraph>(), open = List<Level>()
   paragraphs.reserve(lines.size)
   for at, line in lines {
-    marks = label.of(line).marks
-    if marks.is_empty() {
+    if line.marks.is_empty() {
       open.truncate(depth_of_unnumbered(lines, at, open, paragraphs))
       paragraphs.push(Paragraph { number: none, start: at, end: at + 1, depth: open.size })
     }
 
-    for position, mark in marks {
-      own = mark.text(line)
+    for position, mark in line.marks {
+      own = mark.text(line.label)
       series = series_of(own, position, lines, at, open)
 
       // A line's second number is always inside its first.
@@ -57,11 +71,6 @@ pub fn of(lines: [Text]) -> List<Paragraph> {
   }
 
   paragraphs
-}
-
-// Returns true if one line can take the other's place without any change to the outline.
-pub fn is_same_shape(a: Str, b: Str) -> Bool {
-  label.text(a) == label.text(b) and is_heading(a) == is_heading(b) and ending(a) == ending(b)
 }
 
 // No two paragraphs have the same full number.
@@ -99,15 +108,15 @@ fn depth_of_numbered(own: Str, series: Series, open: [Level], paragraphs: [Parag
 }
 
 // A heading stands alone. A definition, or the words after a list, belong to the paragraph above.
-fn depth_of_unnumbered(lines: [Text], at: Size, open: [Level], paragraphs: [Paragraph]) -> Size {
-  if is_heading(lines[at]) { return 0 }
+fn depth_of_unnumbered(lines: [Shape], at: Size, open: [Level], paragraphs: [Paragraph]) -> Size {
+  if lines[at].is_heading { return 0 }
   follows_item = open.size > 1
     and paragraphs[open[open.size - 1].index].start == at - 1
-    and ending(lines[at - 1]) is :closes
+    and lines[at - 1].ending is :closes
   if follows_item { open.size - 1 } else { open.size }
 }
 
-fn series_of(own: Str, position: Size, lines: [Text], at: Size, open: [Level]) -> Series {
+fn series_of(own: Str, position: Size, lines: [Shape], at: Size, open: [Level]) -> Series {
   inside = own.strip_prefix("(") else return :main
   if inside[0].is_digit() { return :figures }
   if inside[0] is 'A'..='Z' { return :capitals }
@@ -119,8 +128,8 @@ fn series_of(own: Str, position: Size, lines: [Text], at: Size, open: [Level]) -
   is_numeral = if letters == "i" {
     position > 0
       or not open.any(level => level.series is :letters)
-      or ending(lines[at - 1]) is :introduces
-      or lines.get(at + 1) is some(next) and label.text(next).starts_with("(ii)")
+      or lines[at - 1].ending is :introduces
+      or lines.get(at + 1) is some(next) and next.label.starts_with("(ii)")
   } else {
     open.any(level => level.series is :roman)
   }

@@ -41,7 +41,7 @@ test "a line of the same shape leaves the outline as it was" {
     "1. a", "1. b", "(h) a;", "(h) b—", "(i) a", "(ii) a", "(ii)a", "Head", "tail", "more,",
   ]
   (a, b) = (samples[each(0..10)], samples[each(0..10)])
-  if not is_same_shape(a, b) { return }
+  if Shape.of(a) != Shape.of(b) { return }
   for before in samples {
     for after in samples {
       expect of(["(g) x", before, a, after]) == of(["(g) x", before, b, after])

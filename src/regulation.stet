@@ -1,5 +1,5 @@
 // A regulation's text at one moment, and how its paragraphs are cited.
-import ./outline { Paragraph }
+import ./outline { Paragraph, Shape }
 import ./quotation
 
 // Unnumbered paragraphs are known by their first words, which may be none.
@@ -17,24 +17,32 @@ pub type Regulation {
   pub readonly lines: List<Text>,
   pub readonly paragraphs: List<Paragraph>,
   pub readonly doubles_number: Bool,
+  shapes: List<Shape>,
 }
+  // What's kept beside the lines is never out of date.
+  claim @shapes == @lines.map(line => Shape.of(line))
+  claim @paragraphs == outline.of_shapes(@shapes)
   claim @doubles_number == not outline.has_distinct_numbers(@paragraphs)
 
 // A citation quotes at least the first of these counts of words, and gives up at the second.
 const beginning_words = (2, 8)
 
 pub fn Regulation.new(lines: [Text]) -> Regulation {
-  paragraphs = outline.of(lines)
-  Regulation { lines, paragraphs, doubles_number: outline.doubles_number(paragraphs) }
+  claim result.lines == lines
+
+  shapes = lines.map(line => Shape.of(line))
+  paragraphs = outline.of_shapes(shapes)
+  Regulation { lines, paragraphs, doubles_number: outline.doubles_number(paragraphs), shapes }
 }
 
 pub fn Regulation.splice(edit self, splice: Splice) {
-  keeps_outline = splice.end == splice.start + 1
-    and splice.lines is [line]
-    and outline.is_same_shape(@lines[splice.start], line)
+  claim @lines == (old @lines)[..splice.start] + splice.lines + (old @lines)[splice.end..]
+
+  shapes = splice.lines.map(line => Shape.of(line))
   @lines.replace_range(splice.start, splice.end, splice.lines)
-  if keeps_outline { return }
-  @paragraphs = outline.of(@lines)
+  if shapes == @shapes[splice.start..splice.end] { return }
+  @shapes.replace_range(splice.start, splice.end, shapes)
+  @paragraphs = outline.of_shapes(@shapes)
   @doubles_number = outline.doubles_number(@paragraphs)
 }
 
