@@ -31,6 +31,11 @@
 - An unnumbered line that begins with a capital stands alone, as a heading does. Any other belongs to
   the paragraph above. Either is cited by its first words.
 - Paragraphs with the same number, as in a schedule, are cited as "the second paragraph numbered 1".
+- (i) is a letter only if a list of letters is open, the line above doesn't end in a dash or a colon,
+  it's the first number in its line, and no numeral such as (ii) comes next. (v) and (x) are numerals in an
+  open list of numerals, unless they follow the letter (u) or (w) and not the numeral (iv) or (ix).
+- An item such as (ia) or (iia) is in the same list as the one that it's inserted after. (aa) follows
+  (a), unless a numeral introduces it as a sub-paragraph.
 - A line such as "4.—(1) …" is all part of paragraph 4(1), including its "4.—".
 - A paragraph's own number isn't among its words, and a figure such as "1,500" is one word.
 - Inserted words bring one space, unless they're punctuation that takes none, and omitted words take

@@ -49,6 +49,11 @@ pub fn renumbering(before: Str, after: Str) -> (Size, Text)? {
 
 pub fn is_roman(letters: Str) -> Bool { letters.bytes.all(c => roman_digits.has(c)) }
 
+// Returns the item that an inserted one comes after, such as the "ii" of "iia", or else all of it.
+pub fn stem(letters: Str) -> Str {
+  if letters.size < 2 or is_roman(letters) { letters } else { letters[..letters.size - 1] }
+}
+
 // Reads "4.", "4A)" or "4.2", and returns where that ends too. A bare "30" is just a word.
 fn main_number(line: Str) -> (Mark, Size)? {
   var end = try figure_end(line, 0)
@@ -59,7 +64,7 @@ fn main_number(line: Str) -> (Mark, Size)? {
   if end > first_end { (mark, end) } else { none }
 }
 
-// Reads "(1)", "(1A)", "(a)", "(aa)", "(viii)" or "(A)", but not a word in brackets.
+// Reads "(1)", "(1A)", "(a)", "(aa)", "(viii)", "(iia)" or "(A)", but not a word in brackets.
 fn bracketed_number(line: Str, start: Size) -> Mark? {
   if line.get(start) != '(' { return none }
   first = start + 1
@@ -75,7 +80,7 @@ fn figure_end(line: Str, start: Size) -> Size? {
 fn letters_end(line: Str, start: Size) -> Size {
   if line.get(start) is some('A'..='Z') { return start + 1 }
   end = line.bytes.skip(start, small_letters)
-  if end - start <= 2 or is_roman(line[start..end]) { end } else { start }
+  if end - start <= 2 or is_roman(stem(line[start..end])) { end } else { start }
 }
 
 // Skips the dash or the spaces that may come between two numbers.

@@ -11,6 +11,7 @@ test "reads the usual ways of numbering a paragraph" {
   expect parts("4.—(1) A dog") == "4 (1)|A dog"
   expect parts("4. (1)(a) a dog") == "4 (1) (a)|a dog"
   expect parts("(viii) a dog") == "(viii)|a dog"
+  expect parts("(viiia) a dog") == "(viiia)|a dog"
   expect parts("(B) a dog") == "(B)|a dog"
   expect parts("4.") == "4|"
 }

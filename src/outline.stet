@@ -9,7 +9,8 @@ pub data Paragraph { number: Number?, start: Size, end: Size, depth: Size }
 // `full` is how it's cited, such as "4(1)(a)", and `mark` is where the "(a)" is in its line.
 pub data Number { full: Text, mark: Mark }
 
-type Series = main | figures | letters | roman | capitals
+// `doubled` letters, such as "(aa)", are the level below the numerals.
+type Series = main | figures | letters | roman | capitals | doubled
 
 // How a line ends says whether what follows is part of it.
 type Ending = introduces | closes | runs_on
@@ -26,6 +27,8 @@ pub fn Shape.of(line: Str) -> Shape {
     ending: ending(line),
   }
 }
+
+fn Shape.number(self, position: Size) -> Str { @marks[position].text(@label) }
 
 // A numbered paragraph that later lines may still belong to, and its position in the outline.
 type Level { series: Series, index: Size }
@@ -48,8 +51,8 @@ pub fn of_shapes(lines: [Shape]) -> List<Paragraph> {
     }
 
     for position, mark in line.marks {
-      own = mark.text(line.label)
-      series = series_of(own, position, lines, at, open)
+      own = line.number(position)
+      series = series_of(lines, at, position, open, paragraphs)
 
       // A line's second number is always inside its first.
       if position == 0 {
@@ -116,25 +119,60 @@ fn depth_of_unnumbered(lines: [Shape], at: Size, open: [Level], paragraphs: [Par
   if follows_item { open.size - 1 } else { open.size }
 }
 
-fn series_of(own: Str, position: Size, lines: [Shape], at: Size, open: [Level]) -> Series {
-  inside = own.strip_prefix("(") else return :main
+// Says which series the number at this position in a line belongs to.
+fn series_of(
+  lines: [Shape],
+  at: Size,
+  position: Size,
+  open: [Level],
+  paragraphs: [Paragraph],
+) -> Series {
+  inside = lines[at].number(position).strip_prefix("(") else return :main
   if inside[0].is_digit() { return :figures }
   if inside[0] is 'A'..='Z' { return :capitals }
   letters = inside.trim_suffix(")")
-  if not label.is_roman(letters) { return :letters }
-  if letters.size > 1 { return :roman }
+  begins_list = position > 0 or lines.get(at - 1)?.ending == :introduces
+  stem = label.stem(letters)
+  if not label.is_roman(stem) {
+    is_doubled = letters.size == 2
+      and letters[0] == letters[1]
+      and (begins_list and open.last()?.series == :roman
+        or latest(:doubled, open, paragraphs) is not none)
+    return if is_doubled { :doubled } else { :letters }
+  }
 
-  // "(i)", "(v)" and "(x)" are both letters and numerals.
-  is_numeral = if letters == "i" {
-    position > 0
-      or not open.any(level => level.series is :letters)
-      or lines[at - 1].ending is :introduces
-      or lines.get(at + 1) is some(next) and next.label.starts_with("(ii)")
-  } else {
-    open.any(level => level.series is :roman)
+  if stem.size > 1 { return :roman }
+
+  // "(i)", "(v)" and "(x)" are both letters and numerals, and so is an item such as "(ia)".
+  (letter, numeral) = (latest(:letters, open, paragraphs), latest(:roman, open, paragraphs))
+  is_numeral = match letters {
+    "i" => letter is none or begins_list or numerals_go_on(lines, at, position)
+    "v" => numeral is some(last) and (last == "iv" or letter != "u")
+    "x" => numeral is some(last) and (last == "ix" or letter != "w")
+    else => numeral is some(last) and (last == stem or letter != stem)
   }
 
   if is_numeral { :roman } else { :letters }
+}
+
+// Returns the stem of the last item so far in an open list of this series.
+fn latest(series: Series, open: [Level], paragraphs: [Paragraph]) -> Str? {
+  level = try open.last_where(level => level.series == series)
+  label.stem((try level.full(paragraphs).cut_last('(').1).trim_suffix(")"))
+}
+
+// Returns true if the next number that could be of the same depth is a numeral such as "(ii)".
+fn numerals_go_on(lines: [Shape], at: Size, position: Size) -> Bool {
+  for offset, line in lines[at..] {
+    for later in (if offset == 0 { position + 1 } else { 0 })..line.marks.size {
+      inside = line.number(later).strip_prefix("(") else return false
+      letters = inside.trim_suffix(")")
+      if label.is_roman(letters) { return letters.size > 1 }
+      if inside[0].is_digit() or letters.size == 1 and inside[0] is 'a'..='z' { return false }
+    }
+  }
+
+  false
 }
 
 fn is_heading(line: Str) -> Bool {

@@ -1,3 +1,6 @@
+import random
+import ./drafted
+
 // Writes each paragraph as its number and how many lines it has.
 fn summary(lines: [Text]) -> Text {
   of(lines)
@@ -24,6 +27,42 @@ test "(i) is a numeral after another number in its line" {
   expect summary(["(a)(i) x"]) == "(a):1 (a)(i):1"
   expect summary(["(g) x;", "(h) (i) y—", "(A) z;", "(ii) w"])
     == "(g):1 (h):3 (h)(i):2 (h)(i)(A):1 (h)(ii):1"
+}
+
+test "(i) is a numeral if its list goes on, though nothing introduces it" {
+  expect summary(["(a) x", "(i) y—", "(A) z;", "(ii) w"]) == "(a):4 (a)(i):2 (a)(i)(A):1 (a)(ii):1"
+  expect summary(["(a) x", "(i) y;", "(iii) z"]) == "(a):3 (a)(i):1 (a)(iii):1"
+}
+
+test "(v) and (x) are letters after (u) and (w), unless they're the next numeral" {
+  expect summary(["(u) x—", "(i) y;", "(v) z"]) == "(u):2 (u)(i):1 (v):1"
+  expect summary(["(w) x—", "(ii) y;", "(x) z"]) == "(w):2 (w)(ii):1 (x):1"
+  expect summary(["(u) x—", "(iv) y;", "(v) z"]) == "(u):3 (u)(iv):1 (u)(v):1"
+}
+
+test "an item that's inserted after a numeral is one of the numerals" {
+  expect summary(["(a) x—", "(i) y;", "(ia) z;", "(ii) w;", "(iia) v"])
+    == "(a):5 (a)(i):1 (a)(ia):1 (a)(ii):1 (a)(iia):1"
+  expect summary(["(h) x;", "(i) y;", "(ia) z"]) == "(h):1 (i):1 (ia):1"
+  expect summary(["(h) x;", "(i)(i) y;", "(ii) z;", "(ia) w"])
+    == "(h):1 (i):2 (i)(i):1 (i)(ii):1 (ia):1"
+}
+
+test "(aa) is under a numeral that introduces it, and otherwise follows (a)" {
+  expect summary(["(a) x—", "(i) y—", "(aa) z;", "(bb) w;", "(ii) v;", "(aa) u"])
+    == "(a):5 (a)(i):3 (a)(i)(aa):1 (a)(i)(bb):1 (a)(ii):1 (aa):1"
+}
+
+test "every paragraph has the number and the lines that its drafter meant" (seed: u64) {
+  var rng = random.new(seed)
+  for _ in 0..5 {
+    text = drafted.regulation(edit rng)
+    found = of(text.lines).filter_map(paragraph => {
+      drafted.Meant { full: try paragraph.number?.full, start: paragraph.start, end: paragraph.end }
+    })
+
+    expect found == text.meant
+  }
 }
 
 test "definitions and closing words belong to the paragraph above, and headings don't" {

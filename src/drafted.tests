@@ -1,0 +1,107 @@
+// Drafts a regulation from the top down, so that each paragraph's full number and extent are known
+// without reading them from its text.
+import random
+
+// A numbered paragraph, which is the lines `start..end`.
+pub data Meant { full: Text, start: Size, end: Size }
+
+pub data Drafted { lines: List<Text> = [], meant: List<Meant> = [] }
+
+type Style = main | decimal | figure | letter | numeral | capital | doubled
+
+// The styles that a house uses, from the outermost in.
+const houses: List<List<Style>> = [
+  [:main, :figure, :letter, :numeral, :doubled],
+  [:main, :letter, :numeral, :capital],
+  [:main, :decimal, :letter, :numeral],
+  [:main, :letter, :figure, :capital],
+  [:main, :numeral, :letter],
+]
+
+const numerals: List<Text> = [
+  "i", "ii", "iii", "iv", "v", "vi", "vii", "viii", "ix", "x", "xi", "xii",
+]
+
+pub fn regulation(edit rng: random.Rng) -> Drafted {
+  var text = Drafted {}
+  text.add_list(houses[rng.below(houses.size)], "", "", edit rng)
+  text
+}
+
+// `joined` is the numbers of the paragraphs above that share a line with the list's first item.
+fn Drafted.add_list(edit self, styles: [Style], parent: Str, joined: Str, edit rng: random.Rng) {
+  style = styles[0]
+  for n in 0..list_size(styles, parent, edit rng) {
+    name = name_of(style, parent, n)
+    if style is :main and rng.below(4) == 0 { @lines.push("A heading") }
+    index = @meant.size
+    @add_item(styles, parent, name, if n == 0 { joined } else { "" }, edit rng)
+
+    // An earlier amendment inserted an item. After a sub-list, an (aa) or an (ia) could be in
+    // either.
+    is_single = @meant.size == index + 1
+    if style is :main | :figure | :letter | :numeral and is_single and rng.below(6) == 0 {
+      @add_item(
+        styles,
+        parent,
+        name + if style is :main | :figure { "A" } else { "a" },
+        "",
+        edit rng,
+      )
+    }
+  }
+}
+
+fn Drafted.add_item(
+  edit self,
+  styles: [Style],
+  parent: Str,
+  name: Str,
+  joined: Str,
+  edit rng: random.Rng,
+) {
+  (style, inner) = (styles[0], styles[1..])
+  full = if style is :main | :decimal { Text(name) } else { "{parent}({name})" }
+  label = match style {
+    :main => "{name}."
+    :decimal => Text(name)
+    else => "{joined}({name})"
+  }
+
+  index = @meant.size
+  @meant.push(Meant { full, start: @lines.size, end: 0 })
+  if inner.is_empty() or rng.below(2) == 0 {
+    @lines.push("{label} a rule{[";", "; and", "."][rng.below(3)]}")
+  } else if inner[0] is not :decimal | :doubled and rng.below(4) == 0 {
+    @add_list(inner, full, if style is :main { "{label}—" } else { label }, edit rng)
+  } else {
+    @lines.push("{label} a list{["—", ":"][rng.below(2)]}")
+    @add_list(inner, full, "", edit rng)
+  }
+
+  @meant[index].end = @lines.size
+}
+
+// Some lists are long enough to reach (i), (v) and (x), which are both letters and numerals. No
+// reader could place a (v) that follows both (u) and (iv), so the lists that could give one are
+// short.
+fn list_size(styles: [Style], parent: Str, edit rng: random.Rng) -> Size {
+  is_long = rng.below(3) == 0
+  if is_long and styles is [:letter, _, ..] { return 26 }
+  if is_long and styles[0] is :numeral and not parent.contains("(u") and not parent.contains("(w") {
+    return 1 + rng.below(numerals.size)
+  }
+
+  1 + rng.below(3)
+}
+
+fn name_of(style: Style, parent: Str, n: Size) -> Text {
+  match style {
+    :main | :figure => "{n + 1}"
+    :decimal => "{parent}.{n + 1}"
+    :letter => "{Char(u8('a' + n))}"
+    :numeral => numerals[n]
+    :capital => "{Char(u8('A' + n))}"
+    :doubled => "{Char(u8('a' + n))}".repeat(2)
+  }
+}
