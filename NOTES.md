@@ -13,6 +13,9 @@
   twice, and the unbracketed numbers that both texts have come in the same order. That's judged for the
   whole text, so rule 6 doesn't apply anywhere in one whose schedule starts again at 1, or in which two
   definitions in a paragraph each have an (a).
+- **Is a stray (i), (v) or (x) a letter or a numeral?** It's read from the text as it stands, with no
+  memory of what it was. So if (b)'s dash becomes a semicolon and its only item, (i), is then omitted, and no
+  (c) follows, that item is cited as 1(i) and not as 1(b)(i).
 
 ## Rules that must always hold
 1. Applying my instructions in order to the original gives exactly the text that I edited,
@@ -29,11 +32,12 @@
 - A paragraph includes its sub-paragraphs, for counting occurrences, omitting, replacing and
   inserting after it. Its first line alone is "the number and opening words of" it.
 - An unnumbered line that begins with a capital stands alone, as a heading does. Any other belongs to
-  the paragraph above. Either is cited by its first words.
+  the paragraph above, or to that one's parent if it comes straight after a sub-paragraph that ends in a
+  stop, a comma or a semicolon. Either is cited by its first words.
 - Paragraphs with the same number, as in a schedule, are cited as "the second paragraph numbered 1".
-- (i) is a letter only if a list of letters is open, the line above doesn't end in a dash or a colon,
-  it's the first number in its line, and no numeral such as (ii) comes next. (v) and (x) are numerals in an
-  open list of numerals, unless they follow the letter (u) or (w) and not the numeral (iv) or (ix).
+- (i), (v) and (x) are letters if (j), (w) or (y) comes next. They're numerals if a later numeral does,
+  or if the letters then go on from where they were. Otherwise they're numerals where a dash or a colon
+  begins a list under a letter, and (v) and (x) go with the list that they follow on from.
 - An item such as (ia) or (iia) is in the same list as the one that it's inserted after. (aa) follows
   (a), unless a numeral introduces it as a sub-paragraph.
 - A line such as "4.—(1) …" is all part of paragraph 4(1), including its "4.—".

@@ -34,6 +34,13 @@ test "a paragraph is omitted with its sub-paragraphs" {
     == ["Omit the number and opening words of paragraph 2."]
 }
 
+test "the numerals that are left are still cited in their own list" {
+  items = ["i", "ii", "iii", "iv", "v", "vi", "vii"].map(numeral => "({numeral}) for {numeral};")
+  head = "1. Bring—\n(a) a lead—\n"
+  expect said(head + items.join("\n"), head + items[6])[4..]
+    == ["Omit paragraph 1(a)(v).", "Omit paragraph 1(a)(vi)."]
+}
+
 test "a paragraph is inserted beside one of its own depth" {
   expect said(list, list.replace("3.", "2A. Heel.\n3."))
     == ["After paragraph 2, insert— / 2A. Heel."]
@@ -227,6 +234,10 @@ test "numbers are kept apart though a numeral (i) is taken for a letter out of o
   original = "1. Bring—\n(a) a lead with\n(i) a tag;\n(b) a bowl.\n2. Stay."
   edited = "1. Bring—\n(b) a lead with\n(i) a tag;\n(c) a bowl.\nFees\n2. Pay.\n3. Stay."
   expect_numbers_apart(composed(lines.of(original), lines.of(edited)))
+
+  // The next letter shows that that one is a numeral, but doesn't if it's (h).
+  (was, now) = (original.replace("(b)", "(h)"), edited.replace("(c)", "(h)"))
+  expect_numbers_apart(composed(lines.of(was), lines.of(now)))
 }
 
 test "a paragraph is replaced if two of its letters are swapped" {

@@ -12,6 +12,16 @@ pub data Number { full: Text, mark: Mark }
 // `doubled` letters, such as "(aa)", are the level below the numerals.
 type Series = main | figures | letters | roman | capitals | doubled
 
+// The letters that are numerals too, and their neighbours in each series.
+table Twofold | letter_before: Str | letter_after: Str | numeral_before: Str {
+  i           | "h"                | "j"               | ""
+  v           | "u"                | "w"               | "iv"
+  x           | "w"                | "y"               | "ix"
+}
+
+// What's around one of those: the last items of the open lists, and the next item.
+type Neighbours { letter: Str?, numeral: Str?, next: Str?, begins_list: Bool, begins_line: Bool }
+
 // How a line ends says whether what follows is part of it.
 type Ending = introduces | closes | runs_on
 
@@ -145,14 +155,38 @@ fn series_of(
 
   // "(i)", "(v)" and "(x)" are both letters and numerals, and so is an item such as "(ia)".
   (letter, numeral) = (latest(:letters, open, paragraphs), latest(:roman, open, paragraphs))
-  is_numeral = match letters {
-    "i" => letter is none or begins_list or numerals_go_on(lines, at, position)
-    "v" => numeral is some(last) and (last == "iv" or letter != "u")
-    "x" => numeral is some(last) and (last == "ix" or letter != "w")
-    else => numeral is some(last) and (last == stem or letter != stem)
+  is_numeral = if Twofold.from_name(letters) is some(twofold) {
+    next = next_item(lines, at, position)
+    twofold.is_numeral(Neighbours {
+      letter,
+      numeral,
+      next,
+      begins_list,
+      begins_line: position == 0,
+    })
+  } else {
+    numeral is some(last) and (last == stem or letter != stem)
   }
 
   if is_numeral { :roman } else { :letters }
+}
+
+// What comes next is the best guide, since the items before this one may have been omitted.
+fn Twofold.is_numeral(self, near: Neighbours) -> Bool {
+  if near.next is some(next) {
+    if next == @letter_after and near.begins_line and (near.letter else "") < @name { return false }
+    if next.size > 1 and (self is :i or next.starts_with(@name)) { return true }
+
+    // The letters go on from where they were. The one just before may only have been swapped.
+    if near.letter is some(last) and next.size == 1 and last < next < @letter_before { return true }
+  }
+
+  if self is :i { return near.letter is none or near.begins_list }
+  if near.numeral is some(last) {
+    return last == @numeral_before or near.letter != @letter_before
+  }
+
+  near.begins_list and near.letter is some(last) and last != @letter_before
 }
 
 // Returns the stem of the last item so far in an open list of this series.
@@ -161,18 +195,17 @@ fn latest(series: Series, open: [Level], paragraphs: [Paragraph]) -> Str? {
   label.stem((try level.full(paragraphs).cut_last('(').1).trim_suffix(")"))
 }
 
-// Returns true if the next number that could be of the same depth is a numeral such as "(ii)".
-fn numerals_go_on(lines: [Shape], at: Size, position: Size) -> Bool {
+// Returns the next single letter or numeral, unless a figure comes first and so ends their lists.
+fn next_item(lines: [Shape], at: Size, position: Size) -> Str? {
   for offset, line in lines[at..] {
     for later in (if offset == 0 { position + 1 } else { 0 })..line.marks.size {
-      inside = line.number(later).strip_prefix("(") else return false
-      letters = inside.trim_suffix(")")
-      if label.is_roman(letters) { return letters.size > 1 }
-      if inside[0].is_digit() or letters.size == 1 and inside[0] is 'a'..='z' { return false }
+      inside = (try line.number(later).strip_prefix("(")).trim_suffix(")")
+      if inside[0].is_digit() { return none }
+      if label.is_roman(inside) or inside.size == 1 and inside[0] is 'a'..='z' { return inside }
     }
   }
 
-  false
+  none
 }
 
 fn is_heading(line: Str) -> Bool {

@@ -34,10 +34,23 @@ test "(i) is a numeral if its list goes on, though nothing introduces it" {
   expect summary(["(a) x", "(i) y;", "(iii) z"]) == "(a):3 (a)(i):1 (a)(iii):1"
 }
 
+test "(i) is a numeral if the letters go on after it from where they were" {
+  expect summary(["(a) x;", "(i) y;", "(b) z"]) == "(a):2 (a)(i):1 (b):1"
+  expect summary(["(g) x;", "(i) y;", "(h) z"]) == "(g):1 (i):1 (h):1"
+}
+
 test "(v) and (x) are letters after (u) and (w), unless they're the next numeral" {
   expect summary(["(u) x—", "(i) y;", "(v) z"]) == "(u):2 (u)(i):1 (v):1"
   expect summary(["(w) x—", "(ii) y;", "(x) z"]) == "(w):2 (w)(ii):1 (x):1"
   expect summary(["(u) x—", "(iv) y;", "(v) z"]) == "(u):3 (u)(iv):1 (u)(v):1"
+}
+
+test "a list is read the same once its first items have been omitted" {
+  expect summary(["(a) x—", "(v) y;", "(vi) z;", "(b) w"]) == "(a):3 (a)(v):1 (a)(vi):1 (b):1"
+  expect summary(["(a) x—", "(x) y;", "(b) z"]) == "(a):2 (a)(x):1 (b):1"
+  expect summary(["1. x—", "(x) y;", "(xi) z"]) == "1:3 1(x):1 1(xi):1"
+  expect summary(["1. x—", "(i) y;", "(j) z"]) == "1:3 1(i):1 1(j):1"
+  expect summary(["1. x—", "(v) y;", "(w) z"]) == "1:3 1(v):1 1(w):1"
 }
 
 test "an item that's inserted after a numeral is one of the numerals" {

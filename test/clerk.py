@@ -1,97 +1,144 @@
 """A clerk who follows exported instructions to the letter, and stops at any doubt.
 
-It shares nothing with the program. It knows paragraphs such as "4." with items such as "(a)",
-and text without quotation marks. The numbers must rise through both texts, so none may be doubled.
+It shares nothing with the program. It knows the rules in NOTES.md, and has its own way to read numbers.
 """
 import re
 
+import numbering
+
 ORDINALS = "first second third fourth fifth sixth seventh eighth ninth tenth eleventh twelfth".split()
-QUOTED = "“([^“”]+)”"
+
+# A sentence is read with its quotations taken out, so that their words can't be taken for its own.
+QUOTED = r"<(\d+)>"
 TARGET = f"(?:the ([a-z0-9, ]+) occurrences? of )?{QUOTED}(, wherever it occurs)?"
+OPENING, CLOSING = tuple("([“‘"), tuple(",;:.?!)]”’—")
 
 
-def follow(original, exported):
-    lines = [line.strip() for line in original.splitlines() if line.strip()]
+def follow(original, exported, numbers_rise=True):
+    """Returns the amended lines. If the numbers rise through both texts, none may ever be doubled."""
+    text = Text([line.strip() for line in original.splitlines() if line.strip()])
     if exported == "No amendments.\n":
-        return lines
+        return text.lines
     for number, item in enumerate(exported.rstrip("\n").split("\n\n"), 1):
         sentence, *set_out = item.split("\n    ")
-        assert sentence.startswith(f"{number}. "), item
-        apply(lines, sentence.split(" ", 1)[1][:-1], set_out)
-        assert len(set(numbers(lines))) == len(lines), f"a number is doubled after {item}"
-    return lines
+        try:
+            assert sentence.startswith(f"{number}. ") and sentence.endswith("—" if set_out else ".")
+            text.apply(sentence.split(" ", 1)[1][:-1], set_out)
+            numbers = [paragraph.full for paragraph in text.paragraphs if paragraph.full]
+            assert not numbers_rise or len(set(numbers)) == len(numbers), "a number is doubled"
+        except AssertionError as doubt:
+            raise AssertionError(f"The clerk stopped at {item}") from doubt
+    return text.lines
 
 
-def numbers(lines):
-    """Yields each line's full number, such as 4 or 4(a)."""
-    parent = ""
-    for line in lines:
-        own = line[:line.index(" ")]
-        if own.endswith("."):
-            parent, own = own[:-1], ""
-        yield parent + own
+class Text:
+    def __init__(self, lines):
+        self.lines, self.paragraphs, self.quotations = lines, numbering.paragraphs(lines), []
 
-
-def apply(lines, sentence, set_out):
-    if m := re.fullmatch(r"(?:Omit|For) (the number and opening words of )?(.+?)(?:, substitute)?", sentence):
-        start, end = find(lines, m[2])
-        lines[start:start + 1 if m[1] else end] = set_out
-    elif m := re.fullmatch(r"(Before|After) (.+), insert", sentence):
-        at = find(lines, m[2])[m[1] == "After"]
-        lines[at:at] = set_out
-    elif m := re.fullmatch(r"Renumber (.+) as (\S+)", sentence):
-        at = find(lines, m[1])[0]
-        lines[at] = re.sub(r"^(\d+[A-Z]*|\(\w\))", m[2], lines[at])
-    elif m := re.fullmatch(f"At the (beginning|end) of (.+), insert {QUOTED}", sentence):
-        start, end = find(lines, m[2])
-        if m[1] == "end":
-            lines[end - 1] += spaced(m[3])
+    def apply(self, sentence, set_out):
+        sentence, self.quotations = without_quotations(sentence)
+        lines = self.lines
+        if m := re.fullmatch(r"(?:Omit|For) (the number and opening words of )?(.+?)(?:, substitute)?", sentence):
+            cited = self.find(m[2])
+            lines[cited.start:cited.start + 1 if m[1] else cited.end] = set_out
+        elif m := re.fullmatch(r"(Before|After) (.+), insert", sentence):
+            cited = self.find(m[2])
+            at = cited.end if m[1] == "After" else cited.start
+            lines[at:at] = set_out
+        elif m := re.fullmatch(r"Renumber (.+) as (\S+)", sentence):
+            cited = self.find(m[1])
+            lines[cited.start] = lines[cited.start][:cited.span[0]] + m[2] + lines[cited.start][cited.span[1]:]
+        elif m := re.fullmatch(f"At the (beginning|end) of (.+), insert {QUOTED}", sentence):
+            cited, words = self.find(m[2]), self.quotations[int(m[3])]
+            if m[1] == "end":
+                lines[cited.end - 1] = after(lines[cited.end - 1], words)
+            else:
+                line = lines[cited.start]
+                lines[cited.start] = line[:words_start(line)] + before(line[words_start(line):], words)
         else:
-            lines[start] = lines[start].replace(" ", f" {m[3]} ", 1)
-    else:
-        m = re.fullmatch(
-            f"(?:In (.+?)|Throughout the regulation(?:, except in (.+?))?), "
-            f"(for|omit|before|after) {TARGET}(?:, (?:substitute|insert) {QUOTED})?", sentence)
-        assert m, sentence
-        scope = covered(lines, m[1]) if m[1] else set(range(len(lines))) - covered(lines, m[2])
-        amend_words(lines, sorted(scope), *m.groups()[2:])
+            m = re.fullmatch(
+                f"(?:In (.+?)|Throughout the regulation(?:, except in (.+?))?), "
+                f"(for|omit|before|after) {TARGET}(?:, (?:substitute|insert) {QUOTED})?", sentence)
+            assert m, "it isn't an instruction"
+            scope = self.covered(m[1]) if m[1] else set(range(len(lines))) - self.covered(m[2])
+            words = m[7] and self.quotations[int(m[7])]
+            self.amend_words(sorted(scope), m[3], m[4], self.quotations[int(m[5])], m[6], words)
+        self.paragraphs = numbering.paragraphs(lines)
 
+    def amend_words(self, scope, verb, counted, quoted, wherever, words):
+        places = [(at, start) for at in scope for start in occurrences(self.lines[at], quoted)]
+        assert all(a != b or i + len(quoted) <= j for (a, i), (b, j) in zip(places, places[1:])), "they overlap"
+        if counted:
+            places = [nth(places, word) for word in re.split(", | and ", counted)]
+        assert len(places) == 1 or places and (counted or wherever), f"it occurs at {places}"
+        for at, start in reversed(places):
+            head, tail = self.lines[at][:start], self.lines[at][start + len(quoted):]
+            if verb != "omit":
+                head += {"for": words, "before": before(quoted, words), "after": after(quoted, words)}[verb]
+            elif head.endswith(" "):
+                head = head[:-1]
+            elif not head or head.endswith(OPENING):
+                tail = tail.removeprefix(" ")
+            self.lines[at] = head + tail
 
-def amend_words(lines, scope, verb, counted, quoted, wherever, words):
-    pattern = re.compile(
-        (r"(?<!\w)" if quoted[0].isalnum() else "") + f"(?={re.escape(quoted)}"
-        + (r"(?!\w))" if quoted[-1].isalnum() else ")"))
-    places = [(at, m.start()) for at in scope for m in pattern.finditer(lines[at], lines[at].index(" "))]
-    if counted:
-        places = [places[position(word)] for word in re.split(", | and ", counted)]
-    assert len(places) == 1 or places and (counted or wherever), (quoted, places)
-    for at, start in reversed(places):
-        before, after = lines[at][:start], lines[at][start + len(quoted):]
-        if verb == "omit":
-            lines[at] = before.removesuffix(" ") + after
+    def covered(self, citations):
+        cited = re.split(", | and ", citations.removeprefix("paragraphs ")) if citations else []
+        return {at for paragraph in map(self.find, cited) for at in range(paragraph.start, paragraph.end)}
+
+    def find(self, citation):
+        """Returns the one paragraph that's cited."""
+        if m := re.fullmatch(f"the (?:(\\w+) )?unnumbered paragraph(?: beginning {QUOTED})?", citation):
+            named = [
+                paragraph for paragraph in self.paragraphs if not paragraph.full
+                and (not m[2] or 0 in occurrences(self.lines[paragraph.start], self.quotations[int(m[2])]))]
         else:
-            new = {"for": words, "before": f"{words} {quoted}", "after": quoted + spaced(words)}[verb]
-            lines[at] = before + new + after
+            m = re.fullmatch(r"(?:paragraph |the (\w+) paragraph numbered )?(\S+)", citation)
+            assert m, f"{citation} isn't a citation"
+            named = [paragraph for paragraph in self.paragraphs if paragraph.full == m[2]]
+        assert len(named) > 1 if m[1] else len(named) == 1, f"{len(named)} paragraphs fit {citation}"
+        return nth(named, m[1] or "first")
 
 
-def spaced(words):
-    return words if words[0] in ",;.—" else " " + words
+def without_quotations(sentence):
+    """Returns the sentence with <0>, <1> and so on for its quotations, and the quotations."""
+    bare, quotations, depth = "", [], 0
+    for char in sentence:
+        depth -= char == "”"
+        if depth > 0:
+            quotations[-1] += char
+        elif char == "“":
+            bare += f"<{len(quotations)}>"
+            quotations.append("")
+        elif char != "”":
+            bare += char
+        assert depth >= 0, "a quotation was never opened"
+        depth += char == "“"
+    assert depth == 0, "a quotation isn't closed"
+    return bare, quotations
 
 
-def position(word):
-    return ORDINALS.index(word) if word in ORDINALS else int(word[:-2]) - 1
+def occurrences(line, quoted):
+    if quoted not in line:
+        return []
+    inside = {at for word in re.finditer(r"\w(?:\w|(?<=\d)[.,](?=\d))*", line) for at in range(word.start() + 1, word.end())}
+    return [
+        at for at in range(words_start(line), len(line))
+        if line.startswith(quoted, at) and not {at, at + len(quoted)} & inside]
 
 
-def covered(lines, citations):
-    cited = re.split(", | and ", citations.removeprefix("paragraphs ")) if citations else []
-    return {at for citation in cited for at in range(*find(lines, citation))}
+def words_start(line):
+    return numbering.label(line)[1]
 
 
-def find(lines, citation):
-    """Returns the lines start..end of the one paragraph that's cited."""
-    number = citation.removeprefix("paragraph ")
-    start = list(numbers(lines)).index(number)
-    end = start + 1
-    while "(" not in number and end < len(lines) and lines[end].startswith("("):
-        end += 1
-    return start, end
+def before(existing, words):
+    return words + ("" if words.endswith(OPENING) else " ") + existing
+
+
+def after(existing, words):
+    return existing + ("" if words.startswith(CLOSING) else " ") + words
+
+
+def nth(items, word):
+    at = ORDINALS.index(word) if word in ORDINALS else int(word[:-2]) - 1
+    assert at < len(items), f"there's no {word}"
+    return items[at]

@@ -1,0 +1,30 @@
+#!/usr/bin/env python3
+"""Has the clerk follow the exports for regulations with deep lists, unnumbered lines and schedules."""
+import random
+
+import clerk
+import keyboard
+import numbering
+import statutes
+
+exports = ""
+for seed in range(500):
+    rng = random.Random(seed)
+    before = statutes.statute(rng)
+    after = statutes.edited(rng, before, rng.randint(1, 10))
+    texts = []
+    for lines, meant in map(statutes.written, [before, after]):
+        # The clerk must read the numbers as they were meant, or its agreement would show nothing.
+        assert [[p.full, p.start, p.end] for p in numbering.paragraphs(lines) if p.full] == meant, seed
+        texts.append("\n".join(lines))
+    exported = keyboard.export(*texts)
+    numbers_rise = not before.schedule and not after.schedule
+    assert clerk.follow(texts[0], exported, numbers_rise) == texts[1].split("\n"), seed
+    exports += exported
+
+# The drawn texts must go on reaching each of these.
+for words in [
+        "the second paragraph numbered", "the second unnumbered paragraph", "unnumbered paragraph beginning ““",
+        "(i)(aa)", "(i)(A)", "paragraph 1.1(", "for ““", "the second occurrence", "wherever it occurs",
+        "except in", "opening words", "Renumber"]:
+    assert words in exports, words

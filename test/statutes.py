@@ -1,0 +1,134 @@
+"""Makes up regulations with five levels, headings, definitions and a schedule, and edits them.
+
+They're kept as trees, so what's written out comes with the full numbers that were meant.
+"""
+import copy
+import string
+from dataclasses import dataclass, field
+
+import numbering
+
+WORDS = """the the a of and or notice notice notices Notice notice's dog dog keeper fee 5 £5 1,500 2.5 paragraph 4(1)
+licence-holder café insert substitute “dog” “keeper” "dog" (if·any) “the·“old”·fee” may,""".split()
+HEADINGS = ["General", "General", "Fees", "Fees and charges", "Fees and charges for dogs", "Note “unclosed"]
+HOUSES = [["figure", "letter", "numeral", "doubled"], ["letter", "numeral", "capital"], ["decimal", "letter", "numeral"]]
+
+
+@dataclass(eq=False)
+class Item:
+    words: list
+    items: list = field(default_factory=list)
+    heading: str = None  # These three are unnumbered lines.
+    definitions: list = field(default_factory=list)
+    closing: list = None
+    is_joined: bool = False  # Its number shares a line with its first item's, as in 4.—(1).
+
+
+@dataclass
+class Statute:
+    house: list
+    body: list
+    schedule: list  # Its numbers start again at 1.
+
+
+def words(rng, least=3, most=30):
+    return [rng.choice(WORDS) for _ in range(rng.randint(least, most))]
+
+
+def item(rng, levels_below):
+    size = rng.choice([0, 0, 0, 0, 1, 2, 2, 3, 4]) if levels_below else 0
+    items = [item(rng, levels_below - 1) for _ in range(size)]
+    if items and rng.random() < 0.1:
+        items += [Item(words(rng)) for _ in range(8)]  # This reaches (i) as a letter.
+    return Item(
+        words(rng), items,
+        heading=rng.choice(HEADINGS) if rng.random() < 0.3 else None,
+        definitions=[words(rng) for _ in range(rng.choice([0, 0, 0, 0, 0, 2, 3]))],
+        closing=words(rng) if rng.random() < 0.15 else None,
+        is_joined=rng.random() < 0.25)
+
+
+def statute(rng):
+    house = rng.choice(HOUSES)
+    body, schedule = ([item(rng, len(house)) for _ in range(size)] for size in [rng.randint(1, 4), rng.choice([0, 0, 2])])
+    return Statute(house, body, schedule)
+
+
+def edited(rng, original, edits):
+    result = copy.deepcopy(original)
+    for _ in range(edits):
+        places = [*everything(result.body, len(result.house)), *everything(result.schedule, len(result.house))]
+        siblings, one, levels_below = rng.choice(places)
+        kind = rng.random()
+        if kind < 0.5:
+            line = rng.choice([one.words, one.closing or one.words, *one.definitions])
+            start = rng.randrange(len(line))
+            line[start:start + rng.randint(0, min(2, len(line) - 1))] = words(rng, 0, 2)
+        elif kind < 0.6:
+            old, new, share = rng.choice(WORDS), rng.choice(WORDS), rng.choice([0.8, 1])
+            for line in (line for _, other, _ in places for line in [other.words, *other.definitions]):
+                line[:] = [new if word == old and rng.random() < share else word for word in line]
+        elif kind < 0.72:
+            siblings.insert(rng.randint(0, len(siblings)), item(rng, levels_below))
+        elif kind < 0.77 and levels_below:
+            one.items.append(item(rng, levels_below - 1))
+        elif kind < 0.82:
+            one.heading = rng.choice(HEADINGS + [None])
+        elif kind < 0.85:
+            one.words.insert(rng.randrange(len(one.words)), rng.choice("“”"))
+        elif len(siblings) > 1 or siblings is not result.body:
+            siblings.remove(one)
+            peers = [others for others, _, below in places if below == levels_below]
+            if rng.random() < 0.4:
+                rng.choice(peers).append(one)
+    return result
+
+
+def everything(items, levels_below):
+    for one in items:
+        yield items, one, levels_below
+        yield from everything(one.items, levels_below - 1)
+
+
+def written(statute):
+    """Returns the lines, and each numbered paragraph's full number, first line and end."""
+    lines, meant = [], []
+
+    def write(items, styles, parent, joined):
+        for n, one in enumerate(items):
+            own, full = number(styles[0], parent, n)
+            own = joined + own if n == 0 else own
+            if one.heading and not parent:
+                lines.append(one.heading)
+            meant.append(record := [full, len(lines), None])
+            if one.items and one.is_joined and styles[1] not in ["decimal", "doubled"]:
+                write(one.items, styles[1:], full, own if parent else own + "—")
+            else:
+                definitions = one.definitions if len(styles) > len(statute.house) - 1 and not one.items else []
+                lines.append(f"{own} so {said(one.words)}{'—' if one.items or definitions else ';'}")
+                lines.extend(f"“{line[0].strip('“”')}” means {said(line)};" for line in definitions)
+                write(one.items, styles[1:], full, "")
+            if one.closing and one.items and meant[-1][1] == len(lines) - 1 and not one.items[-1].items:
+                lines.append(f"in each case {said(one.closing)}.")
+            record[2] = len(lines)
+
+    write(statute.body, ["main"] + statute.house, "", "")
+    if statute.schedule:
+        lines.append("SCHEDULE")
+        write(statute.schedule, ["main"] + statute.house, "", "")
+    return lines, meant
+
+
+def number(style, parent, n):
+    """Returns an item's number as its line has it, and in full."""
+    if style in ["main", "decimal"]:
+        return (f"{n + 1}.", f"{n + 1}") if style == "main" else (f"{parent}.{n + 1}",) * 2
+    letter = string.ascii_lowercase[n]
+    name = {
+        "figure": n + 1, "letter": letter, "numeral": numbering.NUMERALS[n + 1], "capital": letter.upper(),
+        "doubled": "abcdefghjklmnopqrstu"[n] * 2}[style]
+    return f"({name})", f"{parent}({name})"
+
+
+def said(line):
+    return " ".join(line).replace("·", " ")
