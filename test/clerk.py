@@ -13,6 +13,18 @@ QUOTED = r"<(\d+)>"
 TARGET = f"(?:the ([a-z0-9, ]+) occurrences? of )?{QUOTED}(, wherever it occurs)?"
 OPENING, CLOSING = tuple("([“‘"), tuple(",;:.?!)]”’—")
 
+# What each of the plain phrasings means, in the traditional words.
+PLAIN = {
+    r"Delete (.+)": r"Omit \1",
+    r"Replace (.+) with": r"For \1, substitute",
+    r"((?:Before|After) .+), add": r"\1, insert",
+    r"Change the number of (.+) to (\S+)": r"Renumber \1 as \2",
+    r"Add (<\d+>) at (.+)": r"At \2, insert \1",
+    r"(.+), replace (.+?),? with (<\d+>)": r"\1, for \2, substitute \3",
+    r"(.+), delete (.+)": r"\1, omit \2",
+    r"(.+), add (<\d+>) (.+)": r"\1, \3, insert \2",
+}
+
 
 def follow(original, exported, numbers_rise=True):
     """Returns the amended lines. If the numbers rise through both texts, none may ever be doubled."""
@@ -37,6 +49,8 @@ class Text:
 
     def apply(self, sentence, set_out):
         sentence, self.quotations = without_quotations(sentence)
+        for plain, traditional in PLAIN.items():
+            sentence = re.sub(f"^{plain}$", traditional, sentence)
         lines = self.lines
         if m := re.fullmatch(r"(?:Omit|For) (the number and opening words of )?(.+?)(?:, substitute)?", sentence):
             cited = self.find(m[2])

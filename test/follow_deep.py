@@ -1,5 +1,8 @@
 #!/usr/bin/env python3
-"""Has the clerk follow the exports for regulations with deep lists, unnumbered lines and schedules."""
+"""Has the clerk follow the exports for regulations with deep lists, unnumbered lines and schedules.
+
+Half of them are exported again with other phrasings chosen.
+"""
 import random
 
 import clerk
@@ -17,14 +20,16 @@ for seed in range(500):
         # The clerk must read the numbers as they were meant, or its agreement would show nothing.
         assert [[p.full, p.start, p.end] for p in numbering.paragraphs(lines) if p.full] == meant, seed
         texts.append("\n".join(lines))
-    exported = keyboard.export(*texts)
     numbers_rise = not before.schedule and not after.schedule
-    assert clerk.follow(texts[0], exported, numbers_rise) == texts[1].split("\n"), seed
-    exports += exported
+    for keys in [b"", keyboard.choosing(rng, 6)] if seed % 2 and texts[0] != texts[1] else [b""]:
+        exported = keyboard.export(*texts, keys)
+        assert clerk.follow(texts[0], exported, numbers_rise) == texts[1].split("\n"), seed
+        exports += exported
 
 # The drawn texts must go on reaching each of these.
 for words in [
         "the second paragraph numbered", "the second unnumbered paragraph", "unnumbered paragraph beginning ““",
         "(i)(aa)", "(i)(A)", "paragraph 1.1(", "for ““", "the second occurrence", "wherever it occurs",
-        "except in", "opening words", "Renumber"]:
+        "except in", "opening words", "Renumber", "At the beginning", "At the end", "Delete", "Replace", ", add—",
+        "Change the number", "Add “", ", replace", ", delete", ", add “"]:
     assert words in exports, words

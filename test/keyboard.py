@@ -7,6 +7,12 @@ import subprocess
 import termios
 
 EXPORT, QUIT = b"\x05", b"\x11"
+TAB, DOWN, ENTER, PHRASINGS = b"\t", b"\x1b[B", b"\r", b"\x10"
+
+
+def choosing(rng, count):
+    """Returns keys that go down the instructions, and take this many of their offers."""
+    return TAB + b"".join(DOWN * rng.randint(0, 2) + PHRASINGS + DOWN * rng.randint(1, 5) + ENTER for _ in range(count))
 
 
 def export(original, draft=None, keys=b""):

@@ -105,7 +105,8 @@ def written(statute):
                 write(one.items, styles[1:], full, own if parent else own + "—")
             else:
                 definitions = one.definitions if len(styles) > len(statute.house) - 1 and not one.items else []
-                lines.append(f"{own} so {said(one.words)}{'—' if one.items or definitions else ';'}")
+                ending = "—" if one.items or definitions else "; and" if parent and n == len(items) - 2 else ";"
+                lines.append(f"{own} {said(one.words)}{ending}")
                 lines.extend(f"“{line[0].strip('“”')}” means {said(line)};" for line in definitions)
                 write(one.items, styles[1:], full, "")
             if one.closing and one.items and meant[-1][1] == len(lines) - 1 and not one.items[-1].items:
