@@ -39,12 +39,49 @@ pub fn Instruction.apply(self, edit text: Regulation) {
 
 // Returns what the instruction would change, in order. It fails if its place isn't clear.
 pub fn Instruction.effect(self, text: Regulation) -> List<Splice> {
+  claim if succeeds { @has_clear_place(text) }
+
+  // Whole lines go just where the citation says, and no others are touched.
+  claim if self is :replace(:whole(citation), lines) and text.meaning(citation) is some(cited) {
+    succeeds and result == [Splice { start: cited.start, end: cited.end, lines }]
+  }
+
+  claim if self is :replace(:opening(citation), lines) and text.meaning(citation) is some(cited) {
+    succeeds
+      and result is [splice]
+      and splice.start == cited.start
+      and splice.end == cited.start + 1
+      and splice.lines == lines
+  }
+
+  claim if self is :insert(side, citation, lines) and text.meaning(citation) is some(cited) {
+    spec at = if side is :before { cited.start } else { cited.end }
+    succeeds and result == [Splice { start: at, end: at, lines }]
+  }
+
+  claim if succeeds and self is :renumber(citation, _) | :add_words(citation, :before, _) {
+    text.meaning(citation) is some(cited) and result is [splice] and is_of_line(splice, cited.start)
+  }
+
+  claim if succeeds and self is :add_words(citation, :after, _) {
+    text.meaning(citation) is some(cited)
+      and result is [splice]
+      and is_of_line(splice, cited.end - 1)
+  }
+
+  // Unless it counts occurrences, an amendment of words reaches every line that has one.
+  claim if succeeds and self is :amend_words(amendment) and amendment.which is not :counted(_) {
+    every place: Place {
+      if amendment.scope.has_occurrence(text, amendment.quoted, place) {
+        any splice in result { is_of_line(splice, place.line) }
+      }
+    }
+  }
+
   // An amendment of words never adds or drops a line, or touches one outside its scope.
   claim if succeeds and self is :amend_words(amendment) {
     every splice in result {
-      splice.end == splice.start + 1
-        and splice.lines.size == 1
-        and amendment.scope.has_line(text, splice.start)
+      is_of_line(splice, splice.start) and amendment.scope.has_line(text, splice.start)
     }
   }
 
@@ -75,6 +112,39 @@ pub fn Instruction.effect(self, text: Regulation) -> List<Splice> {
   }
 }
 
+// Each paragraph that it cites is the only one that fits, or is counted among those that do. Words
+// that it just quotes occur in one place only.
+pub spec fn Instruction.has_clear_place(self, text: Regulation) -> Bool {
+  match self {
+    :amend_words(amendment) => amendment.scope.is_clear(text)
+      and (amendment.which is not :only or amendment.has_one_place(text))
+    :add_words(citation, _, _)
+      | :renumber(citation, _)
+      | :replace(:whole(citation) | :opening(citation), _)
+      | :insert(_, citation, _) => text.meaning(citation) is not none
+    :fill(_) => text.lines.is_empty()
+  }
+}
+
+spec fn Scope.is_clear(self, text: Regulation) -> Bool {
+  every citation in @citations() { text.meaning(citation) is not none }
+}
+
+spec fn Amendment.has_one_place(self, text: Regulation) -> Bool {
+  every a: Place {
+    every b: Place {
+      if @scope.has_occurrence(text, @quoted, a) and @scope.has_occurrence(text, @quoted, b) {
+        a == b
+      }
+    }
+  }
+}
+
+// The splice puts one line in place of this one.
+spec fn is_of_line(splice: Splice, line: Int) -> Bool {
+  splice.start == line and splice.end == line + 1 and splice.lines.size == 1
+}
+
 pub fn Instruction.has_effect(self, text: Regulation, expected: [Splice]) -> Bool {
   splices = @effect(text) catch _ { return false }
   splices == expected
@@ -101,6 +171,7 @@ pub fn Scope.occurrences(self, text: Regulation, quoted: Str) -> List<Place> {
   }
 
   claim if succeeds { is_in_reading_order(result) }
+  claim succeeds == @is_clear(text)
 
   cited = @citations().map(citation => text.find(citation))
   var found = List<Place>()
@@ -163,6 +234,7 @@ fn Amendment.places(self, text: Regulation) -> List<Place> {
   }
 
   claim if succeeds and @which is :only { result.size == 1 }
+  claim if succeeds { @scope.is_clear(text) }
 
   if not quotation.is_quotable(@quoted) { fail Refusal.unquotable }
   if @change is :substitute(words) | :insert(_, words) and not quotation.is_quotable(words) {

@@ -71,5 +71,6 @@ test "an instruction whose place isn't clear is refused" {
   expect amended("4", "notice", :counted([each(0, 4)]), :omit) fails Refusal.words_not_found
   expect amended("4", "lapses", :wherever, :omit) fails Refusal.words_not_found
   expect amended("3", "lapses", :only, :substitute("ends”")) fails Refusal.unquotable
+  expect amended("3", "lapses ", :only, :omit) fails Refusal.unquotable
   expect applied(:fill(["1. New."])) fails Refusal.not_empty
 }
