@@ -33,8 +33,24 @@ const closing_marks = ",;:.?!)]”’—"
 const opening_marks = "([“‘"
 
 pub fn Instruction.apply(self, edit text: Regulation) {
+  claim if succeeds { @has_clear_place(old text) }
+  claim if @effect(old text) returns [splice]
+      and splice.start <= splice.end <= (old text).lines.size {
+    succeeds
+      and text.lines
+        == (old text).lines[..splice.start] + splice.lines + (old text).lines[splice.end..]
+  }
+
   splices = @effect(text)
   for _, splice in reverse splices { text.splice(splice) }
+}
+
+// Returns the text as the instruction leaves it, or none if its place isn't clear.
+pub fn Instruction.applied(self, take text: Regulation) -> Regulation? {
+  claim if result is not none { @has_clear_place(old text) }
+
+  @apply(edit text) catch _ { return none }
+  text
 }
 
 // Returns what the instruction would change, in order. It fails if its place isn't clear.

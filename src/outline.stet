@@ -107,6 +107,102 @@ pub fn doubles_number(paragraphs: [Paragraph]) -> Bool {
   false
 }
 
+// Neither text uses a number twice, and no two main numbers come in opposite orders in them.
+pub spec fn numbers_rise(olds: [Paragraph], news: [Paragraph]) -> Bool {
+  has_distinct_numbers(olds) and has_distinct_numbers(news) and have_same_order(olds, news)
+}
+
+spec fn have_same_order(olds: [Paragraph], news: [Paragraph]) -> Bool {
+  every j in 0..olds.size {
+    every i in 0..j {
+      every k in 0..news.size {
+        every l in 0..news.size {
+          if share_main_number(olds[i], news[k]) and share_main_number(olds[j], news[l]) { k <= l }
+        }
+      }
+    }
+  }
+}
+
+spec fn share_main_number(a: Paragraph, b: Paragraph) -> Bool {
+  a.number is some(one)
+    and b.number is some(other)
+    and one.full == other.full
+    and not one.full.has('(')
+}
+
+pub fn swaps_main_numbers(olds: [Paragraph], news: [Paragraph]) -> Bool {
+  proved require has_distinct_numbers(news)
+  claim result == not have_same_order(olds, news)
+
+  positions = main_positions(news)
+  var reached: Size = 0
+  for at, paragraph in olds {
+    invariant have_same_order(olds[..at], news)
+    invariant every i in 0..at {
+      every k in 0..news.size {
+        if share_main_number(olds[i], news[k]) { k <= reached }
+      }
+    }
+
+    invariant reached == 0
+      or reached < news.size and any i in 0..at { share_main_number(olds[i], news[reached]) }
+
+    number = paragraph.number else continue
+    position = positions.get(number.full) else continue
+    prove share_main_number(olds[at], news[position])
+    prove every k in 0..news.size {
+      if share_main_number(olds[at], news[k]) { k == position }
+    }
+
+    if position < reached { return true }
+    reached = position
+  }
+
+  false
+}
+
+// Returns where each of the unbracketed numbers is.
+fn main_positions(paragraphs: [Paragraph]) -> Map<Text, Size> {
+  proved require has_distinct_numbers(paragraphs)
+  claim every full, at in result {
+    at < paragraphs.size
+      and paragraphs[at].number is some(number)
+      and number.full == full
+      and not full.has('(')
+  }
+
+  claim every at, paragraph in paragraphs {
+    if paragraph.number is some(number) and not number.full.has('(') {
+      result.get(number.full) == at
+    }
+  }
+
+  var positions = Map<Text, Size>()
+  for at, paragraph in paragraphs {
+    if paragraph.number is some(number) and not number.full.has('(') { positions[number.full] = at }
+  }
+
+  positions
+}
+
+// Whatever order the drafter's numbers are counted in, they're taken to rise if both texts keep to
+// it.
+pub proof fn ranked_numbers_rise(olds: [Paragraph], news: [Paragraph], ranks: Map<Text, Int>) {
+  require is_ranked(olds, ranks), is_ranked(news, ranks)
+  claim numbers_rise(olds, news)
+}
+
+spec fn is_ranked(paragraphs: [Paragraph], ranks: Map<Text, Int>) -> Bool {
+  every j in 0..paragraphs.size {
+    every i in 0..j {
+      if paragraphs[i].number is some(a) and paragraphs[j].number is some(b) {
+        (ranks.get(a.full) else 0) < (ranks.get(b.full) else 0)
+      }
+    }
+  }
+}
+
 // Returns how many paragraphs each line is inside, apart from those that it starts.
 pub fn depths(paragraphs: [Paragraph]) -> List<Size> {
   paragraphs.chunks_by(paragraph => paragraph.start).map(started => started[0].depth)

@@ -59,15 +59,11 @@ pub fn Regulation.inverse(self, splice: Splice) -> Splice {
 // main numbers that both have come in the same order. The order of bracketed numbers isn't held
 // against a text, since the drafter may not nest them as the outline does.
 pub fn numbers_rise(original: Regulation, edited: Regulation) -> Bool {
-  if original.doubles_number or edited.doubles_number { return false }
-  (olds, news) = (original.main_numbers(), edited.main_numbers())
-  olds.keys().filter(number => news.has(number)) == news.keys().filter(number => olds.has(number))
-}
+  claim result == outline.numbers_rise(original.paragraphs, edited.paragraphs)
 
-fn Regulation.main_numbers(self) -> Set<Text> {
-  Set.of(
-    @paragraphs.filter_map(paragraph => paragraph.number?.full).filter(full => not full.has('('))
-  )
+  not original.doubles_number
+    and not edited.doubles_number
+    and not outline.swaps_main_numbers(original.paragraphs, edited.paragraphs)
 }
 
 // Returns the text for a file: sub-paragraphs are indented, and other lines follow a blank one.

@@ -18,33 +18,89 @@ pub type Schedule {
   pub readonly edited: List<Text>,
   pub readonly entries: List<Entry>,
 }
-  claim outcome(@original, @edited, @entries) == @edited
+  // Applied in order to the original, the instructions give exactly the edited text.
+  claim text_after(@original, @entries)?.lines == @edited
+
+  // Each has a clear place in the text as it stands when its turn comes.
+  claim has_clear_places(@original, @entries)
+
+  // If the numbers rise, no two paragraphs share one after any instruction.
+  claim keeps_numbers_apart(@original, @edited, @entries)
 
 pub fn Schedule.checked(original: [Text], edited: [Text], take entries: List<Entry>) -> Schedule? {
-  claim (result is not none) == (outcome(original, edited, entries) == edited)
-  claim if result is some(made) { made.original == original and made.edited == edited }
+  claim (result is not none)
+    == (text_after(original, entries)?.lines == edited
+      and keeps_numbers_apart(original, edited, entries))
+  claim if result is some(made) {
+    made.original == original and made.edited == edited and made.entries == old entries
+  }
 
   if outcome(original, edited, entries) != edited { return none }
   Schedule { original, edited, entries }
 }
 
+// The text once these instructions have been followed, if they can be.
+spec fn text_after(original: [Text], entries: [Entry]) -> Regulation? {
+  last = entries.last() else return parsed(original)
+  last.instruction.applied(try text_after(original, entries[..entries.size - 1]))
+}
+
+spec fn has_clear_places(original: [Text], entries: [Entry]) -> Bool {
+  every n in 0..entries.size {
+    text_after(original, entries[..n]) is some(text)
+      and entries[n].instruction.has_clear_place(text)
+  }
+}
+
+spec fn keeps_numbers_apart(original: [Text], edited: [Text], entries: [Entry]) -> Bool {
+  if parsed(original) is some(before)
+      and parsed(edited) is some(after)
+      and outline.numbers_rise(before.paragraphs, after.paragraphs) {
+    every n in 0..=entries.size {
+      text_after(original, entries[..n]) is some(text)
+        and outline.has_distinct_numbers(text.paragraphs)
+    }
+  } else {
+    true
+  }
+}
+
+// This is optional for the proofs' sake, which then needn't show that reading never panics.
+fn parsed(lines: [Text]) -> Regulation? { Regulation.new(lines) }
+
 // Applies the instructions in order. Returns none if one of them has no clear place by its turn, or
 // doubles a number though the numbers rise through both texts.
 pub fn outcome(original: [Text], edited: [Text], entries: [Entry]) -> List<Text>? {
-  var text = Regulation.new(original)
-  keeps_numbers_apart = regulation.numbers_rise(text, Regulation.new(edited))
-  for entry in entries {
-    if not try_follow(entry.instruction, edit text, keeps_numbers_apart) { return none }
+  claim result
+    == if keeps_numbers_apart(original, edited, entries) {
+      text_after(original, entries)?.lines
+    } else {
+      none
+    }
+
+  claim if result is not none { has_clear_places(original, entries) }
+
+  var text = try parsed(original)
+  numbers_rise = regulation.numbers_rise(text, try parsed(edited))
+  for at, entry in entries {
+    invariant text_after(original, entries[..at]) == text
+    invariant every n in 0..at {
+      text_after(original, entries[..n]) is some(then)
+        and entries[n].instruction.has_clear_place(then)
+    }
+
+    invariant if numbers_rise {
+      every n in 0..=at {
+        text_after(original, entries[..n]) is some(then)
+          and outline.has_distinct_numbers(then.paragraphs)
+      }
+    }
+
+    text = try entry.instruction.applied(text)
+    if numbers_rise and text.doubles_number { return none }
   }
 
   text.lines
-}
-
-fn try_follow(given: Instruction, edit text: Regulation, keeps_numbers_apart: Bool) -> Bool {
-  claim if result and keeps_numbers_apart { outline.has_distinct_numbers(text.paragraphs) }
-
-  given.apply(edit text) catch _ { return false }
-  not (keeps_numbers_apart and text.doubles_number)
 }
 
 pub fn Entry.text(self) -> Text { wording.of(@instruction, @voice) }

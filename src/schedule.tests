@@ -23,8 +23,13 @@ test "the check refuses an instruction that an earlier one has made ambiguous" {
   listed = entries([:insert(:after, two, ["2. Stay."]), :replace(:whole(two), [])])
   expect Schedule.checked(original, original, listed) is none
 
-  // These numbers don't rise, so only the ambiguity is against it.
   expect Schedule.checked(original.reversed(), original.reversed(), listed) is none
+
+  // These numbers don't rise, so only the ambiguity is against it.
+  doubled = original + ["1. Beg."]
+  expect Schedule.checked(doubled, doubled, listed) is none
+  counted = listed[..1] + entries([:replace(:whole(Citation { ..two, ordinal: 2 }), [])])
+  expect Schedule.checked(doubled, doubled, counted) is not none
 }
 
 test "the check refuses a list that doubles a number on the way, if the numbers rise" {
