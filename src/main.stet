@@ -30,6 +30,7 @@ const time_to_stop = 5s
 
 // These two functions are the only ways to write a file, and both keep clear of the regulation.
 claim never uses files except [files.read, store.save_draft, store.export]
+claim never uses store.export except [export]
 
 fn main() -> u8 {
   options = cli.read<Options>("amend") catch e { return cli.report(e) }
@@ -114,6 +115,10 @@ fn export(places: Paths, edit state: App) -> Bool {
     exported.original == (old state).draft.original.value
       and exported.edited == (old state).draft.edited.value
   }
+
+  // It has the phrasings that she chose, and she's only told that it's exported if it is.
+  claim before store.export(_, exported) { (old state).schedule() == exported }
+  claim result == store.export returned _
 
   instructions = state.schedule() else {
     state.notice = :warning("Not exported. {app.failed_check}")

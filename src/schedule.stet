@@ -107,6 +107,21 @@ pub fn Entry.text(self) -> Text { wording.of(@instruction, @voice) }
 
 // Returns the numbered list, as it's exported.
 pub fn Schedule.text(self) -> Text {
+  // Every instruction is there once, in its turn and in the voice that was chosen for it.
+  claim result.bytes
+    == if @entries.is_empty() {
+      "No amendments.\n".bytes
+    } else {
+      range_list(0, @entries.size)
+        .map(n => item(n + 1, @entries[n].instruction, @entries[n].voice))
+        .join("\n")
+    }
+
   if @entries.is_empty() { return "No amendments.\n" }
   List.filled_by(@entries.size, at => "{at + 1}. {@entries[at].text()}\n").join("\n")
+}
+
+// Only the claim above uses this, so that a slip in the code can't change both.
+fn item(number: Int, given: Instruction, voice: Voice) -> Text {
+  "{number}. {wording.of(given, voice)}\n"
 }

@@ -27,6 +27,7 @@ pub fn open(paths: Paths) -> Opened {
 // Saves the edited text, and updates `stored`. Unless it's to overwrite, it fails if the file no
 // longer holds `stored`, as when the same draft is open in two terminals.
 pub fn save_draft(paths: Paths, edited: [Text], edit stored: Text?, overwrites: Bool) {
+  claim never uses files except [files.read, io.update]
   claim before io.update(path, _, _, _) {
     last io.is_same_file(path, paths.regulation) returned false
   }
@@ -47,7 +48,16 @@ pub fn save_draft(paths: Paths, edited: [Text], edit stored: Text?, overwrites: 
 }
 
 pub fn export(paths: Paths, instructions: Schedule) {
+  claim never uses files except [files.read, io.save]
   claim before io.save(path, _, _) { last io.is_same_file(path, paths.regulation) returned false }
+  claim before io.save(path, _, _) { last io.is_same_file(path, paths.draft) returned false }
+
+  // What's written is the schedule's list, and nothing else.
+  claim before io.save(path, contents, is_durable) {
+    identical(path, paths.instructions) and contents == instructions.text().bytes and is_durable
+  }
+
+  claim if succeeds { io.save returned _ }
 
   keep_apart(paths)
   io.save(paths.instructions, instructions.text())
