@@ -25,8 +25,9 @@ Options is cli.Cli { regulation as "REGULATION" }
 // file, the next save `overwrites` it.
 type State { app: App, stored: Text?, overwrites: Bool = false }
 
-// How long the program has to finish after a signal such as SIGTERM.
-const time_to_stop = 5s
+// How long the program has to finish after a signal such as SIGTERM. If this runs out, her edits
+// aren't saved, so it has to outlast composing, which can't be interrupted.
+const time_to_stop = 10m
 
 // These two functions are the only ways to write a file, and both keep clear of the regulation.
 claim never uses files except [files.read, store.save_draft, store.export]

@@ -17,6 +17,15 @@ def choosing(rng, count):
 
 def export(original, draft=None, keys=b""):
     """Opens a regulation and perhaps a draft, types the keys, and returns what's then exported."""
+    program, keyboard = start(original, draft)
+    os.write(keyboard, keys + EXPORT + QUIT)
+    assert finish(program, keyboard) == 0
+    assert read("rules.txt") == original
+    return read("rules.amendments.txt")
+
+
+def start(original, draft):
+    """Returns the program, and its terminal's other end, once it has drawn the screen."""
     for name, text in [("rules.txt", original), ("rules.draft.txt", draft), ("rules.amendments.txt", None)]:
         if text is not None:
             with open(name, "w", encoding="utf-8") as file:
@@ -28,21 +37,26 @@ def export(original, draft=None, keys=b""):
     fcntl.ioctl(terminal, termios.TIOCSWINSZ, struct.pack("4H", 30, 100, 0, 0))
     program = subprocess.Popen([os.environ["PROGRAM"], "rules.txt"], stdin=terminal, stdout=terminal)
     os.close(terminal)
+    wait_for(keyboard, b"Instructions")
+    return program, keyboard
+
+
+def wait_for(keyboard, shown):
     screen = b""
-    while b"Instructions" not in screen:
+    while shown not in screen:
         screen += os.read(keyboard, 65536)
 
-    os.write(keyboard, keys + EXPORT + QUIT)
+
+def finish(program, keyboard):
+    """Waits for the program to end, and returns its exit code."""
     try:
-        while output := os.read(keyboard, 65536):
-            screen += output
+        while os.read(keyboard, 65536):
+            pass
     except OSError:
         pass  # On Linux, this is how a read says that the program has closed the terminal.
 
     os.close(keyboard)
-    assert program.wait() == 0
-    assert read("rules.txt") == original
-    return read("rules.amendments.txt")
+    return program.wait()
 
 
 def read(name):
