@@ -145,6 +145,11 @@ fn export(places: Paths, edit state: App) -> Bool {
 fn rescue(places: Paths, edit state: State) -> u8 {
   state.overwrites = false
   if not state.app.has_unsaved_edits() or save(places, edit state) { return 130 }
-  for line in state.app.draft.edited.value { Console.print(printf.replace_control_chars(line)) }
+  for line in state.app.draft.edited.value { Console.print(printable(line)) }
   io.report(1, "amend: the draft couldn't be saved, so it's printed above")
+}
+
+// A tab is part of her text, and harmless. Other control characters could command the terminal.
+fn printable(line: Str) -> Text {
+  line.split('\t').map(part => printf.replace_control_chars(part)).join("\t")
 }

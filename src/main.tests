@@ -1,8 +1,12 @@
 // These tests run the real main on a fake terminal. Time is simulated, so waiting takes no time.
+import sim
 import sockets { FakeSignals }
 import system { FakeDisk, FakeEnv, FakeLog, FakeStdin, FakeStdout }
 import tasks
 import unix { FakeTerminal }
+import ./choices
+import ./compose
+import ./lines
 
 const original = "1. Give notice.\n\n2. Pay the fee.\n"
 
@@ -79,6 +83,121 @@ test "a failed save doesn't quit, and edits that can't be saved at the end are p
   Signals.after(5s, :term)
   expect run_with([an_edit, ctrl_q, "s"]) == 1
   expect Stdout.out.contains("Not saved") and Stdout.out.contains("1. Give notice now.\n")
+}
+
+test "edits that are printed keep their tabs, but can't command the terminal" {
+  Fs.files["dogs.txt"] = copy "1.\tGive\x1b[5m notice.".bytes
+  Fs.free_bytes = 0
+  Signals.after(2s, :term)
+  expect run_with([an_edit]) == 1 and Stdout.out.ends_with("1.\tGive\u{fffd}[5m notice now.\n")
+}
+
+// Returns true if the regulation, with this typed at its start, is in the draft's file.
+fn is_saved(typed: Str) -> Bool { file("dogs.draft.txt") == "{typed}{original}" }
+
+fn is_saved_or_printed(typed: Str) -> Bool {
+  is_saved(typed) or Stdout.out.ends_with("{typed}{original}".replace("\n\n", "\n"))
+}
+
+test "whatever fails as she saves, her edits are saved or printed, and outlast a power cut" {
+  for n, keys in ["@", ctrl_s, "@", each(ctrl_s, ctrl_e), ctrl_q] {
+    Stdin.after(1s * (n + 1), keys)
+  }
+
+  Signals.after(10s, :term)  // in case the save fails, and so it doesn't quit
+
+  // The faults begin after her last edit, since a key that's lost never becomes one.
+  _ = tasks.all(
+    () => {
+      _ = tasks.sleep(3500ms)
+      _ = simulate(() => tasks.sleep(10s))
+    },
+    () => main(),
+  )
+
+  Disk.restart(Sim.below(9))
+  expect file("dogs.txt") == original and is_saved_or_printed("@@")
+}
+
+// With no screen to draw, there's time to try a fault at every step of the save.
+test "a save that fails leaves the old draft or the new one, and the edits are still rescued" {
+  places = Paths { regulation: "dogs.txt", draft: "dogs.draft.txt", instructions: "out.txt" }
+  io.save(places.draft, "@{original}")
+  var state = State { app: App.new([], lines.of("@{original}")), stored: "@{original}" }
+  _ = state.app.draft.handle(:paste("@"))
+  simulate(() => {
+    _ = save(places, edit state)
+    _ = rescue(places, edit state)
+  })
+
+  Disk.restart(Sim.below(9))
+  expect (is_saved("@") or is_saved("@@")) and is_saved_or_printed("@@")
+}
+
+type Answer = save | export | discard | go_back
+type Step = type_key | save | export | quit(Answer) | fill_disk | clear_disk | save_elsewhere
+type Steps = List<Step> where it.size <= 12
+
+const elsewhere = "1. From another terminal.\n"
+
+fn keys_of(step: Step) -> Text {
+  match step {
+    :type_key => "@"
+    :save => ctrl_s
+    :export => ctrl_e
+    :quit(answer) => ctrl_q + ["s", "e", "d", "\x1b"][Int(answer)]
+    :fill_disk | :clear_disk | :save_elsewhere => ""
+  }
+}
+
+fn has_ended() -> Bool { Terminal.mode is :normal }
+
+// Looks at the files between the keys, which come a second apart, and then after a signal.
+fn expect_nothing_lost(steps: [Step]) {
+  var typed = "", saved = "", is_warned = false
+  _ = tasks.sleep(500ms)
+  for step in steps {
+    was_from_elsewhere = file("dogs.draft.txt") == elsewhere
+    match step {
+      :type_key => typed.add("@")
+      :fill_disk => Fs.free_bytes = 0
+      :clear_disk => Fs.free_bytes = 1_000_000
+      :save_elsewhere => Fs.files["dogs.draft.txt"] = copy elsewhere.bytes
+      :save | :export | :quit(_) => {}
+    }
+
+    _ = tasks.sleep(1s)
+    if is_saved(typed) { saved = typed }
+    if step is :export and is_saved(typed) and Fs.free_bytes > 0 {
+      now = compose.compose(lines.of(original), lines.of(typed + original), choices.Choices {})
+      expect file("dogs.amendments.txt") == now?.text()
+    }
+
+    // What she saved from another terminal is overwritten only at the second time of asking.
+    if was_from_elsewhere {
+      if file("dogs.draft.txt") != elsewhere { expect is_warned }
+      asks = step is :save | :export | :quit(:save | :export)
+      is_warned = not is_saved(typed) and (is_warned or asks)
+    }
+
+    if has_ended() {
+      expect step is :quit(answer) and (saved == typed or answer is :discard)
+      return
+    }
+  }
+
+  was_from_elsewhere = file("dogs.draft.txt") == elsewhere
+  _ = tasks.sleep(1m)
+  expect has_ended() and (saved == typed or is_saved_or_printed(typed))
+  expect was_from_elsewhere == (file("dogs.draft.txt") == elsewhere)
+}
+
+test "whatever she does, her edits are lost only if she discards them" (steps: Steps) {
+  run_as_written()
+  for n, step in steps { Stdin.after(1s * (n + 1), keys_of(step)) }
+  Signals.after(1m, :term)
+  _ = tasks.all(() => expect_nothing_lost(steps), () => main())
+  expect file("dogs.txt") == original
 }
 
 test "no output may be the regulation" {
