@@ -21,7 +21,7 @@ pub type App {
   pub sought: Text = "",
   pub readonly selected: Size = 0,  // an instruction
   choices: Choices = Choices {},
-  saved: Frozen<List<Text>>,
+  pub readonly saved: Frozen<List<Text>>,
   pub readonly has_unexported_choices: Bool = false,
 
   // Composing waits for a pause in the typing, so what's shown may be for an earlier revision.

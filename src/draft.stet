@@ -26,14 +26,18 @@ pub type Draft {
   pub readonly revision: Size = 0,  // counts the changes to the text
   editor: Editor,
 }
+  // What's saved and exported is what's in the editor.
+  claim @edited.value == lines.of(@editor.text())
+  claim every method { @original == old @original }
 
-pub fn Draft.new(original: [Text], edited: [Text]) -> Draft {
-  var editor = Editor.with_text(edited.join("\n"), [])
+pub fn Draft.new(original: [Text], start: [Text]) -> Draft {
+  var editor = Editor.with_text(start.join("\n"), [])
   editor.set_cursor(0)
+  edited = lines.of(editor.text())
   typed = typed_lines(editor.text(), original, edited)
   Draft {
     original: Frozen.of(copy original),
-    edited: Frozen.of(copy edited),
+    edited: Frozen.of(edited),
     typed: Frozen.of(typed),
     editor,
   }

@@ -31,6 +31,12 @@ test "a byte-order mark that's typed is a character like any other" {
   expect lines.of_file(Regulation.new(edited.edited.value).laid_out()) == edited.edited.value
 }
 
+test "opening a text changes nothing in it" (text: Text) {
+  given = sample + lines.of(text)
+  opened = Draft.new(given, given)
+  expect opened.original.value == given and opened.edited.value == given
+}
+
 test "an edit can be undone and redone" {
   (undo, redo): (Event, Event) = (:key(:char('z'), :ctrl), :key(:char('r'), :ctrl))
   expect after_keys([:paste("x"), undo]).edited.value == sample

@@ -33,7 +33,15 @@ const time_to_stop = 10m
 claim never uses files except [files.read, store.save_draft, store.export]
 claim never uses store.export except [export]
 
+// Her edits aren't lost unless she discards them. Only these can quit, or count the edits as saved.
+claim never uses ui.quit except [carry_out, view.shortcuts, view.quit_dialog]
+claim never uses App.mark_saved except [save]
+
 fn main() -> u8 {
+  // If the screen ends in any other way than by quitting, the edits are rescued.
+  claim after run_on_screen(_, _) returned :interrupted { rescue called }
+  claim after run_on_screen(_, _) failed _ { rescue called }
+
   options = cli.read<Options>("amend") catch e { return cli.report(e) }
   name = stem(options.regulation.text())
   places = Paths {
@@ -81,12 +89,21 @@ fn run_on_screen(places: Paths, edit state: State) -> ui.Ending {
 
 // An export saves the draft too, so that the two files match.
 fn carry_out(request: Request, places: Paths, edit state: State) {
+  claim before ui.quit() { last save returned true }
+
   if not save(places, edit state) { return }
   if request.exports and not export(places, edit state.app) { return }
   if request.quits { ui.quit() }
 }
 
 fn save(places: Paths, edit state: State) -> Bool {
+  // The text counts as saved only once it's the very one that was written.
+  claim before store.save_draft(_, written, _, _) { written == (old state).app.draft.edited.value }
+  claim before App.mark_saved(_) { store.save_draft returned _ }
+  claim result == store.save_draft returned _
+  claim state.app.draft.edited == (old state).app.draft.edited
+  claim state.app.saved == if result { state.app.draft.edited } else { (old state).app.saved }
+
   store.save_draft(
     places,
     state.app.draft.edited.value,
@@ -143,6 +160,15 @@ fn export(places: Paths, edit state: App) -> Bool {
 
 // Keeps her edits when the program ends without asking her, and returns the exit code.
 fn rescue(places: Paths, edit state: State) -> u8 {
+  claim if (old state).app.draft.edited != (old state).app.saved {
+    save returned true or Console.print.calls.size == (old state).app.draft.edited.value.size
+  }
+
+  claim before Console.print(line) {
+    (old state).app.draft.edited.value.get(Console.print.calls.size) is some(own)
+      and line == printable(own)
+  }
+
   state.overwrites = false
   if not state.app.has_unsaved_edits() or save(places, edit state) { return 130 }
   for line in state.app.draft.edited.value { Console.print(printable(line)) }

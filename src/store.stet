@@ -32,19 +32,28 @@ pub fn save_draft(paths: Paths, edited: [Text], edit stored: Text?, overwrites: 
     last io.is_same_file(path, paths.regulation) returned false
   }
 
+  claim before io.update(path, _, _, _) { identical(path, paths.draft) }
+  claim before replacement(_, _, _, text) { text == Regulation.new(edited).laid_out() }
+  claim if succeeds { io.update returned _ }
+
   keep_apart(paths)
   text = Regulation.new(edited).laid_out()
-  io.update(paths.draft, found => {
-    if not overwrites
-        and found is some(bytes)
-        and not (stored is some(known) and known.bytes == bytes) {
-      fail Problem.draft_changed
-    }
-
-    copy text.bytes
-  })
-
+  io.update(paths.draft, found => replacement(found, stored, overwrites, text))
   stored = text
+}
+
+// Returns what to put in the draft's file, which now holds `found`.
+fn replacement(found: [u8]?, stored: Text?, overwrites: Bool, text: Str) -> List<u8> {
+  claim if succeeds { result == text.bytes }
+  claim succeeds == (overwrites or found is none or stored is some(known) and found == known.bytes)
+
+  if not overwrites
+      and found is some(bytes)
+      and not (stored is some(known) and known.bytes == bytes) {
+    fail Problem.draft_changed
+  }
+
+  copy text.bytes
 }
 
 pub fn export(paths: Paths, instructions: Schedule) {

@@ -15,6 +15,8 @@ pub const theme = ui.Theme { inactive_selection: Style { bold: true } }
 
 // Returns what the drafter has asked to have done with her files.
 pub fn show(edit state: App) -> Request? {
+  claim state.saved == (old state).saved
+
   // A notice stays until the next key.
   ui.intercept_keys(_ => {
     state.notice = none
@@ -51,6 +53,8 @@ pub fn show(edit state: App) -> Request? {
 }
 
 fn shortcuts(edit state: App) -> Request? {
+  claim before ui.quit() { (old state).draft.edited == (old state).saved }
+
   var request: Request? = none
   if ui.is_pressed(:char('p'), mods: :ctrl) { state.open_phrasings() }
   if ui.is_pressed(:char('f'), mods: :ctrl) { state.dialog = :find }
@@ -75,6 +79,10 @@ fn find_dialog(edit state: App) {
 }
 
 fn quit_dialog(edit state: App) -> Request? {
+  claim before ui.quit() {
+    last ui.is_pressed(key, _, _) returned true and key == :char('d')
+  }
+
   var request: Request? = none
   ui.dialog("quit", "Quit", width: :fixed(64), gap: 1, () => {
     if state.has_unsaved_edits() { ui.text("Your edits haven't been saved.") }
