@@ -1,6 +1,7 @@
 import random
 import ./lines
 import ./reader
+import ./renamings { Renaming }
 import ./rising
 import ./samples { Sample }
 
@@ -359,6 +360,60 @@ test "wherever is never said of a paragraph in which an occurrence stays" (seed:
   }
 }
 
+// Follows the English of the instructions. Returns how many said "wherever it occurs".
+fn expect_only_her_changes(made: Schedule, drawn: Renaming) -> Size {
+  var text = Regulation.new(drawn.original), count: Size = 0
+  for entry in made.entries {
+    given = reader.read(entry.text())
+    if given is :amend_words(amendment) and amendment.which is :wherever {
+      count += 1
+
+      // Each occurrence that it covers is at a spot that she changed, or reaches into one.
+      for place in amendment.scope.occurrences(text, amendment.quoted) {
+        expect drawn.spots.any(spot => {
+          spot.before != spot.after
+            and spot.span_in(text.lines[place.line]) is some((start, end))
+            and start < place.at + amendment.quoted.size
+            and place.at < end
+        })
+      }
+    }
+
+    // Nothing that she left is touched even for a moment, and nothing is changed twice.
+    given.apply(edit text)
+    for spot in drawn.spots {
+      if spot.words_in(text.lines) is some(words) {
+        expect words == spot.before or words == spot.after
+      }
+    }
+  }
+
+  expect text.lines == drawn.edited
+  count
+}
+
+test "wherever covers only what she changed, whatever the change and whatever is chosen" (
+  seed: u64,
+) {
+  var rng = random.new(seed), chosen = Choices {}
+  drawn = renamings.drawn(edit rng)
+  for _ in 0..5 {
+    made = composed(drawn.original, drawn.edited, chosen)
+    _ = expect_only_her_changes(made, drawn)
+    choose_any(edit chosen, made, edit rng)
+  }
+}
+
+test "those drawn texts are often amended with wherever" {
+  var rng = random.new(1), count = 0
+  for _ in 0..40 {
+    drawn = renamings.drawn(edit rng)
+    count += expect_only_her_changes(composed(drawn.original, drawn.edited), drawn)
+  }
+
+  expect count >= 40
+}
+
 test "the instructions give the edited text" (sample: Sample) {
   (original, edited) = (sample.original(), sample.edited())
   expect_exact(composed(original, edited), original, edited)
@@ -460,14 +515,17 @@ fn expect_numbers_apart_with_choices(original: [Text], edited: [Text], edit rng:
   for _ in 0..8 {
     made = composed(original, edited, chosen)
     expect_numbers_apart(made)
-
-    // Most offers are wordings, so the other kinds get their own turns.
-    wants_wording = rng.below(3) == 0
-    offers = made.entries
-      .flat_map(entry => entry.offers)
-      .filter(offer => (offer.choice is :wording(_, _)) == wants_wording)
-    if rng.choice(offers) is some(offer) { chosen.make(offer.choice) }
+    choose_any(edit chosen, made, edit rng)
   }
+}
+
+// Most offers are wordings, so the other kinds get their own turns.
+fn choose_any(edit chosen: Choices, made: Schedule, edit rng: random.Rng) {
+  wants_wording = rng.below(3) == 0
+  offers = made.entries
+    .flat_map(entry => entry.offers)
+    .filter(offer => (offer.choice is :wording(_, _)) == wants_wording)
+  if rng.choice(offers) is some(offer) { chosen.make(offer.choice) }
 }
 
 test "if the numbers rise, no instruction doubles one, whatever is chosen" (seed: u64) {
