@@ -246,6 +246,11 @@ test "a paragraph is replaced if two of its letters are swapped" {
     == ["For paragraph 2, substitute— / 2. Bring— / (b) a lead; / (a) a bowl."]
 }
 
+test "the whole text is replaced if swapped letters are in no paragraph" {
+  expect said("(a) a lead;\n(b) a bowl.", "(b) a lead;\n(a) a bowl.")
+    == ["Omit paragraph (a).", "For paragraph (b), substitute— / (b) a lead; / (a) a bowl."]
+}
+
 test "a schedule that starts again at 1 is cited by count" {
   original = "{fees}\nSCHEDULE\n1. A copy of a licence costs £5 in all cases."
   expect said(original, original.replace("£5", "£6"))

@@ -59,6 +59,12 @@ test "renumbering changes only the number" {
   expect applied(:renumber(number("4(b)"), "(c)"))[3] == "(c) had had had."
 }
 
+test "an unnumbered paragraph can't be renumbered" {
+  var text = Regulation.new(["Fees"])
+  given: Instruction = :renumber(Citation { name: :beginning("Fees") }, "1")
+  expect given.apply(edit text) fails Refusal.not_numbered
+}
+
 test "an instruction whose place isn't clear is refused" {
   expect amended("4", "notice", :only, :omit) fails Refusal.ambiguous_words
   expect amended(

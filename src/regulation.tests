@@ -1,4 +1,5 @@
 import ./lines
+import ./samples
 
 const sample: List<Text> = [
   "The Dog Regulations",
@@ -52,6 +53,11 @@ test "a regulation that's laid out reads back the same" (text: Text) {
   expect Regulation.new(sample[..3]).laid_out()
     == "The Dog Regulations\n\n1.—(1) Here—\n        “guide dog” means a trained dog;\n"
   given = sample + lines.of(text)
+  expect lines.of_file(Regulation.new(given).laid_out()) == given
+}
+
+test "no line is lost in laying out, however oddly the lines are numbered" (seed: u64) {
+  given = samples.seeded(seed).original()
   expect lines.of_file(Regulation.new(given).laid_out()) == given
 }
 
