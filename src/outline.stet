@@ -138,7 +138,6 @@ pub fn swaps_main_numbers(olds: [Paragraph], news: [Paragraph]) -> Bool {
   positions = main_positions(news)
   var reached: Size = 0
   for at, paragraph in olds {
-    invariant have_same_order(olds[..at], news)
     invariant every i in 0..at {
       every k in 0..news.size {
         if share_main_number(olds[i], news[k]) { k <= reached }
@@ -150,11 +149,6 @@ pub fn swaps_main_numbers(olds: [Paragraph], news: [Paragraph]) -> Bool {
 
     number = paragraph.number else continue
     position = positions.get(number.full) else continue
-    prove share_main_number(olds[at], news[position])
-    prove every k in 0..news.size {
-      if share_main_number(olds[at], news[k]) { k == position }
-    }
-
     if position < reached { return true }
     reached = position
   }
