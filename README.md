@@ -15,7 +15,7 @@ instruction before you export the list.
     tmp/main examples/dogs.txt
 
 The regulation is a UTF-8 text file with a line for each paragraph or sub-paragraph, numbered like
-`4.`, `4A.`, `4.2`, `4.—(1)`, `(a)` or `(ii)`. Lines with no number are fine too.
+`4.`, `4A.`, `4.2`, `4.—(1)`, `(a)`, `(ii)` or `(iia)`. Lines with no number are fine too.
 
 That file is never changed. Your edits are saved in `dogs.draft.txt`, and picked up from there next
 time. The instructions go to `dogs.amendments.txt`. Both are in the current folder, unless you name
@@ -38,27 +38,42 @@ In the margin, `~` marks a changed line, `+` a new one, and `^` a line that foll
 **Checked on every call.** Before a list is shown or exported, its instructions are applied in order
 to the original. Each must have a clear place when its turn comes, and the result must be exactly the
 edited text. If the numbers rise through both texts, with none used twice, no instruction may leave
-two paragraphs with the same number. It's proved that no list gets past that check. That the composer
-always finds a list that passes is only tested. If it didn't, the program would say so and export
-nothing.
+two paragraphs with the same number. It's proved that the check passes exactly the lists that do all
+that, and leaves them as they were. That the composer always finds a list that passes is only tested.
+If it didn't, the program would say so and export nothing.
 
-**Proved:**
-- A citation is accepted exactly when it fits one paragraph, or counts among several that it fits.
+**Proved, of what an instruction does:**
+- A citation is accepted exactly when it fits one paragraph, or counts among several that it fits. No
+  instruction is accepted unless all its citations are.
 - An instruction that just quotes words is accepted only if they occur once in the paragraphs that it
-  covers. One that counts occurrences counts them in reading order. "Wherever it occurs" selects them all.
-- An instruction about quoted words never adds or drops a line, or touches one that it doesn't cover.
-- The check finds a doubled number exactly when two paragraphs have the same full number.
-- The list that's exported is for the text as it is at that moment, even if the pane hasn't caught up.
+  covers. One that counts occurrences counts them in reading order. "Wherever it occurs" selects them
+  all, and amends every line that has one.
+- An instruction about quoted words only rewrites lines that it covers, one for one. Whole lines are
+  omitted, replaced or inserted just where the citation says.
+- The paragraphs are always those of the text as it stands, and never those of an earlier one.
+- The numbers are taken to rise exactly when neither text uses a full number twice, and no two
+  unbracketed numbers change places. So they are whenever both texts keep to one order, whatever it is.
+
+**Proved, of your files:**
+- An export is of the list for the text in the editor at that moment, even if the pane hasn't caught up.
+  The file gets each of its instructions once, in order and numbered, in the voice that it was given.
+- The program quits only if the edits are saved, or you answer "d" to discard them. If it's interrupted
+  or loses the terminal, unsaved edits are saved, or every line is printed. They count as saved only once
+  a write of the draft's file has succeeded.
 - Before each write, the file is checked not to be the regulation.
 
 **Only tested:**
 - What those proofs take as given: how lines nest into paragraphs, which name a paragraph has, where
-  a word begins and ends, and how a changed line is put together.
-- Telling whether the numbers rise.
-- That the English says what the instruction does. The tests read each wording back, and
-  test/clerk.py, which shares no code with the program, follows the exported lists.
-- That "wherever it occurs" isn't used of a paragraph in which you left an occurrence.
-- The choice of phrasings, the screen and its keys, and saving your edits.
+  a word begins and ends, and how changed lines are put together and put back. The check shares the
+  composer's reading of the numbers, so that's tested on drawn texts whose numbers are known beforehand.
+  NOTES.md has the case in which it can still differ from yours.
+- That the English says what the instruction does. The tests read each wording back. And test/clerk.py,
+  which shares no code with the program, follows the exported lists, with chosen phrasings too. It's
+  given five levels of numbering, unnumbered lines, quotation marks and schedules that start again at 1.
+- That "wherever it occurs" covers only occurrences that you changed.
+- That the saved draft reads back as the same text, outlasts a power cut, and isn't overwritten from
+  another terminal without a warning. A kill or a power cut still loses what you haven't saved.
+- The choice of phrasings, that yours are the ones used, and the screen and its keys.
 
 At 1,000 paragraphs (370 KB), a key takes 2 to 15 ms. The instructions are composed when typing pauses,
 which holds up the screen for about a second if there are more than a thousand of them.
