@@ -35,6 +35,13 @@ test "a paragraph is omitted with its sub-paragraphs" {
     == ["Omit the number and opening words of paragraph 2."]
 }
 
+test "a paragraph has its own number, whatever space comes after that" {
+  expect said("3. Sit.\n4.\u{a0}Stay.\n5. Fetch.", "5. Fetch.")
+    == ["Omit paragraph 3.", "Omit paragraph 4."]
+  expect said("3. Sit.\n4.— (1) Stay.\n(2) Fetch.", "3. Sit.\n4.— (1) Stay.")
+    == ["Omit paragraph 4(2)."]
+}
+
 test "the numerals that are left are still cited in their own list" {
   items = ["i", "ii", "iii", "iv", "v", "vi", "vii"].map(numeral => "({numeral}) for {numeral};")
   head = "1. Bring—\n(a) a lead—\n"
