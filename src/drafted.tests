@@ -22,6 +22,9 @@ const numerals: List<Text> = [
   "i", "ii", "iii", "iv", "v", "vi", "vii", "viii", "ix", "x", "xi", "xii",
 ]
 
+// What word processors and web pages put after a number.
+const gaps: List<Text> = [" ", " ", "  ", "\t", "\u{a0}", " \u{a0}", "\u{2003}", "\u{202f}"]
+
 pub fn regulation(edit rng: random.Rng) -> Drafted {
   var text = Drafted {}
   text.add_list(houses[rng.below(houses.size)], "", "", edit rng)
@@ -68,14 +71,16 @@ fn Drafted.add_item(
     else => "{joined}({name})"
   }
 
+  gap = gaps[rng.below(gaps.size)]
   index = @meant.size
   @meant.push(Meant { full, start: @lines.size, end: 0 })
   if inner.is_empty() or rng.below(2) == 0 {
-    @lines.push("{label} a rule{[";", "; and", "."][rng.below(3)]}")
+    @lines.push("{label}{gap}a rule{[";", "; and", "."][rng.below(3)]}")
   } else if inner[0] is not :decimal | :doubled and rng.below(4) == 0 {
-    @add_list(inner, full, if style is :main { "{label}—" } else { label }, edit rng)
+    dash = if style is :main { "—" } else { "" }
+    @add_list(inner, full, "{label}{dash}{if rng.below(2) == 0 { gap } else { "" }}", edit rng)
   } else {
-    @lines.push("{label} a list{["—", ":"][rng.below(2)]}")
+    @lines.push("{label}{gap}a list{["—", ":"][rng.below(2)]}")
     @add_list(inner, full, "", edit rng)
   }
 
