@@ -1,10 +1,10 @@
 // The numbers at the start of a line, such as "4.", "4A.—(1)", "4.2" or "(a)".
+import unicode
 
 const digits = ascii_set_where(c => c is '0'..='9')
 const capitals = ascii_set_where(c => c is 'A'..='Z')
 const small_letters = ascii_set_where(c => c is 'a'..='z')
 const roman_digits = ascii_set("ivx")
-const spaces = ascii_set(" \t")
 
 // Where one number is in its line. It takes in brackets, as in "(a)", but not the stop in "4.".
 pub data Mark { start: Size, end: Size }
@@ -26,7 +26,7 @@ pub fn of(line: Str) -> Label {
     end = mark.end
   }
 
-  words_start = line.bytes.skip(end, spaces)
+  words_start = skip_spaces(line, end)
   if marks.is_empty() or words_start == end and end < line.size { return Label {} }
   Label { marks, words_start }
 }
@@ -83,12 +83,17 @@ fn letters_end(line: Str, start: Size) -> Size {
   if end - start <= 2 or is_roman(stem(line[start..end])) { end } else { start }
 }
 
-// Skips the dash or the spaces that may come between two numbers.
+// Skips the dash and the spaces that may come between two numbers.
 fn skip_joiner(line: Str, at: Size) -> Size {
   if at == 0 { return 0 }
   for dash in ["—", "–", "-"] {
-    if line[at..].starts_with(dash) { return at + dash.size }
+    if line[at..].starts_with(dash) { return skip_spaces(line, at + dash.size) }
   }
 
-  line.bytes.skip(at, spaces)
+  skip_spaces(line, at)
+}
+
+// Word processors and web pages often put a no-break space or a wide one after a number.
+fn skip_spaces(line: Str, at: Size) -> Size {
+  at + unicode.split_prefix_where(line[at..], char => char.is_space()).0.size
 }
