@@ -49,6 +49,13 @@ test "the numerals that are left are still cited in their own list" {
     == ["Omit paragraph 1(a)(v).", "Omit paragraph 1(a)(vi)."]
 }
 
+test "a definition isn't part of the list in the definition before it" {
+  kept = "2. Here—\n“keeper” means—\n(a) the owner;\n"
+  last_item = each("(b) the walker; and", "(b) the walker—\n(i) by day;")
+  expect said("{kept}{last_item}\n“warden” means an officer.", kept)
+    == ["Omit paragraph 2(b).", "Omit the unnumbered paragraph beginning ““warden” means”."]
+}
+
 test "a paragraph is inserted beside one of its own depth" {
   expect said(list, list.replace("3.", "2A. Heel.\n3."))
     == ["After paragraph 2, insert— / 2A. Heel."]
