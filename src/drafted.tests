@@ -76,6 +76,10 @@ fn Drafted.add_item(
   @meant.push(Meant { full, start: @lines.size, end: 0 })
   if inner.is_empty() or rng.below(2) == 0 {
     @lines.push("{label}{gap}a rule{[";", "; and", "."][rng.below(3)]}")
+  } else if inner.size == 3 and inner[0] is not :decimal and rng.below(3) == 0 {
+    // Definitions are all at one level, since no reader could place those inside others.
+    @lines.push("{label}{gap}in this paragraph—")
+    @add_definitions(inner, full, edit rng)
   } else if inner[0] is not :decimal | :doubled and rng.below(4) == 0 {
     dash = if style is :main { "—" } else { "" }
     @add_list(inner, full, "{label}{dash}{if rng.below(2) == 0 { gap } else { "" }}", edit rng)
@@ -85,6 +89,15 @@ fn Drafted.add_item(
   }
 
   @meant[index].end = @lines.size
+}
+
+// One of them has a list.
+fn Drafted.add_definitions(edit self, styles: [Style], parent: Str, edit rng: random.Rng) {
+  term = ["“dog”", "‘dog’", `"dog"`][rng.below(3)]
+  for _ in 0..rng.below(2) { @lines.push("{term} means a dog;") }
+  @lines.push("{term} includes—")
+  @add_list(styles, parent, "", edit rng)
+  for _ in 0..rng.below(3) { @lines.push("{term} excludes a fox;") }
 }
 
 // Some lists are long enough to reach (i), (v) and (x), which are both letters and numerals. No
