@@ -33,7 +33,9 @@
   inserting after it. Its first line alone is "the number and opening words of" it.
 - An unnumbered line that begins with a capital stands alone, as a heading does. Any other belongs to
   the paragraph above, or to that one's parent if it comes straight after a sub-paragraph that ends in a
-  stop, a comma or a semicolon. Either is cited by its first words.
+  stop, a comma, a semicolon, "; and" or "; or". Either is cited by its first words.
+- A line that begins with a quotation mark is a definition. Unless a dash or a colon introduces it, it goes
+  with the definitions before it, and not in the last one's list.
 - Paragraphs with the same number, as in a schedule, are cited as "the second paragraph numbered 1".
 - (i), (v) and (x) are letters if (j), (w) or (y) comes next. They're numerals if a later numeral does,
   or if the letters then go on from where they were. Otherwise they're numerals where a dash or a colon

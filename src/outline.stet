@@ -22,18 +22,21 @@ table Twofold | letter_before: Str | letter_after: Str | numeral_before: Str {
 // What's around one of those: the last items of the open lists, and the next item.
 type Neighbours { letter: Str?, numeral: Str?, next: Str?, begins_list: Bool, begins_line: Bool }
 
+// A heading begins with a capital, and a definition with a quotation mark.
+type Beginning = capital | quotation | other
+
 // How a line ends says whether what follows is part of it.
 type Ending = introduces | closes | runs_on
 
 // All that the outline needs to know of a line. `label` is its numbers, which `marks` pick out.
-pub type Shape { label: Text, marks: List<Mark>, is_heading: Bool, ending: Ending }
+pub type Shape { label: Text, marks: List<Mark>, beginning: Beginning, ending: Ending }
 
 pub fn Shape.of(line: Str) -> Shape {
   found = label.of(line)
   Shape {
     label: line[..found.words_start],
     marks: found.marks,
-    is_heading: is_heading(line),
+    beginning: beginning(line),
     ending: ending(line),
   }
 }
@@ -41,7 +44,7 @@ pub fn Shape.of(line: Str) -> Shape {
 fn Shape.number(self, position: Size) -> Str { @marks[position].text(@label) }
 
 // A numbered paragraph that later lines may still belong to, and its position in the outline.
-type Level { series: Series, index: Size }
+type Level { series: Series, index: Size, has_definitions: Bool = false }
 
 fn Level.full(self, paragraphs: [Paragraph]) -> Str {
   some(number) = paragraphs[@index].number else panic("a level is a numbered paragraph")
@@ -57,6 +60,10 @@ pub fn of_shapes(lines: [Shape]) -> List<Paragraph> {
   for at, line in lines {
     if line.marks.is_empty() {
       open.truncate(depth_of_unnumbered(lines, at, open, paragraphs))
+      if line.beginning is :quotation and edit open.last() is some(level) {
+        level.has_definitions = true
+      }
+
       paragraphs.push(Paragraph { number: none, start: at, end: at + 1, depth: open.size })
     }
 
@@ -212,7 +219,15 @@ fn depth_of_numbered(own: Str, series: Series, open: [Level], paragraphs: [Parag
 
 // A heading stands alone. A definition, or the words after a list, belong to the paragraph above.
 fn depth_of_unnumbered(lines: [Shape], at: Size, open: [Level], paragraphs: [Paragraph]) -> Size {
-  if lines[at].is_heading { return 0 }
+  if lines[at].beginning is :capital { return 0 }
+
+  // A definition goes with those before it, however deep a list the last one had.
+  if lines[at].beginning is :quotation
+      and open.find_last_where(level => level.has_definitions) is some(depth)
+      and lines[at - 1].ending is not :introduces {
+    return depth + 1
+  }
+
   follows_item = open.size > 1
     and paragraphs[open[open.size - 1].index].start == at - 1
     and lines[at - 1].ending is :closes
@@ -298,12 +313,17 @@ fn next_item(lines: [Shape], at: Size, position: Size) -> Str? {
   none
 }
 
-fn is_heading(line: Str) -> Bool {
+fn beginning(line: Str) -> Beginning {
   var rest = line
-  rest.next_char() is some(first) and unicode.is_upper(first)
+  match rest.next_char() {
+    some('“' | '‘' | '"') => :quotation
+    some(first) if unicode.is_upper(first) => :capital
+    else => :other
+  }
 }
 
 fn ending(line: Str) -> Ending {
+  if line.ends_with("; and") or line.ends_with("; or") { return :closes }
   var rest = line
   match rest.next_back() {
     some('—' | '–' | '-' | ':') => :introduces

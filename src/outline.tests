@@ -84,6 +84,11 @@ test "definitions and closing words belong to the paragraph above, and headings 
   expect summary(["1. One who—", "(a) x,", "is guilty."]) == "1:3 1(a):1 -:1"
 }
 
+test "the words after an item that ends in and or or aren't part of it" {
+  expect summary(["1. One who—", "(a) x; {each("and", "or")}", "in any case y."])
+    == "1:3 1(a):1 -:1"
+}
+
 test "each line has a depth" {
   expect depths(of(["Title", "1.—(1) If—", "(a) x", "(2) y"])) == [0, 0, 2, 1]
 }

@@ -7,6 +7,7 @@ from dataclasses import dataclass
 NUMERALS = [tens + units for tens in ["", "x", "xx"] for units in ",i,ii,iii,iv,v,vi,vii,viii,ix".split(",")]
 MAIN = r"\d+[A-Z]*(?:\.\d+[A-Z]*)*"
 BRACKETED = r"\((?:\d+[A-Z]*|[A-Z]|[a-z]{1,2}|[ivx]+[a-z]?)\)"
+CLOSERS = (".", ",", ";", "; and", "; or")
 
 
 @dataclass(slots=True)
@@ -16,6 +17,7 @@ class Paragraph:
     span: tuple
     start: int
     end: int
+    has_definitions: bool = False
 
 
 @functools.cache
@@ -87,8 +89,13 @@ def paragraphs(lines):
     for at, line in enumerate(lines):
         numbers = label(line)[0]
         if not numbers:
-            ends_list = len(lists) > 1 and lists[-1][2].start == at - 1 and lines[at - 1][-1] in ".,;"
-            del lists[0 if line[0].isupper() else len(lists) - ends_list:]
+            ends_list = len(lists) > 1 and lists[-1][2].start == at - 1 and lines[at - 1].endswith(CLOSERS)
+            kept = 0 if line[0].isupper() else len(lists) - ends_list
+            if line[0] in "“‘\"" and lists:
+                earlier = [n for n, (_, _, item) in enumerate(lists, 1) if item.has_definitions]
+                kept = earlier[-1] if earlier and not is_led_in(lines, at, 0) else kept
+                lists[kept - 1][2].has_definitions = True
+            del lists[kept:]
             found.append(Paragraph(None, None, at, at + 1))
         for position, (number, span) in enumerate(numbers):
             kind, *others = readings(number)
