@@ -56,6 +56,18 @@ test "a definition isn't part of the list in the definition before it" {
     == ["Omit paragraph 2(b).", "Omit the unnumbered paragraph beginning ““warden” means”."]
 }
 
+test "a paragraph goes on past a sub-heading or a formula" {
+  three = "3.—(1) Sit.\n(2) Stay.\n"
+  four = "4.—(1) Pay the fee.\nAppeals\n(2) Appeal to the court.\n(3) Wait."
+  expect said(three + four, three) == ["Omit paragraph 4."]
+  expect said(three + four, three + four.replace("court", "council"))
+    == ["In paragraph 4(2), for “court”, substitute “council”."]
+
+  sum = "1. Bring—\n(a) a lead.\n2. The fee is—\nA × B\nwhere—\n(a) A is the number of dogs."
+  expect said(sum, sum.replace("dogs", "cats"))
+    == ["In paragraph 2(a), for “dogs”, substitute “cats”."]
+}
+
 test "a paragraph is inserted beside one of its own depth" {
   expect said(list, list.replace("3.", "2A. Heel.\n3."))
     == ["After paragraph 2, insert— / 2A. Heel."]
