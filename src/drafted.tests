@@ -36,7 +36,7 @@ fn Drafted.add_list(edit self, styles: [Style], parent: Str, joined: Str, edit r
   style = styles[0]
   for n in 0..list_size(styles, parent, edit rng) {
     name = name_of(style, parent, n)
-    if style is :main and rng.below(4) == 0 { @lines.push("A heading") }
+    if (style is :main or n > 0) and rng.below(4) == 0 { @lines.push("A heading") }
     index = @meant.size
     @add_item(styles, parent, name, if n == 0 { joined } else { "" }, edit rng)
 
@@ -85,6 +85,7 @@ fn Drafted.add_item(
     @add_list(inner, full, "{label}{dash}{if rng.below(2) == 0 { gap } else { "" }}", edit rng)
   } else {
     @lines.push("{label}{gap}a list{["—", ":"][rng.below(2)]}")
+    if rng.below(6) == 0 { @lines.extend(["A × B", "where—"]) }
     @add_list(inner, full, "", edit rng)
   }
 
