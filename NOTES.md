@@ -31,9 +31,13 @@
 ## Other rules
 - A paragraph includes its sub-paragraphs, for counting occurrences, omitting, replacing and
   inserting after it. Its first line alone is "the number and opening words of" it.
-- An unnumbered line that begins with a capital stands alone, as a heading does. Any other belongs to
-  the paragraph above, or to that one's parent if it comes straight after a sub-paragraph that ends in a
-  stop, a comma, a semicolon, "; and" or "; or". Either is cited by its first words.
+- An unnumbered line is cited by its first words. It belongs to the paragraph above, or to that one's parent
+  if it comes straight after a finished sub-paragraph: one that ends in a stop, a comma, a semicolon,
+  "; and" or "; or".
+- But one that begins with a capital stands alone, as a heading does, unless the paragraph's numbering goes
+  on after it. That's when the next number is a new item in an open list, a decimal such as 4.2, or the
+  start of a list in an unfinished sentence. A sub-heading, which follows a finished line and has no
+  punctuation at its end, is then beside that next item.
 - A line that begins with a quotation mark is a definition. Unless a dash or a colon introduces it, it goes
   with the definitions before it, and not in the last one's list.
 - Paragraphs with the same number, as in a schedule, are cited as "the second paragraph numbered 1".

@@ -43,6 +43,8 @@ pub fn Shape.of(line: Str) -> Shape {
 
 fn Shape.number(self, position: Size) -> Str { @marks[position].text(@label) }
 
+fn Shape.looks_like_heading(self) -> Bool { @beginning is :capital and @ending is :runs_on }
+
 // A numbered paragraph that later lines may still belong to, and its position in the outline.
 type Level { series: Series, index: Size, has_definitions: Bool = false }
 
@@ -55,11 +57,22 @@ fn Level.full(self, paragraphs: [Paragraph]) -> Str {
 pub fn of(lines: [Text]) -> List<Paragraph> { of_shapes(lines.map(line => Shape.of(line))) }
 
 pub fn of_shapes(lines: [Shape]) -> List<Paragraph> {
-  var paragraphs = List<Paragraph>(), open = List<Level>()
+  var paragraphs = List<Paragraph>(), open = List<Level>(), resumed: Size = 0
   paragraphs.reserve(lines.size)
   for at, line in lines {
     if line.marks.is_empty() {
-      open.truncate(depth_of_unnumbered(lines, at, open, paragraphs))
+      if at == 0 or not lines[at - 1].marks.is_empty() {
+        resumed = depth_resumed(lines, at, open, paragraphs)
+      }
+
+      // A sub-heading stands between two items, whose lists stay open.
+      if resumed > 0 and line.looks_like_heading() and lines[at - 1].ending is :closes {
+        paragraphs.push(Paragraph { number: none, start: at, end: at + 1, depth: resumed })
+        continue
+      }
+
+      stands_alone = line.beginning is :capital and resumed == 0
+      open.truncate(if stands_alone { 0 } else { depth_of_unnumbered(lines, at, open, paragraphs) })
       if line.beginning is :quotation and edit open.last() is some(level) {
         level.has_definitions = true
       }
@@ -76,13 +89,7 @@ pub fn of_shapes(lines: [Shape]) -> List<Paragraph> {
         open.truncate(depth_of_numbered(own, series, open, paragraphs))
       }
 
-      parent = if series is not :main and open.last() is some(level) {
-        level.full(paragraphs)
-      } else {
-        ""
-      }
-
-      number = Number { full: "{parent}{own}", mark }
+      number = Number { full: full_number(own, series, open, paragraphs), mark }
       paragraphs.push(Paragraph { number, start: at, end: at + 1, depth: open.size })
       open.push(Level { series, index: paragraphs.size - 1 })
     }
@@ -209,6 +216,14 @@ pub fn depths(paragraphs: [Paragraph]) -> List<Size> {
   paragraphs.chunks_by(paragraph => paragraph.start).map(started => started[0].depth)
 }
 
+fn full_number(own: Str, series: Series, parents: [Level], paragraphs: [Paragraph]) -> Text {
+  if series is not :main and parents.last() is some(parent) {
+    "{parent.full(paragraphs)}{own}"
+  } else {
+    Text(own)
+  }
+}
+
 fn depth_of_numbered(own: Str, series: Series, open: [Level], paragraphs: [Paragraph]) -> Size {
   if series is :main {
     open.count(level => level.series is :main and own.starts_with("{level.full(paragraphs)}."))
@@ -217,10 +232,27 @@ fn depth_of_numbered(own: Str, series: Series, open: [Level], paragraphs: [Parag
   }
 }
 
-// A heading stands alone. A definition, or the words after a list, belong to the paragraph above.
-fn depth_of_unnumbered(lines: [Shape], at: Size, open: [Level], paragraphs: [Paragraph]) -> Size {
-  if lines[at].beginning is :capital { return 0 }
+// Looks past the unnumbered lines from `start`, if one begins with a capital. Returns the depth of
+// the next numbered line if that carries on an open paragraph, and otherwise 0.
+fn depth_resumed(lines: [Shape], start: Size, open: [Level], paragraphs: [Paragraph]) -> Size {
+  end = start + (lines[start..].find_where(line => not line.marks.is_empty()) else return 0)
+  capital = start + (lines[start..end].find_where(line => line.beginning is :capital) else return 0)
+  (own, series) = (lines[end].number(0), series_of(lines, end, 0, open, paragraphs))
+  depth = depth_of_numbered(own, series, open, paragraphs)
+  if depth == 0 { return 0 }
 
+  // A schedule's list starts afresh after a finished paragraph, or uses its numbers again.
+  if series is not :main and depth == open.size and lines[capital - 1].ending is :closes {
+    return 0
+  }
+
+  full = full_number(own, series, open[..depth], paragraphs)
+  is_used = paragraphs[open[depth - 1].index..].any(earlier => earlier.number?.full == full)
+  if is_used { 0 } else { depth }
+}
+
+// A definition, a formula, or the words after a list, belong to the paragraph above.
+fn depth_of_unnumbered(lines: [Shape], at: Size, open: [Level], paragraphs: [Paragraph]) -> Size {
   // A definition goes with those before it, however deep a list the last one had.
   if lines[at].beginning is :quotation
       and open.find_last_where(level => level.has_definitions) is some(depth)

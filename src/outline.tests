@@ -84,6 +84,18 @@ test "definitions and closing words belong to the paragraph above, and headings 
   expect summary(["1. One who—", "(a) x,", "is guilty."]) == "1:3 1(a):1 -:1"
 }
 
+test "a line with a capital is inside a paragraph whose numbering goes on after it" {
+  expect summary(["1.—(1) A sum—", "A × B", "(2) y."]) == "1:3 1(1):2 -:1 1(2):1"
+  expect summary(["1. Tell the", "Minister, if—", "(a) x."]) == "1:3 -:1 1(a):1"
+  expect summary(["1. Fees.", "General", "1.1 x.", "Refunds", "1.2 y."])
+    == "1:5 -:1 1.1:1 -:1 1.2:1"
+}
+
+test "a schedule's own list isn't part of the last paragraph" {
+  expect summary(["1. x.", "SCHEDULE", "(a) y."]) == "1:1 -:1 (a):1"
+  expect summary(["1. x—", "(a) y", "SCHEDULE", "(a) z."]) == "1:2 1(a):1 -:1 (a):1"
+}
+
 test "the words after an item that ends in and or or aren't part of it" {
   expect summary(["1. One who—", "(a) x; {each("and", "or")}", "in any case y."])
     == "1:3 1(a):1 -:1"

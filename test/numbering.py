@@ -84,29 +84,52 @@ def is_led_in(lines, at, position):
     return position > 0 or at > 0 and lines[at - 1][-1] in "—:"
 
 
+def placed(lines, at, position, lists):
+    """Returns a number's kind of list, the lists that it's inside, and its full number."""
+    number = label(lines[at])[0][position][0]
+    kind, *others = readings(number)
+    if others:
+        kind = likeliest(lines, at, position, lists)
+    if kind.startswith("main"):
+        return kind, [above for above in lists if number.startswith(above[2].full + ".")], number
+    if position == 0:
+        lists = lists[:([above[0] for above in lists] + [kind]).index(kind)]
+    return kind, lists, (lists[-1][2].full if lists else "") + number
+
+
+def goes_on(lines, at, lists, found):
+    """Says whether the next number after a line with a capital carries on an open paragraph."""
+    later = next((n for n in range(at, len(lines)) if label(lines[n])[0]), None)
+    if later is None or not lists:
+        return False
+    kind, inside, full = placed(lines, later, 0, lists)
+    if not inside or any(p.full == full and p.start >= inside[-1][2].start for p in found):
+        return False
+    unnumbered = itertools.takewhile(lambda n: not label(lines[n])[0], range(at, 0, -1))
+    first = min(n for n in unnumbered if lines[n][0].isupper())
+    return kind.startswith("main") or len(inside) < len(lists) or not lines[first - 1].endswith(CLOSERS)
+
+
 def paragraphs(lines):
     found, lists = [], []  # For each open list: its kind, how far along it is, and its last item.
     for at, line in enumerate(lines):
         numbers = label(line)[0]
         if not numbers:
+            found.append(Paragraph(None, None, at, at + 1))
+            if line[0].isupper() and not goes_on(lines, at, lists, found):
+                lists = []
+            elif line[0].isupper() and lines[at - 1].endswith(CLOSERS) and not line.endswith((*CLOSERS, "—", ":")):
+                continue  # A sub-heading is in no item.
             ends_list = len(lists) > 1 and lists[-1][2].start == at - 1 and lines[at - 1].endswith(CLOSERS)
-            kept = 0 if line[0].isupper() else len(lists) - ends_list
+            kept = len(lists) - ends_list
             if line[0] in "“‘\"" and lists:
                 earlier = [n for n, (_, _, item) in enumerate(lists, 1) if item.has_definitions]
                 kept = earlier[-1] if earlier and not is_led_in(lines, at, 0) else kept
                 lists[kept - 1][2].has_definitions = True
             del lists[kept:]
-            found.append(Paragraph(None, None, at, at + 1))
         for position, (number, span) in enumerate(numbers):
-            kind, *others = readings(number)
-            if others:
-                kind = likeliest(lines, at, position, lists)
-            if kind.startswith("main"):
-                lists = [above for above in lists if number.startswith(above[2].full + ".")]
-            elif position == 0:
-                del lists[([above[0] for above in lists] + [kind]).index(kind):]
-            parent = lists[-1][2].full if lists and number[0] == "(" else ""
-            found.append(Paragraph(parent + number, span, at, at + 1))
+            kind, lists, full = placed(lines, at, position, lists)
+            found.append(Paragraph(full, span, at, at + 1))
             lists.append((kind, readings(number)[kind], found[-1]))
         for _, _, item in lists:
             item.end = at + 1

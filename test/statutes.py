@@ -98,7 +98,7 @@ def written(statute):
         for n, one in enumerate(items):
             own, full = number(styles[0], parent, n)
             own = joined + own if n == 0 else own
-            if one.heading and not parent:
+            if one.heading and (not parent or n > 0 and styles[0] in ["figure", "decimal"]):
                 lines.append(one.heading)
             meant.append(record := [full, len(lines), None])
             if one.items and one.is_joined and styles[1] not in ["decimal", "doubled"]:
