@@ -283,6 +283,12 @@ test "a schedule that starts again at 1 is cited by count" {
     == ["In the second paragraph numbered 1, for “£5”, substitute “£6”."]
 }
 
+test "an item that's in no paragraph is counted among all that have its letter" {
+  original = "{list}\nSCHEDULE\n(a) the name of the keeper."
+  expect said(original, original.replace("keeper", "owner"))
+    == ["In the second paragraph numbered (a), for “keeper”, substitute “owner”."]
+}
+
 test "two numbers can be swapped" {
   expect said(fees, "2. Dogs must be kept on a lead.\n1. The fee is £15 for each dog.")
     == ["Renumber paragraph 2 as 1.", "Renumber the first paragraph numbered 1 as 2."]
