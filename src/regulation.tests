@@ -42,6 +42,21 @@ test "every paragraph is found by its own citation" (picks: Picks, odd_line: Tex
   for index, paragraph in text.paragraphs { expect text.find(text.cite(index)) == paragraph }
 }
 
+test "a reader who's given just one number finds it by looking down the margin" (seed: u64) {
+  text = Regulation.new(samples.seeded(seed).original())
+  for index, paragraph in text.paragraphs {
+    number = paragraph.number else continue
+    own = number.mark.text(text.lines[paragraph.start])
+    citation = text.cite(index)
+    if citation.name != :number(own) { continue }
+    seen = text.paragraphs.filter(other => {
+      other.number is some(theirs) and theirs.mark.text(text.lines[other.start]) == own
+    })
+
+    expect if citation.ordinal is some(n) { seen[n - 1] == paragraph } else { seen == [paragraph] }
+  }
+}
+
 test "a splice keeps the outline up to date" {
   var text = Regulation.new(sample)
   at = each(0..sample.size)
