@@ -41,6 +41,7 @@
 - A line that begins with a quotation mark is a definition. Unless a dash or a colon introduces it, it goes
   with the definitions before it, and not in the last one's list.
 - Paragraphs with the same number, as in a schedule, are cited as "the second paragraph numbered 1".
+  An (a) that's in no paragraph is counted among all the (a)s, such as 2(a).
 - (i), (v) and (x) are letters if (j), (w) or (y) comes next. They're numerals if a later numeral does,
   or if the letters then go on from where they were. Otherwise they're numerals where a dash or a colon
   begins a list under a letter, and (v) and (x) go with the list that they follow on from.

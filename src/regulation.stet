@@ -125,9 +125,11 @@ pub fn Regulation.smallest_at(self, line: Size) -> Size {
 
 pub fn Regulation.cite_line(self, line: Size) -> Citation { @cite(@smallest_at(line)) }
 
+// A number such as "(a)", with no paragraph's before it, could as well mean 2(a) or 3(1)(a).
 fn Regulation.has_name(self, paragraph: Paragraph, name: Name) -> Bool {
   match name {
-    :number(full) => paragraph.number is some(number) and number.full == full
+    :number(full) => paragraph.number is some(number)
+      and (number.full == full or full.starts_with("(") and number.full.ends_with(full))
     :beginning(words) =>
       paragraph.number is none and quotation.occurs_at(@lines[paragraph.start], words, 0)
   }

@@ -108,7 +108,9 @@ class Text:
         else:
             m = re.fullmatch(r"(?:paragraph |the (\w+) paragraph numbered )?(\S+)", citation)
             assert m, f"{citation} isn't a citation"
-            named = [paragraph for paragraph in self.paragraphs if paragraph.full == m[2]]
+            named = [
+                paragraph for paragraph in self.paragraphs if paragraph.full
+                and (paragraph.full.endswith(m[2]) if m[2][0] == "(" else paragraph.full == m[2])]
         assert len(named) > 1 if m[1] else len(named) == 1, f"{len(named)} paragraphs fit {citation}"
         return nth(named, m[1] or "first")
 
