@@ -49,6 +49,12 @@ test "the numerals that are left are still cited in their own list" {
     == ["Omit paragraph 1(a)(v).", "Omit paragraph 1(a)(vi)."]
 }
 
+test "a list's only numeral is omitted before the dash that makes it one" {
+  original = "1. Bring—\n(a) a lead;\n(b) a bowl for the dog to drink from—\n(i) of steel.\n2. Sit."
+  expect said(original, original.replace("—\n(i) of steel", ""))
+    == ["Omit paragraph 1(b)(i).", "In paragraph 1(b), for “—”, substitute “.”."]
+}
+
 test "a definition isn't part of the list in the definition before it" {
   kept = "2. Here—\n“keeper” means—\n(a) the owner;\n"
   last_item = each("(b) the walker; and", "(b) the walker—\n(i) by day;")
