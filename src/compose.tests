@@ -1,6 +1,8 @@
 import random
+import ./drafted
 import ./lines
 import ./reader
+import ./regulation { Citation }
 import ./renamings { Renaming }
 import ./rising
 import ./samples { Sample }
@@ -532,6 +534,38 @@ test "every instruction has another phrasing, and any choices give the edited te
     made = composed(original, edited, chosen)
     expect_exact(made, original, edited)
     if offer.choice is :wording(_, _) { expect made.entries[at].text() == offer.label }
+  }
+}
+
+fn citations(given: Instruction) -> List<Citation> {
+  match given {
+    :amend_words(amendment) => copy amendment.scope.citations()
+    :add_words(cited, _, _)
+      | :renumber(cited, _)
+      | :replace(:whole(cited) | :opening(cited), _)
+      | :insert(_, cited, _) => [cited]
+    :fill(_) => []
+  }
+}
+
+test "if a list comes or goes with its dash, only numbers that the drafter wrote are cited" (
+  seed: u64,
+) {
+  var rng = random.new(seed)
+  text = drafted.regulation(edit rng)
+  longer = List.filled_by(text.lines.size, at => {
+    text.lines[at].replace("a rule", "rule {at}").replace("a list", "the things in list {at}")
+  })
+
+  for _ in 0..10 {
+    parent = rng.choice(text.meant.filter(one => longer[one.start].ends_with("—"))) else return
+    opening = longer[parent.start].replace("list", "rule").trim_suffix("—") + ";"
+    shorter = longer[..parent.start] + [opening] + longer[parent.end..]
+    for entry in composed(longer, shorter).entries + composed(shorter, longer).entries {
+      for citation in citations(entry.instruction) {
+        if citation.name is :number(full) { expect text.meant.any(one => one.full == full) }
+      }
+    }
   }
 }
 
