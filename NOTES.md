@@ -14,8 +14,9 @@
   whole text, so rule 6 doesn't apply anywhere in one whose schedule starts again at 1, or in which two
   definitions in a paragraph each have an (a).
 - **Is a stray (i), (v) or (x) a letter or a numeral?** It's read from the text as it stands, with no
-  memory of what it was. So if (b)'s dash becomes a semicolon and its only item, (i), is then omitted, and no
-  (c) follows, that item is cited as 1(i) and not as 1(b)(i).
+  memory of what it was. The instructions are ordered to keep that reading where they can, but a list
+  that's rearranged can still pass through a state that a person would read otherwise. And if the original
+  has a lone (i) under (b), with no dash before it and no (c) after it, that's cited as 1(i).
 
 ## Rules that must always hold
 1. Applying my instructions in order to the original gives exactly the text that I edited,
@@ -59,7 +60,10 @@
 - Instructions that span several lines of the regulation with "wherever it occurs" come first. The
   rest follow the text, except that an insertion, a substitution or a renumbering waits for its first
   line's number to be free. Where the numbers rise, any instruction waits until it doubles no number.
-- Where the numbers rise, a change of words that would double one, by changing how the lines nest, is
+- A change of words comes after the changes just below it, if it drops the dash that introduces them or
+  would alter how the next line nests. Items are omitted in an order that leaves the rest their numbers,
+  where there is one.
+- Where the numbers rise, a change of words that would still double one, by changing how the lines nest, is
   made by replacing its line.
 - Where the numbers rise and changes wait for one another, as when an item moves to the next list or
   two letters are swapped, the paragraphs around them are replaced together, whatever was chosen for

@@ -4,9 +4,10 @@ import ./choices { Choices, Offer, Topic }
 import ./edits { Edit, Gist }
 import ./instruction { Instruction, Side }
 import ./label
+import ./outline
 import ./phrasing
-import ./plan { Passage }
-import ./regulation { Name, Regulation }
+import ./plan { Passage, Span }
+import ./regulation { Name, Regulation, Splice }
 import ./repeats { Repeat }
 import ./schedule { Entry, Schedule }
 import ./tangles
@@ -84,8 +85,9 @@ fn Composer.amend_all(edit self) -> List<Size> {
   var waiting = List<Size>()
   for index in 0..@passages.size {
     if @passages[index].method is :keep { continue }
-    @amend_words(index)
     waiting.push(index)
+    if @waits_for_next(index) { continue }
+    @amend_words(index)
     while waiting.last() is some(last) and not @is_first_number_taken(last) and @try_finish(last) {
       waiting.pop()
     }
@@ -103,12 +105,37 @@ fn Composer.amend_all(edit self) -> List<Size> {
   }
 }
 
+// A line's words can decide how those below are read, as a dash makes an (i) a numeral. So the next
+// passage goes first if the new words drop such a dash, or would move the next line.
+fn Composer.waits_for_next(edit self, index: Size) -> Bool {
+  (passage, at) = (@passages[index], @position(index))
+  next = @passages.get(index + 1) else return false
+  if not passage.is_pair() or next.method is :keep { return false }
+  (line, wanted) = (copy @text.lines[at], copy @edited.lines[passage.after.start])
+  reworded = "{label.text(line)}{wanted[label.of(wanted).words_start..]}"
+  outline.introduces(line) and not outline.introduces(wanted)
+    or @would_move(instruction.one_line(at, reworded), Span { start: at, end: at + 2 })
+}
+
+// Returns true if the splice would give any other line in the span another depth or number.
+fn Composer.would_move(edit self, trial: Splice, span: Span) -> Bool {
+  inverse = @text.inverse(trial)
+  before = @text.standings(span.start, trial.start) + @text.standings(trial.end, span.end)
+  @text.splice(trial)
+  end = span.end - trial.end + inverse.end
+  after = @text.standings(span.start, trial.start) + @text.standings(inverse.end, end)
+  @text.splice(inverse)
+  after != before
+}
+
 // Finishes one waiting passage, if any can be, and returns its position in the list. A passage
 // usually frees its neighbours, on either side, so the search spreads out from the last one.
 fn Composer.finish_nearest(edit self, waiting: [Size], near: Size) -> Size? {
   for distance in 0..waiting.size {
     for at in [near - 1 - distance, near + distance] {
-      if waiting.get(at) is some(index) and @try_finish(index) { return at }
+      index = waiting.get(at) else continue
+      is_held = waiting.get(at + 1) == index + 1 and @waits_for_next(index)
+      if not is_held and @try_finish(index) { return at }
     }
   }
 
@@ -138,8 +165,9 @@ fn Composer.has_same_label(self, line: Size, edited_line: Size) -> Bool {
   label.text(@text.lines[line]) == label.text(@edited.lines[edited_line])
 }
 
-// Does what's left once a passage's words have been amended. Returns false if it has to wait.
+// Does what's left of a passage. Returns false if it has to wait.
 fn Composer.try_finish(edit self, index: Size) -> Bool {
+  @amend_words(index)
   if @passages[index].method is :whole { return @try_replace(index) }
   line = @position(index)
   wanted = @edited.lines[@passages[index].after.start]
@@ -254,19 +282,28 @@ fn Composer.try_replace(edit self, index: Size) -> Bool {
   true
 }
 
-// Omits the first of a passage's paragraphs that can go. Opening words may have to outlast their
-// sub-paragraphs, which would otherwise join the paragraph above.
+// Omits the first of a passage's paragraphs that can go, and if possible one that leaves the rest
+// to be cited as they were. So opening words outlast their sub-paragraphs, which would otherwise
+// join the paragraph above.
 fn Composer.try_omit_one(edit self, index: Size) -> Bool {
-  var at = @position(index)
-  end = at + @sizes[index]
-  while at < end {
-    (extent, size) = instruction.largest_extent(@text, at, end - at)
-    if @try_write(index, [:replace(extent, [])], @passages[index].offers) {
-      @sizes[index] -= size
-      return true
-    }
+  start = @position(index)
+  end = start + @sizes[index]
+  for may_move_others in [false, true] {
+    var next = start
+    while next < end {
+      (extent, size) = instruction.largest_extent(@text, next, end - next)
+      omission = Splice { start: next, end: next + size, lines: [] }
+      next = omission.end
+      is_followed = next < end and @text.depth_at(next) > 0
+      if is_followed and not may_move_others and @would_move(omission, Span { start, end }) {
+        continue
+      }
 
-    at += size
+      if @try_write(index, [:replace(extent, [])], @passages[index].offers) {
+        @sizes[index] -= size
+        return true
+      }
+    }
   }
 
   false
@@ -275,7 +312,7 @@ fn Composer.try_omit_one(edit self, index: Size) -> Bool {
 // Returns the ways to insert lines at a position. The best follows a paragraph of their own depth.
 fn Composer.insertions(self, at: Size, lines: [Text], edited_line: Size) -> List<Instruction> {
   if @text.lines.is_empty() { return [:fill(lines)] }
-  depth = @edited.paragraphs[@edited.started_by(edited_line)[0]].depth
+  depth = @edited.depth_at(edited_line)
   var anchors = List<(Side, Size)>()
   for index, paragraph in @text.paragraphs {
     if paragraph.end == at { anchors.push((:after, index)) }

@@ -57,6 +57,30 @@ test "a list's only numeral is omitted before the dash that makes it one" {
     == ["Omit paragraph 1(b)(i).", "In paragraph 1(b), for “—”, substitute “.”."]
 }
 
+test "a list goes in before the dash that would make the letter (i) a numeral" {
+  original = "1. Bring—\n(h) a bowl for the dog to drink from;\n(i) a bed."
+  expect said(original, original.replace("from;", "from—\n(i) of steel;\n(ii) of tin;")) == [
+    "After paragraph 1(h), insert— / (i) of steel; / (ii) of tin;",
+    "In paragraph 1(h), for “from;”, substitute “from—”.",
+  ]
+}
+
+test "an item outlasts the letter (x), which would otherwise be taken for a numeral" {
+  kept = "1. Bring—\n(a) a bowl—\n"
+  expect said("{kept}(i) of steel;\n(w) a lead;\n(x) a bed.", kept)
+    == ["Omit paragraph 1(a)(i).", "Omit paragraph 1(x).", "Omit paragraph 1(w)."]
+}
+
+test "a lone numeral (i) under (h) keeps its place while the lines around it go" {
+  head = "1. Bring—\n(h) a bowl:\n(i) of the kind of steel that is sold—\n"
+  tail = "(i) a bed—\n(i) of wool;\n(j) a lead."
+  original = "{head}(aa) here;\n{tail}"
+  expect said(original, head.replace("sold—", "sold;") + tail)
+    == ["For paragraph 1(h)(i), substitute— / (i) of the kind of steel that is sold;"]
+  expect said(original, "1. Bring—")
+    == ["Omit paragraph 1(j).", "Omit paragraph 1(i).", "Omit paragraph 1(h)."]
+}
+
 test "a definition isn't part of the list in the definition before it" {
   kept = "2. Here—\n“keeper” means—\n(a) the owner;\n"
   last_item = each("(b) the walker; and", "(b) the walker—\n(i) by day;")
@@ -223,10 +247,8 @@ test "an item is omitted before the opening words that keep it out of the list a
 
 test "a change of words waits if it would turn the numeral (i) into a second letter (i)" {
   original = "1. Bring—\n(a) a lead of your own—\n(i) a collar;\n(h) a bowl;\n(i) a bed."
-  expect said(original, original.replace("own—\n(i)", "own;\n(b)")) == [
-    "Renumber paragraph 1(a)(i) as (b).",
-    "For paragraph 1(a), substitute— / (a) a lead of your own;",
-  ]
+  expect said(original, original.replace("own—\n(i)", "own;\n(b)"))
+    == ["Renumber paragraph 1(a)(i) as (b).", "In paragraph 1(a), for “—”, substitute “;”."]
 }
 
 test "paragraphs are replaced together if every order would double a number" {
@@ -553,8 +575,14 @@ test "if a list comes or goes with its dash, only numbers that the drafter wrote
 ) {
   var rng = random.new(seed)
   text = drafted.regulation(edit rng)
+
+  // A heading in the list could be paired with its twin outside, and then the list wouldn't go
+  // whole.
   longer = List.filled_by(text.lines.size, at => {
-    text.lines[at].replace("a rule", "rule {at}").replace("a list", "the things in list {at}")
+    text.lines[at]
+      .replace("a rule", "rule {at}")
+      .replace("a list", "the things in list {at}")
+      .replace("heading", "heading {at}")
   })
 
   for _ in 0..10 {

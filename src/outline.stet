@@ -301,8 +301,10 @@ fn series_of(
       begins_list,
       begins_line: position == 0,
     })
+  } else if numeral is some(last) {
+    last == stem or letter != stem
   } else {
-    numeral is some(last) and (last == stem or letter != stem)
+    begins_list and letter is not none
   }
 
   if is_numeral { :roman } else { :letters }
@@ -353,6 +355,8 @@ fn beginning(line: Str) -> Beginning {
     else => :other
   }
 }
+
+pub fn introduces(line: Str) -> Bool { ending(line) is :introduces }
 
 fn ending(line: Str) -> Ending {
   if line.ends_with("; and") or line.ends_with("; or") { return :closes }

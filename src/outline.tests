@@ -48,6 +48,7 @@ test "(v) and (x) are letters after (u) and (w), unless they're the next numeral
 test "a list is read the same once its first items have been omitted" {
   expect summary(["(a) x—", "(v) y;", "(vi) z;", "(b) w"]) == "(a):3 (a)(v):1 (a)(vi):1 (b):1"
   expect summary(["(a) x—", "(x) y;", "(b) z"]) == "(a):2 (a)(x):1 (b):1"
+  expect summary(["(a) x—", "(ia) y;", "(b) z"]) == "(a):2 (a)(ia):1 (b):1"
   expect summary(["1. x—", "(x) y;", "(xi) z"]) == "1:3 1(x):1 1(xi):1"
   expect summary(["1. x—", "(i) y;", "(j) z"]) == "1:3 1(i):1 1(j):1"
   expect summary(["1. x—", "(v) y;", "(w) z"]) == "1:3 1(v):1 1(w):1"

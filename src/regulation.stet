@@ -1,5 +1,5 @@
 // A regulation's text at one moment, and how its paragraphs are cited.
-import ./outline { Paragraph, Shape }
+import ./outline { Number, Paragraph, Shape }
 import ./quotation
 
 // Unnumbered paragraphs are known by their first words, which may be none.
@@ -116,6 +116,16 @@ pub fn Regulation.started_by(self, line: Size) -> List<Size> {
   first = @paragraphs.partition_point(paragraph => paragraph.start < line)
   end = @paragraphs.partition_point(paragraph => paragraph.start <= line)
   List.filled_by(end - first, offset => first + offset)
+}
+
+// Returns how many paragraphs a line is inside, apart from those that it starts.
+pub fn Regulation.depth_at(self, line: Size) -> Size { @paragraphs[@started_by(line)[0]].depth }
+
+// Returns the depth and the number of each paragraph that starts in the lines `start..end`.
+pub fn Regulation.standings(self, start: Size, end: Size) -> List<(Size, Number?)> {
+  @paragraphs.filter_map(paragraph => {
+    if start <= paragraph.start < end { (paragraph.depth, paragraph.number) } else { none }
+  })
 }
 
 // Returns the position in the outline of the smallest paragraph that has this line in it.
