@@ -520,6 +520,16 @@ test "a chosen phrasing lasts through other edits" {
   ]
 }
 
+test "a chosen phrasing lasts when another edit changes the usual one" {
+  var chosen = Choices {}
+  edited = notices.replace("notice to the owner", "notice in writing to the owner")
+  choose(edit chosen, notices, edited, "after the second")
+  expect said(notices, edited.replace("council must", "council may"), chosen) == [
+    "In paragraph 4, for “council must”, substitute “council may”.",
+    "In paragraph 4, after the second occurrence of “notice”, insert “in writing”.",
+  ]
+}
+
 test "a line or a paragraph can be replaced, and then amended piecemeal again" {
   var chosen = Choices {}
   edited = list.replace("bowl.", "bowl; and\n(c) food.")
