@@ -530,6 +530,33 @@ test "a chosen phrasing lasts when another edit changes the usual one" {
   ]
 }
 
+// Returns each instruction that could be put in these words, as it's now put.
+fn that_could_say(words: Str, made: Schedule) -> List<Text> {
+  made.entries.filter_map(entry => {
+    if entry.offers.any(offer => offer.label == words) { entry.text() } else { none }
+  })
+}
+
+test "whatever she edits next, her last choice is used for as long as it's on offer" (seed: u64) {
+  var rng = random.new(seed)
+  var chosen = Choices {}
+  var words = notices.split(' ').map(word => Text(word))
+  (original, first) = (lines.of(notices), 1 + rng.below(words.size - 1))
+  words.insert(first, "also")
+  var wanted = ""
+  for _ in 0..=rng.below(3) {
+    offers = composed(original, [words.join(" ")], chosen).entries[0].offers
+    offer = rng.choice(offers.filter(one => one.choice is :wording(_, _))) else return
+    chosen.make(offer.choice)
+    wanted = offer.label
+  }
+
+  for at in 1..words.size {
+    later = (words[..at] + ["other"] + words[at + 1..]).join(" ")
+    expect that_could_say(wanted, composed(original, [later], chosen)).all(now => now == wanted)
+  }
+}
+
 test "a line or a paragraph can be replaced, and then amended piecemeal again" {
   var chosen = Choices {}
   edited = list.replace("bowl.", "bowl; and\n(c) food.")
