@@ -218,14 +218,16 @@ fn Composer.position(self, index: Size) -> Size { @sizes[..index].sum() }
 // Returns false, and writes nothing, if it would double a number.
 fn Composer.try_write(edit self, index: Size, phrasings: [Instruction], methods: [Offer]) -> Bool {
   if not @try_apply(phrasings[0]) { return false }
-  wordings = phrasings.map(given => wording.of(given))
-  var topic = Topic { line: @passages[index].before.start, usual: wordings[0], twins: 0 }
-  while @topics.has(topic) { topic.twins += 1 }
-  _ = @topics.add(topic)
+  topics = phrasings.map(given => @new_topic(@passages[index].before.start, given))
+  (position, voice) = @choices.among(topics) else (0, Voice.traditional)
+  plain = Offer {
+    label: wording.of(phrasings[position], :plain),
+    choice: :wording(topics[position], :plain),
+  }
 
-  (position, voice) = chosen(phrasings, @choices.wordings.get(topic)) else (0, Voice.traditional)
-  labels = wordings + [wording.of(phrasings[position], :plain)]
-  offers = labels.map(text => Offer { label: text, choice: :wording(topic, text) }) + methods
+  offers = topics.map(topic => Offer { label: topic.words, choice: :wording(topic, :traditional) })
+    + [plain]
+    + methods
   line = @passages[index].after.start
   @entries.push(Entry { instruction: phrasings[position], voice, line, offers })
   true
@@ -242,15 +244,10 @@ fn Composer.try_apply(edit self, given: Instruction) -> Bool {
   false
 }
 
-fn chosen(phrasings: [Instruction], wanted: Text?) -> (Size, Voice)? {
-  text = try wanted
-  for position, given in phrasings {
-    for voice in Voice.all {
-      if wording.of(given, voice) == text { return (position, voice) }
-    }
-  }
-
-  none
+fn Composer.new_topic(edit self, line: Size, given: Instruction) -> Topic {
+  var topic = Topic { line, words: wording.of(given), twins: 0 }
+  while not @topics.add(topic) { topic.twins += 1 }
+  topic
 }
 
 fn offer_separate(gist: Gist) -> Offer {
