@@ -117,6 +117,13 @@ test "selecting an instruction goes to its paragraph" {
   expect at.press("\r").contains("Phrasings of instruction 1")
 }
 
+test "Ctrl-Z undoes an edit from the instructions' pane too" {
+  var at = desk()
+  _ = at.press("{end}!")
+  _ = at.press("\t{ctrl_z}")
+  expect at.lines() == sample
+}
+
 test "whatever she does, the instructions shown after a pause are for her text" (steps: List<u8>) {
   keys: List<Text> = [
     up,
