@@ -71,6 +71,12 @@ test "unsaved edits are dropped only if she says so" {
   expect file("dogs.draft.txt") == if answer == "s" { edited } else { none }
 }
 
+test "wherever she is, Ctrl-Z doesn't give the terminal back to the shell" {
+  Signals.after(5s, :term)
+  _ = run_with([an_edit, each("", "\t", ctrl_p, "\x06", ctrl_q), "\x1a"])
+  expect Terminal.set_input_mode.calls.all(call => call.args.mode is not :stopped)
+}
+
 test "edits are saved after a signal, and the terminal is put back" {
   Signals.after(2s, :term)
   _ = run_with([an_edit])

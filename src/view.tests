@@ -124,6 +124,17 @@ test "Ctrl-Z undoes an edit from the instructions' pane too" {
   expect at.lines() == sample
 }
 
+test "each key on the help line does the same from either pane" {
+  key = "{Char(u8(key_help.split('^').list()[each(1..=key_help.count("^"))][0] - 64))}"
+  var desks = [desk(), desk()]
+  for pane, edit at in desks {
+    _ = at.press("{end}!{down}?{ctrl_z}")
+    _ = at.press("{"\t".repeat(pane)}{key}")
+  }
+
+  expect desks[0].lines() == desks[1].lines() and desks[0].state.dialog == desks[1].state.dialog
+}
+
 test "whatever she does, the instructions shown after a pause are for her text" (steps: List<u8>) {
   keys: List<Text> = [
     up,
