@@ -17,10 +17,13 @@ pub const theme = ui.Theme { inactive_selection: Style { bold: true } }
 pub fn show(edit state: App) -> Request? {
   claim state.saved == (old state).saved
 
-  // A notice stays until the next key.
-  ui.intercept_keys(_ => {
-    state.notice = none
-    false
+  ui.intercept_keys(event => {
+    state.notice = none  // It stays until the next key.
+
+    // Undo and redo work from either pane. A Ctrl-Z that nothing took would suspend the program.
+    if event is not :key(:char('z' | 'r'), :ctrl) { return false }
+    if state.dialog is none { _ = handle_text_event(edit state, event) }
+    true
   })
 
   if state.is_stale() and ui.after("compose {state.draft.revision}", typing_pause) {
