@@ -91,6 +91,19 @@ test "a failed save doesn't quit, and edits that can't be saved at the end are p
   expect Stdout.out.contains("Not saved") and Stdout.out.contains("1. Give notice now.\n")
 }
 
+test "edits outlast a closed terminal, though the draft has been changed from another" {
+  Signals.after(3s, :hup)
+  _ = tasks.all(
+    () => {
+      _ = tasks.sleep(2s)
+      Fs.files["dogs.draft.txt"] = copy elsewhere.bytes
+    },
+    () => run_with([an_edit]),
+  )
+
+  expect file("dogs.draft.txt") == elsewhere and file("dogs.unsaved-1.draft.txt") == edited
+}
+
 test "edits that are printed keep their tabs, but can't command the terminal" {
   Fs.files["dogs.txt"] = copy "1.\tGive\x1b[5m notice.".bytes
   Fs.free_bytes = 0
