@@ -209,6 +209,10 @@ fn expect_nothing_lost(steps: [Step]) {
   _ = tasks.sleep(1m)
   expect has_ended() and (saved == typed or is_saved_or_printed(typed))
   expect was_from_elsewhere == (file("dogs.draft.txt") == elsewhere)
+
+  // Nobody may be there to read what's printed, so that alone will do only if the disk is full.
+  is_in_a_file = Fs.files.keys().any(name => file(name) == "{typed}{original}")
+  expect saved == typed or is_in_a_file or Fs.free_bytes == 0
 }
 
 test "whatever she does, her edits are lost only if she discards them" (steps: Steps) {
