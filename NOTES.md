@@ -74,5 +74,6 @@
   the draft.
 - With no changes, the export says "No amendments."
 - If something else has changed the draft's file, a save is refused once, and the next overwrites it.
-- After a signal, unsaved edits are saved, or printed if they can't be. If instructions are being
-  composed, that waits until they have been, for up to ten minutes.
+- After a signal, unsaved edits are saved. If instructions are being composed, that waits until they have
+  been, for up to ten minutes.
+- Ctrl-Z never suspends the program. In a dialog it does nothing.

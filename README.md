@@ -19,7 +19,8 @@ The regulation is a UTF-8 text file with a line for each paragraph or sub-paragr
 
 That file is never changed. Your edits are saved in `dogs.draft.txt`, and picked up from there next
 time. The instructions go to `dogs.amendments.txt`. Both are in the current folder, unless you name
-others with `--draft FILE` and `--out FILE`.
+others with `--draft FILE` and `--out FILE`. If the program is stopped and can't save the draft, it puts
+your edits in a new file there, such as `dogs.unsaved-1.draft.txt`, and prints them too.
 
 | Key | What it does |
 |-|-|
@@ -58,9 +59,9 @@ If it didn't, the program would say so and export nothing.
 - An export is of the list for the text in the editor at that moment, even if the pane hasn't caught up.
   The file gets each of its instructions once, in order and numbered, in the voice that it was given.
 - The program quits only if the edits are saved, or you answer "d" to discard them. If it's interrupted
-  or loses the terminal, unsaved edits are saved, or every line is printed. They count as saved only once
-  a write of the draft's file has succeeded.
-- Before each write, the file is checked not to be the regulation.
+  or loses the terminal, unsaved edits are saved, or else a new file is tried and every line is printed.
+  They count as saved only once a write of the draft's file has succeeded.
+- Before a file is replaced, it's checked not to be the regulation.
 
 **Only tested:**
 - What those proofs take as given: how lines nest into paragraphs, which name a paragraph has, where

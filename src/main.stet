@@ -29,8 +29,8 @@ type State { app: App, stored: Text?, overwrites: Bool = false }
 // aren't saved, so it has to outlast composing, which can't be interrupted.
 const time_to_stop = 10m
 
-// These two functions are the only ways to write a file, and both keep clear of the regulation.
-claim never uses files except [files.read, store.save_draft, store.export]
+// These functions are the only ways to write a file, and all keep clear of the regulation.
+claim never uses files except [files.read, store.save_draft, store.save_spare, store.export]
 claim never uses store.export except [export]
 
 // Her edits aren't lost unless she discards them. Only these can quit, or count the edits as saved.
@@ -45,6 +45,7 @@ fn main() -> u8 {
   options = cli.read<Options>("amend") catch e { return cli.report(e) }
   name = stem(options.regulation.text())
   places = Paths {
+    name,
     regulation: options.regulation.path(),
     draft: options.draft?.path() else "./{name}.draft.txt",
     instructions: options.out?.path() else "./{name}.amendments.txt",
@@ -164,6 +165,9 @@ fn rescue(places: Paths, edit state: State) -> u8 {
     save returned true or Console.print.calls.size == (old state).app.draft.edited.value.size
   }
 
+  // The terminal may be gone, so another file is always tried before they're printed.
+  claim before Console.print(_) { store.save_spare called }
+  claim before store.save_spare(_, written) { written == (old state).app.draft.edited.value }
   claim before Console.print(line) {
     (old state).app.draft.edited.value.get(Console.print.calls.size) is some(own)
       and line == printable(own)
@@ -171,7 +175,12 @@ fn rescue(places: Paths, edit state: State) -> u8 {
 
   state.overwrites = false
   if not state.app.has_unsaved_edits() or save(places, edit state) { return 130 }
+  spare: Path? = store.save_spare(places, state.app.draft.edited.value) catch _ { none }
   for line in state.app.draft.edited.value { Console.print(printable(line)) }
+  if spare is some(path) {
+    Log.line("amend: there's a copy of this in {path.display()}")
+  }
+
   io.report(1, "amend: the draft couldn't be saved, so it's printed above")
 }
 

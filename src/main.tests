@@ -92,6 +92,7 @@ test "a failed save doesn't quit, and edits that can't be saved at the end are p
 }
 
 test "edits outlast a closed terminal, though the draft has been changed from another" {
+  Fs.files["dogs.unsaved-1.draft.txt"] = copy "1. From last time.".bytes
   Signals.after(3s, :hup)
   _ = tasks.all(
     () => {
@@ -101,7 +102,8 @@ test "edits outlast a closed terminal, though the draft has been changed from an
     () => run_with([an_edit]),
   )
 
-  expect file("dogs.draft.txt") == elsewhere and file("dogs.unsaved-1.draft.txt") == edited
+  expect file("dogs.draft.txt") == elsewhere and file("dogs.unsaved-2.draft.txt") == edited
+  expect file("dogs.unsaved-1.draft.txt") == "1. From last time."
 }
 
 test "edits that are printed keep their tabs, but can't command the terminal" {
@@ -140,7 +142,13 @@ test "whatever fails as she saves, her edits are saved or printed, and outlast a
 
 // With no screen to draw, there's time to try a fault at every step of the save.
 test "a save that fails leaves the old draft or the new one, and the edits are still rescued" {
-  places = Paths { regulation: "dogs.txt", draft: "dogs.draft.txt", instructions: "out.txt" }
+  places = Paths {
+    name: "dogs",
+    regulation: "dogs.txt",
+    draft: "dogs.draft.txt",
+    instructions: "out.txt",
+  }
+
   io.save(places.draft, "@{original}")
   var state = State { app: App.new([], lines.of("@{original}")), stored: "@{original}" }
   _ = state.app.draft.handle(:paste("@"))
@@ -235,7 +243,13 @@ test "the instructions don't overwrite the draft" {
 
 test "of two drafters who save one draft at once, the second is warned before she overwrites it" {
   run_as_written()
-  places = Paths { regulation: "dogs.txt", draft: "draft.txt", instructions: "out.txt" }
+  places = Paths {
+    name: "dogs",
+    regulation: "dogs.txt",
+    draft: "draft.txt",
+    instructions: "out.txt",
+  }
+
   texts: List<Text> = ["1. One.", "1. Two."]
   var outcomes = tasks.map(texts, text => {
     var state = State { app: App.new([], [text]), stored: none }

@@ -4,7 +4,8 @@ import ./lines
 import ./regulation { Regulation }
 import ./schedule { Schedule }
 
-pub data Paths { regulation: Path, draft: Path, instructions: Path }
+// `name` is the regulation's, with no folder or ".txt".
+pub data Paths { name: Text, regulation: Path, draft: Path, instructions: Path }
 
 pub table Problem | message: Str {
   same_file       | "the regulation, the draft and the instructions must be three different files"
@@ -54,6 +55,23 @@ fn replacement(found: [u8]?, stored: Text?, overwrites: Bool, text: Str) -> List
   }
 
   copy text.bytes
+}
+
+// Saves the edited text in a new file in the current folder, and returns where. It replaces
+// nothing.
+pub fn save_spare(paths: Paths, edited: [Text]) -> Path {
+  claim never uses files except [files.read, io.save_new]
+  claim before io.save_new(_, contents, _) { contents == Regulation.new(edited).laid_out().bytes }
+  claim if succeeds { io.save_new returned _ }
+
+  text = Regulation.new(edited).laid_out()
+  var number = 0
+  loop {
+    number += 1
+    path: Path = "./{paths.name}.unsaved-{number}.draft.txt"
+    io.save_new(path, text) catch io.Error { reason: :exists, .. } { continue }
+    return path
+  }
 }
 
 pub fn export(paths: Paths, instructions: Schedule) {
