@@ -60,7 +60,8 @@ If it didn't, the program would say so and export nothing.
   The file gets each of its instructions once, in order and numbered, in the voice that it was given.
 - The program quits only if the edits are saved, or you answer "d" to discard them. If it's interrupted
   or loses the terminal, unsaved edits are saved, or else a new file is tried and every line is printed.
-  They count as saved only once a write of the draft's file has succeeded.
+  They count as saved only once a write of the draft's file has succeeded. If you answer "e" to export
+  first, it quits only once the export has been written too.
 - Before a file is replaced, it's checked not to be the regulation.
 
 **Only tested:**

@@ -57,6 +57,7 @@ pub fn show(edit state: App) -> Request? {
 
 fn shortcuts(edit state: App) -> Request? {
   claim before ui.quit() { (old state).draft.edited == (old state).saved }
+  claim before ui.quit() { not (old state).has_unexported_choices }
 
   var request: Request? = none
   if ui.is_pressed(:char('p'), mods: :ctrl) { state.open_phrasings() }
