@@ -1,6 +1,15 @@
 # Notes
 
 ## Open questions about the spec
+- **Should a draft be tied to its regulation?** It's found by the file's name alone, and isn't checked. So
+  a/dogs.txt and b/dogs.txt share one. And if dogs.txt is updated after the draft was saved, the instructions
+  undo that update. The program could record which text a draft began from, and warn.
+- **Which other ways of numbering should be read?** "4 Fees", "(2)The keeper", "a)", "Article 4" and "(zza)"
+  are taken for unnumbered lines, and the (ii) after (hh) for a numeral. The instructions then cite them in
+  ways that a reader could mistake. Reading a bare "4" would also make a number of "30 days later".
+- **Is a line with a capital at the end of a paragraph part of it?** A proviso or a formula there stands alone,
+  since it can't be told from a heading or a signature. So "In paragraph 4, for “notice”" takes no account
+  of a "notice" in its proviso. A blank line could decide it, if layout were to count.
 - **Is layout part of "exactly the edited text"?** No instruction could sensibly speak of blank
   lines or indentation, so they aren't text here. The program lays the regulation out itself, on
   the screen and in the saved draft. Everything within a line is exact, down to a doubled space.
@@ -12,7 +21,9 @@
 - **When do the numbers rise?** They're taken to if neither text uses a full number such as 4(1)(a)
   twice, and the unbracketed numbers that both texts have come in the same order. That's judged for the
   whole text, so rule 6 doesn't apply anywhere in one whose schedule starts again at 1, or in which two
-  definitions in a paragraph each have an (a).
+  definitions in a paragraph each have an (a). There, a new heading and paragraph 2 go in before the old 2
+  is renumbered, which is then "the second paragraph numbered 2". Each schedule could be judged by itself,
+  and cited as "paragraph 2 of the Schedule", if the owner says how to know one.
 - **Is a stray (i), (v) or (x) a letter or a numeral?** It's read from the text as it stands, with no
   memory of what it was. The instructions are ordered to keep that reading where they can, but a list
   that's rearranged can still pass through a state that a person would read otherwise. And if the original

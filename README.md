@@ -68,17 +68,18 @@ If it didn't, the program would say so and export nothing.
 - What those proofs take as given: how lines nest into paragraphs, which name a paragraph has, where
   a word begins and ends, and how changed lines are put together and put back. The check shares the
   composer's reading of the numbers, so that's tested on drawn texts whose numbers are known beforehand.
-  NOTES.md has the case in which it can still differ from yours.
+  NOTES.md has the cases in which it can still differ from yours.
 - That the English says what the instruction does. The tests read each wording back. And test/clerk.py,
   which shares no code with the program, follows the exported lists, with chosen phrasings too. It's
-  given five levels of numbering, unnumbered lines, quotation marks and schedules that start again at 1.
+  given five levels of numbering, unnumbered lines, sub-headings, quotation marks and schedules that start
+  again at 1.
 - That "wherever it occurs" covers only occurrences that you changed.
 - That the saved draft reads back as the same text, outlasts a power cut, and isn't overwritten from
   another terminal without a warning. A kill or a power cut still loses what you haven't saved.
 - The choice of phrasings, that yours are the ones used, and the screen and its keys.
 
 At 1,000 paragraphs (370 KB), a key takes 2 to 15 ms. The instructions are composed when typing pauses,
-which holds up the screen for about a second if there are more than a thousand of them.
+which holds up the screen for a second or two if there are more than a thousand of them.
 
 ## The code
 | In src/ | What it has |
