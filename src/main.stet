@@ -91,7 +91,9 @@ fn run_on_screen(places: Paths, edit state: State) -> ui.Ending {
 // An export saves the draft too, so that the two files match.
 fn carry_out(request: Request, places: Paths, edit state: State) {
   claim before ui.quit() { last save returned true }
-  claim before ui.quit() { if request.exports { last export returned true } }
+  claim before ui.quit() {
+    if request.exports { last export returned true }
+  }
 
   if not save(places, edit state) { return }
   if request.exports and not export(places, edit state.app) { return }
