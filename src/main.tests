@@ -272,3 +272,76 @@ test "it says so if there's no terminal" {
   Terminal.attached = false
   expect main() == 1 and Log.lines.any(line => line.contains("can't use the terminal"))
 }
+
+const licence = "1. A keeper must give notice.\n2. The fee is £15.\n"
+const insert_written = "1. In paragraph 1, after “give”, insert “written”.\n"
+
+fn write(name: Str, contents: Str) { Fs.files[name] = copy contents.bytes }
+
+// Inserts "written" before "notice", saves and quits.
+fn save_first_draft() {
+  write("dogs.txt", licence)
+  expect run_with(["\x1b[F{"\x1b[D".repeat(7)}written ", ctrl_s, ctrl_q]) == 0
+}
+
+// Starts the program, and returns what it exports, or none if it refuses to start.
+fn exported(arguments: [Str] = ["dogs.txt"]) -> Text? {
+  run_as_written()
+  Env.arguments = arguments.map(argument => Text(argument))
+  files = copy Fs.files
+  Stdin.after(1s, ctrl_e + ctrl_q)
+  code = main()
+  if code == 0 {
+    return file("dogs.amendments.txt") else panic("nothing was exported")
+  }
+
+  expect code == 1 and Fs.files == files
+  expect Log.lines.last() is some(why) and why.contains("--keep-draft") and why.contains("--draft")
+  _ = io.read_stdin_chunk()  // The keys aren't left for the next start.
+  none
+}
+
+test "a draft is refused once the regulation has been updated, unless she asks to keep it" {
+  save_first_draft()
+  write("dogs.txt", licence.replace("£15", "£20"))
+  expect exported() is none
+  expect exported(["dogs.txt", "--draft", "new.txt"]) == "No amendments.\n"
+
+  both = "{insert_written}\n2. In paragraph 2, for “£20”, substitute “£15”.\n"
+  expect exported(["dogs.txt", "--keep-draft"]) == both
+  expect exported() == both
+}
+
+test "a draft opens if only the regulation's layout has changed" {
+  save_first_draft()
+  write("dogs.txt", "\r\n  " + licence.replace("\n", "\r\n\r\n\t"))
+  expect exported() == insert_written
+}
+
+test "a draft opens once its amendments have been made" {
+  save_first_draft()
+  write(
+    "dogs.txt",
+    each(licence.replace("notice", "written notice"), file("dogs.draft.txt") else ""),
+  )
+  expect exported() == "No amendments.\n"
+}
+
+test "a draft goes with the regulation's text, and not its name or its folder" {
+  save_first_draft()
+  io.make_folders("other")
+  write("other/dogs.txt", "1. A dog must wear a collar.\n")
+  expect exported(["other/dogs.txt"]) is none
+  write("other/dogs.txt", licence)
+  expect exported(["other/dogs.txt"]) == insert_written
+}
+
+test "a draft from another editor is tied once it's saved, until she deletes it" {
+  write("dogs.txt", licence)
+  write("dogs.draft.txt", licence.replace("notice", "written notice"))
+  expect exported() == insert_written
+  write("dogs.txt", licence + "3. The council keeps the fee.\n")
+  expect exported() is none
+  io.remove("dogs.draft.txt")
+  expect exported() == "No amendments.\n"
+}
