@@ -345,3 +345,115 @@ test "a draft from another editor is tied once it's saved, until she deletes it"
   io.remove("dogs.draft.txt")
   expect exported() == "No amendments.\n"
 }
+
+// These differ in as little as a text can: a figure, a capital, a space or where a line ends.
+const versions: List<Text> = [
+  "1. Pay £15.\n2. Sit.\n",
+  "1. Pay £20.\n2. Sit.\n",
+  "1. pay £15.\n2. Sit.\n",
+  "1. Pay  £15.\n2. Sit.\n",
+  "1. Pay £15.2. Sit.\n",
+  "2. Sit.\n1. Pay £15.\n",
+  "",
+]
+
+type Happening =
+  | update(version: u8)
+  | lay_out
+  | enact
+  | write_afresh(version: u8)
+  | add_elsewhere(at_top: Bool)
+  | replace_elsewhere
+  | delete
+  | start(keeps_draft: Bool, saves: Bool)
+
+type Happenings = List<Happening> where it.size <= 12
+
+// What she knows of her draft: its text, and the regulation's when the program last saved it.
+data Known { text: List<Text>, began_from: List<Text>? = none }
+
+fn with_figures_doubled(text: Str) -> Text {
+  text.chars.map(char => "{char}".repeat(if char.is_digit() { 2 } else { 1 })).join("")
+}
+
+fn expect_start(regulation: [Text], edit known: Known?, keeps_draft: Bool, saves: Bool) {
+  arguments: List<Str> = if keeps_draft { ["dogs.txt", "--keep-draft"] } else { ["dogs.txt"] }
+  text = copy known?.text else copy regulation
+  if known?.began_from is some(then)
+      and then != regulation
+      and text != regulation
+      and not keeps_draft {
+    expect exported() is none
+  } else if saves {
+    expect exported(arguments) == compose.compose(regulation, text, choices.Choices {})?.text()
+    known = Known { text, began_from: copy regulation }
+  } else {
+    Env.arguments = arguments.map(argument => Text(argument))
+    files = copy Fs.files
+    expect run_with([ctrl_q]) == 0 and Fs.files == files
+  }
+}
+
+test "whatever happens to the files, she's only shown a list for another text if she asks" (
+  happenings: Happenings,
+) {
+  var regulation = lines.of(original), known: Known? = none
+  expect_start(regulation, edit known, keeps_draft: false, saves: true)
+  for happening in happenings + [:start(false, true)] {
+    draft = file("dogs.draft.txt") else ""
+    match happening {
+      :update(version) => {
+        write("dogs.txt", versions[version % versions.size])
+        regulation = lines.of(versions[version % versions.size])
+      }
+      :lay_out => write("dogs.txt", "\u{feff}\r\n {regulation.join(" \r\n\r\n\t")}")
+      :enact => if known is some(hers) {
+        write("dogs.txt", hers.text.join("\n"))
+        regulation = hers.text
+      }
+      :write_afresh(version) => {
+        write("dogs.draft.txt", versions[version % versions.size])
+        known = Known { text: lines.of(versions[version % versions.size]) }
+      }
+      :add_elsewhere(at_top) => if edit known is some(hers) {
+        write("dogs.draft.txt", if at_top { "Dogs\r\n  {draft}" } else { "{draft}\nDogs" })
+        hers.text.insert(if at_top { 0 } else { hers.text.size }, "Dogs")
+      }
+      :replace_elsewhere => if edit known is some(hers) {
+        write("dogs.draft.txt", with_figures_doubled(draft))
+        hers.text = hers.text.map(line => with_figures_doubled(line))
+      }
+      :delete => {
+        io.remove("dogs.draft.txt")
+        known = none
+      }
+      :start(keeps_draft, saves) => expect_start(regulation, edit known, keeps_draft, saves)
+    }
+  }
+}
+
+test "edits that are rescued in a new file are tied to their text too" {
+  Signals.after(3s, :hup)
+  _ = tasks.all(
+    () => {
+      _ = tasks.sleep(2s)
+      write("dogs.draft.txt", elsewhere)
+    },
+    () => run_with([an_edit]),
+  )
+
+  write("dogs.txt", licence)
+  expect exported(["dogs.txt", "--draft", "dogs.unsaved-1.draft.txt"]) is none
+}
+
+test "a draft is tied to the text that she was shown, though that's updated before she saves" {
+  _ = tasks.all(
+    () => {
+      _ = tasks.sleep(1500ms)
+      write("dogs.txt", licence)
+    },
+    () => run_with([an_edit, ctrl_s, ctrl_q]),
+  )
+
+  expect exported() is none
+}
