@@ -1,9 +1,6 @@
 # Notes
 
 ## Open questions about the spec
-- **Should a draft be tied to its regulation?** It's found by the file's name alone, and isn't checked. So
-  a/dogs.txt and b/dogs.txt share one. And if dogs.txt is updated after the draft was saved, the instructions
-  undo that update. The program could record which text a draft began from, and warn.
 - **Which other ways of numbering should be read?** "4 Fees", "(2)The keeper", "a)", "Article 4" and "(zza)"
   are taken for unnumbered lines, and the (ii) after (hh) for a numeral. The instructions then cite them in
   ways that a reader could mistake. Reading a bare "4" would also make a number of "30 days later".
@@ -39,6 +36,8 @@
 5. The original regulation is never written to, and my edits aren't lost unless I discard them.
 6. If the numbers rise through both texts, with none used twice, no two paragraphs share a number
    after any instruction, at any depth and whichever phrasings I chose.
+7. I'm never shown a list for a draft that's tied to a different text, unless I ask for it, or the
+   draft's text is the same as the regulation's.
 
 ## Other rules
 - A paragraph includes its sub-paragraphs, for counting occurrences, omitting, replacing and
@@ -84,6 +83,11 @@
 - A chosen phrasing lasts while it still fits the text, until the program ends. It isn't saved with
   the draft.
 - With no changes, the export says "No amendments."
+- A file's tie is its first line that begins with "#tied-to ", wherever that is. It isn't text in the
+  regulation either, which may be a copy of a draft. A draft whose tie has been deleted has none, and one
+  whose fingerprint has been altered is refused.
+- A draft is tied to the text that the program opened, even if the regulation changes before it's saved.
+  So is a copy such as dogs.unsaved-1.draft.txt.
 - If something else has changed the draft's file, a save is refused once, and the next overwrites it.
 - After a signal, unsaved edits are saved. If instructions are being composed, that waits until they have
   been, for up to ten minutes.

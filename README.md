@@ -22,6 +22,15 @@ time. The instructions go to `dogs.amendments.txt`. Both are in the current fold
 others with `--draft FILE` and `--out FILE`. If the program is stopped and can't save the draft, it puts
 your edits in a new file there, such as `dogs.unsaved-1.draft.txt`, and prints them too.
 
+A saved draft is plain text that you can edit elsewhere. Its first line, which begins `#tied-to`, ties it to
+the text that it began from. If the regulation's text has changed since, the draft's instructions could undo
+that change, so the program refuses to start, exits with 1 and changes no file. You can then:
+- start afresh, by giving `--draft` a new name or deleting the draft, or
+- open it anyway with `--keep-draft`. It's tied to the new text when it's next saved.
+
+Layout, line endings and the file's date and folder don't count. A draft always opens if its text is the
+same as the regulation's, or if it has no tie yet.
+
 | Key | What it does |
 |-|-|
 | Ctrl-P | Offers other phrasings of the selected instruction, which follows the cursor |
@@ -63,6 +72,9 @@ If it didn't, the program would say so and export nothing.
   They count as saved only once a write of the draft's file has succeeded. If you answer "e" to export
   first, it quits only once the export has been written too.
 - Before a file is replaced, it's checked not to be the regulation.
+- A draft is always saved with a tie to the text that you were editing. Unless you give `--keep-draft`,
+  the editor never starts with a draft that's found to be outdated. Writing the tie, reading it back and
+  comparing it are only tested.
 
 **Only tested:**
 - What those proofs take as given: how lines nest into paragraphs, which name a paragraph has, where
@@ -90,4 +102,4 @@ which holds up the screen for a second or two if there are more than a thousand 
 | phrasing, repeats, choices, compose, tangles | Finding, combining and ordering the instructions |
 | schedule | The check that every list must pass |
 | draft, page, app, view | The editor and the screen |
-| store, main | Files and the terminal |
+| tie, store, main | Files and the terminal |

@@ -1,4 +1,4 @@
-// amend REGULATION [--draft FILE] [--out FILE]
+// amend REGULATION [--draft FILE] [--out FILE] [--keep-draft]
 //
 // Edits a copy of a regulation on the terminal, and exports the changes as amending instructions.
 import cli
@@ -9,6 +9,7 @@ import system
 import terminal
 import extra/term_ui as ui
 import ./app { App, Request }
+import ./draft { Draft }
 import ./store { Paths }
 import ./view
 
@@ -17,6 +18,7 @@ data Options {
   regulation: cli.File,
   draft: cli.File?,  // where the edited text is kept (default: ./NAME.draft.txt)
   out: cli.File?,    // where the instructions are exported (default: ./NAME.amendments.txt)
+  keep_draft: Bool,  // open the draft even if it began from a different text
 }
 
 Options is cli.Cli { regulation as "REGULATION" }
@@ -42,6 +44,16 @@ fn main() -> u8 {
   claim after run_on_screen(_, _) returned :interrupted { rescue called }
   claim after run_on_screen(_, _) failed _ { rescue called }
 
+  // The screen starts with the texts that were let through, and only she can ask to keep a draft.
+  claim before run_on_screen(_, shown) {
+    last store.open(_, _) returned texts
+      and shown.app.draft == Draft.new(texts.original, texts.edited)
+  }
+
+  claim before store.open(_, keeps_draft) {
+    last cli.read<Options> returned given and keeps_draft == given.keep_draft
+  }
+
   options = cli.read<Options>("amend") catch e { return cli.report(e) }
   name = stem(options.regulation.text())
   places = Paths {
@@ -51,7 +63,7 @@ fn main() -> u8 {
     instructions: options.out?.path() else "./{name}.amendments.txt",
   }
 
-  opened = store.open(places) catch e {
+  opened = store.open(places, options.keep_draft) catch e {
     return match e {
       io.Error(reason) => io.report(1, "amend: {reason}")
       store.Problem(problem) => io.report(1, "amend: {system.unquoted_line(problem.message)}")
@@ -102,14 +114,19 @@ fn carry_out(request: Request, places: Paths, edit state: State) {
 
 fn save(places: Paths, edit state: State) -> Bool {
   // The text counts as saved only once it's the very one that was written.
-  claim before store.save_draft(_, written, _, _) { written == (old state).app.draft.edited.value }
+  claim before store.save_draft(_, _, written, _, _) {
+    written == (old state).app.draft.edited.value
+  }
+
+  claim before store.save_draft(_, tied, _, _, _) { tied == (old state).app.draft.original.value }
   claim before App.mark_saved(_) { store.save_draft returned _ }
   claim result == store.save_draft returned _
-  claim state.app.draft.edited == (old state).app.draft.edited
+  claim state.app.draft == (old state).app.draft
   claim state.app.saved == if result { state.app.draft.edited } else { (old state).app.saved }
 
   store.save_draft(
     places,
+    state.app.draft.original.value,
     state.app.draft.edited.value,
     edit state.stored,
     state.overwrites,
@@ -170,7 +187,8 @@ fn rescue(places: Paths, edit state: State) -> u8 {
 
   // The terminal may be gone, so another file is always tried before they're printed.
   claim before Console.print(_) { store.save_spare called }
-  claim before store.save_spare(_, written) { written == (old state).app.draft.edited.value }
+  claim before store.save_spare(_, _, written) { written == (old state).app.draft.edited.value }
+  claim before store.save_spare(_, tied, _) { tied == (old state).app.draft.original.value }
   claim before Console.print(line) {
     (old state).app.draft.edited.value.get(Console.print.calls.size) is some(own)
       and line == printable(own)
@@ -178,7 +196,12 @@ fn rescue(places: Paths, edit state: State) -> u8 {
 
   state.overwrites = false
   if not state.app.has_unsaved_edits() or save(places, edit state) { return 130 }
-  spare: Path? = store.save_spare(places, state.app.draft.edited.value) catch _ { none }
+  spare: Path? = store.save_spare(
+    places, state.app.draft.original.value, state.app.draft.edited.value,
+  ) catch _ {
+    none
+  }
+
   for line in state.app.draft.edited.value { Console.print(printable(line)) }
   if spare is some(path) {
     Log.line("amend: there's a copy of this in {path.display()}")

@@ -7,6 +7,7 @@ import unix { FakeTerminal }
 import ./choices
 import ./compose
 import ./lines
+import ./tie
 
 const original = "1. Give notice.\n\n2. Pay the fee.\n"
 
@@ -35,6 +36,11 @@ const edited = "1. Give notice now.\n\n2. Pay the fee.\n"
 
 fn file(name: Str) -> Text? { Fs.files.get(name)?.utf8_lossy() }
 
+// Returns a draft's file as the program saves it: the tie, a blank line and this text.
+fn tied(text: Str, regulation: Str = original) -> Text {
+  tie.written(lines.of(regulation), []) + text
+}
+
 // Runs the program, and types each group of keys a second after the last.
 fn run_with(groups: [Str]) -> u8 {
   run_as_written()  // If a key were lost, the program would rightly keep running.
@@ -50,7 +56,7 @@ test "quitting with no edits writes nothing, and the terminal is put back" {
 test "an export is for the text as it is, even with no pause after the last key" {
   expect run_with(["{an_edit}{ctrl_e}{ctrl_q}"]) == 0
   expect file("dogs.amendments.txt") == "1. In paragraph 1, after “notice”, insert “now”.\n"
-  expect file("dogs.draft.txt") == edited and file("dogs.txt") == original
+  expect file("dogs.draft.txt") == tied(edited) and file("dogs.txt") == original
 }
 
 test "a chosen phrasing is exported, and quitting asks until it has been" {
@@ -68,7 +74,7 @@ test "a saved draft is carried on with" {
 test "unsaved edits are dropped only if she says so" {
   (quit, answer) = (each(ctrl_q, "\x03"), each("s", "d"))
   expect run_with([an_edit, quit, "x", answer]) == 0
-  expect file("dogs.draft.txt") == if answer == "s" { edited } else { none }
+  expect file("dogs.draft.txt") == if answer == "s" { tied(edited) } else { none }
 }
 
 test "wherever she is, Ctrl-Z doesn't give the terminal back to the shell" {
@@ -81,7 +87,7 @@ test "edits are saved after a signal, and the terminal is put back" {
   Signals.after(2s, :term)
   _ = run_with([an_edit])
   expect Terminal.mode is :normal and Signals.exit_signal == :term
-  expect file("dogs.draft.txt") == edited
+  expect file("dogs.draft.txt") == tied(edited)
 }
 
 test "a failed save doesn't quit, and edits that can't be saved at the end are printed" {
@@ -102,7 +108,7 @@ test "edits outlast a closed terminal, though the draft has been changed from an
     () => run_with([an_edit]),
   )
 
-  expect file("dogs.draft.txt") == elsewhere and file("dogs.unsaved-2.draft.txt") == edited
+  expect file("dogs.draft.txt") == elsewhere and file("dogs.unsaved-2.draft.txt") == tied(edited)
   expect file("dogs.unsaved-1.draft.txt") == "1. From last time."
 }
 
@@ -114,7 +120,7 @@ test "edits that are printed keep their tabs, but can't command the terminal" {
 }
 
 // Returns true if the regulation, with this typed at its start, is in the draft's file.
-fn is_saved(typed: Str) -> Bool { file("dogs.draft.txt") == "{typed}{original}" }
+fn is_saved(typed: Str) -> Bool { file("dogs.draft.txt") == tied("{typed}{original}") }
 
 fn is_saved_or_printed(typed: Str) -> Bool {
   is_saved(typed) or Stdout.out.ends_with("{typed}{original}".replace("\n\n", "\n"))
@@ -149,8 +155,12 @@ test "a save that fails leaves the old draft or the new one, and the edits are s
     instructions: "out.txt",
   }
 
-  io.save(places.draft, "@{original}")
-  var state = State { app: App.new([], lines.of("@{original}")), stored: "@{original}" }
+  io.save(places.draft, tied("@{original}"))
+  var state = State {
+    app: App.new(lines.of(original), lines.of("@{original}")),
+    stored: tied("@{original}"),
+  }
+
   _ = state.app.draft.handle(:paste("@"))
   simulate(() => {
     _ = save(places, edit state)
@@ -219,7 +229,7 @@ fn expect_nothing_lost(steps: [Step]) {
   expect was_from_elsewhere == (file("dogs.draft.txt") == elsewhere)
 
   // Nobody may be there to read what's printed, so that alone will do only if the disk is full.
-  is_in_a_file = Fs.files.keys().any(name => file(name) == "{typed}{original}")
+  is_in_a_file = Fs.files.keys().any(name => file(name) == tied("{typed}{original}"))
   expect saved == typed or is_in_a_file or Fs.free_bytes == 0
 }
 
@@ -238,7 +248,7 @@ test "no output may be the regulation" {
 
 test "the instructions don't overwrite the draft" {
   Env.arguments = ["dogs.txt", "--draft", "both", "--out", "both"]
-  expect run_with([an_edit, ctrl_e, ctrl_q]) == 0 and file("both") == edited
+  expect run_with([an_edit, ctrl_e, ctrl_q]) == 0 and file("both") == tied(edited)
 }
 
 test "of two drafters who save one draft at once, the second is warned before she overwrites it" {
@@ -258,8 +268,9 @@ test "of two drafters who save one draft at once, the second is warned before sh
 
   expect outcomes.count(outcome => outcome.0) == 1
   second = if outcomes[0].0 { 1 } else { 0 }
-  expect file("draft.txt") == "{texts[1 - second]}\n"
-  expect save(places, edit outcomes[second].1) and file("draft.txt") == "{texts[second]}\n"
+  expect file("draft.txt") == tied("{texts[1 - second]}\n", "")
+  expect save(places, edit outcomes[second].1)
+    and file("draft.txt") == tied("{texts[second]}\n", "")
 }
 
 test "it says so if the regulation can't be read" {

@@ -1,8 +1,7 @@
 // Reads the regulation, and saves the draft and the instructions.
 import io
-import ./lines
-import ./regulation { Regulation }
 import ./schedule { Schedule }
+import ./tie
 
 // `name` is the regulation's, with no folder or ".txt".
 pub data Paths { name: Text, regulation: Path, draft: Path, instructions: Path }
@@ -10,35 +9,56 @@ pub data Paths { name: Text, regulation: Path, draft: Path, instructions: Path }
 pub table Problem | message: Str {
   same_file       | "the regulation, the draft and the instructions must be three different files"
   draft_changed   | "something else has changed the draft's file"
+  outdated_draft  | "the draft began from a different text, so its instructions could undo changes to the regulation. To start afresh, give --draft a new name. To open it anyway, use --keep-draft"
 }
 
 // `stored` is what the draft's file held, if there was one.
 pub data Opened { original: List<Text>, edited: List<Text>, stored: Text? }
 
-pub fn open(paths: Paths) -> Opened {
-  original = lines.of_file(io.read_text(paths.regulation))
+// Unless it's to keep the draft, it refuses one that began from another text.
+pub fn open(paths: Paths, keeps_draft: Bool) -> Opened {
+  claim never uses files except [files.read]
+  claim if succeeds {
+    if result.stored is some(stored) {
+      result.edited == tie.read(stored).text
+        and (keeps_draft or not tie.read(stored).is_outdated(result.original))
+    } else {
+      result.edited == result.original
+    }
+  }
+
+  // An updated regulation may be a copy of a draft, whose tie is no part of its text.
+  original = tie.read(io.read_text(paths.regulation)).text
   keep_apart(paths)
   stored = io.read_text(paths.draft) catch io.Error { reason: :missing, .. } {
     return Opened { original, edited: original, stored: none }
   }
 
-  Opened { original, edited: lines.of_file(stored), stored }
+  draft = tie.read(stored)
+  if not keeps_draft and draft.is_outdated(original) { fail Problem.outdated_draft }
+  Opened { original, edited: draft.text, stored }
 }
 
 // Saves the edited text, and updates `stored`. Unless it's to overwrite, it fails if the file no
 // longer holds `stored`, as when the same draft is open in two terminals.
-pub fn save_draft(paths: Paths, edited: [Text], edit stored: Text?, overwrites: Bool) {
+pub fn save_draft(
+  paths: Paths,
+  original: [Text],
+  edited: [Text],
+  edit stored: Text?,
+  overwrites: Bool,
+) {
   claim never uses files except [files.read, io.update]
   claim before io.update(path, _, _, _) {
     last io.is_same_file(path, paths.regulation) returned false
   }
 
   claim before io.update(path, _, _, _) { identical(path, paths.draft) }
-  claim before replacement(_, _, _, text) { text == Regulation.new(edited).laid_out() }
+  claim before replacement(_, _, _, text) { text == tie.written(original, edited) }
   claim if succeeds { io.update returned _ }
 
   keep_apart(paths)
-  text = Regulation.new(edited).laid_out()
+  text = tie.written(original, edited)
   io.update(paths.draft, found => replacement(found, stored, overwrites, text))
   stored = text
 }
@@ -59,12 +79,12 @@ fn replacement(found: [u8]?, stored: Text?, overwrites: Bool, text: Str) -> List
 
 // Saves the edited text in a new file in the current folder, and returns where. It replaces
 // nothing.
-pub fn save_spare(paths: Paths, edited: [Text]) -> Path {
+pub fn save_spare(paths: Paths, original: [Text], edited: [Text]) -> Path {
   claim never uses files except [files.read, io.save_new]
-  claim before io.save_new(_, contents, _) { contents == Regulation.new(edited).laid_out().bytes }
+  claim before io.save_new(_, contents, _) { contents == tie.written(original, edited).bytes }
   claim if succeeds { io.save_new returned _ }
 
-  text = Regulation.new(edited).laid_out()
+  text = tie.written(original, edited)
   var number = 0
   loop {
     number += 1

@@ -9,7 +9,7 @@ import regulations
 # Types an edit: End, Left, and two words.
 exported = keyboard.export("4. Give notice.\n", keys=b"\x1b[F\x1b[D in writing")
 assert exported == "1. In paragraph 4, after “notice”, insert “in writing”.\n", exported
-assert keyboard.read("rules.draft.txt") == "4. Give notice in writing.\n"
+assert keyboard.saved_text() == "4. Give notice in writing.\n"
 
 for seed in range(150):
     rng = random.Random(seed)

@@ -59,6 +59,13 @@ def finish(program, keyboard):
     return program.wait()
 
 
+def saved_text():
+    """Returns what's in the draft's file after its tie."""
+    tie, text = read("rules.draft.txt").split("\n\n", 1)
+    assert tie.startswith("#tied-to ") and "\n" not in tie
+    return text
+
+
 def read(name):
     with open(name, encoding="utf-8") as file:
         return file.read()

@@ -25,4 +25,4 @@ for _ in range(100):
     time.sleep(0.002)
 
 assert keyboard.finish(program, terminal) == -signal.SIGTERM
-assert keyboard.read("rules.draft.txt").split() == ("@" + draft).split()
+assert keyboard.saved_text().split() == ("@" + draft).split()
