@@ -100,6 +100,23 @@ test "a paragraph goes on past a sub-heading or a formula" {
     == ["In paragraph 2(a), for “dogs”, substitute “cats”."]
 }
 
+test "a closing proviso is part of its paragraph, and the heading after it isn't" {
+  rule = "2. A keeper must give notice to the council.\n"
+  proviso = "Provided that no notice is needed for a guide dog.\n"
+  original = "1. These Regulations apply to dogs.\n{rule}{proviso}Fees\n3. The fee is £15."
+  expect said(original, original.replace(rule + proviso, "")) == ["Omit paragraph 2."]
+  expect said(original, original.replace(rule, ""))
+    == ["Omit the number and opening words of paragraph 2."]
+  expect said(original, original.replace("give notice", "give warning"))
+    == ["In paragraph 2, for “give notice”, substitute “give warning”."]
+}
+
+test "a closing formula is part of its paragraph" {
+  formula = "1. The fee is—\nA × B\nwhere A is the rate and B is the number of dogs.\n"
+  kept = "2. The council keeps the fee."
+  expect said(formula + kept, kept) == ["Omit paragraph 1."]
+}
+
 test "a paragraph is inserted beside one of its own depth" {
   expect said(list, list.replace("3.", "2A. Heel.\n3."))
     == ["After paragraph 2, insert— / 2A. Heel."]
