@@ -25,6 +25,13 @@ const numerals: List<Text> = [
 // What word processors and web pages put after a number.
 const gaps: List<Text> = [" ", " ", "  ", "\t", "\u{a0}", " \u{a0}", "\u{2003}", "\u{202f}"]
 
+const provisos: List<List<Text>> = [
+  ["Provided that it sits."],
+  ["Provided that it sits;", "Except on Sundays,", "and holidays."],
+  ["The fee is:", "A × B"],
+  ["The fee is—", "A × B", "where A is the rate."],
+]
+
 pub fn regulation(edit rng: random.Rng) -> Drafted {
   var text = Drafted {}
   text.add_list(houses[rng.below(houses.size)], "", "", edit rng)
@@ -76,6 +83,14 @@ fn Drafted.add_item(
   @meant.push(Meant { full, start: @lines.size, end: 0 })
   if inner.is_empty() or rng.below(2) == 0 {
     @lines.push("{label}{gap}a rule{[";", "; and", "."][rng.below(3)]}")
+
+    // After a sub-paragraph, these would be its parent's.
+    if style is :main and rng.below(2) == 0 { @lines.extend(provisos[rng.below(provisos.size)]) }
+  } else if rng.below(8) == 0 {
+    @lines.extend(["{label}{gap}a sum{["—", "–", "-", ":"][rng.below(4)]}", "A × B"])
+
+    // A sub-heading may come next, and is only known for one after a finished line.
+    if style is not :main or rng.below(2) == 0 { @lines.push("Where A is the rate.") }
   } else if inner.size == 3 and inner[0] is not :decimal and rng.below(3) == 0 {
     // Definitions are all at one level, since no reader could place those inside others.
     @lines.push("{label}{gap}in this paragraph—")

@@ -1,5 +1,6 @@
 import random
 import ./drafted
+import ./rising
 
 // Writes each paragraph as its number and how many lines it has.
 fn summary(lines: [Text]) -> Text {
@@ -83,6 +84,29 @@ test "definitions and closing words belong to the paragraph above, and headings 
   expect summary(["1. Here—", "“dog” means x;", "“cat” means y.", "Fees", "2. Pay."])
     == "1:3 -:1 -:1 -:1 2:1"
   expect summary(["1. One who—", "(a) x,", "is guilty."]) == "1:3 1(a):1 -:1"
+}
+
+test "a line with a capital is a proviso or a formula by how it ends, or how the last one does" {
+  mark = each(".", ",", ";", ":", "—", "–", "-", "", "?", ".”", "; and")
+  is_part = mark.char_count() == 1 and mark != "?"
+  expect summary(["1. x.", "Provided{mark}"]) == if is_part { "1:2 -:1" } else { "1:1 -:1" }
+  is_led_in = mark is ":" | "—" | "–" | "-"
+  expect summary(["1. x{mark}", "A × B"]) == if is_led_in { "1:2 -:1" } else { "1:1 -:1" }
+}
+
+test "a proviso or a formula belongs just where it would with no capital" (seed: u64) {
+  var rng = random.new(seed), text = rising.texts(edit rng).0
+  for _ in 0..6 {
+    line = ["Provided x.", "Provided x;", "Provided that—", "A × B", "Fees"][rng.below(5)]
+    text.insert(rng.below(text.size + 1), line)
+  }
+
+  lowered = List.filled_by(text.size, at => {
+    is_part = text[at].starts_with("Provided") or text.get(at - 1)?.ends_with("—") == true
+    if is_part { text[at].lower_ascii() } else { copy text[at] }
+  })
+
+  expect of(text) == of(lowered)
 }
 
 test "a line with a capital is inside a paragraph whose numbering goes on after it" {

@@ -11,7 +11,7 @@ const words: List<Text> = [
 const numerals: List<Text> = ["", "i", "ii", "iii", "iv", "v", "vi", "vii", "viii", "ix"]
 
 // A `joined` line begins like "4.—(1)", and a `decimal` one like "4.1".
-type Kind = main | joined | decimal | figure | letter | roman | heading | closing
+type Kind = main | joined | decimal | figure | letter | roman | heading | closing | proviso
 
 const kinds: List<Kind> = [
   :main,
@@ -30,6 +30,7 @@ const kinds: List<Kind> = [
   :roman,
   :heading,
   :closing,
+  :proviso,
 ]
 
 // `skipped` is how many numbers are left out before this line's.
@@ -75,8 +76,11 @@ fn numbered(lines: [Line]) -> List<Text> {
     next = lines.get(at + 1)?.kind else :main
     said = line.words.join(" ")
     depth = depth_of(line.kind) else {
-      is_heading = line.kind is :heading and depth_of(next) == 0
-      text.push(if is_heading { "About {said}" } else { "{said}." })
+      text.push(match line.kind {
+        :heading if depth_of(next) == 0 => "About {said}"
+        :proviso => "Provided {said}{if line.words.size % 2 == 0 { "." } else { "—" }}"
+        else => "{said}."
+      })
       continue
     }
 
@@ -107,5 +111,5 @@ table depth_of(kind: Kind) -> Size? {
   :figure              => 2
   :letter              => 3
   :roman               => 4
-  :heading or :closing => none
+  :heading or :closing or :proviso => none
 }

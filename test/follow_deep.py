@@ -31,5 +31,5 @@ for words in [
         "the second paragraph numbered", "the second unnumbered paragraph", "unnumbered paragraph beginning ““",
         "(i)(aa)", "(i)(A)", "paragraph 1.1(", "for ““", "the second occurrence", "wherever it occurs",
         "except in", "opening words", "Renumber", "At the beginning", "At the end", "Delete", "Replace", ", add—",
-        "Change the number", "Add “", ", replace", ", delete", ", add “"]:
+        "Change the number", "Add “", ", replace", ", delete", ", add “", "beginning “Provided", "beginning “Where"]:
     assert words in exports, words

@@ -97,6 +97,11 @@ def placed(lines, at, position, lists):
     return kind, lists, (lists[-1][2].full if lists else "") + number
 
 
+def may_stand_alone(lines, at):
+    """Says whether an unnumbered line has a capital, and isn't a proviso or a formula."""
+    return lines[at][0].isupper() and lines[at][-1] not in ".,;:—" and not is_led_in(lines, at, 0)
+
+
 def goes_on(lines, at, lists, found):
     """Says whether the next number after a line with a capital carries on an open paragraph."""
     later = next((n for n in range(at, len(lines)) if label(lines[n])[0]), None)
@@ -106,7 +111,7 @@ def goes_on(lines, at, lists, found):
     if not inside or any(p.full == full and p.start >= inside[-1][2].start for p in found):
         return False
     unnumbered = itertools.takewhile(lambda n: not label(lines[n])[0], range(at, 0, -1))
-    first = min(n for n in unnumbered if lines[n][0].isupper())
+    first = min(n for n in unnumbered if may_stand_alone(lines, n))
     return kind.startswith("main") or len(inside) < len(lists) or not lines[first - 1].endswith(CLOSERS)
 
 
@@ -116,9 +121,9 @@ def paragraphs(lines):
         numbers = label(line)[0]
         if not numbers:
             found.append(Paragraph(None, None, at, at + 1))
-            if line[0].isupper() and not goes_on(lines, at, lists, found):
+            if may_stand_alone(lines, at) and not goes_on(lines, at, lists, found):
                 lists = []
-            elif line[0].isupper() and lines[at - 1].endswith(CLOSERS) and not line.endswith((*CLOSERS, "—", ":")):
+            elif may_stand_alone(lines, at) and lines[at - 1].endswith(CLOSERS) and not line.endswith(CLOSERS):
                 continue  # A sub-heading is in no item.
             ends_list = len(lists) > 1 and lists[-1][2].start == at - 1 and lines[at - 1].endswith(CLOSERS)
             kept = len(lists) - ends_list

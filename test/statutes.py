@@ -1,4 +1,4 @@
-"""Makes up regulations with five levels, headings, definitions and a schedule, and edits them.
+"""Makes up regulations with five levels, headings, definitions, provisos and a schedule, and edits them.
 
 They're kept as trees, so what's written out comes with the full numbers that were meant.
 """
@@ -18,9 +18,10 @@ HOUSES = [["figure", "letter", "numeral", "doubled"], ["letter", "numeral", "cap
 class Item:
     words: list
     items: list = field(default_factory=list)
-    heading: str = None  # These three are unnumbered lines.
+    heading: str = None  # These four are unnumbered lines.
     definitions: list = field(default_factory=list)
     closing: list = None
+    formula: list = None
     is_joined: bool = False  # Its number shares a line with its first item's, as in 4.—(1).
 
 
@@ -45,6 +46,7 @@ def item(rng, levels_below):
         heading=rng.choice(HEADINGS) if rng.random() < 0.3 else None,
         definitions=[words(rng) for _ in range(rng.choice([0, 0, 0, 0, 0, 2, 3]))],
         closing=words(rng) if rng.random() < 0.15 else None,
+        formula=words(rng) if rng.random() < 0.1 else None,
         is_joined=rng.random() < 0.25)
 
 
@@ -61,7 +63,7 @@ def edited(rng, original, edits):
         siblings, one, levels_below = rng.choice(places)
         kind = rng.random()
         if kind < 0.5:
-            line = rng.choice([one.words, one.closing or one.words, *one.definitions])
+            line = rng.choice([one.words, one.closing or one.words, one.formula or one.words, *one.definitions])
             start = rng.randrange(len(line))
             line[start:start + rng.randint(0, min(2, len(line) - 1))] = words(rng, 0, 2)
         elif kind < 0.6:
@@ -105,12 +107,17 @@ def written(statute):
                 write(one.items, styles[1:], full, own if parent else own + "—")
             else:
                 definitions = one.definitions if len(styles) > len(statute.house) - 1 and not one.items else []
-                ending = "—" if one.items or definitions else "; and" if parent and n == len(items) - 2 else ";"
+                has_formula = one.formula and not one.items and not definitions
+                ending = "—" if one.items or definitions or has_formula else "; and" if parent and n == len(items) - 2 else ";"
                 lines.append(f"{own} {said(one.words)}{ending}")
                 lines.extend(f"“{line[0].strip('“”')}” means {said(line)};" for line in definitions)
+                if has_formula:
+                    lines.extend(["A × B", f"Where A is {said(one.formula)}."])
                 write(one.items, styles[1:], full, "")
             if one.closing and one.items and meant[-1][1] == len(lines) - 1 and not one.items[-1].items:
-                lines.append(f"in each case {said(one.closing)}.")
+                lines.append(f"{'Provided that' if len(one.closing) % 2 else 'in each case'} {said(one.closing)}.")
+            elif one.closing and not one.items and not parent:
+                lines.append(f"Provided that {said(one.closing)}.")
             record[2] = len(lines)
 
     write(statute.body, ["main"] + statute.house, "", "")
