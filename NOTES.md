@@ -4,9 +4,8 @@
 - **Which other ways of numbering should be read?** "4 Fees", "(2)The keeper", "a)", "Article 4" and "(zza)"
   are taken for unnumbered lines, and the (ii) after (hh) for a numeral. The instructions then cite them in
   ways that a reader could mistake. Reading a bare "4" would also make a number of "30 days later".
-- **Is a line with a capital at the end of a paragraph part of it?** A proviso or a formula there stands alone,
-  since it can't be told from a heading or a signature. So "In paragraph 4, for “notice”" takes no account
-  of a "notice" in its proviso. A blank line could decide it, if layout were to count.
+- **Is a closing line such as "Provided that it sits; and" a proviso?** It ends in a word, so it stands alone,
+  as does one that ends in a closing quotation mark or bracket. Any proviso after it is then in no paragraph.
 - **Is layout part of "exactly the edited text"?** No instruction could sensibly speak of blank
   lines or indentation, so they aren't text here. The program lays the regulation out itself, on
   the screen and in the saved draft. Everything within a line is exact, down to a doubled space.
@@ -45,10 +44,12 @@
 - An unnumbered line is cited by its first words. It belongs to the paragraph above, or to that one's parent
   if it comes straight after a finished sub-paragraph: one that ends in a stop, a comma, a semicolon,
   "; and" or "; or".
-- But one that begins with a capital stands alone, as a heading does, unless the paragraph's numbering goes
-  on after it. That's when the next number is a new item in an open list, a decimal such as 4.2, or the
-  start of a list in an unfinished sentence. A sub-heading, which follows a finished line and has no
-  punctuation at its end, is then beside that next item.
+- So does a proviso or a formula, which README.md says how to know. Any other line that begins with a capital
+  stands alone, as a heading does, unless the paragraph's numbering goes on after it. That's when the next
+  number is a new item in an open list, a decimal such as 4.2, or the start of a list in an unfinished
+  sentence. A sub-heading, which follows a finished line and has no punctuation at its end, is then beside
+  that next item.
+- A proviso's own (a) is its paragraph's (a), so it's cited by count if the paragraph has another.
 - A line that begins with a quotation mark is a definition. Unless a dash or a colon introduces it, it goes
   with the definitions before it, and not in the last one's list.
 - Paragraphs with the same number, as in a schedule, are cited as "the second paragraph numbered 1".

@@ -15,7 +15,10 @@ instruction before you export the list.
     tmp/main examples/dogs.txt
 
 The regulation is a UTF-8 text file with a line for each paragraph or sub-paragraph, numbered like
-`4.`, `4A.`, `4.2`, `4.—(1)`, `(a)`, `(ii)` or `(iia)`. Lines with no number are fine too.
+`4.`, `4A.`, `4.2`, `4.—(1)`, `(a)`, `(ii)` or `(iia)`. Lines with no number are fine too, and belong to
+the paragraph above. One that begins with a capital is taken for a heading, unless it ends in a stop, a comma,
+a semicolon, a colon or a dash, or the line before it ends in a dash or a colon. So a proviso or a formula is
+part of its paragraph, but a heading that ends in a stop is taken for part of the paragraph above.
 
 That file is never changed. Your edits are saved in `dogs.draft.txt`, and picked up from there next
 time. The instructions go to `dogs.amendments.txt`. Both are in the current folder, unless you name
@@ -83,8 +86,8 @@ If it didn't, the program would say so and export nothing.
   NOTES.md has the cases in which it can still differ from yours.
 - That the English says what the instruction does. The tests read each wording back. And test/clerk.py,
   which shares no code with the program, follows the exported lists, with chosen phrasings too. It's
-  given five levels of numbering, unnumbered lines, sub-headings, quotation marks and schedules that start
-  again at 1.
+  given five levels of numbering, unnumbered lines, provisos, formulas, sub-headings, quotation marks and
+  schedules that start again at 1.
 - That "wherever it occurs" covers only occurrences that you changed.
 - That the saved draft reads back as the same text, outlasts a power cut, and isn't overwritten from
   another terminal without a warning. A kill or a power cut still loses what you haven't saved.

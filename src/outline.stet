@@ -25,8 +25,9 @@ type Neighbours { letter: Str?, numeral: Str?, next: Str?, begins_list: Bool, be
 // A heading begins with a capital, and a definition with a quotation mark.
 type Beginning = capital | quotation | other
 
-// How a line ends says whether what follows is part of it.
-type Ending = introduces | closes | runs_on
+// How a line ends says whether what follows is part of it. One that `links` ends in "; and" or ";
+// or".
+type Ending = introduces | closes | links | runs_on
 
 // All that the outline needs to know of a line. `label` is its numbers, which `marks` pick out.
 pub type Shape { label: Text, marks: List<Mark>, beginning: Beginning, ending: Ending }
@@ -44,6 +45,15 @@ pub fn Shape.of(line: Str) -> Shape {
 fn Shape.number(self, position: Size) -> Str { @marks[position].text(@label) }
 
 fn Shape.looks_like_heading(self) -> Bool { @beginning is :capital and @ending is :runs_on }
+
+fn Shape.is_finished(self) -> Bool { @ending is :closes | :links }
+
+// A proviso or a formula begins with a capital too, but ends in punctuation or is introduced.
+fn may_stand_alone(lines: [Shape], at: Size) -> Bool {
+  lines[at].beginning is :capital
+    and lines[at].ending is not :closes | :introduces
+    and lines.get(at - 1)?.ending != :introduces
+}
 
 // A numbered paragraph that later lines may still belong to, and its position in the outline.
 type Level { series: Series, index: Size, has_definitions: Bool = false }
@@ -66,12 +76,12 @@ pub fn of_shapes(lines: [Shape]) -> List<Paragraph> {
       }
 
       // A sub-heading stands between two items, whose lists stay open.
-      if resumed > 0 and line.looks_like_heading() and lines[at - 1].ending is :closes {
+      if resumed > 0 and line.looks_like_heading() and lines[at - 1].is_finished() {
         paragraphs.push(Paragraph { number: none, start: at, end: at + 1, depth: resumed })
         continue
       }
 
-      stands_alone = line.beginning is :capital and resumed == 0
+      stands_alone = may_stand_alone(lines, at) and resumed == 0
       open.truncate(if stands_alone { 0 } else { depth_of_unnumbered(lines, at, open, paragraphs) })
       if line.beginning is :quotation and edit open.last() is some(level) {
         level.has_definitions = true
@@ -232,26 +242,26 @@ fn depth_of_numbered(own: Str, series: Series, open: [Level], paragraphs: [Parag
   }
 }
 
-// Looks past the unnumbered lines from `start`, if one begins with a capital. Returns the depth of
+// Looks past the unnumbered lines from `start`, if one may stand alone. Returns the depth of
 // the next numbered line if that carries on an open paragraph, and otherwise 0.
 fn depth_resumed(lines: [Shape], start: Size, open: [Level], paragraphs: [Paragraph]) -> Size {
   end = start + (lines[start..].find_where(line => not line.marks.is_empty()) else return 0)
-  capital = start + (lines[start..end].find_where(line => line.beginning is :capital) else return 0)
+  var heading = start
+  while heading < end and not may_stand_alone(lines, heading) { heading += 1 }
+  if heading == end { return 0 }
   (own, series) = (lines[end].number(0), series_of(lines, end, 0, open, paragraphs))
   depth = depth_of_numbered(own, series, open, paragraphs)
   if depth == 0 { return 0 }
 
   // A schedule's list starts afresh after a finished paragraph, or uses its numbers again.
-  if series is not :main and depth == open.size and lines[capital - 1].ending is :closes {
-    return 0
-  }
+  if series is not :main and depth == open.size and lines[heading - 1].is_finished() { return 0 }
 
   full = full_number(own, series, open[..depth], paragraphs)
   is_used = paragraphs[open[depth - 1].index..].any(earlier => earlier.number?.full == full)
   if is_used { 0 } else { depth }
 }
 
-// A definition, a formula, or the words after a list, belong to the paragraph above.
+// A definition, a proviso, a formula, or the words after a list, belong to the paragraph above.
 fn depth_of_unnumbered(lines: [Shape], at: Size, open: [Level], paragraphs: [Paragraph]) -> Size {
   // A definition goes with those before it, however deep a list the last one had.
   if lines[at].beginning is :quotation
@@ -262,7 +272,7 @@ fn depth_of_unnumbered(lines: [Shape], at: Size, open: [Level], paragraphs: [Par
 
   follows_item = open.size > 1
     and paragraphs[open[open.size - 1].index].start == at - 1
-    and lines[at - 1].ending is :closes
+    and lines[at - 1].is_finished()
   if follows_item { open.size - 1 } else { open.size }
 }
 
@@ -359,7 +369,7 @@ fn beginning(line: Str) -> Beginning {
 pub fn introduces(line: Str) -> Bool { ending(line) is :introduces }
 
 fn ending(line: Str) -> Ending {
-  if line.ends_with("; and") or line.ends_with("; or") { return :closes }
+  if line.ends_with("; and") or line.ends_with("; or") { return :links }
   var rest = line
   match rest.next_back() {
     some('—' | '–' | '-' | ':') => :introduces

@@ -81,6 +81,7 @@ fn numbered(lines: [Line]) -> List<Text> {
         :proviso => "Provided {said}{if line.words.size % 2 == 0 { "." } else { "—" }}"
         else => "{said}."
       })
+
       continue
     }
 
@@ -106,10 +107,10 @@ fn numbered(lines: [Line]) -> List<Text> {
 }
 
 table depth_of(kind: Kind) -> Size? {
-  :main or :joined     => 0
-  :decimal             => 1
-  :figure              => 2
-  :letter              => 3
-  :roman               => 4
+  :main or :joined                 => 0
+  :decimal                         => 1
+  :figure                          => 2
+  :letter                          => 3
+  :roman                           => 4
   :heading or :closing or :proviso => none
 }
