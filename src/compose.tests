@@ -44,6 +44,43 @@ test "a paragraph has its own number, whatever space comes after that" {
     == ["Omit paragraph 4(2)."]
 }
 
+test "a bracketed number is read though no space follows it" {
+  (opening, closing) = ("3. Applications are made as follows.\n", "4. The council keeps the fee.")
+  original = """
+    {opening}(1) An application must give—
+    (a)the name of the keeper;
+    (b)the age of the dog.
+    (2)The fee is £15.
+    {closing}
+    """
+  expect said(original, original.replace("age", "breed"))
+    == ["In paragraph 3(1)(b), for “age”, substitute “breed”."]
+  expect said(original, opening + closing) == ["Omit paragraph 3(1).", "Omit paragraph 3(2)."]
+  expect said(original, original.replace("(b)", "(b)the breed of the dog;\n(c)")) == [
+    "Renumber paragraph 3(1)(b) as (c).",
+    "After paragraph 3(1)(a), insert— / (b)the breed of the dog;",
+  ]
+}
+
+test "a number with no stop is read before a capital, unless it's a date" {
+  original = """
+    3 Licences
+    (1) A keeper must hold a licence.
+    (2) A licence lasts for one year.
+    4 Fees
+    (1) The fee is £15.
+    (2) The fee is payable in advance.
+    1 April 2027
+    """
+  expect said(original, original.replace("£15", "£20"))
+    == ["In paragraph 4(1), for “£15”, substitute “£20”."]
+  expect said(original, original.replace("(2) A licence lasts for one year.\n", ""))
+    == ["Omit paragraph 3(2)."]
+  expect said(original, original.replace("April", "May"))
+    == ["In the unnumbered paragraph beginning “1 April”, for “April”, substitute “May”."]
+  expect said(original, original.replace("4 Fees", "4A Fees")) == ["Renumber paragraph 4 as 4A."]
+}
+
 test "the numerals that are left are still cited in their own list" {
   items = ["i", "ii", "iii", "iv", "v", "vi", "vii"].map(numeral => "({numeral}) for {numeral};")
   head = "1. Bring—\n(a) a lead—\n"
