@@ -554,6 +554,18 @@ test "the instructions give the edited text, whatever its characters" (a: Text, 
   expect_exact(composed(original, edited), original, edited)
 }
 
+// Whether a number is read can depend on the words after it, which may be amended first.
+test "any way of beginning a line can be changed to any other" {
+  numbers = ["4 ", "5 ", "4. ", "4.2 ", "(a)", "(b)", "(b) ", "4.—(1)", "4.—(2)", ""]
+  words = ["Fees", "fees", "May", "“fees”", "15", "(c) fees"]
+  texts = numbers.flat_map(number => words.map(word => {
+    lines.of("3. Sit.\n{number}{word} are due to the council each year.\n6. Stay.")
+  }))
+
+  original = texts[each(0..texts.size)]
+  for edited in texts { expect_exact(composed(original, edited), original, edited) }
+}
+
 // Takes the first offer, for any instruction, whose label has these words.
 fn choose(edit chosen: Choices, original: Str, edited: Str, words: Str) {
   offers =

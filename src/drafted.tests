@@ -29,6 +29,7 @@ const provisos: List<List<Text>> = [
   ["Provided that it sits."],
   ["Provided that it sits;", "Except on Sundays,", "and holidays."],
   ["The fee is:", "A × B"],
+  ["It's due on—", "1 April 2027, or", "30 days later."],
   ["The fee is—", "A × B", "where A is the rate."],
 ]
 
@@ -79,27 +80,36 @@ fn Drafted.add_item(
   }
 
   gap = gaps[rng.below(gaps.size)]
+
+  // A bracketed number needs no space after it, and a main one no stop if a capital follows.
+  lead = match style {
+    _ if rng.below(3) > 0 => "{label}{gap}"
+    :main => "{name}{gap}{["On", "Mayors in", "Étant"][rng.below(3)]} "
+    :decimal => "{label}{gap}"
+    else => "{label}{["", "On ", "“dog” in ", "‘dog’ in ", `"dog" in `, "étant "][rng.below(6)]}"
+  }
+
   index = @meant.size
   @meant.push(Meant { full, start: @lines.size, end: 0 })
   if inner.is_empty() or rng.below(2) == 0 {
-    @lines.push("{label}{gap}a rule{[";", "; and", "."][rng.below(3)]}")
+    @lines.push("{lead}a rule{[";", "; and", "."][rng.below(3)]}")
 
     // After a sub-paragraph, these would be its parent's.
     if style is :main and rng.below(2) == 0 { @lines.extend(provisos[rng.below(provisos.size)]) }
   } else if rng.below(8) == 0 {
-    @lines.extend(["{label}{gap}a sum{["—", "–", "-", ":"][rng.below(4)]}", "A × B"])
+    @lines.extend(["{lead}a sum{["—", "–", "-", ":"][rng.below(4)]}", "A × B"])
 
     // A sub-heading may come next, and is only known for one after a finished line.
     if style is not :main or rng.below(2) == 0 { @lines.push("Where A is the rate.") }
   } else if inner.size == 3 and inner[0] is not :decimal and rng.below(3) == 0 {
     // Definitions are all at one level, since no reader could place those inside others.
-    @lines.push("{label}{gap}in this paragraph—")
+    @lines.push("{lead}in this paragraph—")
     @add_definitions(inner, full, edit rng)
   } else if inner[0] is not :decimal | :doubled and rng.below(4) == 0 {
     dash = if style is :main { "—" } else { "" }
     @add_list(inner, full, "{label}{dash}{if rng.below(2) == 0 { gap } else { "" }}", edit rng)
   } else {
-    @lines.push("{label}{gap}a list{["—", ":"][rng.below(2)]}")
+    @lines.push("{lead}a list{["—", ":"][rng.below(2)]}")
     if rng.below(6) == 0 { @lines.extend(["A × B", "where—"]) }
     @add_list(inner, full, "", edit rng)
   }

@@ -98,8 +98,16 @@ fn numbered(lines: [Line]) -> List<Text> {
       else => "{n}."
     }
 
+    // Some lines have no stop or no space after their number, which comes and goes with their words.
+    lead = match line.kind {
+      _ if line.words[0].size != 3 => "{label} "
+      :main => "{n} On "
+      :decimal => "{label} "
+      else => label
+    }
+
     text.push(
-      "{label} {said}{if depth_of(next) is some(inner) and inner > depth { "—" } else { ";" }}"
+      "{lead}{said}{if depth_of(next) is some(inner) and inner > depth { "—" } else { ";" }}"
     )
   }
 

@@ -7,6 +7,7 @@ from dataclasses import dataclass
 NUMERALS = [tens + units for tens in ["", "x", "xx"] for units in ",i,ii,iii,iv,v,vi,vii,viii,ix".split(",")]
 MAIN = r"\d+[A-Z]*(?:\.\d+[A-Z]*)*"
 BRACKETED = r"\((?:\d+[A-Z]*|[A-Z]|[a-z]{1,2}|[ivx]+[a-z]?)\)"
+MONTHS = "January|February|March|April|May|June|July|August|September|October|November|December"
 CLOSERS = (".", ",", ";", "; and", "; or")
 
 
@@ -23,7 +24,9 @@ class Paragraph:
 @functools.cache
 def label(line):
     """Returns the numbers that a line begins with, each with its span, and where its words begin."""
-    m = re.match(rf"(?:{MAIN}\.|\d+(?:\.\d+)+|{BRACKETED})(?:[— ]?{BRACKETED})*(?: +|$)", line)
+    m = re.match(rf"(?:{MAIN}\.[— ]?)?{BRACKETED}(?:[— ]?{BRACKETED})*(?=[A-Za-z“‘\"])", line)
+    m = m or re.match(rf"(?:{MAIN}\.|\d+(?:\.\d+)+|{BRACKETED})(?:[— ]?{BRACKETED})*(?: +|$)", line)
+    m = m or re.match(rf"\d+[A-Z]* +(?=[A-Z])(?!(?:{MONTHS})\b)", line)
     found = re.finditer(f"{BRACKETED}|{MAIN}", m[0] if m else "")
     return [(number[0], number.span()) for number in found], m.end() if m else 0
 

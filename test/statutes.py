@@ -23,6 +23,7 @@ class Item:
     closing: list = None
     formula: list = None
     is_joined: bool = False  # Its number shares a line with its first item's, as in 4.—(1).
+    is_terse: bool = False  # Where its words allow, it's numbered as in "4 Fees" or "(a)the".
 
 
 @dataclass
@@ -47,7 +48,8 @@ def item(rng, levels_below):
         definitions=[words(rng) for _ in range(rng.choice([0, 0, 0, 0, 0, 2, 3]))],
         closing=words(rng) if rng.random() < 0.15 else None,
         formula=words(rng) if rng.random() < 0.1 else None,
-        is_joined=rng.random() < 0.25)
+        is_joined=rng.random() < 0.25,
+        is_terse=rng.random() < 0.3)
 
 
 def statute(rng):
@@ -109,7 +111,7 @@ def written(statute):
                 definitions = one.definitions if len(styles) > len(statute.house) - 1 and not one.items else []
                 has_formula = one.formula and not one.items and not definitions
                 ending = "—" if one.items or definitions or has_formula else "; and" if parent and n == len(items) - 2 else ";"
-                lines.append(f"{own} {said(one.words)}{ending}")
+                lines.append(numbered(own, said(one.words) + ending, one.is_terse))
                 lines.extend(f"“{line[0].strip('“”')}” means {said(line)};" for line in definitions)
                 if has_formula:
                     lines.extend(["A × B", f"Where A is {said(one.formula)}."])
@@ -136,6 +138,14 @@ def number(style, parent, n):
         "figure": n + 1, "letter": letter, "numeral": numbering.NUMERALS[n + 1], "capital": letter.upper(),
         "doubled": "abcdefghjklmnopqrstu"[n] * 2}[style]
     return f"({name})", f"{parent}({name})"
+
+
+def numbered(own, line, is_terse):
+    if is_terse and own.endswith(")") and (line[0].isalpha() or line[0] in "“\""):
+        return own + line
+    if is_terse and own.endswith(".") and line[0].isalpha():
+        return f"{own[:-1]} {line[0].upper()}{line[1:]}"
+    return f"{own} {line}"
 
 
 def said(line):
