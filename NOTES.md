@@ -1,29 +1,10 @@
 # Notes
 
 ## Open questions about the spec
-- **Which other ways of numbering should be read?** "4 Fees", "(2)The keeper", "a)", "Article 4" and "(zza)"
-  are taken for unnumbered lines, and the (ii) after (hh) for a numeral. The instructions then cite them in
-  ways that a reader could mistake. Reading a bare "4" would also make a number of "30 days later".
+- **Should "(2)£15", "(a)28 days", "4.The fee" and "4 (1) The fee" be read as numbered?** They aren't, since
+  the ticket's rules don't reach them. So such a line is taken for part of the paragraph above, and goes with it.
 - **Is a closing line such as "Provided that it sits; and" a proviso?** It ends in a word, so it stands alone,
   as does one that ends in a closing quotation mark or bracket. Any proviso after it is then in no paragraph.
-- **Is layout part of "exactly the edited text"?** No instruction could sensibly speak of blank
-  lines or indentation, so they aren't text here. The program lays the regulation out itself, on
-  the screen and in the saved draft. Everything within a line is exact, down to a doubled space.
-- **What is a paragraph in a plain text file?** Each line that isn't blank is one. A file whose
-  paragraphs are wrapped over several lines still gets right instructions, but they cite those
-  lines one by one.
-- **What is an occurrence?** Whole words, with the same capitals. "notice" doesn't occur in
-  "notices" or "Notice", but does in "notice's" and "notice-board".
-- **When do the numbers rise?** They're taken to if neither text uses a full number such as 4(1)(a)
-  twice, and the unbracketed numbers that both texts have come in the same order. That's judged for the
-  whole text, so rule 6 doesn't apply anywhere in one whose schedule starts again at 1, or in which two
-  definitions in a paragraph each have an (a). There, a new heading and paragraph 2 go in before the old 2
-  is renumbered, which is then "the second paragraph numbered 2". Each schedule could be judged by itself,
-  and cited as "paragraph 2 of the Schedule", if the owner says how to know one.
-- **Is a stray (i), (v) or (x) a letter or a numeral?** It's read from the text as it stands, with no
-  memory of what it was. The instructions are ordered to keep that reading where they can, but a list
-  that's rearranged can still pass through a state that a person would read otherwise. And if the original
-  has a lone (i) under (b), with no dash before it and no (c) after it, that's cited as 1(i).
 
 ## Rules that must always hold
 1. Applying my instructions in order to the original gives exactly the text that I edited,
@@ -59,6 +40,9 @@
   begins a list under a letter, and (v) and (x) go with the list that they follow on from.
 - An item such as (ia) or (iia) is in the same list as the one that it's inserted after. (aa) follows
   (a), unless a numeral introduces it as a sub-paragraph.
+- The space in "4 Fees" may be any run of spaces or tabs, and a month's name may be in capitals. The quotation
+  mark in "(a)“dog”" may be single or double, and curly or straight.
+- A line is replaced whole if its number comes or goes with its words, as when "4 Fees" becomes "4 fees".
 - A line such as "4.—(1) …" is all part of paragraph 4(1), including its "4.—".
 - A paragraph's own number isn't among its words, and a figure such as "1,500" is one word.
 - Inserted words bring one space, unless they're punctuation that takes none, and omitted words take
@@ -74,6 +58,8 @@
 - A change of words comes after the changes just below it, if it drops the dash that introduces them or
   would alter how the next line nests. Items are omitted in an order that leaves the rest their numbers,
   where there is one.
+- The numbers rise if neither text uses a full number such as 4(1)(a) twice, and the unbracketed numbers that
+  both texts have come in the same order.
 - Where the numbers rise, a change of words that would still double one, by changing how the lines nest, is
   made by replacing its line.
 - Where the numbers rise and changes wait for one another, as when an item moves to the next list or

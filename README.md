@@ -15,12 +15,15 @@ instruction before you export the list.
     tmp/main examples/dogs.txt
 
 The regulation is a UTF-8 text file with a line for each paragraph or sub-paragraph, numbered like
-`4.`, `4A.`, `4.2`, `4.—(1)`, `(a)`, `(ii)` or `(iia)`. Lines with no number are fine too, and belong to
-the paragraph above. One that begins with a capital is taken for a heading, unless it ends in a stop, a comma,
-a semicolon, a colon or a dash, or the line before it ends in a dash or a colon. So a proviso or a formula is
-part of its paragraph, but a heading that ends in a stop is taken for part of the paragraph above.
+`4.`, `4A.`, `4.2`, `4.—(1)`, `(a)`, `(ii)` or `(iia)`. A bracketed number needs no space before a letter or
+an opening quotation mark, as in `(2)The fee`. A number such as `4` or `4A` needs no stop before a space and
+a capital, as in `4 Fees`, unless the word is a month's name.
 
-That file is never changed. Your edits are saved in `dogs.draft.txt`, and picked up from there next
+Lines with no number are fine too, and belong to the paragraph above. One that begins with a capital is taken
+for a heading, unless it ends in a stop, a comma, a semicolon, a colon or a dash, or the line before it ends in
+a dash or a colon. So a proviso or a formula is part of its paragraph.
+
+The regulation's file is never changed. Your edits are saved in `dogs.draft.txt`, and picked up from there next
 time. The instructions go to `dogs.amendments.txt`. Both are in the current folder, unless you name
 others with `--draft FILE` and `--out FILE`. If the program is stopped and can't save the draft, it puts
 your edits in a new file there, such as `dogs.unsaved-1.draft.txt`, and prints them too.
@@ -46,6 +49,21 @@ same as the regulation's, or if it has no tie yet.
 | Ctrl-Q or Ctrl-C | Quits, and asks first if that would lose something |
 
 In the margin, `~` marks a changed line, `+` a new one, and `^` a line that follows an omitted one.
+
+## Limits
+- Layout isn't text. No instruction speaks of blank lines or indentation, and the program lays the regulation
+  out itself. Everything within a line is exact, down to a doubled space.
+- A line is a paragraph. If a file's paragraphs are wrapped over several lines, those are cited one by one.
+- An occurrence is whole words, with the same capitals. "notice" doesn't occur in "notices" or "Notice", but
+  does in "notice's" and "notice-board".
+- A heading that ends in a stop is taken for part of the paragraph above.
+- `a)`, `(zza)` and `Article 4` aren't read as numbers, and the (ii) after (hh) is taken for a numeral.
+  `30 days later`, `1 April 2027` and `4 May be renewed` are unnumbered, but `10 Downing Street` is paragraph 10.
+- A stray (i), (v) or (x) is read from the text as it stands, with no memory of what it was. So a list that's
+  rearranged can pass through a state that a person would read otherwise. A lone (i) under 1(b), with no dash
+  before it and no (c) after it, is cited as 1(i).
+- A schedule isn't cited by name. If it starts again at 1, its first paragraph is "the second paragraph numbered
+  1". Once any full number is used twice like that, instructions may double others for a while, and count them.
 
 ## How sure it is
 **Checked on every call.** Before a list is shown or exported, its instructions are applied in order
@@ -83,7 +101,7 @@ If it didn't, the program would say so and export nothing.
 - What those proofs take as given: how lines nest into paragraphs, which name a paragraph has, where
   a word begins and ends, and how changed lines are put together and put back. The check shares the
   composer's reading of the numbers, so that's tested on drawn texts whose numbers are known beforehand.
-  NOTES.md has the cases in which it can still differ from yours.
+  The limits above, and NOTES.md, have the cases in which it can still differ from yours.
 - That the English says what the instruction does. The tests read each wording back. And test/clerk.py,
   which shares no code with the program, follows the exported lists, with chosen phrasings too. It's
   given five levels of numbering, unnumbered lines, provisos, formulas, sub-headings, quotation marks and

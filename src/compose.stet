@@ -112,7 +112,7 @@ fn Composer.waits_for_next(edit self, index: Size) -> Bool {
   next = @passages.get(index + 1) else return false
   if not passage.is_pair() or next.method is :keep { return false }
   (line, wanted) = (copy @text.lines[at], copy @edited.lines[passage.after.start])
-  reworded = "{label.text(line)}{wanted[label.of(wanted).words_start..]}"
+  reworded = label.reworded(line, wanted)
   outline.introduces(line) and not outline.introduces(wanted)
     or @would_move(instruction.one_line(at, reworded), Span { start: at, end: at + 2 })
 }

@@ -1,10 +1,15 @@
-// The numbers at the start of a line, such as "4.", "4A.—(1)", "4.2" or "(a)".
+// The numbers at the start of a line, such as "4.", "4A.—(1)", "4.2", "(a)" or the "4" of "4 Fees".
 import unicode
 
 const digits = ascii_set_where(c => c is '0'..='9')
 const capitals = ascii_set_where(c => c is 'A'..='Z')
 const small_letters = ascii_set_where(c => c is 'a'..='z')
 const roman_digits = ascii_set("ivx")
+
+const months: List<Text> = [
+  "january", "february", "march", "april", "may", "june", "july", "august", "september", "october",
+  "november", "december",
+]
 
 // Where one number is in its line. It takes in brackets, as in "(a)", but not the stop in "4.".
 pub data Mark { start: Size, end: Size }
@@ -27,17 +32,26 @@ pub fn of(line: Str) -> Label {
   }
 
   words_start = skip_spaces(line, end)
-  if marks.is_empty() or words_start == end and end < line.size { return Label {} }
-  Label { marks, words_start }
+  last = marks.last() else return Label {}
+  is_set_off = words_start > end
+    or end == line.size
+    or last.text(line).starts_with("(") and begins_word(line[end..])
+  if is_set_off { Label { marks, words_start } } else { Label {} }
 }
 
 // Returns a line's numbers, with the punctuation and spaces that go with them.
 pub fn text(line: Str) -> Str { line[..of(line).words_start] }
 
+// Returns one line's numbers with another's words.
+pub fn reworded(line: Str, other: Str) -> Text { "{text(line)}{other[of(other).words_start..]}" }
+
 // If two labels differ in just one number, returns that number's position and its new text.
 pub fn renumbering(before: Str, after: Str) -> (Size, Text)? {
   (olds, news) = (of(before).marks, of(after).marks)
   if olds.size != news.size { return none }
+
+  // The words are amended first, and "4 fees" would have no number left to change to "4.2".
+  if text(reworded(before, after)) != text(before) { return none }
   for position, mark in olds {
     number = news[position].text(after)
     renumbered = "{before[..mark.start]}{number}{text(before)[mark.end..]}"
@@ -54,14 +68,25 @@ pub fn stem(letters: Str) -> Str {
   if letters.size < 2 or is_roman(letters) { letters } else { letters[..letters.size - 1] }
 }
 
-// Reads "4.", "4A)" or "4.2", and returns where that ends too. A bare "30" is just a word.
+// Reads "4.", "4A)", "4.2" or the "4" of "4 Fees", and returns where that ends too.
 fn main_number(line: Str) -> (Mark, Size)? {
   var end = try figure_end(line, 0)
   first_end = end
   while line.get(end) == '.' and figure_end(line, end + 1) is some(next) { end = next }
   mark = Mark { start: 0, end }
   if line.get(end) is some('.' | ')') { return (mark, end + 1) }
-  if end > first_end { (mark, end) } else { none }
+  if end > first_end or begins_title(line[skip_spaces(line, end)..]) { (mark, end) } else { none }
+}
+
+// A bare figure before any other words, as in "30 days later" or "1 April 2027", is one of them.
+fn begins_title(words: Str) -> Bool {
+  word = unicode.split_prefix_where(words, unicode.is_letter).0
+  word.first_chars(1).chars.any(unicode.is_upper) and not months.has(word.lower_ascii())
+}
+
+fn begins_word(words: Str) -> Bool {
+  words.first_chars(1).chars
+    .any(first => unicode.is_letter(first) or first is '“' | '‘' | '"' | '\'')
 }
 
 // Reads "(1)", "(1A)", "(a)", "(aa)", "(viii)", "(iia)" or "(A)", but not a word in brackets.

@@ -16,10 +16,39 @@ test "reads the usual ways of numbering a paragraph" {
   expect parts("4.") == "4|"
 }
 
-test "leaves alone what only looks like a number" {
-  for line in ["30 days later", "(see below) a dog", "4.A dog", "(a)n odd dog", "()", "(", ""] {
+test "a bracketed number needs no space before a letter or a quotation" {
+  words = each("the", "The", "été", "“dog”", "‘dog’", `"dog"`, "'dog'")
+  expect parts("(a){words}") == "(a)|{words}"
+  expect parts("4.—(1){words}") == "4 (1)|{words}"
+}
+
+test "a main number needs no stop before a capital" {
+  (gap, words) = (each(" ", "  ", "\t", "\u{a0}"), each("Fees", "A dog", "Mayors", "Été", "FEES"))
+  expect parts("4{gap}{words}") == "4|{words}"
+  expect parts("4A{gap}{words}") == "4A|{words}"
+}
+
+test "a date isn't a paragraph" {
+  year = "January February March April May June July August September October November December"
+  rest = each("", " 2027", ", 2027")
+  for month in "{year} {year.upper_ascii()}".words() {
+    line = "1 {month}{rest}"
     expect parts(line) == "|{line}"
   }
+}
+
+test "leaves alone what only looks like a number" {
+  for line in ["30 days later", "(see below) a dog", "4.A dog", "()", "(", ""] {
+    expect parts(line) == "|{line}"
+  }
+
+  for line in [
+    "4", "4Fees", "4Été", "4 “Fees”", "4 (1) A", "4.2a", "4)A", "(a), or", "(a)5", "(a)”",
+  ] {
+    expect parts(line) == "|{line}"
+  }
+
+  for line in ["a) dog", "(zza) dog", "(zza)dog", "Article 4"] { expect parts(line) == "|{line}" }
 }
 
 test "any line can be read" (line: Text) { expect of(line).words_start <= line.size }
@@ -27,4 +56,6 @@ test "any line can be read" (line: Text) { expect of(line).words_start <= line.s
 test "a renumbering changes one number and nothing else" {
   expect renumbering("4.—(1) A", "4.—(2) B") == (1, "(2)")
   expect renumbering("4.—(1) A", each("5.—(2) A", "4.—(1) B", "5. (1) A", "5. A", "A")) is none
+  expect renumbering("4 Fees", "4.2 Fees") == (0, "4.2")
+    and renumbering("4 Fees", "4.2 fees") is none
 }

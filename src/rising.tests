@@ -98,7 +98,8 @@ fn numbered(lines: [Line]) -> List<Text> {
       else => "{n}."
     }
 
-    // Some lines have no stop or no space after their number, which comes and goes with their words.
+    // Some lines have no stop or no space after their number, which comes and goes with their
+    // words.
     lead = match line.kind {
       _ if line.words[0].size != 3 => "{label} "
       :main => "{n} On "

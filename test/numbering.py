@@ -24,8 +24,7 @@ class Paragraph:
 @functools.cache
 def label(line):
     """Returns the numbers that a line begins with, each with its span, and where its words begin."""
-    m = re.match(rf"(?:{MAIN}\.[— ]?)?{BRACKETED}(?:[— ]?{BRACKETED})*(?=[A-Za-z“‘\"])", line)
-    m = m or re.match(rf"(?:{MAIN}\.|\d+(?:\.\d+)+|{BRACKETED})(?:[— ]?{BRACKETED})*(?: +|$)", line)
+    m = re.match(rf"(?:{MAIN}\.|\d+(?:\.\d+)+|{BRACKETED})(?:[— ]?{BRACKETED})*(?: +|$|(?<=\))(?=[A-Za-z“‘\"]))", line)
     m = m or re.match(rf"\d+[A-Z]* +(?=[A-Z])(?!(?:{MONTHS})\b)", line)
     found = re.finditer(f"{BRACKETED}|{MAIN}", m[0] if m else "")
     return [(number[0], number.span()) for number in found], m.end() if m else 0

@@ -66,7 +66,7 @@ def edited(rng, original, edits):
         kind = rng.random()
         if kind < 0.5:
             line = rng.choice([one.words, one.closing or one.words, one.formula or one.words, *one.definitions])
-            start = rng.randrange(len(line))
+            start = rng.choice([0, rng.randrange(len(line))])  # The first word can decide how a number is read.
             line[start:start + rng.randint(0, min(2, len(line) - 1))] = words(rng, 0, 2)
         elif kind < 0.6:
             old, new, share = rng.choice(WORDS), rng.choice(WORDS), rng.choice([0.8, 1])
@@ -143,7 +143,7 @@ def number(style, parent, n):
 def numbered(own, line, is_terse):
     if is_terse and own.endswith(")") and (line[0].isalpha() or line[0] in "“\""):
         return own + line
-    if is_terse and own.endswith(".") and line[0].isalpha():
+    if is_terse and own.endswith(".") and line[0].isalpha() and not line.startswith("may"):  # "1 May" is a date.
         return f"{own[:-1]} {line[0].upper()}{line[1:]}"
     return f"{own} {line}"
 
