@@ -17,6 +17,7 @@ const escape = "\x1b"
 const ctrl_f = "\x06"
 const ctrl_p = "\x10"
 const ctrl_z = "\x1a"
+const page_up = "\x1b[5~"
 const page_down = "\x1b[6~"
 
 type Desk { state: App, session: ui.Session }
@@ -115,6 +116,32 @@ test "selecting an instruction goes to its paragraph" {
   _ = at.press("\t{up}")
   expect at.state.draft.cursor().0 == 0
   expect at.press("\r").contains("Phrasings of instruction 1")
+}
+
+// Opens a draft, with the focus on its instructions.
+fn desk_with_draft(original: [Text], edited: [Text], size: (Int, Int)) -> Desk {
+  var opened = Desk { state: App.new(original, edited), session: ui.Session.new(size) }
+  _ = opened.frame()
+  _ = opened.press("\t")
+  opened
+}
+
+// Returns what the instructions' pane shows after these keys, or the phrasings if they're open.
+fn Desk.read_after(edit self, keys: Str) -> Text {
+  screen = @press(keys)
+  if @state.dialog is not none { return screen }
+  screen.lines().map(row => Text(row.cut_text("││").1 else "")).join("\n")
+}
+
+test "Page Down and Page Up go through an instruction that's taller than its pane" {
+  items = List.filled_by(40, n => "({n + 1}) a dog;")
+  var at = desk_with_draft(sample, sample + ["5. Bring—"] + items, (80, 24))
+  before = at.instructions()
+  expect before.size == 1 and not at.read_after(each("", ctrl_p)).contains("(40) a dog")
+  expect at.read_after(page_down.repeat(2)).contains("(40) a dog")
+  expect at.read_after(page_up.repeat(2)).contains("After paragraph 4, insert—")
+  _ = at.press(page_down.repeat(4))
+  expect not at.press(escape).contains("Phrasings") and at.instructions() == before
 }
 
 test "Ctrl-Z undoes an edit from the instructions' pane too" {
