@@ -1,4 +1,6 @@
 // A Session runs the view with no terminal.
+import random
+import ./app { Dialog }
 import ./lines
 import ./schedule
 
@@ -142,6 +144,75 @@ test "Page Down and Page Up go through an instruction that's taller than its pan
   expect at.read_after(page_up.repeat(2)).contains("After paragraph 4, insert—")
   _ = at.press(page_down.repeat(4))
   expect not at.press(escape).contains("Phrasings") and at.instructions() == before
+}
+
+// Returns a regulation and a draft whose instructions are of many heights. Each word that they add
+// has a tag of its own, such as "#7#".
+fn tagged_texts(edit rng: random.Rng) -> (List<Text>, List<Text>) {
+  gaps = [" ", " ", " ", " ", "\t", "   ", " 犬犬 ", " \u{1}\u{1} ", "\u{2028}"]
+  var original = List<Text>(), edited = List<Text>(), tags = 0
+  for n in 1..=1 + rng.below(8) {
+    rule = "{n}. Rule {n} binds the keeper"
+    original.push(rule)
+
+    // An instruction is tall for having many lines, or for one long one.
+    (items, words) = [(0, 1), (0, 1), (0, 1), (0, 60), (3, 5), (25, 1)][rng.below(6)]
+    for item in 0..=items {
+      var line = if item == 0 { rule } else { "({item})" }
+      for _ in 0..words {
+        line.add("{if line.ends_with("#") { gaps[rng.below(gaps.size)] } else { " " }}#{tags}#")
+        tags += 1
+      }
+
+      edited.push(line)
+    }
+  }
+
+  (original, edited)
+}
+
+fn tags_in(text: Str) -> Set<Text> {
+  Set.of(text.split('#').filter_map(part => part.to_int().map(n => "#{n}#")))
+}
+
+// Presses a key until it does nothing more, and returns each screen with the dialog that was open.
+fn Desk.read_through(edit self, key: Str) -> List<(Text, Dialog?)> {
+  var screens = List<(Text, Dialog?)>(), selected = @state.selected
+  loop {
+    screen = (@read_after(""), @state.dialog)
+    if screens.last() == screen and @state.selected == selected { return screens }
+    screens.push(screen)
+    selected = @state.selected
+    _ = @press(key)
+  }
+}
+
+test "paging shows every word of every instruction, down and then up" (seed: u64) {
+  var rng = random.new(seed)
+  (original, edited) = tagged_texts(edit rng)
+  var at = desk_with_draft(original, edited, (60 + rng.below(60), 6 + rng.below(20)))
+  for key in [page_down, page_up] {
+    expect tags_in(at.read_through(key).map(screen => screen.0).join("\n"))
+      == tags_in(edited.join(" "))
+  }
+}
+
+test "paging shows every word of every phrasing while it's selected" (seed: u64) {
+  var rng = random.new(seed)
+  (original, edited) = tagged_texts(edit rng)
+  var at = desk_with_draft(original, edited, (60 + rng.below(60), 8 + rng.below(20)))
+  _ = at.press("{down.repeat(rng.below(8))}{ctrl_p}")
+  (before, offers) = (at.instructions(), copy at.state.selected_entry()?.offers else [])
+  for key in [page_down, page_up] {
+    for dialog, screens in at.read_through(key).group_by(screen => screen.1) {
+      some(:phrasings(selected)) = dialog else panic("the phrasings are still open")
+      shown = screens.map(screen => screen.0).join("\n")
+      expect tags_in(shown).has_all(tags_in(offers[selected].label))
+    }
+  }
+
+  _ = at.press(escape)
+  expect at.instructions() == before
 }
 
 test "Ctrl-Z undoes an edit from the instructions' pane too" {
