@@ -43,6 +43,7 @@ same as the regulation's, or if it has no tie yet.
 | Ctrl-E | Exports the instructions, and saves the draft |
 | Ctrl-S | Saves the draft |
 | Tab | Changes pane. Among the instructions, Up and Down select one, and Enter offers its phrasings |
+| Page Down, Page Up | Go through the text, the instructions or the phrasings, and every line of a tall one |
 | Ctrl-F | Finds the next match |
 | Ctrl-Z, Ctrl-R | Undo and redo |
 | Ctrl-K, Ctrl-U, Ctrl-W, Ctrl-Y | Cut to the line's end, to its start or one word back, and put back what was cut |
@@ -122,5 +123,5 @@ which holds up the screen for a second or two if there are more than a thousand 
 | align, pairing, edits, plan | What changed, and whether to say it piecemeal or whole |
 | phrasing, repeats, choices, compose, tangles | Finding, combining and ordering the instructions |
 | schedule | The check that every list must pass |
-| draft, page, app, view | The editor and the screen |
+| draft, page, pager, app, view | The editor and the screen |
 | tie, store, main | Files and the terminal |

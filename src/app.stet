@@ -3,6 +3,7 @@ import ./choices { Choices }
 import ./compose
 import ./draft { Draft }
 import ./page { Page }
+import ./pager { Scroll }
 import ./schedule { Entry, Schedule }
 
 pub const failed_check = "The instructions failed their check, which is a bug in this program."
@@ -16,6 +17,8 @@ pub data Request { exports: Bool = false, quits: Bool = false }
 pub type App {
   pub draft: Draft,
   pub page: Page = Page.new(),
+  pub instructions_scroll: Scroll = Scroll {},
+  pub phrasings_scroll: Scroll = Scroll {},
   pub dialog: Dialog? = none,
   pub notice: Notice? = none,
   pub sought: Text = "",
@@ -93,6 +96,7 @@ pub fn App.open_phrasings(edit self) {
   entry = @selected_entry() else return
   current = entry.offers.find_where(offer => offer.label == entry.text())
   @dialog = :phrasings(current else panic("an instruction's own wording is on offer"))
+  @phrasings_scroll = Scroll {}
 }
 
 pub fn App.take_offer(edit self, index: Size) {

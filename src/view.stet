@@ -2,6 +2,7 @@
 import extra/term_ui as ui
 import extra/tui { Event, Run, Style }
 import ./app { App, Request }
+import ./pager { Item, Line }
 
 const rows_per_wheel_turn = 3
 const typing_pause = 80ms
@@ -150,11 +151,16 @@ fn instruction_pane(edit state: App) {
   }
 
   number_width = "{entries.size}.".size
-  selected = ui.list("instructions", entries.size, state.selected, index => ui.row(gap: 1, () => {
-    ui.label("{index + 1}.", style: faint, align: :right, width: :fixed(number_width))
-    instruction_text(entries[index].text())
-  }))
+  var scroll = state.instructions_scroll
+  selected = pager.list("instructions", entries.size, state.selected, edit scroll, index => {
+    Item {
+      marker: Run { text: "{index + 1}.", style: faint },
+      marker_width: number_width,
+      lines: styled(entries[index].text()),
+    }
+  })
 
+  state.instructions_scroll = scroll
   if selected != state.selected { state.select(selected) }
   if ui.is_pressed(:enter) { state.open_phrasings() }
   if ui.is_pressed(:escape) { ui.focus("text") }
@@ -168,10 +174,10 @@ fn phrasings_dialog(edit state: App, selected: Size) {
     width: :percent(94),
     height: :percent(84),
     () => {
-      now = ui.list("offers", offers.size, selected, index => ui.row(gap: 1, () => {
-        ui.label(if offers[index].choice is :wording(_, _) { "•" } else { "→" }, width: :fixed(1))
-        instruction_text(offers[index].label)
-      }))
+      now = pager.list("offers", offers.size, selected, edit state.phrasings_scroll, index => {
+        marker = Run { text: if offers[index].choice is :wording(_, _) { "•" } else { "→" } }
+        Item { marker, lines: styled(offers[index].label) }
+      })
 
       if now != selected { state.dialog = :phrasings(now) }
       if ui.is_pressed(:enter, help: "use this") { state.take_offer(now) }
@@ -181,14 +187,12 @@ fn phrasings_dialog(edit state: App, selected: Size) {
   )
 }
 
-// Shows an instruction with the regulation's words in color.
-fn instruction_text(english: Str) {
+// Returns an instruction's lines, with the regulation's words in color.
+fn styled(english: Str) -> List<Line> {
   lines = english.split('\n').list()
-  ui.column(width: :fill, () => {
-    ui.styled_text(with_quotations_picked_out(lines[0]))
-    for line in lines[1..] {
-      ui.column(padding: (2, 0), () => ui.text(line.trim_start(), style: quoted_style))
-    }
+  [Line { runs: with_quotations_picked_out(lines[0]) }] + lines[1..].map(line => Line {
+    padding: 2,
+    runs: [Run { text: line.trim_start(), style: quoted_style }],
   })
 }
 
