@@ -1,10 +1,12 @@
 # Notes
 
 ## Open questions about the spec
-- **Should "(2)£15", "(a)28 days", "4.The fee" and "4 (1) The fee" be read as numbered?** They aren't, since
-  the ticket's rules don't reach them. So such a line is taken for part of the paragraph above, and goes with it.
-- **Is a closing line such as "Provided that it sits; and" a proviso?** It ends in a word, so it stands alone,
-  as does one that ends in a closing quotation mark or bracket. Any proviso after it is then in no paragraph.
+- **Do the words of an omitted paragraph "go" from its schedule?** They're taken to, so omitting most of a
+  schedule replaces it. Within a paragraph, omitted items still don't count.
+- **Does a number that's doubled in a definition excuse the body or the schedule around it?** It's taken not to,
+  nor the other way round, since each has its own numbers.
+- **Are "SCHEDULE A" and "SCHEDULE II" numbered?** They aren't, since the ticket's numbers are like 2 and 2A. So
+  they're "the Schedule", or "the second unnumbered Schedule".
 
 ## Rules that must always hold
 1. Applying my instructions in order to the original gives exactly the text that I edited,
@@ -14,27 +16,43 @@
 3. An instruction says "wherever it occurs" only if I changed every occurrence that it covers.
 4. What I export is the list for the text as it is now, and never an out-of-date one.
 5. The original regulation is never written to, and my edits aren't lost unless I discard them.
-6. If the numbers rise through both texts, with none used twice, no two paragraphs share a number
-   after any instruction, at any depth and whichever phrasings I chose.
+6. Where the numbers rise through both texts, with none used twice, no instruction leaves two schedules
+   with one number, or two paragraphs with one number in the same body, schedule or definition. That's
+   at any depth and whichever phrasings I chose. A number that I double excuses doubling only there.
 7. I'm never shown a list for a draft that's tied to a different text, unless I ask for it, or the
    draft's text is the same as the regulation's.
+8. An instruction never alters or counts a line of a schedule that it doesn't name, unless it says
+   "Throughout the regulation".
 
 ## Other rules
 - A paragraph includes its sub-paragraphs, for counting occurrences, omitting, replacing and
-  inserting after it. Its first line alone is "the number and opening words of" it.
-- An unnumbered line is cited by its first words. It belongs to the paragraph above, or to that one's parent
-  if it comes straight after a finished sub-paragraph: one that ends in a stop, a comma, a semicolon,
-  "; and" or "; or".
+  inserting after it. Its first line alone is "the number and opening words of" it. So is a schedule's, and
+  a definition's is "the opening words of" it.
+- An unnumbered line belongs to the paragraph above, or to that one's parent if it comes straight after a
+  finished sub-paragraph: one that ends as a proviso may, but not in a dash or a colon.
 - So does a proviso or a formula, which README.md says how to know. Any other line that begins with a capital
   stands alone, as a heading does, unless the paragraph's numbering goes on after it. That's when the next
   number is a new item in an open list, a decimal such as 4.2, or the start of a list in an unfinished
   sentence. A sub-heading, which follows a finished line and has no punctuation at its end, is then beside
   that next item.
 - A proviso's own (a) is its paragraph's (a), so it's cited by count if the paragraph has another.
-- A line that begins with a quotation mark is a definition. Unless a dash or a colon introduces it, it goes
-  with the definitions before it, and not in the last one's list.
-- Paragraphs with the same number, as in a schedule, are cited as "the second paragraph numbered 1".
-  An (a) that's in no paragraph is counted among all the (a)s, such as 2(a).
+- A term's quotation marks may be single or double, and curly or straight. It's always cited in “ and ”.
+- Unless a dash or a colon introduces it, a definition goes with the definitions before it. It's inside the
+  last one only if a later line of that one introduces it, or that one's list goes on after it.
+- A definition has more lines only if its first is unfinished. They run to the next definition, heading or
+  item of a list outside it. An item that could be in a list inside or outside goes with the one that it
+  follows more closely. If that's a tie, it's outside only after a stop.
+- Things that share a name are cited as "the second paragraph numbered 1", "the second Schedule numbered 2",
+  "the second definition of “dog”" or "the second heading “Fees”". A definition is counted through all of the
+  paragraph that's cited with it. An (a) that's in no paragraph is counted among all the (a)s of its body,
+  schedule or definition, such as 2(a).
+- An unnumbered line that's neither a definition nor a heading is cited by its first words when it's omitted,
+  replaced or used to place an insertion, or is in no paragraph. So is a heading that can't be quoted.
+- A list of citations has the body's last, so that "of Schedule 2" can't be taken to cover them.
+- A schedule can gain or lose its number, as in "Renumber the Schedule as Schedule 1".
+- A schedule is replaced only when more than half of its words go, however many changes it has. Words that
+  are omitted, or changed in other lines too, count.
+- Lines are never added to a schedule by "Before" the next one.
 - (i), (v) and (x) are letters if (j), (w) or (y) comes next. They're numerals if a later numeral does,
   or if the letters then go on from where they were. Otherwise they're numerals where a dash or a colon
   begins a list under a letter, and (v) and (x) go with the list that they follow on from.
@@ -58,15 +76,17 @@
 - A change of words comes after the changes just below it, if it drops the dash that introduces them or
   would alter how the next line nests. Items are omitted in an order that leaves the rest their numbers,
   where there is one.
-- The numbers rise if neither text uses a full number such as 4(1)(a) twice, and the unbracketed numbers that
-  both texts have come in the same order.
+- The numbers of the body, a schedule or a definition rise if neither text uses a full number such as 4(1)(a)
+  twice there, and the unbracketed numbers that both have there come in the same order. The schedules' own
+  numbers are judged in the same way.
 - Where the numbers rise, a change of words that would still double one, by changing how the lines nest, is
   made by replacing its line.
 - Where the numbers rise and changes wait for one another, as when an item moves to the next list or
   two letters are swapped, the paragraphs around them are replaced together, whatever was chosen for
-  their parts. If no paragraph is around them, the whole text is.
+  their parts. If no paragraph is around them, their schedule or the body is, or failing that the whole text.
 - The editor doesn't renumber paragraphs or mend cross-references. It reports what the drafter typed.
-- A moved paragraph is omitted and inserted again.
+- A moved paragraph is omitted and inserted again. So are those that change schedules when one is split or
+  two are joined.
 - A chosen phrasing lasts while it still fits the text, until the program ends. It isn't saved with
   the draft.
 - With no changes, the export says "No amendments."
