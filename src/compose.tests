@@ -81,6 +81,25 @@ test "a number with no stop is read before a capital, unless it's a date" {
   expect said(original, original.replace("4 Fees", "4A Fees")) == ["Renumber paragraph 4 as 4A."]
 }
 
+test "numbers are read before figures and sums, and provisos may be linked or quoted" {
+  last = "5.The council keeps the fee."
+  original = """
+    4 (1) The fee is—
+    (a)£15 for a dog;
+    (b)28 pence for a tag.
+    Provided that a guide dog is exempt; and
+    Provided that its tag says “Guide dog.”
+    {last}
+    """
+  edited = original.replace("£15", "£20").replace("28", "30").replace("keeps", "holds")
+  expect said(original, edited) == [
+    "In paragraph 4(1)(a), for “£15”, substitute “£20”.",
+    "In paragraph 4(1)(b), for “28”, substitute “30”.",
+    "In paragraph 5, for “keeps”, substitute “holds”.",
+  ]
+  expect said(original, last) == ["Omit paragraph 4."]
+}
+
 test "the numerals that are left are still cited in their own list" {
   items = ["i", "ii", "iii", "iv", "v", "vi", "vii"].map(numeral => "({numeral}) for {numeral};")
   head = "1. Bring—\n(a) a lead—\n"
@@ -556,7 +575,9 @@ test "the instructions give the edited text, whatever its characters" (a: Text, 
 
 // Whether a number is read can depend on the words after it, which may be amended first.
 test "any way of beginning a line can be changed to any other" {
-  numbers = ["4 ", "5 ", "4. ", "4.2 ", "(a)", "(b)", "(b) ", "4.—(1)", "4.—(2)", ""]
+  numbers = [
+    "4 ", "5 ", "4. ", "4.2 ", "(a)", "(b)", "(b) ", "4.—(1)", "4.—(2)", "4.", "4 (1) ", "",
+  ]
   words = ["Fees", "fees", "May", "“fees”", "15", "(c) fees"]
   texts = numbers.flat_map(number => words.map(word => {
     lines.of("3. Sit.\n{number}{word} are due to the council each year.\n6. Stay.")

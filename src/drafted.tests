@@ -25,9 +25,21 @@ const numerals: List<Text> = [
 // What word processors and web pages put after a number.
 const gaps: List<Text> = [" ", " ", "  ", "\t", "\u{a0}", " \u{a0}", "\u{2003}", "\u{202f}"]
 
+const first_words: List<Text> = [
+  "",
+  "On ",
+  "“dog” in ",
+  "‘dog’ in ",
+  `"dog" in `,
+  "étant ",
+  "28 days of ",
+  "£15 for ",
+]
+
 const provisos: List<List<Text>> = [
   ["Provided that it sits."],
   ["Provided that it sits;", "Except on Sundays,", "and holidays."],
+  ["Provided that it sits; and", "Provided that it says “Woof.”"],
   ["The fee is:", "A × B"],
   ["It's due on—", "1 April 2027, or", "30 days later."],
   ["The fee is—", "A × B", "where A is the rate."],
@@ -84,9 +96,9 @@ fn Drafted.add_item(
   // A bracketed number needs no space after it, and a main one no stop if a capital follows.
   lead = match style {
     _ if rng.below(3) > 0 => "{label}{gap}"
-    :main => "{name}{gap}{["On", "Mayors in", "Étant"][rng.below(3)]} "
+    :main => "{name}{if rng.below(3) == 0 { "." } else { gap }}{["On", "Mayors in", "Étant"][rng.below(3)]} "
     :decimal => "{label}{gap}"
-    else => "{label}{["", "On ", "“dog” in ", "‘dog’ in ", `"dog" in `, "étant "][rng.below(6)]}"
+    else => "{label}{first_words[rng.below(first_words.size)]}"
   }
 
   index = @meant.size
@@ -106,8 +118,15 @@ fn Drafted.add_item(
     @lines.push("{lead}in this paragraph—")
     @add_definitions(inner, full, edit rng)
   } else if inner[0] is not :decimal | :doubled and rng.below(4) == 0 {
-    dash = if style is :main { "—" } else { "" }
-    @add_list(inner, full, "{label}{dash}{if rng.below(2) == 0 { gap } else { "" }}", edit rng)
+    first = if style is not :main {
+      label
+    } else if rng.below(3) == 0 {
+      Text(name)
+    } else {
+      "{label}—"
+    }
+
+    @add_list(inner, full, "{first}{if rng.below(2) == 0 { gap } else { "" }}", edit rng)
   } else {
     @lines.push("{lead}a list{["—", ":"][rng.below(2)]}")
     if rng.below(6) == 0 { @lines.extend(["A × B", "where—"]) }

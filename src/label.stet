@@ -36,6 +36,7 @@ pub fn of(line: Str) -> Label {
   is_set_off = words_start > end
     or end == line.size
     or last.text(line).starts_with("(") and begins_word(line[end..])
+    or line[..end].ends_with(".") and begins_with_capital(line[end..])
   if is_set_off { Label { marks, words_start } } else { Label {} }
 }
 
@@ -68,25 +69,33 @@ pub fn stem(letters: Str) -> Str {
   if letters.size < 2 or is_roman(letters) { letters } else { letters[..letters.size - 1] }
 }
 
-// Reads "4.", "4A)", "4.2" or the "4" of "4 Fees", and returns where that ends too.
+// Reads "4.", "4A)", "4.2" or the "4" of "4 Fees" or "4 (1)", and returns where that ends too.
 fn main_number(line: Str) -> (Mark, Size)? {
   var end = try figure_end(line, 0)
   first_end = end
   while line.get(end) == '.' and figure_end(line, end + 1) is some(next) { end = next }
   mark = Mark { start: 0, end }
   if line.get(end) is some('.' | ')') { return (mark, end + 1) }
-  if end > first_end or begins_title(line[skip_spaces(line, end)..]) { (mark, end) } else { none }
+  is_number = end > first_end
+    or begins_title(line[skip_spaces(line, end)..])
+    or bracketed_number(line, skip_spaces(line, end)) is not none
+  if is_number { (mark, end) } else { none }
 }
 
 // A bare figure before any other words, as in "30 days later" or "1 April 2027", is one of them.
 fn begins_title(words: Str) -> Bool {
   word = unicode.split_prefix_where(words, unicode.is_letter).0
-  word.first_chars(1).chars.any(unicode.is_upper) and not months.has(word.lower_ascii())
+  begins_with_capital(word) and not months.has(word.lower_ascii())
 }
 
+fn begins_with_capital(words: Str) -> Bool { words.first_chars(1).chars.any(unicode.is_upper) }
+
 fn begins_word(words: Str) -> Bool {
-  words.first_chars(1).chars
-    .any(first => unicode.is_letter(first) or first is '“' | '‘' | '"' | '\'')
+  words.first_chars(1).chars.any(first => {
+    unicode.is_letter(first)
+      or first is '0'..='9' | '“' | '‘' | '"' | '\''
+      or unicode.category(first) is :currency_symbol
+  })
 }
 
 // Reads "(1)", "(1A)", "(a)", "(aa)", "(viii)", "(iia)" or "(A)", but not a word in brackets.

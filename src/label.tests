@@ -16,8 +16,9 @@ test "reads the usual ways of numbering a paragraph" {
   expect parts("4.") == "4|"
 }
 
-test "a bracketed number needs no space before a letter or a quotation" {
-  words = each("the", "The", "été", "“dog”", "‘dog’", `"dog"`, "'dog'")
+test "a bracketed number needs no space before a letter, a figure, a sum or a quotation" {
+  words =
+    each("the", "The", "été", "“dog”", "‘dog’", `"dog"`, "'dog'", "28 days", "£15", "€5", "$5")
   expect parts("(a){words}") == "(a)|{words}"
   expect parts("4.—(1){words}") == "4 (1)|{words}"
 }
@@ -26,6 +27,18 @@ test "a main number needs no stop before a capital" {
   (gap, words) = (each(" ", "  ", "\t", "\u{a0}"), each("Fees", "A dog", "Mayors", "Été", "FEES"))
   expect parts("4{gap}{words}") == "4|{words}"
   expect parts("4A{gap}{words}") == "4A|{words}"
+}
+
+test "a number and a stop need no space before a capital" {
+  words = each("The fee", "A dog", "Été", "May be")
+  expect parts("4.{words}") == "4|{words}"
+  expect parts("4.2.{words}") == "4.2|{words}"
+}
+
+test "a main number needs no stop before a bracketed one" {
+  gap = each("", " ", "\t", "\u{a0}")
+  expect parts("4{gap}(1) The fee") == "4 (1)|The fee"
+  expect parts("4A{gap}(a)28 days") == "4A (a)|28 days"
 }
 
 test "a date isn't a paragraph" {
@@ -38,12 +51,13 @@ test "a date isn't a paragraph" {
 }
 
 test "leaves alone what only looks like a number" {
-  for line in ["30 days later", "(see below) a dog", "4.A dog", "()", "(", ""] {
+  for line in ["30 days later", "(see below) a dog", "4.a dog", "()", "(", ""] {
     expect parts(line) == "|{line}"
   }
 
   for line in [
-    "4", "4Fees", "4Été", "4 “Fees”", "4 (1) A", "4.2a", "4)A", "(a), or", "(a)5", "(a)”",
+    "4", "4Fees", "4Été", "4 “Fees”", "4 (1), or", "4 (or more)", "4.2a", "4)A", "(a), or", "(a)%",
+    "(a)”",
   ] {
     expect parts(line) == "|{line}"
   }

@@ -25,9 +25,9 @@ type Neighbours { letter: Str?, numeral: Str?, next: Str?, begins_list: Bool, be
 // A heading begins with a capital, and a definition with a quotation mark.
 type Beginning = capital | quotation | other
 
-// How a line ends says whether what follows is part of it. One that `links` ends in "; and" or ";
-// or".
-type Ending = introduces | closes | links | runs_on
+// How a line ends says whether what follows is part of it. One that `closes` ends in a comma, a
+// semicolon, "; and" or "; or".
+type Ending = introduces | stops | closes | runs_on
 
 // All that the outline needs to know of a line. `label` is its numbers, which `marks` pick out.
 pub type Shape { label: Text, marks: List<Mark>, beginning: Beginning, ending: Ending }
@@ -46,13 +46,11 @@ fn Shape.number(self, position: Size) -> Str { @marks[position].text(@label) }
 
 fn Shape.looks_like_heading(self) -> Bool { @beginning is :capital and @ending is :runs_on }
 
-fn Shape.is_finished(self) -> Bool { @ending is :closes | :links }
+fn Shape.is_finished(self) -> Bool { @ending is :stops | :closes }
 
 // A proviso or a formula begins with a capital too, but ends in punctuation or is introduced.
 fn may_stand_alone(lines: [Shape], at: Size) -> Bool {
-  lines[at].beginning is :capital
-    and lines[at].ending is not :closes | :introduces
-    and lines.get(at - 1)?.ending != :introduces
+  lines[at].looks_like_heading() and lines.get(at - 1)?.ending != :introduces
 }
 
 // A numbered paragraph that later lines may still belong to, and its position in the outline.
@@ -369,11 +367,14 @@ fn beginning(line: Str) -> Beginning {
 pub fn introduces(line: Str) -> Bool { ending(line) is :introduces }
 
 fn ending(line: Str) -> Ending {
-  if line.ends_with("; and") or line.ends_with("; or") { return :links }
+  if line.ends_with("; and") or line.ends_with("; or") { return :closes }
+  if unicode.split_suffix_where(line, is_closing_mark).0.ends_with(".") { return :stops }
   var rest = line
   match rest.next_back() {
     some('—' | '–' | '-' | ':') => :introduces
-    some('.' | ',' | ';') => :closes
+    some(',' | ';') => :closes
     else => :runs_on
   }
 }
+
+fn is_closing_mark(char: Char) -> Bool { char is '”' | '’' | '"' | '\'' | ')' | ']' }

@@ -87,8 +87,11 @@ test "definitions and closing words belong to the paragraph above, and headings 
 }
 
 test "a line with a capital is a proviso or a formula by how it ends, or how the last one does" {
-  mark = each(".", ",", ";", ":", "—", "–", "-", "", "?", ".”", "; and")
-  is_part = mark.char_count() == 1 and mark != "?"
+  (mark, is_part) = each(
+    (each(".", ",", ";", ":", "—", "–", "-", "; and", "; or"), true),
+    (each(".”", ".’”", `."`, ".'", ".)", ".”]"), true),
+    (each("", "?", "”", ")", " and"), false),
+  )
   expect summary(["1. x.", "Provided{mark}"]) == if is_part { "1:2 -:1" } else { "1:1 -:1" }
   is_led_in = mark is ":" | "—" | "–" | "-"
   expect summary(["1. x{mark}", "A × B"]) == if is_led_in { "1:2 -:1" } else { "1:1 -:1" }
