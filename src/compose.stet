@@ -7,7 +7,7 @@ import ./label
 import ./outline
 import ./phrasing
 import ./plan { Passage, Span }
-import ./regulation { Name, Regulation, Splice }
+import ./regulation { Regulation, Splice }
 import ./repeats { Repeat }
 import ./schedule { Entry, Schedule }
 import ./tangles
@@ -152,12 +152,9 @@ fn Composer.is_first_number_taken(self, index: Size) -> Bool {
 
   @edited.started_by(after.start).any(started => {
     number = @edited.paragraphs[started].number else return false
-    name: Name = :number(number.full)
-    elsewhere = @text.all_named(name).count(other => {
-      not (start <= @text.paragraphs[other].start < start + @sizes[index])
-    })
-
-    elsewhere >= @edited.all_named(name).size
+    elsewhere =
+      @text.lines_numbered(number).count(line => not (start <= line < start + @sizes[index]))
+    elsewhere >= @edited.lines_numbered(number).size
   })
 }
 

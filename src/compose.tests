@@ -380,16 +380,55 @@ test "the whole text is replaced if swapped letters are in no paragraph" {
     == ["Omit paragraph (a).", "For paragraph (b), substitute— / (b) a lead; / (a) a bowl."]
 }
 
-test "a schedule that starts again at 1 is cited by count" {
-  original = "{fees}\nSCHEDULE\n1. A copy of a licence costs £5 in all cases."
+test "a part that starts again at 1 is cited by count" {
+  original = "{fees}\nPART 2\n1. A copy of a licence costs £5 in all cases."
   expect said(original, original.replace("£5", "£6"))
     == ["In the second paragraph numbered 1, for “£5”, substitute “£6”."]
 }
 
 test "an item that's in no paragraph is counted among all that have its letter" {
-  original = "{list}\nSCHEDULE\n(a) the name of the keeper."
+  original = "{list}\nANNEX\n(a) the name of the keeper."
   expect said(original, original.replace("keeper", "owner"))
     == ["In the second paragraph numbered (a), for “keeper”, substitute “owner”."]
+}
+
+const trading_body = """
+  1. A trader must pay the fees in Schedule 1.
+  2. Schedule 2 applies to every trader.
+
+  """
+
+const trading_fees = """
+  SCHEDULE 1
+  Fees
+  1. The fee for a licence is £40.
+  2. The fee for a renewal is £25.
+  3. The fee for a copy is £5.
+
+  """
+
+const trading_conditions = """
+  SCHEDULE 2 Conditions
+  1. A trader must keep the pitch clean.
+  2. A trader must not sell after dark.
+
+  """
+
+const trading = trading_body + trading_fees + trading_conditions
+
+test "a paragraph is cited with its schedule, and without one is in the body" {
+  edited = trading.replace("pay", "send").replace("£40", "£45").replace("dark", "dusk")
+  expect said(trading, edited) == [
+    "In paragraph 1, for “pay”, substitute “send”.",
+    "In paragraph 1 of Schedule 1, for “£40”, substitute “£45”.",
+    "In paragraph 2 of Schedule 2, for “dark”, substitute “dusk”.",
+  ]
+}
+
+test "a schedule's number isn't among its words" {
+  original = "SCHEDULE 2 Fees for class 2 dogs"
+  expect said(original, original.replace("class 2", "class 3"))
+    == ["In Schedule 2, for “2”, substitute “3”."]
 }
 
 test "two numbers can be swapped" {

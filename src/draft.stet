@@ -91,7 +91,7 @@ pub fn Draft.handle(edit self, event: Event) -> Bool {
 }
 
 fn typed_lines(text: Str, original: [Text], edited: [Text]) -> List<TypedLine> {
-  depths = outline.depths(outline.of(edited))
+  depths = outline.indents(outline.of(edited))
   var sources = List<(Source, Bool)>(), follows_omission = false
   for row in align.rows(original, edited) {
     if row.after is some(now) {

@@ -327,9 +327,11 @@ fn words_added(text: Regulation, citation: Citation, side: Side, words: Str) -> 
 
 fn renumbered(text: Regulation, citation: Citation, new_number: Str) -> Splice {
   paragraph = text.find(citation)
-  mark = paragraph.number?.mark else fail Refusal.not_numbered
   line = text.lines[paragraph.start]
-  one_line(paragraph.start, "{line[..mark.start]}{new_number}{line[mark.end..]}")
+
+  // A schedule that has no number can be given one.
+  mark = paragraph.number?.mark else label.of(line).marks.first() else fail Refusal.not_numbered
+  one_line(paragraph.start, label.renumbered(line, mark, new_number))
 }
 
 fn spaced_before(inserted: Str, existing: Str) -> Text {

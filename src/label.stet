@@ -1,4 +1,5 @@
-// The numbers at the start of a line, such as "4.", "4A.—(1)", "4.2", "(a)" or the "4" of "4 Fees".
+// The numbers at the start of a line, such as "4.", "4A.—(1)", "4.2", "(a)", the "4" of "4 Fees" or
+// "SCHEDULE 2".
 import unicode
 
 const digits = ascii_set_where(c => c is '0'..='9')
@@ -14,12 +15,17 @@ const months: List<Text> = [
 // Where one number is in its line. It takes in brackets, as in "(a)", but not the stop in "4.".
 pub data Mark { start: Size, end: Size }
 
-// `words_start` is where the line's own words begin, after its numbers.
-pub data Label { marks: List<Mark> = [], words_start: Size = 0 }
+// `words_start` is where the line's own words begin, after its numbers. A schedule has one mark,
+// which is empty if it has no number.
+pub data Label { marks: List<Mark> = [], words_start: Size = 0, is_schedule: Bool = false }
 
 pub fn Mark.text(self, line: Str) -> Str { line[@start..@end] }
 
 pub fn of(line: Str) -> Label {
+  if schedule_number(line) is some(mark) {
+    return Label { marks: [mark], words_start: skip_spaces(line, mark.end), is_schedule: true }
+  }
+
   var marks = List<Mark>(), end: Size = 0
   if main_number(line) is some((mark, after)) {
     marks.push(mark)
@@ -55,11 +61,19 @@ pub fn renumbering(before: Str, after: Str) -> (Size, Text)? {
   if text(reworded(before, after)) != text(before) { return none }
   for position, mark in olds {
     number = news[position].text(after)
-    renumbered = "{before[..mark.start]}{number}{text(before)[mark.end..]}"
-    if number != mark.text(before) and renumbered == text(after) { return (position, number) }
+    if number != mark.text(before) and renumbered(text(before), mark, number) == text(after) {
+      return (position, number)
+    }
   }
 
   none
+}
+
+// A schedule's number may come or go, and the space before it does so too.
+pub fn renumbered(line: Str, mark: Mark, number: Str) -> Text {
+  (head, tail) = (line[..mark.start], line[mark.end..])
+  if number.is_empty() { return "{unicode.trim(head)}{tail}" }
+  "{head}{if mark.start == mark.end { " " } else { "" }}{number}{tail}"
 }
 
 pub fn is_roman(letters: Str) -> Bool { letters.bytes.all(c => roman_digits.has(c)) }
@@ -69,14 +83,31 @@ pub fn stem(letters: Str) -> Str {
   if letters.size < 2 or is_roman(letters) { letters } else { letters[..letters.size - 1] }
 }
 
+// Returns none unless the line begins a schedule.
+fn schedule_number(line: Str) -> Mark? {
+  rest = try (line.strip_prefix("SCHEDULE") else line.strip_prefix("Schedule"))
+  word_end = line.size - rest.size
+  if not ends_word(line, word_end) { return none }
+  start = skip_spaces(line, word_end)
+  mark = if decimal_end(line, start) is some(end) and ends_word(line, end) {
+    Mark { start, end }
+  } else {
+    Mark { start: word_end, end: word_end }
+  }
+
+  if line.starts_with("SCHEDULE") or mark.end == line.size { mark } else { none }
+}
+
+fn ends_word(line: Str, at: Size) -> Bool {
+  not line[at..].first_chars(1).chars.any(next => unicode.is_letter(next) or next.is_digit())
+}
+
 // Reads "4.", "4A)", "4.2" or the "4" of "4 Fees" or "4 (1)", and returns where that ends too.
 fn main_number(line: Str) -> (Mark, Size)? {
-  var end = try figure_end(line, 0)
-  first_end = end
-  while line.get(end) == '.' and figure_end(line, end + 1) is some(next) { end = next }
+  end = try decimal_end(line, 0)
   mark = Mark { start: 0, end }
   if line.get(end) is some('.' | ')') { return (mark, end + 1) }
-  is_number = end > first_end
+  is_number = mark.text(line).has('.')
     or begins_title(line[skip_spaces(line, end)..])
     or bracketed_number(line, skip_spaces(line, end)) is not none
   if is_number { (mark, end) } else { none }
@@ -104,6 +135,12 @@ fn bracketed_number(line: Str, start: Size) -> Mark? {
   first = start + 1
   end = figure_end(line, first) else letters_end(line, first)
   if end > first and line.get(end) == ')' { Mark { start, end: end + 1 } } else { none }
+}
+
+fn decimal_end(line: Str, start: Size) -> Size? {
+  var end = try figure_end(line, start)
+  while line.get(end) == '.' and figure_end(line, end + 1) is some(next) { end = next }
+  end
 }
 
 fn figure_end(line: Str, start: Size) -> Size? {

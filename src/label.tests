@@ -65,6 +65,38 @@ test "leaves alone what only looks like a number" {
   for line in ["a) dog", "(zza) dog", "(zza)dog", "Article 4"] { expect parts(line) == "|{line}" }
 }
 
+test "a schedule begins with the word in capitals, or has only that and a number" {
+  for (line, expected) in [
+    ("SCHEDULE 2", "2|"),
+    ("SCHEDULE\u{a0}2A Fees", "2A|Fees"),
+    ("SCHEDULE 2: Fees", "2|: Fees"),
+    ("SCHEDULE OF FEES", "|OF FEES"),
+    ("SCHEDULE 2nd part", "|2nd part"),
+    ("Schedule 2A", "2A|"),
+    ("Schedule", "|"),
+  ] {
+    expect of(line).is_schedule and parts(line) == expected
+  }
+
+  for line in [
+    "SCHEDULES",
+    "Schedule 2 applies.",
+    "Schedule 2.",
+    "Schedule of fees",
+    "schedule 2",
+    "1. SCHEDULE",
+  ] {
+    expect not of(line).is_schedule
+  }
+}
+
+test "a schedule's number can change, come or go" {
+  expect renumbering("SCHEDULE 2 Fees", "SCHEDULE 3 Fees") == (0, "3")
+  expect renumbering("SCHEDULE Fees", "SCHEDULE 1 Fees") == (0, "1")
+  expect renumbering("Schedule 1", "Schedule") == (0, "")
+  expect renumbering("SCHEDULE 2", each("Schedule 3", "3.", "SCHEDULE 2")) is none
+}
+
 test "any line can be read" (line: Text) { expect of(line).words_start <= line.size }
 
 test "a renumbering changes one number and nothing else" {

@@ -3,11 +3,20 @@ import unicode
 import ./label { Mark }
 
 // A paragraph is the lines `start..end`, which take in its sub-paragraphs. Every line starts one,
-// and a line such as "4.—(1) …" starts two.
-pub data Paragraph { number: Number?, start: Size, end: Size, depth: Size }
+// and a line such as "4.—(1) …" starts two. A schedule is one too, with its paragraphs inside it.
+pub data Paragraph { number: Number?, start: Size, end: Size, depth: Size, kind: Kind = :other }
+
+pub type Kind = schedule(Title) | other
 
 // `full` is how it's cited, such as "4(1)(a)", and `mark` is where the "(a)" is in its line.
-pub data Number { full: Text, mark: Mark }
+pub data Number { full: Text, mark: Mark, home: Home }
+
+// What has its own numbers: a division, which is the body or a schedule, or the run of schedules.
+// It's known by name, so that it can be compared with the same one in another text.
+pub type Home = division(Title?) | schedules
+
+// A schedule's number, which may be empty, and how many earlier ones have that too.
+pub data Title { words: Text, twins: Size }
 
 // `doubled` letters, such as "(aa)", are the level below the numerals.
 type Series = main | figures | letters | roman | capitals | doubled
@@ -23,7 +32,7 @@ table Twofold | letter_before: Str | letter_after: Str | numeral_before: Str {
 type Neighbours { letter: Str?, numeral: Str?, next: Str?, begins_list: Bool, begins_line: Bool }
 
 // A heading begins with a capital, and a definition with a quotation mark.
-type Beginning = capital | quotation | other
+type Beginning = schedule | capital | quotation | other
 
 // How a line ends says whether what follows is part of it. One that `closes` ends in a comma, a
 // semicolon, "; and" or "; or".
@@ -37,12 +46,14 @@ pub fn Shape.of(line: Str) -> Shape {
   Shape {
     label: line[..found.words_start],
     marks: found.marks,
-    beginning: beginning(line),
+    beginning: if found.is_schedule { :schedule } else { beginning(line) },
     ending: ending(line),
   }
 }
 
 fn Shape.number(self, position: Size) -> Str { @marks[position].text(@label) }
+
+pub fn Shape.begins_schedule(self) -> Bool { @beginning is :schedule }
 
 fn Shape.looks_like_heading(self) -> Bool { @beginning is :capital and @ending is :runs_on }
 
@@ -65,17 +76,51 @@ fn Level.full(self, paragraphs: [Paragraph]) -> Str {
 pub fn of(lines: [Text]) -> List<Paragraph> { of_shapes(lines.map(line => Shape.of(line))) }
 
 pub fn of_shapes(lines: [Shape]) -> List<Paragraph> {
-  var paragraphs = List<Paragraph>(), open = List<Level>(), resumed: Size = 0
+  var paragraphs = List<Paragraph>(), titles = Map<Text, Size>(), end = division_end(lines, 0)
   paragraphs.reserve(lines.size)
-  for at, line in lines {
+  add_division(edit paragraphs, lines[..end], 0, none)
+  while end < lines.size {
+    start = end
+    end = division_end(lines, start + 1)
+    title = next_title(edit titles, lines[start].number(0))
+    number: Number? = if title.words.is_empty() {
+      none
+    } else {
+      Number { full: title.words, mark: lines[start].marks[0], home: :schedules }
+    }
+
+    paragraphs.push(Paragraph { number, start, end, depth: 0, kind: :schedule(title) })
+    add_division(edit paragraphs, lines[..end], start + 1, title)
+  }
+
+  paragraphs
+}
+
+// Returns where the next schedule begins, or else the end of the text.
+pub fn division_end(lines: [Shape], start: Size) -> Size {
+  start + (lines[start..].find_where(line => line.begins_schedule()) else return lines.size)
+}
+
+fn next_title(edit counts: Map<Text, Size>, words: Str) -> Title {
+  edit count = counts.get_or_insert(words, 0)
+  count += 1
+  Title { words, twins: count - 1 }
+}
+
+// Adds the paragraphs of the body or a schedule, which is the lines from `start` on.
+fn add_division(edit paragraphs: List<Paragraph>, lines: [Shape], start: Size, schedule: Title?) {
+  var open = List<Level>(), resumed: Size = 0
+  top: Size = if schedule is none { 0 } else { 1 }
+  for at in start..lines.size {
+    line = lines[at]
     if line.marks.is_empty() {
-      if at == 0 or not lines[at - 1].marks.is_empty() {
+      if at == start or not lines[at - 1].marks.is_empty() {
         resumed = depth_resumed(lines, at, open, paragraphs)
       }
 
       // A sub-heading stands between two items, whose lists stay open.
       if resumed > 0 and line.looks_like_heading() and lines[at - 1].is_finished() {
-        paragraphs.push(Paragraph { number: none, start: at, end: at + 1, depth: resumed })
+        paragraphs.push(Paragraph { number: none, start: at, end: at + 1, depth: top + resumed })
         continue
       }
 
@@ -85,7 +130,7 @@ pub fn of_shapes(lines: [Shape]) -> List<Paragraph> {
         level.has_definitions = true
       }
 
-      paragraphs.push(Paragraph { number: none, start: at, end: at + 1, depth: open.size })
+      paragraphs.push(Paragraph { number: none, start: at, end: at + 1, depth: top + open.size })
     }
 
     for position, mark in line.marks {
@@ -97,15 +142,28 @@ pub fn of_shapes(lines: [Shape]) -> List<Paragraph> {
         open.truncate(depth_of_numbered(own, series, open, paragraphs))
       }
 
-      number = Number { full: full_number(own, series, open, paragraphs), mark }
-      paragraphs.push(Paragraph { number, start: at, end: at + 1, depth: open.size })
+      number = Number {
+        full: full_number(own, series, open, paragraphs),
+        mark,
+        home: :division(schedule),
+      }
+
+      paragraphs.push(Paragraph { number, start: at, end: at + 1, depth: top + open.size })
       open.push(Level { series, index: paragraphs.size - 1 })
     }
 
     for level in open { paragraphs[level.index].end = at + 1 }
   }
+}
 
-  paragraphs
+pub fn Paragraph.is_schedule(self) -> Bool { @kind is :schedule(_) }
+
+// Returns the home of the numbers inside this, if it has its own.
+pub fn Paragraph.own_home(self) -> Home? {
+  match @kind {
+    :schedule(title) => :division(title)
+    :other => none
+  }
 }
 
 // No two paragraphs have the same full number.
@@ -224,6 +282,19 @@ pub fn depths(paragraphs: [Paragraph]) -> List<Size> {
   paragraphs.chunks_by(paragraph => paragraph.start).map(started => started[0].depth)
 }
 
+// Returns how far in each line is set. Only numbered paragraphs count, and schedules don't.
+pub fn indents(paragraphs: [Paragraph]) -> List<Size> {
+  var found = List<Size>(), at_depth: List<Size> = [0]
+  for paragraph in paragraphs {
+    at_depth.truncate(paragraph.depth + 1)
+    indent = at_depth[paragraph.depth]
+    if paragraph.start == found.size { found.push(indent) }
+    at_depth.push(if paragraph.own_home() is none { indent + 1 } else { indent })
+  }
+
+  found
+}
+
 fn full_number(own: Str, series: Series, parents: [Level], paragraphs: [Paragraph]) -> Text {
   if series is not :main and parents.last() is some(parent) {
     "{parent.full(paragraphs)}{own}"
@@ -251,7 +322,7 @@ fn depth_resumed(lines: [Shape], start: Size, open: [Level], paragraphs: [Paragr
   depth = depth_of_numbered(own, series, open, paragraphs)
   if depth == 0 { return 0 }
 
-  // A schedule's list starts afresh after a finished paragraph, or uses its numbers again.
+  // An annex's list starts afresh after a finished paragraph, or uses its numbers again.
   if series is not :main and depth == open.size and lines[heading - 1].is_finished() { return 0 }
 
   full = full_number(own, series, open[..depth], paragraphs)

@@ -119,9 +119,20 @@ test "a line with a capital is inside a paragraph whose numbering goes on after 
     == "1:5 -:1 1.1:1 -:1 1.2:1"
 }
 
-test "a schedule's own list isn't part of the last paragraph" {
-  expect summary(["1. x.", "SCHEDULE", "(a) y."]) == "1:1 -:1 (a):1"
-  expect summary(["1. x—", "(a) y", "SCHEDULE", "(a) z."]) == "1:2 1(a):1 -:1 (a):1"
+test "an annex's own list isn't part of the last paragraph" {
+  expect summary(["1. x.", "ANNEX", "(a) y."]) == "1:1 -:1 (a):1"
+  expect summary(["1. x—", "(a) y", "ANNEX", "(a) z."]) == "1:2 1(a):1 -:1 (a):1"
+}
+
+test "a schedule runs to the next one, and no list goes on into it" {
+  expect summary(["1. x.", "SCHEDULE", "(a) y."]) == "1:1 -:2 (a):1"
+  expect summary(["1. x—", "(a) y", "SCHEDULE", "(b) z."]) == "1:2 1(a):1 -:2 (b):1"
+  expect summary(["(h) x;", "(i) y", "SCHEDULE 2", "(ii) z", "PART 2", "1. w", "Schedule 3"])
+    == "(h):1 (i):1 2:4 (ii):1 -:1 1:1 3:1"
+}
+
+test "a schedule isn't indented" {
+  expect indents(of(["1.—(1) x—", "(a) y", "SCHEDULE", "1. x—", "(a) y"])) == [0, 2, 0, 0, 1]
 }
 
 test "the words after an item that ends in and or or aren't part of it" {

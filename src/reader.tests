@@ -1,6 +1,6 @@
 // Reads an instruction back from its English, to show that the words alone say all that it does.
 import ./instruction { Amendment, Change, Extent, Instruction, Scope, Side, Which }
-import ./regulation { Citation }
+import ./regulation { Citation, Name }
 
 type Reader { rest: Str }
 
@@ -44,7 +44,9 @@ fn Reader.instruction(edit self, lines: List<Text>) -> Instruction {
   if @eat("Renumber ") or @eat("Change the number of ") {
     cited = @citation()
     expect @eat(" as ") or @eat(" to ")
-    return :renumber(cited, @number())
+    if cited.name is not :schedule(_) { return :renumber(cited, @number()) }
+    :schedule(number) = @citation().name else panic("a schedule stays one")
+    return :renumber(cited, number)
   }
 
   if @eat("Omit ") or @eat("Delete ") { return :replace(@extent(), []) }
@@ -116,10 +118,16 @@ fn Reader.citations(edit self) -> List<Citation> {
   var found = List<Citation>(), is_last = false
   loop {
     found.push(if is_bare { Citation { name: :number(@number()) } } else { @citation() })
+    if is_last and is_bare {
+      within = @within(" of ")
+      return found.map(cited => Citation { ..cited, within })
+    }
+
     if is_last { return found }
     is_last = @eat(" and ")
     if is_last { continue }
-    if not (is_bare or @rest.starts_with(", paragraph") or @rest.starts_with(", the")) {
+    if not (is_bare
+        or [", paragraph", ", the", ", Schedule"].any(next => @rest.starts_with(next))) {
       return found
     }
 
@@ -128,13 +136,26 @@ fn Reader.citations(edit self) -> List<Citation> {
 }
 
 fn Reader.citation(edit self) -> Citation {
-  if @eat("paragraph ") { return Citation { name: :number(@number()) } }
+  (name, ordinal) = @name()
+  Citation { name, ordinal, within: @within(if name is :number(_) { " of " } else { " in " }) }
+}
+
+fn Reader.within(edit self, preposition: Str) -> Box<Citation>? {
+  if @eat(preposition) { Box.of(@citation()) } else { none }
+}
+
+fn Reader.name(edit self) -> (Name, Size?) {
+  if @eat("paragraph ") { return (:number(@number()), none) }
+  if @eat("Schedule ") { return (:schedule(@number()), none) }
+  if @eat("the Schedule") { return (:schedule(""), none) }
   @need("the ")
   ordinal = @ordinal()
   _ = @eat(" ")
-  if @eat("paragraph numbered ") { return Citation { name: :number(@number()), ordinal } }
+  if @eat("paragraph numbered ") { return (:number(@number()), ordinal) }
+  if @eat("Schedule numbered ") { return (:schedule(@number()), ordinal) }
+  if @eat("unnumbered Schedule") { return (:schedule(""), ordinal) }
   @need("unnumbered paragraph")
-  Citation { name: :beginning(if @eat(" beginning ") { @quotation() } else { "" }), ordinal }
+  (:beginning(if @eat(" beginning ") { @quotation() } else { "" }), ordinal)
 }
 
 fn Reader.number(edit self) -> Text {

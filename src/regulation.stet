@@ -1,12 +1,17 @@
 // A regulation's text at one moment, and how its paragraphs are cited.
-import ./outline { Number, Paragraph, Shape }
+import ./outline { Home, Paragraph, Shape }
 import ./quotation
 
-// Unnumbered paragraphs are known by their first words, which may be none.
-pub type Name = number(Text) | beginning(Text)
+// A schedule's number may be empty, and so may the first words of an unnumbered paragraph.
+pub type Name = number(Text) | schedule(Text) | beginning(Text)
 
-// `ordinal` counts from 1, and chooses among the paragraphs that share a name.
-pub data Citation { name: Name, ordinal: Size? = none }
+// `ordinal` counts from 1, and chooses among the paragraphs that share a name. Those are looked for
+// in what it's `within`, or else in the body.
+pub data Citation { name: Name, ordinal: Size? = none, within: Box<Citation>? = none }
+
+// The lines `start..end`, in which a name is looked for, and the home of the numbers that are
+// meant.
+data Area { start: Size, end: Size, home: Home? }
 
 pub type CitationError = no_such_paragraph | ambiguous_paragraph
 
@@ -70,9 +75,9 @@ pub fn numbers_rise(original: Regulation, edited: Regulation) -> Bool {
 pub fn Regulation.laid_out(self) -> Text {
   // At the very start of a file, this character would be taken for a byte-order mark.
   var text = if @lines.first() is some(first) and first.starts_with("\u{feff}") { "\n" } else { "" }
-  for at, depth in outline.depths(@paragraphs) {
-    if at > 0 and depth == 0 { text.add("\n") }
-    text.add("{"    ".repeat(depth)}{@lines[at]}\n")
+  for at, indent in outline.indents(@paragraphs) {
+    if at > 0 and indent == 0 { text.add("\n") }
+    text.add("{"    ".repeat(indent)}{@lines[at]}\n")
   }
 
   text
@@ -80,7 +85,8 @@ pub fn Regulation.laid_out(self) -> Text {
 
 // A citation without an ordinal means a paragraph only if no other has the same name.
 pub spec fn Regulation.meaning(self, citation: Citation) -> Paragraph? {
-  namesakes = @paragraphs.filter(paragraph => @has_name(paragraph, citation.name))
+  area = if citation.within is some(outer) { inside(try @meaning(outer.value)) } else { @body() }
+  namesakes = @paragraphs.filter(paragraph => @has_name(paragraph, citation.name, area))
   match citation.ordinal {
     none => if namesakes.size == 1 { namesakes[0] } else { none }
     some(n) => if 1 <= n <= namesakes.size { namesakes[n - 1] } else { none }
@@ -88,10 +94,11 @@ pub spec fn Regulation.meaning(self, citation: Citation) -> Paragraph? {
 }
 
 // Returns the paragraph that a citation means, and refuses to guess between two.
-pub fn Regulation.find(self, citation: Citation) -> Paragraph {
+pub fn Regulation.find(self, citation: Citation) -> Paragraph fails CitationError {
   claim if @meaning(citation) is some(meant) { succeeds and result == meant } else { fails }
 
-  named = @all_named(citation.name)
+  area = if citation.within is some(outer) { inside(@find(outer.value)) } else { @body() }
+  named = @all_named(citation.name, area)
   if citation.ordinal is none and named.size > 1 { fail CitationError.ambiguous_paragraph }
   index = named.get((citation.ordinal else 1) - 1) else fail CitationError.no_such_paragraph
   @paragraphs[index]
@@ -100,15 +107,53 @@ pub fn Regulation.find(self, citation: Citation) -> Paragraph {
 // Returns a short citation of the paragraph at this position in the outline.
 pub fn Regulation.cite(self, index: Size) -> Citation {
   paragraph = @paragraphs[index]
-  name: Name = if paragraph.number is some(number) {
-    :number(number.full)
-  } else {
-    :beginning(@telling_beginning(@lines[paragraph.start]))
+  outer = @schedule_around(index)
+  area = if outer is some(around) { inside(@paragraphs[around]) } else { @body() }
+  name: Name = match (paragraph.kind, paragraph.number) {
+    (:schedule(title), _) => :schedule(title.words)
+    (_, some(number)) => :number(number.full)
+    else => :beginning(@telling_beginning(@lines[paragraph.start], area))
   }
 
-  named = @all_named(name)
+  named = @all_named(name, area)
   position = named.find(index) else panic("a paragraph has its own name")
-  Citation { name, ordinal: if named.size > 1 { position + 1 } else { none } }
+  Citation {
+    name,
+    ordinal: if named.size > 1 { position + 1 } else { none },
+    within: outer.map(around => Box.of(@cite(around))),
+  }
+}
+
+// These take and return positions in the outline.
+pub fn Regulation.schedule_around(self, index: Size) -> Size? {
+  @smallest_around(index, outer => outer.is_schedule())
+}
+
+fn Regulation.smallest_around(self, index: Size, is_wanted: fn(Paragraph) -> Bool) -> Size? {
+  var depth = @paragraphs[index].depth, at = index
+  while depth > 0 {
+    at -= 1
+    if @paragraphs[at].depth >= depth { continue }
+    if is_wanted(@paragraphs[at]) { return at }
+    depth = @paragraphs[at].depth
+  }
+
+  none
+}
+
+// Returns how many lines come before the first schedule.
+pub fn Regulation.body_size(self) -> Size { outline.division_end(@shapes, 0) }
+
+fn Regulation.body(self) -> Area { Area { start: 0, end: @body_size(), home: :division(none) } }
+
+fn inside(outer: Paragraph) -> Area {
+  Area { start: outer.start + 1, end: outer.end, home: outer.own_home() }
+}
+
+// Returns the first line of each paragraph that has this number, or that could be cited by it.
+pub fn Regulation.lines_numbered(self, number: outline.Number) -> List<Size> {
+  area = Area { start: 0, end: @lines.size, home: number.home }
+  @all_named(:number(number.full), area).map(index => @paragraphs[index].start)
 }
 
 // Returns the positions in the outline of the paragraphs that a line starts, outermost first.
@@ -122,9 +167,9 @@ pub fn Regulation.started_by(self, line: Size) -> List<Size> {
 pub fn Regulation.depth_at(self, line: Size) -> Size { @paragraphs[@started_by(line)[0]].depth }
 
 // Returns the depth and the number of each paragraph that starts in the lines `start..end`.
-pub fn Regulation.standings(self, start: Size, end: Size) -> List<(Size, Number?)> {
+pub fn Regulation.standings(self, start: Size, end: Size) -> List<(Size, Text?)> {
   @paragraphs.filter_map(paragraph => {
-    if start <= paragraph.start < end { (paragraph.depth, paragraph.number) } else { none }
+    if start <= paragraph.start < end { (paragraph.depth, paragraph.number?.full) } else { none }
   })
 }
 
@@ -136,31 +181,34 @@ pub fn Regulation.smallest_at(self, line: Size) -> Size {
 pub fn Regulation.cite_line(self, line: Size) -> Citation { @cite(@smallest_at(line)) }
 
 // A number such as "(a)", with no paragraph's before it, could as well mean 2(a) or 3(1)(a).
-fn Regulation.has_name(self, paragraph: Paragraph, name: Name) -> Bool {
+fn Regulation.has_name(self, paragraph: Paragraph, name: Name, area: Area) -> Bool {
   match name {
+    :schedule(number) => paragraph.kind is :schedule(title) and title.words == number
+    _ if paragraph.start < area.start or paragraph.end > area.end => false
     :number(full) => paragraph.number is some(number)
       and (number.full == full or full.starts_with("(") and number.full.ends_with(full))
+      and number.home == area.home
     :beginning(words) =>
       paragraph.number is none and quotation.occurs_at(@lines[paragraph.start], words, 0)
   }
 }
 
 // Returns the positions in the outline of the paragraphs with this name.
-pub fn Regulation.all_named(self, name: Name) -> List<Size> {
+fn Regulation.all_named(self, name: Name, area: Area) -> List<Size> {
   claim every index in result { index < @paragraphs.size }
   claim result.map(index => @paragraphs[index])
-    == @paragraphs.filter(paragraph => @has_name(paragraph, name))
+    == @paragraphs.filter(paragraph => @has_name(paragraph, name, area))
 
   var named = List<Size>()
   for index, paragraph in @paragraphs {
-    if @has_name(paragraph, name) { named.push(index) }
+    if @has_name(paragraph, name, area) { named.push(index) }
   }
 
   named
 }
 
 // Returns the first few words of an unnumbered line: as few as tell it from the others, if any do.
-fn Regulation.telling_beginning(self, line: Str) -> Text {
+fn Regulation.telling_beginning(self, line: Str, area: Area) -> Text {
   var ends = List<Size>()
   for at, byte in line.bytes {
     if byte == ' ' and ends.size < beginning_words.1 { ends.push(at) }
@@ -170,6 +218,6 @@ fn Regulation.telling_beginning(self, line: Str) -> Text {
   beginnings = ends[min(beginning_words.0, ends.size) - 1..]
     .map(end => Text(line[..end]))
     .filter(words => quotation.is_quotable(words))
-  telling = beginnings.first_where(words => @all_named(:beginning(words)).size == 1)
+  telling = beginnings.first_where(words => @all_named(:beginning(words), area).size == 1)
   telling else beginnings.first() else ""
 }

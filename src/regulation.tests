@@ -20,18 +20,25 @@ test "a paragraph is cited by its number, or else by its first words" {
   expect text.cite_line(3) == Citation { name: :beginning("“guide dog trainer”") }
 }
 
-test "paragraphs that share a name are counted" {
-  text = Regulation.new(sample)
-  expect text.cite_line(6) == Citation { name: :number("1"), ordinal: 2 }
-  expect text.cite_line(7) == Citation { name: :beginning("Schedule"), ordinal: 2 }
-  expect text.cite_line(8) == Citation { name: :beginning(""), ordinal: 6 }
+fn in_first_schedule(cited: Citation) -> Citation {
+  Citation { ..cited, within: Box.of(Citation { name: :schedule(""), ordinal: 1 }) }
+}
+
+test "paragraphs that share a name are counted, in their own schedule or the body" {
+  text = Regulation.new(sample[..7] + ["1. More.", "“Unclosed", "“Unclosed"] + sample[7..])
+  expect text.cite(1) == Citation { name: :number("1") }
+  expect text.cite_line(7) == in_first_schedule(Citation { name: :number("1"), ordinal: 2 })
+  expect text.cite_line(9) == in_first_schedule(Citation { name: :beginning(""), ordinal: 2 })
+  expect text.cite_line(10) == Citation { name: :schedule(""), ordinal: 2 }
 }
 
 test "a citation that fits two paragraphs, or none, is refused" {
-  text = Regulation.new(sample)
+  text = Regulation.new(["1. Sit."] + sample)
   expect text.find(Citation { name: :number("1") }) fails :ambiguous_paragraph
+  expect text.find(Citation { name: :schedule("") }) fails :ambiguous_paragraph
   expect text.find(Citation { name: :number("2") }) fails :no_such_paragraph
   expect text.find(Citation { name: :number("1"), ordinal: each(0, 3) }) fails :no_such_paragraph
+  expect text.find(in_first_schedule(Citation { name: :number("1(1)") })) fails :no_such_paragraph
 }
 
 // Citing every paragraph takes cubic time when they're nearly all alike.
@@ -50,7 +57,9 @@ test "a reader who's given just one number finds it by looking down the margin" 
     citation = text.cite(index)
     if citation.name != :number(own) { continue }
     seen = text.paragraphs.filter(other => {
-      other.number is some(theirs) and theirs.mark.text(text.lines[other.start]) == own
+      other.number is some(theirs)
+        and theirs.home == number.home
+        and theirs.mark.text(text.lines[other.start]) == own
     })
 
     expect if citation.ordinal is some(n) { seen[n - 1] == paragraph } else { seen == [paragraph] }

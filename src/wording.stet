@@ -22,9 +22,20 @@ pub fn of(instruction: Instruction, voice: Voice = :traditional) -> Text {
       place = "the {if side is :before { "beginning" } else { "end" }} of {paragraph(citation)}"
       if is_plain { "Add “{words}” at {place}." } else { "At {place}, insert “{words}”." }
     }
-    :renumber(citation, number) if is_plain =>
-      "Change the number of {paragraph(citation)} to {number}."
-    :renumber(citation, number) => "Renumber {paragraph(citation)} as {number}."
+    :renumber(citation, number) => {
+      before = paragraph(citation)
+      after = if citation.name is :schedule(_) {
+        paragraph(Citation { name: :schedule(number) })
+      } else {
+        number
+      }
+
+      if is_plain {
+        "Change the number of {before} to {after}."
+      } else {
+        "Renumber {before} as {after}."
+      }
+    }
     :replace(part, []) => "{if is_plain { "Delete" } else { "Omit" }} {extent(part)}."
     :replace(part, lines) if is_plain => set_out("Replace {extent(part)} with", lines)
     :replace(part, lines) => set_out("For {extent(part)}, substitute", lines)
@@ -38,12 +49,26 @@ pub fn of(instruction: Instruction, voice: Voice = :traditional) -> Text {
 
 pub fn paragraph(citation: Citation) -> Text {
   the = if citation.ordinal is some(n) { "the {ordinal(n)}" } else { "the" }
-  match citation.name {
+  name = match citation.name {
     :number(full) if citation.ordinal is none => "paragraph {full}"
     :number(full) => "{the} paragraph numbered {full}"
+    :schedule("") => if citation.ordinal is none {
+      "the Schedule"
+    } else {
+      "{the} unnumbered Schedule"
+    }
+    :schedule(number) if citation.ordinal is none => "Schedule {number}"
+    :schedule(number) => "{the} Schedule numbered {number}"
     :beginning("") => "{the} unnumbered paragraph"
     :beginning(words) => "{the} unnumbered paragraph beginning “{words}”"
   }
+
+  name + surroundings(citation)
+}
+
+fn surroundings(citation: Citation) -> Text {
+  outer = citation.within else return ""
+  " {if citation.name is :number(_) { "of" } else { "in" }} {paragraph(outer.value)}"
 }
 
 pub fn extent(part: Extent) -> Text {
@@ -63,10 +88,14 @@ fn scope(covered: Scope) -> Text {
 
 fn paragraphs(citations: [Citation]) -> Text {
   numbers = citations.filter_map(citation => {
-    if citation.name is :number(full) and citation.ordinal is none { Text(full) } else { none }
+    is_alike = citation.ordinal is none and citation.within == citations[0].within
+    if citation.name is :number(full) and is_alike { Text(full) } else { none }
   })
 
-  if citations.size > 1 and numbers.size == citations.size { return "paragraphs {listed(numbers)}" }
+  if citations.size > 1 and numbers.size == citations.size {
+    return "paragraphs {listed(numbers)}{surroundings(citations[0])}"
+  }
+
   listed(citations.map(paragraph))
 }
 

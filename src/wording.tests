@@ -3,11 +3,19 @@ import ./reader
 
 const four = Citation { name: :number("4") }
 
+const second_schedule = Citation { name: :schedule("2A") }
+const scheduled = Citation { ..four, within: Box.of(second_schedule) }
+
 const citations: List<Citation> = [
   four,
   Citation { name: :number("4.2(a)"), ordinal: 23 },
   Citation { name: :beginning("“dog”, and") },
   Citation { name: :beginning(""), ordinal: 2 },
+  scheduled,
+  second_schedule,
+  Citation { name: :schedule("") },
+  Citation { name: :schedule(""), ordinal: 2 },
+  Citation { name: :beginning("but"), within: Box.of(Citation { ..second_schedule, ordinal: 3 }) },
 ]
 
 fn in_four(which: Which, change: Change) -> Instruction {
@@ -35,7 +43,14 @@ test "whole lines are set out" {
 }
 
 test "an amendment of words reads back as itself" {
-  cited = each(citations[..1], citations[2..3], citations[..], [four, four, four])
+  cited = each(
+    citations[..1],
+    citations[2..3],
+    citations[..],
+    [four, four, four],
+    [scheduled, scheduled],
+    [scheduled, four],
+  )
   amendment = Amendment {
     scope: each<Scope>(:paragraphs(cited), :all_except(cited), :all_except([])),
     quoted: "“a”, substitute “b”",
@@ -49,7 +64,7 @@ test "an amendment of words reads back as itself" {
 }
 
 test "every other instruction reads back as itself" {
-  cited = citations[each(0..4)]
+  cited = citations[each(0..citations.size)]
   side = each(Side.all)
   lines: List<Text> = ["5. “If—", "Omit paragraph 4."]
   instructions: List<Instruction> = [
