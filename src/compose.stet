@@ -15,11 +15,11 @@ import ./wording { Voice }
 
 type Composer {
   text: Regulation,  // as the instructions so far leave it
-  edited: Regulation,
+  original: read Regulation,
+  edited: read Regulation,
   passages: List<Passage>,
   sizes: List<Size>,  // how many lines each passage has in `text`
   choices: read Choices,
-  keeps_numbers_apart: Bool,  // whether to hold back an instruction that would double a number
   entries: List<Entry> = [],
   topics: Set<Topic> = Set(),
 }
@@ -29,17 +29,16 @@ pub fn compose(original: [Text], edited: [Text], choices: Choices) -> Schedule? 
   claim if result is some(made) { made.original == original and made.edited == edited }
 
   (before, after) = (Regulation.new(original), Regulation.new(edited))
-  keeps_numbers_apart = regulation.numbers_rise(before, after)
   var passages = plan.passages(before, after, choices)
   loop {
     sizes = passages.map(passage => passage.before.size())
     var composer = Composer {
       text: before,
+      original: before,
       edited: after,
       passages,
       sizes,
       choices,
-      keeps_numbers_apart,
     }
 
     composer.combine_repeats()
@@ -236,7 +235,7 @@ fn Composer.try_apply(edit self, given: Instruction) -> Bool {
   splices = given.effect(@text) catch _ { panic("only instructions that apply are written") }
   inverses = splices.map(splice => @text.inverse(splice))
   for _, splice in reverse splices { @text.splice(splice) }
-  if not (@keeps_numbers_apart and @text.doubles_number) { return true }
+  if @text.keeps_numbers_apart(@original, @edited) { return true }
   for inverse in inverses { @text.splice(inverse) }
   false
 }

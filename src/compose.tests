@@ -425,6 +425,18 @@ test "a paragraph is cited with its schedule, and without one is in the body" {
   ]
 }
 
+test "a schedule makes room for new paragraphs, whatever the body's numbers do" {
+  original = trading.replace("SCHEDULE 1\n", each("", "2. So does this.\n") + "SCHEDULE 1\n")
+  edited = original
+    .replace("3. The fee", "5. The fee")
+    .replace("2. The fee", "2. A transfer costs £30.\n3. A badge is free.\n4. The fee")
+  expect said(original, edited) == [
+    "Renumber paragraph 2 of Schedule 1 as 4.",
+    "Renumber paragraph 3 of Schedule 1 as 5.",
+    "After paragraph 1 of Schedule 1, insert— / 2. A transfer costs £30. / 3. A badge is free.",
+  ]
+}
+
 test "a schedule's number isn't among its words" {
   original = "SCHEDULE 2 Fees for class 2 dogs"
   expect said(original, original.replace("class 2", "class 3"))
@@ -760,8 +772,10 @@ test "if a list comes or goes with its dash, only numbers that the drafter wrote
   }
 }
 
-fn numbers_used_twice(text: [Text]) -> List<Text> {
-  numbers = Regulation.new(text).paragraphs.filter_map(paragraph => paragraph.number?.full)
+fn numbers_used_twice(text: [Text]) -> List<(outline.Home, Text)> {
+  numbers = Regulation.new(text).paragraphs
+    .filter_map(paragraph => { paragraph.number.map(number => (number.home, number.full)) })
+
   numbers.filter(number => numbers.count(other => other == number) > 1)
 }
 

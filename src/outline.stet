@@ -166,68 +166,90 @@ pub fn Paragraph.own_home(self) -> Home? {
   }
 }
 
-// No two paragraphs have the same full number.
-pub spec fn has_distinct_numbers(paragraphs: [Paragraph]) -> Bool {
+// Returns a paragraph's full number, if that's one of this home's.
+spec fn number_in(paragraph: Paragraph, home: Home) -> Text? {
+  if paragraph.number is some(number) and number.home == home { number.full } else { none }
+}
+
+// No two paragraphs have the same full number in this home.
+pub spec fn has_distinct_numbers(paragraphs: [Paragraph], home: Home) -> Bool {
   every j in 0..paragraphs.size {
     every i in 0..j {
-      if paragraphs[i].number is some(a) and paragraphs[j].number is some(b) { a.full != b.full }
+      if number_in(paragraphs[i], home) is some(full) { number_in(paragraphs[j], home) != full }
     }
   }
 }
 
-pub fn doubles_number(paragraphs: [Paragraph]) -> Bool {
-  claim result == not has_distinct_numbers(paragraphs)
-
-  var seen = Set<Str>()
-  seen.reserve(paragraphs.size)
-  for paragraph in paragraphs {
-    if paragraph.number is some(number) and not seen.add(number.full) { return true }
+// Returns the homes in which a number is used twice.
+pub fn doubled(paragraphs: [Paragraph]) -> Set<Home> {
+  claim every home: Home {
+    result.has(home) == not has_distinct_numbers(paragraphs, home)
   }
 
-  false
+  var seen = Set<(Home, Str)>(), found = Set<Home>()
+  seen.reserve(paragraphs.size)
+  for paragraph in paragraphs {
+    if paragraph.number is some(number) and not seen.add((number.home, number.full)) {
+      found.add(number.home)
+    }
+  }
+
+  found
 }
 
-// Neither text uses a number twice, and no two main numbers come in opposite orders in them.
-pub spec fn numbers_rise(olds: [Paragraph], news: [Paragraph]) -> Bool {
-  has_distinct_numbers(olds) and has_distinct_numbers(news) and have_same_order(olds, news)
+// Neither text uses a number twice in this home, and no two of its main numbers come in opposite
+// orders in them.
+pub spec fn numbers_rise(olds: [Paragraph], news: [Paragraph], home: Home) -> Bool {
+  has_distinct_numbers(olds, home)
+    and has_distinct_numbers(news, home)
+    and have_same_order(olds, home, news, home)
 }
 
-spec fn have_same_order(olds: [Paragraph], news: [Paragraph]) -> Bool {
+pub spec fn keeps_numbers_apart(midway: [Paragraph], olds: [Paragraph], news: [Paragraph]) -> Bool {
+  every home: Home {
+    if numbers_rise(olds, news, home) { has_distinct_numbers(midway, home) }
+  }
+}
+
+// A schedule's home is `was` in one text and `now` in the other, which differ if it's renumbered.
+pub spec fn have_same_order(olds: [Paragraph], was: Home, news: [Paragraph], now: Home) -> Bool {
   every j in 0..olds.size {
     every i in 0..j {
       every k in 0..news.size {
         every l in 0..news.size {
-          if share_main_number(olds[i], news[k]) and share_main_number(olds[j], news[l]) { k <= l }
+          if share_main_number(olds[i], was, news[k], now)
+              and share_main_number(olds[j], was, news[l], now) {
+            k <= l
+          }
         }
       }
     }
   }
 }
 
-spec fn share_main_number(a: Paragraph, b: Paragraph) -> Bool {
-  a.number is some(one)
-    and b.number is some(other)
-    and one.full == other.full
-    and not one.full.has('(')
+spec fn share_main_number(a: Paragraph, was: Home, b: Paragraph, now: Home) -> Bool {
+  number_in(a, was) is some(full) and number_in(b, now) == full and not full.has('(')
 }
 
-pub fn swaps_main_numbers(olds: [Paragraph], news: [Paragraph]) -> Bool {
-  proved require has_distinct_numbers(news)
-  claim result == not have_same_order(olds, news)
+pub fn swaps_main_numbers(olds: [Paragraph], was: Home, news: [Paragraph], now: Home) -> Bool {
+  proved require has_distinct_numbers(news, now)
+  claim result == not have_same_order(olds, was, news, now)
 
-  positions = main_positions(news)
+  positions = main_positions(news, now)
   var reached: Size = 0
   for at, paragraph in olds {
     invariant every i in 0..at {
       every k in 0..news.size {
-        if share_main_number(olds[i], news[k]) { k <= reached }
+        if share_main_number(olds[i], was, news[k], now) { k <= reached }
       }
     }
 
     invariant reached == 0
-      or reached < news.size and any i in 0..at { share_main_number(olds[i], news[reached]) }
+      or reached < news.size
+        and any i in 0..at { share_main_number(olds[i], was, news[reached], now) }
 
     number = paragraph.number else continue
+    if number.home != was { continue }
     position = positions.get(number.full) else continue
     if position < reached { return true }
     reached = position
@@ -236,42 +258,44 @@ pub fn swaps_main_numbers(olds: [Paragraph], news: [Paragraph]) -> Bool {
   false
 }
 
-// Returns where each of the unbracketed numbers is.
-fn main_positions(paragraphs: [Paragraph]) -> Map<Text, Size> {
-  proved require has_distinct_numbers(paragraphs)
+// Returns where each of a home's unbracketed numbers is.
+fn main_positions(paragraphs: [Paragraph], home: Home) -> Map<Text, Size> {
+  proved require has_distinct_numbers(paragraphs, home)
   claim every full, at in result {
-    at < paragraphs.size
-      and paragraphs[at].number is some(number)
-      and number.full == full
-      and not full.has('(')
+    at < paragraphs.size and number_in(paragraphs[at], home) == full and not full.has('(')
   }
 
   claim every at, paragraph in paragraphs {
-    if paragraph.number is some(number) and not number.full.has('(') {
-      result.get(number.full) == at
-    }
+    if number_in(paragraph, home) is some(full) and not full.has('(') { result.get(full) == at }
   }
 
   var positions = Map<Text, Size>()
   for at, paragraph in paragraphs {
-    if paragraph.number is some(number) and not number.full.has('(') { positions[number.full] = at }
+    if paragraph.number is some(number) and number.home == home and not number.full.has('(') {
+      positions[number.full] = at
+    }
   }
 
   positions
 }
 
-// Whatever order the drafter's numbers are counted in, they're taken to rise if both texts keep to
-// it.
-pub proof fn ranked_numbers_rise(olds: [Paragraph], news: [Paragraph], ranks: Map<Text, Int>) {
-  require is_ranked(olds, ranks), is_ranked(news, ranks)
-  claim numbers_rise(olds, news)
+// Whatever order a home's numbers are counted in, they're taken to rise if both texts keep to it,
+// and it doesn't matter what the numbers do elsewhere.
+pub proof fn ranked_numbers_rise(
+  olds: [Paragraph],
+  news: [Paragraph],
+  home: Home,
+  ranks: Map<Text, Int>,
+) {
+  require is_ranked(olds, home, ranks), is_ranked(news, home, ranks)
+  claim numbers_rise(olds, news, home)
 }
 
-spec fn is_ranked(paragraphs: [Paragraph], ranks: Map<Text, Int>) -> Bool {
+spec fn is_ranked(paragraphs: [Paragraph], home: Home, ranks: Map<Text, Int>) -> Bool {
   every j in 0..paragraphs.size {
     every i in 0..j {
-      if paragraphs[i].number is some(a) and paragraphs[j].number is some(b) {
-        (ranks.get(a.full) else 0) < (ranks.get(b.full) else 0)
+      if number_in(paragraphs[i], home) is some(a) and number_in(paragraphs[j], home) is some(b) {
+        (ranks.get(a) else 0) < (ranks.get(b) else 0)
       }
     }
   }

@@ -21,13 +21,15 @@ pub data Splice { start: Size, end: Size, lines: List<Text> }
 pub type Regulation {
   pub readonly lines: List<Text>,
   pub readonly paragraphs: List<Paragraph>,
-  pub readonly doubles_number: Bool,
+  pub readonly doubled: Set<Home>,  // where a number is used twice
   shapes: List<Shape>,
 }
   // What's kept beside the lines is never out of date.
   claim @shapes == @lines.map(line => Shape.of(line))
   claim @paragraphs == outline.of_shapes(@shapes)
-  claim @doubles_number == not outline.has_distinct_numbers(@paragraphs)
+  claim every home: Home {
+    @doubled.has(home) == not outline.has_distinct_numbers(@paragraphs, home)
+  }
 
 // A citation quotes at least the first of these counts of words, and gives up at the second.
 const beginning_words = (2, 8)
@@ -37,7 +39,7 @@ pub fn Regulation.new(lines: [Text]) -> Regulation {
 
   shapes = lines.map(line => Shape.of(line))
   paragraphs = outline.of_shapes(shapes)
-  Regulation { lines, paragraphs, doubles_number: outline.doubles_number(paragraphs), shapes }
+  Regulation { lines, paragraphs, doubled: outline.doubled(paragraphs), shapes }
 }
 
 pub fn Regulation.splice(edit self, splice: Splice) {
@@ -48,7 +50,7 @@ pub fn Regulation.splice(edit self, splice: Splice) {
   if shapes == @shapes[splice.start..splice.end] { return }
   @shapes.replace_range(splice.start, splice.end, shapes)
   @paragraphs = outline.of_shapes(@shapes)
-  @doubles_number = outline.doubles_number(@paragraphs)
+  @doubled = outline.doubled(@paragraphs)
 }
 
 // Returns the splice that would undo this one.
@@ -60,15 +62,25 @@ pub fn Regulation.inverse(self, splice: Splice) -> Splice {
   }
 }
 
-// Returns true if the numbers could be rising through both texts: neither uses one twice, and the
-// main numbers that both have come in the same order. The order of bracketed numbers isn't held
+// Returns true if a home's numbers could be rising through both texts: neither uses one twice, and
+// the main numbers that both have come in the same order. The order of bracketed numbers isn't held
 // against a text, since the drafter may not nest them as the outline does.
-pub fn numbers_rise(original: Regulation, edited: Regulation) -> Bool {
-  claim result == outline.numbers_rise(original.paragraphs, edited.paragraphs)
+pub fn numbers_rise(original: Regulation, was: Home, edited: Regulation, now: Home) -> Bool {
+  claim if was == now {
+    result == outline.numbers_rise(original.paragraphs, edited.paragraphs, was)
+  }
 
-  not original.doubles_number
-    and not edited.doubles_number
-    and not outline.swaps_main_numbers(original.paragraphs, edited.paragraphs)
+  not original.doubled.has(was)
+    and not edited.doubled.has(now)
+    and not outline.swaps_main_numbers(original.paragraphs, was, edited.paragraphs, now)
+}
+
+// Returns true if this text, on its way from the original to the edited one, doubles no number in a
+// home where they rise.
+pub fn Regulation.keeps_numbers_apart(self, original: Regulation, edited: Regulation) -> Bool {
+  claim result == outline.keeps_numbers_apart(@paragraphs, original.paragraphs, edited.paragraphs)
+
+  @doubled.all(home => not numbers_rise(original, home, edited, home))
 }
 
 // Returns the text for a file: sub-paragraphs are indented, and other lines follow a blank one.

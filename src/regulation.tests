@@ -85,12 +85,28 @@ test "no line is lost in laying out, however oddly the lines are numbered" (seed
   expect lines.of_file(Regulation.new(given).laid_out()) == given
 }
 
+fn rise_in(home: Home, original: Regulation, edited: Regulation) -> Bool {
+  numbers_rise(original, home, edited, home)
+}
+
 test "numbers rise unless one is used twice, or two main ones change places" {
-  text = Regulation.new(["1. x", "(a) x", "2. x", "(a) x"])
-  expect numbers_rise(text, Regulation.new(["Fees", "1. x", "(za) x", "(a) x", "1A. x", "10. x"]))
-  expect numbers_rise(text, Regulation.new([]))
+  (text, body) = (Regulation.new(["1. x", "(a) x", "2. x", "(a) x"]), Home.division(none))
+  expect rise_in(body, text, Regulation.new(["Fees", "1. x", "(za) x", "(a) x", "1A. x", "10. x"]))
+  expect rise_in(body, text, Regulation.new([]))
   for other in [["1. x", "1. y", "Fees"], ["3. x", "(a) x", "(a) y"], ["2. x", "1. x", "Fees"]] {
     odd = Regulation.new(other.map(line => Text(line)))
-    expect not numbers_rise(text, odd) and not numbers_rise(odd, text)
+    expect not rise_in(body, text, odd) and not rise_in(body, odd, text)
   }
+}
+
+test "the body, each schedule and the run of schedules have their own numbers" {
+  plain = "1. x\n2. x\nSCHEDULE 1\n1. y\n2. y\nSCHEDULE 2\n1. z\nSCHEDULE 3\nSCHEDULE\nSCHEDULE"
+  text = Regulation.new(lines.of(plain))
+  expect text.doubled.is_empty()
+  first: Home = :division(outline.Title { words: "1", twins: 0 })
+  homes: List<Home> = [:division(none), first, :schedules]
+  at = each(0..3)
+  (was, now) = [("2. x", "1. x"), ("2. y", "1. y"), ("SCHEDULE 3", "SCHEDULE 2")][at]
+  odd = Regulation.new(lines.of(plain.replace(was, now)))
+  expect homes.filter(home => not rise_in(home, text, odd)) == [homes[at]]
 }

@@ -24,7 +24,7 @@ pub type Schedule {
   // Each has a clear place in the text as it stands when its turn comes.
   claim has_clear_places(@original, @entries)
 
-  // If the numbers rise, no two paragraphs share one after any instruction.
+  // Wherever the numbers rise, no two paragraphs or schedules share one after any instruction.
   claim keeps_numbers_apart(@original, @edited, @entries)
 
 pub fn Schedule.checked(original: [Text], edited: [Text], take entries: List<Entry>) -> Schedule? {
@@ -53,12 +53,10 @@ spec fn has_clear_places(original: [Text], entries: [Entry]) -> Bool {
 }
 
 spec fn keeps_numbers_apart(original: [Text], edited: [Text], entries: [Entry]) -> Bool {
-  if parsed(original) is some(before)
-      and parsed(edited) is some(after)
-      and outline.numbers_rise(before.paragraphs, after.paragraphs) {
+  if parsed(original) is some(before) and parsed(edited) is some(after) {
     every n in 0..=entries.size {
       text_after(original, entries[..n]) is some(text)
-        and outline.has_distinct_numbers(text.paragraphs)
+        and outline.keeps_numbers_apart(text.paragraphs, before.paragraphs, after.paragraphs)
     }
   } else {
     true
@@ -69,7 +67,7 @@ spec fn keeps_numbers_apart(original: [Text], edited: [Text], entries: [Entry]) 
 fn parsed(lines: [Text]) -> Regulation? { Regulation.new(lines) }
 
 // Applies the instructions in order. Returns none if one of them has no clear place by its turn, or
-// doubles a number though the numbers rise through both texts.
+// doubles a number where the numbers rise through both texts.
 pub fn outcome(original: [Text], edited: [Text], entries: [Entry]) -> List<Text>? {
   claim result
     == if keeps_numbers_apart(original, edited, entries) {
@@ -80,8 +78,8 @@ pub fn outcome(original: [Text], edited: [Text], entries: [Entry]) -> List<Text>
 
   claim if result is not none { has_clear_places(original, entries) }
 
-  var text = try parsed(original)
-  numbers_rise = regulation.numbers_rise(text, try parsed(edited))
+  (before, after) = (try parsed(original), try parsed(edited))
+  var text = copy before
   for at, entry in entries {
     invariant text_after(original, entries[..at]) == text
     invariant every n in 0..at {
@@ -89,15 +87,13 @@ pub fn outcome(original: [Text], edited: [Text], entries: [Entry]) -> List<Text>
         and entries[n].instruction.has_clear_place(then)
     }
 
-    invariant if numbers_rise {
-      every n in 0..=at {
-        text_after(original, entries[..n]) is some(then)
-          and outline.has_distinct_numbers(then.paragraphs)
-      }
+    invariant every n in 0..=at {
+      text_after(original, entries[..n]) is some(then)
+        and outline.keeps_numbers_apart(then.paragraphs, before.paragraphs, after.paragraphs)
     }
 
     text = try entry.instruction.applied(text)
-    if numbers_rise and text.doubles_number { return none }
+    if not text.keeps_numbers_apart(before, after) { return none }
   }
 
   text.lines

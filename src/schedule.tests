@@ -41,4 +41,8 @@ test "the check refuses a list that doubles a number on the way, if the numbers 
   expect Schedule.checked(original, edited, hasty) is none
   annex: List<Text> = ["9. Beg.", "9. Fetch."]
   expect Schedule.checked(original + annex, edited + annex, hasty) is not none
+
+  // A schedule's numbers are no excuse for the body's.
+  schedule = ["SCHEDULE", "1. Lie down."] + annex
+  expect Schedule.checked(original + schedule, edited + schedule, hasty) is none
 }
