@@ -302,19 +302,29 @@ fn Composer.try_omit_one(edit self, index: Size) -> Bool {
   false
 }
 
-// Returns the ways to insert lines at a position. The best follows a paragraph of their own depth.
+// Returns the ways to insert lines at a position. The best follows one of their own kind and depth.
 fn Composer.insertions(self, at: Size, lines: [Text], edited_line: Size) -> List<Instruction> {
   if @text.lines.is_empty() { return [:fill(lines)] }
-  depth = @edited.depth_at(edited_line)
+  first = @edited.paragraphs[@edited.started_by(edited_line)[0]]
+
+  // Lines that go at the end of a schedule have to name that one, and not the next.
+  joins_schedule = at > @text.body_size() and not first.is_schedule()
   var anchors = List<(Side, Size)>()
   for index, paragraph in @text.paragraphs {
     if paragraph.end == at { anchors.push((:after, index)) }
-    if paragraph.start == at { anchors.push((:before, index)) }
+    if paragraph.start == at and not (joins_schedule and paragraph.is_schedule()) {
+      anchors.push((:before, index))
+    }
   }
 
   anchors.sort_by(((side, index)) => {
     anchor = @text.paragraphs[index]
-    (anchor.depth != depth, anchor.number is none, side is :before)
+    (
+      anchor.depth != first.depth,
+      anchor.is_schedule() != first.is_schedule(),
+      anchor.number is none,
+      side is :before,
+    )
   })
 
   anchors.map(((side, index)) => Instruction.insert(side, @text.cite(index), lines))

@@ -437,6 +437,60 @@ test "a schedule makes room for new paragraphs, whatever the body's numbers do" 
   ]
 }
 
+const forms = "1. An application is made in writing."
+
+test "a whole schedule is omitted, inserted or renumbered" {
+  expect said(trading, trading_body + trading_conditions) == ["Omit Schedule 1."]
+  expect said(trading, "{trading}SCHEDULE 3\nForms\n{forms}")
+    == ["After Schedule 2, insert— / SCHEDULE 3 / Forms / {forms}"]
+  expect said(trading, trading.replace("SCHEDULE 2", "SCHEDULE 2 Forms\n{forms}\nSCHEDULE 3")) == [
+    "Renumber Schedule 2 as Schedule 3.",
+    "After Schedule 1, insert— / SCHEDULE 2 Forms / {forms}",
+  ]
+}
+
+test "a schedule is known by what's in it, though another takes its number and its heading" {
+  moved = trading_fees.replace("SCHEDULE 1", "SCHEDULE 2").replace("£5", "£6")
+  added = "SCHEDULE 1\nFees\n1. The fee for a pitch is £9.\n"
+  expect said(trading_fees, added + moved) == [
+    "Renumber Schedule 1 as Schedule 2.",
+    "Before Schedule 2, insert— / SCHEDULE 1 / Fees / 1. The fee for a pitch is £9.",
+    "In paragraph 3 of Schedule 2, for “£5”, substitute “£6”.",
+  ]
+  expect said(added + moved, trading_fees) == [
+    "Omit Schedule 1.",
+    "Renumber Schedule 2 as Schedule 1.",
+    "In paragraph 3 of Schedule 1, for “£6”, substitute “£5”.",
+  ]
+}
+
+test "the only schedule takes a number when another comes, and loses it when that goes" {
+  (one, two) = (trading_fees.replace(" 1\n", "\n"), "{trading_fees}SCHEDULE 2\n{forms}")
+  expect said(one, two)
+    == ["Renumber the Schedule as Schedule 1.", "After Schedule 1, insert— / SCHEDULE 2 / {forms}"]
+  expect said(two, one) == ["Renumber Schedule 1 as the Schedule.", "Omit Schedule 2."]
+}
+
+test "a new schedule isn't inserted together with the last one's new paragraph" {
+  expect said(trading, "{trading}3. A trader must wear a badge.\nSCHEDULE 3\n{forms}") == [
+    "After paragraph 2 of Schedule 2, insert— / 3. A trader must wear a badge.",
+    "After Schedule 2, insert— / SCHEDULE 3 / {forms}",
+  ]
+}
+
+test "a line at the end of a schedule is never placed by the next schedule" {
+  edited = trading.replace("SCHEDULE 2", "4. A badge is free.\nSCHEDULE 2")
+  offers = composed(lines.of(trading), lines.of(edited)).entries.flat_map(entry => entry.offers)
+  expect offers.all(offer => offer.label.contains("Schedule 1"))
+}
+
+test "schedules are joined and split with no number doubled" (seed: u64) {
+  var rng = random.new(seed)
+  joined = trading.replace("SCHEDULE 2 Conditions\n1.", "4.").replace("2. A trader", "5. A trader")
+  expect_numbers_apart_with_choices(lines.of(trading), lines.of(joined), edit rng)
+  expect_numbers_apart_with_choices(lines.of(joined), lines.of(trading), edit rng)
+}
+
 test "a schedule's number isn't among its words" {
   original = "SCHEDULE 2 Fees for class 2 dogs"
   expect said(original, original.replace("class 2", "class 3"))

@@ -1,9 +1,10 @@
 // Divides the two texts into matching passages, and decides how each is to be amended.
-import ./align
+import ./align { Unit }
 import ./choices { Choices, Offer, Part }
 import ./edits { Edit, Gist }
 import ./instruction
 import ./label
+import ./outline { Paragraph }
 import ./quotation
 import ./regulation { Regulation }
 import ./wording
@@ -27,6 +28,9 @@ data Upheaval { changes: Size, words_lost: Size, words: Size }
 // How often each edit is made, and in how many lines.
 data Frequency { times: Size = 0, lines: Size = 0 }
 
+// `found` covers both texts as far as they've been matched.
+type Matcher { original: read Regulation, edited: read Regulation, found: List<Passage> = [] }
+
 type Planner {
   original: read Regulation,
   edited: read Regulation,
@@ -43,7 +47,7 @@ pub fn Passage.is_pair(self) -> Bool { @before.size() == 1 and @after.size() == 
 
 // Returns passages that cover both texts, in order.
 pub fn passages(original: Regulation, edited: Regulation, choices: Choices) -> List<Passage> {
-  lines = line_by_line(original.lines, edited.lines)
+  lines = line_by_line(original, edited)
   planner = Planner { original, edited, choices, frequencies: count_edits(lines) }
   finest = lines.map(passage => planner.with_joined_edits(passage))
 
@@ -200,24 +204,63 @@ fn frequency(frequencies: Map<Gist, Frequency>, one: Edit) -> Frequency {
   frequencies.get(one.gist()) else Frequency { times: 1, lines: 1 }
 }
 
-// Makes a passage of each pair of lines, and of each run of lines between the pairs.
-fn line_by_line(original: [Text], edited: [Text]) -> List<Passage> {
-  var found = List<Passage>(), was: Size = 0, now: Size = 0
-  for row in align.rows(original, edited) {
-    (i, j) = (row.before else continue, row.after else continue)
-    add_unpaired(edit found, Span { start: was, end: i }, Span { start: now, end: j })
-    (was, now) = (i + 1, j + 1)
-    (before, after) = (Span { start: i, end: was }, Span { start: j, end: now })
-    found.push(Passage { before, after, method: finest_method(original[i], edited[j]) })
+// Makes a passage of each pair of lines, and of each run of lines between the pairs. The schedules
+// are paired first, so that no line is taken for its twin in another, and none changes schedules.
+fn line_by_line(original: Regulation, edited: Regulation) -> List<Passage> {
+  var matcher = Matcher { original, edited }
+  matcher.add_division(
+    Span { start: 0, end: original.body_size() },
+    Span { start: 0, end: edited.body_size() },
+  )
+  (olds, news) = (original.schedules(), edited.schedules())
+  for (i, j) in matcher.pairs(olds.map(lines_of), news.map(lines_of), :schedule) {
+    (was, now) = (olds[i], news[j])
+    matcher.add_pair(was.start, now.start)
+    matcher.add_division(
+      Span { start: was.start + 1, end: was.end },
+      Span { start: now.start + 1, end: now.end },
+    )
   }
 
-  (before, after) = (Span { start: was, end: original.size }, Span { start: now, end: edited.size })
-  add_unpaired(edit found, before, after)
-  found
+  matcher.add_unpaired(original.lines.size, edited.lines.size)
+  matcher.found
 }
 
-fn add_unpaired(edit found: List<Passage>, before: Span, after: Span) {
-  if before.size() + after.size() > 0 { found.push(Passage { before, after, method: :whole }) }
+fn lines_of(paragraph: Paragraph) -> Span { Span { start: paragraph.start, end: paragraph.end } }
+
+fn Matcher.add_division(edit self, before: Span, after: Span) {
+  for (i, j) in @pairs(each_line(before), each_line(after), :line) {
+    @add_pair(before.start + i, after.start + j)
+  }
+
+  @add_unpaired(before.end, after.end)
+}
+
+fn each_line(span: Span) -> List<Span> {
+  List.filled_by(span.size(), at => Span { start: span.start + at, end: span.start + at + 1 })
+}
+
+// Returns the positions of the spans that go together.
+fn Matcher.pairs(self, olds: [Span], news: [Span], unit: Unit) -> List<(Size, Size)> {
+  before = olds.map(span => @original.lines[span.start..span.end].join("\n"))
+  after = news.map(span => @edited.lines[span.start..span.end].join("\n"))
+  align.rows(before, after, unit).filter_map(row => (try row.before, try row.after))
+}
+
+fn Matcher.add_pair(edit self, was: Size, now: Size) {
+  @add_unpaired(was, now)
+  @found.push(Passage {
+    before: Span { start: was, end: was + 1 },
+    after: Span { start: now, end: now + 1 },
+    method: finest_method(@original.lines[was], @edited.lines[now]),
+  })
+}
+
+// Makes a passage of whatever is left before these lines.
+fn Matcher.add_unpaired(edit self, was: Size, now: Size) {
+  before = Span { start: @found.last()?.before.end else 0, end: was }
+  after = Span { start: @found.last()?.after.end else 0, end: now }
+  if before.size() + after.size() > 0 { @found.push(Passage { before, after, method: :whole }) }
 }
 
 fn finest_method(before: Str, after: Str) -> Method {

@@ -153,6 +153,10 @@ fn Regulation.smallest_around(self, index: Size, is_wanted: fn(Paragraph) -> Boo
   none
 }
 
+pub fn Regulation.schedules(self) -> List<Paragraph> {
+  @paragraphs.filter(one => one.is_schedule())
+}
+
 // Returns how many lines come before the first schedule.
 pub fn Regulation.body_size(self) -> Size { outline.division_end(@shapes, 0) }
 
