@@ -449,6 +449,22 @@ test "a whole schedule is omitted, inserted or renumbered" {
   ]
 }
 
+test "a schedule is replaced only when more than half of its words go" {
+  original = "SCHEDULE 2\n1. Keep it clean.\n2. Go at dusk."
+  expect said(original, "SCHEDULE 2\n1. Keep it clean.") == ["Omit paragraph 2 of Schedule 2."]
+  expect said(original, "SCHEDULE 2\n1. Keep it tidy.")
+    == ["For Schedule 2, substitute— / SCHEDULE 2 / 1. Keep it tidy."]
+  expect said("SCHEDULE\n1. Go at dusk.", "SCHEDULE\n1. Stay till dawn.")
+    == ["For the Schedule, substitute— / SCHEDULE / 1. Stay till dawn."]
+
+  // This many changes would replace a paragraph of the same length.
+  edited = trading.replace("£40", "£41").replace("£25", "£26").replace("£5", "£6")
+  expect said(trading, edited).size == 3
+  var chosen = Choices {}
+  choose(edit chosen, trading, edited, "Replace Schedule 1 as a whole")
+  expect said(trading, edited, chosen) is [only] and only.starts_with("For Schedule 1, substitute—")
+}
+
 test "a schedule is known by what's in it, though another takes its number and its heading" {
   moved = trading_fees.replace("SCHEDULE 1", "SCHEDULE 2").replace("£5", "£6")
   added = "SCHEDULE 1\nFees\n1. The fee for a pitch is £9.\n"

@@ -58,7 +58,7 @@ pub fn passages(original: Regulation, edited: Regulation, choices: Choices) -> L
     var passage = planner.decide_line(finest[next], usual[next].method), size: Size = 1
     for run in planner.enclosing(usual[next..]) {
       part: Part = :paragraph(run.paragraph)
-      if choices.wholes.get(part) else planner.is_rewritten(run.passages) {
+      if choices.wholes.get(part) else planner.is_rewritten(run) {
         (passage, size) = (merged(run.passages), run.passages.size)
         passage.offers.push(offer_piecemeal(part))
         break
@@ -110,7 +110,7 @@ fn offer_piecemeal(part: Part) -> Offer {
 }
 
 // Returns the runs at the start of `rest` that are one paragraph in both texts, with more than one
-// of its lines changed. The outermost paragraph comes first.
+// of its lines changed, or any of a schedule's. The outermost paragraph comes first.
 fn Planner.enclosing(self, rest: [Passage]) -> List<Run> {
   var runs = List<Run>()
   head = rest[0]
@@ -120,6 +120,7 @@ fn Planner.enclosing(self, rest: [Passage]) -> List<Run> {
         .map(started => @edited.paragraphs[started])
         .first_where(other => {
           other.depth == paragraph.depth
+            and other.is_schedule() == paragraph.is_schedule()
             and (head.is_pair() or other.number?.full == paragraph.number?.full)
         })
       else continue
@@ -129,7 +130,8 @@ fn Planner.enclosing(self, rest: [Passage]) -> List<Run> {
 
     run = rest[..last + 1]
     is_exact = run[last].before.end == paragraph.end and run[last].after.end == successor.end
-    if is_exact and run.count(passage => passage.method is not :keep) > 1 {
+    changed = run.count(passage => passage.method is not :keep)
+    if is_exact and (changed > 1 or paragraph.is_schedule() and changed == 1 and run.size > 1) {
       runs.push(Run { paragraph: index, passages: run })
     }
   }
@@ -137,9 +139,28 @@ fn Planner.enclosing(self, rest: [Passage]) -> List<Run> {
   runs
 }
 
-// If the line with a paragraph's number comes or goes, its other lines would be adrift meanwhile.
-fn Planner.is_rewritten(self, run: [Passage]) -> Bool {
-  not run[0].is_pair() or @upheaval(run).is_hard_to_read()
+fn Planner.is_rewritten(self, run: Run) -> Bool {
+  if @original.paragraphs[run.paragraph].is_schedule() {
+    return 2 * run.passages.sum(passage => @words_gone(passage))
+      > run.passages.sum(passage => @words_in(passage))
+  }
+
+  // If the line with a paragraph's number comes or goes, its other lines would be adrift meanwhile.
+  not run.passages[0].is_pair() or @upheaval(run.passages).is_hard_to_read()
+}
+
+fn Planner.words_in(self, passage: Passage) -> Size {
+  @original.lines[passage.before.start..passage.before.end].sum(
+    line => word_count(line[label.of(line).words_start..])
+  )
+}
+
+// Counts the words that the drafter took out, however the passage is amended.
+fn Planner.words_gone(self, passage: Passage) -> Size {
+  if passage.method is :keep { return 0 }
+  if not passage.is_pair() { return @words_in(passage) }
+  edits.between(@original.lines[passage.before.start], @edited.lines[passage.after.start])
+    .sum(one => word_count(one.removed))
 }
 
 pub fn merged(run: [Passage]) -> Passage {
@@ -158,9 +179,7 @@ fn Upheaval.is_hard_to_read(self) -> Bool {
 fn Planner.upheaval(self, run: [Passage]) -> Upheaval {
   var total = Upheaval { changes: 0, words_lost: 0, words: 0 }
   for passage in run {
-    words = @original.lines[passage.before.start..passage.before.end].sum(
-      line => word_count(line[label.of(line).words_start..])
-    )
+    words = @words_in(passage)
     total.words += words
     match passage.method {
       :keep => {}
