@@ -4,7 +4,7 @@ import ./choices { Choices, Offer, Topic }
 import ./edits { Edit, Gist }
 import ./instruction { Instruction, Side }
 import ./label
-import ./outline
+import ./outline { Home }
 import ./phrasing
 import ./plan { Passage, Span }
 import ./regulation { Regulation, Splice }
@@ -213,7 +213,7 @@ fn Composer.position(self, index: Size) -> Size { @sizes[..index].sum() }
 // or else the first. `methods` are the offers that would change other instructions too.
 // Returns false, and writes nothing, if it would double a number.
 fn Composer.try_write(edit self, index: Size, phrasings: [Instruction], methods: [Offer]) -> Bool {
-  if not @try_apply(phrasings[0]) { return false }
+  if not @try_apply(index, phrasings[0]) { return false }
   topics = phrasings.map(given => @new_topic(@passages[index].before.start, given))
   (position, voice) = @choices.among(topics) else (0, Voice.traditional)
   plain = Offer {
@@ -231,13 +231,31 @@ fn Composer.try_write(edit self, index: Size, phrasings: [Instruction], methods:
 
 // A paragraph's full number depends on the lines above it, so an instruction can double one in a
 // line that it doesn't touch. The sure way to know is to try it.
-fn Composer.try_apply(edit self, given: Instruction) -> Bool {
+fn Composer.try_apply(edit self, index: Size, given: Instruction) -> Bool {
   splices = given.effect(@text) catch _ { panic("only instructions that apply are written") }
-  inverses = splices.map(splice => @text.inverse(splice))
+  if given is :amend_words(_) and splices.any(splice => @begins_new_schedule(splice)) {
+    return false
+  }
+
+  (inverses, doubled) = (splices.map(splice => @text.inverse(splice)), copy @text.doubled)
   for _, splice in reverse splices { @text.splice(splice) }
-  if @text.keeps_numbers_apart(@original, @edited) { return true }
+  is_allowed = @text.keeps_numbers_apart(@original, @edited)
+    and @text.doubled.all(home => doubled.has(home) or not @rise_in_schedule(index, home))
+  if is_allowed { return true }
   for inverse in inverses { @text.splice(inverse) }
   false
+}
+
+// "The Schedule" mustn't be just "Schedule" on its way to "Schedule of fees".
+fn Composer.begins_new_schedule(self, change: Splice) -> Bool {
+  label.of(change.lines[0]).is_schedule and not label.of(@text.lines[change.start]).is_schedule
+}
+
+// The final check knows a schedule only by its number. But one that's renumbered has no share in
+// the excuse of another that had its number, or will have.
+fn Composer.rise_in_schedule(self, index: Size, home: Home) -> Bool {
+  (was, now) = @passages[index].titles else return false
+  regulation.numbers_rise(@original, home.under(was), @edited, home.under(now))
 }
 
 fn Composer.new_topic(edit self, line: Size, given: Instruction) -> Topic {

@@ -380,6 +380,14 @@ test "the whole text is replaced if swapped letters are in no paragraph" {
     == ["Omit paragraph (a).", "For paragraph (b), substitute— / (b) a lead; / (a) a bowl."]
 }
 
+test "only the body or the schedule is replaced if it has such letters" {
+  (before, after) = ("(a) a lead;\n(b) a bowl.", "(b) a lead;\n(a) a bowl.")
+  original = "{before}\nSCHEDULE\n{before}"
+  expect said(original, "{after}\nSCHEDULE\n{before}") == said(before, after)
+  expect said(original, "{before}\nSCHEDULE\n{after}")
+    == ["For the Schedule, substitute— / SCHEDULE / (b) a lead; / (a) a bowl."]
+}
+
 test "a part that starts again at 1 is cited by count" {
   original = "{fees}\nPART 2\n1. A copy of a licence costs £5 in all cases."
   expect said(original, original.replace("£5", "£6"))
@@ -505,6 +513,25 @@ test "schedules are joined and split with no number doubled" (seed: u64) {
   joined = trading.replace("SCHEDULE 2 Conditions\n1.", "4.").replace("2. A trader", "5. A trader")
   expect_numbers_apart_with_choices(lines.of(trading), lines.of(joined), edit rng)
   expect_numbers_apart_with_choices(lines.of(joined), lines.of(trading), edit rng)
+}
+
+test "a schedule doesn't take over another's excuse along with its number" {
+  original = "SCHEDULE 1\n1. Sit.\n1. Stay.\n" + trading_fees.replace("SCHEDULE 1", "SCHEDULE 2")
+  edited = trading_fees
+    .replace("3. The fee", "5. The fee")
+    .replace("2. The fee", "2. A transfer costs £30.\n3. A badge is free.\n4. The fee")
+  expect said(original, edited) == [
+    "Omit Schedule 1.",
+    "Renumber Schedule 2 as Schedule 1.",
+    "Renumber paragraph 2 of Schedule 1 as 4.",
+    "Renumber paragraph 3 of Schedule 1 as 5.",
+    "After paragraph 1 of Schedule 1, insert— / 2. A transfer costs £30. / 3. A badge is free.",
+  ]
+}
+
+test "a change of words doesn't begin a schedule on its way" {
+  expect said("The Schedule\n1. Sit.", "Schedule of fees\n1. Sit.")
+    == ["For the unnumbered paragraph beginning “The Schedule”, substitute— / Schedule of fees"]
 }
 
 test "a schedule's number isn't among its words" {
@@ -849,20 +876,38 @@ fn numbers_used_twice(text: [Text]) -> List<(outline.Home, Text)> {
   numbers.filter(number => numbers.count(other => other == number) > 1)
 }
 
-// Follows the English of the instructions, and reads the numbers afresh after each.
+// Follows the English of the instructions, and reads the numbers afresh after each. Lists that skip
+// a level, or that have (i) as a letter and a numeral, may repeat a number, which excuses that
+// home.
 fn expect_numbers_apart(made: Schedule) {
+  excused =
+    (numbers_used_twice(made.original) + numbers_used_twice(made.edited)).map(used => used.0)
   var text = Regulation.new(made.original)
   for entry in made.entries {
-    reader.read(entry.text()).apply(edit text)
-    expect numbers_used_twice(text.lines) == []
+    given = reader.read(entry.text())
+    expect_only_named_schedules(given, text)
+    given.apply(edit text)
+    expect numbers_used_twice(text.lines).filter(used => not excused.has(used.0)) == []
   }
 
   expect text.lines == made.edited
 }
 
+// Finds the schedule of each line that's altered, or that's added to, by looking up the page.
+fn expect_only_named_schedules(given: Instruction, text: Regulation) {
+  english = wording.of(given).cut('\n').0
+  if english.starts_with("Throughout the regulation") { return }
+  for splice in given.effect(text) {
+    is_added = splice.start == splice.end
+    if is_added and label.of(splice.lines[0]).is_schedule { continue }
+    for end in (if is_added { splice.start } else { splice.start + 1 })..=splice.end {
+      heading = text.lines[..end].last_where(line => label.of(line).is_schedule) else continue
+      expect english.contains("Schedule {label.of(heading).marks[0].text(heading)}")
+    }
+  }
+}
+
 fn expect_numbers_apart_with_choices(original: [Text], edited: [Text], edit rng: random.Rng) {
-  // Lists that skip a level, or that have (i) as a letter and a numeral, may repeat a number.
-  if numbers_used_twice(original) + numbers_used_twice(edited) != [] { return }
   var chosen = Choices {}
   for _ in 0..8 {
     made = composed(original, edited, chosen)
@@ -880,7 +925,9 @@ fn choose_any(edit chosen: Choices, made: Schedule, edit rng: random.Rng) {
   if rng.choice(offers) is some(offer) { chosen.make(offer.choice) }
 }
 
-test "if the numbers rise, no instruction doubles one, whatever is chosen" (seed: u64) {
+test "no instruction doubles a rising number or alters a schedule unnamed, whatever is chosen" (
+  seed: u64,
+) {
   var rng = random.new(seed)
   for _ in 0..3 {
     (original, edited) = rising.texts(edit rng)

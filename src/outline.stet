@@ -156,6 +156,14 @@ fn add_division(edit paragraphs: List<Paragraph>, lines: [Shape], start: Size, s
   }
 }
 
+// Returns what this home is called in a text where its schedule has this title.
+pub fn Home.under(self, schedule: Title) -> Home {
+  match self {
+    :division(_) => :division(schedule)
+    :schedules => :schedules
+  }
+}
+
 pub fn Paragraph.is_schedule(self) -> Bool { @kind is :schedule(_) }
 
 // Returns the home of the numbers inside this, if it has its own.

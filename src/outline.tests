@@ -106,7 +106,11 @@ test "a proviso or a formula belongs just where it would with no capital" (seed:
 
   lowered = List.filled_by(text.size, at => {
     is_part = text[at].starts_with("Provided") or text.get(at - 1)?.ends_with("—") == true
-    if is_part and text[at][0].is_letter() { text[at].lower_ascii() } else { copy text[at] }
+    if is_part and text[at][0].is_letter() and not label.of(text[at]).is_schedule {
+      text[at].lower_ascii()
+    } else {
+      copy text[at]
+    }
   })
 
   expect of(text) == of(lowered)

@@ -4,7 +4,7 @@ import ./choices { Choices, Offer, Part }
 import ./edits { Edit, Gist }
 import ./instruction
 import ./label
-import ./outline { Paragraph }
+import ./outline { Paragraph, Title }
 import ./quotation
 import ./regulation { Regulation }
 import ./wording
@@ -16,8 +16,15 @@ pub data Span { start: Size, end: Size } where start <= end
 pub type Method = keep | whole | piecemeal(List<Edit>)
 
 // Lines of the original, and the lines of the edited text that take their place. `offers` are the
-// other methods that the drafter could choose for it.
-pub data Passage { before: Span, after: Span, method: Method, offers: List<Offer> = [] }
+// other methods that the drafter could choose for it. If it's in a schedule, `titles` are that
+// schedule's in the two texts.
+pub data Passage {
+  before: Span,
+  after: Span,
+  method: Method,
+  offers: List<Offer> = [],
+  titles: (Title, Title)? = none,
+}
 
 // A run of passages that make up the paragraph at this position in the original's outline.
 data Run { paragraph: Size, passages: [Passage] }
@@ -169,6 +176,7 @@ pub fn merged(run: [Passage]) -> Passage {
     before: Span { start: first.before.start, end: last.before.end },
     after: Span { start: first.after.start, end: last.after.end },
     method: :whole,
+    titles: if run.all(passage => passage.titles == first.titles) { first.titles } else { none },
   }
 }
 
@@ -235,10 +243,15 @@ fn line_by_line(original: Regulation, edited: Regulation) -> List<Passage> {
   for (i, j) in matcher.pairs(olds.map(lines_of), news.map(lines_of), :schedule) {
     (was, now) = (olds[i], news[j])
     matcher.add_pair(was.start, now.start)
+    first = matcher.found.size - 1
     matcher.add_division(
       Span { start: was.start + 1, end: was.end },
       Span { start: now.start + 1, end: now.end },
     )
+
+    if was.kind is :schedule(before) and now.kind is :schedule(after) {
+      for edit passage in matcher.found[first..] { passage.titles = (before, after) }
+    }
   }
 
   matcher.add_unpaired(original.lines.size, edited.lines.size)

@@ -1,6 +1,6 @@
 // Generates a regulation and an edited copy of it, whose numbers both rise. Lines come, go, move
 // and change their depth, so paragraphs are split and joined, and sub-paragraphs change their
-// parents.
+// parents. Schedules are split and joined too.
 import random
 
 const words: List<Text> = [
@@ -11,7 +11,17 @@ const words: List<Text> = [
 const numerals: List<Text> = ["", "i", "ii", "iii", "iv", "v", "vi", "vii", "viii", "ix"]
 
 // A `joined` line begins like "4.—(1)", and a `decimal` one like "4.1".
-type Kind = main | joined | decimal | figure | letter | roman | heading | closing | proviso
+type Kind =
+  | main
+  | joined
+  | decimal
+  | figure
+  | letter
+  | roman
+  | heading
+  | closing
+  | proviso
+  | schedule
 
 const kinds: List<Kind> = [
   :main,
@@ -31,6 +41,7 @@ const kinds: List<Kind> = [
   :heading,
   :closing,
   :proviso,
+  :schedule,
 ]
 
 // `skipped` is how many numbers are left out before this line's.
@@ -71,10 +82,18 @@ fn some_line(edit rng: random.Rng) -> Line {
 }
 
 fn numbered(lines: [Line]) -> List<Text> {
-  var text = List<Text>(), counts = [0; 5]
+  var text = List<Text>(), counts = [0; 5], schedules = 0
   for at, line in lines {
     next = lines.get(at + 1)?.kind else :main
     said = line.words.join(" ")
+    if line.kind is :schedule {
+      (counts, schedules) = ([0; 5], schedules + 1 + line.skipped)
+      text.push(
+        if line.words.size > 7 { "Schedule {schedules}" } else { "SCHEDULE {schedules} {said}" }
+      )
+      continue
+    }
+
     depth = depth_of(line.kind) else {
       text.push(match line.kind {
         :heading if depth_of(next) == 0 => "About {said}"
@@ -116,10 +135,10 @@ fn numbered(lines: [Line]) -> List<Text> {
 }
 
 table depth_of(kind: Kind) -> Size? {
-  :main or :joined                 => 0
-  :decimal                         => 1
-  :figure                          => 2
-  :letter                          => 3
-  :roman                           => 4
-  :heading or :closing or :proviso => none
+  :main or :joined                              => 0
+  :decimal                                      => 1
+  :figure                                       => 2
+  :letter                                       => 3
+  :roman                                        => 4
+  :heading or :closing or :proviso or :schedule => none
 }

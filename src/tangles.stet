@@ -6,7 +6,7 @@ import ./plan { Passage, Span }
 import ./regulation { Regulation }
 
 // Returns fewer passages, by merging those in the smallest paragraphs around the stuck ones, or
-// else all of them. Returns none if there's only one.
+// in their schedule or the body, or else all of them. Returns none if there's only one.
 pub fn merged(
   original: Regulation,
   edited: Regulation,
@@ -18,8 +18,14 @@ pub fn merged(
   // A passage may start at the end of a text, which is outside every paragraph.
   (olds, news) =
     (outline.depths(original.paragraphs) + [0], outline.depths(edited.paragraphs) + [0])
-  depths: List<Size> =
-    passages.map(passage => max(olds[passage.before.start], news[passage.after.start]))
+  (old_body, new_body) = (original.body_size(), edited.body_size())
+
+  // The body counts as a level, as a schedule does.
+  depths: List<Size> = passages.map(passage => {
+    is_in_body = passage.before.start < old_body or passage.after.start < new_body
+    max(olds[passage.before.start], news[passage.after.start]) + if is_in_body { 1 } else { 0 }
+  })
+
   for depth in reverse 0..=(try depths.max()) {
     var found = List<Passage>()
     for run in runs(depths, depth) {
