@@ -595,6 +595,35 @@ test "the paragraphs in which an occurrence stays are left out" {
   ]
 }
 
+test "a change throughout covers the schedules, and one in just a schedule names it" {
+  change = "for “trader”, wherever it occurs, substitute “seller”."
+  expect said(trading, trading.replace("trader", "seller"))
+    == ["Throughout the regulation, {change}"]
+  conditions = trading_conditions.replace("trader", "seller")
+  expect said(trading, trading_body + trading_fees + conditions) == ["In Schedule 2, {change}"]
+  expect said(trading_conditions, conditions) == ["In Schedule 2, {change}"]
+
+  edited = trading_body.replace("trader", "seller") + trading_fees + trading_conditions
+  expect said(trading, edited) == ["In paragraphs 1 and 2, {change}"]
+  var chosen = Choices {}
+  choose(edit chosen, trading, edited, "Throughout")
+  expect said(trading, edited, chosen)
+    == ["Throughout the regulation, except in Schedule 2, {change}"]
+}
+
+test "a list of paragraphs says which schedule each is in" {
+  change = "for “fee”, wherever it occurs, substitute “sum”."
+  edited = trading_fees.replace("1. The fee", "1. The sum").replace("3. The fee", "3. The sum")
+  expect said(trading_fees, edited) == ["In paragraphs 1 and 3 of Schedule 1, {change}"]
+
+  (before, after) = (
+    "1. Pay the fee today.\n2. No fee is repaid.\n",
+    "1. Pay the sum today.\n2. No fee is repaid.\n",
+  )
+  expect said(before + trading_fees, after + trading_fees.replace("2. The fee", "2. The sum"))
+    == ["In paragraph 2 of Schedule 1 and paragraph 1, {change}"]
+}
+
 test "a longer quotation is used if it has changed everywhere" {
   expect said_about("big cat,big cat and wild cat,big cat", "big dog,big dog and wild cat,big dog")
     == ["Throughout the regulation, for “big cat”, wherever it occurs, substitute “big dog”."]

@@ -29,6 +29,12 @@ pub fn drawn(edit rng: random.Rng) -> Renaming {
   odds_of_leaving = [3, 10, 1000][rng.below(3)]
   shift = rng.below(2)
   for at in 0..1 + rng.below(12) {
+    if rng.below(8) == 0 {
+      made.original.push("SCHEDULE {at + 1}")
+      made.edited.push("SCHEDULE {at + 1}")
+      (number, letter) = (0, 0)
+    }
+
     var before = "", after = ""
     match if at == 0 { 0 } else { rng.below(5) } {
       0 | 1 => {

@@ -81,15 +81,27 @@ fn proposals_for(text: Regulation, form: Form, able: [Repeat]) -> List<Proposal>
   var is_barred = text.lines.map(line => not quotation.occurrences(line, form.quoted).is_empty())
   for repeat in fitting { is_barred[repeat.line] = false }
 
+  // A schedule is named as a whole if it changes in several lines and has no occurrence that stays,
+  // or if it doesn't change at all.
   var listed = List<Size>(), excepted = List<Size>()
   for repeat in fitting {
     own = text.smallest_at(repeat.line)
-    if is_clear(text, own, is_barred) { add_unless_covered(edit listed, text, own) }
+    if text.schedule_around(own) is some(whole)
+        and count_in(text, whole, fitting) > 1
+        and is_clear(text, whole, is_barred) {
+      add_unless_covered(edit listed, text, whole)
+    } else if is_clear(text, own, is_barred) {
+      add_unless_covered(edit listed, text, own)
+    }
   }
 
   for line, barred in is_barred {
-    if barred {
-      add_unless_covered(edit excepted, text, text.smallest_at(line))
+    if not barred { continue }
+    own = text.smallest_at(line)
+    if text.schedule_around(own) is some(whole) and count_in(text, whole, fitting) == 0 {
+      add_unless_covered(edit excepted, text, whole)
+    } else {
+      add_unless_covered(edit excepted, text, own)
     }
   }
 
@@ -117,6 +129,12 @@ fn is_clear(text: Regulation, index: Size, is_barred: [Bool]) -> Bool {
   not is_barred[paragraph.start..paragraph.end].has(true)
 }
 
+fn count_in(text: Regulation, index: Size, repeats: [Repeat]) -> Int {
+  paragraph = text.paragraphs[index]
+  repeats.partition_point(repeat => repeat.line < paragraph.end)
+    - repeats.partition_point(repeat => repeat.line < paragraph.start)
+}
+
 fn add_unless_covered(edit paragraphs: List<Size>, text: Regulation, index: Size) {
   if not covers(text, paragraphs, text.paragraphs[index].start) { paragraphs.push(index) }
 }
@@ -133,7 +151,11 @@ fn Proposal.rough_length(self) -> Int {
 }
 
 fn Proposal.instruction(self, text: Regulation) -> Instruction {
-  citations = @paragraphs.map(index => text.cite(index))
+  // The body comes last, or "paragraph 1 and paragraph 2 of Schedule 2" could be read in two ways.
+  body_size = text.body_size()
+  citations = @paragraphs
+    .sorted_by(index => text.paragraphs[index].start < body_size)
+    .map(index => text.cite(index))
   wherever(if @is_exception { :all_except(citations) } else { :paragraphs(citations) }, @form)
 }
 
