@@ -4,7 +4,15 @@ import ./label { Mark }
 
 // A paragraph is the lines `start..end`, which take in its sub-paragraphs. Every line starts one,
 // and a line such as "4.—(1) …" starts two. A schedule is one too, with its paragraphs inside it.
-pub data Paragraph { number: Number?, start: Size, end: Size, depth: Size, kind: Kind = :other }
+// `parent` is the position in the outline of the one that it's directly inside.
+pub data Paragraph {
+  number: Number?,
+  start: Size,
+  end: Size,
+  depth: Size,
+  parent: Size?,
+  kind: Kind = :other,
+}
 
 pub type Kind = schedule(Title) | other
 
@@ -89,7 +97,15 @@ pub fn of_shapes(lines: [Shape]) -> List<Paragraph> {
       Number { full: title.words, mark: lines[start].marks[0], home: :schedules }
     }
 
-    paragraphs.push(Paragraph { number, start, end, depth: 0, kind: :schedule(title) })
+    paragraphs.push(Paragraph {
+      number,
+      start,
+      end,
+      depth: 0,
+      parent: none,
+      kind: :schedule(title),
+    })
+
     add_division(edit paragraphs, lines[..end], start + 1, title)
   }
 
@@ -110,7 +126,7 @@ fn next_title(edit counts: Map<Text, Size>, words: Str) -> Title {
 // Adds the paragraphs of the body or a schedule, which is the lines from `start` on.
 fn add_division(edit paragraphs: List<Paragraph>, lines: [Shape], start: Size, schedule: Title?) {
   var open = List<Level>(), resumed: Size = 0
-  top: Size = if schedule is none { 0 } else { 1 }
+  top: Size? = if schedule is none { none } else { paragraphs.size - 1 }
   for at in start..lines.size {
     line = lines[at]
     if line.marks.is_empty() {
@@ -120,7 +136,7 @@ fn add_division(edit paragraphs: List<Paragraph>, lines: [Shape], start: Size, s
 
       // A sub-heading stands between two items, whose lists stay open.
       if resumed > 0 and line.looks_like_heading() and lines[at - 1].is_finished() {
-        paragraphs.push(Paragraph { number: none, start: at, end: at + 1, depth: top + resumed })
+        paragraphs.push(begun(at, open.first_items(resumed), top))
         continue
       }
 
@@ -130,7 +146,7 @@ fn add_division(edit paragraphs: List<Paragraph>, lines: [Shape], start: Size, s
         level.has_definitions = true
       }
 
-      paragraphs.push(Paragraph { number: none, start: at, end: at + 1, depth: top + open.size })
+      paragraphs.push(begun(at, open, top))
     }
 
     for position, mark in line.marks {
@@ -148,11 +164,22 @@ fn add_division(edit paragraphs: List<Paragraph>, lines: [Shape], start: Size, s
         home: :division(schedule),
       }
 
-      paragraphs.push(Paragraph { number, start: at, end: at + 1, depth: top + open.size })
+      paragraphs.push(Paragraph { ..begun(at, open, top), number })
       open.push(Level { series, index: paragraphs.size - 1 })
     }
 
     for level in open { paragraphs[level.index].end = at + 1 }
+  }
+}
+
+// Returns a paragraph of one line, inside these levels and any schedule that's `top`.
+fn begun(line: Size, levels: [Level], top: Size?) -> Paragraph {
+  Paragraph {
+    number: none,
+    start: line,
+    end: line + 1,
+    depth: levels.size + if top is none { 0 } else { 1 },
+    parent: levels.last()?.index else top,
   }
 }
 
@@ -316,12 +343,11 @@ pub fn depths(paragraphs: [Paragraph]) -> List<Size> {
 
 // Returns how far in each line is set. Only numbered paragraphs count, and schedules don't.
 pub fn indents(paragraphs: [Paragraph]) -> List<Size> {
-  var found = List<Size>(), at_depth: List<Size> = [0]
+  var found = List<Size>(), inside = List<Size>()
   for paragraph in paragraphs {
-    at_depth.truncate(paragraph.depth + 1)
-    indent = at_depth[paragraph.depth]
+    indent = if paragraph.parent is some(parent) { inside[parent] } else { 0 }
     if paragraph.start == found.size { found.push(indent) }
-    at_depth.push(if paragraph.own_home() is none { indent + 1 } else { indent })
+    inside.push(if paragraph.own_home() is none { indent + 1 } else { indent })
   }
 
   found

@@ -148,6 +148,11 @@ test "each line has a depth" {
   expect depths(of(["Title", "1.—(1) If—", "(a) x", "(2) y"])) == [0, 0, 2, 1]
 }
 
+test "a line can go on with an item that's above a sub-heading" {
+  text: List<Text> = ["1.—(1) If—", "(a) x—", "(i) y;", "Fees", "and z;", "(2) w"]
+  expect depths(of(text)) == [0, 2, 3, 1, 4, 1] and indents(of(text)) == depths(of(text))
+}
+
 test "a line of the same shape leaves the outline as it was" {
   samples: List<Text> = [
     "1. a", "1. b", "(h) a;", "(h) b—", "(i) a", "(ii) a", "(ii)a", "Head", "tail", "more,",

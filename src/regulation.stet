@@ -142,15 +142,9 @@ pub fn Regulation.schedule_around(self, index: Size) -> Size? {
 }
 
 fn Regulation.smallest_around(self, index: Size, is_wanted: fn(Paragraph) -> Bool) -> Size? {
-  var depth = @paragraphs[index].depth, at = index
-  while depth > 0 {
-    at -= 1
-    if @paragraphs[at].depth >= depth { continue }
-    if is_wanted(@paragraphs[at]) { return at }
-    depth = @paragraphs[at].depth
-  }
-
-  none
+  var at = try @paragraphs[index].parent
+  while not is_wanted(@paragraphs[at]) { at = try @paragraphs[at].parent }
+  at
 }
 
 pub fn Regulation.schedules(self) -> List<Paragraph> {
