@@ -8,7 +8,7 @@ import ./quotation
 // A line's position in the original and in the edited text. It's in at least one of them.
 pub data Row { before: Size?, after: Size? }
 
-// What's being paired. A whole schedule is paired as if it were one line, with breaks in it.
+// What's being paired. A whole schedule or definition is given as one line, with breaks in it.
 pub type Unit = line | schedule
 
 // The lines that are still to be paired.
@@ -113,4 +113,5 @@ fn likeness(a: Profile, b: Profile, unit: Unit) -> Int {
 
 fn words_of(line: Text) -> Text { line[label.of(line.cut('\n').0).words_start..] }
 
-fn numbers_of(line: Text) -> Text { label.text(line.cut('\n').0) }
+// A definition's term does the work of a number.
+fn numbers_of(line: Text) -> Text { quotation.term(line) else label.text(line.cut('\n').0) }

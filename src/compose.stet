@@ -340,6 +340,7 @@ fn Composer.insertions(self, at: Size, lines: [Text], edited_line: Size) -> List
     (
       anchor.depth != first.depth,
       anchor.is_schedule() != first.is_schedule(),
+      first.is_definition() and not anchor.is_definition(),
       anchor.number is none,
       side is :before,
     )

@@ -140,8 +140,89 @@ test "a lone numeral (i) under (h) keeps its place while the lines around it go"
 test "a definition isn't part of the list in the definition before it" {
   kept = "2. Here—\n“keeper” means—\n(a) the owner;\n"
   last_item = each("(b) the walker; and", "(b) the walker—\n(i) by day;")
-  expect said("{kept}{last_item}\n“warden” means an officer.", kept)
-    == ["Omit paragraph 2(b).", "Omit the unnumbered paragraph beginning ““warden” means”."]
+  expect said("{kept}{last_item}\n“warden” means an officer.", kept) == [
+    "Omit paragraph (b) of the definition of “keeper” in paragraph 2.",
+    "Omit the definition of “warden” in paragraph 2.",
+  ]
+}
+
+const council = "“council” means—\n(a) a district council; or\n(b) a London borough council;\n"
+
+const definitions = """
+  2.—(1) In these Regulations—
+  {council}“pitch” means a place marked out for trading;
+  “trader” means a person who—
+  (a) sells goods in a street; or
+  (b) offers goods for sale in a street,
+  but does not include a pedlar.
+  (2) A notice must be in writing.
+  """
+
+test "a definition is cited by its term, and its items by the definition" {
+  expect said(definitions, definitions.replace("marked", "set"))
+    == ["In the definition of “pitch” in paragraph 2(1), for “marked”, substitute “set”."]
+  expect said(definitions, definitions.replace("offers", "exposes")) == [
+    "In paragraph (b) of the definition of “trader” in paragraph 2(1), for “offers”, substitute “exposes”.",
+  ]
+  expect said(definitions, definitions.replace(council, ""))
+    == ["Omit the definition of “council” in paragraph 2(1)."]
+  expect said(
+    definitions,
+    definitions.replace("“pitch”", "“market” means a weekly market;\n“pitch”"),
+  )
+    == [
+      "After the definition of “council” in paragraph 2(1), insert— / “market” means a weekly market;",
+    ]
+}
+
+test "a definition is inserted or omitted whole, though another ends as it does" {
+  market = "“market” means—\n(a) a weekly market; or\n(b) a London borough council;\n"
+  longer = definitions.replace("“pitch”", "{market}“pitch”").replace("these", "the")
+  expect said(definitions, longer)[1..] == [
+    "After the definition of “council” in paragraph 2(1), insert— / {market.trim().replace("\n", " / ")}",
+  ]
+  expect said(longer, definitions)[1..] == ["Omit the definition of “market” in paragraph 2(1)."]
+}
+
+test "a definition is replaced whole, or just its opening words are" {
+  expect said(
+    definitions,
+    definitions.replace(council, "“council” means—\n(a) the mayor;\n(b) her deputy;\n"),
+  )
+    == [
+      "For the definition of “council” in paragraph 2(1), substitute— / “council” means— / (a) the mayor; / (b) her deputy;",
+    ]
+  expect said(definitions, definitions.replace("means a person who", "includes anyone that")) == [
+    "For the opening words of the definition of “trader” in paragraph 2(1), substitute— / “trader” includes anyone that—",
+  ]
+  expect said(
+    "“a” means one thing;\n“b” means two things;",
+    "“a” is what it is;\n“b” has no sense at all;",
+  )
+    == [
+      "For the definition of “a”, substitute— / “a” is what it is;",
+      "For the definition of “b”, substitute— / “b” has no sense at all;",
+    ]
+}
+
+test "a definition makes room for new items, though another doubles a letter" {
+  original = definitions.replace("a pedlar.", "any of these—\n(a) a pedlar.")
+  edited = original.replace("(b) a London", "(b) a town;\n(c) a parish;\n(d) a London")
+  expect said(original, edited) == [
+    "Renumber paragraph (b) of the definition of “council” in paragraph 2(1) as (d).",
+    "After paragraph (a) of the definition of “council” in paragraph 2(1), insert— / (b) a town; / (c) a parish;",
+  ]
+}
+
+test "a definition is cited with no paragraph, with a schedule, or by count" {
+  (dog, cat) = ("“dog” means a tame hound;\n", "“dog” means a tame cat;\n")
+  change = "for “hound”, substitute “cat”."
+  expect said(dog, cat) == ["In the definition of “dog”, {change}"]
+  expect said("{dog}SCHEDULE\n{dog}", "{dog}SCHEDULE\n{cat}")
+    == ["In the definition of “dog” in the Schedule, {change}"]
+  head = "SCHEDULE 1\n1. Here—\n{dog}"
+  expect said(head + dog, head + cat)
+    == ["In the second definition of “dog” in paragraph 1 of Schedule 1, {change}"]
 }
 
 test "a paragraph goes on past a sub-heading or a formula" {

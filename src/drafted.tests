@@ -116,7 +116,7 @@ fn Drafted.add_item(
   } else if inner.size == 3 and inner[0] is not :decimal and rng.below(3) == 0 {
     // Definitions are all at one level, since no reader could place those inside others.
     @lines.push("{lead}in this paragraph—")
-    @add_definitions(inner, full, edit rng)
+    @add_definitions(inner, edit rng)
   } else if inner[0] is not :decimal | :doubled and rng.below(4) == 0 {
     first = if style is not :main {
       label
@@ -136,13 +136,15 @@ fn Drafted.add_item(
   @meant[index].end = @lines.size
 }
 
-// One of them has a list.
-fn Drafted.add_definitions(edit self, styles: [Style], parent: Str, edit rng: random.Rng) {
+// Some of them have lists, whose numbers are their own.
+fn Drafted.add_definitions(edit self, styles: [Style], edit rng: random.Rng) {
   term = ["“dog”", "‘dog’", `"dog"`][rng.below(3)]
   for _ in 0..rng.below(2) { @lines.push("{term} means a dog;") }
-  @lines.push("{term} includes—")
-  @add_list(styles, parent, "", edit rng)
-  for _ in 0..rng.below(3) { @lines.push("{term} excludes a fox;") }
+  for _ in 0..=rng.below(2) {
+    @lines.push("{term} includes—")
+    @add_list(styles, "", "", edit rng)
+    for _ in 0..rng.below(3) { @lines.push("{term} excludes a fox;") }
+  }
 }
 
 // Some lists are long enough to reach (i), (v) and (x), which are both letters and numerals. No

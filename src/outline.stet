@@ -1,10 +1,11 @@
 // Works out from their numbers how a regulation's lines nest into paragraphs and sub-paragraphs.
 import unicode
 import ./label { Mark }
+import ./quotation
 
 // A paragraph is the lines `start..end`, which take in its sub-paragraphs. Every line starts one,
-// and a line such as "4.—(1) …" starts two. A schedule is one too, with its paragraphs inside it.
-// `parent` is the position in the outline of the one that it's directly inside.
+// and a line such as "4.—(1) …" starts two. So does a schedule or a definition, with its own inside
+// it. `parent` is the position in the outline of the one that it's directly inside.
 pub data Paragraph {
   number: Number?,
   start: Size,
@@ -14,16 +15,18 @@ pub data Paragraph {
   kind: Kind = :other,
 }
 
-pub type Kind = schedule(Title) | other
+// A definition has the title of the schedule that it's in, if any, and then its own.
+pub type Kind = schedule(Title) | definition(Title?, Title) | other
 
 // `full` is how it's cited, such as "4(1)(a)", and `mark` is where the "(a)" is in its line.
 pub data Number { full: Text, mark: Mark, home: Home }
 
-// What has its own numbers: a division, which is the body or a schedule, or the run of schedules.
-// It's known by name, so that it can be compared with the same one in another text.
-pub type Home = division(Title?) | schedules
+// What has its own numbers: a division, which is the body or a schedule, a definition, or the run
+// of schedules. It's known by name, so that it can be compared with the same one in another text.
+pub type Home = division(Title?) | definition(Title?, Title) | schedules
 
-// A schedule's number, which may be empty, and how many earlier ones have that too.
+// A schedule's number, which may be empty, or a definition's term, and how many earlier ones have
+// that too.
 pub data Title { words: Text, twins: Size }
 
 // `doubled` letters, such as "(aa)", are the level below the numerals.
@@ -36,11 +39,13 @@ table Twofold | letter_before: Str | letter_after: Str | numeral_before: Str {
   x           | "w"                | "y"               | "ix"
 }
 
+const roman_units: List<Text> = ["", "i", "ii", "iii", "iv", "v", "vi", "vii", "viii", "ix"]
+
 // What's around one of those: the last items of the open lists, and the next item.
 type Neighbours { letter: Str?, numeral: Str?, next: Str?, begins_list: Bool, begins_line: Bool }
 
-// A heading begins with a capital, and a definition with a quotation mark.
-type Beginning = schedule | capital | quotation | other
+// A heading begins with a capital, and a definition with a term. A `quotation` has no term in it.
+type Beginning = schedule | capital | term(Text) | quotation | other
 
 // How a line ends says whether what follows is part of it. One that `closes` ends in a comma, a
 // semicolon, "; and" or "; or".
@@ -72,11 +77,14 @@ fn may_stand_alone(lines: [Shape], at: Size) -> Bool {
   lines[at].looks_like_heading() and lines.get(at - 1)?.ending != :introduces
 }
 
-// A numbered paragraph that later lines may still belong to, and its position in the outline.
-type Level { series: Series, index: Size, has_definitions: Bool = false }
+// A paragraph that later lines may still belong to, and its position in the outline. It's numbered,
+// unless it has no series and is a definition.
+type Level { series: Series?, index: Size, has_definitions: Bool = false }
+
+fn Level.is_definition(self) -> Bool { @series is none }
 
 fn Level.full(self, paragraphs: [Paragraph]) -> Str {
-  some(number) = paragraphs[@index].number else panic("a level is a numbered paragraph")
+  some(number) = paragraphs[@index].number else panic("a level with a series is numbered")
   number.full
 }
 
@@ -125,7 +133,7 @@ fn next_title(edit counts: Map<Text, Size>, words: Str) -> Title {
 
 // Adds the paragraphs of the body or a schedule, which is the lines from `start` on.
 fn add_division(edit paragraphs: List<Paragraph>, lines: [Shape], start: Size, schedule: Title?) {
-  var open = List<Level>(), resumed: Size = 0
+  var open = List<Level>(), resumed: Size = 0, terms = Map<Text, Size>()
   top: Size? = if schedule is none { none } else { paragraphs.size - 1 }
   for at in start..lines.size {
     line = lines[at]
@@ -142,11 +150,17 @@ fn add_division(edit paragraphs: List<Paragraph>, lines: [Shape], start: Size, s
 
       stands_alone = may_stand_alone(lines, at) and resumed == 0
       open.truncate(if stands_alone { 0 } else { depth_of_unnumbered(lines, at, open, paragraphs) })
-      if line.beginning is :quotation and edit open.last() is some(level) {
+      if line.beginning is :term(_) | :quotation and edit open.last() is some(level) {
         level.has_definitions = true
       }
 
-      paragraphs.push(begun(at, open, top))
+      var paragraph = begun(at, open, top)
+      if line.beginning is :term(term) {
+        paragraph.kind = :definition(schedule, next_title(edit terms, term))
+        if not line.is_finished() { open.push(Level { series: none, index: paragraphs.size }) }
+      }
+
+      paragraphs.push(paragraph)
     }
 
     for position, mark in line.marks {
@@ -155,13 +169,13 @@ fn add_division(edit paragraphs: List<Paragraph>, lines: [Shape], start: Size, s
 
       // A line's second number is always inside its first.
       if position == 0 {
-        open.truncate(depth_of_numbered(own, series, open, paragraphs))
+        open.truncate(depth_of_numbered(lines, at, series, open, paragraphs))
       }
 
       number = Number {
         full: full_number(own, series, open, paragraphs),
         mark,
-        home: :division(schedule),
+        home: definition_home(open, paragraphs) else :division(schedule),
       }
 
       paragraphs.push(Paragraph { ..begun(at, open, top), number })
@@ -183,20 +197,28 @@ fn begun(line: Size, levels: [Level], top: Size?) -> Paragraph {
   }
 }
 
+fn definition_home(open: [Level], paragraphs: [Paragraph]) -> Home? {
+  paragraphs[try open.last_where(level => level.is_definition())?.index].own_home()
+}
+
 // Returns what this home is called in a text where its schedule has this title.
 pub fn Home.under(self, schedule: Title) -> Home {
   match self {
     :division(_) => :division(schedule)
+    :definition(_, title) => :definition(schedule, title)
     :schedules => :schedules
   }
 }
 
 pub fn Paragraph.is_schedule(self) -> Bool { @kind is :schedule(_) }
 
+pub fn Paragraph.is_definition(self) -> Bool { @kind is :definition(_, _) }
+
 // Returns the home of the numbers inside this, if it has its own.
 pub fn Paragraph.own_home(self) -> Home? {
   match @kind {
     :schedule(title) => :division(title)
+    :definition(schedule, title) => :definition(schedule, title)
     :other => none
   }
 }
@@ -341,7 +363,7 @@ pub fn depths(paragraphs: [Paragraph]) -> List<Size> {
   paragraphs.chunks_by(paragraph => paragraph.start).map(started => started[0].depth)
 }
 
-// Returns how far in each line is set. Only numbered paragraphs count, and schedules don't.
+// Returns how far in each line is set. Schedules and definitions don't set their lines in.
 pub fn indents(paragraphs: [Paragraph]) -> List<Size> {
   var found = List<Size>(), inside = List<Size>()
   for paragraph in paragraphs {
@@ -354,18 +376,65 @@ pub fn indents(paragraphs: [Paragraph]) -> List<Size> {
 }
 
 fn full_number(own: Str, series: Series, parents: [Level], paragraphs: [Paragraph]) -> Text {
-  if series is not :main and parents.last() is some(parent) {
+  if series is not :main and parents.last() is some(parent) and not parent.is_definition() {
     "{parent.full(paragraphs)}{own}"
   } else {
     Text(own)
   }
 }
 
-fn depth_of_numbered(own: Str, series: Series, open: [Level], paragraphs: [Paragraph]) -> Size {
+fn depth_of_numbered(
+  lines: [Shape],
+  at: Size,
+  series: Series,
+  open: [Level],
+  paragraphs: [Paragraph],
+) -> Size {
+  own = lines[at].number(0)
   if series is :main {
-    open.count(level => level.series is :main and own.starts_with("{level.full(paragraphs)}."))
-  } else {
-    open.find_where(level => level.series == series) else open.size
+    return open.count(
+      level => level.series == :main and own.starts_with("{level.full(paragraphs)}.")
+    )
+  }
+
+  definition = open.find_last_where(level => level.is_definition())
+    else return open.find_where(level => level.series == series) else open.size
+  inside = open[definition..]
+      .find_where(level => level.series == series)
+      .map(offset => definition + offset)
+    else open.size
+  outside = depth_of_numbered(lines, at, series, open[..definition], paragraphs)
+  if outside == definition { return inside }
+
+  // The item could be the definition's, or carry on a list that the definition is in.
+  if inside == open.size and lines[at - 1].is_finished() { return outside }
+  last_inside = open.get(inside).map(level => item_name(level.full(paragraphs)))
+  inner = steps(series, last_inside, item_name(own))
+  outer =
+    steps(series, item_name(open[outside].full(paragraphs)), item_name(own)) else return inside
+  is_inside = inner is some(count)
+    and (count < outer or count == outer and lines[at - 1].ending is not :stops)
+  if is_inside { inside } else { outside }
+}
+
+// Returns how many steps a list takes from its last item, if it has one, to a later one.
+fn steps(series: Series, last: Str?, next: Str) -> Int? {
+  reached = try rank(series, next)
+  before = last else return reached
+  count = reached - try rank(series, before)
+  if count > 0 { count } else if count == 0 and before < next { 1 } else { none }
+}
+
+// Counts from 1 along a series. An inserted item, such as (1A) or (iia), has the rank of the one
+// before.
+fn rank(series: Series, item: Str) -> Int? {
+  match series {
+    :main | :figures => unicode.split_prefix_where(item, char => char.is_digit()).0.to_int()
+    :letters | :capitals | :doubled => Int(item[0].lower_ascii() - 'a') + 1
+    :roman => {
+      units = label.stem(item).trim_start_chars("x")
+      10 * (label.stem(item).size - units.size) + try roman_units.find(units)
+    }
   }
 }
 
@@ -377,7 +446,7 @@ fn depth_resumed(lines: [Shape], start: Size, open: [Level], paragraphs: [Paragr
   while heading < end and not may_stand_alone(lines, heading) { heading += 1 }
   if heading == end { return 0 }
   (own, series) = (lines[end].number(0), series_of(lines, end, 0, open, paragraphs))
-  depth = depth_of_numbered(own, series, open, paragraphs)
+  depth = depth_of_numbered(lines, end, series, open, paragraphs)
   if depth == 0 { return 0 }
 
   // An annex's list starts afresh after a finished paragraph, or uses its numbers again.
@@ -390,17 +459,41 @@ fn depth_resumed(lines: [Shape], start: Size, open: [Level], paragraphs: [Paragr
 
 // A definition, a proviso, a formula, or the words after a list, belong to the paragraph above.
 fn depth_of_unnumbered(lines: [Shape], at: Size, open: [Level], paragraphs: [Paragraph]) -> Size {
-  // A definition goes with those before it, however deep a list the last one had.
-  if lines[at].beginning is :quotation
-      and open.find_last_where(level => level.has_definitions) is some(depth)
-      and lines[at - 1].ending is not :introduces {
-    return depth + 1
+  if lines[at].beginning is :term(_) | :quotation {
+    definition = open.find_last_where(level => level.is_definition())
+    if definition is some(depth) and ends_definition(lines, at, depth, open, paragraphs) {
+      return depth_of_unnumbered(lines, at, open[..depth], paragraphs)
+    }
+
+    // A definition goes with those before it, however deep a list the last one had.
+    if open.find_last_where(level => level.has_definitions or level.is_definition()) is some(depth)
+        and lines[at - 1].ending is not :introduces {
+      return depth + 1
+    }
   }
 
   follows_item = open.size > 1
     and paragraphs[open[open.size - 1].index].start == at - 1
     and lines[at - 1].is_finished()
   if follows_item { open.size - 1 } else { open.size }
+}
+
+// A definition ends the one that's open at `depth`, unless a later line of that introduces it, or
+// that one's list goes on after it.
+fn ends_definition(
+  lines: [Shape],
+  at: Size,
+  depth: Size,
+  open: [Level],
+  paragraphs: [Paragraph],
+) -> Bool {
+  if lines[at - 1].ending is :introduces { return paragraphs[open[depth].index].start == at - 1 }
+  next = at + (lines[at..].find_where(line => not line.marks.is_empty()) else return true)
+  if not lines[next - 1].is_finished() { return true }
+  series = series_of(lines, next, 0, open, paragraphs)
+  resumed = depth_of_numbered(lines, next, series, open, paragraphs)
+  if not (depth < resumed < open.size) { return true }
+  steps(series, item_name(open[resumed].full(paragraphs)), item_name(lines[next].number(0))) is none
 }
 
 // Says which series the number at this position in a line belongs to.
@@ -468,7 +561,12 @@ fn Twofold.is_numeral(self, near: Neighbours) -> Bool {
 // Returns the stem of the last item so far in an open list of this series.
 fn latest(series: Series, open: [Level], paragraphs: [Paragraph]) -> Str? {
   level = try open.last_where(level => level.series == series)
-  label.stem((try level.full(paragraphs).cut_last('(').1).trim_suffix(")"))
+  label.stem(item_name(level.full(paragraphs)))
+}
+
+// Returns what's in a number's last brackets.
+fn item_name(number: Str) -> Str {
+  (number.cut_last('(').1 else panic("an item has brackets")).trim_suffix(")")
 }
 
 // Returns the next single letter or numeral, unless a figure comes first and so ends their lists.
@@ -485,6 +583,7 @@ fn next_item(lines: [Shape], at: Size, position: Size) -> Str? {
 }
 
 fn beginning(line: Str) -> Beginning {
+  if quotation.term(line) is some(term) { return :term(term) }
   var rest = line
   match rest.next_char() {
     some('“' | '‘' | '"') => :quotation

@@ -86,6 +86,37 @@ test "definitions and closing words belong to the paragraph above, and headings 
   expect summary(["1. One who—", "(a) x,", "is guilty."]) == "1:3 1(a):1 -:1"
 }
 
+test "a definition has its list and the words after that, and its items are its own" {
+  expect summary([
+    "2.—(1) Here—", "“a” means—", "(a) x—", "(i) y;", "“b” means—", "(a) z,", "but not w.",
+    "(2) v.",
+  ]) == "2:8 2(1):7 -:3 (a):2 (a)(i):1 -:3 (a):1 -:1 2(2):1"
+  expect summary(["“a” means—", "A × B", "where A is x;", "“b” means y;", "Provided z.", "(a) w"])
+    == "-:3 -:1 -:1 -:1 -:1 (a):1"
+  expect summary(["1. Here—", "“a” means—", "“b” means x;", "(a) y"]) == "1:4 -:1 -:1 1(a):1"
+}
+
+test "a definition's list may be numbered like the one that it's in" {
+  expect summary(["1.—(1) Here—", "“a” means—", "(1) x;", "(2) y.", "(2) z."])
+    == "1:5 1(1):4 -:3 (1):1 (2):1 1(2):1"
+  expect summary(["1.—(1) Here—", "“a” means—", "(1) x.", "(2) z."])
+    == "1:4 1(1):3 -:2 (1):1 1(2):1"
+  expect summary(["1.—(1) Here—", "“a” means—", "(2) z."]) == "1:3 1(1):2 -:1 1(2):1"
+  expect summary(["(d) here—", "“a” means—", "(a) x;", "(aa) y;", "(b) z;", "(e) w"])
+    == "(d):5 -:4 (a):1 (aa):1 (b):1 (e):1"
+  expect summary(["(ix) here—", "“a” means—", "(i) x;", "(ii) y;", "(x) w"])
+    == "(ix):4 -:3 (i):1 (ii):1 (x):1"
+}
+
+test "a definition is inside another that introduces it or goes on after it" {
+  expect summary(["“a” means—", "(a) x;", "“b” means these.", "(a) y"]) == "-:2 (a):1 -:1 (a):1"
+  expect summary([
+    "“a” means—", "(a) x, where—", "“b” means y;", "“c” means z;", "(b) w;", "“d” means v.",
+  ]) == "-:5 (a):3 -:1 -:1 (b):1 -:1"
+  expect summary(["“a” means—", "(a) x, where—", "“b” means—", "(i) y;", "“c” means z."])
+    == "-:4 (a):3 -:2 (i):1 -:1"
+}
+
 test "a line with a capital is a proviso or a formula by how it ends, or how the last one does" {
   (mark, is_part) = each(
     (each(".", ",", ";", ":", "—", "–", "-", "; and", "; or"), true),

@@ -260,12 +260,38 @@ fn line_by_line(original: Regulation, edited: Regulation) -> List<Passage> {
 
 fn lines_of(paragraph: Paragraph) -> Span { Span { start: paragraph.start, end: paragraph.end } }
 
+// A definition is paired as a whole too, before its lines are.
 fn Matcher.add_division(edit self, before: Span, after: Span) {
-  for (i, j) in @pairs(each_line(before), each_line(after), :line) {
-    @add_pair(before.start + i, after.start + j)
+  (olds, news) = (blocks(@original, before), blocks(@edited, after))
+  for (i, j) in @pairs(olds, news, :line) {
+    (was, now) = (olds[i], news[j])
+    if was.size() == 1 and now.size() == 1 {
+      @add_pair(was.start, now.start)
+      continue
+    }
+
+    @add_unpaired(was.start, now.start)
+    for (k, l) in @pairs(each_line(was), each_line(now), :line) {
+      @add_pair(was.start + k, now.start + l)
+    }
+
+    @add_unpaired(was.end, now.end)
   }
 
   @add_unpaired(before.end, after.end)
+}
+
+// Divides a span into its definitions and its other lines.
+fn blocks(text: Regulation, span: Span) -> List<Span> {
+  var found = List<Span>(), start = span.start
+  while start < span.end {
+    paragraph = text.paragraphs[text.smallest_at(start)]
+    end = if paragraph.is_definition() { paragraph.end } else { start + 1 }
+    found.push(Span { start, end })
+    start = end
+  }
+
+  found
 }
 
 fn each_line(span: Span) -> List<Span> {

@@ -48,6 +48,29 @@ pub fn has_paired_marks(words: Str) -> Bool {
   open == 0
 }
 
+// Returns the term in quotation marks that a definition begins with, if it can be quoted in turn.
+pub fn term(line: Str) -> Str? {
+  var rest = line
+  opening = try rest.next_char()
+  closing: Char = match opening {
+    '“' => '”'
+    '‘' => '’'
+    '"' | '\'' => opening
+    else => return none
+  }
+
+  for (at, char) in unicode.char_indices(rest) {
+    if char != closing { continue }
+    words = unicode.trim(rest[..at])
+    is_apostrophe = char is '’' | '\'' and has_word(rest[at + char.utf8_size()..].first_chars(1))
+    if not is_apostrophe and has_paired_marks(words) {
+      return if words.is_empty() { none } else { words }
+    }
+  }
+
+  none
+}
+
 pub fn is_word_char(char: Char) -> Bool {
   char is 'a'..='z' | 'A'..='Z' | '0'..='9'
     or Int(char) > 0x7f and unicode.category(char).label[0] is 'L' | 'M' | 'N'

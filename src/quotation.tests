@@ -23,3 +23,11 @@ test "words can be quoted only if it's clear where they end" {
   expect is_quotable("“dog” means") and is_quotable(`a "dog`)
   for words in ["", " a", "a\u{a0}", "“dog", "dog” or “cat"] { expect not is_quotable(words) }
 }
+
+test "a term is in any kind of quotation marks" {
+  expect term(each("“a dog” means", "‘a dog’—", `"a dog" or "cat"`, "'a dog'", "“ a dog ”"))
+    == "a dog"
+  expect term("‘keeper’s dog’ means the keeper’s") == "keeper’s dog"
+  expect term("“the “old” fee” means") == "the “old” fee"
+  expect term(each("“dog means", "“” means", "a “dog”", "‘“dog’ means", "'tis so", "")) is none
+}

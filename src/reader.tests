@@ -110,7 +110,11 @@ fn Reader.either(edit self, before: Str, after: Str) -> Side {
 fn Reader.edge(edit self) -> Side { @either("the beginning of ", "the end of ") }
 
 fn Reader.extent(edit self) -> Extent {
-  if @eat("the number and opening words of ") { :opening(@citation()) } else { :whole(@citation()) }
+  if @eat("the number and opening words of ") or @eat("the opening words of ") {
+    :opening(@citation())
+  } else {
+    :whole(@citation())
+  }
 }
 
 fn Reader.citations(edit self) -> List<Citation> {
@@ -154,6 +158,7 @@ fn Reader.name(edit self) -> (Name, Size?) {
   if @eat("paragraph numbered ") { return (:number(@number()), ordinal) }
   if @eat("Schedule numbered ") { return (:schedule(@number()), ordinal) }
   if @eat("unnumbered Schedule") { return (:schedule(""), ordinal) }
+  if @eat("definition of ") { return (:definition(@quotation()), ordinal) }
   @need("unnumbered paragraph")
   (:beginning(if @eat(" beginning ") { @quotation() } else { "" }), ordinal)
 }

@@ -3,7 +3,7 @@ import ./outline { Home, Paragraph, Shape }
 import ./quotation
 
 // A schedule's number may be empty, and so may the first words of an unnumbered paragraph.
-pub type Name = number(Text) | schedule(Text) | beginning(Text)
+pub type Name = number(Text) | schedule(Text) | definition(Text) | beginning(Text)
 
 // `ordinal` counts from 1, and chooses among the paragraphs that share a name. Those are looked for
 // in what it's `within`, or else in the body.
@@ -119,10 +119,19 @@ pub fn Regulation.find(self, citation: Citation) -> Paragraph fails CitationErro
 // Returns a short citation of the paragraph at this position in the outline.
 pub fn Regulation.cite(self, index: Size) -> Citation {
   paragraph = @paragraphs[index]
-  outer = @schedule_around(index)
+
+  // A definition is cited in its paragraph, and an item in whatever has the numbers that it's
+  // among.
+  outer = match (paragraph.kind, paragraph.number) {
+    (:definition(_, _), _) => paragraph.parent
+    (_, some(_)) => @smallest_around(index, around => around.own_home() is not none)
+    else => @schedule_around(index)
+  }
+
   area = if outer is some(around) { inside(@paragraphs[around]) } else { @body() }
   name: Name = match (paragraph.kind, paragraph.number) {
     (:schedule(title), _) => :schedule(title.words)
+    (:definition(_, title), _) => :definition(title.words)
     (_, some(number)) => :number(number.full)
     else => :beginning(@telling_beginning(@lines[paragraph.start], area))
   }
@@ -198,6 +207,7 @@ fn Regulation.has_name(self, paragraph: Paragraph, name: Name, area: Area) -> Bo
     :number(full) => paragraph.number is some(number)
       and (number.full == full or full.starts_with("(") and number.full.ends_with(full))
       and number.home == area.home
+    :definition(term) => paragraph.kind is :definition(_, title) and title.words == term
     :beginning(words) =>
       paragraph.number is none and quotation.occurs_at(@lines[paragraph.start], words, 0)
   }

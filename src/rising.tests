@@ -1,6 +1,6 @@
 // Generates a regulation and an edited copy of it, whose numbers both rise. Lines come, go, move
 // and change their depth, so paragraphs are split and joined, and sub-paragraphs change their
-// parents. Schedules are split and joined too.
+// parents. Schedules and definitions are split and joined too.
 import random
 
 const words: List<Text> = [
@@ -22,6 +22,7 @@ type Kind =
   | closing
   | proviso
   | schedule
+  | definition
 
 const kinds: List<Kind> = [
   :main,
@@ -42,6 +43,8 @@ const kinds: List<Kind> = [
   :closing,
   :proviso,
   :schedule,
+  :definition,
+  :definition,
 ]
 
 // `skipped` is how many numbers are left out before this line's.
@@ -94,6 +97,13 @@ fn numbered(lines: [Line]) -> List<Text> {
       continue
     }
 
+    if line.kind is :definition {
+      has_list = next is :letter | :roman
+      if has_list { (counts[3], counts[4]) = (0, 0) }
+      text.push("“{line.words[0]}” means {said}{if has_list { "—" } else { ";" }}")
+      continue
+    }
+
     depth = depth_of(line.kind) else {
       text.push(match line.kind {
         :heading if depth_of(next) == 0 => "About {said}"
@@ -135,10 +145,10 @@ fn numbered(lines: [Line]) -> List<Text> {
 }
 
 table depth_of(kind: Kind) -> Size? {
-  :main or :joined                              => 0
-  :decimal                                      => 1
-  :figure                                       => 2
-  :letter                                       => 3
-  :roman                                        => 4
-  :heading or :closing or :proviso or :schedule => none
+  :main or :joined => 0
+  :decimal         => 1
+  :figure          => 2
+  :letter          => 3
+  :roman           => 4
+  :heading or :closing or :proviso or :schedule or :definition => none
 }

@@ -59,6 +59,7 @@ pub fn paragraph(citation: Citation) -> Text {
     }
     :schedule(number) if citation.ordinal is none => "Schedule {number}"
     :schedule(number) => "{the} Schedule numbered {number}"
+    :definition(term) => "{the} definition of “{term}”"
     :beginning("") => "{the} unnumbered paragraph"
     :beginning(words) => "{the} unnumbered paragraph beginning “{words}”"
   }
@@ -74,6 +75,8 @@ fn surroundings(citation: Citation) -> Text {
 pub fn extent(part: Extent) -> Text {
   match part {
     :whole(citation) => paragraph(citation)
+    :opening(citation) if citation.name is :definition(_) =>
+      "the opening words of {paragraph(citation)}"
     :opening(citation) => "the number and opening words of {paragraph(citation)}"
   }
 }

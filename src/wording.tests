@@ -6,6 +6,8 @@ const four = Citation { name: :number("4") }
 const second_schedule = Citation { name: :schedule("2A") }
 const scheduled = Citation { ..four, within: Box.of(second_schedule) }
 
+const defined = Citation { name: :definition("“a” in b"), within: Box.of(scheduled) }
+
 const citations: List<Citation> = [
   four,
   Citation { name: :number("4.2(a)"), ordinal: 23 },
@@ -13,6 +15,8 @@ const citations: List<Citation> = [
   Citation { name: :beginning(""), ordinal: 2 },
   scheduled,
   second_schedule,
+  Citation { ..defined, ordinal: 2 },
+  Citation { name: :number("(b)"), within: Box.of(defined) },
   Citation { name: :schedule("") },
   Citation { name: :schedule(""), ordinal: 2 },
   Citation { name: :beginning("but"), within: Box.of(Citation { ..second_schedule, ordinal: 3 }) },
