@@ -77,7 +77,7 @@ test "a number with no stop is read before a capital, unless it's a date" {
   expect said(original, original.replace("(2) A licence lasts for one year.\n", ""))
     == ["Omit paragraph 3(2)."]
   expect said(original, original.replace("April", "May"))
-    == ["In the unnumbered paragraph beginning “1 April”, for “April”, substitute “May”."]
+    == ["In paragraph 4, for “April”, substitute “May”."]
   expect said(original, original.replace("4 Fees", "4A Fees")) == ["Renumber paragraph 4 as 4A."]
 }
 
@@ -164,6 +164,8 @@ test "a definition is cited by its term, and its items by the definition" {
   expect said(definitions, definitions.replace("offers", "exposes")) == [
     "In paragraph (b) of the definition of “trader” in paragraph 2(1), for “offers”, substitute “exposes”.",
   ]
+  expect said(definitions, definitions.replace("pedlar", "charity"))
+    == ["In the definition of “trader” in paragraph 2(1), for “pedlar”, substitute “charity”."]
   expect said(definitions, definitions.replace(council, ""))
     == ["Omit the definition of “council” in paragraph 2(1)."]
   expect said(
@@ -223,6 +225,56 @@ test "a definition is cited with no paragraph, with a schedule, or by count" {
   head = "SCHEDULE 1\n1. Here—\n{dog}"
   expect said(head + dog, head + cat)
     == ["In the second definition of “dog” in paragraph 1 of Schedule 1, {change}"]
+}
+
+const stalls = """
+  Fees
+  3. A trader who—
+  (a) holds a licence; or
+  (b) stores goods on a pitch,
+  must show the licence to a warden.
+  SCHEDULE
+  Fees
+  1. The fee is £40.
+  """
+
+test "a change to closing words cites their paragraph, and counts through all of it" {
+  expect said(stalls, stalls.replace("show", "produce"))
+    == ["In paragraph 3, for “show”, substitute “produce”."]
+  edited = stalls.replace("the licence", "the permit")
+  expect said(stalls, edited) == ["In paragraph 3, for “the licence”, substitute “the permit”."]
+  var chosen = Choices {}
+  choose(edit chosen, stalls, edited, "second")
+  expect said(stalls, edited, chosen)
+    == ["In paragraph 3, for the second occurrence of “licence”, substitute “permit”."]
+}
+
+test "a repeat in closing words cites their paragraph, and not its item as well" {
+  (rule, kept) = ("2. Bring a licence.\n", "\n2. Keep the licence.")
+  expect said(rule + stalls + kept, (rule + stalls).replace("licence", "permit") + kept)
+    == ["In paragraphs 2 and 3, for “licence”, wherever it occurs, substitute “permit”."]
+}
+
+test "a line is cited by its first words if it goes whole, or is in no paragraph" {
+  expect said(stalls, stalls.replace("must show the licence to a warden.\n", ""))
+    == ["Omit the unnumbered paragraph beginning “must show”."]
+  original = "SCHEDULE 1\nThese fees are due in May."
+  expect said(original, original.replace("May", "June")) == [
+    "In the unnumbered paragraph beginning “These fees” in Schedule 1, for “May”, substitute “June”.",
+  ]
+}
+
+test "a heading is quoted whole, with its schedule" {
+  expect said(stalls, stalls.replace("Fees\n3.", "3.")) == ["Omit the heading “Fees”."]
+  expect said(stalls, stalls.replace("Fees\n1.", "1."))
+    == ["Omit the heading “Fees” in the Schedule."]
+  expect said(stalls, stalls.replace("£40", "£45"))
+    == ["In paragraph 1 of the Schedule, for “£40”, substitute “£45”."]
+  expect said(dogs(), dogs().replace("of Dogs", "of Hounds"))
+    == ["In the heading “The Control of Dogs Regulations”, for “Dogs”, substitute “Hounds”."]
+  parts = "PART 1\nFees\n1.—(1) Pay.\nFees\n(2) Wait."
+  expect said(parts, parts.replace("Fees\n(2)", "(2)")) == ["Omit the second heading “Fees”."]
+  expect said(parts, parts.replace("PART 1\n", "")) == ["Omit the heading “PART 1”."]
 }
 
 test "a paragraph goes on past a sub-heading or a formula" {
@@ -612,7 +664,7 @@ test "a schedule doesn't take over another's excuse along with its number" {
 
 test "a change of words doesn't begin a schedule on its way" {
   expect said("The Schedule\n1. Sit.", "Schedule of fees\n1. Sit.")
-    == ["For the unnumbered paragraph beginning “The Schedule”, substitute— / Schedule of fees"]
+    == ["For the heading “The Schedule”, substitute— / Schedule of fees"]
 }
 
 test "a schedule's number isn't among its words" {

@@ -16,7 +16,7 @@ pub data Paragraph {
 }
 
 // A definition has the title of the schedule that it's in, if any, and then its own.
-pub type Kind = schedule(Title) | definition(Title?, Title) | other
+pub type Kind = schedule(Title) | definition(Title?, Title) | heading | other
 
 // `full` is how it's cited, such as "4(1)(a)", and `mark` is where the "(a)" is in its line.
 pub data Number { full: Text, mark: Mark, home: Home }
@@ -144,7 +144,7 @@ fn add_division(edit paragraphs: List<Paragraph>, lines: [Shape], start: Size, s
 
       // A sub-heading stands between two items, whose lists stay open.
       if resumed > 0 and line.looks_like_heading() and lines[at - 1].is_finished() {
-        paragraphs.push(begun(at, open.first_items(resumed), top))
+        paragraphs.push(Paragraph { ..begun(at, open.first_items(resumed), top), kind: :heading })
         continue
       }
 
@@ -155,6 +155,7 @@ fn add_division(edit paragraphs: List<Paragraph>, lines: [Shape], start: Size, s
       }
 
       var paragraph = begun(at, open, top)
+      if may_stand_alone(lines, at) { paragraph.kind = :heading }
       if line.beginning is :term(term) {
         paragraph.kind = :definition(schedule, next_title(edit terms, term))
         if not line.is_finished() { open.push(Level { series: none, index: paragraphs.size }) }
@@ -219,7 +220,7 @@ pub fn Paragraph.own_home(self) -> Home? {
   match @kind {
     :schedule(title) => :division(title)
     :definition(schedule, title) => :definition(schedule, title)
-    :other => none
+    :heading | :other => none
   }
 }
 

@@ -22,7 +22,7 @@ const max_context = 6
 pub fn phrasings(text: Regulation, line: Size, wanted: [Edit]) -> List<Instruction> {
   words = text.lines[line]
   expected = [instruction.one_line(line, edits.made(words, wanted))]
-  citation = text.cite_line(line)
+  citation = text.cite(text.scope_at(line))
   scope: Scope = :paragraphs([citation])
   tokens = edits.tokens(words)
   others = wanted[1..].map(other => forms(words, tokens, other, max_context))

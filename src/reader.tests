@@ -159,6 +159,7 @@ fn Reader.name(edit self) -> (Name, Size?) {
   if @eat("Schedule numbered ") { return (:schedule(@number()), ordinal) }
   if @eat("unnumbered Schedule") { return (:schedule(""), ordinal) }
   if @eat("definition of ") { return (:definition(@quotation()), ordinal) }
+  if @eat("heading ") { return (:heading(@quotation()), ordinal) }
   @need("unnumbered paragraph")
   (:beginning(if @eat(" beginning ") { @quotation() } else { "" }), ordinal)
 }

@@ -3,7 +3,7 @@ import ./outline { Home, Paragraph, Shape }
 import ./quotation
 
 // A schedule's number may be empty, and so may the first words of an unnumbered paragraph.
-pub type Name = number(Text) | schedule(Text) | definition(Text) | beginning(Text)
+pub type Name = number(Text) | schedule(Text) | definition(Text) | heading(Text) | beginning(Text)
 
 // `ordinal` counts from 1, and chooses among the paragraphs that share a name. Those are looked for
 // in what it's `within`, or else in the body.
@@ -129,11 +129,13 @@ pub fn Regulation.cite(self, index: Size) -> Citation {
   }
 
   area = if outer is some(around) { inside(@paragraphs[around]) } else { @body() }
+  line = @lines[paragraph.start]
   name: Name = match (paragraph.kind, paragraph.number) {
     (:schedule(title), _) => :schedule(title.words)
     (:definition(_, title), _) => :definition(title.words)
     (_, some(number)) => :number(number.full)
-    else => :beginning(@telling_beginning(@lines[paragraph.start], area))
+    (:heading, _) if quotation.is_quotable(line) => :heading(line)
+    else => :beginning(@telling_beginning(line, area))
   }
 
   named = @all_named(name, area)
@@ -197,6 +199,19 @@ pub fn Regulation.smallest_at(self, line: Size) -> Size {
   @started_by(line).last() else panic("every line starts a paragraph")
 }
 
+// Returns the position in the outline of what's cited for a change to a line's words. For a proviso
+// or the like, that's the paragraph or the definition that it's in.
+pub fn Regulation.scope_at(self, line: Size) -> Size {
+  own = @smallest_at(line)
+  paragraph = @paragraphs[own]
+  if paragraph.number is not none or paragraph.kind is not :other { return own }
+  if paragraph.parent is some(parent) and not @paragraphs[parent].is_schedule() {
+    parent
+  } else {
+    own
+  }
+}
+
 pub fn Regulation.cite_line(self, line: Size) -> Citation { @cite(@smallest_at(line)) }
 
 // A number such as "(a)", with no paragraph's before it, could as well mean 2(a) or 3(1)(a).
@@ -208,6 +223,7 @@ fn Regulation.has_name(self, paragraph: Paragraph, name: Name, area: Area) -> Bo
       and (number.full == full or full.starts_with("(") and number.full.ends_with(full))
       and number.home == area.home
     :definition(term) => paragraph.kind is :definition(_, title) and title.words == term
+    :heading(words) => paragraph.number is none and @lines[paragraph.start] == words
     :beginning(words) =>
       paragraph.number is none and quotation.occurs_at(@lines[paragraph.start], words, 0)
   }

@@ -13,9 +13,9 @@ const sample: List<Text> = [
   "“Unclosed and unclear",
 ]
 
-test "a paragraph is cited by its number or its term, or else by its first words" {
+test "a paragraph is cited by its number, its term or its heading, or else by its first words" {
   text = Regulation.new(sample)
-  expect text.cite_line(0) == Citation { name: :beginning("The Dog") }
+  expect text.cite_line(0) == Citation { name: :heading("The Dog Regulations") }
   expect text.cite_line(1) == Citation { name: :number("1(1)") }
   expect text.cite_line(3)
     == Citation { name: :definition("guide dog trainer"), within: Box.of(text.cite_line(1)) }

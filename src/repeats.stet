@@ -85,7 +85,7 @@ fn proposals_for(text: Regulation, form: Form, able: [Repeat]) -> List<Proposal>
   // or if it doesn't change at all.
   var listed = List<Size>(), excepted = List<Size>()
   for repeat in fitting {
-    own = text.smallest_at(repeat.line)
+    own = text.scope_at(repeat.line)
     if text.schedule_around(own) is some(whole)
         and count_in(text, whole, fitting) > 1
         and is_clear(text, whole, is_barred) {
@@ -97,7 +97,7 @@ fn proposals_for(text: Regulation, form: Form, able: [Repeat]) -> List<Proposal>
 
   for line, barred in is_barred {
     if not barred { continue }
-    own = text.smallest_at(line)
+    own = text.scope_at(line)
     if text.schedule_around(own) is some(whole) and count_in(text, whole, fitting) == 0 {
       add_unless_covered(edit excepted, text, whole)
     } else {
@@ -135,7 +135,9 @@ fn count_in(text: Regulation, index: Size, repeats: [Repeat]) -> Int {
     - repeats.partition_point(repeat => repeat.line < paragraph.start)
 }
 
+// Closing words bring in their whole paragraph, which takes the place of any of its items.
 fn add_unless_covered(edit paragraphs: List<Size>, text: Regulation, index: Size) {
+  while paragraphs.last() is some(last) and last > index { _ = paragraphs.pop() }
   if not covers(text, paragraphs, text.paragraphs[index].start) { paragraphs.push(index) }
 }
 

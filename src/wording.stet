@@ -60,6 +60,7 @@ pub fn paragraph(citation: Citation) -> Text {
     :schedule(number) if citation.ordinal is none => "Schedule {number}"
     :schedule(number) => "{the} Schedule numbered {number}"
     :definition(term) => "{the} definition of “{term}”"
+    :heading(words) => "{the} heading “{words}”"
     :beginning("") => "{the} unnumbered paragraph"
     :beginning(words) => "{the} unnumbered paragraph beginning “{words}”"
   }

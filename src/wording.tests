@@ -15,6 +15,7 @@ const citations: List<Citation> = [
   Citation { name: :beginning(""), ordinal: 2 },
   scheduled,
   second_schedule,
+  Citation { name: :heading("Fees, in part"), ordinal: 2, within: Box.of(second_schedule) },
   Citation { ..defined, ordinal: 2 },
   Citation { name: :number("(b)"), within: Box.of(defined) },
   Citation { name: :schedule("") },
