@@ -18,7 +18,7 @@ PLAIN = {
     r"Delete (.+)": r"Omit \1",
     r"Replace (.+) with": r"For \1, substitute",
     r"((?:Before|After) .+), add": r"\1, insert",
-    r"Change the number of (.+) to (\S+)": r"Renumber \1 as \2",
+    r"Change the number of (.+) to (.+)": r"Renumber \1 as \2",
     r"Add (<\d+>) at (.+)": r"At \2, insert \1",
     r"(.+), replace (.+?),? with (<\d+>)": r"\1, for \2, substitute \3",
     r"(.+), delete (.+)": r"\1, omit \2",
@@ -26,8 +26,8 @@ PLAIN = {
 }
 
 
-def follow(original, exported, numbers_rise=True):
-    """Returns the amended lines. If the numbers rise through both texts, none may ever be doubled."""
+def follow(original, exported, body_rises=True):
+    """Returns the amended lines. No number may ever be doubled, unless it's the body's and those don't rise."""
     text = Text([line.strip() for line in original.splitlines() if line.strip()])
     if exported == "No amendments.\n":
         return text.lines
@@ -35,9 +35,12 @@ def follow(original, exported, numbers_rise=True):
         sentence, *set_out = item.split("\n    ")
         try:
             assert sentence.startswith(f"{number}. ") and sentence.endswith("—" if set_out else ".")
+            unnamed = [] if "Throughout the regulation" in sentence else text.schedules(except_in=sentence)
             text.apply(sentence.split(" ", 1)[1][:-1], set_out)
-            numbers = [paragraph.full for paragraph in text.paragraphs if paragraph.full]
-            assert not numbers_rise or len(set(numbers)) == len(numbers), "a number is doubled"
+            assert set(unnamed) <= set(text.schedules()), "it alters a schedule that it doesn't name"
+            numbers = [(p.home, p.full) for p in text.paragraphs if p.full and (body_rises or p.home is not None)]
+            numbers += [p.schedule for p in text.paragraphs if p.schedule]
+            assert len(set(numbers)) == len(numbers), "a number is doubled"
         except AssertionError as doubt:
             raise AssertionError(f"The clerk stopped at {item}") from doubt
     return text.lines
@@ -47,21 +50,29 @@ class Text:
     def __init__(self, lines):
         self.lines, self.paragraphs, self.quotations = lines, numbering.paragraphs(lines), []
 
+    def schedules(self, except_in=""):
+        """Returns the lines of each schedule, apart from those that a sentence names."""
+        named = re.findall(r"Schedule(?: (\d\w*))?", without_quotations(except_in)[0])
+        return [
+            tuple(self.lines[p.start:p.end]) for p in self.paragraphs if p.schedule is not None and p.schedule not in named]
+
     def apply(self, sentence, set_out):
         sentence, self.quotations = without_quotations(sentence)
         for plain, traditional in PLAIN.items():
             sentence = re.sub(f"^{plain}$", traditional, sentence)
         lines = self.lines
-        if m := re.fullmatch(r"(?:Omit|For) (the number and opening words of )?(.+?)(?:, substitute)?", sentence):
+        if m := re.fullmatch(r"(?:Omit|For) (the (?:number and )?opening words of )?(.+?)(?:, substitute)?", sentence):
             cited = self.find(m[2])
             lines[cited.start:cited.start + 1 if m[1] else cited.end] = set_out
         elif m := re.fullmatch(r"(Before|After) (.+), insert", sentence):
             cited = self.find(m[2])
             at = cited.end if m[1] == "After" else cited.start
             lines[at:at] = set_out
-        elif m := re.fullmatch(r"Renumber (.+) as (\S+)", sentence):
+        elif m := re.fullmatch(r"Renumber (.+) as (Schedule |the Schedule)?(\S*)", sentence):
             cited = self.find(m[1])
-            lines[cited.start] = lines[cited.start][:cited.span[0]] + m[2] + lines[cited.start][cited.span[1]:]
+            assert bool(m[2]) == (cited.schedule is not None), "only a schedule is renumbered as one"
+            head, tail = lines[cited.start][:cited.span[0]], lines[cited.start][cited.span[1]:]
+            lines[cited.start] = (f"{head.rstrip()} {m[3]}".rstrip() if m[2] else head + m[3]) + tail
         elif m := re.fullmatch(f"At the (beginning|end) of (.+), insert {QUOTED}", sentence):
             cited, words = self.find(m[2]), self.quotations[int(m[3])]
             if m[1] == "end":
@@ -96,21 +107,38 @@ class Text:
             self.lines[at] = head + tail
 
     def covered(self, citations):
-        cited = re.split(", | and ", citations.removeprefix("paragraphs ")) if citations else []
+        cited = re.split(", | and ", citations) if citations else []
+        if m := re.fullmatch("paragraphs (.+?)( of .+)?", citations or ""):
+            cited = [f"paragraph {number}{m[2] or ''}" for number in re.split(", | and ", m[1])]
+        for one, next_one in zip(cited, cited[1:]):
+            assert "Schedule" in one or "Schedule" not in next_one, "the next one's schedule could be this one's too"
         return {at for paragraph in map(self.find, cited) for at in range(paragraph.start, paragraph.end)}
 
     def find(self, citation):
-        """Returns the one paragraph that's cited."""
-        if m := re.fullmatch(f"the (?:(\\w+) )?unnumbered paragraph(?: beginning {QUOTED})?", citation):
-            named = [
-                paragraph for paragraph in self.paragraphs if not paragraph.full
-                and (not m[2] or 0 in occurrences(self.lines[paragraph.start], self.quotations[int(m[2])]))]
+        """Returns the one paragraph, schedule, definition or heading that's cited."""
+        name, outer = re.fullmatch(r"(.+?)(?: (?:in|of) (?!<)(.+))?", citation).groups()
+        if outer:
+            around = self.find(outer)
+            home, start, end = around.start, around.start + 1, around.end
         else:
-            m = re.fullmatch(r"(?:paragraph |the (\w+) paragraph numbered )?(\S+)", citation)
+            home, start, end = None, 0, next((p.start for p in self.paragraphs if p.schedule is not None), len(self.lines))
+        inside = [p for p in self.paragraphs if start <= p.start < end]
+        if m := re.fullmatch(r"(?:the (?:(\w+) unnumbered )?)?Schedule(?: (\S+))?", name):
+            named = [p for p in self.paragraphs if p.schedule == (m[2] or "")]
+        elif m := re.fullmatch(f"the (?:(\\w+) )?definition of {QUOTED}", name):
+            named = [p for p in inside if p.term == self.quotations[int(m[2])]]
+        elif m := re.fullmatch(f"the (?:(\\w+) )?heading {QUOTED}", name):
+            named = [p for p in inside if self.lines[p.start] == self.quotations[int(m[2])]]
+        elif m := re.fullmatch(f"the (?:(\\w+) )?unnumbered paragraph(?: beginning {QUOTED})?", name):
+            named = [
+                p for p in inside
+                if not p.full and (not m[2] or 0 in occurrences(self.lines[p.start], self.quotations[int(m[2])]))]
+        else:
+            m = re.fullmatch(r"(?:paragraph |the (\w+) paragraph numbered )(\S+)", name)
             assert m, f"{citation} isn't a citation"
             named = [
-                paragraph for paragraph in self.paragraphs if paragraph.full
-                and (paragraph.full.endswith(m[2]) if m[2][0] == "(" else paragraph.full == m[2])]
+                p for p in inside
+                if p.full and p.home == home and (p.full.endswith(m[2]) if m[2][0] == "(" else p.full == m[2])]
         assert len(named) > 1 if m[1] else len(named) == 1, f"{len(named)} paragraphs fit {citation}"
         return nth(named, m[1] or "first")
 

@@ -20,15 +20,17 @@ for seed in range(500):
         # The clerk must read the numbers as they were meant, or its agreement would show nothing.
         assert [[p.full, p.start, p.end] for p in numbering.paragraphs(lines) if p.full] == meant, seed
         texts.append("\n".join(lines))
-    numbers_rise = not before.schedule and not after.schedule
+    body_rises = not before.second_part and not after.second_part
     for keys in [b"", keyboard.choosing(rng, 6)] if seed % 2 and texts[0] != texts[1] else [b""]:
         exported = keyboard.export(*texts, keys)
-        assert clerk.follow(texts[0], exported, numbers_rise) == texts[1].split("\n"), seed
+        assert clerk.follow(texts[0], exported, body_rises) == texts[1].split("\n"), seed
         exports += exported
 
 # The drawn texts must go on reaching each of these.
 for words in [
-        "the second paragraph numbered", "the second unnumbered paragraph", "unnumbered paragraph beginning ““",
+        "the second paragraph numbered", "the second unnumbered paragraph", "the second definition of",
+        "the second heading", ") of the definition of", "Omit the definition of", " of Schedule 2", " in the Schedule",
+        "In Schedule 1", "except in Schedule", "Omit Schedule", "For Schedule", "Renumber Schedule", "as the Schedule",
         "(i)(aa)", "(i)(A)", "paragraph 1.1(", "for ““", "the second occurrence", "wherever it occurs",
         "except in", "opening words", "Renumber", "At the beginning", "At the end", "Delete", "Replace", ", add—",
         "Change the number", "Add “", ", replace", ", delete", ", add “", "beginning “Provided", "beginning “Where"]:

@@ -18,14 +18,25 @@ cases = {
     "items moved between lists": regulations.items_moved(before),
     "those, and two new paragraphs": [regulations.paragraph(rng) for _ in range(2)] + regulations.items_moved(before),
 }
-exports = []
-for name, after in cases.items():
+texts = {name: (regulations.text(before), regulations.text(after)) for name, after in cases.items()}
+schedules = [before[at:at + 50] for at in range(0, 1000, 50)]
+texts |= {
+    "one schedule, all renumbered": map(regulations.in_schedules, [[before], [cases["every paragraph renumbered"]]]),
+    "20 schedules, edited and renumbered": map(
+        regulations.in_schedules, [schedules, [before[:1]] + [regulations.edited(rng, one, 10) for one in schedules]]),
+    "1,000 schedules, less the first": map(
+        regulations.in_schedules, [[[one] for one in before], [[one] for one in before[1:]]]),
+    "1,000 definitions, with 500 edits": map(regulations.as_definitions, [before, cases["500 scattered edits"]]),
+}
+exports, wanted = [], []
+for name, (original, edited) in texts.items():
     started = time.monotonic()
-    exported = keyboard.export(regulations.text(before), regulations.text(after))
+    exported = keyboard.export(original, edited)
     print(f"{name}: {time.monotonic() - started:.2f} s, {exported.count(chr(10) * 2) + 1} instructions")
-    exports.append((regulations.text(before), exported))
+    exports.append((original, exported))
+    wanted.append([line.strip() for line in edited.splitlines() if line])
 
 # The clerk reads all the numbers again after each instruction, so the cases share out the cores.
 with multiprocessing.get_context("fork").Pool() as pool:
-    for (name, after), followed in zip(cases.items(), pool.starmap(clerk.follow, exports, chunksize=1)):
-        assert followed == regulations.lines(after), name
+    for name, lines, followed in zip(texts, wanted, pool.starmap(clerk.follow, exports, chunksize=1)):
+        assert followed == lines, name

@@ -60,3 +60,13 @@ def text(regulation):
 
 def lines(regulation):
     return [line.strip() for line in text(regulation).splitlines() if line]
+
+
+def in_schedules(schedules):
+    return "\n".join(f"SCHEDULE {number}\n\n{text(one)}" for number, one in enumerate(schedules, 1))
+
+
+def as_definitions(regulation):
+    """Makes each paragraph a definition in paragraph 1, whose term is its first three words."""
+    introduced = [[first[:-1] + ("—" if items else ";"), *items] for first, *items in regulation]
+    return "1. Here—\n" + re.sub(r"(?m)^\d+\. (\S+ \S+ \S+)", r"“\1” means", text(introduced))

@@ -1,4 +1,4 @@
-"""Makes up regulations with five levels, headings, definitions, provisos and a schedule, and edits them.
+"""Makes up regulations with five levels, headings, definitions, provisos and schedules, and edits them.
 
 They're kept as trees, so what's written out comes with the full numbers that were meant.
 """
@@ -19,18 +19,19 @@ class Item:
     words: list
     items: list = field(default_factory=list)
     heading: str = None  # These four are unnumbered lines.
-    definitions: list = field(default_factory=list)
+    definitions: list = field(default_factory=list)  # Each is an Item, whose first word is its term.
     closing: list = None
     formula: list = None
     is_joined: bool = False  # Its number shares a line with its first item's, as in 4.—(1).
-    is_terse: bool = False  # Where its words allow, it's numbered as in "4 Fees" or "(a)the".
+    is_terse: bool = False  # Where its words allow, it's numbered as in "4 Fees", "4.The", "4 (1)" or "(a)the".
 
 
 @dataclass
 class Statute:
     house: list
     body: list
-    schedule: list  # Its numbers start again at 1.
+    second_part: list  # Its numbers start again at 1, which doubles the body's.
+    schedules: list  # Each is an Item, whose heading is its title.
 
 
 def words(rng, least=3, most=30):
@@ -45,33 +46,54 @@ def item(rng, levels_below):
     return Item(
         words(rng), items,
         heading=rng.choice(HEADINGS) if rng.random() < 0.3 else None,
-        definitions=[words(rng) for _ in range(rng.choice([0, 0, 0, 0, 0, 2, 3]))],
+        definitions=[definition(rng) for _ in range(rng.choice([0, 0, 0, 0, 0, 2, 3]))],
         closing=words(rng) if rng.random() < 0.15 else None,
         formula=words(rng) if rng.random() < 0.1 else None,
         is_joined=rng.random() < 0.25,
         is_terse=rng.random() < 0.3)
 
 
+def definition(rng):
+    items = [Item(words(rng), is_terse=rng.random() < 0.3) for _ in range(rng.choice([0, 0, 2, 3]))]
+    return Item(words(rng), items, closing=words(rng) if rng.random() < 0.4 else None)
+
+
+def schedule(rng, house):
+    items = [item(rng, len(house)) for _ in range(rng.choice([0, 1, 2, 2, 3]))]
+    return Item([], items, heading=rng.choice(["", "", "Fees", "Forms of notice"]), is_terse=rng.random() < 0.3)
+
+
 def statute(rng):
     house = rng.choice(HOUSES)
-    body, schedule = ([item(rng, len(house)) for _ in range(size)] for size in [rng.randint(1, 4), rng.choice([0, 0, 2])])
-    return Statute(house, body, schedule)
+    body, second_part = ([item(rng, len(house)) for _ in range(size)] for size in [rng.randint(1, 4), rng.choice([0, 0, 2])])
+    return Statute(house, body, second_part, [schedule(rng, house) for _ in range(rng.choice([0, 0, 1, 2, 3]))])
 
 
 def edited(rng, original, edits):
     result = copy.deepcopy(original)
     for _ in range(edits):
-        places = [*everything(result.body, len(result.house)), *everything(result.schedule, len(result.house))]
+        if rng.random() < 0.1:
+            rearrange(rng, result.schedules, result.house)
+            continue
+        divisions = [result.body, result.second_part, *(one.items for one in result.schedules)]
+        places = [place for items in divisions for place in everything(items, len(result.house))]
         siblings, one, levels_below = rng.choice(places)
         kind = rng.random()
         if kind < 0.5:
-            line = rng.choice([one.words, one.closing or one.words, one.formula or one.words, *one.definitions])
+            line = rng.choice([one.words, one.closing or one.words, one.formula or one.words, *defining(one)])
             start = rng.choice([0, rng.randrange(len(line))])  # The first word can decide how a number is read.
             line[start:start + rng.randint(0, min(2, len(line) - 1))] = words(rng, 0, 2)
         elif kind < 0.6:
             old, new, share = rng.choice(WORDS), rng.choice(WORDS), rng.choice([0.8, 1])
-            for line in (line for _, other, _ in places for line in [other.words, *other.definitions]):
+            for line in (line for _, other, _ in places for line in [other.words, *defining(other)]):
                 line[:] = [new if word == old and rng.random() < share else word for word in line]
+        elif kind < 0.64:
+            lists = [other.definitions for _, other, _ in places if other.definitions] or [one.definitions]
+            definitions = rng.choice(lists)
+            items = rng.choice(definitions).items if definitions and rng.random() < 0.5 else definitions
+            at = rng.randint(0, len(items))
+            added = [definition(rng) if items is definitions else Item(words(rng)) for _ in range(rng.randint(0, 2))]
+            items[at:at + rng.randint(0, 1)] = added
         elif kind < 0.72:
             siblings.insert(rng.randint(0, len(siblings)), item(rng, levels_below))
         elif kind < 0.77 and levels_below:
@@ -86,6 +108,29 @@ def edited(rng, original, edits):
             if rng.random() < 0.4:
                 rng.choice(peers).append(one)
     return result
+
+
+def rearrange(rng, schedules, house):
+    """Adds a schedule, omits one, splits one or joins two."""
+    at = rng.randint(0, len(schedules))
+    kind = "add" if at == len(schedules) else rng.choice(["add", "omit", "split", "join"])
+    if kind == "add":
+        schedules.insert(at, schedule(rng, house))
+    elif kind == "split":
+        items, cut = schedules[at].items, rng.randint(0, len(schedules[at].items))
+        schedules.insert(at + 1, Item([], items[cut:], heading=""))
+        del items[cut:]
+    else:
+        items = schedules.pop(at).items
+        if kind == "join" and at > 0:
+            schedules[at - 1].items += items
+
+
+def defining(one):
+    """Returns the words of each line of an item's definitions."""
+    return [
+        line for defined in one.definitions
+        for line in [defined.words, defined.closing, *(inner.words for inner in defined.items)] if line]
 
 
 def everything(items, levels_below):
@@ -106,26 +151,42 @@ def written(statute):
                 lines.append(one.heading)
             meant.append(record := [full, len(lines), None])
             if one.items and one.is_joined and styles[1] not in ["decimal", "doubled"]:
-                write(one.items, styles[1:], full, own if parent else own + "—")
+                first = own if parent else own[:-1] + " " if one.is_terse else own + "—"
+                write(one.items, styles[1:], full, first)
             else:
                 definitions = one.definitions if len(styles) > len(statute.house) - 1 and not one.items else []
                 has_formula = one.formula and not one.items and not definitions
                 ending = "—" if one.items or definitions or has_formula else "; and" if parent and n == len(items) - 2 else ";"
                 lines.append(numbered(own, said(one.words) + ending, one.is_terse))
-                lines.extend(f"“{line[0].strip('“”')}” means {said(line)};" for line in definitions)
+                for defined in definitions:
+                    define(defined, "numeral" if styles[0] == "letter" else "letter")
                 if has_formula:
                     lines.extend(["A × B", f"Where A is {said(one.formula)}."])
                 write(one.items, styles[1:], full, "")
-            if one.closing and one.items and meant[-1][1] == len(lines) - 1 and not one.items[-1].items:
+            if one.closing and one.items and meant[-1][1] == len(lines) - 1 and meant[-1][0].startswith(full) and not one.items[-1].items:
                 lines.append(f"{'Provided that' if len(one.closing) % 2 else 'in each case'} {said(one.closing)}.")
             elif one.closing and not one.items and not parent:
-                lines.append(f"Provided that {said(one.closing)}.")
+                lines.append(f"Provided that {said(one.closing)}{['.', '; and', '.)'][len(one.closing) % 3]}")
             record[2] = len(lines)
 
+    def define(defined, style):
+        term = defined.words[0].replace("“", "").replace("”", "")
+        lines.append(f"“{term}” means {said(defined.words)}{'—' if defined.items else ';'}")
+        for n, one in enumerate(defined.items):
+            own, full = number(style, "", n)
+            meant.append([full, len(lines), len(lines) + 1])
+            lines.append(numbered(own, said(one.words) + ";", one.is_terse))
+        if defined.items and defined.closing:
+            lines.append(f"but not {said(defined.closing)};")
+
     write(statute.body, ["main"] + statute.house, "", "")
-    if statute.schedule:
-        lines.append("SCHEDULE")
-        write(statute.schedule, ["main"] + statute.house, "", "")
+    if statute.second_part:
+        lines.append("PART 2")
+        write(statute.second_part, ["main"] + statute.house, "", "")
+    for n, one in enumerate(statute.schedules, 1):
+        word = "Schedule" if one.is_terse and not one.heading else "SCHEDULE"
+        lines.append(" ".join(filter(None, [word, str(n) if len(statute.schedules) > 1 else "", one.heading])))
+        write(one.items, ["main"] + statute.house, "", "")
     return lines, meant
 
 
@@ -141,10 +202,10 @@ def number(style, parent, n):
 
 
 def numbered(own, line, is_terse):
-    if is_terse and own.endswith(")") and (line[0].isalpha() or line[0] in "“\""):
+    if is_terse and own.endswith(")") and (line[0].isalnum() or line[0] in "£“\""):
         return own + line
     if is_terse and own.endswith(".") and line[0].isalpha() and not line.startswith("may"):  # "1 May" is a date.
-        return f"{own[:-1]} {line[0].upper()}{line[1:]}"
+        return f"{own[:-1]}{' .'[len(line.split()[0]) % 2]}{line[0].upper()}{line[1:]}"
     return f"{own} {line}"
 
 
