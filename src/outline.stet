@@ -27,7 +27,10 @@ pub type Home = division(Title?) | definition(Title?, Title) | schedules
 
 // A schedule's number, which may be empty, or a definition's term, and how many earlier ones have
 // that too.
-pub data Title { words: Text, twins: Size }
+pub data Namesake { words: Text, twins: Size }
+
+// It's Frozen because every number in the schedule or the definition has a copy.
+pub type Title = Frozen<Namesake>
 
 // `doubled` letters, such as "(aa)", are the level below the numerals.
 type Series = main | figures | letters | roman | capitals | doubled
@@ -128,7 +131,7 @@ pub fn division_end(lines: [Shape], start: Size) -> Size {
 fn next_title(edit counts: Map<Text, Size>, words: Str) -> Title {
   edit count = counts.get_or_insert(words, 0)
   count += 1
-  Title { words, twins: count - 1 }
+  Frozen.of(Namesake { words, twins: count - 1 })
 }
 
 // Adds the paragraphs of the body or a schedule, which is the lines from `start` on.
@@ -165,7 +168,7 @@ fn add_division(edit paragraphs: List<Paragraph>, lines: [Shape], start: Size, s
     }
 
     for position, mark in line.marks {
-      own = line.number(position)
+      own = mark.text(line.label)
       series = series_of(lines, at, position, open, paragraphs)
 
       // A line's second number is always inside its first.
@@ -244,12 +247,18 @@ pub fn doubled(paragraphs: [Paragraph]) -> Set<Home> {
     result.has(home) == not has_distinct_numbers(paragraphs, home)
   }
 
-  var seen = Set<(Home, Str)>(), found = Set<Home>()
-  seen.reserve(paragraphs.size)
+  // This runs after most instructions, and the body's numbers are quicker to look up by themselves.
+  var in_body = Set<Str>(), elsewhere = Set<(Home, Str)>(), found = Set<Home>()
+  in_body.reserve(paragraphs.size)
   for paragraph in paragraphs {
-    if paragraph.number is some(number) and not seen.add((number.home, number.full)) {
-      found.add(number.home)
+    number = paragraph.number else continue
+    is_new = if number.home is :division(none) {
+      in_body.add(number.full)
+    } else {
+      elsewhere.add((number.home, number.full))
     }
+
+    if not is_new { found.add(number.home) }
   }
 
   found
@@ -391,11 +400,12 @@ fn depth_of_numbered(
   open: [Level],
   paragraphs: [Paragraph],
 ) -> Size {
-  own = lines[at].number(0)
   if series is :main {
-    return open.count(
-      level => level.series == :main and own.starts_with("{level.full(paragraphs)}.")
-    )
+    return open.count(level => {
+      level.series == :main
+        and lines[at].number(0).strip_prefix(level.full(paragraphs)) is some(rest)
+        and rest.starts_with(".")
+    })
   }
 
   definition = open.find_last_where(level => level.is_definition())
@@ -409,10 +419,10 @@ fn depth_of_numbered(
 
   // The item could be the definition's, or carry on a list that the definition is in.
   if inside == open.size and lines[at - 1].is_finished() { return outside }
+  own = item_name(lines[at].number(0))
   last_inside = open.get(inside).map(level => item_name(level.full(paragraphs)))
-  inner = steps(series, last_inside, item_name(own))
-  outer =
-    steps(series, item_name(open[outside].full(paragraphs)), item_name(own)) else return inside
+  inner = steps(series, last_inside, own)
+  outer = steps(series, item_name(open[outside].full(paragraphs)), own) else return inside
   is_inside = inner is some(count)
     and (count < outer or count == outer and lines[at - 1].ending is not :stops)
   if is_inside { inside } else { outside }

@@ -106,7 +106,7 @@ test "the body, each schedule and the run of schedules have their own numbers" {
   plain = "1. x\n2. x\nSCHEDULE 1\n1. y\n2. y\nSCHEDULE 2\n1. z\nSCHEDULE 3\nSCHEDULE\nSCHEDULE"
   text = Regulation.new(lines.of(plain))
   expect text.doubled.is_empty()
-  first: Home = :division(outline.Title { words: "1", twins: 0 })
+  first: Home = :division(Frozen.of(outline.Namesake { words: "1", twins: 0 }))
   homes: List<Home> = [:division(none), first, :schedules]
   at = each(0..3)
   (was, now) = [("2. x", "1. x"), ("2. y", "1. y"), ("SCHEDULE 3", "SCHEDULE 2")][at]
