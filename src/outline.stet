@@ -250,7 +250,23 @@ pub fn doubled(paragraphs: [Paragraph]) -> Set<Home> {
   // This runs after most instructions, and the body's numbers are quicker to look up by themselves.
   var in_body = Set<Str>(), elsewhere = Set<(Home, Str)>(), found = Set<Home>()
   in_body.reserve(paragraphs.size)
-  for paragraph in paragraphs {
+  for at, paragraph in paragraphs {
+    invariant every full: Text {
+      in_body.has(full) == any i in 0..at { number_in(paragraphs[i], :division(none)) == full }
+    }
+
+    invariant every home: Home {
+      every full: Text {
+        if home is not :division(none) {
+          elsewhere.has((home, full)) == any i in 0..at { number_in(paragraphs[i], home) == full }
+        }
+      }
+    }
+
+    invariant every home: Home {
+      found.has(home) == not has_distinct_numbers(paragraphs[..at], home)
+    }
+
     number = paragraph.number else continue
     is_new = if number.home is :division(none) {
       in_body.add(number.full)

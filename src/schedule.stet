@@ -81,7 +81,7 @@ pub fn outcome(original: [Text], edited: [Text], entries: [Entry]) -> List<Text>
   (before, after) = (try parsed(original), try parsed(edited))
   var text = copy before
   for at, entry in entries {
-    invariant text_after(original, entries[..at]) == text
+    invariant text_after(original, entries[..at]) is some(so_far) and identical(so_far, text)
     invariant every n in 0..at {
       text_after(original, entries[..n]) is some(then)
         and entries[n].instruction.has_clear_place(then)
