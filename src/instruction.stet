@@ -156,6 +156,53 @@ spec fn Amendment.has_one_place(self, text: Regulation) -> Bool {
   }
 }
 
+// The instruction alters this line, or counts the occurrences in it.
+spec fn Instruction.reaches(self, text: Regulation, splices: [Splice], line: Int) -> Bool {
+  self is :amend_words(amendment) and amendment.scope.has_line(text, line)
+    or any splice in splices { splice.start <= line < splice.end }
+}
+
+spec fn Instruction.names_schedule(self, text: Regulation, first_line: Int) -> Bool {
+  match self {
+    :amend_words(amendment) => any citation in amendment.scope.citations() {
+      text.names_schedule(citation, first_line)
+    }
+    :add_words(citation, _, _)
+      | :renumber(citation, _)
+      | :replace(:whole(citation) | :opening(citation), _)
+      | :insert(_, citation, _) => text.names_schedule(citation, first_line)
+    :fill(_) => false
+  }
+}
+
+// An instruction never alters or counts a line of a schedule that it doesn't name, unless it says
+// "Throughout the regulation".
+pub proof fn unnamed_schedules_are_left_alone(
+  given: Instruction,
+  text: Regulation,
+  line: Int,
+  first_line: Int,
+) {
+  require text.is_in_schedule(line, first_line)
+  require not (given is :amend_words(amendment) and amendment.scope is :all_except(_))
+  claim if given.effect(text) returns splices and given.reaches(text, splices, line) {
+    given.names_schedule(text, first_line)
+  }
+
+  prove every citation: Citation {
+    if text.meaning(citation) is some(cited) {
+      cited.start < cited.end
+        and if cited.start <= line < cited.end {
+          text.names_schedule(citation, first_line)
+        } else {
+          true
+        }
+    }
+  } by {
+    regulation.cited_lines_are_named(text, citation, line, first_line)
+  }
+}
+
 // The splice puts one line in place of this one.
 spec fn is_of_line(splice: Splice, line: Int) -> Bool {
   splice.start == line and splice.end == line + 1 and splice.lines.size == 1

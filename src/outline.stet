@@ -95,10 +95,15 @@ fn Level.full(self, paragraphs: [Paragraph]) -> Str {
 pub fn of(lines: [Text]) -> List<Paragraph> { of_shapes(lines.map(line => Shape.of(line))) }
 
 pub fn of_shapes(lines: [Shape]) -> List<Paragraph> {
+  claim every paragraph in result { is_in_one_division(paragraph, lines) }
+
   var paragraphs = List<Paragraph>(), titles = Map<Text, Size>(), end = division_end(lines, 0)
   paragraphs.reserve(lines.size)
   add_division(edit paragraphs, lines[..end], 0, none)
   while end < lines.size {
+    invariant every paragraph in paragraphs { is_in_one_division(paragraph, lines) }
+    invariant end == lines.size or lines[end].begins_schedule()
+
     start = end
     end = division_end(lines, start + 1)
     title = next_title(edit titles, lines[start].number(0))
@@ -123,8 +128,18 @@ pub fn of_shapes(lines: [Shape]) -> List<Paragraph> {
   paragraphs
 }
 
+// A paragraph never runs on into a schedule, and only a schedule starts at such a line.
+pub spec fn is_in_one_division(paragraph: Paragraph, lines: [Shape]) -> Bool {
+  paragraph.start < paragraph.end <= lines.size
+    and paragraph.is_schedule() == lines[paragraph.start].begins_schedule()
+    and every at in paragraph.start + 1..paragraph.end { not lines[at].begins_schedule() }
+}
+
 // Returns where the next schedule begins, or else the end of the text.
 pub fn division_end(lines: [Shape], start: Size) -> Size {
+  claim start <= result <= lines.size and (result == lines.size or lines[result].begins_schedule())
+  claim every at in start..result { not lines[at].begins_schedule() }
+
   start + (lines[start..].find_where(line => line.begins_schedule()) else return lines.size)
 }
 
@@ -136,9 +151,19 @@ fn next_title(edit counts: Map<Text, Size>, words: Str) -> Title {
 
 // Adds the paragraphs of the body or a schedule, which is the lines from `start` on.
 fn add_division(edit paragraphs: List<Paragraph>, lines: [Shape], start: Size, schedule: Title?) {
+  spec earlier = (old paragraphs).size
+  claim paragraphs.size >= earlier
+    and every i in 0..earlier { paragraphs[i] == (old paragraphs)[i] }
+  claim every i in earlier..paragraphs.size { is_between(paragraphs[i], start, lines.size) }
+
   var open = List<Level>(), resumed: Size = 0, terms = Map<Text, Size>()
   top: Size? = if schedule is none { none } else { paragraphs.size - 1 }
   for at in start..lines.size {
+    invariant paragraphs.size >= earlier
+      and every i in 0..earlier { paragraphs[i] == (old paragraphs)[i] }
+    invariant every i in earlier..paragraphs.size { is_between(paragraphs[i], start, at) }
+    invariant every level in open { level.index >= earlier }
+
     line = lines[at]
     if line.marks.is_empty() {
       if at == start or not lines[at - 1].marks.is_empty() {
@@ -188,6 +213,10 @@ fn add_division(edit paragraphs: List<Paragraph>, lines: [Shape], start: Size, s
 
     for level in open { paragraphs[level.index].end = at + 1 }
   }
+}
+
+spec fn is_between(paragraph: Paragraph, start: Int, end: Int) -> Bool {
+  start <= paragraph.start < paragraph.end <= end and not paragraph.is_schedule()
 }
 
 // Returns a paragraph of one line, inside these levels and any schedule that's `top`.

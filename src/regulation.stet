@@ -27,6 +27,7 @@ pub type Regulation {
   // What's kept beside the lines is never out of date.
   claim @shapes == @lines.map(line => Shape.of(line))
   claim @paragraphs == outline.of_shapes(@shapes)
+  claim every paragraph in @paragraphs { outline.is_in_one_division(paragraph, @shapes) }
   claim every home: Home {
     @doubled.has(home) == not outline.has_distinct_numbers(@paragraphs, home)
   }
@@ -98,11 +99,51 @@ pub fn Regulation.laid_out(self) -> Text {
 // A citation without an ordinal means a paragraph only if no other has the same name.
 pub spec fn Regulation.meaning(self, citation: Citation) -> Paragraph? {
   area = if citation.within is some(outer) { inside(try @meaning(outer.value)) } else { @body() }
-  namesakes = @paragraphs.filter(paragraph => @has_name(paragraph, citation.name, area))
+  namesakes = @namesakes(citation.name, area)
   match citation.ordinal {
     none => if namesakes.size == 1 { namesakes[0] } else { none }
     some(n) => if 1 <= n <= namesakes.size { namesakes[n - 1] } else { none }
   }
+}
+
+spec fn Regulation.namesakes(self, name: Name, area: Area) -> [Paragraph] {
+  claim every named in result {
+    outline.is_in_one_division(named, @shapes) and area.admits(named, name)
+  }
+
+  @paragraphs
+    .filter(paragraph => area.admits(paragraph, name))
+    .filter(paragraph => @has_name(paragraph, name, area.home))
+}
+
+// The citation, or one that it's within, means the schedule that begins at this line.
+pub spec fn Regulation.names_schedule(self, citation: Citation, first_line: Int) -> Bool {
+  citation.name is :schedule(_) and @meaning(citation)?.start == first_line
+    or citation.within is some(outer) and @names_schedule(outer.value, first_line)
+}
+
+// Looking up the page from `line`, the first schedule that a reader comes to begins at
+// `first_line`.
+pub spec fn Regulation.is_in_schedule(self, line: Int, first_line: Int) -> Bool {
+  0 <= first_line <= line < @shapes.size
+    and @shapes[first_line].begins_schedule()
+    and every at in first_line + 1..=line { not @shapes[at].begins_schedule() }
+}
+
+// What's cited has no line of a schedule that the citation doesn't name.
+pub proof fn cited_lines_are_named(
+  text: Regulation,
+  citation: Citation,
+  line: Int,
+  first_line: Int,
+) {
+  require text.is_in_schedule(line, first_line)
+  claim if text.meaning(citation) is some(cited) { cited.start < cited.end }
+  claim if text.meaning(citation) is some(cited) and cited.start <= line < cited.end {
+    text.names_schedule(citation, first_line)
+  }
+
+  if citation.within is some(outer) { cited_lines_are_named(text, outer.value, line, first_line) }
 }
 
 // Returns the paragraph that a citation means, and refuses to guess between two.
@@ -214,14 +255,22 @@ pub fn Regulation.scope_at(self, line: Size) -> Size {
 
 pub fn Regulation.cite_line(self, line: Size) -> Citation { @cite(@smallest_at(line)) }
 
+// A schedule is looked for everywhere, since it's in nothing else.
+fn Area.admits(self, paragraph: Paragraph, name: Name) -> Bool {
+  if name is :schedule(_) {
+    paragraph.is_schedule()
+  } else {
+    @start <= paragraph.start and paragraph.end <= @end
+  }
+}
+
 // A number such as "(a)", with no paragraph's before it, could as well mean 2(a) or 3(1)(a).
-fn Regulation.has_name(self, paragraph: Paragraph, name: Name, area: Area) -> Bool {
+fn Regulation.has_name(self, paragraph: Paragraph, name: Name, home: Home?) -> Bool {
   match name {
     :schedule(number) => paragraph.kind is :schedule(title) and title.words == number
-    _ if paragraph.start < area.start or paragraph.end > area.end => false
     :number(full) => paragraph.number is some(number)
       and (number.full == full or full.starts_with("(") and number.full.ends_with(full))
-      and number.home == area.home
+      and number.home == home
     :definition(term) => paragraph.kind is :definition(_, title) and title.words == term
     :heading(words) => paragraph.number is none and @lines[paragraph.start] == words
     :beginning(words) =>
@@ -232,12 +281,11 @@ fn Regulation.has_name(self, paragraph: Paragraph, name: Name, area: Area) -> Bo
 // Returns the positions in the outline of the paragraphs with this name.
 fn Regulation.all_named(self, name: Name, area: Area) -> List<Size> {
   claim every index in result { index < @paragraphs.size }
-  claim result.map(index => @paragraphs[index])
-    == @paragraphs.filter(paragraph => @has_name(paragraph, name, area))
+  claim result.map(index => @paragraphs[index]) == @namesakes(name, area)
 
   var named = List<Size>()
   for index, paragraph in @paragraphs {
-    if @has_name(paragraph, name, area) { named.push(index) }
+    if area.admits(paragraph, name) and @has_name(paragraph, name, area.home) { named.push(index) }
   }
 
   named
