@@ -51,7 +51,8 @@
 - A list of citations has the body's last, so that "of Schedule 2" can't be taken to cover them.
 - A schedule can gain or lose its number, as in "Renumber the Schedule as Schedule 1".
 - A schedule is replaced only when more than half of its words go, however many changes it has. Words that
-  are omitted, or changed in other lines too, count.
+  are omitted, or changed in other lines too, count. A definition whose first line changes is replaced then
+  too, as well as when a paragraph would be.
 - Lines are never added to a schedule by "Before" the next one.
 - (i), (v) and (x) are letters if (j), (w) or (y) comes next. They're numerals if a later numeral does,
   or if the letters then go on from where they were. Otherwise they're numerals where a dash or a colon

@@ -207,6 +207,12 @@ test "a definition is replaced whole, or just its opening words are" {
     ]
 }
 
+test "a definition that loses its list for a new meaning is one instruction" {
+  expect said(definitions, definitions.replace(council, "“council” means the mayor;\n")) == [
+    "For the definition of “council” in paragraph 2(1), substitute— / “council” means the mayor;",
+  ]
+}
+
 test "a definition makes room for new items, though another doubles a letter" {
   original = definitions.replace("a pedlar.", "any of these—\n(a) a pedlar.")
   edited = original.replace("(b) a London", "(b) a town;\n(c) a parish;\n(d) a London")

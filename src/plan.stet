@@ -147,13 +147,20 @@ fn Planner.enclosing(self, rest: [Passage]) -> List<Run> {
 }
 
 fn Planner.is_rewritten(self, run: Run) -> Bool {
-  if @original.paragraphs[run.paragraph].is_schedule() {
-    return 2 * run.passages.sum(passage => @words_gone(passage))
-      > run.passages.sum(passage => @words_in(passage))
+  (paragraph, head) = (@original.paragraphs[run.paragraph], run.passages[0])
+  if paragraph.is_schedule() { return @loses_most_words(run.passages) }
+
+  // Otherwise a definition that's given a new meaning would lose its list an item at a time.
+  if paragraph.is_definition() and head.method is not :keep and @loses_most_words(run.passages) {
+    return true
   }
 
   // If the line with a paragraph's number comes or goes, its other lines would be adrift meanwhile.
-  not run.passages[0].is_pair() or @upheaval(run.passages).is_hard_to_read()
+  not head.is_pair() or @upheaval(run.passages).is_hard_to_read()
+}
+
+fn Planner.loses_most_words(self, run: [Passage]) -> Bool {
+  2 * run.sum(passage => @words_gone(passage)) > run.sum(passage => @words_in(passage))
 }
 
 fn Planner.words_in(self, passage: Passage) -> Size {
