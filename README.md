@@ -15,13 +15,25 @@ instruction before you export the list.
     tmp/main examples/dogs.txt
 
 The regulation is a UTF-8 text file with a line for each paragraph or sub-paragraph, numbered like
-`4.`, `4A.`, `4.2`, `4.—(1)`, `(a)`, `(ii)` or `(iia)`. A bracketed number needs no space before a letter or
-an opening quotation mark, as in `(2)The fee`. A number such as `4` or `4A` needs no stop before a space and
-a capital, as in `4 Fees`, unless the word is a month's name.
+`4.`, `4A.`, `4.2`, `4.—(1)`, `(a)`, `(ii)` or `(iia)`. A bracketed number needs no space before a letter, a
+figure, a currency sign or an opening quotation mark, as in `(2)The fee` or `(a)28 days`. A number and a stop
+need none before a capital, as in `4.The fee`. A number such as `4` or `4A` needs no stop before a bracketed
+number, as in `4 (1)`, or before a space and a capital, as in `4 Fees`, unless the word is a month's name.
 
 Lines with no number are fine too, and belong to the paragraph above. One that begins with a capital is taken
-for a heading, unless it ends in a stop, a comma, a semicolon, a colon or a dash, or the line before it ends in
-a dash or a colon. So a proviso or a formula is part of its paragraph.
+for a heading, unless it ends in a stop, a comma, a semicolon, a colon, a dash, "; and" or "; or", or the line
+before it ends in a dash or a colon. Closing quotation marks or brackets may follow the stop. So a proviso or a
+formula is part of its paragraph.
+
+| What | How it's known | How it's cited |
+|-|-|-|
+| A schedule | A line starts with the word `SCHEDULE`, or has only `Schedule` and perhaps a number. It runs to the next one, and what's before the first is the body | Schedule 2, the Schedule, paragraph 3(1) of Schedule 2 |
+| A definition | A line begins with a term in quotation marks. It includes any list that it introduces, and the words after that | the definition of “trader” in paragraph 2(1), paragraph (b) of the definition of “trader” in paragraph 2(1) |
+| A heading, sub-heading or title | As above | the heading “Fees” in Schedule 1 |
+| A proviso or closing words | Any other line in a paragraph or a definition | By that paragraph or definition, for a change of words |
+
+A citation that names no schedule means the body. The body, each schedule and each definition have their own
+numbers.
 
 The regulation's file is never changed. Your edits are saved in `dogs.draft.txt`, and picked up from there next
 time. The instructions go to `dogs.amendments.txt`. Both are in the current folder, unless you name
@@ -57,34 +69,49 @@ In the margin, `~` marks a changed line, `+` a new one, and `^` a line that foll
 - A line is a paragraph. If a file's paragraphs are wrapped over several lines, those are cited one by one.
 - An occurrence is whole words, with the same capitals. "notice" doesn't occur in "notices" or "Notice", but
   does in "notice's" and "notice-board".
-- A heading that ends in a stop is taken for part of the paragraph above.
+- A heading that ends in a stop, even one inside brackets, is taken for part of the paragraph above.
 - `a)`, `(zza)` and `Article 4` aren't read as numbers, and the (ii) after (hh) is taken for a numeral.
   `30 days later`, `1 April 2027` and `4 May be renewed` are unnumbered, but `10 Downing Street` is paragraph 10.
 - A stray (i), (v) or (x) is read from the text as it stands, with no memory of what it was. So a list that's
   rearranged can pass through a state that a person would read otherwise. A lone (i) under 1(b), with no dash
   before it and no (c) after it, is cited as 1(i).
-- A schedule isn't cited by name. If it starts again at 1, its first paragraph is "the second paragraph numbered
-  1". Once any full number is used twice like that, instructions may double others for a while, and count them.
+- A schedule's number is like `2`, `2A` or `2.1`. `SCHEDULE A` and `SCHEDULE II` have none, and `Schedule 2 Fees`
+  and `ANNEX` aren't schedules. A list of contents that has `SCHEDULE 1` on a line begins a schedule there, and a
+  signature or a note after the last schedule is part of it.
+- A part is only a heading. If one starts again at 1, its first paragraph is "the second paragraph numbered 1".
+  Once a full number is used twice like that, instructions may double others for a while, and count them, but
+  only in that body, schedule or definition.
+- When you split a schedule or join two, the paragraphs that change schedules are omitted and inserted again.
+- Any line that begins with quoted words is taken for a definition, and one with two terms is cited by the first.
+  A numbered line never is. A term in single marks ends at an apostrophe such as the one in `‘traders’ body’`.
+- A definition whose first line ends in a stop, a comma or a semicolon introduces no list. One that does have a
+  list takes in a closing proviso that comes next, even if that was meant for the whole paragraph.
+- Of the terms that follow "where—" at the end of a definition, only the first is taken to be inside it. And if
+  a definition's list is lettered like the list that it's in, an item that could be in either may be misplaced.
 
 ## How sure it is
-**Checked on every call.** Before a list is shown or exported, its instructions are applied in order
-to the original. Each must have a clear place when its turn comes, and the result must be exactly the
-edited text. If the numbers rise through both texts, with none used twice, no instruction may leave
-two paragraphs with the same number. It's proved that the check passes exactly the lists that do all
-that, and leaves them as they were. That the composer always finds a list that passes is only tested.
+**Checked on every call.** Before a list is shown or exported, its instructions are applied in order to the
+original. Each must have a clear place when its turn comes, and the result must be exactly the edited text. In
+each body, schedule or definition whose numbers rise through both texts, with none used twice, no instruction
+may leave two paragraphs with the same number, and so too for the schedules' own numbers. For this, a schedule
+is known by its number and a definition by its term. It's proved that the check passes exactly the lists that
+do all that, and leaves them as they were. That the composer always finds a list that passes is only tested.
 If it didn't, the program would say so and export nothing.
 
 **Proved, of what an instruction does:**
-- A citation is accepted exactly when it fits one paragraph, or counts among several that it fits. No
-  instruction is accepted unless all its citations are.
+- A citation is accepted exactly when it fits one paragraph, schedule, definition or heading, or counts among
+  several that it fits. No instruction is accepted unless all its citations are.
+- Unless it's one that applies throughout the regulation, an instruction never changes, omits or counts words in
+  a line of a schedule that its citations don't name. That new lines go only into a named schedule is only tested.
 - An instruction that just quotes words is accepted only if they occur once in the paragraphs that it
   covers. One that counts occurrences counts them in reading order. "Wherever it occurs" selects them
   all, and amends every line that has one.
 - An instruction about quoted words only rewrites lines that it covers, one for one. Whole lines are
   omitted, replaced or inserted just where the citation says.
 - The paragraphs are always those of the text as it stands, and never those of an earlier one.
-- The numbers are taken to rise exactly when neither text uses a full number twice, and no two
-  unbracketed numbers change places. So they are whenever both texts keep to one order, whatever it is.
+- The numbers of a body, a schedule or a definition are taken to rise exactly when neither text uses a full number
+  twice there, and no two unbracketed numbers change places there. So they are whenever both texts keep to one
+  order there, whatever it is, and whatever happens elsewhere.
 
 **Proved, of your files:**
 - An export is of the list for the text in the editor at that moment, even if the pane hasn't caught up.
@@ -99,14 +126,16 @@ If it didn't, the program would say so and export nothing.
   comparing it are only tested.
 
 **Only tested:**
-- What those proofs take as given: how lines nest into paragraphs, which name a paragraph has, where
-  a word begins and ends, and how changed lines are put together and put back. The check shares the
-  composer's reading of the numbers, so that's tested on drawn texts whose numbers are known beforehand.
-  The limits above, and NOTES.md, have the cases in which it can still differ from yours.
+- What those proofs take as given: which lines begin schedules, how lines nest into paragraphs, which name a
+  paragraph has, where a word begins and ends, and how changed lines are put together and put back. The check
+  shares the composer's reading of the numbers, so that's tested on drawn texts whose numbers are known
+  beforehand. The limits above, and NOTES.md, have the cases in which it can still differ from yours.
 - That the English says what the instruction does. The tests read each wording back. And test/clerk.py,
   which shares no code with the program, follows the exported lists, with chosen phrasings too. It's
-  given five levels of numbering, unnumbered lines, provisos, formulas, sub-headings, quotation marks and
-  schedules that start again at 1.
+  given five levels of numbering, definitions with lists, provisos, formulas, sub-headings, quotation marks,
+  parts that start again at 1, and schedules that come, go, split and join.
+- That a schedule which is renumbered doubles no number just because another schedule, which had or takes its
+  number, has one doubled.
 - That "wherever it occurs" covers only occurrences that you changed.
 - That the saved draft reads back as the same text, outlasts a power cut, and isn't overwritten from
   another terminal without a warning. A kill or a power cut still loses what you haven't saved.
@@ -122,6 +151,6 @@ which holds up the screen for a second or two if there are more than a thousand 
 | quotation, instruction, wording | What an instruction means, and its English |
 | align, pairing, edits, plan | What changed, and whether to say it piecemeal or whole |
 | phrasing, repeats, choices, compose, tangles | Finding, combining and ordering the instructions |
-| schedule | The check that every list must pass |
+| schedule | The check that every list must pass. Its Schedule is the list, and not one of the regulation's |
 | draft, page, pager, app, view | The editor and the screen |
 | tie, store, main | Files and the terminal |
