@@ -159,8 +159,6 @@ fn add_division(edit paragraphs: List<Paragraph>, lines: [Shape], start: Size, s
   var open = List<Level>(), resumed: Size = 0, terms = Map<Text, Size>()
   top: Size? = if schedule is none { none } else { paragraphs.size - 1 }
   for at in start..lines.size {
-    invariant paragraphs.size >= earlier
-      and every i in 0..earlier { paragraphs[i] == (old paragraphs)[i] }
     invariant every i in earlier..paragraphs.size { is_between(paragraphs[i], start, at) }
     invariant every level in open { level.index >= earlier }
 

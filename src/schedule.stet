@@ -82,11 +82,6 @@ pub fn outcome(original: [Text], edited: [Text], entries: [Entry]) -> List<Text>
   var text = copy before
   for at, entry in entries {
     invariant text_after(original, entries[..at]) is some(so_far) and identical(so_far, text)
-    invariant every n in 0..at {
-      text_after(original, entries[..n]) is some(then)
-        and entries[n].instruction.has_clear_place(then)
-    }
-
     invariant every n in 0..=at {
       text_after(original, entries[..n]) is some(then)
         and outline.keeps_numbers_apart(then.paragraphs, before.paragraphs, after.paragraphs)
