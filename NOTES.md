@@ -1,12 +1,12 @@
 # Notes
 
 ## Open questions about the spec
-- **Do the words of an omitted paragraph "go" from its schedule?** They're taken to, so omitting most of a
-  schedule replaces it. Within a paragraph, omitted items still don't count.
-- **Does a number that's doubled in a definition excuse the body or the schedule around it?** It's taken not to,
-  nor the other way round, since each has its own numbers.
-- **Are "SCHEDULE A" and "SCHEDULE II" numbered?** They aren't, since the ticket's numbers are like 2 and 2A. So
-  they're "the Schedule", or "the second unnumbered Schedule".
+- **Does "Schedules 1 to 3" name Schedule 2, for rule 8?** It's taken to, since it means everything between. So a
+  run never takes in a schedule that has no number, or whose number is out of order.
+- **Are paragraphs neighbours across a heading?** Only if the heading is deleted too, and then "to" takes it in.
+  "And" wouldn't, so just two paragraphs with a heading between them are omitted separately.
+- **Is a moved paragraph deleted?** It's taken to be, since it's omitted and inserted again. So neighbours that move
+  are omitted in a run, and are left out when the words of the schedule that they leave are counted.
 
 ## Rules that must always hold
 1. Applying my instructions in order to the original gives exactly the text that I edited,
@@ -22,7 +22,8 @@
 7. I'm never shown a list for a draft that's tied to a different text, unless I ask for it, or the
    draft's text is the same as the regulation's.
 8. An instruction never alters or counts a line of a schedule that it doesn't name, unless it says
-   "Throughout the regulation".
+   "Throughout the regulation". A run of schedules names its first, its last and those between them.
+9. I can always choose separate instructions in place of a run, and then choose the run again.
 
 ## Other rules
 - A paragraph includes its sub-paragraphs, for counting occurrences, omitting, replacing and
@@ -50,9 +51,14 @@
   replaced or used to place an insertion, or is in no paragraph. So is a heading that can't be quoted.
 - A list of citations has the body's last, so that "of Schedule 2" can't be taken to cover them.
 - A schedule can gain or lose its number, as in "Renumber the Schedule as Schedule 1".
-- A schedule is replaced only when more than half of its words go, however many changes it has. Words that
-  are omitted, or changed in other lines too, count. A definition whose first line changes is replaced then
-  too, as well as when a paragraph would be.
+- A schedule is replaced only when more than half of its words go, however many changes it has. Lines that are
+  deleted outright, with no new line in their place, are left out of that count. Words that are changed in other
+  lines too are counted.
+- A definition whose first line changes is replaced when more than half of all its words go, deleted items
+  included, as well as when a paragraph would be.
+- Only paragraphs that I deleted are in a run, and not those that are omitted so as to be replaced together.
+  Where new lines take the place of deleted paragraphs, they're substituted for one, which isn't in the run.
+- A choice of separate instructions holds for any run that has one of the same lines, until I choose that run.
 - Lines are never added to a schedule by "Before" the next one.
 - (i), (v) and (x) are letters if (j), (w) or (y) comes next. They're numerals if a later numeral does,
   or if the letters then go on from where they were. Otherwise they're numerals where a dash or a colon
