@@ -75,9 +75,10 @@ In the margin, `~` marks a changed line, `+` a new one, and `^` a line that foll
 - A stray (i), (v) or (x) is read from the text as it stands, with no memory of what it was. So a list that's
   rearranged can pass through a state that a person would read otherwise. A lone (i) under 1(b), with no dash
   before it and no (c) after it, is cited as 1(i).
-- A schedule's number is like `2`, `2A` or `2.1`. `SCHEDULE A` and `SCHEDULE II` have none, and `Schedule 2 Fees`
-  and `ANNEX` aren't schedules. A list of contents that has `SCHEDULE 1` on a line begins a schedule there, and a
-  signature or a note after the last schedule is part of it.
+- A schedule's number is like `2`, `2A` or `2.1`, one capital from A to Z, or a Roman numeral made of I, V and X.
+  So `SCHEDULE A LIST OF FEES` is Schedule A, and `SCHEDULE A1`, `SCHEDULE IIA` and `SCHEDULE XL` have no number.
+  `Schedule 2 Fees` and `ANNEX` aren't schedules. A list of contents that has `SCHEDULE 1` on a line begins a
+  schedule there, and a signature or a note after the last schedule is part of it.
 - A part is only a heading. If one starts again at 1, its first paragraph is "the second paragraph numbered 1".
   Once a full number is used twice like that, instructions may double others for a while, and count them, but
   only in that body, schedule or definition.

@@ -596,6 +596,49 @@ test "a whole schedule is omitted, inserted or renumbered" {
   ]
 }
 
+const licences = """
+  1. The Schedules have effect.
+  SCHEDULE 1 Fees
+  1. A licence costs £40.
+  2. A renewal costs £25.
+  3. A copy costs £5.
+  4. A transfer costs £30.
+  SCHEDULE 2 Conditions
+  1. A pitch must be kept clean.
+  SCHEDULE 3 Forms
+  1. An application is made in writing.
+  """
+
+// Returns a text without these lines, which are counted from 1.
+fn without(text: Str, first: Size, last: Size) -> Text {
+  all = lines.of(text)
+  (all[..first - 1] + all[last..]).join("\n")
+}
+
+fn licences_numbered(a: Str, b: Str, c: Str) -> Text {
+  licences.replace("E 1", "E {a}").replace("E 2", "E {b}").replace("E 3", "E {c}")
+}
+
+test "a schedule is cited by its capital or its Roman numeral" {
+  (a, b, c) = each(("A", "B", "C"), ("I", "II", "III"))
+  original = licences_numbered(a, b, c)
+  expect said(original, original.replace("clean", "tidy"))
+    == ["In paragraph 1 of Schedule {b}, for “clean”, substitute “tidy”."]
+  expect said(original, without(licences_numbered(a, b, b), 7, 8))
+    == ["Omit Schedule {b}.", "Renumber Schedule {c} as Schedule {b}."]
+}
+
+test "any way of heading a schedule can be changed to any other" {
+  numbers = ["", " 1", " A", " II"]
+  titles = ["", " Fees", " A list of fees", " I and A", " Class A fees", " A1"]
+  texts = numbers.flat_map(number => titles.map(title => {
+    lines.of("SCHEDULE{number}{title}\n1. The fee is due to the council in May of each year.")
+  }))
+
+  original = texts[each(0..texts.size)]
+  for edited in texts { expect_exact(composed(original, edited), original, edited) }
+}
+
 test "a schedule is replaced only when more than half of its words go" {
   original = "SCHEDULE 2\n1. Keep it clean.\n2. Go at dusk."
   expect said(original, "SCHEDULE 2\n1. Keep it clean.") == ["Omit paragraph 2 of Schedule 2."]

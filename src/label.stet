@@ -6,6 +6,7 @@ const digits = ascii_set_where(c => c is '0'..='9')
 const capitals = ascii_set_where(c => c is 'A'..='Z')
 const small_letters = ascii_set_where(c => c is 'a'..='z')
 const roman_digits = ascii_set("ivx")
+const roman_capitals = ascii_set("IVX")
 
 const months: List<Text> = [
   "january", "february", "march", "april", "may", "june", "july", "august", "september", "october",
@@ -89,13 +90,20 @@ fn schedule_number(line: Str) -> Mark? {
   word_end = line.size - rest.size
   if not ends_word(line, word_end) { return none }
   start = skip_spaces(line, word_end)
-  mark = if decimal_end(line, start) is some(end) and ends_word(line, end) {
+  number_end = decimal_end(line, start) else capitals_end(line, start)
+  mark = if number_end is some(end) and ends_word(line, end) {
     Mark { start, end }
   } else {
     Mark { start: word_end, end: word_end }
   }
 
   if line.starts_with("SCHEDULE") or mark.end == line.size { mark } else { none }
+}
+
+// Reads the "B" of "SCHEDULE B", or the "II" of "SCHEDULE II".
+fn capitals_end(line: Str, start: Size) -> Size? {
+  if line.get(start) is not some('A'..='Z') { return none }
+  max(line.bytes.skip(start, roman_capitals), start + 1)
 }
 
 fn ends_word(line: Str, at: Size) -> Bool {

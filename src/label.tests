@@ -90,7 +90,23 @@ test "a schedule begins with the word in capitals, or has only that and a number
   }
 }
 
+test "a schedule's number may be one capital or a Roman numeral" {
+  number = each("A", "B", "I", "Z", "II", "IV", "XXXIX")
+  for (line, words) in [("SCHEDULE {number} Fees", "Fees"), ("Schedule {number}", "")] {
+    expect of(line).is_schedule and parts(line) == "{number}|{words}"
+  }
+
+  expect not of("Schedule {number} applies.").is_schedule
+}
+
+test "other capitals are a schedule's words" {
+  words = each("AB", "A1", "IIA", "XL", "INDEX", "VISITS", "Index", "Aé", "b", "ii")
+  expect parts("SCHEDULE {words}") == "|{words}"
+  expect not of("Schedule {words}").is_schedule
+}
+
 test "a schedule's number can change, come or go" {
+  expect renumbering("SCHEDULE C Fees", "SCHEDULE II Fees") == (0, "II")
   expect renumbering("SCHEDULE 2 Fees", "SCHEDULE 3 Fees") == (0, "3")
   expect renumbering("SCHEDULE Fees", "SCHEDULE 1 Fees") == (0, "1")
   expect renumbering("Schedule 1", "Schedule") == (0, "")

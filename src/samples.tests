@@ -8,7 +8,8 @@ const pieces: List<Text> = [
   " 5", ",", ".", ";", "—", " (", ")", " “", "”", " “dog”", "’s", " ", "\t", "s", " é", " (a)",
   " 2.", "\n1.", "\n2.", "\n3.", "\n4.—(1)", "\n(2)", "\n(a)", "\n(b)", "\n(i)", "\nFees", "\n",
   "\n2.1", " (i)", "\nProvided", "\n3", "\n3 Fees", "\n(a)the", " May", "\nSCHEDULE",
-  "\nSCHEDULE 1", "\nSchedule", " Schedule", "\n“dog”", "\n“fee” means—",
+  "\nSCHEDULE 1", "\nSchedule", " Schedule", "\n“dog”", "\n“fee” means—", " A", " II",
+  "\nSCHEDULE B",
 ]
 
 pub type Alteration =

@@ -52,7 +52,7 @@ class Text:
 
     def schedules(self, except_in=""):
         """Returns the lines of each schedule, apart from those that a sentence names."""
-        named = re.findall(r"Schedule(?: (\d\w*))?", without_quotations(except_in)[0])
+        named = re.findall(f"Schedule(?: ({numbering.SCHEDULE_NUMBER}))?", without_quotations(except_in)[0])
         return [
             tuple(self.lines[p.start:p.end]) for p in self.paragraphs if p.schedule is not None and p.schedule not in named]
 

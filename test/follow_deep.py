@@ -31,6 +31,7 @@ for words in [
         "the second paragraph numbered", "the second unnumbered paragraph", "the second definition of",
         "the second heading", ") of the definition of", "Omit the definition of", " of Schedule 2", " in the Schedule",
         "In Schedule 1", "except in Schedule", "Omit Schedule", "For Schedule", "Renumber Schedule", "as the Schedule",
+        " of Schedule B", " of Schedule II", "as Schedule B", "as Schedule II",
         "(i)(aa)", "(i)(A)", "paragraph 1.1(", "for ““", "the second occurrence", "wherever it occurs",
         "except in", "opening words", "Renumber", "At the beginning", "At the end", "Delete", "Replace", ", add—",
         "Change the number", "Add “", ", replace", ", delete", ", add “", "beginning “Provided", "beginning “Where"]:

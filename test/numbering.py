@@ -9,7 +9,8 @@ NUMERALS = [tens + units for tens in ["", "x", "xx"] for units in ",i,ii,iii,iv,
 MAIN = r"\d+[A-Z]*(?:\.\d+[A-Z]*)*"
 BRACKETED = r"\((?:\d+[A-Z]*|[A-Z]|[a-z]{1,2}|[ivx]+[a-z]?)\)"
 MONTHS = "January|February|March|April|May|June|July|August|September|October|November|December"
-SCHEDULE = re.compile(r"SCHEDULE\b(?: (\d+[A-Z]*)\b)? *|Schedule(?: (\d+[A-Z]*))?$")
+SCHEDULE_NUMBER = r"\d+[A-Z]*|[IVX]+|[A-Z]"
+SCHEDULE = re.compile(rf"SCHEDULE\b(?: ({SCHEDULE_NUMBER})\b)? *|Schedule(?: ({SCHEDULE_NUMBER}))?$")
 TERM = re.compile(r'“((?:[^“”]|“[^“”]*”)+)”|"([^"]+)"')
 
 

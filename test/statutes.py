@@ -185,7 +185,8 @@ def written(statute):
         write(statute.second_part, ["main"] + statute.house, "", "")
     for n, one in enumerate(statute.schedules, 1):
         word = "Schedule" if one.is_terse and not one.heading else "SCHEDULE"
-        lines.append(" ".join(filter(None, [word, str(n) if len(statute.schedules) > 1 else "", one.heading])))
+        own = [str(n), string.ascii_uppercase[n - 1], numbering.NUMERALS[n].upper()][HOUSES.index(statute.house)]
+        lines.append(" ".join(filter(None, [word, own if len(statute.schedules) > 1 else "", one.heading])))
         write(one.items, ["main"] + statute.house, "", "")
     return lines, meant
 
