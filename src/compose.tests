@@ -642,8 +642,8 @@ test "any way of heading a schedule can be changed to any other" {
 test "a schedule is replaced only when more than half of its words go" {
   original = "SCHEDULE 2\n1. Keep it clean.\n2. Go at dusk."
   expect said(original, "SCHEDULE 2\n1. Keep it clean.") == ["Omit paragraph 2 of Schedule 2."]
-  expect said(original, "SCHEDULE 2\n1. Keep it tidy.")
-    == ["For Schedule 2, substitute— / SCHEDULE 2 / 1. Keep it tidy."]
+  expect said(original, "SCHEDULE 2\n1. Leave it tidy.")
+    == ["For Schedule 2, substitute— / SCHEDULE 2 / 1. Leave it tidy."]
   expect said("SCHEDULE\n1. Go at dusk.", "SCHEDULE\n1. Stay till dawn.")
     == ["For the Schedule, substitute— / SCHEDULE / 1. Stay till dawn."]
 
@@ -653,6 +653,24 @@ test "a schedule is replaced only when more than half of its words go" {
   var chosen = Choices {}
   choose(edit chosen, trading, edited, "Replace Schedule 1 as a whole")
   expect said(trading, edited, chosen) is [only] and only.starts_with("For Schedule 1, substitute—")
+}
+
+test "paragraphs that are deleted outright are left out when a schedule's words are counted" {
+  original = "SCHEDULE 2\n1. Keep it very clean.\n2. Go home at dusk or at six."
+  omission = "Omit paragraph 2 of Schedule 2."
+  expect said(original, "SCHEDULE 2\n1. Keep it very clean.") == [omission]
+  expect said(original, "SCHEDULE 2\n1. Keep it quite tidy.")
+    == ["In paragraph 1 of Schedule 2, for “very clean”, substitute “quite tidy”.", omission]
+  expect said(original, "SCHEDULE 2\n1. Leave it quite tidy.")
+    == ["For Schedule 2, substitute— / SCHEDULE 2 / 1. Leave it quite tidy."]
+
+  // This one has something in its place.
+  expect said(original, "SCHEDULE 2\n1. Keep it very clean.\n3. Sweep.")
+    == ["For Schedule 2, substitute— / SCHEDULE 2 / 1. Keep it very clean. / 3. Sweep."]
+
+  rewritten = "1. No charge is made for anything that the council issues."
+  expect said(licences, without(licences, 4, 6).replace("1. A licence costs £40.", rewritten))
+    == ["For Schedule 1, substitute— / SCHEDULE 1 Fees / {rewritten}"]
 }
 
 test "a schedule is known by what's in it, though another takes its number and its heading" {

@@ -148,7 +148,10 @@ fn Planner.enclosing(self, rest: [Passage]) -> List<Run> {
 
 fn Planner.is_rewritten(self, run: Run) -> Bool {
   (paragraph, head) = (@original.paragraphs[run.paragraph], run.passages[0])
-  if paragraph.is_schedule() { return @loses_most_words(run.passages) }
+  if paragraph.is_schedule() {
+    // What's deleted outright counts neither way.
+    return @loses_most_words(run.passages.filter(passage => passage.after.size() > 0))
+  }
 
   // Otherwise a definition that's given a new meaning would lose its list an item at a time.
   if paragraph.is_definition() and head.method is not :keep and @loses_most_words(run.passages) {
