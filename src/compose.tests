@@ -1067,6 +1067,7 @@ fn citations(given: Instruction) -> List<Citation> {
       | :renumber(cited, _)
       | :replace(:whole(cited) | :opening(cited), _)
       | :insert(_, cited, _) => [cited]
+    :omit_run(run) => [run.ends().0, run.ends().1]
     :fill(_) => []
   }
 }

@@ -1,13 +1,14 @@
 // Amending instructions, and exactly what each one does to a regulation.
 import ./label
 import ./quotation
-import ./regulation { Citation, Regulation, Splice }
+import ./regulation { Citation, Regulation, Run, Splice }
 
 pub type Instruction =
   | amend_words(Amendment)
   | add_words(Citation, Side, Text)  // at the beginning or the end of a paragraph
   | renumber(Citation, Text)
   | replace(Extent, List<Text>)  // With no lines, this omits it.
+  | omit_run(Run)
   | insert(Side, Citation, List<Text>)
   | fill(List<Text>)  // for a regulation with no paragraph to cite
 
@@ -70,6 +71,10 @@ pub fn Instruction.effect(self, text: Regulation) -> List<Splice> {
       and splice.lines == lines
   }
 
+  claim if self is :omit_run(run) and text.lines_meant(run) is some((start, end)) {
+    succeeds and result == [Splice { start, end, lines: [] }]
+  }
+
   claim if self is :insert(side, citation, lines) and text.meaning(citation) is some(cited) {
     spec at = if side is :before { cited.start } else { cited.end }
     succeeds and result == [Splice { start: at, end: at, lines }]
@@ -116,6 +121,10 @@ pub fn Instruction.effect(self, text: Regulation) -> List<Splice> {
       start = text.find(citation).start
       [Splice { start, end: start + 1, lines }]
     }
+    :omit_run(run) => {
+      (start, end) = text.find_run(run)
+      [Splice { start, end, lines: [] }]
+    }
     :insert(side, citation, lines) => {
       paragraph = text.find(citation)
       at = if side is :before { paragraph.start } else { paragraph.end }
@@ -138,6 +147,7 @@ pub spec fn Instruction.has_clear_place(self, text: Regulation) -> Bool {
       | :renumber(citation, _)
       | :replace(:whole(citation) | :opening(citation), _)
       | :insert(_, citation, _) => text.meaning(citation) is not none
+    :omit_run(run) => text.lines_meant(run) is not none
     :fill(_) => text.lines.is_empty()
   }
 }
@@ -171,6 +181,7 @@ spec fn Instruction.names_schedule(self, text: Regulation, first_line: Int) -> B
       | :renumber(citation, _)
       | :replace(:whole(citation) | :opening(citation), _)
       | :insert(_, citation, _) => text.names_schedule(citation, first_line)
+    :omit_run(run) => text.run_names_schedule(run, first_line)
     :fill(_) => false
   }
 }
@@ -189,6 +200,7 @@ pub proof fn unnamed_schedules_are_left_alone(
     given.names_schedule(text, first_line)
   }
 
+  if given is :omit_run(run) { regulation.run_lines_are_named(text, run, line, first_line) }
   prove every citation: Citation {
     if text.meaning(citation) is some(cited) {
       cited.start < cited.end

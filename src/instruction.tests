@@ -1,3 +1,6 @@
+import ./reader
+import ./regulation { CitationError }
+
 const sample: List<Text> = [
   "3. A notice (a short one) lapses.",
   "4. Give notice, then a second notice—",
@@ -79,4 +82,35 @@ test "an instruction whose place isn't clear is refused" {
   expect amended("3", "lapses", :only, :substitute("ends”")) fails Refusal.unquotable
   expect amended("3", "lapses ", :only, :omit) fails Refusal.unquotable
   expect applied(:fill(["1. New."])) fails Refusal.not_empty
+}
+
+// Returns the lines that are left after an instruction, with a space between them.
+fn left_after(english: Str) -> Text {
+  var text = Regulation.new([
+    "1.", "2.—(1)", "(2)", "(a)", "(3)", "Fees", "3.", "4.", "4.",
+    "SCHEDULE A", "1.", "2.", "SCHEDULE B", "5.", "SCHEDULE C",
+  ])
+  reader.read(english).apply(edit text)
+  text.lines.join(" ").replace("SCHEDULE ", "")
+}
+
+test "a run is its first, its last and everything between them" {
+  expect left_after("Omit paragraphs 1 to 3.") == "4. 4. A 1. 2. B 5. C"
+  expect left_after("Omit paragraphs 1 and 2.") == "Fees 3. 4. 4. A 1. 2. B 5. C"
+  expect left_after("Omit paragraphs 2(2) and (3).") == "1. 2.—(1) Fees 3. 4. 4. A 1. 2. B 5. C"
+  body = "1. 2.—(1) (2) (a) (3) Fees 3. 4. 4."
+  expect left_after("Omit paragraphs 1 and 2 of Schedule A.") == "{body} A B 5. C"
+  expect left_after("Omit Schedules A and B.") == "{body} C"
+  expect left_after("Omit Schedules A to C.") == body
+}
+
+test "a run is refused unless it's clear which lines it has" {
+  for run in ["paragraphs 3 to 1", "paragraphs 1 to 1", "paragraphs 2 and 3", "Schedules A and C"] {
+    expect left_after("Omit {run}.") fails CitationError.not_a_run
+  }
+
+  expect left_after("Omit paragraphs 1 to 4.") fails CitationError.ambiguous_paragraph
+  for run in ["3 to 5", "2(1) to (a)", "1 to 5 of Schedule A"] {
+    expect left_after("Omit paragraphs {run}.") fails CitationError.no_such_paragraph
+  }
 }

@@ -1,6 +1,6 @@
 // Reads an instruction back from its English, to show that the words alone say all that it does.
 import ./instruction { Amendment, Change, Extent, Instruction, Scope, Side, Which }
-import ./regulation { Citation, Name }
+import ./regulation { Citation, Link, Name, Run }
 
 type Reader { rest: Str }
 
@@ -49,7 +49,10 @@ fn Reader.instruction(edit self, lines: List<Text>) -> Instruction {
     return :renumber(cited, number)
   }
 
-  if @eat("Omit ") or @eat("Delete ") { return :replace(@extent(), []) }
+  if @eat("Omit ") or @eat("Delete ") {
+    return if @run() is some(run) { :omit_run(run) } else { :replace(@extent(), []) }
+  }
+
   if @eat("For ") or @eat("Replace ") {
     part = @extent()
     expect @eat(", substitute") or @eat(" with")
@@ -114,6 +117,21 @@ fn Reader.extent(edit self) -> Extent {
     :opening(@citation())
   } else {
     :whole(@citation())
+  }
+}
+
+fn Reader.run(edit self) -> Run? {
+  are_schedules = @eat("Schedules ")
+  if not (are_schedules or @eat("paragraphs ")) { return none }
+  first = @number()
+  link: Link = if @eat(" and ") { :pair } else { :range }
+  if link is :range { @need(" to ") }
+  last = @number()
+  Run {
+    first,
+    link,
+    last,
+    among: if are_schedules { :schedules } else { :paragraphs(@within(" of ")) },
   }
 }
 

@@ -9,11 +9,20 @@ pub type Name = number(Text) | schedule(Text) | definition(Text) | heading(Text)
 // in what it's `within`, or else in the body.
 pub data Citation { name: Name, ordinal: Size? = none, within: Box<Citation>? = none }
 
+// Neighbours in one list, as in "paragraphs 4(1)(b) to (d) of Schedule 1". `first` is a full
+// number, and `last` is just its own. Neither is ever chosen by count.
+pub data Run { first: Text, link: Link, last: Text, among: Among }
+
+// A `pair` is joined by "and". A `range` is joined by "to", and takes in everything between.
+pub type Link = pair | range
+
+pub type Among = schedules | paragraphs(within: Box<Citation>?)
+
 // The lines `start..end`, in which a name is looked for, and the home of the numbers that are
 // meant.
 data Area { start: Size, end: Size, home: Home? }
 
-pub type CitationError = no_such_paragraph | ambiguous_paragraph
+pub type CitationError = no_such_paragraph | ambiguous_paragraph | not_a_run
 
 // Puts `lines` in place of the lines `start..end`.
 pub data Splice { start: Size, end: Size, lines: List<Text> }
@@ -155,6 +164,61 @@ pub fn Regulation.find(self, citation: Citation) -> Paragraph fails CitationErro
   if citation.ordinal is none and named.size > 1 { fail CitationError.ambiguous_paragraph }
   index = named.get((citation.ordinal else 1) - 1) else fail CitationError.no_such_paragraph
   @paragraphs[index]
+}
+
+// Returns what the first and the last would be called by themselves.
+pub fn Run.ends(self) -> (Citation, Citation) {
+  match @among {
+    :schedules => (Citation { name: :schedule(@first) }, Citation { name: :schedule(@last) })
+    :paragraphs(within) => {
+      parent = if @last.starts_with("(") { @first.cut_last('(').0 } else { "" }
+      (
+        Citation { name: :number(@first), within },
+        Citation { name: :number("{parent}{@last}"), within },
+      )
+    }
+  }
+}
+
+// Each end of a run means one paragraph. They're in order, and a pair has nothing between them.
+pub spec fn Regulation.lines_meant(self, run: Run) -> (Size, Size)? {
+  first = try @meaning(run.ends().0)
+  last = try @meaning(run.ends().1)
+  is_in_order = first.end == last.start or run.link is :range and first.end < last.start
+  if is_in_order { (first.start, last.end) } else { none }
+}
+
+// The run is within the schedule that begins at this line, or is a run of schedules that has it.
+pub spec fn Regulation.run_names_schedule(self, run: Run, first_line: Int) -> Bool {
+  match run.among {
+    :schedules => @lines_meant(run) is some((start, end)) and start <= first_line < end
+    :paragraphs(within) => within is some(outer) and @names_schedule(outer.value, first_line)
+  }
+}
+
+// A run has no line of a schedule that it doesn't name.
+pub proof fn run_lines_are_named(text: Regulation, run: Run, line: Int, first_line: Int) {
+  require text.is_in_schedule(line, first_line)
+  claim if text.lines_meant(run) is some((start, end)) and start <= line < end {
+    text.run_names_schedule(run, first_line)
+  }
+
+  if run.among is :paragraphs(some(outer)) {
+    cited_lines_are_named(text, outer.value, line, first_line)
+  }
+}
+
+// Returns where a run's lines start and end.
+pub fn Regulation.find_run(self, run: Run) -> (Size, Size) fails CitationError {
+  claim if @lines_meant(run) is some(meant) { succeeds and result == meant } else { fails }
+
+  ends = run.ends()
+  (first, last) = (@find(ends.0), @find(ends.1))
+  if last.start < first.end or run.link is :pair and last.start > first.end {
+    fail CitationError.not_a_run
+  }
+
+  (first.start, last.end)
 }
 
 // Returns a short citation of the paragraph at this position in the outline.

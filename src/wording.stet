@@ -1,6 +1,6 @@
 // Puts instructions into English.
 import ./instruction { Amendment, Extent, Instruction, Scope, Side, Which }
-import ./regulation { Citation }
+import ./regulation { Citation, Run }
 
 // The traditional words are omit, insert and substitute. The plain ones are delete, add and
 // replace.
@@ -37,6 +37,7 @@ pub fn of(instruction: Instruction, voice: Voice = :traditional) -> Text {
       }
     }
     :replace(part, []) => "{if is_plain { "Delete" } else { "Omit" }} {extent(part)}."
+    :omit_run(run) => "{if is_plain { "Delete" } else { "Omit" }} {neighbours(run)}."
     :replace(part, lines) if is_plain => set_out("Replace {extent(part)} with", lines)
     :replace(part, lines) => set_out("For {extent(part)}, substitute", lines)
     :insert(side, citation, lines) => {
@@ -71,6 +72,12 @@ pub fn paragraph(citation: Citation) -> Text {
 fn surroundings(citation: Citation) -> Text {
   outer = citation.within else return ""
   " {if citation.name is :number(_) { "of" } else { "in" }} {paragraph(outer.value)}"
+}
+
+fn neighbours(run: Run) -> Text {
+  noun = if run.among is :schedules { "Schedules" } else { "paragraphs" }
+  link = if run.link is :pair { "and" } else { "to" }
+  "{noun} {run.first} {link} {run.last}{surroundings(run.ends().0)}"
 }
 
 pub fn extent(part: Extent) -> Text {

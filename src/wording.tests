@@ -1,5 +1,6 @@
 import ./instruction { Change }
 import ./reader
+import ./regulation { Among, Link }
 
 const four = Citation { name: :number("4") }
 
@@ -84,4 +85,11 @@ test "every other instruction reads back as itself" {
   for given in instructions {
     for voice in Voice.all { expect reader.read(of(given, voice)) == given }
   }
+}
+
+test "a run reads back as itself" {
+  among = each<Among>(:schedules, :paragraphs(none), :paragraphs(Box.of(defined)))
+  (first, last) = each(("3", "9"), ("4(1)(b)", "(d)"), ("4.2", "4.10"), ("II", "IV"))
+  given: Instruction = :omit_run(Run { first, link: each(Link.all), last, among })
+  for voice in Voice.all { expect reader.read(of(given, voice)) == given }
 }
