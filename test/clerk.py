@@ -11,6 +11,7 @@ ORDINALS = "first second third fourth fifth sixth seventh eighth ninth tenth ele
 # A sentence is read with its quotations taken out, so that their words can't be taken for its own.
 QUOTED = r"<(\d+)>"
 TARGET = f"(?:the ([a-z0-9, ]+) occurrences? of )?{QUOTED}(, wherever it occurs)?"
+RUN = r"(?:Omit|Delete) (paragraph|Schedule)s (\S+) (and|to) (\S+?)( of .+)?"
 OPENING, CLOSING = tuple("([“‘"), tuple(",;:.?!)]”’—")
 
 # What each of the plain phrasings means, in the traditional words.
@@ -52,7 +53,9 @@ class Text:
 
     def schedules(self, except_in=""):
         """Returns the lines of each schedule, apart from those that a sentence names."""
-        named = re.findall(f"Schedule(?: ({numbering.SCHEDULE_NUMBER}))?", without_quotations(except_in)[0])
+        named = re.findall(f"Schedule\\b(?: ({numbering.SCHEDULE_NUMBER}))?", without_quotations(except_in)[0])
+        if (m := re.search(RUN + r"\.$", except_in)) and m[1] == "Schedule":
+            named = [p.schedule for p in self.run(*m.groups())]
         return [
             tuple(self.lines[p.start:p.end]) for p in self.paragraphs if p.schedule is not None and p.schedule not in named]
 
@@ -61,7 +64,10 @@ class Text:
         for plain, traditional in PLAIN.items():
             sentence = re.sub(f"^{plain}$", traditional, sentence)
         lines = self.lines
-        if m := re.fullmatch(r"(?:Omit|For) (the (?:number and )?opening words of )?(.+?)(?:, substitute)?", sentence):
+        if m := re.fullmatch(RUN, sentence):
+            run = self.run(*m.groups())
+            del lines[run[0].start:run[-1].end]
+        elif m := re.fullmatch(r"(?:Omit|For) (the (?:number and )?opening words of )?(.+?)(?:, substitute)?", sentence):
             cited = self.find(m[2])
             lines[cited.start:cited.start + 1 if m[1] else cited.end] = set_out
         elif m := re.fullmatch(r"(Before|After) (.+), insert", sentence):
@@ -113,6 +119,22 @@ class Text:
         for one, next_one in zip(cited, cited[1:]):
             assert "Schedule" in one or "Schedule" not in next_one, "the next one's schedule could be this one's too"
         return {at for paragraph in map(self.find, cited) for at in range(paragraph.start, paragraph.end)}
+
+    def run(self, noun, first, link, last, within):
+        """Returns the paragraphs or the schedules of a run, which must all be in one list."""
+        assert re.fullmatch(r"[^()]+|\(\w+\)", last), "the last has more than its own number"
+        parent = first[:first.rindex("(")] if last[0] == "(" else ""
+        first, last = (self.find(f"{noun} {number}{within or ''}") for number in [first, parent + last])
+        run, reached = [first], first.end
+        for p in self.paragraphs:
+            if reached <= p.start <= last.start:
+                assert not p.term and p.schedule != "", "it takes in a definition or an unnumbered schedule"
+                assert not p.full or re.sub(r"\(\w+\)$|^[^()]+$", "", p.full) == parent, f"{p.full} is in another list"
+                run += [p] if p.full or p.schedule else []
+                reached = p.end
+        assert run[-1] is last, "the last doesn't follow the first"
+        assert len(run) > 2 if link == "to" else first.end == last.start, f"“{link}” is the wrong word"
+        return run
 
     def find(self, citation):
         """Returns the one paragraph, schedule, definition or heading that's cited."""
