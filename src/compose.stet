@@ -9,6 +9,7 @@ import ./phrasing
 import ./plan { Passage, Span }
 import ./regulation { Regulation, Splice }
 import ./repeats { Repeat }
+import ./runs { Omission }
 import ./schedule { Entry, Schedule }
 import ./tangles
 import ./wording { Voice }
@@ -18,7 +19,8 @@ type Composer {
   original: read Regulation,
   edited: read Regulation,
   passages: List<Passage>,
-  sizes: List<Size>,  // how many lines each passage has in `text`
+  sizes: List<Size>,           // how many lines each passage has in `text`
+  omitted: Set<Size> = Set(),  // lines of the original
   choices: read Choices,
   entries: List<Entry> = [],
   topics: Set<Topic> = Set(),
@@ -214,6 +216,12 @@ fn Composer.position(self, index: Size) -> Size { @sizes[..index].sum() }
 // Returns false, and writes nothing, if it would double a number.
 fn Composer.try_write(edit self, index: Size, phrasings: [Instruction], methods: [Offer]) -> Bool {
   if not @try_apply(index, phrasings[0]) { return false }
+  entry = @new_entry(index, phrasings, methods)
+  @entries.push(entry)
+  true
+}
+
+fn Composer.new_entry(edit self, index: Size, phrasings: [Instruction], methods: [Offer]) -> Entry {
   topics = phrasings.map(given => @new_topic(@passages[index].before.start, given))
   (position, voice) = @choices.among(topics) else (0, Voice.traditional)
   plain = Offer {
@@ -224,9 +232,7 @@ fn Composer.try_write(edit self, index: Size, phrasings: [Instruction], methods:
   offers = topics.map(topic => Offer { label: topic.words, choice: :wording(topic, :traditional) })
     + [plain]
     + methods
-  line = @passages[index].after.start
-  @entries.push(Entry { instruction: phrasings[position], voice, line, offers })
-  true
+  Entry { instruction: phrasings[position], voice, line: @passages[index].after.start, offers }
 }
 
 // A paragraph's full number depends on the lines above it, so an instruction can double one in a
@@ -272,15 +278,23 @@ fn offer_combined(gist: Gist) -> Offer {
   Offer { label: "Combine it with its repeats", choice: :keep_separate(gist, false) }
 }
 
-// Omits a passage's lines a paragraph at a time, and substitutes its new lines for the last one
+// Omits a passage's lines a paragraph at a time, and substitutes any new lines for the last one
 // left. Returns false if some of that has to wait.
 fn Composer.try_replace(edit self, index: Size) -> Bool {
   (start, after) = (@position(index), @passages[index].after)
   lines = copy @edited.lines[after.start..after.end]
+  var omissions = List<Omission>(), is_held = false
   while @sizes[index] > 0
-      and instruction.largest_extent(@text, start, @sizes[index]).1 < @sizes[index] {
-    if not @try_omit_one(index) { return false }
+      and (lines.is_empty()
+        or instruction.largest_extent(@text, start, @sizes[index]).1 < @sizes[index]) {
+    omissions.push(@try_omit_one(index) else {
+      is_held = true
+      break
+    })
   }
+
+  @gather_runs(index, omissions)
+  if is_held or lines.is_empty() { return not is_held }
 
   phrasings: List<Instruction> = if @sizes[index] == 0 {
     @insertions(start, lines, after.start)
@@ -296,7 +310,7 @@ fn Composer.try_replace(edit self, index: Size) -> Bool {
 // Omits the first of a passage's paragraphs that can go, and if possible one that leaves the rest
 // to be cited as they were. So opening words outlast their sub-paragraphs, which would otherwise
 // join the paragraph above.
-fn Composer.try_omit_one(edit self, index: Size) -> Bool {
+fn Composer.try_omit_one(edit self, index: Size) -> Omission? {
   start = @position(index)
   end = start + @sizes[index]
   for may_move_others in [false, true] {
@@ -310,14 +324,57 @@ fn Composer.try_omit_one(edit self, index: Size) -> Bool {
         continue
       }
 
-      if @try_write(index, [:replace(extent, [])], @passages[index].offers) {
+      given: Instruction = :replace(extent, [])
+      if @try_write(index, [given], @passages[index].offers) {
+        lines = copy @lines_left(index)[omission.start - start..omission.end - start]
+        @omitted.extend(lines)
         @sizes[index] -= size
-        return true
+        return Omission { instruction: given, lines }
       }
     }
   }
 
-  false
+  none
+}
+
+// Returns a passage's lines of the original that haven't been omitted yet.
+fn Composer.lines_left(self, index: Size) -> List<Size> {
+  before = @passages[index].before
+  List
+    .filled_by(before.size(), at => Size(before.start + at))
+    .filter(line => not @omitted.has(line))
+}
+
+// The latest entries are for these omissions. Puts a run in place of each group that makes one,
+// unless the drafter has chosen otherwise. The text is the same either way, so nothing else
+// changes.
+fn Composer.gather_runs(edit self, index: Size, omissions: [Omission]) {
+  if omissions.size < 2 { return }
+  (passage, written) = (@passages[index], @entries.size - omissions.size)
+  found = runs.among(omissions, passage, @original, @text, @position(index), @lines_left(index))
+  for _, gathering in reverse found {
+    (first, end, lines) = (written + gathering.first, written + gathering.end, gathering.lines)
+    methods = [offer_separate_omissions(lines)] + copy passage.offers
+    entry = @new_entry(index, [:omit_run(gathering.run)], methods)
+    if @choices.omits_separately(lines) {
+      for edit separate in @entries[first..end] {
+        separate.offers.insert(separate.offers.size - passage.offers.size, offer_run(lines, entry))
+      }
+    } else {
+      @entries.replace_range(first, end, [entry])
+    }
+  }
+}
+
+fn offer_separate_omissions(lines: Span) -> Offer {
+  Offer { label: "Use a separate instruction for each", choice: :omit_separately(lines, true) }
+}
+
+fn offer_run(lines: Span, run: Entry) -> Offer {
+  Offer {
+    label: "Combine it with its neighbours: {run.text()}",
+    choice: :omit_separately(lines, false),
+  }
 }
 
 // Returns the ways to insert lines at a position. The best follows one of their own kind and depth.

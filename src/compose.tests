@@ -17,6 +17,18 @@ fn said(original: Str, edited: Str, chosen: Choices = Choices {}) -> List<Text> 
     .map(entry => { entry.text().replace("\n    ", " / ") })
 }
 
+// The same, once she has chosen separate instructions in place of every run.
+fn said_separately(original: Str, edited: Str) -> List<Text> {
+  var chosen = Choices {}
+  for entry in composed(lines.of(original), lines.of(edited)).entries {
+    for offer in entry.offers {
+      if offer.choice is :omit_separately(_, true) { chosen.make(offer.choice) }
+    }
+  }
+
+  said(original, edited, chosen)
+}
+
 // Follows the English of the instructions, and not the values that it was made from.
 fn expect_exact(made: Schedule, original: [Text], edited: [Text]) {
   var text = Regulation.new(original)
@@ -32,14 +44,14 @@ test "a change of layout needs no instruction" {
 
 test "a paragraph is omitted with its sub-paragraphs" {
   expect said(list, "1. Sit.\n3. Stay.") == ["Omit paragraph 2."]
-  expect said(list, "1. Sit.") == ["Omit paragraph 2.", "Omit paragraph 3."]
+  expect said(list, "1. Sit.") == ["Omit paragraphs 2 and 3."]
+  expect said_separately(list, "1. Sit.") == ["Omit paragraph 2.", "Omit paragraph 3."]
   expect said(list, list.replace("2. Bring—\n", ""))
     == ["Omit the number and opening words of paragraph 2."]
 }
 
 test "a paragraph has its own number, whatever space comes after that" {
-  expect said("3. Sit.\n4.\u{a0}Stay.\n5. Fetch.", "5. Fetch.")
-    == ["Omit paragraph 3.", "Omit paragraph 4."]
+  expect said("3. Sit.\n4.\u{a0}Stay.\n5. Fetch.", "5. Fetch.") == ["Omit paragraphs 3 and 4."]
   expect said("3. Sit.\n4.— (1) Stay.\n(2) Fetch.", "3. Sit.\n4.— (1) Stay.")
     == ["Omit paragraph 4(2)."]
 }
@@ -55,7 +67,7 @@ test "a bracketed number is read though no space follows it" {
     """
   expect said(original, original.replace("age", "breed"))
     == ["In paragraph 3(1)(b), for “age”, substitute “breed”."]
-  expect said(original, opening + closing) == ["Omit paragraph 3(1).", "Omit paragraph 3(2)."]
+  expect said(original, opening + closing) == ["Omit paragraphs 3(1) and (2)."]
   expect said(original, original.replace("(b)", "(b)the breed of the dog;\n(c)")) == [
     "Renumber paragraph 3(1)(b) as (c).",
     "After paragraph 3(1)(a), insert— / (b)the breed of the dog;",
@@ -103,7 +115,8 @@ test "numbers are read before figures and sums, and provisos may be linked or qu
 test "the numerals that are left are still cited in their own list" {
   items = ["i", "ii", "iii", "iv", "v", "vi", "vii"].map(numeral => "({numeral}) for {numeral};")
   head = "1. Bring—\n(a) a lead—\n"
-  expect said(head + items.join("\n"), head + items[6])[4..]
+  expect said(head + items.join("\n"), head + items[6]) == ["Omit paragraphs 1(a)(i) to (vi)."]
+  expect said_separately(head + items.join("\n"), head + items[6])[4..]
     == ["Omit paragraph 1(a)(v).", "Omit paragraph 1(a)(vi)."]
 }
 
@@ -123,7 +136,9 @@ test "a list goes in before the dash that would make the letter (i) a numeral" {
 
 test "an item outlasts the letter (x), which would otherwise be taken for a numeral" {
   kept = "1. Bring—\n(a) a bowl—\n"
-  expect said("{kept}(i) of steel;\n(w) a lead;\n(x) a bed.", kept)
+  original = "{kept}(i) of steel;\n(w) a lead;\n(x) a bed."
+  expect said(original, kept) == ["Omit paragraph 1(a)(i).", "Omit paragraphs 1(w) and (x)."]
+  expect said_separately(original, kept)
     == ["Omit paragraph 1(a)(i).", "Omit paragraph 1(x).", "Omit paragraph 1(w)."]
 }
 
@@ -133,7 +148,8 @@ test "a lone numeral (i) under (h) keeps its place while the lines around it go"
   original = "{head}(aa) here;\n{tail}"
   expect said(original, head.replace("sold—", "sold;") + tail)
     == ["For paragraph 1(h)(i), substitute— / (i) of the kind of steel that is sold;"]
-  expect said(original, "1. Bring—")
+  expect said(original, "1. Bring—") == ["Omit paragraphs 1(h) to (j)."]
+  expect said_separately(original, "1. Bring—")
     == ["Omit paragraph 1(j).", "Omit paragraph 1(i).", "Omit paragraph 1(h)."]
 }
 
@@ -673,6 +689,144 @@ test "paragraphs that are deleted outright are left out when a schedule's words 
     == ["For Schedule 1, substitute— / SCHEDULE 1 Fees / {rewritten}"]
 }
 
+const strays = """
+  1. A keeper must register a dog.
+  2. The fee is £15.
+  3. A dog must wear a tag.
+  4.—(1) A notice must give—
+  (a) the name of the keeper;
+  (b) the address of the keeper;
+  (c) the breed of the dog;
+  (d) its age;
+  (e) the date.
+  (2) A notice must be in writing.
+  5. A warden may seize a stray.
+  6. The council keeps a register.
+  7. An appeal lies to the court.
+  """
+
+test "a run can be said plainly, or as separate instructions and then as a run again" {
+  var chosen = Choices {}
+  edited = without(strays, 3, 11)
+  expect said(strays, edited) == ["Omit paragraphs 3 to 5."]
+  choose(edit chosen, strays, edited, "separate")
+  expect said(strays, edited, chosen)
+    == ["Omit paragraph 3.", "Omit paragraph 4.", "Omit paragraph 5."]
+  choose(edit chosen, strays, edited, "Omit paragraphs 3 to 5.")
+  expect said(strays, edited, chosen) == ["Omit paragraphs 3 to 5."]
+  choose(edit chosen, strays, edited, "Delete")
+  expect said(strays, edited, chosen) == ["Delete paragraphs 3 to 5."]
+}
+
+test "a choice of separate instructions follows its own run as that grows or shrinks" {
+  var chosen = Choices {}
+  choose(edit chosen, strays, without(strays, 11, 12), "separate")
+  expect said(strays, without(without(strays, 12, 13), 1, 2), chosen)
+    == ["Omit paragraphs 1 and 2.", "Omit paragraph 6.", "Omit paragraph 7."]
+}
+
+test "two neighbours are joined by and, and paragraphs that aren't neighbours stay apart" {
+  expect said(strays, without(strays, 11, 12)) == ["Omit paragraphs 5 and 6."]
+  expect said(strays, without(without(strays, 11, 13), 2, 2))
+    == ["Omit paragraph 2.", "Omit paragraphs 5 to 7."]
+  expect said(strays, without(without(strays, 11, 11), 2, 2))
+    == ["Omit paragraph 2.", "Omit paragraph 5."]
+}
+
+test "the last of a run is given by its own number" {
+  expect said(strays, without(strays, 6, 8)) == ["Omit paragraphs 4(1)(b) to (d)."]
+  expect said(strays, without(strays, 7, 8).replace("(e)", "(c)"))
+    == ["Omit paragraphs 4(1)(c) and (d).", "Renumber paragraph 4(1)(e) as (c)."]
+  expect said("4. Rules\n4.9 Sit.\n4.10 Stay.", "4. Rules") == ["Omit paragraphs 4.9 and 4.10."]
+}
+
+test "paragraphs move down into the gap that a run leaves, one by one" {
+  expect said(strays, without(strays, 2, 11).replace("6.", "2.").replace("7.", "3."))
+    == ["Omit paragraphs 2 to 5.", "Renumber paragraph 6 as 2.", "Renumber paragraph 7 as 3."]
+}
+
+test "a definition's items make a run, but definitions don't" {
+  original = """
+    2. In these Regulations—
+    “pitch” means a place for trading;
+    “stall” means a table;
+    “trader” means a person who—
+    (a) sells goods;
+    (b) offers goods;
+    (c) hires out goods; or
+    (d) supplies services.
+    """
+  expect said(original, without(original, 5, 6))
+    == ["Omit paragraphs (a) and (b) of the definition of “trader” in paragraph 2."]
+  expect said(original, without(original, 2, 3)) == [
+    "Omit the definition of “pitch” in paragraph 2.",
+    "Omit the definition of “stall” in paragraph 2.",
+  ]
+}
+
+test "a run's schedule is named once, and whole schedules make a run too" {
+  (edited, run) = (without(licences, 4, 6), "Omit paragraphs 2 to 4 of Schedule 1.")
+  expect said(licences, edited) == [run]
+  expect said(licences, edited.replace("£40", "£45"))
+    == ["In paragraph 1 of Schedule 1, for “£40”, substitute “£45”.", run]
+  expect said(licences, without(licences, 7, 10)) == ["Omit Schedules 2 and 3."]
+  expect said(licences, without(licences, 2, 10)) == ["Omit Schedules 1 to 3."]
+  expect said(licences_numbered("I", "II", "III"), without(licences, 2, 10))
+    == ["Omit Schedules I to III."]
+}
+
+test "a run keeps to one list" {
+  expect said(strays, without(strays, 8, 12))
+    == ["Omit paragraphs 4(1)(d) and (e).", "Omit paragraph 4(2).", "Omit paragraphs 5 and 6."]
+  expect said("1. Sit.\n2. Stay.\nSCHEDULE 3\nSCHEDULE 4", "1. Sit.")
+    == ["Omit paragraph 2.", "Omit Schedules 3 and 4."]
+  expect said("1. Sit—\n(a) here;\n1.1 Stay.\n1.2 Heel.", "1. Sit—")
+    == ["Omit paragraph 1(a).", "Omit paragraphs 1.1 and 1.2."]
+}
+
+test "a range takes in the deleted headings between its ends, and no others" {
+  original = "1. Sit.\nFees\n2. Pay.\nLeads\n3. Heel.\n4. Stay.\nToys\n5. Fetch."
+  expect said(original, without(original, 2, 7))
+    == ["Omit the heading “Fees”.", "Omit paragraphs 2 to 4.", "Omit the heading “Toys”."]
+  expect said(original, without(original, 3, 5))
+    == ["Omit paragraph 2.", "Omit the heading “Leads”.", "Omit paragraph 3."]
+  expect said(original, without(without(original, 5, 6), 3, 3))
+    == ["Omit paragraph 2.", "Omit paragraphs 3 and 4."]
+}
+
+test "a range never takes in a definition, or a schedule that its numbers wouldn't name" {
+  original = "1. Rules\n(1) Sit.\n“dog” means a hound.\n(2) Stay.\n(3) Heel."
+  expect said(original, "1. Rules") == [
+    "Omit paragraph 1(1).",
+    "Omit the definition of “dog” in paragraph 1.",
+    "Omit paragraphs 1(2) and (3).",
+  ]
+  expect said(licences_numbered("1", "", "3"), without(licences, 2, 10))
+    == ["Omit Schedule 1.", "Omit the Schedule.", "Omit Schedule 3."]
+  expect said(licences_numbered("1", "7", "3"), without(licences, 2, 10))
+    == ["Omit Schedules 1 and 7.", "Omit Schedule 3."]
+}
+
+test "a run has no doubled number, and doesn't go on into a part that starts again" {
+  original = "1. Sit.\n2. Stay.\n3. Heel.\n4. Fetch.\nPART 2\n1. Pay.\n2. Wait."
+  expect said(original, "") == [
+    "Omit the first paragraph numbered 1.",
+    "Omit the first paragraph numbered 2.",
+    "Omit paragraphs 3 and 4.",
+    "Omit the heading “PART 2”.",
+    "Omit paragraphs 1 and 2.",
+  ]
+
+  // Once the first 2 has gone, the second has its number to itself.
+  expect said("1. Sit.\n2. Stay.\n2. Heel.\n3. Fetch.", "")
+    == ["Omit paragraph 1.", "Omit the first paragraph numbered 2.", "Omit paragraphs 2 and 3."]
+}
+
+test "new lines are still substituted for the last of the paragraphs that they replace" {
+  expect said(strays, without(strays, 11, 13) + "\n4A. Sit.")
+    == ["Omit paragraphs 5 and 6.", "For paragraph 7, substitute— / 4A. Sit."]
+}
+
 test "a schedule is known by what's in it, though another takes its number and its heading" {
   moved = trading_fees.replace("SCHEDULE 1", "SCHEDULE 2").replace("£5", "£6")
   added = "SCHEDULE 1\nFees\n1. The fee for a pitch is £9.\n"
@@ -1132,9 +1286,17 @@ fn expect_only_named_schedules(given: Instruction, text: Regulation) {
     if is_added and label.of(splice.lines[0]).is_schedule { continue }
     for end in (if is_added { splice.start } else { splice.start + 1 })..=splice.end {
       heading = text.lines[..end].last_where(line => label.of(line).is_schedule) else continue
-      expect english.contains("Schedule {label.of(heading).marks[0].text(heading)}")
+      number = label.of(heading).marks[0].text(heading)
+      expect english.contains("Schedule {number}") or is_in_run_of_schedules(english, number)
     }
   }
+}
+
+fn is_in_run_of_schedules(english: Str, number: Str) -> Bool {
+  [_, "Schedules", first, link, last] = english.trim_suffix(".").words().list() else return false
+  (some(low), some(n), some(high)) =
+    (first.to_int(), number.to_int(), last.to_int()) else return false
+  n == low or n == high or link == "to" and low < n < high
 }
 
 fn expect_numbers_apart_with_choices(original: [Text], edited: [Text], edit rng: random.Rng) {

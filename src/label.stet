@@ -5,6 +5,7 @@ import unicode
 const digits = ascii_set_where(c => c is '0'..='9')
 const capitals = ascii_set_where(c => c is 'A'..='Z')
 const small_letters = ascii_set_where(c => c is 'a'..='z')
+const brackets = ascii_set("()")
 const roman_digits = ascii_set("ivx")
 const roman_capitals = ascii_set("IVX")
 
@@ -82,6 +83,34 @@ pub fn is_roman(letters: Str) -> Bool { letters.bytes.all(c => roman_digits.has(
 // Returns the item that an inserted one comes after, such as the "ii" of "iia", or else all of it.
 pub fn stem(letters: Str) -> Str {
   if letters.size < 2 or is_roman(letters) { letters } else { letters[..letters.size - 1] }
+}
+
+// Returns true if two numbers are of one kind, and a list could have them in this order.
+pub fn could_lead_to(earlier: Str, later: Str) -> Bool {
+  if earlier == later or style(earlier) != style(later) { return false }
+  (a, b) = (earlier.trim_chars(brackets).lower_ascii(), later.trim_chars(brackets).lower_ascii())
+  if a[0].is_digit() { return figures(a) <= figures(b) }
+
+  // Numerals are in alphabetical order too, apart from (ix). (za) is put before (a), and (aa) may
+  // follow (z).
+  a.replace("ix", "viiii") < b.replace("ix", "viiii")
+    or a.size == 2 and a[0] == 'z' and (b[0] != 'z' or b.size == 1)
+    or a.size < b.size and not is_roman(stem(b))
+}
+
+// Says whether a number has brackets, is a figure and begins with a capital.
+fn style(number: Str) -> (Bool, Bool, Bool) {
+  first = number.trim_prefix("(")[0]
+  (number.starts_with("("), first.is_digit(), capitals.has(first))
+}
+
+// Returns the figures of a number such as 4.10A, in a form that sorts by value however long they
+// are.
+fn figures(number: Str) -> List<(Size, Text)> {
+  number.split('.').map(part => {
+    figure = part[..part.bytes.skip(0, digits)].trim_start_chars("0")
+    (figure.size, Text(figure))
+  })
 }
 
 // Returns none unless the line begins a schedule.

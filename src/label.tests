@@ -121,3 +121,38 @@ test "a renumbering changes one number and nothing else" {
   expect renumbering("4 Fees", "4.2 Fees") == (0, "4.2")
     and renumbering("4 Fees", "4.2 fees") is none
 }
+
+test "a list's numbers lead to its later ones, and not to those of another kind" {
+  list = each(
+    "1 2 2ZA 2A 9 010 11 99999999999999999999",
+    "4.1 4.2 4.9 4.10 5.1",
+    "(1) (1A) (2) (10)",
+    "(za) (zb) (a) (aa) (b) (h) (i) (j) (v) (x) (z)",
+    "(y) (z) (aa) (bb)",
+    "(i) (ia) (ii) (iia) (iii) (iv) (v) (viii) (viiia) (ix) (x) (xiv) (xviii) (xix) (xx)",
+    "A B H I J V X Z",
+    "I II IV V VIII IX X",
+  )
+  numbers = list.words().list()
+  for at, earlier in numbers {
+    for later in numbers[at + 1..] { expect could_lead_to(earlier, later) }
+  }
+
+  kinds = ["1", "(2)", "(c)", "(D)", "E"]
+  for a in kinds { expect kinds.all(b => not could_lead_to(a, b)) }
+}
+
+test "a list that starts again is another list" {
+  for (last, first) in [
+    ("10", "9"),
+    ("4.10", "4.9"),
+    ("(2)", "(1)"),
+    ("(z)", "(a)"),
+    ("(v)", "(ii)"),
+    ("(ix)", "(v)"),
+    ("C", "A"),
+    ("X", "IX"),
+  ] {
+    expect not could_lead_to(last, first)
+  }
+}

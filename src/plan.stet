@@ -17,13 +17,14 @@ pub type Method = keep | whole | piecemeal(List<Edit>)
 
 // Lines of the original, and the lines of the edited text that take their place. `offers` are the
 // other methods that the drafter could choose for it. If it's in a schedule, `titles` are that
-// schedule's in the two texts.
+// schedule's in the two texts. `deleted` are its lines of the original that became no edited line.
 pub data Passage {
   before: Span,
   after: Span,
   method: Method,
   offers: List<Offer> = [],
   titles: (Title, Title)? = none,
+  deleted: List<Span> = [],
 }
 
 // A run of passages that make up the paragraph at this position in the original's outline.
@@ -187,6 +188,7 @@ pub fn merged(run: [Passage]) -> Passage {
     after: Span { start: first.after.start, end: last.after.end },
     method: :whole,
     titles: if run.all(passage => passage.titles == first.titles) { first.titles } else { none },
+    deleted: run.flat_map(passage => copy passage.deleted),
   }
 }
 
@@ -328,7 +330,9 @@ fn Matcher.add_pair(edit self, was: Size, now: Size) {
 fn Matcher.add_unpaired(edit self, was: Size, now: Size) {
   before = Span { start: @found.last()?.before.end else 0, end: was }
   after = Span { start: @found.last()?.after.end else 0, end: now }
-  if before.size() + after.size() > 0 { @found.push(Passage { before, after, method: :whole }) }
+  if before.size() + after.size() > 0 {
+    @found.push(Passage { before, after, method: :whole, deleted: [before] })
+  }
 }
 
 fn finest_method(before: Str, after: Str) -> Method {

@@ -1,0 +1,127 @@
+// Finds the omissions that can be said as one, as in "Omit paragraphs 3 to 9." They've already been
+// written and made one by one, so the drafter can always have that instead.
+import ./instruction { Instruction }
+import ./label
+import ./outline { Paragraph }
+import ./plan { Passage, Span }
+import ./regulation { Regulation, Run, Splice }
+
+// An instruction that omits these lines of the original.
+pub data Omission { instruction: Instruction, lines: List<Size> }
+
+// The omissions `first..end` do just what the run does, which is to omit what's left of `lines` of
+// the original.
+pub data Gathering { first: Size, end: Size, run: Run, lines: Span }
+
+// Returns the runs among some omissions from a passage. Those have just been made, and have left
+// these lines of the original, which are at `start` in the text.
+pub fn among(
+  omissions: [Omission],
+  passage: Passage,
+  original: Regulation,
+  text: Regulation,
+  start: Size,
+  left: [Size],
+) -> List<Gathering> {
+  var found = List<Gathering>(), next: Size = 0
+  may_join = omissions.map(omission => omission.may_join(passage))
+  while next < omissions.size {
+    (first, end) = (next, next + (may_join[next..].find(false) else omissions.size - next))
+    next += 1
+    if end - first < 2 { continue }
+
+    // A run is worded for the text as it stood before the first of its omissions.
+    standing = (left + omissions[first..].flat_map(omission => copy omission.lines)).sorted()
+    var earlier = copy text
+    earlier.splice(Splice {
+      start,
+      end: start + left.size,
+      lines: standing.map(line => copy original.lines[line]),
+    })
+
+    for _, (count, span) in reverse unbroken(omissions[first..end], standing) {
+      run = cited(earlier, start + span.start, start + span.end) else continue
+      next = first + count
+      lines = Span { start: standing[span.start], end: standing[span.end - 1] + 1 }
+      found.push(Gathering { first, end: next, run, lines })
+      break
+    }
+  }
+
+  found
+}
+
+// A paragraph that shares its number would make a run unclear, even from the middle.
+fn Omission.may_join(self, passage: Passage) -> Bool {
+  :replace(:whole(citation), _) = @instruction else return false
+  is_fit = match citation.name {
+    :number(_) | :schedule(_) => citation.ordinal is none
+    :heading(_) | :beginning(_) => true
+    :definition(_) => false
+  }
+
+  is_fit and @lines.all(line => passage.deleted.any(span => span.start <= line < span.end))
+}
+
+// Omissions may be out of order. Returns each count of the first two or more that together take out
+// one stretch of the standing lines, and where that is among them.
+fn unbroken(omissions: [Omission], standing: [Size]) -> List<(Size, Span)> {
+  var found = List<(Size, Span)>(), start = standing.size, end: Size = 0, size: Size = 0
+  for at, omission in omissions {
+    position = standing.partition_point(line => line < omission.lines[0])
+    (start, end) = (min(start, position), max(end, position + omission.lines.size))
+    size += omission.lines.size
+    if at > 0 and size == end - start { found.push((at + 1, Span { start, end })) }
+  }
+
+  found
+}
+
+// Returns the run that means just the lines `start..end`, if there is one.
+fn cited(text: Regulation, start: Size, end: Size) -> Run? {
+  items = try one_list(text, start, end)
+  if items.size < 2 { return none }
+  (first, last) = (text.paragraphs[items[0]], text.paragraphs[items[items.size - 1]])
+  run = Run {
+    first: try first.number?.full,
+    link: if items.size == 2 { :pair } else { :range },
+    last: own_number(text, last),
+    among: if first.is_schedule() { :schedules } else { :paragraphs(text.cite(items[0]).within) },
+  }
+
+  meant = text.find_run(run) catch _ { return none }
+  if meant == (start, end) { run } else { none }
+}
+
+// Returns the positions in the outline of a list's items, if the lines have only those, and
+// headings or other words between them.
+fn one_list(text: Regulation, start: Size, end: Size) -> List<Size>? {
+  var items = List<Size>(), at = start
+  while at < end {
+    index = try text.started_by(at).first_where(started => text.paragraphs[started].end <= end)
+    paragraph = text.paragraphs[index]
+    at = paragraph.end
+    if paragraph.number is not none {
+      if items.last() is some(last) and not follows(text, text.paragraphs[last], paragraph) {
+        return none
+      }
+
+      items.push(index)
+    } else if items.is_empty() or paragraph.is_schedule() or paragraph.is_definition() {
+      return none
+    }
+  }
+
+  items
+}
+
+fn follows(text: Regulation, earlier: Paragraph, later: Paragraph) -> Bool {
+  earlier.parent == later.parent
+    and earlier.is_schedule() == later.is_schedule()
+    and label.could_lead_to(own_number(text, earlier), own_number(text, later))
+}
+
+fn own_number(text: Regulation, paragraph: Paragraph) -> Text {
+  number = paragraph.number else panic("a list's items are numbered")
+  number.mark.text(text.lines[paragraph.start])
+}
