@@ -1,5 +1,5 @@
 // The state of the interface, and what the drafter can do to it. There are no ports here.
-import ./choices { Choices }
+import ./choices { Choice, Choices }
 import ./compose
 import ./draft { Draft }
 import ./page { Page }
@@ -108,8 +108,17 @@ pub fn App.take_offer(edit self, index: Size) {
   @recompose()
 
   // A new method can change how many instructions there are.
-  if choice is not :wording(_, _) {
-    @selected = (@entries() else return).find_min_by(other => (other.line - line).abs()) else 0
+  entries = @entries() else return
+  @selected = match choice {
+    :wording(_, _) => return
+
+    // Several omissions can share a line, so look for the one that offers the way back.
+    :omit_separately(lines, is_separate) => {
+      back: Choice = :omit_separately(lines, not is_separate)
+      entries.find_where(other => other.offers.any(offer => offer.choice == back))
+        else panic("a run and its separate instructions each offer the other")
+    }
+    else => entries.find_min_by(other => (other.line - line).abs()) else 0
   }
 }
 

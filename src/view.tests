@@ -135,6 +135,22 @@ fn Desk.read_after(edit self, keys: Str) -> Text {
   screen.lines().map(row => Text(row.cut_text("││").1 else "")).join("\n")
 }
 
+test "she changes a run to separate instructions, and back from any of them" {
+  original = lines.of("1. Sit.\nFees\n2. Pay.\n3. Wait.\n4. Heel.\n5. Stay.")
+  var at = desk_with_draft(original, [original[0], original[5]], (100, 20))
+  before = at.instructions()
+  expect before == ["Omit the heading “Fees”.", "Omit paragraphs 2 to 4."]
+  var screen = at.press("{down}{ctrl_p}")
+  expect screen.contains("• Delete paragraphs 2 to 4.")
+  expect screen.contains("→ Use a separate instruction for each")
+  screen = at.press("{down}{down}\r")
+  expect screen.contains("2. Omit paragraph 2.") and screen.contains("4. Omit paragraph 4.")
+  screen = at.press("{down.repeat(each(0..3))}{ctrl_p}")
+  expect screen.contains("→ Combine it with its neighbours: Omit paragraphs 2 to 4.")
+  _ = at.press("{down}{down}\r")
+  expect at.instructions() == before and at.state.selected == 1
+}
+
 test "Page Down and Page Up go through an instruction that's taller than its pane" {
   items = List.filled_by(40, n => "({n + 1}) a dog;")
   var at = desk_with_draft(sample, sample + ["5. Bring—"] + items, (80, 24))

@@ -11,6 +11,12 @@ exported = keyboard.export("4. Give notice.\n", keys=b"\x1b[F\x1b[D in writing")
 assert exported == "1. In paragraph 4, after “notice”, insert “in writing”.\n", exported
 assert keyboard.saved_text() == "4. Give notice in writing.\n"
 
+# Exports a run, and then with its third phrasing chosen, which is separate instructions.
+rules = "1. Sit.\n2. Stay.\n3. Bring—\n(a) a lead.\n4. Heel.\n"
+assert keyboard.export(rules, "1. Sit.\n") == "1. Omit paragraphs 2 to 4.\n"
+exported = keyboard.export(rules, "1. Sit.\n", keyboard.PHRASINGS + keyboard.DOWN * 2 + keyboard.ENTER)
+assert exported == "1. Omit paragraph 2.\n\n2. Omit paragraph 3.\n\n3. Omit paragraph 4.\n", exported
+
 for seed in range(150):
     rng = random.Random(seed)
     before = [regulations.paragraph(rng) for _ in range(rng.randint(1, 10))]
