@@ -1,6 +1,6 @@
 // Composes the instructions that turn the original into the edited text. Each is applied as it's
 // written, so that the next one is worded for the text as it will then stand.
-import ./choices { Choices, Offer, Topic }
+import ./choices { Choices, Offer, RunLines, Topic }
 import ./edits { Edit, Gist }
 import ./instruction { Instruction, Side }
 import ./label
@@ -366,11 +366,11 @@ fn Composer.gather_runs(edit self, index: Size, omissions: [Omission]) {
   }
 }
 
-fn offer_separate_omissions(lines: Span) -> Offer {
+fn offer_separate_omissions(lines: RunLines) -> Offer {
   Offer { label: "Use a separate instruction for each", choice: :omit_separately(lines, true) }
 }
 
-fn offer_run(lines: Span, run: Entry) -> Offer {
+fn offer_run(lines: RunLines, run: Entry) -> Offer {
   Offer {
     label: "Combine it with its neighbours: {run.text()}",
     choice: :omit_separately(lines, false),

@@ -1,5 +1,6 @@
 // Finds the omissions that can be said as one, as in "Omit paragraphs 3 to 9." They've already been
 // written and made one by one, so the drafter can always have that instead.
+import ./choices { RunLines }
 import ./instruction { Instruction }
 import ./label
 import ./outline { Paragraph }
@@ -9,9 +10,8 @@ import ./regulation { Regulation, Run, Splice }
 // An instruction that omits these lines of the original.
 pub data Omission { instruction: Instruction, lines: List<Size> }
 
-// The omissions `first..end` do just what the run does, which is to omit what's left of `lines` of
-// the original.
-pub data Gathering { first: Size, end: Size, run: Run, lines: Span }
+// The omissions `first..end` do just what the run does.
+pub data Gathering { first: Size, end: Size, run: Run, lines: RunLines }
 
 // Returns the runs among some omissions from a passage. Those have just been made, and have left
 // these lines of the original, which are at `start` in the text.
@@ -42,7 +42,7 @@ pub fn among(
     for _, (count, span) in reverse unbroken(omissions[first..end], standing) {
       run = cited(earlier, start + span.start, start + span.end) else continue
       next = first + count
-      lines = Span { start: standing[span.start], end: standing[span.end - 1] + 1 }
+      lines = Frozen.of(copy standing[span.start..span.end])
       found.push(Gathering { first, end: next, run, lines })
       break
     }
