@@ -15,6 +15,8 @@ for seed in range(500):
     rng = random.Random(seed)
     before = statutes.statute(rng)
     after = statutes.edited(rng, before, rng.randint(1, 10))
+    if seed % 3 == 0:
+        after = statutes.shortened(rng, after)
     texts = []
     for lines, meant in map(statutes.written, [before, after]):
         # The clerk must read the numbers as they were meant, or its agreement would show nothing.
@@ -32,6 +34,7 @@ for words in [
         "the second heading", ") of the definition of", "Omit the definition of", " of Schedule 2", " in the Schedule",
         "In Schedule 1", "except in Schedule", "Omit Schedule", "For Schedule", "Renumber Schedule", "as the Schedule",
         " of Schedule B", " of Schedule II", "as Schedule B", "as Schedule II",
+        "Omit paragraphs", "Delete paragraphs", ") and (", ") to (", "Omit Schedules A and B", "Omit Schedules I to III",
         "(i)(aa)", "(i)(A)", "paragraph 1.1(", "for ““", "the second occurrence", "wherever it occurs",
         "except in", "opening words", "Renumber", "At the beginning", "At the end", "Delete", "Replace", ", add—",
         "Change the number", "Add “", ", replace", ", delete", ", add “", "beginning “Provided", "beginning “Where"]:

@@ -19,6 +19,8 @@ cases = {
     "those, and two new paragraphs": [regulations.paragraph(rng) for _ in range(2)] + regulations.items_moved(before),
 }
 texts = {name: (regulations.text(before), regulations.text(after)) for name, after in cases.items()}
+ends = [regulations.text(before), "\n".join(regulations.text(before).split("\n\n")[::999])]
+texts["all but the first and the last deleted"] = ends
 schedules = [before[at:at + 50] for at in range(0, 1000, 50)]
 texts |= {
     "one schedule, all renumbered": map(regulations.in_schedules, [[before], [cases["every paragraph renumbered"]]]),
@@ -33,6 +35,7 @@ for name, (original, edited) in texts.items():
     started = time.monotonic()
     exported = keyboard.export(original, edited)
     print(f"{name}: {time.monotonic() - started:.2f} s, {exported.count(chr(10) * 2) + 1} instructions")
+    assert original is not ends[0] or exported == "1. Omit paragraphs 2 to 999.\n", exported
     exports.append((original, exported))
     wanted.append([line.strip() for line in edited.splitlines() if line])
 

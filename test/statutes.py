@@ -110,6 +110,18 @@ def edited(rng, original, edits):
     return result
 
 
+def shortened(rng, original):
+    """Deletes a stretch of neighbours from one list, or from the schedules."""
+    result = copy.deepcopy(original)
+    divisions = [result.body, result.second_part, *(one.items for one in result.schedules)]
+    ones = [one for items in divisions for _, one, _ in everything(items, 0)]
+    lists = [result.schedules, *divisions, *(one.items for one in ones), *(d.items for one in ones for d in one.definitions)]
+    items = rng.choice([items for items in lists[:rng.choice([1, 3, None, None])] if len(items) > 1] or [[]])
+    start = rng.randint(items is result.body, max(len(items) - 2, items is result.body))
+    del items[start:start + rng.randint(2, 4)]
+    return result
+
+
 def rearrange(rng, schedules, house):
     """Adds a schedule, omits one, splits one or joins two."""
     at = rng.randint(0, len(schedules))
