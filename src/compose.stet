@@ -281,19 +281,24 @@ fn offer_combined(gist: Gist) -> Offer {
 // Omits a passage's lines a paragraph at a time, and substitutes any new lines for the last one
 // left. Returns false if some of that has to wait.
 fn Composer.try_replace(edit self, index: Size) -> Bool {
-  (start, after) = (@position(index), @passages[index].after)
+  (start, before, after) = (@position(index), @passages[index].before, @passages[index].after)
   lines = copy @edited.lines[after.start..after.end]
   var omissions = List<Omission>(), is_held = false
-  while @sizes[index] > 0
+  var left = List
+    .filled_by(before.size(), at => Size(before.start + at))
+    .filter(line => not @omitted.has(line))
+  while not is_held
+      and @sizes[index] > 0
       and (lines.is_empty()
         or instruction.largest_extent(@text, start, @sizes[index]).1 < @sizes[index]) {
-    omissions.push(@try_omit_one(index) else {
+    if @try_omit_one(index, edit left) is some(made) {
+      omissions.push(made)
+    } else {
       is_held = true
-      break
-    })
+    }
   }
 
-  @gather_runs(index, omissions)
+  @gather_runs(index, omissions, left)
   if is_held or lines.is_empty() { return not is_held }
 
   phrasings: List<Instruction> = if @sizes[index] == 0 {
@@ -309,8 +314,8 @@ fn Composer.try_replace(edit self, index: Size) -> Bool {
 
 // Omits the first of a passage's paragraphs that can go, and if possible one that leaves the rest
 // to be cited as they were. So opening words outlast their sub-paragraphs, which would otherwise
-// join the paragraph above.
-fn Composer.try_omit_one(edit self, index: Size) -> Omission? {
+// join the paragraph above. `left` is the passage's lines of the original that are still there.
+fn Composer.try_omit_one(edit self, index: Size, edit left: List<Size>) -> Omission? {
   start = @position(index)
   end = start + @sizes[index]
   for may_move_others in [false, true] {
@@ -326,7 +331,8 @@ fn Composer.try_omit_one(edit self, index: Size) -> Omission? {
 
       given: Instruction = :replace(extent, [])
       if @try_write(index, [given], @passages[index].offers) {
-        lines = copy @lines_left(index)[omission.start - start..omission.end - start]
+        lines = copy left[omission.start - start..omission.end - start]
+        left.remove_range(omission.start - start, omission.end - start)
         @omitted.extend(lines)
         @sizes[index] -= size
         return Omission { instruction: given, lines }
@@ -337,21 +343,12 @@ fn Composer.try_omit_one(edit self, index: Size) -> Omission? {
   none
 }
 
-// Returns a passage's lines of the original that haven't been omitted yet.
-fn Composer.lines_left(self, index: Size) -> List<Size> {
-  before = @passages[index].before
-  List
-    .filled_by(before.size(), at => Size(before.start + at))
-    .filter(line => not @omitted.has(line))
-}
-
 // The latest entries are for these omissions. Puts a run in place of each group that makes one,
-// unless the drafter has chosen otherwise. The text is the same either way, so nothing else
-// changes.
-fn Composer.gather_runs(edit self, index: Size, omissions: [Omission]) {
+// unless the drafter has chosen otherwise. Later instructions meet the same text either way.
+fn Composer.gather_runs(edit self, index: Size, omissions: [Omission], left: [Size]) {
   if omissions.size < 2 { return }
   (passage, written) = (@passages[index], @entries.size - omissions.size)
-  found = runs.among(omissions, passage, @original, @text, @position(index), @lines_left(index))
+  found = runs.among(omissions, passage, @original, @text, @position(index), left)
   for _, gathering in reverse found {
     (first, end, lines) = (written + gathering.first, written + gathering.end, gathering.lines)
     methods = [offer_separate_omissions(lines)] + copy passage.offers

@@ -28,7 +28,7 @@ pub fn among(
   while next < omissions.size {
     (first, end) = (next, next + (may_join[next..].find(false) else omissions.size - next))
     next += 1
-    if end - first < 2 { continue }
+    if omissions[first..end].count(omission => omission.is_numbered()) < 2 { continue }
 
     // A run is worded for the text as it stood before the first of its omissions.
     standing = (left + omissions[first..].flat_map(omission => copy omission.lines)).sorted()
@@ -49,6 +49,10 @@ pub fn among(
   }
 
   found
+}
+
+fn Omission.is_numbered(self) -> Bool {
+  @instruction is :replace(:whole(citation), _) and citation.name is :number(_) | :schedule(_)
 }
 
 // A paragraph that shares its number would make a run unclear, even from the middle.
