@@ -182,8 +182,8 @@ pub fn Run.ends(self) -> (Citation, Citation) {
 
 // Each end of a run means one paragraph. They're in order, and a pair has nothing between them.
 pub spec fn Regulation.lines_meant(self, run: Run) -> (Size, Size)? {
-  first = try @meaning(run.ends().0)
-  last = try @meaning(run.ends().1)
+  ends = run.ends()
+  (first, last) = (try @meaning(ends.0), try @meaning(ends.1))
   is_in_order = first.end == last.start or run.link is :range and first.end < last.start
   if is_in_order { (first.start, last.end) } else { none }
 }
@@ -199,13 +199,32 @@ pub spec fn Regulation.run_names_schedule(self, run: Run, first_line: Int) -> Bo
 // A run has no line of a schedule that it doesn't name.
 pub proof fn run_lines_are_named(text: Regulation, run: Run, line: Int, first_line: Int) {
   require text.is_in_schedule(line, first_line)
-  claim if text.lines_meant(run) is some((start, end)) and start <= line < end {
+  claim if text.find_run(run) returns (start, end) and start <= line < end {
     text.run_names_schedule(run, first_line)
   }
 
-  if run.among is :paragraphs(some(outer)) {
-    cited_lines_are_named(text, outer.value, line, first_line)
+  if run.among is :paragraphs(_) and run.ends() returns (first, last) {
+    lines_between_are_named(text, first, last, line, first_line)
   }
+}
+
+// A line between two paragraphs is inside what they're both cited within, or else in the body.
+proof fn lines_between_are_named(
+  text: Regulation,
+  first: Citation,
+  last: Citation,
+  line: Int,
+  first_line: Int,
+) {
+  require text.is_in_schedule(line, first_line)
+  require first.name is :number(_), last.name is :number(_), identical(first.within, last.within)
+  claim if text.meaning(first) is some(a)
+      and text.meaning(last) is some(b)
+      and a.start <= line < b.end {
+    first.within is some(outer) and text.names_schedule(outer.value, first_line)
+  }
+
+  if first.within is some(outer) { cited_lines_are_named(text, outer.value, line, first_line) }
 }
 
 // Returns where a run's lines start and end.
