@@ -57,7 +57,6 @@
 - A definition whose first line changes is replaced when more than half of all its words go, deleted items
   included, as well as when a paragraph would be.
 - Only paragraphs that I deleted are in a run, and not those that are omitted so as to be replaced together.
-  Where new lines take the place of deleted paragraphs, they're substituted for one, which isn't in the run.
 - A choice of separate instructions holds for any run that has one of the same lines, until I choose that run.
 - Lines are never added to a schedule by "Before" the next one.
 - (i), (v) and (x) are letters if (j), (w) or (y) comes next. They're numerals if a later numeral does,

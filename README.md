@@ -6,9 +6,9 @@ formal instructions that make those changes:
 
     2. In paragraph 4, after the second occurrence of “notice”, insert “in writing”.
 
-It picks short quotations that identify each place, combines repeated changes, renumbers, and
-replaces a whole paragraph when that's easier to read. You can choose another phrasing for any
-instruction before you export the list.
+It picks short quotations that identify each place, combines repeated changes, omits neighbouring
+paragraphs together, renumbers, and replaces a whole paragraph when that's easier to read. You can choose
+another phrasing for any instruction before you export the list.
 
 ## Running it
     stet build
@@ -34,6 +34,16 @@ formula is part of its paragraph.
 
 A citation that names no schedule means the body. The body, each schedule and each definition have their own
 numbers.
+
+Neighbouring numbered paragraphs of one list that you delete are omitted in a *run*, and so are whole schedules:
+
+    Omit paragraphs 3 and 4.
+    Omit paragraphs 4(1)(b) to (d).
+    Omit paragraphs 2 to 4 of Schedule 1.
+    Omit Schedules 1 to 3.
+
+"To" is for three or more, and means the first, the last and everything between them, including any headings.
+Ctrl-P offers "Delete paragraphs 3 and 4.", and a separate instruction for each. Any of those offers the run again.
 
 The regulation's file is never changed. Your edits are saved in `dogs.draft.txt`, and picked up from there next
 time. The instructions go to `dogs.amendments.txt`. Both are in the current folder, unless you name
@@ -82,6 +92,13 @@ In the margin, `~` marks a changed line, `+` a new one, and `^` a line that foll
 - A part is only a heading. If one starts again at 1, its first paragraph is "the second paragraph numbered 1".
   Once a full number is used twice like that, instructions may double others for a while, and count them, but
   only in that body, schedule or definition.
+- Only omissions make a run. If you type new lines where you deleted paragraphs, they're substituted for one of
+  those, usually the last, and the run has the others.
+- A run stops at any line that you keep, even a heading, and where the numbers go back or change their kind. It also
+  stops at a definition, an unnumbered schedule, or a paragraph or schedule that has to be cited by count. Those are
+  omitted one by one. So are just two paragraphs with a deleted heading or other line between them.
+- A run is split if omitting one of its paragraphs has to wait for another change, so as not to double a number.
+  It may also be cut short if a line that you delete has a twin nearby that you keep, since either could have gone.
 - When you split a schedule or join two, the paragraphs that change schedules are omitted and inserted again.
 - Any line that begins with quoted words is taken for a definition, and one with two terms is cited by the first.
   A numbered line never is. A term in single marks ends at an apostrophe such as the one in `‘traders’ body’`.
@@ -102,8 +119,12 @@ If it didn't, the program would say so and export nothing.
 **Proved, of what an instruction does:**
 - A citation is accepted exactly when it fits one paragraph, schedule, definition or heading, or counts among
   several that it fits. No instruction is accepted unless all its citations are.
+- A run is accepted exactly when each of its ends fits one paragraph or schedule, they're in order, and nothing is
+  between two that are joined by "and". It omits them and everything between, and no other line. Getting the last
+  one's full number from its own is only tested, and so is that a run keeps to one list.
 - Unless it's one that applies throughout the regulation, an instruction never changes, omits or counts words in
-  a line of a schedule that its citations don't name. That new lines go only into a named schedule is only tested.
+  a line of a schedule that its citations don't name. A run of schedules is taken to name all that lie between its
+  ends. That those have numbers in order, and that new lines go only into a named schedule, is only tested.
 - An instruction that just quotes words is accepted only if they occur once in the paragraphs that it
   covers. One that counts occurrences counts them in reading order. "Wherever it occurs" selects them
   all, and amends every line that has one.
@@ -134,10 +155,12 @@ If it didn't, the program would say so and export nothing.
 - That the English says what the instruction does. The tests read each wording back. And test/clerk.py,
   which shares no code with the program, follows the exported lists, with chosen phrasings too. It's
   given five levels of numbering, definitions with lists, provisos, formulas, sub-headings, quotation marks,
-  parts that start again at 1, and schedules that come, go, split and join.
+  parts that start again at 1, runs, and schedules that come, go, split and join.
 - That a schedule which is renumbered doubles no number just because another schedule, which had or takes its
   number, has one doubled.
 - That "wherever it occurs" covers only occurrences that you changed.
+- That the neighbours that you delete make a run, and that you can always choose separate instructions and then
+  the run again, with no change to the rest of the list.
 - That the saved draft reads back as the same text, outlasts a power cut, and isn't overwritten from
   another terminal without a warning. A kill or a power cut still loses what you haven't saved.
 - The choice of phrasings, that yours are the ones used, and the screen and its keys.
@@ -151,7 +174,7 @@ which holds up the screen for a second or two if there are more than a thousand 
 | lines, label, outline, regulation | The text, its numbering, and citations |
 | quotation, instruction, wording | What an instruction means, and its English |
 | align, pairing, edits, plan | What changed, and whether to say it piecemeal or whole |
-| phrasing, repeats, choices, compose, tangles | Finding, combining and ordering the instructions |
+| phrasing, repeats, choices, compose, runs, tangles | Finding, combining and ordering the instructions |
 | schedule | The check that every list must pass. Its Schedule is the list, and not one of the regulation's |
 | draft, page, pager, app, view | The editor and the screen |
 | tie, store, main | Files and the terminal |
