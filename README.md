@@ -98,7 +98,8 @@ In the margin, `~` marks a changed line, `+` a new one, and `^` a line that foll
   stops at a definition, an unnumbered schedule, or a paragraph or schedule that has to be cited by count. Those are
   omitted one by one. So are just two paragraphs with a deleted heading or other line between them.
 - A run is split if omitting one of its paragraphs has to wait for another change, so as not to double a number.
-  It may also be cut short if a line that you delete has a twin nearby that you keep, since either could have gone.
+- Where paragraphs have identical lines, and you also reword or renumber those that you keep, a different one may be
+  taken for the one that you deleted. The list still gives your text, but its run isn't the one that you'd expect.
 - When you split a schedule or join two, the paragraphs that change schedules are omitted and inserted again.
 - Any line that begins with quoted words is taken for a definition, and one with two terms is cited by the first.
   A numbered line never is. A term in single marks ends at an apostrophe such as the one in `‘traders’ body’`.
