@@ -1086,6 +1086,7 @@ test "those drawn texts are often amended with wherever" {
 }
 
 test "the instructions give the edited text" (sample: Sample) {
+  set_time_limit(5m)  // The largest sample is 6,000 lines, each with an instruction of its own.
   (original, edited) = (sample.original(), sample.edited())
   expect_exact(composed(original, edited), original, edited)
 }
