@@ -109,42 +109,43 @@ In the margin, `~` marks a changed line, `+` a new one, and `^` a line that foll
   a definition's list is lettered like the list that it's in, an item that could be in either may be misplaced.
 
 ## How sure it is
-**Checked on every call.** Before a list is shown or exported, its instructions are applied in order to the
-original. Each must have a clear place when its turn comes, and the result must be exactly the edited text. In
-each body, schedule or definition whose numbers rise through both texts, with none used twice, no instruction
-may leave two paragraphs with the same number, and so too for the schedules' own numbers. For this, a schedule
-is known by its number and a definition by its term. It's proved that the check passes exactly the lists that
-do all that, and leaves them as they were. That the composer always finds a list that passes is only tested.
-If it didn't, the program would say so and export nothing.
+The check and the proofs are about the instructions as the program means them. They don't show that a reader will
+take the English in the same way, and REVIEWS.md has three bugs where one may not.
+
+**Checked on every call.** Before a list is shown or exported, its instructions are applied in order to the original.
+- Each must have a clear place when its turn comes, and the result must be exactly the edited text.
+- None may leave two paragraphs with one number in a body, schedule or definition whose numbers *rise*, or two
+  schedules with one number if theirs do. Numbers rise if neither text uses a full number twice there, and no two
+  unbracketed numbers change places. A schedule is matched between the texts by its number, and a definition by its term.
+
+It's proved that the check passes exactly the lists that do all that, and leaves them as they were. That the program
+always finds a list that passes is only tested. If it didn't, it would say so and export nothing.
 
 **Proved, of what an instruction does:**
-- A citation is accepted exactly when it fits one paragraph, schedule, definition or heading, or counts among
-  several that it fits. No instruction is accepted unless all its citations are.
-- A run is accepted exactly when each of its ends fits one paragraph or schedule, they're in order, and nothing is
-  between two that are joined by "and". It omits them and everything between, and no other line. Getting the last
-  one's full number from its own is only tested, and so is that a run keeps to one list.
-- Unless it's one that applies throughout the regulation, an instruction never changes, omits or counts words in
-  a line of a schedule that its citations don't name. A run of schedules is taken to name all that lie between its
-  ends. That those have numbers in order, and that new lines go only into a named schedule, is only tested.
-- An instruction that just quotes words is accepted only if they occur once in the paragraphs that it
-  covers. One that counts occurrences counts them in reading order. "Wherever it occurs" selects them
-  all, and amends every line that has one.
-- An instruction about quoted words only rewrites lines that it covers, one for one. Whole lines are
-  omitted, replaced or inserted just where the citation says.
-- The paragraphs are always those of the text as it stands, and never those of an earlier one.
-- The numbers of a body, a schedule or a definition are taken to rise exactly when neither text uses a full number
-  twice there, and no two unbracketed numbers change places there. So they are whenever both texts keep to one
-  order there, whatever it is, and whatever happens elsewhere.
+- A citation is looked up in the text as it stands when its turn comes. It's accepted exactly when it fits one
+  paragraph, schedule, definition or heading, or picks one by count. No instruction is accepted unless all its
+  citations are.
+- Whole lines are omitted, replaced or inserted just where the citation says.
+- A run omits its two ends and everything between them on the page, and no other line. It's accepted exactly when each
+  end fits one paragraph or schedule, the first is above the last, and nothing is between two that are joined by "and".
+  The proof doesn't compare their numbers, so "3 to 6" can be said while a paragraph 4 elsewhere is meant to stay.
+- Unless it says "Throughout the regulation", an instruction never changes, omits or counts words in a line of a
+  schedule that it doesn't name. A run of schedules names all that lie between its ends.
+- Words that are just quoted must occur once in the paragraphs that the instruction covers. Occurrences are counted
+  in reading order, and "wherever it occurs" takes them all. Here an occurrence is an exact match within one line, and
+  never includes the line's own number or the "Schedule" that heads a schedule.
+- An instruction about quoted words rewrites only lines that it covers, and adds or drops none.
 
 **Proved, of your files:**
 - An export is of the list for the text in the editor at that moment, even if the pane hasn't caught up.
-  The file gets each of its instructions once, in order and numbered, in the voice that it was given.
-- The program quits only if the edits are saved, or you answer "d" to discard them. If it's interrupted
-  or loses the terminal, unsaved edits are saved, or else a new file is tried and every line is printed.
-  They count as saved only once a write of the draft's file has succeeded. If you answer "e" to export
-  first, it quits only once the export has been written too.
+  The file gets each instruction of that list once, in order and numbered.
+- The program quits only if your edits have been saved, or you answer "d" to discard them. If you ask it to export
+  first, the export must have been written too. Saved means that a write of the draft's file succeeded, and not that
+  the file is still as you left it.
+- If it's interrupted or loses the terminal, it saves any unsaved edits. If that fails, it tries a new file and prints
+  every line.
 - Before a file is replaced, it's checked not to be the regulation.
-- A draft is always saved with a tie to the text that you were editing. Unless you give `--keep-draft`,
+- A draft is always saved with a tie to the regulation's text as it was opened. Unless you give `--keep-draft`,
   the editor never starts with a draft that's found to be outdated. Writing the tie, reading it back and
   comparing it are only tested.
 
@@ -160,6 +161,9 @@ If it didn't, the program would say so and export nothing.
 - That a schedule which is renumbered doubles no number just because another schedule, which had or takes its
   number, has one doubled.
 - That "wherever it occurs" covers only occurrences that you changed.
+- That new lines go only into a schedule that's named.
+- That a run keeps to one list, that the numbers in it are in order, and that the "(d)" of "4(1)(b) to (d)" is read
+  as 4(1)(d).
 - That the neighbours that you delete make a run, and that you can always choose separate instructions and then
   the run again, with no change to the rest of the list.
 - That the saved draft reads back as the same text, outlasts a power cut, and isn't overwritten from
