@@ -922,6 +922,70 @@ test "a paragraph is replaced if the line with its number comes or goes" {
   expect said(two, one) == ["For paragraph 4, substitute— / 4. Stay by me."]
 }
 
+const register = "1. A keeper must register a dog.\n"
+
+const tags =
+  "{register}2. The fee is £15.\n3.—(1) A dog must wear a tag.\n(2) A warden may seize a stray."
+
+test "a sub-paragraph never loses the line that has its parent's number" {
+  expect said(tags, "{register}2. A warden may seize a stray.")
+    == ["Omit paragraph 2.", "For paragraph 3, substitute— / 2. A warden may seize a stray."]
+  expect said(tags, "{register}2.—(1) The fee is £15.\n(2) A warden may seize a stray.") == [
+    "Omit paragraph 2.",
+    "For paragraph 3, substitute— / 2.—(1) The fee is £15. / (2) A warden may seize a stray.",
+  ]
+  expect said(tags, tags.replace("2. The fee is £15.\n3.", "2."))
+    == ["Omit paragraph 2.", "Renumber paragraph 3 as 2."]
+}
+
+test "a line isn't set down before its parent is there" {
+  rest = "2. Dogs are counted yearly.\n3.—(1) Each tag has a number.\n(2) The fee is £15."
+  expect said("{register}2. The fee is £15.", register + rest)
+    == ["For paragraph 2, substitute— / {rest.replace("\n", " / ")}"]
+
+  notice = """
+    give the council, within 28 days—
+    (i) the name of the dog;
+    (ii) the address at which it is kept;
+    """
+  last = """
+    (b) pay the fee;
+    (c) control it, and so—
+    (i) keep the dog on a lead in a park;
+    (ii) muzzle it in a street.
+    """
+  expect said(
+    "1. A keeper must—\n(a) pay the fee;\n(b) {notice}\n(c) keep the dog on a lead in a park.",
+    "1. A keeper must—\n(a) {notice}\n{last}",
+  )
+    == [
+      "Omit paragraph 1(a).",
+      "Renumber paragraph 1(b) as (a).",
+      "For paragraph 1(c), substitute— / {last.replace("\n", " / ")}",
+    ]
+}
+
+test "a paragraph that's substituted whole isn't taken apart first" {
+  (clean, duty) = ("1. A pitch must be kept clean.\n", "remove all waste from the pitch each day")
+  original = """
+    {clean}2. A stall must be safe.
+    3. A trader must—
+    (a) display the licence;
+    (b) {duty};
+    (c) keep a record of sales.
+    """
+  expect said(original, "{clean}2. A trader must {duty}.")
+    == ["Omit paragraph 2.", "For paragraph 3, substitute— / 2. A trader must {duty}."]
+
+  inside = each(
+    "(a) the name;\n(b) the address; and\n(c) the date.",
+    "“name” means a full name;\n“address” means a home address;\n“date” means the day of posting.",
+  )
+  form = "2. Schedule 3 sets out the form."
+  expect said("{register}2. A notice must give—\n{inside}", register + form)
+    == ["For paragraph 2, substitute— / {form}"]
+}
+
 // Returns a regulation in which paragraph n is about the nth of these.
 fn about(subjects: [Text]) -> Text {
   List
