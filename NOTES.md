@@ -1,12 +1,10 @@
 # Notes
 
 ## Open questions about the spec
-- **Does "Schedules 1 to 3" name Schedule 2, for rule 8?** It's taken to, since it means everything between. So a
-  run never takes in a schedule that has no number, or whose number is out of order.
-- **Are paragraphs neighbours across a heading?** Only if the heading is deleted too, and then "to" takes it in.
-  "And" wouldn't, so just two paragraphs with a heading between them are omitted separately.
-- **Is a moved paragraph deleted?** It's taken to be, since it's omitted and inserted again. So neighbours that move
-  are omitted in a run, and are left out when the words of the schedule that they leave are counted.
+- **Does substituting "5.—(1) …" for paragraph 4(1) take 4(2) along?** It's taken not to, since nothing says so.
+  Paragraph 4 is renumbered first, or replaced whole.
+- **Is a decimal such as 4.1 without its parent after "Renumber paragraph 4 as 5"?** It's taken to have gone along,
+  and its own renumbering is still spelled out. Otherwise one new paragraph would have every later one replaced.
 
 ## Rules that must always hold
 1. Applying my instructions in order to the original gives exactly the text that I edited,
@@ -24,6 +22,9 @@
 8. An instruction never alters or counts a line of a schedule that it doesn't name, unless it says
    "Throughout the regulation". A run of schedules names its first, its last and those between them.
 9. I can always choose separate instructions in place of a run, and then choose the run again.
+10. No instruction moves a numbered line into another paragraph without setting it out, or sets one down before
+    its parent is there. Renumbering a paragraph, or replacing its number and opening words, takes its parts along.
+11. A paragraph that's to be substituted whole isn't taken apart first.
 
 ## Other rules
 - A paragraph includes its sub-paragraphs, for counting occurrences, omitting, replacing and
@@ -87,12 +88,16 @@
   numbers are judged in the same way.
 - Where the numbers rise, a change of words that would still double one, by changing how the lines nest, is
   made by replacing its line.
-- Where the numbers rise and changes wait for one another, as when an item moves to the next list or
-  two letters are swapped, the paragraphs around them are replaced together, whatever was chosen for
-  their parts. If no paragraph is around them, their schedule or the body is, or failing that the whole text.
+- Where changes would break rule 10 or 11, or the numbers rise and they wait for one another, the paragraphs around
+  them are replaced together, whatever was chosen for their parts. That's so when a list is split, two are joined or
+  two letters are swapped. If no paragraph is around them, their schedule or the body is, or failing that the whole text.
+- New opening words take a paragraph's parts to the last paragraph that they set out, so 4(a) may become 4(1)(a). They
+  never take them out of the paragraph around it, or away from one that keeps its number. A definition's items count
+  as moved if it is.
+- A numbered line for the end of paragraph 3 is never placed "Before paragraph 4(1)" where that line is "4.—(1) …".
 - The editor doesn't renumber paragraphs or mend cross-references. It reports what the drafter typed.
 - A moved paragraph is omitted and inserted again. So are those that change schedules when one is split or
-  two are joined.
+  two are joined. It counts as deleted, in a run and when a schedule's words are counted.
 - A chosen phrasing lasts while it still fits the text, until the program ends. It isn't saved with
   the draft.
 - With no changes, the export says "No amendments."

@@ -5,6 +5,7 @@ import ./edits { Edit, Gist }
 import ./instruction { Instruction, Side }
 import ./label
 import ./outline { Home }
+import ./parentage { Parentage }
 import ./phrasing
 import ./plan { Passage, Span }
 import ./regulation { Regulation, Splice }
@@ -24,7 +25,12 @@ type Composer {
   choices: read Choices,
   entries: List<Entry> = [],
   topics: Set<Topic> = Set(),
+  misleading: Set<Size> = Set(),  // passages that moved a numbered line, or were taken apart
 }
+
+// What an omission may disturb, from the least to the most. A `stray` is a numbered line that's
+// left under another parent.
+type Leeway = nothing | other_lines | strays
 
 // Returns none only if the composer has a bug, which the schedule's check has caught.
 pub fn compose(original: [Text], edited: [Text], choices: Choices) -> Schedule? {
@@ -45,8 +51,17 @@ pub fn compose(original: [Text], edited: [Text], choices: Choices) -> Schedule? 
 
     composer.combine_repeats()
     stuck = composer.amend_all()
-    if stuck.is_empty() { return Schedule.checked(original, edited, composer.entries) }
-    passages = try tangles.merged(before, after, passages, Set.of(stuck))
+    if not stuck.is_empty() {
+      passages = try tangles.merged(before, after, passages, Set.of(stuck), :doubling)
+      continue
+    }
+
+    misleading = composer.misleading.union(tangles.adopted(before, after, composer.passages))
+    if misleading.is_empty() or passages.size == 1 {
+      return Schedule.checked(original, edited, composer.entries)
+    }
+
+    passages = try tangles.merged(before, after, passages, misleading, :misleading)
   }
 }
 
@@ -173,8 +188,11 @@ fn Composer.try_finish(edit self, index: Size) -> Bool {
 
   (position, number) =
     label.renumbering(@text.lines[line], wanted) else panic("only its number is left to change")
-  citation = @text.cite(@text.started_by(line)[position])
-  @try_write(index, [:renumber(citation, number)], @passages[index].offers)
+  @try_renumber(index, @text.started_by(line)[position], number)
+}
+
+fn Composer.try_renumber(edit self, index: Size, paragraph: Size, number: Text) -> Bool {
+  @try_write(index, [:renumber(@text.cite(paragraph), number)], @passages[index].offers)
 }
 
 // Writes a line's edits from left to right, each together with its repeats if that can be said.
@@ -214,8 +232,14 @@ fn Composer.position(self, index: Size) -> Size { @sizes[..index].sum() }
 // Writes one of these instructions, which all have the same effect: the one that the drafter chose,
 // or else the first. `methods` are the offers that would change other instructions too.
 // Returns false, and writes nothing, if it would double a number.
-fn Composer.try_write(edit self, index: Size, phrasings: [Instruction], methods: [Offer]) -> Bool {
-  if not @try_apply(index, phrasings[0]) { return false }
+fn Composer.try_write(
+  edit self,
+  index: Size,
+  phrasings: [Instruction],
+  methods: [Offer],
+  leeway: Leeway = :strays,
+) -> Bool {
+  if not @try_apply(index, phrasings[0], leeway) { return false }
   entry = @new_entry(index, phrasings, methods)
   @entries.push(entry)
   true
@@ -236,17 +260,21 @@ fn Composer.new_entry(edit self, index: Size, phrasings: [Instruction], methods:
 }
 
 // A paragraph's full number depends on the lines above it, so an instruction can double one in a
-// line that it doesn't touch. The sure way to know is to try it.
-fn Composer.try_apply(edit self, index: Size, given: Instruction) -> Bool {
+// line that it doesn't touch, or give that line another parent. The sure way to know is to try it.
+fn Composer.try_apply(edit self, index: Size, given: Instruction, leeway: Leeway) -> Bool {
   splices = given.effect(@text) catch _ { panic("only instructions that apply are written") }
   if given is :amend_words(_) and splices.any(splice => @begins_new_schedule(splice)) {
     return false
   }
 
   (inverses, doubled) = (splices.map(splice => @text.inverse(splice)), copy @text.doubled)
+  parentage = Parentage.before(given, @text) else panic("the instruction applies")
   for _, splice in reverse splices { @text.splice(splice) }
-  is_allowed = @text.keeps_numbers_apart(@original, @edited)
+  has_strays = not parentage.is_kept(@text)
+  is_allowed = (leeway is :strays or not has_strays)
+    and @text.keeps_numbers_apart(@original, @edited)
     and @text.doubled.all(home => doubled.has(home) or not @rise_in_schedule(index, home))
+  if is_allowed and has_strays { @misleading.add(index) }
   if is_allowed { return true }
   for inverse in inverses { @text.splice(inverse) }
   false
@@ -301,14 +329,41 @@ fn Composer.try_replace(edit self, index: Size) -> Bool {
   @gather_runs(index, omissions, left)
   if is_held or lines.is_empty() { return not is_held }
 
-  phrasings: List<Instruction> = if @sizes[index] == 0 {
-    @insertions(start, lines, after.start)
+  is_written = if @sizes[index] == 0 {
+    @try_write(index, @insertions(start, lines, after.start), @passages[index].offers)
   } else {
-    [:replace(instruction.largest_extent(@text, start, @sizes[index]).0, lines)]
+    @try_substitute(index, left[0], lines)
   }
 
-  if not @try_write(index, phrasings, @passages[index].offers) { return false }
-  @sizes[index] = after.size()
+  if is_written { @sizes[index] = after.size() }
+  is_written
+}
+
+// Substitutes lines for all that's left of a passage, which begins with this line of the original.
+fn Composer.try_substitute(edit self, index: Size, original_line: Size, lines: [Text]) -> Bool {
+  (start, size) = (@position(index), @sizes[index])
+  started = @text.started_by(start)
+
+  // Substituting "5.—(1)" for paragraph 4(1) wouldn't say that 4(2) becomes 5(2).
+  if label.renumbering(@text.lines[start], lines[0]) is some((position, number))
+      and position + 1 < started.size
+      and @text.paragraphs[started[position + 1]..].any(later => {
+        later.parent == started[position]
+          and later.start >= start + size
+          and later.number is not none
+      })
+      and not @try_renumber(index, started[position], number) {
+    return false
+  }
+
+  (extent, _) = instruction.largest_extent(@text, start, size)
+  is_taken_apart = extent is :whole(_)
+    and started.find_where(paragraph => @text.paragraphs[paragraph].end <= start + size)
+      is some(position)
+    and @original.started_by(original_line).get(position) is some(was)
+    and @original.paragraphs[was].end > @passages[index].before.end
+  if not @try_write(index, [:replace(extent, lines)], @passages[index].offers) { return false }
+  if is_taken_apart { @misleading.add(index) }
   true
 }
 
@@ -318,19 +373,22 @@ fn Composer.try_replace(edit self, index: Size) -> Bool {
 fn Composer.try_omit_one(edit self, index: Size, edit left: List<Size>) -> Omission? {
   start = @position(index)
   end = start + @sizes[index]
-  for may_move_others in [false, true] {
+  for leeway in Leeway.all {
     var next = start
     while next < end {
       (extent, size) = instruction.largest_extent(@text, next, end - next)
       omission = Splice { start: next, end: next + size, lines: [] }
       next = omission.end
+
+      // The last one can only alter how an (i) above it is read, so the whole text can always go.
+      if leeway is :strays and next < end { continue }
       is_followed = next < end and @text.depth_at(next) > 0
-      if is_followed and not may_move_others and @would_move(omission, Span { start, end }) {
+      if is_followed and leeway is :nothing and @would_move(omission, Span { start, end }) {
         continue
       }
 
       given: Instruction = :replace(extent, [])
-      if @try_write(index, [given], @passages[index].offers) {
+      if @try_write(index, [given], @passages[index].offers, leeway) {
         lines = copy left[omission.start - start..omission.end - start]
         left.remove_range(omission.start - start, omission.end - start)
         @omitted.extend(lines)
@@ -384,7 +442,12 @@ fn Composer.insertions(self, at: Size, lines: [Text], edited_line: Size) -> List
   var anchors = List<(Side, Size)>()
   for index, paragraph in @text.paragraphs {
     if paragraph.end == at { anchors.push((:after, index)) }
-    if paragraph.start == at and not (joins_schedule and paragraph.is_schedule()) {
+    if paragraph.start != at or joins_schedule and paragraph.is_schedule() { continue }
+
+    // An item for the end of paragraph 3 would seem to be 4's, if it went before the (1) of
+    // "4.—(1)".
+    depth = @text.depth_at(at)
+    if first.number is none or min(first.depth, paragraph.depth) <= depth {
       anchors.push((:before, index))
     }
   }

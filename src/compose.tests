@@ -47,7 +47,7 @@ test "a paragraph is omitted with its sub-paragraphs" {
   expect said(list, "1. Sit.") == ["Omit paragraphs 2 and 3."]
   expect said_separately(list, "1. Sit.") == ["Omit paragraph 2.", "Omit paragraph 3."]
   expect said(list, list.replace("2. Bring—\n", ""))
-    == ["Omit the number and opening words of paragraph 2."]
+    == ["Omit paragraph 1.", "For paragraph 2, substitute— / 1. Sit. / (a) a lead; / (b) a bowl."]
 }
 
 test "a paragraph has its own number, whatever space comes after that" {
@@ -449,34 +449,26 @@ test "a substitution waits for the numbers that it brings in" {
 const one_list = "1. Bring—\n(a) a lead;\n(b) a bowl.\n2. Stay."
 const two_lists = "1. Bring—\n(a) a lead;\n2. Wash—\n(a) a bowl.\n3. Stay."
 
-test "a list is split before its second half starts again at (a)" {
+test "a list that's split is set out, with the paragraph that takes its second half" {
   expect said(one_list, two_lists) == [
     "Renumber paragraph 2 as 3.",
-    "After paragraph 1(a), insert— / 2. Wash—",
-    "Renumber paragraph 2(b) as (a).",
+    "For paragraph 1, substitute— / 1. Bring— / (a) a lead; / 2. Wash— / (a) a bowl.",
   ]
 }
 
-test "two lists are joined once their letters differ" {
-  expect said(two_lists, one_list) == [
-    "Renumber paragraph 2(a) as (b).",
-    "Omit the number and opening words of paragraph 2.",
+test "two lists that are joined are set out, whether or not a letter changes" {
+  original = each(two_lists, two_lists.replace("(a) a bowl", "(a) the dog;\n(b) a bowl"))
+  expect said(original, one_list) == [
+    "Omit paragraph 1.",
+    "For paragraph 2, substitute— / 1. Bring— / (a) a lead; / (b) a bowl.",
     "Renumber paragraph 3 as 2.",
   ]
 }
 
-test "an item is omitted before the opening words that keep it out of the list above" {
-  expect said(two_lists.replace("(a) a bowl", "(a) the dog;\n(b) a bowl"), one_list) == [
-    "Omit paragraph 2(a).",
-    "Omit the number and opening words of paragraph 2.",
-    "Renumber paragraph 3 as 2.",
-  ]
-}
-
-test "a change of words waits if it would turn the numeral (i) into a second letter (i)" {
+test "a numeral that becomes a letter is set out, and is never a second letter (i)" {
   original = "1. Bring—\n(a) a lead of your own—\n(i) a collar;\n(h) a bowl;\n(i) a bed."
   expect said(original, original.replace("own—\n(i)", "own;\n(b)"))
-    == ["Renumber paragraph 1(a)(i) as (b).", "In paragraph 1(a), for “—”, substitute “;”."]
+    == ["For paragraph 1(a), substitute— / (a) a lead of your own; / (b) a collar;"]
 }
 
 test "paragraphs are replaced together if every order would double a number" {
@@ -984,6 +976,62 @@ test "a paragraph that's substituted whole isn't taken apart first" {
   form = "2. Schedule 3 sets out the form."
   expect said("{register}2. A notice must give—\n{inside}", register + form)
     == ["For paragraph 2, substitute— / {form}"]
+}
+
+const particulars = "2. A notice must give—\n(a) the name;\n(b) the address; and\n(c) the date."
+
+test "the paragraphs that are deleted after one that's substituted are still omitted by themselves" {
+  expect said("{particulars}\n3. Sit.\n4. Stay.", "2. Schedule 3 sets out the form.") == [
+    "For paragraph 2, substitute— / 2. Schedule 3 sets out the form.",
+    "Omit paragraphs 3 and 4.",
+  ]
+}
+
+test "a choice that has a paragraph replaced with its items can be taken back" {
+  var chosen = Choices {}
+  edited = "2. A notice must give details."
+  choose(edit chosen, particulars, edited, "Replace the number and opening words")
+  expect said(particulars, edited, chosen) == ["For paragraph 2, substitute— / {edited}"]
+  choose(edit chosen, particulars, edited, "one at a time")
+  expect said(particulars, edited, chosen) == said(particulars, edited)
+  expect said(particulars, edited).size == 2
+}
+
+test "a paragraph's parts go with its number and opening words" {
+  original = "1. A keeper must—\n(a) pay the fee to the council;\n(b) keep the dog on a lead."
+  opening = each("2. Every owner shall—", "1.—(1) A keeper must—")
+  expect said(original, original.replace("1. A keeper must—", opening))
+    == ["For the number and opening words of paragraph 1, substitute— / {opening}"]
+}
+
+test "substituting a first sub-paragraph doesn't renumber the others" {
+  (first, second) = ("2.—(1) Any order is given.", "\n(2) It is kept by the council for a year.")
+  expect said("1.—(1) A notice must be given.{second}", first + second)
+    == ["Renumber paragraph 1 as 2.", "For paragraph 2(1), substitute— / {first}"]
+}
+
+test "an item for one paragraph is never placed by the next one's first sub-paragraph" {
+  original = "1. Pay the fee to the council—\n2.—(1) Sit.\n(2) Stay."
+  made = composed(lines.of(original), lines.of(original.replace("2.—", "(a) by post.\n2.—")))
+  expect made.entries.map(entry => entry.text()) == ["After paragraph 1, insert—\n    (a) by post."]
+  expect made.entries[0].offers.all(offer => not offer.label.contains("2(1)"))
+}
+
+test "a decimal is renumbered with its own paragraph, and set out if it goes to another" {
+  original = "1. Rules\n1.1 Sit here.\n1.2 Stay there."
+  expect said(original, "2. Rules\n2.1 Sit here.\n2.2 Stay there.") == [
+    "Renumber paragraph 1 as 2.",
+    "Renumber paragraph 1.1 as 2.1.",
+    "Renumber paragraph 1.2 as 2.2.",
+  ]
+  expect said(original, original.replace("1.2", "2. Fees\n2.1"))
+    == ["For paragraph 1, substitute— / 1. Rules / 1.1 Sit here. / 2. Fees / 2.1 Stay there."]
+}
+
+test "items that are in no paragraph can go, though every order turns a letter into a numeral" {
+  original = "(a) sit.\n(x) stay\n(i) bring—\n(i) a lead;\n(1) a bowl;"
+  expect said(original, "")
+    == ["Omit the first paragraph numbered (i).", "Omit paragraphs (a) and (x)."]
 }
 
 // Returns a regulation in which paragraph n is about the nth of these.

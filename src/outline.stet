@@ -245,6 +245,11 @@ pub fn Paragraph.is_schedule(self) -> Bool { @kind is :schedule(_) }
 
 pub fn Paragraph.is_definition(self) -> Bool { @kind is :definition(_, _) }
 
+// Returns true if its number has no brackets, as with 4, 4.1 or a schedule's.
+pub fn Paragraph.has_main_number(self) -> Bool {
+  @number is some(number) and not number.full.ends_with(")")
+}
+
 // Returns the home of the numbers inside this, if it has its own.
 pub fn Paragraph.own_home(self) -> Home? {
   match @kind {

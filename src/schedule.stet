@@ -3,6 +3,7 @@
 import ./choices { Offer }
 import ./instruction { Instruction }
 import ./outline
+import ./parentage { Parentage }
 import ./regulation { Regulation }
 import ./wording { Voice }
 
@@ -27,10 +28,14 @@ pub type Schedule {
   // Wherever the numbers rise, no two paragraphs or schedules share one after any instruction.
   claim keeps_numbers_apart(@original, @edited, @entries)
 
+  // None leaves a numbered line under another parent without setting it out.
+  claim keeps_parents(@original, @entries)
+
 pub fn Schedule.checked(original: [Text], edited: [Text], take entries: List<Entry>) -> Schedule? {
   claim (result is not none)
     == (text_after(original, entries)?.lines == edited
-      and keeps_numbers_apart(original, edited, entries))
+      and keeps_numbers_apart(original, edited, entries)
+      and keeps_parents(original, entries))
   claim if result is some(made) {
     made.original == original and made.edited == edited and made.entries == old entries
   }
@@ -63,14 +68,23 @@ spec fn keeps_numbers_apart(original: [Text], edited: [Text], entries: [Entry]) 
   }
 }
 
+spec fn keeps_parents(original: [Text], entries: [Entry]) -> Bool {
+  every n in 0..entries.size {
+    text_after(original, entries[..n]) is some(before)
+      and text_after(original, entries[..n + 1]) is some(after)
+      and Parentage.before(entries[n].instruction, before) is some(parentage)
+      and parentage.allows(after)
+  }
+}
+
 // This is optional for the proofs' sake, which then needn't show that reading never panics.
 fn parsed(lines: [Text]) -> Regulation? { Regulation.new(lines) }
 
-// Applies the instructions in order. Returns none if one of them has no clear place by its turn, or
-// doubles a number where the numbers rise through both texts.
+// Applies the instructions in order. Returns none if one of them has no clear place by its turn,
+// doubles a number where the numbers rise through both texts, or gives a line another parent.
 pub fn outcome(original: [Text], edited: [Text], entries: [Entry]) -> List<Text>? {
   claim result
-    == if keeps_numbers_apart(original, edited, entries) {
+    == if keeps_numbers_apart(original, edited, entries) and keeps_parents(original, entries) {
       text_after(original, entries)?.lines
     } else {
       none
@@ -87,8 +101,16 @@ pub fn outcome(original: [Text], edited: [Text], entries: [Entry]) -> List<Text>
         and outline.keeps_numbers_apart(then.paragraphs, before.paragraphs, after.paragraphs)
     }
 
+    invariant every n in 0..at {
+      text_after(original, entries[..n]) is some(earlier)
+        and text_after(original, entries[..n + 1]) is some(later)
+        and Parentage.before(entries[n].instruction, earlier) is some(noted)
+        and noted.allows(later)
+    }
+
+    parentage = try Parentage.before(entry.instruction, text)
     text = try entry.instruction.applied(text)
-    if not text.keeps_numbers_apart(before, after) { return none }
+    if not text.keeps_numbers_apart(before, after) or not parentage.allows(text) { return none }
   }
 
   text.lines

@@ -19,6 +19,20 @@ test "the check refuses instructions that give another text" {
   expect Schedule.checked(original, ["2. Stay."], entries([:replace(:whole(two), [])])) is none
 }
 
+test "the check refuses an instruction that leaves an item under another paragraph" {
+  (before, after) = (original + ["(a) here."], original[..1] + ["(a) here."])
+  expect Schedule.checked(before, after, entries([:replace(:opening(two), [])])) is none
+  expect Schedule.checked(before, after, entries([:replace(:whole(two), after[1..])])) is not none
+
+  // New opening words take it along, unless they leave its own paragraph behind.
+  for (number, is_allowed) in [("2A", true), ("2", false)] {
+    opening: List<Text> = ["{number}. Heel.", "3. Wait—"]
+    listed = entries([:replace(:opening(two), opening)])
+    expect (Schedule.checked(before, before[..1] + opening + before[2..], listed) is not none)
+      == is_allowed
+  }
+}
+
 test "the check refuses an instruction that an earlier one has made ambiguous" {
   listed = entries([:insert(:after, two, ["2. Stay."]), :replace(:whole(two), [])])
   expect Schedule.checked(original, original, listed) is none

@@ -1,17 +1,21 @@
-// Passages are tangled if each has to wait for another, so that any order would double a number.
-// That can happen when sub-paragraphs change their parent. The way out is to replace them all
-// together.
+// Passages are tangled if they can't be amended one by one, as when sub-paragraphs change their
+// parent. The way out is to replace them all together.
 import ./outline
 import ./plan { Passage, Span }
 import ./regulation { Regulation }
 
-// Returns fewer passages, by merging those in the smallest paragraphs around the stuck ones, or
-// in their schedule or the body, or else all of them. Returns none if there's only one.
+// Either each waits for another, since any order would double a number, or their instructions would
+// move a numbered line or take apart a paragraph that's then substituted.
+pub type Cause = doubling | misleading
+
+// Merges the passages in the smallest paragraphs around the stuck ones, or in their schedule or the
+// body, or else all of them. Returns none if there's only one.
 pub fn merged(
   original: Regulation,
   edited: Regulation,
   passages: [Passage],
   stuck: Set<Size>,
+  cause: Cause,
 ) -> List<Passage>? {
   if passages.size <= 1 { return none }
 
@@ -21,26 +25,33 @@ pub fn merged(
   (old_body, new_body) = (original.body_size(), edited.body_size())
 
   // The body counts as a level, as a schedule does.
-  depths: List<Size> = passages.map(passage => {
-    is_in_body = passage.before.start < old_body or passage.after.start < new_body
-    max(olds[passage.before.start], news[passage.after.start]) + if is_in_body { 1 } else { 0 }
+  body_levels: List<Size> = passages.map(passage => {
+    if passage.before.start < old_body or passage.after.start < new_body { 1 } else { 0 }
+  })
+
+  depths: List<Size> = List.filled_by(passages.size, at => {
+    max(olds[passages[at].before.start], news[passages[at].after.start]) + body_levels[at]
   })
 
   for depth in reverse 0..=(try depths.max()) {
-    var found = List<Passage>()
+    var found = List<Passage>(), has_merged = false
     for run in runs(depths, depth) {
       inside = passages[run.start..run.end]
 
       // A paragraph whose first line alone is stuck is just waiting for a number from elsewhere.
-      first = if inside[0].is_pair() { run.start + 1 } else { run.start }
+      first = if cause is :doubling and inside[0].is_pair() { run.start + 1 } else { run.start }
       if inside.size > 1 and stuck.any(index => first <= index < run.end) {
-        found.push(as_one(inside))
+        has_merged = true
+        match cause {
+          :doubling => found.push(as_one(inside))
+          :misleading => found.append(trimmed(inside, olds, news, depth - body_levels[run.end - 1]))
+        }
       } else {
         found.extend(inside)
       }
     }
 
-    if found.size < passages.size { return found }
+    if has_merged { return found }
   }
 
   [as_one(passages)]
@@ -62,4 +73,51 @@ fn runs(depths: [Size], depth: Size) -> List<Span> {
 fn as_one(run: [Passage]) -> Passage {
   offers = run[0].offers.filter(offer => run.all(passage => passage.offers.has(offer)))
   Passage { ..plan.merged(run), offers }
+}
+
+// Merges a run, apart from any paragraphs at this depth that are just deleted or added at its end.
+fn trimmed(run: [Passage], olds: [Size], news: [Size], depth: Int) -> List<Passage> {
+  var one = as_one(run)
+
+  // If a choice led to this, it can still be taken back.
+  offers = run.flat_map(passage => copy passage.offers)
+  if offers.first_where(offer => offer.choice is :replace_whole(_, false)) is some(offer) {
+    one.offers.push_unique(offer)
+  }
+
+  last = run[run.size - 1]
+  (before, after) = (from_depth(last.before, olds, depth), from_depth(last.after, news, depth))
+  if last.is_pair() or before.size() + after.size() == 0 { return [one] }
+  (one.before.end, one.after.end) = (before.start, after.start)
+  [one, Passage { ..last, before, after }]
+}
+
+// Returns the end of a span, from its first line that's no deeper than this.
+fn from_depth(span: Span, depths: [Size], depth: Int) -> Span {
+  offset = depths[span.start..span.end].find_where(own => own <= depth) else span.size()
+  Span { ..span, start: span.start + offset }
+}
+
+// Finds each line with a number such as 4.1 that changes its parent, and returns the passage with
+// the later of those parents. A line that's set out may gain or lose one.
+pub fn adopted(original: Regulation, edited: Regulation, passages: [Passage]) -> Set<Size> {
+  var found = Set<Size>()
+  for passage in passages {
+    if passage.before.size() == 0 or passage.after.size() == 0 { continue }
+    was = main_parent(original, passage.before.start)
+      .map(line => passages.partition_point(other => other.before.end <= line))
+    now = main_parent(edited, passage.after.start)
+      .map(line => passages.partition_point(other => other.after.end <= line))
+    if was == now or passage.method is :whole and (was is none or now is none) { continue }
+    found.add(max(was else 0, now else 0))
+  }
+
+  found
+}
+
+// Returns the first line of the 4 that a line's 4.1 is in.
+fn main_parent(text: Regulation, line: Size) -> Size? {
+  paragraph = text.paragraphs[text.started_by(line)[0]]
+  parent = text.paragraphs[try paragraph.parent]
+  if paragraph.has_main_number() and not parent.is_schedule() { parent.start } else { none }
 }
