@@ -1028,6 +1028,16 @@ test "a decimal is renumbered with its own paragraph, and set out if it goes to 
     == ["For paragraph 1, substitute— / 1. Rules / 1.1 Sit here. / 2. Fees / 2.1 Stay there."]
 }
 
+test "a decimal never takes a number that would put it in another paragraph" {
+  (rules, other) = ("1. Rules\n1.1 Sit here.\n1.2 Stay there.", "\n2. Fees\n2.1 Pay now.")
+  expect said(rules + other, "2. Rules\n2.1 Sit here.\n2.2 Stay there.") == [
+    "Omit paragraph 2.",
+    "Renumber paragraph 1.2 as 2.2.",
+    "Renumber paragraph 1.1 as 2.1.",
+    "Renumber paragraph 1 as 2.",
+  ]
+}
+
 test "items that are in no paragraph can go, though every order turns a letter into a numeral" {
   original = "(a) sit.\n(x) stay\n(i) bring—\n(i) a lead;\n(1) a bowl;"
   expect said(original, "")

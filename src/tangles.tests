@@ -36,7 +36,7 @@ fn is_main(paragraph: outline.Paragraph) -> Bool {
   paragraph.number is some(number) and not number.full.has('(')
 }
 
-fn Memory.follow(edit self, given: Instruction) {
+fn Memory.follow(edit self, given: Instruction, edited: Regulation) {
   (before, earlier) = (@standings(), copy @origins)
   if given is :replace(:whole(citation), [_, ..]) { @expect_intact(@text.find(citation)) }
 
@@ -59,6 +59,7 @@ fn Memory.follow(edit self, given: Instruction) {
 
   given.apply(edit @text)
   for key, now in @standings() {
+    if before.get(key)?.full != now.full { @expect_no_stranger(key.0, edited) }
     was = before.get(key) else continue
     expect now.full == was.full or renumbered.has(key.0)
     expect now.under.filter(line => earlier.has(line))
@@ -77,6 +78,26 @@ fn Memory.expect_intact(self, cited: outline.Paragraph) {
       }
     }
   }
+}
+
+// A line that has just been numbered 4.1 isn't away from the paragraph 4 that there is, unless the
+// drafter left it so.
+fn Memory.expect_no_stranger(self, origin: Size, edited: Regulation) {
+  line = @origins.find(origin) else panic("the line is there")
+  paragraph = @text.paragraphs[@text.started_by(line)[0]]
+  number = paragraph.number else return
+  (outer, some(_)) = number.full.cut_last('.') else return
+  if is_main(paragraph)
+      and is_loose(@text, paragraph)
+      and not edited.paragraphs.any(
+        one => one.number?.full == number.full and is_loose(edited, one)
+      ) {
+    expect @text.lines_numbered(outline.Number { ..number, full: outer }).is_empty()
+  }
+}
+
+fn is_loose(text: Regulation, paragraph: outline.Paragraph) -> Bool {
+  text.paragraphs[paragraph.parent else return true].is_schedule()
 }
 
 // A decimal such as 4.1 isn't read as part of its paragraph while just one of them is renumbered.
@@ -105,7 +126,10 @@ fn expect_parts_stay(original: [Text], edited: [Text], edit rng: random.Rng) {
       next: original.size,
     }
 
-    for entry in made.entries { memory.follow(reader.read(entry.text())) }
+    for entry in made.entries {
+      memory.follow(reader.read(entry.text()), Regulation.new(edited))
+    }
+
     memory.expect_decimals_in_place()
     offers = made.entries.flat_map(entry => entry.offers)
     offer = rng.choice(offers.filter(one => one.choice is not :wording(_, _))) else return
