@@ -80,6 +80,7 @@
 - Instructions that span several lines of the regulation with "wherever it occurs" come first. The
   rest follow the text, except that an insertion, a substitution or a renumbering waits for its first
   line's number to be free. Where the numbers rise, any instruction waits until it doubles no number.
+  A decimal such as 2.2 waits until no other paragraph than its own is numbered 2.
 - A change of words comes after the changes just below it, if it drops the dash that introduces them or
   would alter how the next line nests. Items are omitted in an order that leaves the rest their numbers,
   where there is one.

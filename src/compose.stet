@@ -231,7 +231,7 @@ fn Composer.position(self, index: Size) -> Size { @sizes[..index].sum() }
 
 // Writes one of these instructions, which all have the same effect: the one that the drafter chose,
 // or else the first. `methods` are the offers that would change other instructions too.
-// Returns false, and writes nothing, if it would double a number.
+// Returns false, and writes nothing, if it would double a number or has to wait for its parent's.
 fn Composer.try_write(
   edit self,
   index: Size,
@@ -274,10 +274,23 @@ fn Composer.try_apply(edit self, index: Size, given: Instruction, leeway: Leeway
   is_allowed = (leeway is :strays or not has_strays)
     and @text.keeps_numbers_apart(@original, @edited)
     and @text.doubled.all(home => doubled.has(home) or not @rise_in_schedule(index, home))
+    and not (given is :renumber(_, _) | :insert(_, _, _) | :replace(_, [_, ..])
+      and @is_in_wrong_paragraph(index))
   if is_allowed and has_strays { @misleading.add(index) }
   if is_allowed { return true }
   for inverse in inverses { @text.splice(inverse) }
   false
+}
+
+// Returns true if a passage now begins with a decimal such as 2.2, and the paragraph 2 that there
+// is isn't yet its own.
+fn Composer.is_in_wrong_paragraph(self, index: Size) -> Bool {
+  start = @position(index)
+  number = @text.paragraphs[@text.started_by(start)[0]].number else return false
+  (outer, some(_)) = number.full.cut_last('.') else return false
+  @text.decimal_parent(start) is none
+    and @edited.decimal_parent(@passages[index].after.start) is not none
+    and not @text.lines_numbered(outline.Number { ..number, full: outer }).is_empty()
 }
 
 // "The Schedule" mustn't be just "Schedule" on its way to "Schedule of fees".

@@ -104,20 +104,13 @@ pub fn adopted(original: Regulation, edited: Regulation, passages: [Passage]) ->
   var found = Set<Size>()
   for passage in passages {
     if passage.before.size() == 0 or passage.after.size() == 0 { continue }
-    was = main_parent(original, passage.before.start)
+    was = original.decimal_parent(passage.before.start)
       .map(line => passages.partition_point(other => other.before.end <= line))
-    now = main_parent(edited, passage.after.start)
+    now = edited.decimal_parent(passage.after.start)
       .map(line => passages.partition_point(other => other.after.end <= line))
     if was == now or passage.method is :whole and (was is none or now is none) { continue }
     found.add(max(was else 0, now else 0))
   }
 
   found
-}
-
-// Returns the first line of the 4 that a line's 4.1 is in.
-fn main_parent(text: Regulation, line: Size) -> Size? {
-  paragraph = text.paragraphs[text.started_by(line)[0]]
-  parent = text.paragraphs[try paragraph.parent]
-  if paragraph.has_main_number() and not parent.is_schedule() { parent.start } else { none }
 }
