@@ -814,6 +814,49 @@ test "a run has no doubled number, and doesn't go on into a part that starts aga
     == ["Omit paragraph 1.", "Omit the first paragraph numbered 2.", "Omit paragraphs 2 and 3."]
 }
 
+test "a run is split around a paragraph that has been renumbered into it" {
+  original = """
+    1. A dog.
+    2. The fee is £15.
+    3. A dog must wear a tag.
+    5. A warden may seize a stray.
+    6. The council keeps a register.
+    """
+  added = "2. Dogs are counted yearly.\n3. Each count is published."
+  expect said(original, "1. A dog.\n{added}\n4. The fee is £15.") == [
+    "Renumber paragraph 2 as 4.",
+    "Omit paragraph 3.",
+    "Omit paragraphs 5 and 6.",
+    "After paragraph 1, insert— / {added.replace("\n", " / ")}",
+  ]
+  expect said(original, without(original, 3, 5)) == ["Omit paragraphs 3 to 6."]
+}
+
+test "so is a run of schedules or of items" {
+  original = "1. A dog.\nSCHEDULE 1 Fees\nSCHEDULE 2 Tags\nSCHEDULE 4 Forms\nSCHEDULE 5 Areas"
+  expect said(original, "1. A dog.\nSCHEDULE 3 Fees")
+    == ["Renumber Schedule 1 as Schedule 3.", "Omit Schedule 2.", "Omit Schedules 4 and 5."]
+  head = "1. A keeper who walks a dog in a park must bring with her—\n"
+  expect said("{head}(a) a lead;\n(b) food;\n(c) water;\n(e) soap;", "{head}(d) a lead;")
+    == ["Renumber paragraph 1(a) as (d).", "Omit paragraphs 1(b) and (c).", "Omit paragraph 1(e)."]
+}
+
+test "a run is split around a number that stays, wherever that is on the page" {
+  original = """
+    1. A dog.
+    2. The fee is £15.
+    3. A dog must wear a tag.
+    4. A warden may seize a stray.
+    2A. The council keeps a register.
+    """
+  expect said(original, without(original, 2, 4))
+    == ["Omit paragraph 2.", "Omit paragraphs 3 and 4."]
+
+  // Nor does it take in a line whose number is outside it.
+  expect said("3. Sit.\n5A. Stay.\n5. Heel.", "")
+    == ["Omit paragraphs 3 and 5A.", "Omit paragraph 5."]
+}
+
 test "new lines are still substituted for the last of the paragraphs that they replace" {
   expect said(strays, without(strays, 11, 13) + "\n4A. Sit.")
     == ["Omit paragraphs 5 and 6.", "For paragraph 7, substitute— / 4A. Sit."]
