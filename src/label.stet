@@ -88,7 +88,7 @@ pub fn stem(letters: Str) -> Str {
 // Returns true if two numbers are of one kind, and a list could have them in this order.
 pub fn could_lead_to(earlier: Str, later: Str) -> Bool {
   if earlier == later or style(earlier) != style(later) { return false }
-  (a, b) = (earlier.trim_chars(brackets).lower_ascii(), later.trim_chars(brackets).lower_ascii())
+  (a, b) = (bare(earlier), bare(later))
   if a[0].is_digit() { return figures(a) <= figures(b) }
 
   // Numerals are in alphabetical order too, apart from (ix). (za) is put before (a), and (aa) may
@@ -96,6 +96,36 @@ pub fn could_lead_to(earlier: Str, later: Str) -> Bool {
   a.replace("ix", "viiii") < b.replace("ix", "viiii")
     or a.size == 2 and a[0] == 'z' and (b[0] != 'z' or b.size == 1)
     or a.size < b.size and not is_roman(stem(b))
+}
+
+// Returns true if someone who counts from `first` to `last` would pass this number on the way.
+pub fn is_between(first: Str, number: Str, last: Str) -> Bool {
+  if style(number) != style(first) { return false }
+  (a, b, c) = (bare(first), bare(number), bare(last))
+  if a[0].is_digit() { return main_order(a) < main_order(b) < main_order(c) }
+
+  // (aa) is between (a) and (b), unless the run's ends show that its letters go on after (z).
+  if letter_order(a) < letter_order(c) and not (is_doubled(a) and is_doubled(c)) {
+    letter_order(a) < letter_order(b) < letter_order(c)
+  } else {
+    (a.size, a) < (b.size, b) and (b.size, b) < (c.size, c)
+  }
+}
+
+fn bare(number: Str) -> Text { number.trim_chars(brackets).lower_ascii() }
+
+fn is_doubled(letters: Str) -> Bool {
+  letters.size == 2 and letters[0] == letters[1] and not is_roman(letters)
+}
+
+// Sorts 4 before 4.1, 4ZA, 4A and 10.
+fn main_order(number: Str) -> List<(List<(Size, Text)>, Text)> {
+  number.split('.').map(part => (figures(part), letter_order(part[part.bytes.skip(0, digits)..])))
+}
+
+// Sorts (za) before (a), and (ix) after (viii).
+fn letter_order(letters: Str) -> Text {
+  if letters.size > 1 and letters[0] == 'z' { " {letters}" } else { letters.replace("ix", "viiii") }
 }
 
 // Says whether a number has brackets, is a figure and begins with a capital.

@@ -156,3 +156,27 @@ test "a list that starts again is another list" {
     expect not could_lead_to(last, first)
   }
 }
+
+test "a number is between two of its list just if it's counted between them" {
+  list = each(
+    "1 2 2ZA 2A 2B 3 3.1 3.2 3.10 3A 9 010 11 99999999999999999999",
+    "(1) (1ZA) (1A) (2) (10)",
+    "(za) (zb) (a) (aa) (b) (ba) (h) (i) (j) (v) (x) (z)",
+    "(y) (z) (aa) (bb) (cc) (dd)",
+    "(i) (ia) (ii) (iia) (iii) (iv) (v) (viii) (viiia) (ix) (x) (xiv) (xviii) (xix) (xx)",
+    "A B H I J V X Z",
+    "I II IV V VIII IX X",
+  )
+  numbers = list.words().list()
+  for last in 0..numbers.size {
+    for first in 0..last {
+      for at, number in numbers {
+        expect is_between(numbers[first], number, numbers[last]) == (first < at < last)
+      }
+    }
+  }
+}
+
+test "a number of another kind is never between" {
+  expect not is_between("1", each("(2)", "B"), "3") and not is_between("(a)", "(B)", "(c)")
+}

@@ -250,6 +250,22 @@ pub fn Paragraph.has_main_number(self) -> Bool {
   @number is some(number) and not number.full.ends_with(")")
 }
 
+// Returns what comes before a number's last brackets, and the rest: "4(1)" and "(a)", or "" and "4".
+fn Number.parts(self) -> (Str, Str) {
+  at = @full.find_last('(') else 0
+  (@full[..at], @full[at..])
+}
+
+// Returns true if their numbers put both in one list, wherever they are on the page.
+pub fn Paragraph.shares_list(self, other: Paragraph) -> Bool {
+  @number is some(a) and other.number is some(b) and a.home == b.home and a.parts().0 == b.parts().0
+}
+
+pub fn Paragraph.is_numbered_between(self, first: Paragraph, last: Paragraph) -> Bool {
+  (some(a), some(b), some(c)) = (first.number, @number, last.number) else return false
+  @shares_list(first) and label.is_between(a.parts().1, b.parts().1, c.parts().1)
+}
+
 // Returns the home of the numbers inside this, if it has its own.
 pub fn Paragraph.own_home(self) -> Home? {
   match @kind {

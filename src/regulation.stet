@@ -231,6 +231,20 @@ proof fn lines_between_are_named(
 pub fn Regulation.find_run(self, run: Run) -> (Size, Size) fails CitationError {
   claim if @lines_meant(run) is some(meant) { succeeds and result == meant } else { fails }
 
+  // Apart from its ends, a range has the same paragraphs of its list by the numbers as on the page.
+  claim if succeeds
+      and run.link is :range
+      and @meaning(run.ends().0) is some(first)
+      and @meaning(run.ends().1) is some(last) {
+    every other in @paragraphs {
+      if other.shares_list(first)
+          and not (first.start <= other.start < first.end)
+          and not (last.start <= other.start < last.end) {
+        other.is_numbered_between(first, last) == (result.0 <= other.start < result.1)
+      }
+    }
+  }
+
   ends = run.ends()
   (first, last) = (@find(ends.0), @find(ends.1))
   if last.start < first.end or run.link is :pair and last.start > first.end {
