@@ -25,6 +25,8 @@
 10. No instruction moves a numbered line into another paragraph without setting it out, or sets one down before
     its parent is there. Renumbering a paragraph, or replacing its number and opening words, takes its parts along.
 11. A paragraph that's to be substituted whole isn't taken apart first.
+12. A run omits the same paragraphs whether I go by its numbers or by the page. When its turn comes, nothing of its
+    list that's meant to stay has a number between its ends.
 
 ## Other rules
 - A paragraph includes its sub-paragraphs, for counting occurrences, omitting, replacing and
@@ -57,6 +59,8 @@
   lines too are counted.
 - A definition whose first line changes is replaced when more than half of all its words go, deleted items
   included, as well as when a paragraph would be.
+- A run that would break rule 12 is split, even if it's just two that are joined by "and". 3ZA and 3A are between
+  3 and 4, (za) is before (a), and (aa) is between (a) and (b) unless the run's ends show that it follows (z).
 - Only paragraphs that I deleted are in a run, and not those that are omitted so as to be replaced together.
 - A choice of separate instructions holds for any run that has one of the same lines, until I choose that run.
 - Lines are never added to a schedule by "Before" the next one.

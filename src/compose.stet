@@ -419,7 +419,15 @@ fn Composer.try_omit_one(edit self, index: Size, edit left: List<Size>) -> Omiss
 fn Composer.gather_runs(edit self, index: Size, omissions: [Omission], left: [Size]) {
   if omissions.size < 2 { return }
   (passage, written) = (@passages[index], @entries.size - omissions.size)
-  found = runs.among(omissions, passage, @original, @text, @position(index), left)
+  found = runs.among(
+    omissions,
+    passage,
+    @original,
+    @text,
+    @position(index),
+    left,
+    line => @is_deleted(line),
+  )
   for _, gathering in reverse found {
     (first, end, lines) = (written + gathering.first, written + gathering.end, gathering.lines)
     methods = [offer_separate_omissions(lines)] + copy passage.offers
@@ -432,6 +440,13 @@ fn Composer.gather_runs(edit self, index: Size, omissions: [Omission], left: [Si
       @entries.replace_range(first, end, [entry])
     }
   }
+}
+
+// A line that has only moved is in the edited text too.
+fn Composer.is_deleted(self, line: Text) -> Bool {
+  not @edited.lines.has(line) and @passages.any(passage => {
+    passage.deleted.any(span => @original.lines[span.start..span.end].has(line))
+  })
 }
 
 fn offer_separate_omissions(lines: RunLines) -> Offer {

@@ -104,6 +104,16 @@ test "a run is its first, its last and everything between them" {
   expect left_after("Omit Schedules A to C.") == body
 }
 
+test "a range is refused if its numbers and the page have different paragraphs" {
+  (lines, run) = each(
+    ("3A. 3. 4. 5.", "paragraphs 3 to 5"),
+    ("3. 6. 5.", "paragraphs 3 to 5"),
+    ("1. (c) (a) (b) (d)", "paragraphs 1(a) to (d)"),
+  )
+  var text = Regulation.new(lines.words().map(line => Text(line)))
+  expect reader.read("Omit {run}.").apply(edit text) fails CitationError.numbers_disagree
+}
+
 test "a run is refused unless it's clear which lines it has" {
   for run in ["paragraphs 3 to 1", "paragraphs 1 to 1", "paragraphs 2 and 3", "Schedules A and C"] {
     expect left_after("Omit {run}.") fails CitationError.not_a_run

@@ -250,7 +250,8 @@ pub fn Paragraph.has_main_number(self) -> Bool {
   @number is some(number) and not number.full.ends_with(")")
 }
 
-// Returns what comes before a number's last brackets, and the rest: "4(1)" and "(a)", or "" and "4".
+// Returns what comes before a number's last brackets, and the rest: "4(1)" and "(a)", or "" and
+// "4".
 fn Number.parts(self) -> (Str, Str) {
   at = @full.find_last('(') else 0
   (@full[..at], @full[at..])

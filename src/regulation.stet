@@ -22,7 +22,7 @@ pub type Among = schedules | paragraphs(within: Box<Citation>?)
 // meant.
 data Area { start: Size, end: Size, home: Home? }
 
-pub type CitationError = no_such_paragraph | ambiguous_paragraph | not_a_run
+pub type CitationError = no_such_paragraph | ambiguous_paragraph | not_a_run | numbers_disagree
 
 // Puts `lines` in place of the lines `start..end`.
 pub data Splice { start: Size, end: Size, lines: List<Text> }
@@ -180,12 +180,17 @@ pub fn Run.ends(self) -> (Citation, Citation) {
   }
 }
 
-// Each end of a run means one paragraph. They're in order, and a pair has nothing between them.
+// Each end of a run means one paragraph. They're in order, a pair has nothing between them, and a
+// range has just what its numbers say.
 pub spec fn Regulation.lines_meant(self, run: Run) -> (Size, Size)? {
   ends = run.ends()
   (first, last) = (try @meaning(ends.0), try @meaning(ends.1))
-  is_in_order = first.end == last.start or run.link is :range and first.end < last.start
-  if is_in_order { (first.start, last.end) } else { none }
+  is_run = match run.link {
+    :pair => first.end == last.start
+    :range => first.end <= last.start and @numbers_match_page(first, last)
+  }
+
+  if is_run { (first.start, last.end) } else { none }
 }
 
 // The run is within the schedule that begins at this line, or is a run of schedules that has it.
@@ -251,7 +256,22 @@ pub fn Regulation.find_run(self, run: Run) -> (Size, Size) fails CitationError {
     fail CitationError.not_a_run
   }
 
+  if run.link is :range and not @numbers_match_page(first, last) {
+    fail CitationError.numbers_disagree
+  }
+
   (first.start, last.end)
+}
+
+// Returns true if the paragraphs of a list whose numbers are between two others' are just those
+// that are between them on the page.
+fn Regulation.numbers_match_page(self, first: Paragraph, last: Paragraph) -> Bool {
+  @paragraphs.all(other => {
+    not other.shares_list(first)
+      or first.start <= other.start < first.end
+      or last.start <= other.start < last.end
+      or other.is_numbered_between(first, last) == (first.end <= other.start < last.start)
+  })
 }
 
 // Returns a short citation of the paragraph at this position in the outline.

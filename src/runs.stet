@@ -14,7 +14,8 @@ pub data Omission { instruction: Instruction, lines: List<Size> }
 pub data Gathering { first: Size, end: Size, run: Run, lines: RunLines }
 
 // Returns the runs among some omissions from a passage. Those have just been made, and have left
-// these lines of the original, which are at `start` in the text.
+// these lines of the original, which are at `start` in the text. `is_deleted` says whether the
+// drafter deleted a line.
 pub fn among(
   omissions: [Omission],
   passage: Passage,
@@ -22,6 +23,7 @@ pub fn among(
   text: Regulation,
   start: Size,
   left: [Size],
+  is_deleted: fn(Text) -> Bool,
 ) -> List<Gathering> {
   var found = List<Gathering>(), next: Size = 0
   may_join = omissions.map(omission => omission.may_join(passage))
@@ -39,8 +41,13 @@ pub fn among(
       lines: standing.map(line => copy original.lines[line]),
     })
 
-    for _, (count, span) in reverse unbroken(omissions[first..end], standing) {
-      run = cited(earlier, start + span.start, start + span.end) else continue
+    // Any stretch that's longer than one with an outsider has that too, so it needn't be tried.
+    stretches = unbroken(omissions[first..end], standing)
+    hopeful = stretches.partition_point(
+      ((_, span)) => not has_outsider(earlier, start + span.start, start + span.end)
+    )
+    for _, (count, span) in reverse stretches[..hopeful] {
+      run = cited(earlier, start + span.start, start + span.end, is_deleted) else continue
       next = first + count
       lines = Frozen.of(copy standing[span.start..span.end])
       found.push(Gathering { first, end: next, run, lines })
@@ -82,7 +89,7 @@ fn unbroken(omissions: [Omission], standing: [Size]) -> List<(Size, Span)> {
 }
 
 // Returns the run that means just the lines `start..end`, if there is one.
-fn cited(text: Regulation, start: Size, end: Size) -> Run? {
+fn cited(text: Regulation, start: Size, end: Size, is_deleted: fn(Text) -> Bool) -> Run? {
   items = try one_list(text, start, end)
   if items.size < 2 { return none }
   (first, last) = (text.paragraphs[items[0]], text.paragraphs[items[items.size - 1]])
@@ -94,7 +101,29 @@ fn cited(text: Regulation, start: Size, end: Size) -> Run? {
   }
 
   meant = text.find_run(run) catch _ { return none }
-  if meant == (start, end) { run } else { none }
+  if meant != (start, end) { return none }
+
+  // "And" takes in nothing more, but it too mustn't reach across a number that's to stay.
+  is_across = run.link is :pair
+    and lines_between(text, first, last).any(line => not is_deleted(text.lines[line]))
+  if is_across { none } else { run }
+}
+
+// Returns true if the lines are three or more of a list, and a line elsewhere is numbered among
+// them.
+fn has_outsider(text: Regulation, start: Size, end: Size) -> Bool {
+  items = one_list(text, start, end) else return false
+  items.size > 2
+    and not lines_between(text, text.paragraphs[items[0]], text.paragraphs[items[items.size - 1]])
+      .is_empty()
+}
+
+// Returns the lines that are between two paragraphs by their numbers, but not on the page.
+fn lines_between(text: Regulation, first: Paragraph, last: Paragraph) -> List<Size> {
+  text.paragraphs.filter_map(other => {
+    is_elsewhere = other.start < first.start or other.start >= last.end
+    if is_elsewhere and other.is_numbered_between(first, last) { other.start } else { none }
+  })
 }
 
 // Returns the positions in the outline of a list's items, if the lines have only those, and

@@ -28,6 +28,8 @@ texts |= {
         regulations.in_schedules, [schedules, [before[:1]] + [regulations.edited(rng, one, 10) for one in schedules]]),
     "1,000 schedules, less the first": map(
         regulations.in_schedules, [[[one] for one in before], [[one] for one in before[1:]]]),
+    "500 renumbered into the gaps between 500 that go": [
+        regulations.text(before, [*range(1, 501), *range(1001, 2001, 2)]), regulations.text(before[:500], range(1002, 2002, 2))],
     "1,000 definitions, with 500 edits": map(regulations.as_definitions, [before, cases["500 scattered edits"]]),
 }
 exports, wanted = [], []

@@ -1,4 +1,5 @@
 """Makes up regulations and edits them. A regulation is a list of paragraphs, each a list of lines."""
+import itertools
 import re
 
 WORDS = """the the the a of to and or must may notice notice keeper dog authority licence fee within days
@@ -51,11 +52,11 @@ def renamed(rng, regulation, old, new, share):
     return [[re.sub(rf"\b{old}\b", choose, line) for line in lines] for lines in regulation]
 
 
-def text(regulation):
-    """Numbers the paragraphs in order, and lays them out as the program does."""
+def text(regulation, numbers=None):
+    """Numbers the paragraphs, by default from 1, and lays them out as the program does."""
     return "\n".join(
         f"{number}. {lines[0]}\n" + "".join(f"    ({letter}) {item}\n" for letter, item in zip("abcdefg", lines[1:]))
-        for number, lines in enumerate(regulation, 1))
+        for number, lines in zip(numbers or itertools.count(1), regulation))
 
 
 def lines(regulation):
