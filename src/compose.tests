@@ -371,6 +371,32 @@ test "repeats within a paragraph are one instruction" {
     == ["In paragraph 4, for “council”, wherever it occurs, substitute “warden”."]
 }
 
+test "a comma or a stop isn't quoted alone if a figure has one too" {
+  fine = "1. A fine of £1,000 is payable by the keeper, or the owner, of a dog."
+  expect said(fine, fine.replace("owner,", "owner"))
+    == ["In paragraph 1, for “owner,”, substitute “owner”."]
+  expect said("1. A dog, or a cat, costs £1,000.", "1. A dog or a cat costs £1,000.") == [
+    "In paragraph 1, for “dog,”, substitute “dog”.",
+    "In paragraph 1, for “cat,”, substitute “cat”.",
+  ]
+  expect said("1. The fee is—\n(a) £2.50.", "1. The fee is—\n(a) £2.50;\n(b) £4 for a copy.") == [
+    "In paragraph 1(a), for “£2.50.”, substitute “£2.50;”.",
+    "After paragraph 1(a), insert— / (b) £4 for a copy.",
+  ]
+
+  // The figure may be in a sub-paragraph.
+  original = "1. A keeper, in a park, must pay—\n(a) £1,000."
+  expect said(original, original.replace("park,", "park"))
+    == ["In paragraph 1, for “park,”, substitute “park”."]
+}
+
+test "it's still quoted alone if no figure that's covered has that mark" {
+  original = each("1. A fine", "1. A fine of £2.50", "2. Pay £1,000.\n1. A fine")
+    + " is payable by the keeper, or the owner, of a dog."
+  expect said(original, original.replace("owner,", "owner"))
+    == ["In paragraph 1, omit the second occurrence of “,”."]
+}
+
 test "a quotation mark without its partner isn't quoted" {
   edited = notices.replace("keeper", "“keeper")
   expect said(notices, edited) == ["For paragraph 4, substitute— / {edited}"]
