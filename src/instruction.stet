@@ -138,10 +138,11 @@ pub fn Instruction.effect(self, text: Regulation) -> List<Splice> {
 }
 
 // Each paragraph that it cites is the only one that fits, or is counted among those that do. Words
-// that it just quotes occur in one place only.
+// that it just quotes occur in one place only, and it counts all that a reader would.
 pub spec fn Instruction.has_clear_place(self, text: Regulation) -> Bool {
   match self {
     :amend_words(amendment) => amendment.scope.is_clear(text)
+      and amendment.scope.overlooks_nothing(text, amendment.quoted)
       and (amendment.which is not :only or amendment.has_one_place(text))
     :add_words(citation, _, _)
       | :renumber(citation, _)
@@ -154,6 +155,15 @@ pub spec fn Instruction.has_clear_place(self, text: Regulation) -> Bool {
 
 spec fn Scope.is_clear(self, text: Regulation) -> Bool {
   every citation in @citations() { text.meaning(citation) is not none }
+}
+
+spec fn Scope.overlooks_nothing(self, text: Regulation, quoted: Str) -> Bool {
+  every place: Place {
+    if @has_line(text, place.line)
+        and quotation.is_seen_at(text.lines[place.line], quoted, place.at) {
+      @has_occurrence(text, quoted, place)
+    }
+  }
 }
 
 spec fn Amendment.has_one_place(self, text: Regulation) -> Bool {
@@ -309,7 +319,9 @@ fn Amendment.places(self, text: Regulation) -> List<Place> {
   }
 
   claim if succeeds and @which is :only { result.size == 1 }
-  claim if succeeds { @scope.is_clear(text) }
+  claim if succeeds {
+    @scope.is_clear(text) and @scope.overlooks_nothing(text, @quoted)
+  }
 
   if not quotation.is_quotable(@quoted) { fail Refusal.unquotable }
   if @change is :substitute(words) | :insert(_, words) and not quotation.is_quotable(words) {

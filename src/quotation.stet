@@ -11,6 +11,14 @@ pub fn occurs_at(line: Str, quoted: Str, at: Int) -> Bool {
     and label.of(line).words_start <= at
 }
 
+// A reader who looks for a comma or a stop sees every one, even in a figure.
+pub spec fn is_seen_at(line: Str, quoted: Str, at: Int) -> Bool {
+  (quoted == "," or quoted == ".")
+    and 0 <= at < line.size
+    and line[at] == quoted[0]
+    and label.of(line).words_start <= at
+}
+
 // Returns where each occurrence starts, in order, including those that overlap.
 pub fn occurrences(line: Str, quoted: Str) -> List<Size> {
   claim every at: Size {
