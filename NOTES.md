@@ -27,6 +27,8 @@
 11. A paragraph that's to be substituted whole isn't taken apart first.
 12. A run omits the same paragraphs whether I go by its numbers or by the page. When its turn comes, nothing of its
     list that's meant to stay has a number between its ends.
+13. No count, and no "wherever it occurs", overlooks a mark in a figure. An instruction never looks for a comma or a
+    stop alone if a figure in the words that it covers has that mark. It quotes a neighbouring word too.
 
 ## Other rules
 - A paragraph includes its sub-paragraphs, for counting occurrences, omitting, replacing and
@@ -73,7 +75,8 @@
   mark in "(a)“dog”" may be single or double, and curly or straight.
 - A line is replaced whole if its number comes or goes with its words, as when "4 Fees" becomes "4 fees".
 - A line such as "4.—(1) …" is all part of paragraph 4(1), including its "4.—".
-- A paragraph's own number isn't among its words, and a figure such as "1,500" is one word.
+- A paragraph's own number isn't among its words, and a figure such as "1,500" is one word. A comma or a stop
+  that's being inserted or substituted may be quoted alone, since nobody has to find it.
 - Inserted words bring one space, unless they're punctuation that takes none, and omitted words take
   one away. Any other spacing is spelled out in a substitution.
 - Words with an unpaired “ or ” are never quoted. Their line is replaced, and set out below the

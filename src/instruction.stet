@@ -158,11 +158,8 @@ spec fn Scope.is_clear(self, text: Regulation) -> Bool {
 }
 
 spec fn Scope.overlooks_nothing(self, text: Regulation, quoted: Str) -> Bool {
-  every place: Place {
-    if @has_line(text, place.line)
-        and quotation.is_seen_at(text.lines[place.line], quoted, place.at) {
-      @has_occurrence(text, quoted, place)
-    }
+  every line in 0..text.lines.size {
+    if @has_line(text, line) { not quotation.has_overlooked(text.lines[line], quoted) }
   }
 }
 
@@ -249,14 +246,15 @@ pub fn largest_extent(text: Regulation, start: Size, size: Size) -> (Extent, Siz
   (:opening(text.cite_line(start)), 1)
 }
 
-// Returns every occurrence of the quoted words in the scope, in order.
+// Returns every occurrence of the quoted words in the scope, in order. It fails if a reader would
+// count others too.
 pub fn Scope.occurrences(self, text: Regulation, quoted: Str) -> List<Place> {
   claim if succeeds and quoted.size > 0 {
     every place: Place { result.has(place) == @has_occurrence(text, quoted, place) }
   }
 
   claim if succeeds { is_in_reading_order(result) }
-  claim succeeds == @is_clear(text)
+  claim succeeds == (@is_clear(text) and @overlooks_nothing(text, quoted))
 
   cited = @citations().map(citation => text.find(citation))
   var found = List<Place>()
@@ -266,7 +264,12 @@ pub fn Scope.occurrences(self, text: Regulation, quoted: Str) -> List<Place> {
       found.has(place) == (place.line < line and @has_occurrence(text, quoted, place))
     }
 
+    invariant every earlier in 0..line {
+      if @has_line(text, earlier) { not quotation.has_overlooked(text.lines[earlier], quoted) }
+    }
+
     if cited.any(paragraph => paragraph.start <= line < paragraph.end) == (self is :paragraphs(_)) {
+      if quotation.overlooks(words, quoted) { fail Refusal.ambiguous_words }
       found.append(quotation.occurrences(words, quoted).map(at => Place { line, at }))
     }
   }

@@ -27,12 +27,17 @@ pub fn phrasings(text: Regulation, line: Size, wanted: [Edit]) -> List<Instructi
   tokens = edits.tokens(words)
   others = wanted[1..].map(other => forms(words, tokens, other, max_context))
 
+  // A mark that can't be quoted alone is quoted with a word, and not just with a bracket.
+  gist = wanted[0].gist()
+  needs_word = gist.removed is "," | "." and selection(text, scope, gist.removed, line, []) is none
+
   // For each verb, keep the shortest form that has to count occurrences, and the shortest that
   // doesn't.
   var found = List<Instruction>(), kinds = List<(Verb, Bool)>()
   for placed in forms(words, tokens, wanted[0], max_context) {
     form = placed.form
     if kinds.has((verb(form.change), false)) { continue }
+    if needs_word and not quotation.has_word(form.quoted) { continue }
     starts =
       [placed.at] + others.filter_map(own => own.first_where(other => other.form == form)?.at)
     if starts.size < wanted.size { continue }
@@ -46,7 +51,6 @@ pub fn phrasings(text: Regulation, line: Size, wanted: [Edit]) -> List<Instructi
     }
   }
 
-  gist = wanted[0].gist()
   for side in Side.all {
     candidate: Instruction = :add_words(citation, side, gist.added)
     if candidate.has_effect(text, expected) { found.push(candidate) }
@@ -118,9 +122,15 @@ fn add_form(edit found: List<PlacedForm>, line: Str, start: Size, end: Size, cha
   }
 }
 
-// Returns how to pick out just these occurrences of the quoted words.
+// Returns how to pick out just these occurrences of the quoted words, if a reader can count them.
 fn selection(text: Regulation, scope: Scope, quoted: Str, line: Size, starts: [Size]) -> Which? {
-  all = scope.occurrences(text, quoted) catch _ { panic("a fresh citation finds its paragraph") }
+  all = scope.occurrences(text, quoted) catch e {
+    match e {
+      instruction.Refusal(_) => return none
+      regulation.CitationError(_) => panic("a fresh citation finds its paragraph")
+    }
+  }
+
   var ordinals = List<Size>()
   for at in starts {
     ordinals.push(try all.find(instruction.Place { line, at }) + 1)

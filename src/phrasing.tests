@@ -56,3 +56,8 @@ test "repeats are said once, and wherever only if no occurrence is left" {
   expect ways("4. One cat sees that cat and my cat.", "4. One dog sees that cat and my dog.")
     == ["for the first and third occurrences of “cat”, substitute “dog”."]
 }
+
+test "every way to change a mark that a figure has too quotes a word" {
+  expect ways("4. Pay £2.50 (or less).", "4. Pay £2.50 (or less);")
+    == ["for “less).”, substitute “less);”."]
+}

@@ -12,11 +12,29 @@ pub fn occurs_at(line: Str, quoted: Str, at: Int) -> Bool {
 }
 
 // A reader who looks for a comma or a stop sees every one, even in a figure.
-pub spec fn is_seen_at(line: Str, quoted: Str, at: Int) -> Bool {
+spec fn is_seen_at(line: Str, quoted: Str, at: Int) -> Bool {
   (quoted == "," or quoted == ".")
     and 0 <= at < line.size
     and line[at] == quoted[0]
     and label.of(line).words_start <= at
+}
+
+// A reader would see the quoted words somewhere that isn't an occurrence.
+pub spec fn has_overlooked(line: Str, quoted: Str) -> Bool {
+  any at in 0..line.size {
+    is_seen_at(line, quoted, at) and not occurs_at(line, quoted, at)
+  }
+}
+
+pub fn overlooks(line: Str, quoted: Str) -> Bool {
+  claim result == has_overlooked(line, quoted)
+
+  if quoted != "," and quoted != "." { return false }
+  for at in label.of(line).words_start..line.size {
+    if line[at] == quoted[0] and not occurs_at(line, quoted, at) { return true }
+  }
+
+  false
 }
 
 // Returns where each occurrence starts, in order, including those that overlap.
