@@ -1169,6 +1169,68 @@ test "a list of paragraphs says which schedule each is in" {
     == ["In paragraph 2 of Schedule 1 and paragraph 1, {change}"]
 }
 
+const to_warden = "for “clerk”, wherever it occurs, substitute “warden”."
+
+// Makes every clerk a warden, except for those that keep something.
+fn said_of_clerks(original: Str) -> List<Text> {
+  said(original, original.replace("clerk", "warden").replace("warden keeps", "clerk keeps"))
+}
+
+test "a place is never listed where it could go on from the one before" {
+  expect said_of_clerks("""
+    1. A fee is payable.
+    SCHEDULE 1
+    1. Pay the clerk.
+    2. The clerk keeps a list.
+    SCHEDULE 2
+    1. Write to the clerk.
+    2. The clerk replies.
+    """)
+    == ["In Schedule 2 and paragraph 1 of Schedule 1, {to_warden}"]
+
+  original = """
+    1. A fee is payable.
+    2. In these Regulations—
+    “pitch” means a place that the clerk marks;
+    “stall” means a table that the clerk approves.
+    3. The clerk keeps a list.
+    """
+  expect said(original, original.replace("clerk", "warden").replace("warden marks", "clerk marks"))
+    == ["In paragraph 3 and the definition of “stall” in paragraph 2, {to_warden}"]
+}
+
+test "nor is an exception" {
+  body = about(List.filled(30, "clerk"))
+  expect said_of_clerks("""
+    {body}
+    SCHEDULE 1
+    1. Pay the clerk.
+    2. Then the clerk keeps a list.
+    SCHEDULE 2
+    1. Then the clerk keeps a diary.
+    """)
+    == [
+      "Throughout the regulation, except in Schedule 2 and paragraph 2 of Schedule 1, {to_warden}",
+    ]
+}
+
+test "places that have no clear order are listed in separate instructions" {
+  expect said_of_clerks("""
+    1. Pay the clerk.
+    2. Write to the clerk.
+    3. Then the clerk keeps a list.
+    SCHEDULE 1
+    1. In this Schedule—
+    “pitch” means a place that the clerk marks;
+    “stall” means a table that the clerk approves;
+    “till” means a box that the clerk keeps.
+    """)
+    == [
+      "In paragraphs 1 and 2, {to_warden}",
+      "In the definition of “pitch” in paragraph 1 of Schedule 1 and the definition of “stall” in paragraph 1 of Schedule 1, {to_warden}",
+    ]
+}
+
 test "a longer quotation is used if it has changed everywhere" {
   expect said_about("big cat,big cat and wild cat,big cat", "big dog,big dog and wild cat,big dog")
     == ["Throughout the regulation, for “big cat”, wherever it occurs, substitute “big dog”."]
