@@ -29,6 +29,7 @@
     list that's meant to stay has a number between its ends.
 13. No count, and no "wherever it occurs", overlooks a mark in a figure. An instruction never looks for a comma or a
     stop alone if a figure in the words that it covers has that mark. It quotes a neighbouring word too.
+14. In a list of places or of exceptions, none reads as going on from the "of" or "in" of the one before.
 
 ## Other rules
 - A paragraph includes its sub-paragraphs, for counting occurrences, omitting, replacing and
@@ -55,6 +56,10 @@
 - An unnumbered line that's neither a definition nor a heading is cited by its first words when it's omitted,
   replaced or used to place an insertion, or is in no paragraph. So is a heading that can't be quoted.
 - A list of citations has the body's last, so that "of Schedule 2" can't be taken to cover them.
+- For rule 14, a schedule could go on from any "of" or "in", a numbered paragraph from an "in", and a definition from
+  another that's around the place before. One definition's item isn't taken to go on from another's. If the order of
+  the text breaks the rule, whole schedules come first, then numbered paragraphs, then unnumbered lines, and then
+  definitions' items. If that does too, each of those has its own instructions.
 - A schedule can gain or lose its number, as in "Renumber the Schedule as Schedule 1".
 - A schedule is replaced only when more than half of its words go, however many changes it has. Lines that are
   deleted outright, with no new line in their place, are left out of that count. Words that are changed in other

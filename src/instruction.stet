@@ -25,7 +25,13 @@ pub type Side = before | after
 // A paragraph with its sub-paragraphs, or just its first line.
 pub type Extent = whole(Citation) | opening(Citation)
 
-pub type Refusal = words_not_found | ambiguous_words | unquotable | not_numbered | not_empty
+pub type Refusal =
+  | words_not_found
+  | ambiguous_words
+  | ambiguous_places
+  | unquotable
+  | not_numbered
+  | not_empty
 
 // Where an occurrence starts.
 pub data Place { line: Size, at: Size }
@@ -142,6 +148,7 @@ pub fn Instruction.effect(self, text: Regulation) -> List<Splice> {
 pub spec fn Instruction.has_clear_place(self, text: Regulation) -> Bool {
   match self {
     :amend_words(amendment) => amendment.scope.is_clear(text)
+      and amendment.scope.has_one_reading()
       and amendment.scope.overlooks_nothing(text, amendment.quoted)
       and (amendment.which is not :only or amendment.has_one_place(text))
     :add_words(citation, _, _)
@@ -302,6 +309,16 @@ pub fn Scope.citations(self) -> [Citation] {
   }
 }
 
+// Returns true if no place in the list reads as going on from the one before.
+pub fn Scope.has_one_reading(self) -> Bool {
+  listed = @citations()
+  for i in 1..listed.size {
+    if listed[i].could_go_on_from(listed[i - 1]) { return false }
+  }
+
+  true
+}
+
 // Returns the occurrences that the amendment changes.
 fn Amendment.places(self, text: Regulation) -> List<Place> {
   // Only occurrences of the quoted words, within the scope, are changed.
@@ -323,7 +340,7 @@ fn Amendment.places(self, text: Regulation) -> List<Place> {
 
   claim if succeeds and @which is :only { result.size == 1 }
   claim if succeeds {
-    @scope.is_clear(text) and @scope.overlooks_nothing(text, @quoted)
+    @scope.is_clear(text) and @scope.has_one_reading() and @scope.overlooks_nothing(text, @quoted)
   }
 
   if not quotation.is_quotable(@quoted) { fail Refusal.unquotable }
@@ -331,6 +348,7 @@ fn Amendment.places(self, text: Regulation) -> List<Place> {
     fail Refusal.unquotable
   }
 
+  if not @scope.has_one_reading() { fail Refusal.ambiguous_places }
   found = @scope.occurrences(text, @quoted)
   if found.is_empty() { fail Refusal.words_not_found }
 

@@ -166,6 +166,25 @@ pub fn Regulation.find(self, citation: Citation) -> Paragraph fails CitationErro
   @paragraphs[index]
 }
 
+// Returns true if this, listed just after the other, could be read as going on from an "of" or an
+// "in" there, as in "paragraph 1 of Schedule 1 and Schedule 2".
+pub fn Citation.could_go_on_from(self, earlier: Citation) -> Bool {
+  outer = earlier.within else return false
+  if @is_item_of_definition() and earlier.is_item_of_definition() { return false }
+  could_be_around = match @name {
+    :schedule(_) => true
+    :number(_) => earlier.name is not :number(_)
+    :definition(_) => outer.name is :definition(_)
+    :heading(_) | :beginning(_) => false
+  }
+
+  could_be_around or @could_go_on_from(outer.value)
+}
+
+fn Citation.is_item_of_definition(self) -> Bool {
+  @name is :number(_) and @within is some(outer) and outer.name is :definition(_)
+}
+
 // Returns what the first and the last would be called by themselves.
 pub fn Run.ends(self) -> (Citation, Citation) {
   match @among {

@@ -14,6 +14,9 @@ pub data Combination { phrasings: List<Instruction>, done: List<Repeat> }
 // A scope for a form, as positions in the outline, and the edits that it would make there.
 data Proposal { form: Form, paragraphs: List<Size>, is_exception: Bool, done: List<Repeat> }
 
+// The kinds of place, in an order in which they seldom read as going on from one another.
+type Sort = schedule | numbered | unnumbered | item_of_definition
+
 // "local authority" may have changed everywhere though "authority" hasn't, so some context is
 // tried.
 const max_context = 2
@@ -41,12 +44,31 @@ pub fn combine(text: Regulation, repeats: [Repeat]) -> Combination? {
     .first_items(max_phrasings)
     .map(proposal => proposal.instruction(text))
     .filter(candidate => candidate.has_effect(text, expected))
-  if phrasings.is_empty() { return none }
+  if phrasings.is_empty() { return combine_one_sort(text, repeats) }
   gist = done[0].edits[0].gist()
   Combination {
     phrasings: phrasings.sorted_by(candidate => phrasing.effort(candidate, gist)),
     done,
   }
+}
+
+// Some places have no clear order in one list, such as a schedule's definition and a paragraph of
+// the body. So those of the commonest sort are combined by themselves, and the rest are left.
+fn combine_one_sort(text: Regulation, repeats: [Repeat]) -> Combination? {
+  groups = repeats.group_by(repeat => sort_of(text, text.scope_at(repeat.line))).values()
+  if groups.size < 2 { return none }
+  for group in groups.sorted_by(group => -group.size) {
+    if combine(text, group) is some(combination) { return combination }
+  }
+
+  none
+}
+
+fn sort_of(text: Regulation, index: Size) -> Sort {
+  paragraph = text.paragraphs[index]
+  if paragraph.is_schedule() { return :schedule }
+  number = paragraph.number else return :unnumbered
+  if number.home is :definition(_, _) { :item_of_definition } else { :numbered }
 }
 
 // Returns the forms that most lines share, each with the edits that it can express.
@@ -155,10 +177,17 @@ fn Proposal.rough_length(self) -> Int {
 fn Proposal.instruction(self, text: Regulation) -> Instruction {
   // The body comes last, or "paragraph 1 and paragraph 2 of Schedule 2" could be read in two ways.
   body_size = text.body_size()
-  citations = @paragraphs
-    .sorted_by(index => text.paragraphs[index].start < body_size)
-    .map(index => text.cite(index))
-  wherever(if @is_exception { :all_except(citations) } else { :paragraphs(citations) }, @form)
+  usual = @scope(text, @paragraphs.sorted_by(index => text.paragraphs[index].start < body_size))
+  if usual.has_one_reading() { return wherever(usual, @form) }
+  by_sort = @paragraphs.sorted_by(
+    index => (text.paragraphs[index].start < body_size, Int(sort_of(text, index)))
+  )
+  wherever(@scope(text, by_sort), @form)
+}
+
+fn Proposal.scope(self, text: Regulation, order: [Size]) -> Scope {
+  citations = order.map(index => text.cite(index))
+  if @is_exception { :all_except(citations) } else { :paragraphs(citations) }
 }
 
 fn wherever(scope: Scope, form: Form) -> Instruction {
