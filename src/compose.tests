@@ -949,10 +949,10 @@ test "a change of words doesn't begin a schedule on its way" {
     == ["For the heading “The Schedule”, substitute— / Schedule of fees"]
 }
 
-test "a schedule's number isn't among its words" {
+test "a quotation in a schedule never matches its number too" {
   original = "SCHEDULE 2 Fees for class 2 dogs"
   expect said(original, original.replace("class 2", "class 3"))
-    == ["In Schedule 2, for “2”, substitute “3”."]
+    == ["In Schedule 2, for “class 2”, substitute “class 3”."]
 }
 
 test "two numbers can be swapped" {
@@ -1229,6 +1229,35 @@ test "places that have no clear order are listed in separate instructions" {
       "In paragraphs 1 and 2, {to_warden}",
       "In the definition of “pitch” in paragraph 1 of Schedule 1 and the definition of “stall” in paragraph 1 of Schedule 1, {to_warden}",
     ]
+}
+
+test "words that are in a schedule's heading too aren't changed throughout" {
+  body = "1. See Schedule 3.\n2. Fees are in Schedule 3.\n3. Forms are in Schedule 3.\n"
+  (edited, rule) = (body.replace("Schedule", "Annex"), "\n1. Forms are in writing.")
+  change = "for “Schedule”, wherever it occurs, substitute “Annex”."
+  expect said("{body}Schedule 3{rule}", "{edited}Schedule 3{rule}")
+    == ["In paragraphs 1, 2 and 3, {change}"]
+  expect said("{body}SCHEDULE 3{rule}", "{edited}SCHEDULE 3{rule}")
+    == ["Throughout the regulation, {change}"]
+}
+
+test "a change to references doesn't renumber the schedule that they refer to" {
+  original = """
+    1. See Schedule 3 within 3 days.
+    2. Fees are in Schedule 3.
+    3. Forms are in Schedule 3.
+    4. Areas are in Schedule 3.
+    5. Tags are in Schedule 3, for 3 years.
+    Schedule 2
+    1. Old rules.
+    Schedule 3
+    1. Forms are in writing.
+    """
+  expect said(original, without(original, 6, 7).replace("Schedule 3", "Schedule 2")) == [
+    "In paragraphs 1, 2, 3, 4 and 5, for “Schedule 3”, wherever it occurs, substitute “Schedule 2”.",
+    "Omit Schedule 2.",
+    "Renumber Schedule 3 as Schedule 2.",
+  ]
 }
 
 test "a longer quotation is used if it has changed everywhere" {
