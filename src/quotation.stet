@@ -11,12 +11,16 @@ pub fn occurs_at(line: Str, quoted: Str, at: Int) -> Bool {
     and label.of(line).words_start <= at
 }
 
-// A reader who looks for a comma or a stop sees every one, even in a figure.
+// A reader who looks for a comma or a stop sees every one, even in a figure. She passes over a
+// paragraph's own number, but reads all of a schedule's heading.
 spec fn is_seen_at(line: Str, quoted: Str, at: Int) -> Bool {
-  (quoted == "," or quoted == ".")
-    and 0 <= at < line.size
-    and line[at] == quoted[0]
-    and label.of(line).words_start <= at
+  quoted.size > 0
+    and 0 <= at <= line.size - quoted.size
+    and line.bytes[at..at + quoted.size] == quoted.bytes
+    and (quoted == ","
+      or quoted == "."
+      or is_between_words(line, at) and is_between_words(line, at + quoted.size))
+    and (label.of(line).is_schedule or label.of(line).words_start <= at)
 }
 
 // A reader would see the quoted words somewhere that isn't an occurrence.
