@@ -27,8 +27,9 @@
 11. A paragraph that's to be substituted whole isn't taken apart first.
 12. A run omits the same paragraphs whether I go by its numbers or by the page. When its turn comes, nothing of its
     list that's meant to stay has a number between its ends.
-13. No count, and no "wherever it occurs", overlooks a mark in a figure. An instruction never looks for a comma or a
-    stop alone if a figure in the words that it covers has that mark. It quotes a neighbouring word too.
+13. No count, and no "wherever it occurs", overlooks a mark in a figure or a schedule's heading. An instruction never
+    looks for a comma or a stop alone if a figure in the words that it covers has that mark. It quotes a neighbouring
+    word too. Nor does it look for words that would take in the "Schedule" or the number of a heading that it covers.
 14. In a list of places or of exceptions, none reads as going on from the "of" or "in" of the one before.
 
 ## Other rules

@@ -4,11 +4,17 @@ import ./label
 
 // The words that an instruction quotes are all in one line, after its numbers, and whole.
 pub fn occurs_at(line: Str, quoted: Str, at: Int) -> Bool {
-  0 <= at <= line.size - quoted.size
-    and line.bytes[at..at + quoted.size] == quoted.bytes
-    and is_between_words(line, at)
-    and is_between_words(line, at + quoted.size)
+  is_spelled_at(line, quoted, at)
+    and is_whole_at(line, quoted, at)
     and label.of(line).words_start <= at
+}
+
+fn is_spelled_at(line: Str, quoted: Str, at: Int) -> Bool {
+  0 <= at <= line.size - quoted.size and line.bytes[at..at + quoted.size] == quoted.bytes
+}
+
+fn is_whole_at(line: Str, quoted: Str, at: Int) -> Bool {
+  is_between_words(line, at) and is_between_words(line, at + quoted.size)
 }
 
 // A reader who looks for a comma or a stop sees every one, even in a figure. She passes over a
@@ -33,9 +39,15 @@ pub spec fn has_overlooked(line: Str, quoted: Str) -> Bool {
 pub fn overlooks(line: Str, quoted: Str) -> Bool {
   claim result == has_overlooked(line, quoted)
 
-  if quoted != "," and quoted != "." { return false }
-  for at in label.of(line).words_start..line.size {
-    if line[at] == quoted[0] and not occurs_at(line, quoted, at) { return true }
+  if quoted.is_empty() { return false }
+  (found, is_mark) = (label.of(line), quoted == "," or quoted == ".")
+  start = if found.is_schedule { 0 } else { found.words_start }
+  for at in start..(if is_mark { line.size } else { found.words_start }) {
+    if is_spelled_at(line, quoted, at)
+        and (is_mark or is_whole_at(line, quoted, at))
+        and not occurs_at(line, quoted, at) {
+      return true
+    }
   }
 
   false

@@ -31,3 +31,10 @@ test "a term is in any kind of quotation marks" {
   expect term("“the “old” fee” means") == "the “old” fee"
   expect term(each("“dog means", "“” means", "a “dog”", "‘“dog’ means", "'tis so", "")) is none
 }
+
+test "a mark in a figure is overlooked, and so is a match in a schedule's own name" {
+  expect overlooks("1. Pay £1,000.", ",") and overlooks("SCHEDULE 2.1 Fees", ".")
+  expect overlooks("SCHEDULE 3 Fees", each("SCHEDULE", "3", "SCHEDULE 3", "3 Fees"))
+  expect not overlooks("SCHEDULE 3A Fees", each("Schedule", "3", "A", "Fees"))
+  expect not overlooks("3.1 Pay £1,000.", each("3.1", ".", "1", "000"))
+}

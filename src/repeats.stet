@@ -95,12 +95,16 @@ fn shared_forms(text: Regulation, repeats: [Repeat]) -> List<(Form, List<Repeat>
   shared
 }
 
-// Proposes scopes that keep clear of every line in which an occurrence has to stay.
+// Proposes scopes that keep clear of every line in which the quoted words have to stay.
 fn proposals_for(text: Regulation, form: Form, able: [Repeat]) -> List<Proposal> {
   fitting =
     able.filter(repeat => changes_every_occurrence(text.lines[repeat.line], form, repeat.edits))
   if fitting.size < 2 { return [] }
-  var is_barred = text.lines.map(line => not quotation.occurrences(line, form.quoted).is_empty())
+  var is_barred = text.lines.map(line => {
+    not quotation.occurrences(line, form.quoted).is_empty()
+      or quotation.overlooks(line, form.quoted)
+  })
+
   for repeat in fitting { is_barred[repeat.line] = false }
 
   // A schedule is named as a whole if it changes in several lines and has no occurrence that stays,
