@@ -1231,6 +1231,31 @@ test "places that have no clear order are listed in separate instructions" {
     ]
 }
 
+test "those that have an order are still listed, though their exceptions have none" {
+  expect said_of_clerks("""
+    1. In this rule—
+    “pitch” means a place that the clerk marks;
+    “stall” means a table that the clerk approves;
+    “till” means a box that the clerk keeps;
+    “van” means a car—
+    (a) that the clerk keeps;
+    “yard” means a place—
+    (a) that the clerk locks.
+    """)
+    == [
+      "In the definition of “pitch” in paragraph 1 and the definition of “stall” in paragraph 1, {to_warden}",
+      "In paragraph (a) of the definition of “yard” in paragraph 1, for “clerk”, substitute “warden”.",
+    ]
+}
+
+test "a heading doesn't alter an instruction that's clear of it already" {
+  body = "1. See Schedule 2 now.\n2. Sit.\n"
+  original =
+    "{body}SCHEDULE 2 Fees\n1. See Schedule 2 now.\n2. See Schedule 2 now.\n3. Pay in 2 days."
+  expect said(original, original.replace("2 now", "4 now"))
+    == ["In Schedule 2 and paragraph 1, for “2 now”, wherever it occurs, substitute “4 now”."]
+}
+
 test "words that are in a schedule's heading too aren't changed throughout" {
   body = "1. See Schedule 3.\n2. Fees are in Schedule 3.\n3. Forms are in Schedule 3.\n"
   (edited, rule) = (body.replace("Schedule", "Annex"), "\n1. Forms are in writing.")

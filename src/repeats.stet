@@ -28,37 +28,57 @@ const max_phrasings = 4
 // Returns the combination that takes in most of the edits, if any spans two lines. The repeats must
 // be in order.
 pub fn combine(text: Regulation, repeats: [Repeat]) -> Combination? {
-  proposals = shared_forms(text, repeats)
-    .flat_map(((form, able)) => proposals_for(text, form, able))
+  // Schedules' headings only affect the search if the best instruction would otherwise be refused.
+  usual = try shortlist(text, proposals(text, repeats, minds_headings: false))
+  if usual.accepted(text) is some(found) and found.phrasings[0] == usual.phrasings[0] {
+    return found
+  }
+
+  best_accepted(text, proposals(text, repeats)) else combine_one_sort(text, repeats)
+}
+
+fn proposals(text: Regulation, repeats: [Repeat], minds_headings: Bool = true) -> List<Proposal> {
+  shared_forms(text, repeats)
+    .flat_map(((form, able)) => proposals_for(text, form, able, minds_headings))
     .filter(proposal => proposal.done.size > 1)
     .sorted_by(
       proposal => (-proposal.done.sum(repeat => repeat.edits.size), proposal.rough_length())
     )
-  done = try proposals.first()?.done
-  expected = done.map(repeat => {
-    instruction.one_line(repeat.line, edits.made(text.lines[repeat.line], repeat.edits))
-  })
+}
 
-  phrasings = proposals
+// Words the first few proposals that make the same edits as the very first.
+fn shortlist(text: Regulation, ranked: [Proposal]) -> Combination? {
+  done = try ranked.first()?.done
+  gist = done[0].edits[0].gist()
+  phrasings = ranked
     .filter(proposal => proposal.done == done)
     .first_items(max_phrasings)
     .map(proposal => proposal.instruction(text))
-    .filter(candidate => candidate.has_effect(text, expected))
-  if phrasings.is_empty() { return combine_one_sort(text, repeats) }
-  gist = done[0].edits[0].gist()
-  Combination {
-    phrasings: phrasings.sorted_by(candidate => phrasing.effort(candidate, gist)),
-    done,
-  }
+    .sorted_by(candidate => phrasing.effort(candidate, gist))
+  Combination { phrasings, done }
+}
+
+fn best_accepted(text: Regulation, ranked: [Proposal]) -> Combination? {
+  (try shortlist(text, ranked)).accepted(text)
+}
+
+// Keeps the phrasings that are clear and make just the edits, if there are any.
+fn Combination.accepted(self, text: Regulation) -> Combination? {
+  expected = @done.map(repeat => {
+    instruction.one_line(repeat.line, edits.made(text.lines[repeat.line], repeat.edits))
+  })
+
+  phrasings = @phrasings.filter(candidate => candidate.has_effect(text, expected))
+  if phrasings.is_empty() { none } else { Combination { phrasings, done: @done } }
 }
 
 // Some places have no clear order in one list, such as a schedule's definition and a paragraph of
-// the body. So those of the commonest sort are combined by themselves, and the rest are left.
+// the body. So those of the commonest sort are listed by themselves, and the rest are left.
 fn combine_one_sort(text: Regulation, repeats: [Repeat]) -> Combination? {
   groups = repeats.group_by(repeat => sort_of(text, text.scope_at(repeat.line))).values()
-  if groups.size < 2 { return none }
   for group in groups.sorted_by(group => -group.size) {
-    if combine(text, group) is some(combination) { return combination }
+    lists = proposals(text, group).filter(proposal => not proposal.is_exception)
+    if best_accepted(text, lists) is some(combination) { return combination }
   }
 
   none
@@ -96,13 +116,18 @@ fn shared_forms(text: Regulation, repeats: [Repeat]) -> List<(Form, List<Repeat>
 }
 
 // Proposes scopes that keep clear of every line in which the quoted words have to stay.
-fn proposals_for(text: Regulation, form: Form, able: [Repeat]) -> List<Proposal> {
+fn proposals_for(
+  text: Regulation,
+  form: Form,
+  able: [Repeat],
+  minds_headings: Bool,
+) -> List<Proposal> {
   fitting =
     able.filter(repeat => changes_every_occurrence(text.lines[repeat.line], form, repeat.edits))
   if fitting.size < 2 { return [] }
   var is_barred = text.lines.map(line => {
     not quotation.occurrences(line, form.quoted).is_empty()
-      or quotation.overlooks(line, form.quoted)
+      or minds_headings and quotation.overlooks(line, form.quoted)
   })
 
   for repeat in fitting { is_barred[repeat.line] = false }
