@@ -1047,6 +1047,12 @@ test "a paragraph that's substituted whole isn't taken apart first" {
     == ["For paragraph 2, substitute— / {form}"]
 }
 
+test "a paragraph isn't omitted after one of its parts has been substituted" {
+  (kept, moved) = ("1.—(1) Sit.\n(2) Stay.\n", "2.—(1) Keep it on a lead.")
+  expect said("{kept}3.—(1) Heel.\n(2) Keep it on a lead.", kept + moved)
+    == ["For paragraph 3, substitute— / {moved}"]
+}
+
 const particulars = "2. A notice must give—\n(a) the name;\n(b) the address; and\n(c) the date."
 
 test "the paragraphs that are deleted after one that's substituted are still omitted by themselves" {

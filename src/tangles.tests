@@ -7,7 +7,13 @@ import ./rising
 
 // A reader who remembers where each line came from, as its line in the original, or else as a
 // number beyond those.
-type Memory { original: Regulation, text: Regulation, origins: List<Size>, next: Size }
+type Memory {
+  original: Regulation,
+  text: Regulation,
+  origins: List<Size>,
+  next: Size,
+  substituted: Set<Size> = Set(),
+}
 
 // Where a numbered paragraph is: its full number, and the origins of the lines that it's under.
 data Standing { full: Text, under: List<Size> }
@@ -38,7 +44,11 @@ fn is_main(paragraph: outline.Paragraph) -> Bool {
 
 fn Memory.follow(edit self, given: Instruction, edited: Regulation) {
   (before, earlier) = (@standings(), copy @origins)
-  if given is :replace(:whole(citation), [_, ..]) { @expect_intact(@text.find(citation)) }
+  if given is :replace(:whole(citation), lines) {
+    @expect_intact(@text.find(citation), is_omitted: lines.is_empty())
+  }
+
+  if given is :replace(_, [_, ..]) { @substituted.add(@origins[given.effect(@text)[0].start]) }
 
   // These are the lines that the instruction says are to have another number.
   renumbered: List<Size> = match given {
@@ -68,13 +78,14 @@ fn Memory.follow(edit self, given: Instruction, edited: Regulation) {
   }
 }
 
-// No numbered line or definition that the paragraph had in the original has been taken out.
-fn Memory.expect_intact(self, cited: outline.Paragraph) {
+// No numbered line or definition that the paragraph had in the original has been substituted, or
+// taken out at all unless the rest is to be omitted too.
+fn Memory.expect_intact(self, cited: outline.Paragraph, is_omitted: Bool) {
   for was in @original.paragraphs {
     if was.start != @origins[cited.start] or was.number?.mark != cited.number?.mark { continue }
     for inner in @original.paragraphs {
       if was.start < inner.start < was.end and (inner.number is not none or inner.is_definition()) {
-        expect @origins.has(inner.start)
+        expect @origins.has(inner.start) or is_omitted and not @substituted.has(inner.start)
       }
     }
   }
