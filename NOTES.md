@@ -24,7 +24,8 @@
 9. I can always choose separate instructions in place of a run, and then choose the run again.
 10. No instruction moves a numbered line into another paragraph without setting it out, or sets one down before
     its parent is there. Renumbering a paragraph, or replacing its number and opening words, takes its parts along.
-11. A paragraph that's to be substituted whole isn't taken apart first.
+11. A paragraph that's to be substituted whole isn't taken apart first. Nor is one omitted once new lines have been
+    substituted for a part of it.
 12. A run omits the same paragraphs whether I go by its numbers or by the page. When its turn comes, nothing of its
     list that's meant to stay has a number between its ends.
 13. No count, and no "wherever it occurs", overlooks a mark in a figure or a schedule's heading. An instruction never

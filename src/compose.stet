@@ -370,14 +370,28 @@ fn Composer.try_substitute(edit self, index: Size, original_line: Size, lines: [
   }
 
   (extent, _) = instruction.largest_extent(@text, start, size)
-  is_taken_apart = extent is :whole(_)
-    and started.find_where(paragraph => @text.paragraphs[paragraph].end <= start + size)
-      is some(position)
-    and @original.started_by(original_line).get(position) is some(was)
-    and @original.paragraphs[was].end > @passages[index].before.end
+  is_taken_apart = not @parts_elsewhere(index, start, size, original_line).is_empty()
   if not @try_write(index, [:replace(extent, lines)], @passages[index].offers) { return false }
   if is_taken_apart { @misleading.add(index) }
   true
+}
+
+// If the `size` lines from `start` are now a whole paragraph, returns the later passages that had
+// some of it in the original, where it began at `original_line`.
+fn Composer.parts_elsewhere(
+  self,
+  index: Size,
+  start: Size,
+  size: Size,
+  original_line: Size,
+) -> List<Passage> {
+  position = @text.started_by(start).find_where(one => @text.paragraphs[one].end == start + size)
+    else return []
+  was = @original.paragraphs[@original.started_by(original_line).get(position) else return []]
+  later = @passages[index + 1..]
+  later[..later.partition_point(passage => passage.before.start < was.end)].filter(
+    passage => passage.before.size() > 0
+  )
 }
 
 // Omits the first of a passage's paragraphs that can go, and if possible one that leaves the rest
@@ -400,8 +414,12 @@ fn Composer.try_omit_one(edit self, index: Size, edit left: List<Size>) -> Omiss
         continue
       }
 
+      // A reader would take what's been substituted for one of its parts to go with it.
+      has_new_part = @parts_elsewhere(index, omission.start, size, left[omission.start - start])
+        .any(passage => passage.after.size() > 0)
       given: Instruction = :replace(extent, [])
       if @try_write(index, [given], @passages[index].offers, leeway) {
+        if has_new_part { @misleading.add(index) }
         lines = copy left[omission.start - start..omission.end - start]
         left.remove_range(omission.start - start, omission.end - start)
         @omitted.extend(lines)
