@@ -354,12 +354,13 @@ fn Composer.try_replace(edit self, index: Size) -> Bool {
 
 // Substitutes lines for all that's left of a passage, which begins with this line of the original.
 fn Composer.try_substitute(edit self, index: Size, original_line: Size, lines: [Text]) -> Bool {
-  (start, size) = (@position(index), @sizes[index])
+  (start, size, after) = (@position(index), @sizes[index], @passages[index].after)
   started = @text.started_by(start)
 
   // Substituting "5.—(1)" for paragraph 4(1) wouldn't say that 4(2) becomes 5(2).
   if label.renumbering(@text.lines[start], lines[0]) is some((position, number))
       and position + 1 < started.size
+      and @edited.paragraphs[@edited.started_by(after.start)[position]].end > after.end
       and @text.paragraphs[started[position + 1]..].any(later => {
         later.parent == started[position]
           and later.start >= start + size

@@ -1085,6 +1085,15 @@ test "substituting a first sub-paragraph doesn't renumber the others" {
     == ["Renumber paragraph 1 as 2.", "For paragraph 2(1), substitute— / {first}"]
 }
 
+test "a paragraph that keeps its number isn't renumbered for a new one that's set out above it" {
+  (opening, rest) = (
+    "1.—(1) Any order is given.\n2. Rules\n(1) Sit.",
+    "\n(2) It is kept by the council for a year.",
+  )
+  expect said("2.—(1) Fetch the ball.{rest}", opening + rest)
+    == ["For paragraph 2(1), substitute— / {opening.replace("\n", " / ")}"]
+}
+
 test "an item for one paragraph is never placed by the next one's first sub-paragraph" {
   original = "1. Pay the fee to the council—\n2.—(1) Sit.\n(2) Stay."
   made = composed(lines.of(original), lines.of(original.replace("2.—", "(a) by post.\n2.—")))
