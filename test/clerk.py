@@ -63,19 +63,23 @@ class Text:
         sentence, self.quotations = without_quotations(sentence)
         for plain, traditional in PLAIN.items():
             sentence = re.sub(f"^{plain}$", traditional, sentence)
-        lines = self.lines
+        # Only the lines start..end are said to go or to have other numbers.
+        lines, size, start, end = self.lines, len(self.lines), 0, 0
         if m := re.fullmatch(RUN, sentence):
             run = self.run(*m.groups())
-            del lines[run[0].start:run[-1].end]
+            start, end = run[0].start, run[-1].end
+            del lines[start:end]
         elif m := re.fullmatch(r"(?:Omit|For) (the (?:number and )?opening words of )?(.+?)(?:, substitute)?", sentence):
             cited = self.find(m[2])
-            lines[cited.start:cited.start + 1 if m[1] else cited.end] = set_out
+            start, end = cited.start, cited.start + 1 if m[1] and not set_out else cited.end
+            lines[start:start + 1 if m[1] else end] = set_out
         elif m := re.fullmatch(r"(Before|After) (.+), insert", sentence):
             cited = self.find(m[2])
-            at = cited.end if m[1] == "After" else cited.start
-            lines[at:at] = set_out
+            start = end = cited.end if m[1] == "After" else cited.start
+            lines[start:end] = set_out
         elif m := re.fullmatch(r"Renumber (.+) as (Schedule |the Schedule)?(\S*)", sentence):
             cited = self.find(m[1])
+            start, end = cited.start, cited.end
             assert bool(m[2]) == (cited.schedule is not None), "only a schedule is renumbered as one"
             head, tail = lines[cited.start][:cited.span[0]], lines[cited.start][cited.span[1]:]
             lines[cited.start] = (f"{head.rstrip()} {m[3]}".rstrip() if m[2] else head + m[3]) + tail
@@ -94,10 +98,20 @@ class Text:
             scope = self.covered(m[1]) if m[1] else set(range(len(lines))) - self.covered(m[2])
             words = m[7] and self.quotations[int(m[7])]
             self.amend_words(sorted(scope), m[3], m[4], self.quotations[int(m[5])], m[6], words)
+        others = self.numbers_outside(start, end)
         self.paragraphs = numbering.paragraphs(lines)
+        assert self.numbers_outside(start, end + len(lines) - size) == others, "it moves a line that it doesn't set out"
+
+    def numbers_outside(self, start, end):
+        return [p.full for p in self.paragraphs if not start <= p.start < end and p.full]
 
     def amend_words(self, scope, verb, counted, quoted, wherever, words):
         places = [(at, start) for at in scope for start in occurrences(self.lines[at], quoted)]
+        for line in (self.lines[at] for at in scope if quoted in self.lines[at]):
+            is_heading = numbering.SCHEDULE.match(line)
+            assert not is_heading or occurrences(line, quoted, 0) == occurrences(line, quoted), "it's in a heading too"
+            if quoted in [",", "."]:
+                assert line[words_start(line):].count(quoted) == len(occurrences(line, quoted)), "it's in a figure too"
         assert all(a != b or i + len(quoted) <= j for (a, i), (b, j) in zip(places, places[1:])), "they overlap"
         if counted:
             places = [nth(places, word) for word in re.split(", | and ", counted)]
@@ -118,6 +132,7 @@ class Text:
             cited = [f"paragraph {number}{m[2] or ''}" for number in re.split(", | and ", m[1])]
         for one, next_one in zip(cited, cited[1:]):
             assert "Schedule" in one or "Schedule" not in next_one, "the next one's schedule could be this one's too"
+            assert not could_go_on(one, next_one), f"{next_one} could go on from {one}"
         return {at for paragraph in map(self.find, cited) for at in range(paragraph.start, paragraph.end)}
 
     def run(self, noun, first, link, last, within):
@@ -134,6 +149,9 @@ class Text:
                 reached = p.end
         assert run[-1] is last, "the last doesn't follow the first"
         assert len(run) > 2 if link == "to" else first.end == last.start, f"“{link}” is the wrong word"
+        for p in self.paragraphs if link == "to" else []:
+            if p.home == first.home and not first.start <= p.start < last.end:
+                assert not is_counted_between(first, p, last), f"by the numbers, it has {p.full or p.schedule} too"
         return run
 
     def find(self, citation):
@@ -183,12 +201,35 @@ def without_quotations(sentence):
     return bare, quotations
 
 
-def occurrences(line, quoted):
+def could_go_on(one, next_one):
+    """Says whether a place in a list could be read as following an "of" or an "in" of the one before."""
+    if re.match(r"Schedule|the (\w+ unnumbered )?Schedule", next_one):
+        return re.search(" (of|in) (?!<)", one)
+    if re.match(r"the (\w+ )?definition", next_one):
+        return re.search(r" (of|in) the (\w+ )?definition", one)
+    are_items = all(re.search(r"\) of the (\w+ )?definition", place) for place in [one, next_one])
+    return re.match(r"paragraph|the \w+ paragraph numbered", next_one) and " in " in one and not are_items
+
+
+def is_counted_between(*three):
+    """Says whether the second of three paragraphs or schedules is in the others' list, and numbered between them."""
+    counts = []
+    for p in three:
+        parent, own = re.fullmatch(r"(.*?)(\(\w+\)|[^()]*)", p.full or p.schedule or "").groups()
+        if own[:1].isdigit():
+            kinds = {"main": [(int(figure), rest) for figure, rest in re.findall(r"(\d+)([A-Z]*)", own)]}
+        else:
+            kinds = numbering.readings(f"({own.lower()})" if p.schedule else own) if own else {}
+        counts.append({(p.schedule is None, parent, kind): count for kind, count in kinds.items()})
+    return any(counts[0][kind] < counts[1][kind] < counts[2][kind] for kind in set(counts[0]).intersection(*counts))
+
+
+def occurrences(line, quoted, start=None):
     if quoted not in line:
         return []
     inside = {at for word in re.finditer(r"\w(?:\w|(?<=\d)[.,](?=\d))*", line) for at in range(word.start() + 1, word.end())}
     return [
-        at for at in range(words_start(line), len(line))
+        at for at in range(words_start(line) if start is None else start, len(line))
         if line.startswith(quoted, at) and not {at, at + len(quoted)} & inside]
 
 
