@@ -5,6 +5,9 @@
   Paragraph 4 is renumbered first, or replaced whole.
 - **Is a decimal such as 4.1 without its parent after "Renumber paragraph 4 as 5"?** It's taken to have gone along,
   and its own renumbering is still spelled out. Otherwise one new paragraph would have every later one replaced.
+- **May "and" join two omissions across a number that stays?** It's taken not to, since two make a run as well.
+- **What if some items can't go in any order without an (i) changing between a letter and a numeral?** Rule 1 is taken
+  to outrank rule 10, so they're omitted from the end of the text. That's only met in items that are in no paragraph.
 
 ## Rules that must always hold
 1. Applying my instructions in order to the original gives exactly the text that I edited,
@@ -68,8 +71,9 @@
   lines too are counted.
 - A definition whose first line changes is replaced when more than half of all its words go, deleted items
   included, as well as when a paragraph would be.
-- A run that would break rule 12 is split, even if it's just two that are joined by "and". 3ZA and 3A are between
-  3 and 4, (za) is before (a), and (aa) is between (a) and (b) unless the run's ends show that it follows (z).
+- For rule 12, 3ZA and 3A are between 3 and 4, and (za) is before (a). (aa) is between (a) and (b), unless the run's
+  ends show that it follows (z).
+- "To" names every schedule between its ends, so a run never takes in one that has no number.
 - Only paragraphs that I deleted are in a run, and not those that are omitted so as to be replaced together.
 - A choice of separate instructions holds for any run that has one of the same lines, until I choose that run.
 - Lines are never added to a schedule by "Before" the next one.

@@ -45,6 +45,9 @@ Neighbouring numbered paragraphs of one list that you delete are omitted in a *r
 "To" is for three or more, and means the first, the last and everything between them, including any headings.
 Ctrl-P offers "Delete paragraphs 3 and 4.", and a separate instruction for each. Any of those offers the run again.
 
+A sub-paragraph or an item that changes parents is set out again, along with the paragraphs around it. So if you
+split a list or join two, those paragraphs are substituted whole.
+
 The regulation's file is never changed. Your edits are saved in `dogs.draft.txt`, and picked up from there next
 time. The instructions go to `dogs.amendments.txt`. Both are in the current folder, unless you name
 others with `--draft FILE` and `--out FILE`. If the program is stopped and can't save the draft, it puts
@@ -78,17 +81,31 @@ In the margin, `~` marks a changed line, `+` a new one, and `^` a line that foll
   out itself. Everything within a line is exact, down to a doubled space.
 - A line is a paragraph. If a file's paragraphs are wrapped over several lines, those are cited one by one.
 - An occurrence is whole words, with the same capitals. "notice" doesn't occur in "notices" or "Notice", but
-  does in "notice's" and "notice-board".
+  does in "notice's" and "notice-board". Nor do two words occur with a no-break space or a line break between them,
+  so "wherever it occurs" passes over those.
+- A paragraph's own number isn't an occurrence, and the export doesn't say so. "Throughout the regulation, for “3”"
+  is meant to leave paragraph 3 its number.
+- Only a line feed ends a line. A file with bare carriage returns or U+2028 is one line, with no warning.
+- A line that's misread, in any of the ways below, gives a wrong citation with no warning.
 - A heading that ends in a stop, even one inside brackets, is taken for part of the paragraph above.
 - `a)`, `(zza)` and `Article 4` aren't read as numbers, and the (ii) after (hh) is taken for a numeral.
   `30 days later`, `1 April 2027` and `4 May be renewed` are unnumbered, but `10 Downing Street` is paragraph 10.
+  So a line that begins with a decimal, such as `2.5 per cent` or a table's `25.00`, is a paragraph.
+- When paragraph 4 becomes 5, its 4.1 is renumbered by an instruction of its own. Between the two, their numbers
+  don't match.
 - A stray (i), (v) or (x) is read from the text as it stands, with no memory of what it was. So a list that's
   rearranged can pass through a state that a person would read otherwise. A lone (i) under 1(b), with no dash
   before it and no (c) after it, is cited as 1(i).
 - A schedule's number is like `2`, `2A` or `2.1`, one capital from A to Z, or a Roman numeral made of I, V and X.
   So `SCHEDULE A LIST OF FEES` is Schedule A, and `SCHEDULE A1`, `SCHEDULE IIA` and `SCHEDULE XL` have no number.
   `Schedule 2 Fees` and `ANNEX` aren't schedules. A list of contents that has `SCHEDULE 1` on a line begins a
-  schedule there, and a signature or a note after the last schedule is part of it.
+  schedule there, and `SCHEDULE V.A.T. rates` is Schedule V.
+- A schedule with no number is "the Schedule", even while there are numbered ones too. So deleting `SCHEDULE A1`
+  beside `SCHEDULE 1` gives just "Omit the Schedule."
+- A signature or a note belongs to the paragraph or the schedule above it. Deleting just that paragraph omits its
+  "number and opening words", and deleting that schedule inserts the note again.
+- Text that's quoted from another regulation is read as this one's. A quoted item is taken for a definition, and a
+  quoted schedule's paragraph 1 is "the second paragraph numbered 1".
 - A part is only a heading. If one starts again at 1, its first paragraph is "the second paragraph numbered 1".
   Once a full number is used twice like that, instructions may double others for a while, and count them, but
   only in that body, schedule or definition.
@@ -98,8 +115,10 @@ In the margin, `~` marks a changed line, `+` a new one, and `^` a line that foll
   stops at a definition, an unnumbered schedule, or a paragraph or schedule that has to be cited by count. Those are
   omitted one by one. So are just two paragraphs with a deleted heading or other line between them.
 - A run is split if omitting one of its paragraphs has to wait for another change, so as not to double a number.
+  It's also split around a number that's elsewhere on the page, as when 2 has just become 4 and 3, 5 and 6 go.
 - Where paragraphs have identical lines, and you also reword or renumber those that you keep, a different one may be
-  taken for the one that you deleted. The list still gives your text, but its run isn't the one that you'd expect.
+  taken for the one that you deleted. The list still gives your text, but its run isn't the one that you'd expect,
+  and may repeal the paragraph that you kept while another is amended to match it.
 - When you split a schedule or join two, the paragraphs that change schedules are omitted and inserted again.
 - Any line that begins with quoted words is taken for a definition, and one with two terms is cited by the first.
   A numbered line never is. A term in single marks ends at an apostrophe such as the one in `‘traders’ body’`.
@@ -107,16 +126,28 @@ In the margin, `~` marks a changed line, `+` a new one, and `^` a line that foll
   list takes in a closing proviso that comes next, even if that was meant for the whole paragraph.
 - Of the terms that follow "where—" at the end of a definition, only the first is taken to be inside it. And if
   a definition's list is lettered like the list that it's in, an item that could be in either may be misplaced.
+- If items such as (i), (v) and (x) are jumbled and in no paragraph, omitting some may change how the others nest in
+  every order. Very rarely there's then no list that passes the check below.
+- An export replaces the last one without asking, even if that had your chosen phrasings, or was for a regulation of
+  the same name in another folder.
+- The draft's file isn't looked at when you quit. If something else has overwritten or deleted it since you saved,
+  your edits are gone. And once a save has been refused, the next overwrites any later change too, with no new warning.
+- A draft that's been cut short opens as an edit, so an empty one omits the whole regulation.
+- Ctrl-Y puts back only the last cut. Ctrl-Z recovers earlier ones.
+- Rewrapping a long file holds up the screen at each pause in the typing, for 35 to 44 s with 1,000 wrapped paragraphs.
 
 ## How sure it is
 The check and the proofs are about the instructions as the program means them. They don't show that a reader will
-take the English in the same way, and REVIEWS.md has three bugs where one may not.
+take the English in the same way, and the limits above have the known cases where one may not.
 
 **Checked on every call.** Before a list is shown or exported, its instructions are applied in order to the original.
 - Each must have a clear place when its turn comes, and the result must be exactly the edited text.
 - None may leave two paragraphs with one number in a body, schedule or definition whose numbers *rise*, or two
   schedules with one number if theirs do. Numbers rise if neither text uses a full number twice there, and no two
   unbracketed numbers change places. A schedule is matched between the texts by its number, and a definition by its term.
+- None may leave a line with a bracketed number under another paragraph, unless it sets that line out. The exception is
+  an omission of the very end of the text, which may alter how an (i) above it is read.
+- No list of places may have one that reads as going on from the one before, by the rule in NOTES.md.
 
 It's proved that the check passes exactly the lists that do all that, and leaves them as they were. That the program
 always finds a list that passes is only tested. If it didn't, it would say so and export nothing.
@@ -127,13 +158,17 @@ always finds a list that passes is only tested. If it didn't, it would say so an
   citations are.
 - Whole lines are omitted, replaced or inserted just where the citation says.
 - A run omits its two ends and everything between them on the page, and no other line. It's accepted exactly when each
-  end fits one paragraph or schedule, the first is above the last, and nothing is between two that are joined by "and".
-  The proof doesn't compare their numbers, so "3 to 6" can be said while a paragraph 4 elsewhere is meant to stay.
+  end fits one paragraph or schedule, the first is above the last, nothing is between two that are joined by "and",
+  and "to" has the same paragraphs of its list between its ends by their numbers as on the page. Which numbers are
+  between two others is only tested.
 - Unless it says "Throughout the regulation", an instruction never changes, omits or counts words in a line of a
   schedule that it doesn't name. A run of schedules names all that lie between its ends.
 - Words that are just quoted must occur once in the paragraphs that the instruction covers. Occurrences are counted
   in reading order, and "wherever it occurs" takes them all. Here an occurrence is an exact match within one line, and
-  never includes the line's own number or the "Schedule" that heads a schedule.
+  never includes a paragraph's own number.
+- An instruction that looks for a comma or a stop alone counts every one in the words that it covers, so it's refused
+  if a figure there has that mark. One that covers a schedule's first line is refused if its words match there as
+  whole words, and take in the "Schedule" or the number.
 - An instruction about quoted words rewrites only lines that it covers, and adds or drops none.
 
 **Proved, of your files:**
@@ -162,6 +197,9 @@ always finds a list that passes is only tested. If it didn't, it would say so an
   number, has one doubled.
 - That "wherever it occurs" covers only occurrences that you changed.
 - That new lines go only into a schedule that's named.
+- That the check can tell when a line changes parents or a list of places has two readings. That a decimal such as
+  4.1 keeps its parent, and that a paragraph isn't taken apart before it's substituted.
+- That two paragraphs aren't joined by "and" across a number that stays.
 - That a run keeps to one list, that the numbers in it are in order, and that the "(d)" of "4(1)(b) to (d)" is read
   as 4(1)(d).
 - That the neighbours that you delete make a run, and that you can always choose separate instructions and then
@@ -180,6 +218,6 @@ which holds up the screen for a second or two if there are more than a thousand 
 | quotation, instruction, wording | What an instruction means, and its English |
 | align, pairing, edits, plan | What changed, and whether to say it piecemeal or whole |
 | phrasing, repeats, choices, compose, runs, tangles | Finding, combining and ordering the instructions |
-| schedule | The check that every list must pass. Its Schedule is the list, and not one of the regulation's |
+| schedule, parentage | The check that every list must pass. Its Schedule is the list, and not one of the regulation's |
 | draft, page, pager, app, view | The editor and the screen |
 | tie, store, main | Files and the terminal |
