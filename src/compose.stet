@@ -4,7 +4,7 @@ import ./choices { Choices, Offer, RunLines, Topic }
 import ./edits { Edit, Gist }
 import ./instruction { Instruction, Side }
 import ./label
-import ./outline { Home }
+import ./outline { Home, Paragraph }
 import ./parentage { Parentage }
 import ./phrasing
 import ./plan { Passage, Span }
@@ -345,15 +345,15 @@ fn Composer.try_replace(edit self, index: Size) -> Bool {
   is_written = if @sizes[index] == 0 {
     @try_write(index, @insertions(start, lines, after.start), @passages[index].offers)
   } else {
-    @try_substitute(index, left[0], lines)
+    @try_substitute(index, left, lines)
   }
 
   if is_written { @sizes[index] = after.size() }
   is_written
 }
 
-// Substitutes lines for all that's left of a passage, which begins with this line of the original.
-fn Composer.try_substitute(edit self, index: Size, original_line: Size, lines: [Text]) -> Bool {
+// Substitutes lines for all that's left of a passage, which is these lines of the original.
+fn Composer.try_substitute(edit self, index: Size, left: [Size], lines: [Text]) -> Bool {
   (start, size, after) = (@position(index), @sizes[index], @passages[index].after)
   started = @text.started_by(start)
 
@@ -371,27 +371,27 @@ fn Composer.try_substitute(edit self, index: Size, original_line: Size, lines: [
   }
 
   (extent, _) = instruction.largest_extent(@text, start, size)
-  is_taken_apart = not @parts_elsewhere(index, start, size, original_line).is_empty()
+  is_taken_apart = @as_it_was(start, size, left[0]) is some(was)
+    and left.count(line => line < was.end) < was.end - was.start
   if not @try_write(index, [:replace(extent, lines)], @passages[index].offers) { return false }
   if is_taken_apart { @misleading.add(index) }
   true
 }
 
-// If the `size` lines from `start` are now a whole paragraph, returns the later passages that had
-// some of it in the original, where it began at `original_line`.
-fn Composer.parts_elsewhere(
-  self,
-  index: Size,
-  start: Size,
-  size: Size,
-  original_line: Size,
-) -> List<Passage> {
-  position = @text.started_by(start).find_where(one => @text.paragraphs[one].end == start + size)
-    else return []
-  was = @original.paragraphs[@original.started_by(original_line).get(position) else return []]
+// If the `size` lines from `start` are now a whole paragraph, returns that paragraph as it was in
+// the original, where it began at `original_line`.
+fn Composer.as_it_was(self, start: Size, size: Size, original_line: Size) -> Paragraph? {
+  position =
+    try @text.started_by(start).find_where(one => @text.paragraphs[one].end == start + size)
+  @original.paragraphs[try @original.started_by(original_line).get(position)]
+}
+
+// Returns true if a later passage puts new lines in place of some of this paragraph of the
+// original.
+fn Composer.has_substituted_part(self, index: Size, was: Paragraph) -> Bool {
   later = @passages[index + 1..]
-  later[..later.partition_point(passage => passage.before.start < was.end)].filter(
-    passage => passage.before.size() > 0
+  later[..later.partition_point(passage => passage.before.start < was.end)].any(
+    passage => passage.before.size() > 0 and passage.after.size() > 0
   )
 }
 
@@ -416,8 +416,8 @@ fn Composer.try_omit_one(edit self, index: Size, edit left: List<Size>) -> Omiss
       }
 
       // A reader would take what's been substituted for one of its parts to go with it.
-      has_new_part = @parts_elsewhere(index, omission.start, size, left[omission.start - start])
-        .any(passage => passage.after.size() > 0)
+      has_new_part = @as_it_was(omission.start, size, left[omission.start - start]) is some(was)
+        and @has_substituted_part(index, was)
       given: Instruction = :replace(extent, [])
       if @try_write(index, [given], @passages[index].offers, leeway) {
         if has_new_part { @misleading.add(index) }

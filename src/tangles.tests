@@ -149,6 +149,14 @@ fn expect_parts_stay(original: [Text], edited: [Text], edit rng: random.Rng) {
 }
 
 test "a numbered line stays under its parent until it's set out, whatever is chosen" (seed: u64) {
+  expect_parts_stay_in_drawn_texts(seed)
+}
+
+test "a paragraph isn't taken apart while a substitution has made it seem longer" {
+  expect_parts_stay_in_drawn_texts(4877358879517799025)
+}
+
+fn expect_parts_stay_in_drawn_texts(seed: u64) {
   var rng = random.new(seed)
   for _ in 0..5 {
     (original, edited) = rising.texts(edit rng)
