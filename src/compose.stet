@@ -274,23 +274,34 @@ fn Composer.try_apply(edit self, index: Size, given: Instruction, leeway: Leeway
   is_allowed = (leeway is :strays or not has_strays)
     and @text.keeps_numbers_apart(@original, @edited)
     and @text.doubled.all(home => doubled.has(home) or not @rise_in_schedule(index, home))
-    and not (given is :renumber(_, _) | :insert(_, _, _) | :replace(_, [_, ..])
-      and @is_in_wrong_paragraph(index))
+    and not @is_in_wrong_paragraph(index, given)
   if is_allowed and has_strays { @misleading.add(index) }
   if is_allowed { return true }
   for inverse in inverses { @text.splice(inverse) }
   false
 }
 
-// Returns true if a passage now begins with a decimal such as 2.2, and the paragraph 2 that there
-// is isn't yet its own.
-fn Composer.is_in_wrong_paragraph(self, index: Size) -> Bool {
+// Returns true if the instruction has given a passage a decimal such as 2.2, and the paragraph 2
+// that there is isn't yet its own.
+fn Composer.is_in_wrong_paragraph(self, index: Size, given: Instruction) -> Bool {
+  size = match given {
+    :renumber(_, _) => 1
+    :insert(_, _, lines) | :replace(_, lines) => lines.size
+    else => return false
+  }
+
   start = @position(index)
-  number = @text.paragraphs[@text.started_by(start)[0]].number else return false
-  (outer, some(_)) = number.full.cut_last('.') else return false
-  @text.decimal_parent(start) is none
-    and @edited.decimal_parent(@passages[index].after.start) is not none
-    and not @text.lines_numbered(outline.Number { ..number, full: outer }).is_empty()
+  for at in 0..size {
+    number = @text.paragraphs[@text.started_by(start + at)[0]].number else continue
+    (outer, some(_)) = number.full.cut_last('.') else continue
+    if @text.decimal_parent(start + at) is none
+        and @edited.decimal_parent(@passages[index].after.start + at) is not none
+        and not @text.lines_numbered(outline.Number { ..number, full: outer }).is_empty() {
+      return true
+    }
+  }
+
+  false
 }
 
 // "The Schedule" mustn't be just "Schedule" on its way to "Schedule of fees".

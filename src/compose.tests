@@ -1120,6 +1120,15 @@ test "a decimal never takes a number that would put it in another paragraph" {
     "Renumber paragraph 1.1 as 2.1.",
     "Renumber paragraph 1 as 2.",
   ]
+
+  // Nor is one set out with such a number.
+  added = "(b) a bowl.\n2.1 Sit here."
+  expect said("1. Bring—\n(a) a lead;\nFees\n2. Pay now.", "2. Bring—\n(a) a lead;\n{added}\nFees")
+    == [
+      "Omit paragraph 2.",
+      "After paragraph 1(a), insert— / (b) a bowl. / 2.1 Sit here.",
+      "Renumber paragraph 1 as 2.",
+    ]
 }
 
 test "items that are in no paragraph can go, though every order turns a letter into a numeral" {
