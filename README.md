@@ -145,8 +145,8 @@ take the English in the same way, and the limits above have the known cases wher
 - None may leave two paragraphs with one number in a body, schedule or definition whose numbers *rise*, or two
   schedules with one number if theirs do. Numbers rise if neither text uses a full number twice there, and no two
   unbracketed numbers change places. A schedule is matched between the texts by its number, and a definition by its term.
-- None may leave a line with a bracketed number under another paragraph, unless it sets that line out. The exception is
-  an omission of the very end of the text, which may alter how an (i) above it is read.
+- None may leave a line with a bracketed number under another paragraph, unless it sets that line out. New opening
+  words take a paragraph's parts along, and omitting the very end of the text may alter how an (i) above it is read.
 - No list of places may have one that reads as going on from the one before, by the rule in NOTES.md.
 
 It's proved that the check passes exactly the lists that do all that, and leaves them as they were. That the program
