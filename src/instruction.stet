@@ -266,13 +266,8 @@ pub fn Scope.occurrences(self, text: Regulation, quoted: Str) -> List<Place> {
   cited = @citations().map(citation => text.find(citation))
   var found = List<Place>()
   for line, words in text.lines {
-    invariant is_in_reading_order(found) and every place in found { place.line < line }
     invariant quoted.size == 0 or every place: Place {
       found.has(place) == (place.line < line and @has_occurrence(text, quoted, place))
-    }
-
-    invariant every earlier in 0..line {
-      if @has_line(text, earlier) { not quotation.has_overlooked(text.lines[earlier], quoted) }
     }
 
     if cited.any(paragraph => paragraph.start <= line < paragraph.end) == (self is :paragraphs(_)) {

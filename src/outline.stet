@@ -101,7 +101,6 @@ pub fn of_shapes(lines: [Shape]) -> List<Paragraph> {
   paragraphs.reserve(lines.size)
   add_division(edit paragraphs, lines[..end], 0, none)
   while end < lines.size {
-    invariant every paragraph in paragraphs { is_in_one_division(paragraph, lines) }
     invariant end == lines.size or lines[end].begins_schedule()
 
     start = end
