@@ -397,6 +397,17 @@ test "it's still quoted alone if no figure that's covered has that mark" {
     == ["In paragraph 1, omit the second occurrence of “,”."]
 }
 
+test "a comma is quoted with a word in a paragraph with a figure, and alone in the next" {
+  original = """
+    1. A fine of £1,000 is due from the keeper, or the owner.
+    2. A dog, or a cat, must wear a tag.
+    """
+  expect said(original, original.replace("keeper,", "keeper").replace("cat,", "cat")) == [
+    "In paragraph 1, for “keeper,”, substitute “keeper”.",
+    "In paragraph 2, omit the second occurrence of “,”.",
+  ]
+}
+
 test "a quotation mark without its partner isn't quoted" {
   edited = notices.replace("keeper", "“keeper")
   expect said(notices, edited) == ["For paragraph 4, substitute— / {edited}"]
@@ -418,6 +429,21 @@ test "paragraphs move up to make room, and no number is ever used twice" {
 const dogs_file: [u8] = embed "../examples/dogs.txt"
 
 fn dogs() -> Text { dogs_file.utf8_lossy() }
+
+test "the example in README.md gives its two instructions, and offers to count the notices" {
+  edited = dogs()
+    .replace("local authority", "council")
+    .replace("notice to the police", "notice in writing to the police")
+  throughout =
+    "Throughout the regulation, for “local authority”, wherever it occurs, substitute “council”."
+  expect said(dogs(), edited)
+    == [throughout, "In paragraph 4, after “and must give notice”, insert “in writing”."]
+
+  var chosen = Choices {}
+  chosen.make(composed(lines.of(dogs()), lines.of(edited)).entries[1].offers[1].choice)
+  expect said(dogs(), edited, chosen)
+    == [throughout, "In paragraph 4, after the second occurrence of “notice”, insert “in writing”."]
+}
 
 test "several new paragraphs wait until all their numbers are free" {
   added = "5. A keeper may appeal against a seizure.\n6. The court decides."
@@ -883,6 +909,27 @@ test "a run is split around a number that stays, wherever that is on the page" {
     == ["Omit paragraphs 3 and 5A.", "Omit paragraph 5."]
 }
 
+test "one half of a split run can be separated, and the other stays" {
+  original = """
+    1. A dog.
+    2. The fee is £15.
+    3. A dog must wear a tag.
+    4. A warden may seize a stray.
+    5. The council keeps a register.
+    6. An appeal lies to the court.
+    """
+  edited = "1. A dog.\n4A. The fee is £15."
+  first: List<Text> = ["Renumber paragraph 2 as 4A.", "Omit paragraphs 3 and 4."]
+  expect said(original, edited) == first + ["Omit paragraphs 5 and 6."]
+
+  var chosen = Choices {}
+  offers = composed(lines.of(original), lines.of(edited)).entries[2].offers
+  chosen.make(
+    offers.first_where(offer => offer.label.contains("separate"))?.choice else panic("no offer")
+  )
+  expect said(original, edited, chosen) == first + ["Omit paragraph 5.", "Omit paragraph 6."]
+}
+
 test "new lines are still substituted for the last of the paragraphs that they replace" {
   expect said(strays, without(strays, 11, 13) + "\n4A. Sit.")
     == ["Omit paragraphs 5 and 6.", "For paragraph 7, substitute— / 4A. Sit."]
@@ -1236,6 +1283,19 @@ test "nor is an exception" {
     == [
       "Throughout the regulation, except in Schedule 2 and paragraph 2 of Schedule 1, {to_warden}",
     ]
+}
+
+test "the body's places follow a schedule's, where the exceptions have no clear order" {
+  expect said_of_clerks("""
+    1. Pay the clerk.
+    2. A clerk replies.
+    3. The clerk keeps a list.
+    SCHEDULE 1
+    1. In this Schedule—
+    “roll” means a list that the clerk keeps.
+    2. Each clerk signs.
+    """)
+    == ["In paragraph 2 of Schedule 1, paragraph 1 and paragraph 2, {to_warden}"]
 }
 
 test "places that have no clear order are listed in separate instructions" {

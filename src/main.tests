@@ -4,6 +4,7 @@ import sockets { FakeSignals }
 import system { FakeDisk, FakeEnv, FakeLog, FakeStdin, FakeStdout }
 import tasks
 import unix { FakeTerminal }
+import extra/tui
 import ./choices
 import ./compose
 import ./lines
@@ -467,4 +468,56 @@ test "a draft is tied to the text that she was shown, though that's updated befo
   )
 
   expect exported() is none
+}
+
+// What the drafter can see between two groups of keys.
+data Sight { screen: Text, export: Text?, has_ended: Bool }
+
+fn Sight.bottom_row(self) -> Str { @screen.lines()[Terminal.rows - 1].trim() }
+
+// Runs the program as `run_with` does. Also returns what could be seen just before each group.
+fn run_watching(groups: [Str]) -> (u8, List<Sight>) {
+  tasks.all(
+    () => run_with(groups),
+    () => List.filled_by(groups.size, n => {
+      _ = tasks.sleep(if n == 0 { 500ms } else { 1s })
+      var pane = tui.Pane.new(Terminal.columns, Terminal.rows, 0)
+      _ = pane.push(Stdout.out)
+      Sight {
+        screen: pane.frame(0).text(),
+        export: file("dogs.amendments.txt"),
+        has_ended: has_ended(),
+      }
+    }),
+  )
+}
+
+test "if only a chosen phrasing would be lost, quitting says nothing of unsaved edits" {
+  write("dogs.txt", "1. A fee is payable.\nSCHEDULE Fees\n1. A licence costs £40.\n")
+  write("dogs.draft.txt", "1. A fee is payable.\nSCHEDULE 1 Fees\n1. A licence costs £40.\n")
+  (code, seen) = run_watching([ctrl_p, "\x1b[B\r", ctrl_q, "e"])
+  expect seen[0].bottom_row() == "Carrying on from ./dogs.draft.txt"
+  expect seen[3].screen.contains("The phrasings that you chose are kept only if you export")
+  expect not seen[3].screen.contains("saved") and code == 0
+  expect file("dogs.amendments.txt") == "1. Change the number of the Schedule to Schedule 1.\n"
+}
+
+const fee = "1. The fee is £15.\n"
+const add_a_year = "\x1b[F\x1b[D a year"
+
+test "each export replaces the last, and says how many instructions it has" {
+  write("dogs.txt", fee)
+  (_, seen) = run_watching([ctrl_e, add_a_year, ctrl_e, ctrl_q])
+  expect seen[1].bottom_row() == "Exported 0 instructions to ./dogs.amendments.txt"
+  expect seen[1].export == "No amendments.\n"
+  expect seen[3].bottom_row() == "Exported 1 instruction to ./dogs.amendments.txt"
+  expect seen[3].export == "1. In paragraph 1, after “£15”, insert “a year”.\n"
+}
+
+test "a failed export doesn't quit, and the draft is saved all the same" {
+  write("dogs.txt", fee)
+  Env.arguments = ["dogs.txt", "--out", "no/such.txt"]
+  (_, seen) = run_watching([add_a_year, ctrl_q, "e", ctrl_q])
+  expect not seen[3].has_ended and seen[3].bottom_row().starts_with("Not exported:")
+  expect file("dogs.draft.txt") == tied("1. The fee is £15 a year.\n", fee)
 }
