@@ -218,6 +218,6 @@ which holds up the screen for a second or two if there are more than a thousand 
 | quotation, instruction, wording | What an instruction means, and its English |
 | align, pairing, edits, plan | What changed, and whether to say it piecemeal or whole |
 | phrasing, repeats, choices, compose, runs, tangles | Finding, combining and ordering the instructions |
-| schedule, parentage | The check that every list must pass. Its Schedule is the list, and not one of the regulation's |
+| checked_list, parentage | The check that every list must pass |
 | draft, page, pager, app, view | The editor and the screen |
 | tie, store, main | Files and the terminal |

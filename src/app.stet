@@ -1,10 +1,10 @@
 // The state of the interface, and what the drafter can do to it. There are no ports here.
+import ./checked_list { CheckedList, Entry }
 import ./choices { Choice, Choices }
 import ./compose
 import ./draft { Draft }
 import ./page { Page }
 import ./pager { Scroll }
-import ./schedule { Entry, Schedule }
 
 pub const failed_check = "The instructions failed their check, which is a bug in this program."
 
@@ -28,7 +28,7 @@ pub type App {
   pub readonly has_unexported_choices: Bool = false,
 
   // Composing waits for a pause in the typing, so what's shown may be for an earlier revision.
-  shown: Frozen<Schedule>? = none,
+  shown: Frozen<CheckedList>? = none,
   shown_revision: Size = 0,
 }
 
@@ -39,7 +39,7 @@ pub fn App.new(original: [Text], edited: [Text]) -> App {
 }
 
 // Returns the instructions for the text as it is now, or none if they failed their check.
-pub fn App.schedule(self) -> Schedule? {
+pub fn App.current_list(self) -> CheckedList? {
   compose.compose(@draft.original.value, @draft.edited.value, @choices)
 }
 
@@ -123,7 +123,7 @@ pub fn App.take_offer(edit self, index: Size) {
 }
 
 fn App.recompose(edit self) {
-  @shown = @schedule().map(made => Frozen.of(made))
+  @shown = @current_list().map(made => Frozen.of(made))
   @shown_revision = @draft.revision
   @selected = min(@selected, max((@entries()?.size else 0) - 1, 0))
 }

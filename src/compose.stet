@@ -1,5 +1,6 @@
 // Composes the instructions that turn the original into the edited text. Each is applied as it's
 // written, so that the next one is worded for the text as it will then stand.
+import ./checked_list { CheckedList, Entry }
 import ./choices { Choices, Offer, RunLines, Topic }
 import ./edits { Edit, Gist }
 import ./instruction { Instruction, Side }
@@ -11,7 +12,6 @@ import ./plan { Passage, Span }
 import ./regulation { Regulation, Splice }
 import ./repeats { Repeat }
 import ./runs { Omission }
-import ./schedule { Entry, Schedule }
 import ./tangles
 import ./wording { Voice }
 
@@ -32,8 +32,8 @@ type Composer {
 // left under another parent.
 type Leeway = nothing | other_lines | strays
 
-// Returns none only if the composer has a bug, which the schedule's check has caught.
-pub fn compose(original: [Text], edited: [Text], choices: Choices) -> Schedule? {
+// Returns none only if the composer has a bug, which the final check has caught.
+pub fn compose(original: [Text], edited: [Text], choices: Choices) -> CheckedList? {
   claim if result is some(made) { made.original == original and made.edited == edited }
 
   (before, after) = (Regulation.new(original), Regulation.new(edited))
@@ -58,7 +58,7 @@ pub fn compose(original: [Text], edited: [Text], choices: Choices) -> Schedule? 
 
     misleading = composer.misleading.union(tangles.adopted(before, after, composer.passages))
     if misleading.is_empty() or passages.size == 1 {
-      return Schedule.checked(original, edited, composer.entries)
+      return CheckedList.of(original, edited, composer.entries)
     }
 
     passages = try tangles.merged(before, after, passages, misleading, :misleading)

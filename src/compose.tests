@@ -7,7 +7,7 @@ import ./renamings { Renaming }
 import ./rising
 import ./samples { Sample }
 
-fn composed(original: [Text], edited: [Text], chosen: Choices = Choices {}) -> Schedule {
+fn composed(original: [Text], edited: [Text], chosen: Choices = Choices {}) -> CheckedList {
   compose(original, edited, chosen) else panic("the instructions failed their check")
 }
 
@@ -30,7 +30,7 @@ fn said_separately(original: Str, edited: Str) -> List<Text> {
 }
 
 // Follows the English of the instructions, and not the values that it was made from.
-fn expect_exact(made: Schedule, original: [Text], edited: [Text]) {
+fn expect_exact(made: CheckedList, original: [Text], edited: [Text]) {
   var text = Regulation.new(original)
   for entry in made.entries { reader.read(entry.text()).apply(edit text) }
   expect text.lines == edited
@@ -1423,7 +1423,7 @@ test "wherever is never said of a paragraph in which an occurrence stays" (seed:
 }
 
 // Follows the English of the instructions. Returns how many said "wherever it occurs".
-fn expect_only_her_changes(made: Schedule, drawn: Renaming) -> Size {
+fn expect_only_her_changes(made: CheckedList, drawn: Renaming) -> Size {
   var text = Regulation.new(drawn.original), count: Size = 0
   for entry in made.entries {
     given = reader.read(entry.text())
@@ -1541,7 +1541,7 @@ test "a chosen phrasing lasts when another edit changes the usual one" {
 }
 
 // Returns each instruction that could be put in these words, as it's now put.
-fn that_could_say(words: Str, made: Schedule) -> List<Text> {
+fn that_could_say(words: Str, made: CheckedList) -> List<Text> {
   made.entries.filter_map(entry => {
     if entry.offers.any(offer => offer.label == words) { entry.text() } else { none }
   })
@@ -1655,7 +1655,7 @@ fn numbers_used_twice(text: [Text]) -> List<(outline.Home, Text)> {
 // Follows the English of the instructions, and reads the numbers afresh after each. Lists that skip
 // a level, or that have (i) as a letter and a numeral, may repeat a number, which excuses that
 // home.
-fn expect_numbers_apart(made: Schedule) {
+fn expect_numbers_apart(made: CheckedList) {
   excused =
     (numbers_used_twice(made.original) + numbers_used_twice(made.edited)).map(used => used.0)
   var text = Regulation.new(made.original)
@@ -1701,7 +1701,7 @@ fn expect_numbers_apart_with_choices(original: [Text], edited: [Text], edit rng:
 }
 
 // Most offers are wordings, so the other kinds get their own turns.
-fn choose_any(edit chosen: Choices, made: Schedule, edit rng: random.Rng) {
+fn choose_any(edit chosen: Choices, made: CheckedList, edit rng: random.Rng) {
   wants_wording = rng.below(3) == 0
   offers = made.entries
     .flat_map(entry => entry.offers)

@@ -156,10 +156,10 @@ fn export(places: Paths, edit state: App) -> Bool {
   }
 
   // It has the phrasings that she chose, and she's only told that it's exported if it is.
-  claim before store.export(_, exported) { (old state).schedule() == exported }
+  claim before store.export(_, exported) { (old state).current_list() == exported }
   claim result == store.export returned _
 
-  instructions = state.schedule() else {
+  instructions = state.current_list() else {
     state.notice = :warning("Not exported. {app.failed_check}")
     return false
   }

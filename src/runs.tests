@@ -1,11 +1,11 @@
 import random
+import ./checked_list { Entry }
 import ./choices { Choice, Choices }
 import ./compose
 import ./lines
 import ./reader
 import ./rising
 import ./samples
-import ./schedule { Entry }
 
 fn entries(original: [Text], edited: [Text], chosen: Choices) -> List<Entry> {
   compose.compose(original, edited, chosen)?.entries else panic("the list failed its check")

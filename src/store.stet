@@ -1,6 +1,6 @@
 // Reads the regulation, and saves the draft and the instructions.
 import io
-import ./schedule { Schedule }
+import ./checked_list { CheckedList }
 import ./tie
 
 // `name` is the regulation's, with no folder or ".txt".
@@ -94,12 +94,12 @@ pub fn save_spare(paths: Paths, original: [Text], edited: [Text]) -> Path {
   }
 }
 
-pub fn export(paths: Paths, instructions: Schedule) {
+pub fn export(paths: Paths, instructions: CheckedList) {
   claim never uses files except [files.read, io.save]
   claim before io.save(path, _, _) { last io.is_same_file(path, paths.regulation) returned false }
   claim before io.save(path, _, _) { last io.is_same_file(path, paths.draft) returned false }
 
-  // What's written is the schedule's list, and nothing else.
+  // What's written is the checked list, and nothing else.
   claim before io.save(path, contents, is_durable) {
     identical(path, paths.instructions) and contents == instructions.text().bytes and is_durable
   }

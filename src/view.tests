@@ -1,8 +1,8 @@
 // A Session runs the view with no terminal.
 import random
 import ./app { Dialog }
+import ./checked_list
 import ./lines
-import ./schedule
 
 const sample: List<Text> = [
   "3. Keep dogs in.",
@@ -274,7 +274,7 @@ test "whatever she does, the instructions shown after a pause are for her text" 
   }
 
   _ = at.press("")
-  expect schedule.outcome(sample, at.lines(), at.state.entries() else []) == at.lines()
+  expect checked_list.outcome(sample, at.lines(), at.state.entries() else []) == at.lines()
 }
 
 test "the cursor is on the screen after any keys" (text: Text, events: List<Event>, width: u8) {

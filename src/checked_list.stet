@@ -14,7 +14,7 @@ pub data Entry {
   offers: List<Offer> = [],  // the ways to phrase it, including the one that it has
 }
 
-pub type Schedule {
+pub type CheckedList {
   pub readonly original: List<Text>,
   pub readonly edited: List<Text>,
   pub readonly entries: List<Entry>,
@@ -31,7 +31,7 @@ pub type Schedule {
   // None leaves a numbered line under another parent without setting it out.
   claim keeps_parents(@original, @entries)
 
-pub fn Schedule.checked(original: [Text], edited: [Text], take entries: List<Entry>) -> Schedule? {
+pub fn CheckedList.of(original: [Text], edited: [Text], take entries: List<Entry>) -> CheckedList? {
   claim (result is not none)
     == (text_after(original, entries)?.lines == edited
       and keeps_numbers_apart(original, edited, entries)
@@ -41,7 +41,7 @@ pub fn Schedule.checked(original: [Text], edited: [Text], take entries: List<Ent
   }
 
   if outcome(original, edited, entries) != edited { return none }
-  Schedule { original, edited, entries }
+  CheckedList { original, edited, entries }
 }
 
 // The text once these instructions have been followed, if they can be.
@@ -119,7 +119,7 @@ pub fn outcome(original: [Text], edited: [Text], entries: [Entry]) -> List<Text>
 pub fn Entry.text(self) -> Text { wording.of(@instruction, @voice) }
 
 // Returns the numbered list, as it's exported.
-pub fn Schedule.text(self) -> Text {
+pub fn CheckedList.text(self) -> Text {
   // Every instruction is there once, in its turn and in the voice that was chosen for it.
   claim result.bytes
     == if @entries.is_empty() {
