@@ -52,7 +52,7 @@ pub fn compose(original: [Text], edited: [Text], choices: Choices) -> CheckedLis
     composer.combine_repeats()
     stuck = composer.amend_all()
     if not stuck.is_empty() {
-      passages = try tangles.merged(before, after, passages, Set.of(stuck), :doubling)
+      passages = try tangles.untangled(before, after, passages, Set.of(stuck), :doubling)
       continue
     }
 
@@ -61,7 +61,7 @@ pub fn compose(original: [Text], edited: [Text], choices: Choices) -> CheckedLis
       return CheckedList.of(original, edited, composer.entries)
     }
 
-    passages = try tangles.merged(before, after, passages, misleading, :misleading)
+    passages = try tangles.untangled(before, after, passages, misleading, :misleading)
   }
 }
 

@@ -21,7 +21,7 @@ pub type Kind = schedule(Title) | definition(Title?, Title) | heading | other
 // `full` is how it's cited, such as "4(1)(a)", and `mark` is where the "(a)" is in its line.
 pub data Number { full: Text, mark: Mark, home: Home }
 
-// What has its own numbers: a division, which is the body or a schedule, a definition, or the run
+// What has its own numbers: a division, which is the body or a schedule, a definition, or the list
 // of schedules. It's known by name, so that it can be compared with the same one in another text.
 pub type Home = division(Title?) | definition(Title?, Title) | schedules
 

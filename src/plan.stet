@@ -27,8 +27,8 @@ pub data Passage {
   deleted: List<Span> = [],
 }
 
-// A run of passages that make up the paragraph at this position in the original's outline.
-data Run { paragraph: Size, passages: [Passage] }
+// The passages that make up the paragraph at this position in the original's outline.
+data Group { paragraph: Size, passages: [Passage] }
 
 // How much of a passage piecemeal instructions would disturb.
 data Upheaval { changes: Size, words_lost: Size, words: Size }
@@ -64,16 +64,16 @@ pub fn passages(original: Regulation, edited: Regulation, choices: Choices) -> L
   var found = List<Passage>(), offers = List.filled(finest.size, List<Offer>()), next: Size = 0
   while next < finest.size {
     var passage = planner.decide_line(finest[next], usual[next].method), size: Size = 1
-    for run in planner.enclosing(usual[next..]) {
-      part: Part = :paragraph(run.paragraph)
-      if choices.wholes.get(part) else planner.is_rewritten(run) {
-        (passage, size) = (merged(run.passages), run.passages.size)
+    for group in planner.enclosing(usual[next..]) {
+      part: Part = :paragraph(group.paragraph)
+      if choices.wholes.get(part) else planner.is_rewritten(group) {
+        (passage, size) = (merged(group.passages), group.passages.size)
         passage.offers.push(offer_piecemeal(part))
         break
       }
 
-      offer = offer_whole(part, wording.paragraph(original.cite(run.paragraph)))
-      for edit inside in offers[next..next + run.passages.size] { inside.insert(0, copy offer) }
+      offer = offer_whole(part, wording.paragraph(original.cite(group.paragraph)))
+      for edit inside in offers[next..next + group.passages.size] { inside.insert(0, copy offer) }
     }
 
     passage.offers.extend(offers[next])
@@ -117,10 +117,10 @@ fn offer_piecemeal(part: Part) -> Offer {
   Offer { label: "Make its changes one at a time", choice: :replace_whole(part, false) }
 }
 
-// Returns the runs at the start of `rest` that are one paragraph in both texts, with more than one
-// of its lines changed, or any of a schedule's. The outermost paragraph comes first.
-fn Planner.enclosing(self, rest: [Passage]) -> List<Run> {
-  var runs = List<Run>()
+// Returns the groups at the start of `rest` that are one paragraph in both texts, with more than
+// one of its lines changed, or any of a schedule's. The outermost paragraph comes first.
+fn Planner.enclosing(self, rest: [Passage]) -> List<Group> {
+  var groups = List<Group>()
   head = rest[0]
   for index in @original.started_by(head.before.start) {
     paragraph = @original.paragraphs[index]
@@ -136,35 +136,35 @@ fn Planner.enclosing(self, rest: [Passage]) -> List<Run> {
       passage.before.end >= paragraph.end and passage.after.end >= successor.end
     }) else panic("the passages cover both texts")
 
-    run = rest[..last + 1]
-    is_exact = run[last].before.end == paragraph.end and run[last].after.end == successor.end
-    changed = run.count(passage => passage.method is not :keep)
-    if is_exact and (changed > 1 or paragraph.is_schedule() and changed == 1 and run.size > 1) {
-      runs.push(Run { paragraph: index, passages: run })
+    inside = rest[..last + 1]
+    is_exact = inside[last].before.end == paragraph.end and inside[last].after.end == successor.end
+    changed = inside.count(passage => passage.method is not :keep)
+    if is_exact and (changed > 1 or paragraph.is_schedule() and changed == 1 and inside.size > 1) {
+      groups.push(Group { paragraph: index, passages: inside })
     }
   }
 
-  runs
+  groups
 }
 
-fn Planner.is_rewritten(self, run: Run) -> Bool {
-  (paragraph, head) = (@original.paragraphs[run.paragraph], run.passages[0])
+fn Planner.is_rewritten(self, group: Group) -> Bool {
+  (paragraph, head) = (@original.paragraphs[group.paragraph], group.passages[0])
   if paragraph.is_schedule() {
     // What's deleted outright counts neither way.
-    return @loses_most_words(run.passages.filter(passage => passage.after.size() > 0))
+    return @loses_most_words(group.passages.filter(passage => passage.after.size() > 0))
   }
 
   // Otherwise a definition that's given a new meaning would lose its list an item at a time.
-  if paragraph.is_definition() and head.method is not :keep and @loses_most_words(run.passages) {
+  if paragraph.is_definition() and head.method is not :keep and @loses_most_words(group.passages) {
     return true
   }
 
   // If the line with a paragraph's number comes or goes, its other lines would be adrift meanwhile.
-  not head.is_pair() or @upheaval(run.passages).is_hard_to_read()
+  not head.is_pair() or @upheaval(group.passages).is_hard_to_read()
 }
 
-fn Planner.loses_most_words(self, run: [Passage]) -> Bool {
-  2 * run.sum(passage => @words_gone(passage)) > run.sum(passage => @words_in(passage))
+fn Planner.loses_most_words(self, group: [Passage]) -> Bool {
+  2 * group.sum(passage => @words_gone(passage)) > group.sum(passage => @words_in(passage))
 }
 
 fn Planner.words_in(self, passage: Passage) -> Size {
@@ -181,14 +181,15 @@ fn Planner.words_gone(self, passage: Passage) -> Size {
     .sum(one => word_count(one.removed))
 }
 
-pub fn merged(run: [Passage]) -> Passage {
-  (first, last) = (run[0], run[run.size - 1])
+// Returns one passage that replaces these neighbours whole.
+pub fn merged(group: [Passage]) -> Passage {
+  (first, last) = (group[0], group[group.size - 1])
   Passage {
     before: Span { start: first.before.start, end: last.before.end },
     after: Span { start: first.after.start, end: last.after.end },
     method: :whole,
-    titles: if run.all(passage => passage.titles == first.titles) { first.titles } else { none },
-    deleted: run.flat_map(passage => copy passage.deleted),
+    titles: if group.all(passage => passage.titles == first.titles) { first.titles } else { none },
+    deleted: group.flat_map(passage => copy passage.deleted),
   }
 }
 
@@ -196,9 +197,9 @@ fn Upheaval.is_hard_to_read(self) -> Bool {
   2 * @words_lost > @words or @changes >= 3 and @changes * min_words_per_change > @words
 }
 
-fn Planner.upheaval(self, run: [Passage]) -> Upheaval {
+fn Planner.upheaval(self, group: [Passage]) -> Upheaval {
   var total = Upheaval { changes: 0, words_lost: 0, words: 0 }
-  for passage in run {
+  for passage in group {
     words = @words_in(passage)
     total.words += words
     match passage.method {
@@ -243,8 +244,9 @@ fn frequency(frequencies: Map<Gist, Frequency>, one: Edit) -> Frequency {
   frequencies.get(one.gist()) else Frequency { times: 1, lines: 1 }
 }
 
-// Makes a passage of each pair of lines, and of each run of lines between the pairs. The schedules
-// are paired first, so that no line is taken for its twin in another, and none changes schedules.
+// Makes a passage of each pair of lines, and of each stretch of lines between the pairs. The
+// schedules are paired first, so that no line is taken for its twin in another, and none changes
+// schedules.
 fn line_by_line(original: Regulation, edited: Regulation) -> List<Passage> {
   var matcher = Matcher { original, edited }
   matcher.add_division(

@@ -102,7 +102,7 @@ test "numbers rise unless one is used twice, or two main ones change places" {
   }
 }
 
-test "the body, each schedule and the run of schedules have their own numbers" {
+test "the body, each schedule and the list of schedules have their own numbers" {
   plain = "1. x\n2. x\nSCHEDULE 1\n1. y\n2. y\nSCHEDULE 2\n1. z\nSCHEDULE 3\nSCHEDULE\nSCHEDULE"
   text = Regulation.new(lines.of(plain))
   expect text.doubled.is_empty()

@@ -10,7 +10,7 @@ pub type Cause = doubling | misleading
 
 // Merges the passages in the smallest paragraphs around the stuck ones, or in their schedule or the
 // body, or else all of them. Returns none if there's only one.
-pub fn merged(
+pub fn untangled(
   original: Regulation,
   edited: Regulation,
   passages: [Passage],
@@ -35,16 +35,17 @@ pub fn merged(
 
   for depth in reverse 0..=(try depths.max()) {
     var found = List<Passage>(), has_merged = false
-    for run in runs(depths, depth) {
-      inside = passages[run.start..run.end]
+    for group in groups(depths, depth) {
+      inside = passages[group.start..group.end]
 
       // A paragraph whose first line alone is stuck is just waiting for a number from elsewhere.
-      first = if cause is :doubling and inside[0].is_pair() { run.start + 1 } else { run.start }
-      if inside.size > 1 and stuck.any(index => first <= index < run.end) {
+      first = if cause is :doubling and inside[0].is_pair() { group.start + 1 } else { group.start }
+      if inside.size > 1 and stuck.any(index => first <= index < group.end) {
         has_merged = true
         match cause {
           :doubling => found.push(as_one(inside))
-          :misleading => found.append(trimmed(inside, olds, news, depth - body_levels[run.end - 1]))
+          :misleading =>
+            found.append(trimmed(inside, olds, news, depth - body_levels[group.end - 1]))
         }
       } else {
         found.extend(inside)
@@ -58,7 +59,7 @@ pub fn merged(
 }
 
 // Divides the passages before each that starts no deeper than this.
-fn runs(depths: [Size], depth: Size) -> List<Span> {
+fn groups(depths: [Size], depth: Size) -> List<Span> {
   var found = List<Span>(), start: Size = 0
   for end in 1..=depths.size {
     if end < depths.size and depths[end] > depth { continue }
@@ -70,22 +71,23 @@ fn runs(depths: [Size], depth: Size) -> List<Span> {
 }
 
 // The offers that all the passages share are about the paragraphs around them, and still stand.
-fn as_one(run: [Passage]) -> Passage {
-  offers = run[0].offers.filter(offer => run.all(passage => passage.offers.has(offer)))
-  Passage { ..plan.merged(run), offers }
+fn as_one(group: [Passage]) -> Passage {
+  offers = group[0].offers.filter(offer => group.all(passage => passage.offers.has(offer)))
+  Passage { ..plan.merged(group), offers }
 }
 
-// Merges a run, apart from any paragraphs at this depth that are just deleted or added at its end.
-fn trimmed(run: [Passage], olds: [Size], news: [Size], depth: Int) -> List<Passage> {
-  var one = as_one(run)
+// Merges a group, apart from any paragraphs at this depth that are just deleted or added at its
+// end.
+fn trimmed(group: [Passage], olds: [Size], news: [Size], depth: Int) -> List<Passage> {
+  var one = as_one(group)
 
   // If a choice led to this, it can still be taken back.
-  offers = run.flat_map(passage => copy passage.offers)
+  offers = group.flat_map(passage => copy passage.offers)
   if offers.first_where(offer => offer.choice is :replace_whole(_, false)) is some(offer) {
     one.offers.push_unique(offer)
   }
 
-  last = run[run.size - 1]
+  last = group[group.size - 1]
   (before, after) = (from_depth(last.before, olds, depth), from_depth(last.after, news, depth))
   if last.is_pair() or before.size() + after.size() == 0 { return [one] }
   (one.before.end, one.after.end) = (before.start, after.start)
