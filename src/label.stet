@@ -85,16 +85,19 @@ pub fn stem(letters: Str) -> Str {
   if letters.size < 2 or is_roman(letters) { letters } else { letters[..letters.size - 1] }
 }
 
-// Returns true if two numbers are of one kind, and a list could have them in this order.
+// Returns true if two numbers are of one kind, and a list could have them in this order. This only
+// has to notice a list that starts again, so any usual order will do, where `is_between` has to
+// settle on one.
 pub fn could_lead_to(earlier: Str, later: Str) -> Bool {
   if earlier == later or style(earlier) != style(later) { return false }
   (a, b) = (bare(earlier), bare(later))
+
+  // 4ZA and 4A are inserted at 4, so neither starts a list again, whichever comes first.
   if a[0].is_digit() { return figures(a) <= figures(b) }
 
-  // Numerals are in alphabetical order too, apart from (ix). (za) is put before (a), and (aa) may
-  // follow (z).
-  a.replace("ix", "viiii") < b.replace("ix", "viiii")
-    or a.size == 2 and a[0] == 'z' and (b[0] != 'z' or b.size == 1)
+  // Letters may go on after (z), as (aa) to (zz). But a longer numeral needn't be a later one.
+  letter_order(a) < letter_order(b)
+    or alphabetical_order(a) < alphabetical_order(b)
     or a.size < b.size and not is_roman(stem(b))
 }
 
@@ -123,10 +126,13 @@ fn main_order(number: Str) -> List<(List<(Size, Text)>, Text)> {
   number.split('.').map(part => (figures(part), letter_order(part[part.bytes.skip(0, digits)..])))
 }
 
-// Sorts (za) before (a), and (ix) after (viii).
+// Sorts a list with inserted items, in which (za) is before (a), and (aa) is before (b).
 fn letter_order(letters: Str) -> Text {
-  if letters.size > 1 and letters[0] == 'z' { " {letters}" } else { letters.replace("ix", "viiii") }
+  if letters.size > 1 and letters[0] == 'z' { " {letters}" } else { alphabetical_order(letters) }
 }
+
+// Numerals are in alphabetical order too, once (ix) is written as (viiii).
+fn alphabetical_order(letters: Str) -> Text { letters.replace("ix", "viiii") }
 
 // Says whether a number has brackets, is a figure and begins with a capital.
 fn style(number: Str) -> (Bool, Bool, Bool) {

@@ -128,7 +128,7 @@ test "a list's numbers lead to its later ones, and not to those of another kind"
     "4.1 4.2 4.9 4.10 5.1",
     "(1) (1A) (2) (10)",
     "(za) (zb) (a) (aa) (b) (h) (i) (j) (v) (x) (z)",
-    "(y) (z) (aa) (bb)",
+    "(y) (z) (aa) (bb) (yy) (zz)",
     "(i) (ia) (ii) (iia) (iii) (iv) (v) (viii) (viiia) (ix) (x) (xiv) (xviii) (xix) (xx)",
     "A B H I J V X Z",
     "I II IV V VIII IX X",
