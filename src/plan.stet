@@ -51,6 +51,8 @@ const min_words_per_change = 8
 
 pub fn Span.size(self) -> Size { @end - @start }
 
+pub fn Span.shifted(self, lines: Size) -> Span { Span { start: @start + lines, end: @end + lines } }
+
 pub fn Passage.is_pair(self) -> Bool { @before.size() == 1 and @after.size() == 1 }
 
 // Returns passages that cover both texts, in order.

@@ -293,6 +293,21 @@ fn Regulation.numbers_match_page(self, first: Paragraph, last: Paragraph) -> Boo
   })
 }
 
+// Returns the paragraphs that are between two others by their numbers, but are elsewhere on the
+// page.
+pub fn Regulation.outsiders(self, first: Paragraph, last: Paragraph) -> List<Paragraph> {
+  // That's one of the two ways for numbers not to match the page. The other is a paragraph that's
+  // between them on the page alone.
+  claim if first.start <= first.end <= last.start <= last.end and not result.is_empty() {
+    not @numbers_match_page(first, last)
+  }
+
+  @paragraphs.filter(other => {
+    (other.start < first.start or other.start >= last.end)
+      and other.is_numbered_between(first, last)
+  })
+}
+
 // Returns a short citation of the paragraph at this position in the outline.
 pub fn Regulation.cite(self, index: Size) -> Citation {
   paragraph = @paragraphs[index]

@@ -5,13 +5,16 @@ import ./instruction { Instruction }
 import ./label
 import ./outline { Paragraph }
 import ./plan { Passage, Span }
-import ./regulation { Regulation, Run, Splice }
+import ./regulation { Link, Regulation, Run, Splice }
 
 // An instruction that omits these lines of the original.
 pub data Omission { instruction: Instruction, lines: List<Size> }
 
 // The omissions `first..end` do just what the run does.
 pub data Gathering { first: Size, end: Size, run: Run, lines: RunLines }
+
+// The first and the last of a run, as positions in the outline.
+data Ends { first: Size, link: Link, last: Size }
 
 // Returns the runs among some omissions from a passage. Those have just been made, and have left
 // these lines of the original, which are at `start` in the text. `is_deleted` says whether the
@@ -41,13 +44,13 @@ pub fn among(
       lines: standing.map(line => copy original.lines[line]),
     })
 
-    // Any stretch that's longer than one with an outsider has that too, so it needn't be tried.
+    // Any stretch that's longer than a blocked range has its outsider too, so it needn't be tried.
     stretches = unbroken(omissions[first..end], standing)
     hopeful = stretches.partition_point(
-      ((_, span)) => not has_outsider(earlier, start + span.start, start + span.end)
+      ((_, span)) => not is_blocked_range(earlier, span.shifted(start), is_deleted)
     )
     for _, (count, span) in reverse stretches[..hopeful] {
-      run = cited(earlier, start + span.start, start + span.end, is_deleted) else continue
+      run = cited(earlier, span.shifted(start), is_deleted) else continue
       next = first + count
       lines = Frozen.of(copy standing[span.start..span.end])
       found.push(Gathering { first, end: next, run, lines })
@@ -88,42 +91,43 @@ fn unbroken(omissions: [Omission], standing: [Size]) -> List<(Size, Span)> {
   found
 }
 
-// Returns the run that means just the lines `start..end`, if there is one.
-fn cited(text: Regulation, start: Size, end: Size, is_deleted: fn(Text) -> Bool) -> Run? {
-  items = try one_list(text, start, end)
-  if items.size < 2 { return none }
-  (first, last) = (text.paragraphs[items[0]], text.paragraphs[items[items.size - 1]])
+// Returns the run that means just these lines, if there is one.
+fn cited(text: Regulation, span: Span, is_deleted: fn(Text) -> Bool) -> Run? {
+  ends = try Ends.of(text, span)
+  (first, last) = (text.paragraphs[ends.first], text.paragraphs[ends.last])
   run = Run {
     first: try first.number?.full,
-    link: if items.size == 2 { :pair } else { :range },
+    link: ends.link,
     last: own_number(text, last),
-    among: if first.is_schedule() { :schedules } else { :paragraphs(text.cite(items[0]).within) },
+    among: if first.is_schedule() { :schedules } else { :paragraphs(text.cite(ends.first).within) },
   }
 
   meant = text.find_run(run) catch _ { return none }
-  if meant != (start, end) { return none }
-
-  // "And" takes in nothing more, but it too mustn't reach across a number that's to stay.
-  is_across = run.link is :pair
-    and lines_between(text, first, last).any(line => not is_deleted(text.lines[line]))
-  if is_across { none } else { run }
+  if meant != (span.start, span.end) or ends.is_blocked(text, is_deleted) { none } else { run }
 }
 
-// Returns true if the lines are three or more of a list, and a line elsewhere is numbered among
-// them.
-fn has_outsider(text: Regulation, start: Size, end: Size) -> Bool {
-  items = one_list(text, start, end) else return false
-  items.size > 2
-    and not lines_between(text, text.paragraphs[items[0]], text.paragraphs[items[items.size - 1]])
-      .is_empty()
+// Returns true if the lines would be a range, but an outsider blocks it. `find_run` refuses that
+// too, but this is quicker to ask.
+fn is_blocked_range(text: Regulation, span: Span, is_deleted: fn(Text) -> Bool) -> Bool {
+  Ends.of(text, span) is some(ends) and ends.link is :range and ends.is_blocked(text, is_deleted)
 }
 
-// Returns the lines that are between two paragraphs by their numbers, but not on the page.
-fn lines_between(text: Regulation, first: Paragraph, last: Paragraph) -> List<Size> {
-  text.paragraphs.filter_map(other => {
-    is_elsewhere = other.start < first.start or other.start >= last.end
-    if is_elsewhere and other.is_numbered_between(first, last) { other.start } else { none }
-  })
+// Returns none unless the lines are two or more items of one list.
+fn Ends.of(text: Regulation, span: Span) -> Ends? {
+  items = try one_list(text, span.start, span.end)
+  if items.size < 2 { return none }
+  Ends {
+    first: items[0],
+    link: if items.size == 2 { :pair } else { :range },
+    last: items[items.size - 1],
+  }
+}
+
+// "To" would take in any outsider. "And" takes in nothing more, so `find_run` accepts it, but it
+// too mustn't reach across a number that's to stay.
+fn Ends.is_blocked(self, text: Regulation, is_deleted: fn(Text) -> Bool) -> Bool {
+  text.outsiders(text.paragraphs[@first], text.paragraphs[@last])
+    .any(other => @link is :range or not is_deleted(text.lines[other.start]))
 }
 
 // Returns the positions in the outline of a list's items, if the lines have only those, and
