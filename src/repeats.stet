@@ -2,6 +2,7 @@
 import ./edits { Edit }
 import ./instruction { Amendment, Instruction, Scope }
 import ./phrasing { Form }
+import ./places
 import ./quotation
 import ./regulation { Regulation }
 
@@ -13,9 +14,6 @@ pub data Combination { phrasings: List<Instruction>, done: List<Repeat> }
 
 // A scope for a form, as positions in the outline, and the edits that it would make there.
 data Proposal { form: Form, paragraphs: List<Size>, is_exception: Bool, done: List<Repeat> }
-
-// The kinds of place, in an order in which they seldom read as going on from one another.
-type Sort = schedule | numbered | unnumbered | item_of_definition
 
 // "local authority" may have changed everywhere though "authority" hasn't, so some context is
 // tried.
@@ -75,20 +73,12 @@ fn Combination.accepted(self, text: Regulation) -> Combination? {
 // Some places have no clear order in one list, such as a schedule's definition and a paragraph of
 // the body. So those of the commonest sort are listed by themselves, and the rest are left.
 fn combine_one_sort(text: Regulation, repeats: [Repeat]) -> Combination? {
-  groups = repeats.group_by(repeat => sort_of(text, text.scope_at(repeat.line))).values()
-  for group in groups.sorted_by(group => -group.size) {
+  for group in places.divided(text, repeats, repeat => repeat.line) {
     lists = proposals(text, group).filter(proposal => not proposal.is_exception)
     if best_accepted(text, lists) is some(combination) { return combination }
   }
 
   none
-}
-
-fn sort_of(text: Regulation, index: Size) -> Sort {
-  paragraph = text.paragraphs[index]
-  if paragraph.is_schedule() { return :schedule }
-  number = paragraph.number else return :unnumbered
-  if number.home is :definition(_, _) { :item_of_definition } else { :numbered }
 }
 
 // Returns the forms that most lines share, each with the edits that it can express.
@@ -204,19 +194,8 @@ fn Proposal.rough_length(self) -> Int {
 }
 
 fn Proposal.instruction(self, text: Regulation) -> Instruction {
-  // The body comes last, or "paragraph 1 and paragraph 2 of Schedule 2" could be read in two ways.
-  body_size = text.body_size()
-  usual = @scope(text, @paragraphs.sorted_by(index => text.paragraphs[index].start < body_size))
-  if usual.has_one_reading() { return wherever(usual, @form) }
-  by_sort = @paragraphs.sorted_by(
-    index => (text.paragraphs[index].start < body_size, Int(sort_of(text, index)))
-  )
-  wherever(@scope(text, by_sort), @form)
-}
-
-fn Proposal.scope(self, text: Regulation, order: [Size]) -> Scope {
-  citations = order.map(index => text.cite(index))
-  if @is_exception { :all_except(citations) } else { :paragraphs(citations) }
+  cited = places.cited(text, @paragraphs)
+  wherever(if @is_exception { :all_except(cited) } else { :paragraphs(cited) }, @form)
 }
 
 fn wherever(scope: Scope, form: Form) -> Instruction {
