@@ -73,7 +73,7 @@ spec fn keeps_parents(original: [Text], entries: [Entry]) -> Bool {
     text_after(original, entries[..n]) is some(before)
       and text_after(original, entries[..n + 1]) is some(after)
       and Parentage.before(entries[n].instruction, before) is some(parentage)
-      and parentage.allows(after)
+      and parentage.is_kept_or_end_omitted(after)
   }
 }
 
@@ -105,12 +105,14 @@ pub fn outcome(original: [Text], edited: [Text], entries: [Entry]) -> List<Text>
       text_after(original, entries[..n]) is some(earlier)
         and text_after(original, entries[..n + 1]) is some(later)
         and Parentage.before(entries[n].instruction, earlier) is some(noted)
-        and noted.allows(later)
+        and noted.is_kept_or_end_omitted(later)
     }
 
     parentage = try Parentage.before(entry.instruction, text)
     text = try entry.instruction.applied(text)
-    if not text.keeps_numbers_apart(before, after) or not parentage.allows(text) { return none }
+    if not text.keeps_numbers_apart(before, after) or not parentage.is_kept_or_end_omitted(text) {
+      return none
+    }
   }
 
   text.lines

@@ -56,7 +56,8 @@ pub fn compose(original: [Text], edited: [Text], choices: Choices) -> CheckedLis
       continue
     }
 
-    misleading = composer.misleading.union(tangles.adopted(before, after, composer.passages))
+    misleading =
+      composer.misleading.union(parentage.with_moved_decimals(before, after, composer.passages))
     if misleading.is_empty() or passages.size == 1 {
       return CheckedList.of(original, edited, composer.entries)
     }
@@ -130,18 +131,10 @@ fn Composer.waits_for_next(edit self, index: Size) -> Bool {
   (line, wanted) = (copy @text.lines[at], copy @edited.lines[passage.after.start])
   reworded = label.reworded(line, wanted)
   outline.introduces(line) and not outline.introduces(wanted)
-    or @would_move(instruction.one_line(at, reworded), Span { start: at, end: at + 2 })
-}
-
-// Returns true if the splice would give any other line in the span another depth or number.
-fn Composer.would_move(edit self, trial: Splice, span: Span) -> Bool {
-  inverse = @text.inverse(trial)
-  before = @text.standings(span.start, trial.start) + @text.standings(trial.end, span.end)
-  @text.splice(trial)
-  end = span.end - trial.end + inverse.end
-  after = @text.standings(span.start, trial.start) + @text.standings(inverse.end, end)
-  @text.splice(inverse)
-  after != before
+    or parentage.would_shift(edit @text, instruction.one_line(at, reworded), Span {
+      start: at,
+      end: at + 2,
+    })
 }
 
 // Finishes one waiting passage, if any can be, and returns its position in the list. A passage
@@ -268,37 +261,29 @@ fn Composer.try_apply(edit self, index: Size, given: Instruction, leeway: Leeway
   }
 
   (inverses, doubled) = (splices.map(splice => @text.inverse(splice)), copy @text.doubled)
-  parentage = Parentage.before(given, @text) else panic("the instruction applies")
+  parents = Parentage.before(given, @text) else panic("the instruction applies")
   for _, splice in reverse splices { @text.splice(splice) }
-  has_strays = not parentage.is_kept(@text)
+  has_strays = not parents.is_kept(@text)
   is_allowed = (leeway is :strays or not has_strays)
     and @text.keeps_numbers_apart(@original, @edited)
     and @text.doubled.all(home => doubled.has(home) or not @rise_in_schedule(index, home))
-    and not @is_in_wrong_paragraph(index, given)
+    and not @has_early_decimal(index, given)
   if is_allowed and has_strays { @misleading.add(index) }
   if is_allowed { return true }
   for inverse in inverses { @text.splice(inverse) }
   false
 }
 
-// Returns true if the instruction has given a passage a decimal such as 2.2, and the paragraph 2
-// that there is isn't yet its own.
-fn Composer.is_in_wrong_paragraph(self, index: Size, given: Instruction) -> Bool {
+fn Composer.has_early_decimal(self, index: Size, given: Instruction) -> Bool {
   size = match given {
     :renumber(_, _) => 1
     :insert(_, _, lines) | :replace(_, lines) => lines.size
     else => return false
   }
 
-  start = @position(index)
+  (start, after) = (@position(index), @passages[index].after)
   for at in 0..size {
-    number = @text.paragraphs[@text.started_by(start + at)[0]].number else continue
-    (outer, some(_)) = number.full.cut_last('.') else continue
-    if @text.decimal_parent(start + at) is none
-        and @edited.decimal_parent(@passages[index].after.start + at) is not none
-        and not @text.lines_numbered(outline.Number { ..number, full: outer }).is_empty() {
-      return true
-    }
+    if parentage.is_decimal_early(@text, start + at, @edited, after.start + at) { return true }
   }
 
   false
@@ -422,7 +407,9 @@ fn Composer.try_omit_one(edit self, index: Size, edit left: List<Size>) -> Omiss
       // The last one can only alter how an (i) above it is read, so the whole text can always go.
       if leeway is :strays and next < end { continue }
       is_followed = next < end and @text.depth_at(next) > 0
-      if is_followed and leeway is :nothing and @would_move(omission, Span { start, end }) {
+      if is_followed
+          and leeway is :nothing
+          and parentage.would_shift(edit @text, omission, Span { start, end }) {
         continue
       }
 

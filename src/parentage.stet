@@ -1,8 +1,14 @@
-// The outline is read afresh after each instruction, so it can put a line that wasn't touched under
-// another parent. A reader who goes by the numbers would leave that line where it was.
+// A line keeps its parent. The outline is read afresh after each instruction, so it can put a line
+// that wasn't touched under another. A reader who goes by the numbers would leave it where it was.
+//
+// - A `Parentage` judges bracketed numbers, one instruction at a time. The final check uses it too.
+// - A decimal such as 4.1 isn't read as part of its paragraph while just one of them is renumbered.
+//   So it's judged when it gets its number, and by where it ends up.
+// - `would_shift` asks more than the rule does, and only decides what's best to do first.
 import ./instruction { Instruction }
-import ./outline { Paragraph }
-import ./regulation { Regulation }
+import ./outline { Number, Paragraph }
+import ./plan { Passage, Span }
+import ./regulation { Regulation, Splice }
 
 // Where the paragraphs of a text stand just before an instruction, as positions in its outline.
 pub type Parentage {
@@ -58,9 +64,10 @@ pub fn Parentage.is_kept(self, text: Regulation) -> Bool {
   })
 }
 
-// Omitting the end of a text can turn a letter (i) above it into a numeral, or the reverse. That's
-// let pass, since items that are in no paragraph may have no other order in which to go.
-pub fn Parentage.allows(self, text: Regulation) -> Bool {
+// Omitting the end of a text can turn a letter (i) above it into a numeral, or the reverse. The
+// final check lets that pass, since items that are in no paragraph may have no other order in which
+// to go.
+pub fn Parentage.is_kept_or_end_omitted(self, text: Regulation) -> Bool {
   @set_out?.first == text.paragraphs.size or @is_kept(text)
 }
 
@@ -95,8 +102,69 @@ fn has_number(paragraphs: [Paragraph]) -> Bool {
     and next.start < first.end
 }
 
-// A number such as 4.1 is written in full, so it can't be changed from afar. Nor is it read as part
-// of its paragraph while just one of them is renumbered, so tangles.adopted judges it instead.
+// A number such as 4.1 is written in full, so it can't be changed from afar.
 fn parent_of(paragraph: Paragraph) -> Size? {
   if paragraph.has_main_number() { none } else { paragraph.parent }
+}
+
+// Returns true if a line has just been given a decimal such as 2.2, and the paragraph 2 that there
+// is isn't yet its own. It's to be `edited_line` in the end.
+pub fn is_decimal_early(
+  text: Regulation,
+  line: Size,
+  edited: Regulation,
+  edited_line: Size,
+) -> Bool {
+  number = text.paragraphs[text.started_by(line)[0]].number else return false
+  (outer, some(_)) = number.full.cut_last('.') else return false
+  decimal_parent(text, line) is none
+    and decimal_parent(edited, edited_line) is not none
+    and not text.lines_numbered(Number { ..number, full: outer }).is_empty()
+}
+
+// Finds each decimal that ends up under another parent, and returns the passage with the later of
+// those parents. A line that's set out may gain or lose one.
+pub fn with_moved_decimals(
+  original: Regulation,
+  edited: Regulation,
+  passages: [Passage],
+) -> Set<Size> {
+  var found = Set<Size>()
+  for passage in passages {
+    if passage.before.size() == 0 or passage.after.size() == 0 { continue }
+    was = decimal_parent(original, passage.before.start)
+      .map(line => passages.partition_point(other => other.before.end <= line))
+    now = decimal_parent(edited, passage.after.start)
+      .map(line => passages.partition_point(other => other.after.end <= line))
+    if was == now or passage.method is :whole and (was is none or now is none) { continue }
+    found.add(max(was else 0, now else 0))
+  }
+
+  found
+}
+
+// If a line's number is like 4.1, returns the first line of the paragraph 4 that it's in.
+fn decimal_parent(text: Regulation, line: Size) -> Size? {
+  paragraph = text.paragraphs[text.started_by(line)[0]]
+  parent = text.paragraphs[try paragraph.parent]
+  if paragraph.has_main_number() and not parent.is_schedule() { parent.start } else { none }
+}
+
+// Returns true if the splice would give any other line in the span another depth or number, even an
+// unnumbered line or one whose paragraph is renumbered. It leaves the text as it was.
+pub fn would_shift(edit text: Regulation, splice: Splice, span: Span) -> Bool {
+  inverse = text.inverse(splice)
+  before = standings(text, span.start, splice.start) + standings(text, splice.end, span.end)
+  text.splice(splice)
+  end = span.end - splice.end + inverse.end
+  after = standings(text, span.start, splice.start) + standings(text, inverse.end, end)
+  text.splice(inverse)
+  after != before
+}
+
+// Returns the depth and the number of each paragraph that starts in the lines `start..end`.
+fn standings(text: Regulation, start: Size, end: Size) -> List<(Size, Text?)> {
+  text.paragraphs.filter_map(paragraph => {
+    if start <= paragraph.start < end { (paragraph.depth, paragraph.number?.full) } else { none }
+  })
 }

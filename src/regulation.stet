@@ -379,20 +379,6 @@ pub fn Regulation.started_by(self, line: Size) -> List<Size> {
 // Returns how many paragraphs a line is inside, apart from those that it starts.
 pub fn Regulation.depth_at(self, line: Size) -> Size { @paragraphs[@started_by(line)[0]].depth }
 
-// If a line's number is like 4.1, returns the first line of the paragraph 4 that it's in.
-pub fn Regulation.decimal_parent(self, line: Size) -> Size? {
-  paragraph = @paragraphs[@started_by(line)[0]]
-  parent = @paragraphs[try paragraph.parent]
-  if paragraph.has_main_number() and not parent.is_schedule() { parent.start } else { none }
-}
-
-// Returns the depth and the number of each paragraph that starts in the lines `start..end`.
-pub fn Regulation.standings(self, start: Size, end: Size) -> List<(Size, Text?)> {
-  @paragraphs.filter_map(paragraph => {
-    if start <= paragraph.start < end { (paragraph.depth, paragraph.number?.full) } else { none }
-  })
-}
-
 // Returns the position in the outline of the smallest paragraph that has this line in it.
 pub fn Regulation.smallest_at(self, line: Size) -> Size {
   @started_by(line).last() else panic("every line starts a paragraph")

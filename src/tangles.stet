@@ -99,20 +99,3 @@ fn from_depth(span: Span, depths: [Size], depth: Int) -> Span {
   offset = depths[span.start..span.end].find_where(own => own <= depth) else span.size()
   Span { ..span, start: span.start + offset }
 }
-
-// Finds each line with a number such as 4.1 that changes its parent, and returns the passage with
-// the later of those parents. A line that's set out may gain or lose one.
-pub fn adopted(original: Regulation, edited: Regulation, passages: [Passage]) -> Set<Size> {
-  var found = Set<Size>()
-  for passage in passages {
-    if passage.before.size() == 0 or passage.after.size() == 0 { continue }
-    was = original.decimal_parent(passage.before.start)
-      .map(line => passages.partition_point(other => other.before.end <= line))
-    now = edited.decimal_parent(passage.after.start)
-      .map(line => passages.partition_point(other => other.after.end <= line))
-    if was == now or passage.method is :whole and (was is none or now is none) { continue }
-    found.add(max(was else 0, now else 0))
-  }
-
-  found
-}
