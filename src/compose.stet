@@ -9,6 +9,7 @@ import ./outline { Home, Paragraph }
 import ./parentage { Parentage }
 import ./phrasing
 import ./plan { Passage, Span }
+import ./progress { Progress }
 import ./regulation { Regulation, Splice }
 import ./repeats { Repeat }
 import ./runs { Omission }
@@ -16,12 +17,7 @@ import ./tangles
 import ./wording { Voice }
 
 type Composer {
-  text: Regulation,  // as the instructions so far leave it
-  original: read Regulation,
-  edited: read Regulation,
-  passages: List<Passage>,
-  sizes: List<Size>,           // how many lines each passage has in `text`
-  omitted: Set<Size> = Set(),  // lines of the original
+  progress: Progress,
   choices: read Choices,
   entries: List<Entry> = [],
   topics: Set<Topic> = Set(),
@@ -39,16 +35,7 @@ pub fn compose(original: [Text], edited: [Text], choices: Choices) -> CheckedLis
   (before, after) = (Regulation.new(original), Regulation.new(edited))
   var passages = plan.passages(before, after, choices)
   loop {
-    sizes = passages.map(passage => passage.before.size())
-    var composer = Composer {
-      text: before,
-      original: before,
-      edited: after,
-      passages,
-      sizes,
-      choices,
-    }
-
+    var composer = Composer { progress: Progress.new(before, after, passages), choices }
     composer.combine_repeats()
     stuck = composer.amend_all()
     if not stuck.is_empty() {
@@ -56,8 +43,9 @@ pub fn compose(original: [Text], edited: [Text], choices: Choices) -> CheckedLis
       continue
     }
 
-    misleading =
-      composer.misleading.union(parentage.with_moved_decimals(before, after, composer.passages))
+    misleading = composer.misleading.union(
+      parentage.with_moved_decimals(before, after, composer.progress.passages)
+    )
     if misleading.is_empty() or passages.size == 1 {
       return CheckedList.of(original, edited, composer.entries)
     }
@@ -70,7 +58,7 @@ pub fn compose(original: [Text], edited: [Text], choices: Choices) -> CheckedLis
 // that other instructions bring in, and every line is still where the original has it.
 fn Composer.combine_repeats(edit self) {
   var passages_with = Map<Gist, List<Size>>()
-  for index, passage in @passages {
+  for index, passage in @progress.passages {
     :piecemeal(pending) = passage.method else continue
     for gist, _ in pending.group_by(one => one.gist()) {
       passages_with.get_or_insert(gist, []).push(index)
@@ -79,19 +67,22 @@ fn Composer.combine_repeats(edit self) {
 
   for gist, indexes in passages_with {
     if indexes.size < 2 or @choices.is_separate(gist) { continue }
-    passage_at = Map.of(indexes, index => (@passages[index].before.start, index))
-    while repeats.combine(@text, @pending_repeats(gist, indexes)) is some(combination) {
+    passage_at = Map.of(indexes, index => (@progress.passages[index].before.start, index))
+    while repeats.combine(@progress.text, @pending_repeats(gist, indexes)) is some(combination) {
       first = passage_at[combination.done[0].line]
       if not @try_write(first, combination.phrasings, [offer_separate(gist)]) { break }
-      for repeat in combination.done { @mark_done(passage_at[repeat.line], repeat.edits) }
+      for repeat in combination.done { @progress.mark_done(passage_at[repeat.line], repeat.edits) }
     }
   }
 }
 
 fn Composer.pending_repeats(self, gist: Gist, indexes: [Size]) -> List<Repeat> {
   indexes.filter_map(index => {
-    :piecemeal(pending) = @passages[index].method else return none
-    Repeat { line: @passages[index].before.start, edits: pending.filter(one => one.gist() == gist) }
+    :piecemeal(pending) = @progress.passages[index].method else return none
+    Repeat {
+      line: @progress.passages[index].before.start,
+      edits: pending.filter(one => one.gist() == gist),
+    }
   })
 }
 
@@ -100,8 +91,8 @@ fn Composer.pending_repeats(self, gist: Gist, indexes: [Size]) -> List<Repeat> {
 // whose turn never came.
 fn Composer.amend_all(edit self) -> List<Size> {
   var waiting = List<Size>()
-  for index in 0..@passages.size {
-    if @passages[index].method is :keep { continue }
+  for index in 0..@progress.passages.size {
+    if @progress.passages[index].method is :keep { continue }
     waiting.push(index)
     if @waits_for_next(index) { continue }
     @amend_words(index)
@@ -125,16 +116,13 @@ fn Composer.amend_all(edit self) -> List<Size> {
 // A line's words can decide how those below are read, as a dash makes an (i) a numeral. So the next
 // passage goes first if the new words drop such a dash, or would move the next line.
 fn Composer.waits_for_next(edit self, index: Size) -> Bool {
-  (passage, at) = (@passages[index], @position(index))
-  next = @passages.get(index + 1) else return false
+  (passage, at) = (@progress.passages[index], @progress.span(index).start)
+  next = @progress.passages.get(index + 1) else return false
   if not passage.is_pair() or next.method is :keep { return false }
-  (line, wanted) = (copy @text.lines[at], copy @edited.lines[passage.after.start])
+  (line, wanted) = (copy @progress.text.lines[at], copy @progress.edited.lines[passage.after.start])
   reworded = label.reworded(line, wanted)
   outline.introduces(line) and not outline.introduces(wanted)
-    or parentage.would_shift(edit @text, instruction.one_line(at, reworded), Span {
-      start: at,
-      end: at + 2,
-    })
+    or @progress.would_shift(instruction.one_line(at, reworded), Span { start: at, end: at + 2 })
 }
 
 // Finishes one waiting passage, if any can be, and returns its position in the list. A passage
@@ -154,73 +142,70 @@ fn Composer.finish_nearest(edit self, waiting: [Size], near: Size) -> Size? {
 // Returns true if a number that the passage begins with in the edited text is already used
 // elsewhere, as often as the edited text uses it.
 fn Composer.is_first_number_taken(self, index: Size) -> Bool {
-  (start, after) = (@position(index), @passages[index].after)
-  if after.size() == 0 or @sizes[index] == 1 and @has_same_label(start, after.start) {
+  (start, after) = (@progress.span(index).start, @progress.passages[index].after)
+  if after.size() == 0
+      or @progress.span(index).size() == 1 and @has_same_label(start, after.start) {
     return false
   }
 
-  @edited.started_by(after.start).any(started => {
-    number = @edited.paragraphs[started].number else return false
-    elsewhere =
-      @text.lines_numbered(number).count(line => not (start <= line < start + @sizes[index]))
-    elsewhere >= @edited.lines_numbered(number).size
+  @progress.edited.started_by(after.start).any(started => {
+    number = @progress.edited.paragraphs[started].number else return false
+    elsewhere = @progress.text.lines_numbered(number)
+      .count(line => not (start <= line < start + @progress.span(index).size()))
+    elsewhere >= @progress.edited.lines_numbered(number).size
   })
 }
 
 fn Composer.has_same_label(self, line: Size, edited_line: Size) -> Bool {
-  label.text(@text.lines[line]) == label.text(@edited.lines[edited_line])
+  label.text(@progress.text.lines[line]) == label.text(@progress.edited.lines[edited_line])
 }
 
 // Does what's left of a passage. Returns false if it has to wait.
 fn Composer.try_finish(edit self, index: Size) -> Bool {
   @amend_words(index)
-  if @passages[index].method is :whole { return @try_replace(index) }
-  line = @position(index)
-  wanted = @edited.lines[@passages[index].after.start]
-  if @text.lines[line] == wanted { return true }
+  if @progress.passages[index].method is :whole { return @try_replace(index) }
+  line = @progress.span(index).start
+  wanted = @progress.edited.lines[@progress.passages[index].after.start]
+  if @progress.text.lines[line] == wanted { return true }
 
-  (position, number) =
-    label.renumbering(@text.lines[line], wanted) else panic("only its number is left to change")
-  @try_renumber(index, @text.started_by(line)[position], number)
+  (position, number) = label.renumbering(@progress.text.lines[line], wanted)
+    else panic("only its number is left to change")
+  @try_renumber(index, @progress.text.started_by(line)[position], number)
 }
 
 fn Composer.try_renumber(edit self, index: Size, paragraph: Size, number: Text) -> Bool {
-  @try_write(index, [:renumber(@text.cite(paragraph), number)], @passages[index].offers)
+  @try_write(
+    index,
+    [:renumber(@progress.text.cite(paragraph), number)],
+    @progress.passages[index].offers,
+  )
 }
 
 // Writes a line's edits from left to right, each together with its repeats if that can be said.
 fn Composer.amend_words(edit self, index: Size) {
-  while @passages[index].method is :piecemeal(pending) and not pending.is_empty() {
+  while @progress.passages[index].method is :piecemeal(pending) and not pending.is_empty() {
     first = copy pending[0]
     alike = pending.filter(other => other.gist() == first.gist())
     if alike.size > 1 and not @choices.is_separate(first.gist()) and @try_edits(index, alike) {
       continue
     }
 
-    if not @try_edits(index, [first]) { @passages[index].method = :whole }
+    if not @try_edits(index, [first]) { @progress.give_up_piecemeal(index) }
   }
 }
 
 // Writes one instruction for these edits, and returns false if none can be written.
 fn Composer.try_edits(edit self, index: Size, made: [Edit]) -> Bool {
-  phrasings = phrasing.phrasings(@text, @position(index), made)
+  phrasings = phrasing.phrasings(@progress.text, @progress.span(index).start, made)
   if phrasings.is_empty() { return false }
   gist = made[0].gist()
-  var offers = copy @passages[index].offers
+  var offers = copy @progress.passages[index].offers
   if made.size > 1 { offers.insert(0, offer_separate(gist)) }
   if @choices.is_separate(gist) { offers.insert(0, offer_combined(gist)) }
   if not @try_write(index, phrasings, offers) { return false }
-  @mark_done(index, made)
+  @progress.mark_done(index, made)
   true
 }
-
-fn Composer.mark_done(edit self, index: Size, made: [Edit]) {
-  :piecemeal(pending) = @passages[index].method else panic("edits come from a piecemeal passage")
-  @passages[index].method = :piecemeal(edits.remaining(pending, made))
-}
-
-// Returns where a passage now starts.
-fn Composer.position(self, index: Size) -> Size { @sizes[..index].sum() }
 
 // Writes one of these instructions, which all have the same effect: the one that the drafter chose,
 // or else the first. `methods` are the offers that would change other instructions too.
@@ -239,7 +224,7 @@ fn Composer.try_write(
 }
 
 fn Composer.new_entry(edit self, index: Size, phrasings: [Instruction], methods: [Offer]) -> Entry {
-  topics = phrasings.map(given => @new_topic(@passages[index].before.start, given))
+  topics = phrasings.map(given => @new_topic(@progress.passages[index].before.start, given))
   (position, voice) = @choices.among(topics) else (0, Voice.traditional)
   plain = Offer {
     label: wording.of(phrasings[position], :plain),
@@ -249,28 +234,36 @@ fn Composer.new_entry(edit self, index: Size, phrasings: [Instruction], methods:
   offers = topics.map(topic => Offer { label: topic.words, choice: :wording(topic, :traditional) })
     + [plain]
     + methods
-  Entry { instruction: phrasings[position], voice, line: @passages[index].after.start, offers }
+  Entry {
+    instruction: phrasings[position],
+    voice,
+    line: @progress.passages[index].after.start,
+    offers,
+  }
 }
 
 // A paragraph's full number depends on the lines above it, so an instruction can double one in a
 // line that it doesn't touch, or give that line another parent. The sure way to know is to try it.
 fn Composer.try_apply(edit self, index: Size, given: Instruction, leeway: Leeway) -> Bool {
-  splices = given.effect(@text) catch _ { panic("only instructions that apply are written") }
+  splices = given.effect(@progress.text) catch _ {
+    panic("only instructions that apply are written")
+  }
+
   if given is :amend_words(_) and splices.any(splice => @begins_new_schedule(splice)) {
     return false
   }
 
-  (inverses, doubled) = (splices.map(splice => @text.inverse(splice)), copy @text.doubled)
-  parents = Parentage.before(given, @text) else panic("the instruction applies")
-  for _, splice in reverse splices { @text.splice(splice) }
-  has_strays = not parents.is_kept(@text)
+  doubled = copy @progress.text.doubled
+  parents = Parentage.before(given, @progress.text) else panic("the instruction applies")
+  undo = @progress.apply(index, splices)
+  has_strays = not parents.is_kept(@progress.text)
   is_allowed = (leeway is :strays or not has_strays)
-    and @text.keeps_numbers_apart(@original, @edited)
-    and @text.doubled.all(home => doubled.has(home) or not @rise_in_schedule(index, home))
+    and @progress.text.keeps_numbers_apart(@progress.original, @progress.edited)
+    and @progress.text.doubled.all(home => doubled.has(home) or not @rise_in_schedule(index, home))
     and not @has_early_decimal(index, given)
   if is_allowed and has_strays { @misleading.add(index) }
   if is_allowed { return true }
-  for inverse in inverses { @text.splice(inverse) }
+  @progress.take_back(undo)
   false
 }
 
@@ -281,9 +274,11 @@ fn Composer.has_early_decimal(self, index: Size, given: Instruction) -> Bool {
     else => return false
   }
 
-  (start, after) = (@position(index), @passages[index].after)
+  (start, after) = (@progress.span(index).start, @progress.passages[index].after)
   for at in 0..size {
-    if parentage.is_decimal_early(@text, start + at, @edited, after.start + at) { return true }
+    if parentage.is_decimal_early(@progress.text, start + at, @progress.edited, after.start + at) {
+      return true
+    }
   }
 
   false
@@ -291,14 +286,15 @@ fn Composer.has_early_decimal(self, index: Size, given: Instruction) -> Bool {
 
 // "The Schedule" mustn't be just "Schedule" on its way to "Schedule of fees".
 fn Composer.begins_new_schedule(self, change: Splice) -> Bool {
-  label.of(change.lines[0]).is_schedule and not label.of(@text.lines[change.start]).is_schedule
+  label.of(change.lines[0]).is_schedule
+    and not label.of(@progress.text.lines[change.start]).is_schedule
 }
 
 // The final check knows a schedule only by its number. But one that's renumbered has no share in
 // the excuse of another that had its number, or will have.
 fn Composer.rise_in_schedule(self, index: Size, home: Home) -> Bool {
-  (was, now) = @passages[index].titles else return false
-  regulation.numbers_rise(@original, home.under(was), @edited, home.under(now))
+  (was, now) = @progress.passages[index].titles else return false
+  regulation.numbers_rise(@progress.original, home.under(was), @progress.edited, home.under(now))
 }
 
 fn Composer.new_topic(edit self, line: Size, given: Instruction) -> Topic {
@@ -318,46 +314,39 @@ fn offer_combined(gist: Gist) -> Offer {
 // Omits a passage's lines a paragraph at a time, and substitutes any new lines for the last one
 // left. Returns false if some of that has to wait.
 fn Composer.try_replace(edit self, index: Size) -> Bool {
-  (start, before, after) = (@position(index), @passages[index].before, @passages[index].after)
-  lines = copy @edited.lines[after.start..after.end]
+  (start, after) = (@progress.span(index).start, @progress.passages[index].after)
+  lines = copy @progress.edited.lines[after.start..after.end]
   var omissions = List<Omission>(), is_held = false
-  var left = List
-    .filled_by(before.size(), at => Size(before.start + at))
-    .filter(line => not @omitted.has(line))
   while not is_held
-      and @sizes[index] > 0
+      and @progress.span(index).size() > 0
       and (lines.is_empty()
-        or instruction.largest_extent(@text, start, @sizes[index]).1 < @sizes[index]) {
-    if @try_omit_one(index, edit left) is some(made) {
-      omissions.push(made)
-    } else {
-      is_held = true
-    }
+        or instruction.largest_extent(@progress.text, start, @progress.span(index).size()).1
+          < @progress.span(index).size()) {
+    if @try_omit_one(index) is some(made) { omissions.push(made) } else { is_held = true }
   }
 
-  @gather_runs(index, omissions, left)
+  @gather_runs(index, omissions)
   if is_held or lines.is_empty() { return not is_held }
 
-  is_written = if @sizes[index] == 0 {
-    @try_write(index, @insertions(start, lines, after.start), @passages[index].offers)
+  if @progress.span(index).size() == 0 {
+    @try_write(index, @insertions(start, lines, after.start), @progress.passages[index].offers)
   } else {
-    @try_substitute(index, left, lines)
+    @try_substitute(index, lines)
   }
-
-  if is_written { @sizes[index] = after.size() }
-  is_written
 }
 
-// Substitutes lines for all that's left of a passage, which is these lines of the original.
-fn Composer.try_substitute(edit self, index: Size, left: [Size], lines: [Text]) -> Bool {
-  (start, size, after) = (@position(index), @sizes[index], @passages[index].after)
-  started = @text.started_by(start)
+// Substitutes lines for all that's left of a passage.
+fn Composer.try_substitute(edit self, index: Size, lines: [Text]) -> Bool {
+  (start, size, after) =
+    (@progress.span(index).start, @progress.span(index).size(), @progress.passages[index].after)
+  started = @progress.text.started_by(start)
 
   // Substituting "5.—(1)" for paragraph 4(1) wouldn't say that 4(2) becomes 5(2).
-  if label.renumbering(@text.lines[start], lines[0]) is some((position, number))
+  if label.renumbering(@progress.text.lines[start], lines[0]) is some((position, number))
       and position + 1 < started.size
-      and @edited.paragraphs[@edited.started_by(after.start)[position]].end > after.end
-      and @text.paragraphs[started[position + 1]..].any(later => {
+      and @progress.edited.paragraphs[@progress.edited.started_by(after.start)[position]].end
+        > after.end
+      and @progress.text.paragraphs[started[position + 1]..].any(later => {
         later.parent == started[position]
           and later.start >= start + size
           and later.number is not none
@@ -366,10 +355,14 @@ fn Composer.try_substitute(edit self, index: Size, left: [Size], lines: [Text]) 
     return false
   }
 
-  (extent, _) = instruction.largest_extent(@text, start, size)
+  (extent, _) = instruction.largest_extent(@progress.text, start, size)
+  left = @progress.left(index)
   is_taken_apart = @as_it_was(start, size, left[0]) is some(was)
     and left.count(line => line < was.end) < was.end - was.start
-  if not @try_write(index, [:replace(extent, lines)], @passages[index].offers) { return false }
+  if not @try_write(index, [:replace(extent, lines)], @progress.passages[index].offers) {
+    return false
+  }
+
   if is_taken_apart { @misleading.add(index) }
   true
 }
@@ -377,15 +370,15 @@ fn Composer.try_substitute(edit self, index: Size, left: [Size], lines: [Text]) 
 // If the `size` lines from `start` are now a whole paragraph, returns that paragraph as it was in
 // the original, where it began at `original_line`.
 fn Composer.as_it_was(self, start: Size, size: Size, original_line: Size) -> Paragraph? {
-  position =
-    try @text.started_by(start).find_where(one => @text.paragraphs[one].end == start + size)
-  @original.paragraphs[try @original.started_by(original_line).get(position)]
+  position = try @progress.text.started_by(start)
+    .find_where(one => @progress.text.paragraphs[one].end == start + size)
+  @progress.original.paragraphs[try @progress.original.started_by(original_line).get(position)]
 }
 
 // Returns true if a later passage puts new lines in place of some of this paragraph of the
 // original.
 fn Composer.has_substituted_part(self, index: Size, was: Paragraph) -> Bool {
-  later = @passages[index + 1..]
+  later = @progress.passages[index + 1..]
   later[..later.partition_point(passage => passage.before.start < was.end)].any(
     passage => passage.before.size() > 0 and passage.after.size() > 0
   )
@@ -393,36 +386,34 @@ fn Composer.has_substituted_part(self, index: Size, was: Paragraph) -> Bool {
 
 // Omits the first of a passage's paragraphs that can go, and if possible one that leaves the rest
 // to be cited as they were. So opening words outlast their sub-paragraphs, which would otherwise
-// join the paragraph above. `left` is the passage's lines of the original that are still there.
-fn Composer.try_omit_one(edit self, index: Size, edit left: List<Size>) -> Omission? {
-  start = @position(index)
-  end = start + @sizes[index]
+// join the paragraph above.
+fn Composer.try_omit_one(edit self, index: Size) -> Omission? {
+  start = @progress.span(index).start
+  end = start + @progress.span(index).size()
   for leeway in Leeway.all {
     var next = start
     while next < end {
-      (extent, size) = instruction.largest_extent(@text, next, end - next)
+      (extent, size) = instruction.largest_extent(@progress.text, next, end - next)
       omission = Splice { start: next, end: next + size, lines: [] }
       next = omission.end
 
       // The last one can only alter how an (i) above it is read, so the whole text can always go.
       if leeway is :strays and next < end { continue }
-      is_followed = next < end and @text.depth_at(next) > 0
+      is_followed = next < end and @progress.text.depth_at(next) > 0
       if is_followed
           and leeway is :nothing
-          and parentage.would_shift(edit @text, omission, Span { start, end }) {
+          and @progress.would_shift(omission, Span { start, end }) {
         continue
       }
 
+      lines = copy @progress.left(index)[omission.start - start..omission.end - start]
+
       // A reader would take what's been substituted for one of its parts to go with it.
-      has_new_part = @as_it_was(omission.start, size, left[omission.start - start]) is some(was)
+      has_new_part = @as_it_was(omission.start, size, lines[0]) is some(was)
         and @has_substituted_part(index, was)
       given: Instruction = :replace(extent, [])
-      if @try_write(index, [given], @passages[index].offers, leeway) {
+      if @try_write(index, [given], @progress.passages[index].offers, leeway) {
         if has_new_part { @misleading.add(index) }
-        lines = copy left[omission.start - start..omission.end - start]
-        left.remove_range(omission.start - start, omission.end - start)
-        @omitted.extend(lines)
-        @sizes[index] -= size
         return Omission { instruction: given, lines }
       }
     }
@@ -433,19 +424,10 @@ fn Composer.try_omit_one(edit self, index: Size, edit left: List<Size>) -> Omiss
 
 // The latest entries are for these omissions. Puts a run in place of each group that makes one,
 // unless the drafter has chosen otherwise. Later instructions meet the same text either way.
-fn Composer.gather_runs(edit self, index: Size, omissions: [Omission], left: [Size]) {
+fn Composer.gather_runs(edit self, index: Size, omissions: [Omission]) {
   if omissions.size < 2 { return }
-  (passage, written) = (@passages[index], @entries.size - omissions.size)
-  found = runs.among(
-    omissions,
-    passage,
-    @original,
-    @text,
-    @position(index),
-    left,
-    line => @is_deleted(line),
-  )
-  for _, gathering in reverse found {
+  (passage, written) = (@progress.passages[index], @entries.size - omissions.size)
+  for _, gathering in reverse runs.among(omissions, @progress, index) {
     (first, end, lines) = (written + gathering.first, written + gathering.end, gathering.lines)
     methods = [offer_separate_omissions(lines)] + copy passage.offers
     entry = @new_entry(index, [:omit_run(gathering.run)], methods)
@@ -457,13 +439,6 @@ fn Composer.gather_runs(edit self, index: Size, omissions: [Omission], left: [Si
       @entries.replace_range(first, end, [entry])
     }
   }
-}
-
-// A line that has only moved is in the edited text too.
-fn Composer.is_deleted(self, line: Text) -> Bool {
-  not @edited.lines.has(line) and @passages.any(passage => {
-    passage.deleted.any(span => @original.lines[span.start..span.end].has(line))
-  })
 }
 
 fn offer_separate_omissions(lines: RunLines) -> Offer {
@@ -479,26 +454,26 @@ fn offer_run(lines: RunLines, run: Entry) -> Offer {
 
 // Returns the ways to insert lines at a position. The best follows one of their own kind and depth.
 fn Composer.insertions(self, at: Size, lines: [Text], edited_line: Size) -> List<Instruction> {
-  if @text.lines.is_empty() { return [:fill(lines)] }
-  first = @edited.paragraphs[@edited.started_by(edited_line)[0]]
+  if @progress.text.lines.is_empty() { return [:fill(lines)] }
+  first = @progress.edited.paragraphs[@progress.edited.started_by(edited_line)[0]]
 
   // Lines that go at the end of a schedule have to name that one, and not the next.
-  joins_schedule = at > @text.body_size() and not first.is_schedule()
+  joins_schedule = at > @progress.text.body_size() and not first.is_schedule()
   var anchors = List<(Side, Size)>()
-  for index, paragraph in @text.paragraphs {
+  for index, paragraph in @progress.text.paragraphs {
     if paragraph.end == at { anchors.push((:after, index)) }
     if paragraph.start != at or joins_schedule and paragraph.is_schedule() { continue }
 
     // An item for the end of paragraph 3 would seem to be 4's, if it went before the (1) of
     // "4.—(1)".
-    depth = @text.depth_at(at)
+    depth = @progress.text.depth_at(at)
     if first.number is none or min(first.depth, paragraph.depth) <= depth {
       anchors.push((:before, index))
     }
   }
 
   anchors.sort_by(((side, index)) => {
-    anchor = @text.paragraphs[index]
+    anchor = @progress.text.paragraphs[index]
     (
       anchor.depth != first.depth,
       anchor.is_schedule() != first.is_schedule(),
@@ -508,5 +483,5 @@ fn Composer.insertions(self, at: Size, lines: [Text], edited_line: Size) -> List
     )
   })
 
-  anchors.map(((side, index)) => Instruction.insert(side, @text.cite(index), lines))
+  anchors.map(((side, index)) => Instruction.insert(side, @progress.text.cite(index), lines))
 }

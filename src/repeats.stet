@@ -28,7 +28,7 @@ const max_forms = 8
 const max_phrasings = 4
 
 // Returns the combination that takes in most of the edits, if any spans two lines. The repeats must
-// be in order. Each search is narrower than the last, and is only made if that one is refused.
+// be in order. There are three searches, and each is only made if the one before is refused.
 pub fn combine(text: Regulation, repeats: [Repeat]) -> Combination? {
   found = candidates(text, repeats)
   usual = try shortlist(text, ranked_proposals(text, found))

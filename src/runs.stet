@@ -5,6 +5,7 @@ import ./instruction { Instruction }
 import ./label
 import ./outline { Paragraph }
 import ./plan { Passage, Span }
+import ./progress { Progress }
 import ./regulation { Link, Regulation, Run, Splice }
 
 // An instruction that omits these lines of the original.
@@ -16,18 +17,10 @@ pub data Gathering { first: Size, end: Size, run: Run, lines: RunLines }
 // The first and the last of a run, as positions in the outline.
 data Ends { first: Size, link: Link, last: Size }
 
-// Returns the runs among some omissions from a passage. Those have just been made, and have left
-// these lines of the original, which are at `start` in the text. `is_deleted` says whether the
-// drafter deleted a line.
-pub fn among(
-  omissions: [Omission],
-  passage: Passage,
-  original: Regulation,
-  text: Regulation,
-  start: Size,
-  left: [Size],
-  is_deleted: fn(Text) -> Bool,
-) -> List<Gathering> {
+// Returns the runs among the omissions that have just been made from a passage.
+pub fn among(omissions: [Omission], progress: Progress, index: Size) -> List<Gathering> {
+  (passage, left, start) =
+    (progress.passages[index], progress.left(index), progress.span(index).start)
   var found = List<Gathering>(), next: Size = 0
   may_join = omissions.map(omission => omission.may_join(passage))
   while next < omissions.size {
@@ -37,20 +30,20 @@ pub fn among(
 
     // A run is worded for the text as it stood before the first of its omissions.
     standing = (left + omissions[first..].flat_map(omission => copy omission.lines)).sorted()
-    var earlier = copy text
+    var earlier = copy progress.text
     earlier.splice(Splice {
       start,
       end: start + left.size,
-      lines: standing.map(line => copy original.lines[line]),
+      lines: standing.map(line => copy progress.original.lines[line]),
     })
 
     // Any stretch that's longer than a blocked range has its outsider too, so it needn't be tried.
     stretches = unbroken(omissions[first..end], standing)
     hopeful = stretches.partition_point(
-      ((_, span)) => not is_blocked_range(earlier, span.shifted(start), is_deleted)
+      ((_, span)) => not is_blocked_range(earlier, span.shifted(start), progress)
     )
     for _, (count, span) in reverse stretches[..hopeful] {
-      run = cited(earlier, span.shifted(start), is_deleted) else continue
+      run = cited(earlier, span.shifted(start), progress) else continue
       next = first + count
       lines = Frozen.of(copy standing[span.start..span.end])
       found.push(Gathering { first, end: next, run, lines })
@@ -92,7 +85,7 @@ fn unbroken(omissions: [Omission], standing: [Size]) -> List<(Size, Span)> {
 }
 
 // Returns the run that means just these lines, if there is one.
-fn cited(text: Regulation, span: Span, is_deleted: fn(Text) -> Bool) -> Run? {
+fn cited(text: Regulation, span: Span, progress: Progress) -> Run? {
   ends = try Ends.of(text, span)
   (first, last) = (text.paragraphs[ends.first], text.paragraphs[ends.last])
   run = Run {
@@ -103,13 +96,13 @@ fn cited(text: Regulation, span: Span, is_deleted: fn(Text) -> Bool) -> Run? {
   }
 
   meant = text.find_run(run) catch _ { return none }
-  if meant != (span.start, span.end) or ends.is_blocked(text, is_deleted) { none } else { run }
+  if meant != (span.start, span.end) or ends.is_blocked(text, progress) { none } else { run }
 }
 
 // Returns true if the lines would be a range, but an outsider blocks it. `find_run` refuses that
 // too, but this is quicker to ask.
-fn is_blocked_range(text: Regulation, span: Span, is_deleted: fn(Text) -> Bool) -> Bool {
-  Ends.of(text, span) is some(ends) and ends.link is :range and ends.is_blocked(text, is_deleted)
+fn is_blocked_range(text: Regulation, span: Span, progress: Progress) -> Bool {
+  Ends.of(text, span) is some(ends) and ends.link is :range and ends.is_blocked(text, progress)
 }
 
 // Returns none unless the lines are two or more items of one list.
@@ -125,9 +118,16 @@ fn Ends.of(text: Regulation, span: Span) -> Ends? {
 
 // "To" would take in any outsider. "And" takes in nothing more, so `find_run` accepts it, but it
 // too mustn't reach across a number that's to stay.
-fn Ends.is_blocked(self, text: Regulation, is_deleted: fn(Text) -> Bool) -> Bool {
+fn Ends.is_blocked(self, text: Regulation, progress: Progress) -> Bool {
   text.outsiders(text.paragraphs[@first], text.paragraphs[@last])
-    .any(other => @link is :range or not is_deleted(text.lines[other.start]))
+    .any(other => @link is :range or not is_deleted(progress, text.lines[other.start]))
+}
+
+// A line that has only moved is in the edited text too.
+fn is_deleted(progress: Progress, line: Text) -> Bool {
+  not progress.edited.lines.has(line) and progress.passages.any(passage => {
+    passage.deleted.any(span => progress.original.lines[span.start..span.end].has(line))
+  })
 }
 
 // Returns the positions in the outline of a list's items, if the lines have only those, and

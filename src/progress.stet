@@ -1,0 +1,67 @@
+// The text on its way from the original to the edited one, and where each passage is in it.
+import ./edits { Edit }
+import ./parentage
+import ./plan { Passage, Span }
+import ./regulation { Regulation, Splice }
+
+pub type Progress {
+  pub readonly original: read Regulation,
+  pub readonly edited: read Regulation,
+  pub readonly text: Regulation,  // as the instructions so far leave it
+  pub readonly passages: List<Passage>,  // whose methods have the edits that are still to be made
+  sizes: List<Size>,  // how many lines each passage has in `text`
+  remains: List<List<Size>>,  // each passage's lines of the original that haven't been omitted
+}
+
+// What it takes to put the text and one passage back as they were.
+pub type Undo { index: Size, inverses: List<Splice>, size: Size, remains: List<Size> }
+
+pub fn Progress.new(original: Regulation, edited: Regulation, passages: [Passage]) -> Progress {
+  sizes = passages.map(passage => passage.before.size())
+  remains = passages.map(
+    passage => List.filled_by(passage.before.size(), at => Size(passage.before.start + at))
+  )
+  Progress { original, edited, text: original, passages, sizes, remains }
+}
+
+// Returns where a passage now is in the text.
+pub fn Progress.span(self, index: Size) -> Span {
+  start = @sizes[..index].sum()
+  Span { start, end: start + @sizes[index] }
+}
+
+// Returns which line of the original each of a passage's is, until new lines are set out for it.
+pub fn Progress.left(self, index: Size) -> [Size] { @remains[index] }
+
+// Makes an instruction's splices. Any lines that come or go must be this passage's.
+pub fn Progress.apply(edit self, index: Size, splices: [Splice]) -> Undo {
+  inverses = splices.map(splice => @text.inverse(splice))
+  undo = Undo { index, inverses, size: @sizes[index], remains: @remains[index] }
+  for _, splice in reverse splices {
+    if splice.lines.is_empty() {
+      start = @span(index).start
+      @remains[index].remove_range(splice.start - start, splice.end - start)
+    }
+
+    @sizes[index] += splice.lines.size - (splice.end - splice.start)
+    @text.splice(splice)
+  }
+
+  undo
+}
+
+pub fn Progress.take_back(edit self, undo: Undo) {
+  for inverse in undo.inverses { @text.splice(inverse) }
+  (@sizes[undo.index], @remains[undo.index]) = (undo.size, undo.remains)
+}
+
+pub fn Progress.would_shift(edit self, splice: Splice, span: Span) -> Bool {
+  parentage.would_shift(edit @text, splice, span)
+}
+
+pub fn Progress.mark_done(edit self, index: Size, made: [Edit]) {
+  :piecemeal(pending) = @passages[index].method else panic("edits come from a piecemeal passage")
+  @passages[index].method = :piecemeal(edits.remaining(pending, made))
+}
+
+pub fn Progress.give_up_piecemeal(edit self, index: Size) { @passages[index].method = :whole }
