@@ -3,7 +3,8 @@
 import ./checked_list { CheckedList, Entry }
 import ./choices { Choices, Offer, RunLines, Topic }
 import ./edits { Edit, Gist }
-import ./instruction { Instruction, Side }
+import ./insertions
+import ./instruction { Instruction }
 import ./label
 import ./outline { Home, Paragraph }
 import ./parentage { Parentage }
@@ -329,7 +330,7 @@ fn Composer.try_replace(edit self, index: Size) -> Bool {
   if is_held or lines.is_empty() { return not is_held }
 
   if @progress.span(index).size() == 0 {
-    @try_write(index, @insertions(start, lines, after.start), @progress.passages[index].offers)
+    @try_write(index, insertions.phrasings(@progress, index), @progress.passages[index].offers)
   } else {
     @try_substitute(index, lines)
   }
@@ -450,38 +451,4 @@ fn offer_run(lines: RunLines, run: Entry) -> Offer {
     label: "Combine it with its neighbours: {run.text()}",
     choice: :omit_separately(lines, false),
   }
-}
-
-// Returns the ways to insert lines at a position. The best follows one of their own kind and depth.
-fn Composer.insertions(self, at: Size, lines: [Text], edited_line: Size) -> List<Instruction> {
-  if @progress.text.lines.is_empty() { return [:fill(lines)] }
-  first = @progress.edited.paragraphs[@progress.edited.started_by(edited_line)[0]]
-
-  // Lines that go at the end of a schedule have to name that one, and not the next.
-  joins_schedule = at > @progress.text.body_size() and not first.is_schedule()
-  var anchors = List<(Side, Size)>()
-  for index, paragraph in @progress.text.paragraphs {
-    if paragraph.end == at { anchors.push((:after, index)) }
-    if paragraph.start != at or joins_schedule and paragraph.is_schedule() { continue }
-
-    // An item for the end of paragraph 3 would seem to be 4's, if it went before the (1) of
-    // "4.—(1)".
-    depth = @progress.text.depth_at(at)
-    if first.number is none or min(first.depth, paragraph.depth) <= depth {
-      anchors.push((:before, index))
-    }
-  }
-
-  anchors.sort_by(((side, index)) => {
-    anchor = @progress.text.paragraphs[index]
-    (
-      anchor.depth != first.depth,
-      anchor.is_schedule() != first.is_schedule(),
-      first.is_definition() and not anchor.is_definition(),
-      anchor.number is none,
-      side is :before,
-    )
-  })
-
-  anchors.map(((side, index)) => Instruction.insert(side, @progress.text.cite(index), lines))
 }
