@@ -6,15 +6,17 @@ import ./edits { Edit, Gist }
 import ./insertions
 import ./instruction { Instruction }
 import ./label
-import ./outline { Home, Paragraph }
-import ./parentage { Parentage }
+import ./omissions { Omission }
+import ./outline
+import ./parentage
 import ./phrasing
 import ./plan { Passage, Span }
 import ./progress { Progress }
-import ./regulation { Regulation, Splice }
+import ./regulation { Regulation }
 import ./repeats { Repeat }
-import ./runs { Omission }
+import ./runs
 import ./tangles
+import ./trials
 import ./wording { Voice }
 
 type Composer {
@@ -24,10 +26,6 @@ type Composer {
   topics: Set<Topic> = Set(),
   misleading: Set<Size> = Set(),  // passages that moved a numbered line, or were taken apart
 }
-
-// What an omission may disturb, from the least to the most. A `stray` is a numbered line that's
-// left under another parent.
-type Leeway = nothing | other_lines | strays
 
 // Returns none only if the composer has a bug, which the final check has caught.
 pub fn compose(original: [Text], edited: [Text], choices: Choices) -> CheckedList? {
@@ -210,15 +208,10 @@ fn Composer.try_edits(edit self, index: Size, made: [Edit]) -> Bool {
 
 // Writes one of these instructions, which all have the same effect: the one that the drafter chose,
 // or else the first. `methods` are the offers that would change other instructions too.
-// Returns false, and writes nothing, if it would double a number or has to wait for its parent's.
-fn Composer.try_write(
-  edit self,
-  index: Size,
-  phrasings: [Instruction],
-  methods: [Offer],
-  leeway: Leeway = :strays,
-) -> Bool {
-  if not @try_apply(index, phrasings[0], leeway) { return false }
+// Returns false, and writes nothing, if `trials.try_apply` refuses it.
+fn Composer.try_write(edit self, index: Size, phrasings: [Instruction], methods: [Offer]) -> Bool {
+  trial = trials.try_apply(edit @progress, index, phrasings[0]) else return false
+  if trial.misleads() { @misleading.add(index) }
   entry = @new_entry(index, phrasings, methods)
   @entries.push(entry)
   true
@@ -243,61 +236,6 @@ fn Composer.new_entry(edit self, index: Size, phrasings: [Instruction], methods:
   }
 }
 
-// A paragraph's full number depends on the lines above it, so an instruction can double one in a
-// line that it doesn't touch, or give that line another parent. The sure way to know is to try it.
-fn Composer.try_apply(edit self, index: Size, given: Instruction, leeway: Leeway) -> Bool {
-  splices = given.effect(@progress.text) catch _ {
-    panic("only instructions that apply are written")
-  }
-
-  if given is :amend_words(_) and splices.any(splice => @begins_new_schedule(splice)) {
-    return false
-  }
-
-  doubled = copy @progress.text.doubled
-  parents = Parentage.before(given, @progress.text) else panic("the instruction applies")
-  undo = @progress.apply(index, splices)
-  has_strays = not parents.is_kept(@progress.text)
-  is_allowed = (leeway is :strays or not has_strays)
-    and @progress.text.keeps_numbers_apart(@progress.original, @progress.edited)
-    and @progress.text.doubled.all(home => doubled.has(home) or not @rise_in_schedule(index, home))
-    and not @has_early_decimal(index, given)
-  if is_allowed and has_strays { @misleading.add(index) }
-  if is_allowed { return true }
-  @progress.take_back(undo)
-  false
-}
-
-fn Composer.has_early_decimal(self, index: Size, given: Instruction) -> Bool {
-  size = match given {
-    :renumber(_, _) => 1
-    :insert(_, _, lines) | :replace(_, lines) => lines.size
-    else => return false
-  }
-
-  (start, after) = (@progress.span(index).start, @progress.passages[index].after)
-  for at in 0..size {
-    if parentage.is_decimal_early(@progress.text, start + at, @progress.edited, after.start + at) {
-      return true
-    }
-  }
-
-  false
-}
-
-// "The Schedule" mustn't be just "Schedule" on its way to "Schedule of fees".
-fn Composer.begins_new_schedule(self, change: Splice) -> Bool {
-  label.of(change.lines[0]).is_schedule
-    and not label.of(@progress.text.lines[change.start]).is_schedule
-}
-
-// The final check knows a schedule only by its number. But one that's renumbered has no share in
-// the excuse of another that had its number, or will have.
-fn Composer.rise_in_schedule(self, index: Size, home: Home) -> Bool {
-  (was, now) = @progress.passages[index].titles else return false
-  regulation.numbers_rise(@progress.original, home.under(was), @progress.edited, home.under(now))
-}
-
 fn Composer.new_topic(edit self, line: Size, given: Instruction) -> Topic {
   var topic = Topic { line, words: wording.of(given), twins: 0 }
   while not @topics.add(topic) { topic.twins += 1 }
@@ -315,120 +253,55 @@ fn offer_combined(gist: Gist) -> Offer {
 // Omits a passage's lines a paragraph at a time, and substitutes any new lines for the last one
 // left. Returns false if some of that has to wait.
 fn Composer.try_replace(edit self, index: Size) -> Bool {
-  (start, after) = (@progress.span(index).start, @progress.passages[index].after)
-  lines = copy @progress.edited.lines[after.start..after.end]
-  var omissions = List<Omission>(), is_held = false
-  while not is_held
-      and @progress.span(index).size() > 0
-      and (lines.is_empty()
-        or instruction.largest_extent(@progress.text, start, @progress.span(index).size()).1
-          < @progress.span(index).size()) {
-    if @try_omit_one(index) is some(made) { omissions.push(made) } else { is_held = true }
+  (made, is_held) = omissions.make(edit @progress, index)
+  for omission in made {
+    if omission.misleads { @misleading.add(index) }
+    entry = @new_entry(index, [omission.instruction], @progress.passages[index].offers)
+    @entries.push(entry)
   }
 
-  @gather_runs(index, omissions)
-  if is_held or lines.is_empty() { return not is_held }
-
-  if @progress.span(index).size() == 0 {
-    @try_write(index, insertions.phrasings(@progress, index), @progress.passages[index].offers)
-  } else {
-    @try_substitute(index, lines)
-  }
+  @gather_runs(index, made)
+  if is_held { return false }
+  if @progress.passages[index].after.size() == 0 { return true }
+  if @progress.span(index).size() > 0 { return @try_substitute(index) }
+  @try_write(index, insertions.phrasings(@progress, index), @progress.passages[index].offers)
 }
 
-// Substitutes lines for all that's left of a passage.
-fn Composer.try_substitute(edit self, index: Size, lines: [Text]) -> Bool {
-  (start, size, after) =
-    (@progress.span(index).start, @progress.span(index).size(), @progress.passages[index].after)
-  started = @progress.text.started_by(start)
-
-  // Substituting "5.—(1)" for paragraph 4(1) wouldn't say that 4(2) becomes 5(2).
-  if label.renumbering(@progress.text.lines[start], lines[0]) is some((position, number))
-      and position + 1 < started.size
-      and @progress.edited.paragraphs[@progress.edited.started_by(after.start)[position]].end
-        > after.end
-      and @progress.text.paragraphs[started[position + 1]..].any(later => {
-        later.parent == started[position]
-          and later.start >= start + size
-          and later.number is not none
-      })
-      and not @try_renumber(index, started[position], number) {
+// Substitutes a passage's new lines for all that's left of it.
+fn Composer.try_substitute(edit self, index: Size) -> Bool {
+  if renumbering_needed(@progress, index) is some((paragraph, number))
+      and not @try_renumber(index, paragraph, number) {
     return false
   }
 
-  (extent, _) = instruction.largest_extent(@progress.text, start, size)
-  left = @progress.left(index)
-  is_taken_apart = @as_it_was(start, size, left[0]) is some(was)
-    and left.count(line => line < was.end) < was.end - was.start
-  if not @try_write(index, [:replace(extent, lines)], @progress.passages[index].offers) {
-    return false
-  }
-
-  if is_taken_apart { @misleading.add(index) }
-  true
+  (span, after) = (@progress.span(index), @progress.passages[index].after)
+  (extent, _) = instruction.largest_extent(@progress.text, span.start, span.size())
+  given: Instruction = :replace(extent, @progress.edited.lines[after.start..after.end])
+  @try_write(index, [given], @progress.passages[index].offers)
 }
 
-// If the `size` lines from `start` are now a whole paragraph, returns that paragraph as it was in
-// the original, where it began at `original_line`.
-fn Composer.as_it_was(self, start: Size, size: Size, original_line: Size) -> Paragraph? {
-  position = try @progress.text.started_by(start)
-    .find_where(one => @progress.text.paragraphs[one].end == start + size)
-  @progress.original.paragraphs[try @progress.original.started_by(original_line).get(position)]
-}
+// Substituting "5.—(1)" for paragraph 4(1) wouldn't say that 4(2) becomes 5(2). In such a case,
+// this returns paragraph 4's position in the outline, and its new number.
+fn renumbering_needed(progress: Progress, index: Size) -> (Size, Text)? {
+  (text, edited) = (progress.text, progress.edited)
+  (span, after) = (progress.span(index), progress.passages[index].after)
+  (position, number) = try label.renumbering(text.lines[span.start], edited.lines[after.start])
+  started = text.started_by(span.start)
+  has_later_parts = position + 1 < started.size
+    and edited.paragraphs[edited.started_by(after.start)[position]].end > after.end
+    and text.paragraphs[started[position + 1]..].any(later => {
+      later.parent == started[position] and later.start >= span.end and later.number is not none
+    })
 
-// Returns true if a later passage puts new lines in place of some of this paragraph of the
-// original.
-fn Composer.has_substituted_part(self, index: Size, was: Paragraph) -> Bool {
-  later = @progress.passages[index + 1..]
-  later[..later.partition_point(passage => passage.before.start < was.end)].any(
-    passage => passage.before.size() > 0 and passage.after.size() > 0
-  )
-}
-
-// Omits the first of a passage's paragraphs that can go, and if possible one that leaves the rest
-// to be cited as they were. So opening words outlast their sub-paragraphs, which would otherwise
-// join the paragraph above.
-fn Composer.try_omit_one(edit self, index: Size) -> Omission? {
-  start = @progress.span(index).start
-  end = start + @progress.span(index).size()
-  for leeway in Leeway.all {
-    var next = start
-    while next < end {
-      (extent, size) = instruction.largest_extent(@progress.text, next, end - next)
-      omission = Splice { start: next, end: next + size, lines: [] }
-      next = omission.end
-
-      // The last one can only alter how an (i) above it is read, so the whole text can always go.
-      if leeway is :strays and next < end { continue }
-      is_followed = next < end and @progress.text.depth_at(next) > 0
-      if is_followed
-          and leeway is :nothing
-          and @progress.would_shift(omission, Span { start, end }) {
-        continue
-      }
-
-      lines = copy @progress.left(index)[omission.start - start..omission.end - start]
-
-      // A reader would take what's been substituted for one of its parts to go with it.
-      has_new_part = @as_it_was(omission.start, size, lines[0]) is some(was)
-        and @has_substituted_part(index, was)
-      given: Instruction = :replace(extent, [])
-      if @try_write(index, [given], @progress.passages[index].offers, leeway) {
-        if has_new_part { @misleading.add(index) }
-        return Omission { instruction: given, lines }
-      }
-    }
-  }
-
-  none
+  if has_later_parts { (started[position], number) } else { none }
 }
 
 // The latest entries are for these omissions. Puts a run in place of each group that makes one,
 // unless the drafter has chosen otherwise. Later instructions meet the same text either way.
-fn Composer.gather_runs(edit self, index: Size, omissions: [Omission]) {
-  if omissions.size < 2 { return }
-  (passage, written) = (@progress.passages[index], @entries.size - omissions.size)
-  for _, gathering in reverse runs.among(omissions, @progress, index) {
+fn Composer.gather_runs(edit self, index: Size, made: [Omission]) {
+  if made.size < 2 { return }
+  (passage, written) = (@progress.passages[index], @entries.size - made.size)
+  for _, gathering in reverse runs.among(made, @progress, index) {
     (first, end, lines) = (written + gathering.first, written + gathering.end, gathering.lines)
     methods = [offer_separate_omissions(lines)] + copy passage.offers
     entry = @new_entry(index, [:omit_run(gathering.run)], methods)

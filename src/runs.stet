@@ -1,15 +1,12 @@
 // Finds the omissions that can be said as one, as in "Omit paragraphs 3 to 9." They've already been
 // written and made one by one, so the drafter can always have that instead.
 import ./choices { RunLines }
-import ./instruction { Instruction }
 import ./label
+import ./omissions { Omission }
 import ./outline { Paragraph }
 import ./plan { Passage, Span }
 import ./progress { Progress }
 import ./regulation { Link, Regulation, Run, Splice }
-
-// An instruction that omits these lines of the original.
-pub data Omission { instruction: Instruction, lines: List<Size> }
 
 // The omissions `first..end` do just what the run does.
 pub data Gathering { first: Size, end: Size, run: Run, lines: RunLines }
@@ -22,11 +19,11 @@ pub fn among(omissions: [Omission], progress: Progress, index: Size) -> List<Gat
   (passage, left, start) =
     (progress.passages[index], progress.left(index), progress.span(index).start)
   var found = List<Gathering>(), next: Size = 0
-  may_join = omissions.map(omission => omission.may_join(passage))
+  may_join = omissions.map(omission => may_be_in_run(omission, passage))
   while next < omissions.size {
     (first, end) = (next, next + (may_join[next..].find(false) else omissions.size - next))
     next += 1
-    if omissions[first..end].count(omission => omission.is_numbered()) < 2 { continue }
+    if omissions[first..end].count(omission => is_numbered(omission)) < 2 { continue }
 
     // A run is worded for the text as it stood before the first of its omissions.
     standing = (left + omissions[first..].flat_map(omission => copy omission.lines)).sorted()
@@ -54,20 +51,21 @@ pub fn among(omissions: [Omission], progress: Progress, index: Size) -> List<Gat
   found
 }
 
-fn Omission.is_numbered(self) -> Bool {
-  @instruction is :replace(:whole(citation), _) and citation.name is :number(_) | :schedule(_)
+fn is_numbered(omission: Omission) -> Bool {
+  omission.instruction is :replace(:whole(citation), _)
+    and citation.name is :number(_) | :schedule(_)
 }
 
 // A paragraph that shares its number would make a run unclear, even from the middle.
-fn Omission.may_join(self, passage: Passage) -> Bool {
-  :replace(:whole(citation), _) = @instruction else return false
+fn may_be_in_run(omission: Omission, passage: Passage) -> Bool {
+  :replace(:whole(citation), _) = omission.instruction else return false
   is_fit = match citation.name {
     :number(_) | :schedule(_) => citation.ordinal is none
     :heading(_) | :beginning(_) => true
     :definition(_) => false
   }
 
-  is_fit and @lines.all(line => passage.deleted.any(span => span.start <= line < span.end))
+  is_fit and omission.lines.all(line => passage.deleted.any(span => span.start <= line < span.end))
 }
 
 // Omissions may be out of order. Returns each count of the first two or more that together take out

@@ -1,0 +1,114 @@
+// Judges an instruction by the rules. A paragraph's full number depends on the lines above it, so
+// an instruction can double one in a line that it doesn't touch, or give that line another parent.
+// The sure way to know is to try it.
+import ./instruction { Instruction }
+import ./label
+import ./outline { Home, Paragraph }
+import ./parentage { Parentage }
+import ./plan { Passage }
+import ./progress { Progress, Undo }
+import ./regulation { Splice }
+
+// An instruction that has been applied. It may still mislead a reader, and waiting wouldn't mend
+// that.
+pub data Trial {
+  leaves_strays: Bool,  // a numbered line is now under another parent
+  takes_apart: Bool,    // a paragraph is now partly omitted and partly substituted
+  undo: Undo,
+}
+
+pub fn Trial.misleads(self) -> Bool { @leaves_strays or @takes_apart }
+
+// Applies one of a passage's instructions. Returns none, and leaves the text as it was, if it
+// would:
+// - begin a schedule by a change of words,
+// - double a number where the numbers rise, or
+// - give a line a decimal while another paragraph has its parent's number.
+pub fn try_apply(edit progress: Progress, index: Size, given: Instruction) -> Trial? {
+  splices = given.effect(progress.text) catch _ {
+    panic("only instructions that apply are written")
+  }
+
+  if given is :amend_words(_) and splices.any(splice => begins_schedule(progress, splice)) {
+    return none
+  }
+
+  doubled = copy progress.text.doubled
+  parents = Parentage.before(given, progress.text) else panic("the instruction applies")
+  takes_apart = given is :replace(_, _) and takes_paragraph_apart(progress, index, splices[0])
+  undo = progress.apply(index, splices)
+  if doubles_number(progress, index, doubled) or has_early_decimal(progress, index, given) {
+    progress.take_back(undo)
+    return none
+  }
+
+  Trial { leaves_strays: not parents.is_kept(progress.text), takes_apart, undo }
+}
+
+// "The Schedule" mustn't be just "Schedule" on its way to "Schedule of fees".
+fn begins_schedule(progress: Progress, change: Splice) -> Bool {
+  label.of(change.lines[0]).is_schedule
+    and not label.of(progress.text.lines[change.start]).is_schedule
+}
+
+// `doubled_before` is where a number was already used twice.
+fn doubles_number(progress: Progress, index: Size, doubled_before: Set<Home>) -> Bool {
+  not progress.text.keeps_numbers_apart(progress.original, progress.edited)
+    or progress.text.doubled.any(
+      home => not doubled_before.has(home) and rise_in_schedule(progress, index, home)
+    )
+}
+
+// The final check knows a schedule only by its number. But one that's renumbered has no share in
+// the excuse of another that had its number, or will have.
+fn rise_in_schedule(progress: Progress, index: Size, home: Home) -> Bool {
+  (was, now) = progress.passages[index].titles else return false
+  regulation.numbers_rise(progress.original, home.under(was), progress.edited, home.under(now))
+}
+
+fn has_early_decimal(progress: Progress, index: Size, given: Instruction) -> Bool {
+  size = match given {
+    :renumber(_, _) => 1
+    :insert(_, _, lines) | :replace(_, lines) => lines.size
+    else => return false
+  }
+
+  (start, after) = (progress.span(index).start, progress.passages[index].after)
+  for at in 0..size {
+    if parentage.is_decimal_early(progress.text, start + at, progress.edited, after.start + at) {
+      return true
+    }
+  }
+
+  false
+}
+
+// Returns true if the splice would substitute a paragraph that has lost some of its lines, or omit
+// one that has new lines for a part. A reader would take those to go with it.
+fn takes_paragraph_apart(progress: Progress, index: Size, splice: Splice) -> Bool {
+  left = progress.left(index)
+  was = as_it_was(progress, splice, left[splice.start - progress.span(index).start])
+    else return false
+  if splice.lines.is_empty() {
+    has_substituted_part(was, progress.passages[index + 1..])
+  } else {
+    left.count(line => line < was.end) < was.end - was.start
+  }
+}
+
+// If the lines that the splice takes out are now a whole paragraph, returns that paragraph as it
+// was in the original, where it began at `original_line`.
+fn as_it_was(progress: Progress, splice: Splice, original_line: Size) -> Paragraph? {
+  (text, original) = (progress.text, progress.original)
+  position =
+    try text.started_by(splice.start).find_where(one => text.paragraphs[one].end == splice.end)
+  original.paragraphs[try original.started_by(original_line).get(position)]
+}
+
+// Returns true if a later passage puts new lines in place of some of this paragraph of the
+// original.
+fn has_substituted_part(was: Paragraph, later: [Passage]) -> Bool {
+  later[..later.partition_point(passage => passage.before.start < was.end)].any(
+    passage => passage.before.size() > 0 and passage.after.size() > 0
+  )
+}
