@@ -1,31 +1,25 @@
 // Composes the instructions that turn the original into the edited text. Each is applied as it's
 // written, so that the next one is worded for the text as it will then stand.
-import ./checked_list { CheckedList, Entry }
-import ./choices { Choices, Offer, RunLines, Topic }
+import ./checked_list { CheckedList }
+import ./choices { Choices }
 import ./edits { Edit, Gist }
 import ./insertions
 import ./instruction { Instruction }
 import ./label
-import ./omissions { Omission }
+import ./offers
+import ./omissions
 import ./outline
-import ./parentage
 import ./phrasing
 import ./plan { Passage, Span }
 import ./progress { Progress }
 import ./regulation { Regulation }
 import ./repeats { Repeat }
 import ./runs
+import ./steps { Step, Subject, Work }
 import ./tangles
 import ./trials
-import ./wording { Voice }
 
-type Composer {
-  progress: Progress,
-  choices: read Choices,
-  entries: List<Entry> = [],
-  topics: Set<Topic> = Set(),
-  misleading: Set<Size> = Set(),  // passages that moved a numbered line, or were taken apart
-}
+type Composer { progress: Progress, choices: read Choices, steps: List<Step> = [] }
 
 // Returns none only if the composer has a bug, which the final check has caught.
 pub fn compose(original: [Text], edited: [Text], choices: Choices) -> CheckedList? {
@@ -37,19 +31,13 @@ pub fn compose(original: [Text], edited: [Text], choices: Choices) -> CheckedLis
     var composer = Composer { progress: Progress.new(before, after, passages), choices }
     composer.combine_repeats()
     stuck = composer.amend_all()
-    if not stuck.is_empty() {
-      passages = try tangles.untangled(before, after, passages, Set.of(stuck), :doubling)
-      continue
-    }
-
-    misleading = composer.misleading.union(
-      parentage.with_moved_decimals(before, after, composer.progress.passages)
+    tangle = tangles.find(composer.progress, composer.steps, stuck) else return CheckedList.of(
+      original,
+      edited,
+      offers.entries(composer.steps, passages, choices),
     )
-    if misleading.is_empty() or passages.size == 1 {
-      return CheckedList.of(original, edited, composer.entries)
-    }
 
-    passages = try tangles.untangled(before, after, passages, misleading, :misleading)
+    passages = try tangles.untangled(before, after, passages, tangle)
   }
 }
 
@@ -69,7 +57,7 @@ fn Composer.combine_repeats(edit self) {
     passage_at = Map.of(indexes, index => (@progress.passages[index].before.start, index))
     while repeats.combine(@progress.text, @pending_repeats(gist, indexes)) is some(combination) {
       first = passage_at[combination.done[0].line]
-      if not @try_write(first, combination.phrasings, [offer_separate(gist)]) { break }
+      if not @try_write(first, combination.phrasings, :repeats_in_several_lines(gist)) { break }
       for repeat in combination.done { @progress.mark_done(passage_at[repeat.line], repeat.edits) }
     }
   }
@@ -102,11 +90,11 @@ fn Composer.amend_all(edit self) -> List<Size> {
 
   var near = waiting.size
   loop {
-    written = @entries.size
+    written = @steps.size
     if @finish_nearest(waiting, near) is some(done) {
       _ = waiting.remove(done)
       near = done
-    } else if @entries.size == written {
+    } else if @steps.size == written {
       return waiting
     }
   }
@@ -173,11 +161,7 @@ fn Composer.try_finish(edit self, index: Size) -> Bool {
 }
 
 fn Composer.try_renumber(edit self, index: Size, paragraph: Size, number: Text) -> Bool {
-  @try_write(
-    index,
-    [:renumber(@progress.text.cite(paragraph), number)],
-    @progress.passages[index].offers,
-  )
+  @try_write(index, [:renumber(@progress.text.cite(paragraph), number)], :passage)
 }
 
 // Writes a line's edits from left to right, each together with its repeats if that can be said.
@@ -196,75 +180,31 @@ fn Composer.amend_words(edit self, index: Size) {
 // Writes one instruction for these edits, and returns false if none can be written.
 fn Composer.try_edits(edit self, index: Size, made: [Edit]) -> Bool {
   phrasings = phrasing.phrasings(@progress.text, @progress.span(index).start, made)
-  if phrasings.is_empty() { return false }
-  gist = made[0].gist()
-  var offers = copy @progress.passages[index].offers
-  if made.size > 1 { offers.insert(0, offer_separate(gist)) }
-  if @choices.is_separate(gist) { offers.insert(0, offer_combined(gist)) }
-  if not @try_write(index, phrasings, offers) { return false }
+  if phrasings.is_empty() or not @try_write(index, phrasings, :edits(made)) { return false }
   @progress.mark_done(index, made)
   true
 }
 
-// Writes one of these instructions, which all have the same effect: the one that the drafter chose,
-// or else the first. `methods` are the offers that would change other instructions too.
-// Returns false, and writes nothing, if `trials.try_apply` refuses it.
-fn Composer.try_write(edit self, index: Size, phrasings: [Instruction], methods: [Offer]) -> Bool {
+// Returns false, and writes nothing, if `trials.try_apply` refuses the instruction.
+fn Composer.try_write(edit self, index: Size, phrasings: [Instruction], subject: Subject) -> Bool {
   trial = trials.try_apply(edit @progress, index, phrasings[0]) else return false
-  if trial.misleads() { @misleading.add(index) }
-  entry = @new_entry(index, phrasings, methods)
-  @entries.push(entry)
+  @steps.push(Step { passage: index, work: :one(phrasings, subject), misleads: trial.misleads() })
   true
-}
-
-fn Composer.new_entry(edit self, index: Size, phrasings: [Instruction], methods: [Offer]) -> Entry {
-  topics = phrasings.map(given => @new_topic(@progress.passages[index].before.start, given))
-  (position, voice) = @choices.among(topics) else (0, Voice.traditional)
-  plain = Offer {
-    label: wording.of(phrasings[position], :plain),
-    choice: :wording(topics[position], :plain),
-  }
-
-  offers = topics.map(topic => Offer { label: topic.words, choice: :wording(topic, :traditional) })
-    + [plain]
-    + methods
-  Entry {
-    instruction: phrasings[position],
-    voice,
-    line: @progress.passages[index].after.start,
-    offers,
-  }
-}
-
-fn Composer.new_topic(edit self, line: Size, given: Instruction) -> Topic {
-  var topic = Topic { line, words: wording.of(given), twins: 0 }
-  while not @topics.add(topic) { topic.twins += 1 }
-  topic
-}
-
-fn offer_separate(gist: Gist) -> Offer {
-  Offer { label: "Give each place its own instruction", choice: :keep_separate(gist, true) }
-}
-
-fn offer_combined(gist: Gist) -> Offer {
-  Offer { label: "Combine it with its repeats", choice: :keep_separate(gist, false) }
 }
 
 // Omits a passage's lines a paragraph at a time, and substitutes any new lines for the last one
 // left. Returns false if some of that has to wait.
 fn Composer.try_replace(edit self, index: Size) -> Bool {
   (made, is_held) = omissions.make(edit @progress, index)
-  for omission in made {
-    if omission.misleads { @misleading.add(index) }
-    entry = @new_entry(index, [omission.instruction], @progress.passages[index].offers)
-    @entries.push(entry)
+  if not made.is_empty() {
+    work: Work = :omissions(made, runs.among(made, @progress, index))
+    @steps.push(Step { passage: index, work, misleads: made.any(omission => omission.misleads) })
   }
 
-  @gather_runs(index, made)
   if is_held { return false }
   if @progress.passages[index].after.size() == 0 { return true }
   if @progress.span(index).size() > 0 { return @try_substitute(index) }
-  @try_write(index, insertions.phrasings(@progress, index), @progress.passages[index].offers)
+  @try_write(index, insertions.phrasings(@progress, index), :passage)
 }
 
 // Substitutes a passage's new lines for all that's left of it.
@@ -277,7 +217,7 @@ fn Composer.try_substitute(edit self, index: Size) -> Bool {
   (span, after) = (@progress.span(index), @progress.passages[index].after)
   (extent, _) = instruction.largest_extent(@progress.text, span.start, span.size())
   given: Instruction = :replace(extent, @progress.edited.lines[after.start..after.end])
-  @try_write(index, [given], @progress.passages[index].offers)
+  @try_write(index, [given], :passage)
 }
 
 // Substituting "5.—(1)" for paragraph 4(1) wouldn't say that 4(2) becomes 5(2). In such a case,
@@ -294,34 +234,4 @@ fn renumbering_needed(progress: Progress, index: Size) -> (Size, Text)? {
     })
 
   if has_later_parts { (started[position], number) } else { none }
-}
-
-// The latest entries are for these omissions. Puts a run in place of each group that makes one,
-// unless the drafter has chosen otherwise. Later instructions meet the same text either way.
-fn Composer.gather_runs(edit self, index: Size, made: [Omission]) {
-  if made.size < 2 { return }
-  (passage, written) = (@progress.passages[index], @entries.size - made.size)
-  for _, gathering in reverse runs.among(made, @progress, index) {
-    (first, end, lines) = (written + gathering.first, written + gathering.end, gathering.lines)
-    methods = [offer_separate_omissions(lines)] + copy passage.offers
-    entry = @new_entry(index, [:omit_run(gathering.run)], methods)
-    if @choices.omits_separately(lines) {
-      for edit separate in @entries[first..end] {
-        separate.offers.insert(separate.offers.size - passage.offers.size, offer_run(lines, entry))
-      }
-    } else {
-      @entries.replace_range(first, end, [entry])
-    }
-  }
-}
-
-fn offer_separate_omissions(lines: RunLines) -> Offer {
-  Offer { label: "Use a separate instruction for each", choice: :omit_separately(lines, true) }
-}
-
-fn offer_run(lines: RunLines, run: Entry) -> Offer {
-  Offer {
-    label: "Combine it with its neighbours: {run.text()}",
-    choice: :omit_separately(lines, false),
-  }
 }

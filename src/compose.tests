@@ -6,6 +6,7 @@ import ./regulation { Citation }
 import ./renamings { Renaming }
 import ./rising
 import ./samples { Sample }
+import ./wording
 
 fn composed(original: [Text], edited: [Text], chosen: Choices = Choices {}) -> CheckedList {
   compose(original, edited, chosen) else panic("the instructions failed their check")

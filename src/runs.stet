@@ -16,6 +16,7 @@ data Ends { first: Size, link: Link, last: Size }
 
 // Returns the runs among the omissions that have just been made from a passage.
 pub fn among(omissions: [Omission], progress: Progress, index: Size) -> List<Gathering> {
+  if omissions.size < 2 { return [] }
   (passage, left, start) =
     (progress.passages[index], progress.left(index), progress.span(index).start)
   var found = List<Gathering>(), next: Size = 0

@@ -1,21 +1,40 @@
 // Passages are tangled if they can't be amended one by one, as when sub-paragraphs change their
 // parent. The way out is to replace them all together.
 import ./outline
+import ./parentage
 import ./plan { Passage, Span }
+import ./progress { Progress }
 import ./regulation { Regulation }
+import ./steps { Step }
 
 // Either each waits for another, since any order would double a number, or their instructions would
 // move a numbered line or take apart a paragraph that's then substituted.
-pub type Cause = doubling | misleading
+type Cause = doubling | misleading
 
-// Merges the passages in the smallest paragraphs around the stuck ones, or in their schedule or the
-// body, or else all of them. Returns none if there's only one.
+pub type Tangle { cause: Cause, passages: Set<Size> }
+
+// Returns why the steps won't do, if they won't. `stuck` is the passages whose turn never came.
+pub fn find(progress: Progress, written: [Step], stuck: [Size]) -> Tangle? {
+  if not stuck.is_empty() { return Tangle { cause: :doubling, passages: Set.of(stuck) } }
+
+  // A single passage has nothing to be merged with, so it's left to the final check.
+  if progress.passages.size == 1 { return none }
+  var passages =
+    parentage.with_moved_decimals(progress.original, progress.edited, progress.passages)
+  for step in written {
+    if step.misleads { passages.add(step.passage) }
+  }
+
+  if passages.is_empty() { none } else { Tangle { cause: :misleading, passages } }
+}
+
+// Merges the passages in the smallest paragraphs around the tangled ones, or in their schedule or
+// the body, or else all of them. Returns none if there's only one.
 pub fn untangled(
   original: Regulation,
   edited: Regulation,
   passages: [Passage],
-  stuck: Set<Size>,
-  cause: Cause,
+  tangle: Tangle,
 ) -> List<Passage>? {
   if passages.size <= 1 { return none }
 
@@ -39,10 +58,15 @@ pub fn untangled(
       inside = passages[group.start..group.end]
 
       // A paragraph whose first line alone is stuck is just waiting for a number from elsewhere.
-      first = if cause is :doubling and inside[0].is_pair() { group.start + 1 } else { group.start }
-      if inside.size > 1 and stuck.any(index => first <= index < group.end) {
+      first = if tangle.cause is :doubling and inside[0].is_pair() {
+        group.start + 1
+      } else {
+        group.start
+      }
+
+      if inside.size > 1 and tangle.passages.any(index => first <= index < group.end) {
         has_merged = true
-        match cause {
+        match tangle.cause {
           :doubling => found.push(as_one(inside))
           :misleading =>
             found.append(trimmed(inside, olds, news, depth - body_levels[group.end - 1]))
