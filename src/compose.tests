@@ -1,6 +1,9 @@
 import random
 import ./drafted
+import ./instruction { Instruction }
+import ./label
 import ./lines
+import ./outline
 import ./reader
 import ./regulation { Citation }
 import ./renamings { Renaming }
