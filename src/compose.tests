@@ -1145,6 +1145,15 @@ test "a paragraph that keeps its number isn't renumbered for a new one that's se
     == ["For paragraph 2(1), substitute— / {opening.replace("\n", " / ")}"]
 }
 
+test "passages are merged if renumbering one before it's substituted would move an item out of it" {
+  original = "(c) sit.\n(a)(v) stay.\n(3) heel—\n(x)(x) fetch.\n(h) beg.\n(y)(y) roll;\n(1) wait—"
+  expect said(original, "(c) sit.\n(u)(v) lie down—\n(x)(x) fetch.\n(1) wait—") == [
+    "Omit paragraph (a).",
+    "Omit paragraph (h).",
+    "For the first paragraph numbered (y), substitute— / (u)(v) lie down— / (x)(x) fetch. / (1) wait—",
+  ]
+}
+
 test "an item for one paragraph is never placed by the next one's first sub-paragraph" {
   original = "1. Pay the fee to the council—\n2.—(1) Sit.\n(2) Stay."
   made = composed(lines.of(original), lines.of(original.replace("2.—", "(a) by post.\n2.—")))

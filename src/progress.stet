@@ -33,7 +33,8 @@ pub fn Progress.span(self, index: Size) -> Span {
 // Returns which line of the original each of a passage's is, until new lines are set out for it.
 pub fn Progress.left(self, index: Size) -> [Size] { @remains[index] }
 
-// Makes an instruction's splices. Any lines that come or go must be this passage's.
+// Makes an instruction's splices. Any lines that it omits must be this passage's. If it sets out
+// new ones, and is kept, `mark_set_out` has to follow.
 pub fn Progress.apply(edit self, index: Size, splices: [Splice]) -> Undo {
   inverses = splices.map(splice => @text.inverse(splice))
   undo = Undo { index, inverses, size: @sizes[index], remains: @remains[index] }
@@ -41,9 +42,9 @@ pub fn Progress.apply(edit self, index: Size, splices: [Splice]) -> Undo {
     if splice.lines.is_empty() {
       start = @span(index).start
       @remains[index].remove_range(splice.start - start, splice.end - start)
+      @sizes[index] -= splice.end - splice.start
     }
 
-    @sizes[index] += splice.lines.size - (splice.end - splice.start)
     @text.splice(splice)
   }
 
@@ -62,6 +63,10 @@ pub fn Progress.would_shift(edit self, splice: Splice, span: Span) -> Bool {
 pub fn Progress.mark_done(edit self, index: Size, made: [Edit]) {
   :piecemeal(pending) = @passages[index].method else panic("edits come from a piecemeal passage")
   @passages[index].method = :piecemeal(edits.remaining(pending, made))
+}
+
+pub fn Progress.mark_set_out(edit self, index: Size) {
+  @sizes[index] = @passages[index].after.size()
 }
 
 pub fn Progress.give_up_piecemeal(edit self, index: Size) { @passages[index].method = :whole }

@@ -5,7 +5,7 @@ import ./instruction { Instruction }
 import ./label
 import ./outline { Home, Paragraph }
 import ./parentage { Parentage }
-import ./plan { Passage }
+import ./plan { Passage, Span }
 import ./progress { Progress, Undo }
 import ./regulation { Splice }
 
@@ -86,23 +86,22 @@ fn has_early_decimal(progress: Progress, index: Size, given: Instruction) -> Boo
 // Returns true if the splice would substitute a paragraph that has lost some of its lines, or omit
 // one that has new lines for a part. A reader would take those to go with it.
 fn takes_paragraph_apart(progress: Progress, index: Size, splice: Splice) -> Bool {
-  left = progress.left(index)
-  was = as_it_was(progress, splice, left[splice.start - progress.span(index).start])
-    else return false
   if splice.lines.is_empty() {
-    has_substituted_part(was, progress.passages[index + 1..])
+    as_it_was(progress, index, Span { start: splice.start, end: splice.end }) is some(was)
+      and has_substituted_part(was, progress.passages[index + 1..])
   } else {
-    left.count(line => line < was.end) < was.end - was.start
+    as_it_was(progress, index, progress.span(index)) is some(was)
+      and progress.left(index).count(line => line < was.end) < was.end - was.start
   }
 }
 
-// If the lines that the splice takes out are now a whole paragraph, returns that paragraph as it
-// was in the original, where it began at `original_line`.
-fn as_it_was(progress: Progress, splice: Splice, original_line: Size) -> Paragraph? {
+// If this part of a passage is now a whole paragraph, returns that paragraph as it was in the
+// original.
+fn as_it_was(progress: Progress, index: Size, part: Span) -> Paragraph? {
   (text, original) = (progress.text, progress.original)
-  position =
-    try text.started_by(splice.start).find_where(one => text.paragraphs[one].end == splice.end)
-  original.paragraphs[try original.started_by(original_line).get(position)]
+  position = try text.started_by(part.start).find_where(one => text.paragraphs[one].end == part.end)
+  line = progress.left(index)[part.start - progress.span(index).start]
+  original.paragraphs[try original.started_by(line).get(position)]
 }
 
 // Returns true if a later passage puts new lines in place of some of this paragraph of the

@@ -111,8 +111,14 @@ fn Writer.try_replace(edit self, index: Size) -> Bool {
 
   if is_held { return false }
   if @progress.passages[index].after.size() == 0 { return true }
-  if @progress.span(index).size() > 0 { return @try_substitute(index) }
-  @try_write(index, insertions.phrasings(@progress, index), :passage)
+  is_written = if @progress.span(index).size() == 0 {
+    @try_write(index, insertions.phrasings(@progress, index), :passage)
+  } else {
+    @try_substitute(index)
+  }
+
+  if is_written { @progress.mark_set_out(index) }
+  is_written
 }
 
 // Substitutes a passage's new lines for all that's left of it.
