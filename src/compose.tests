@@ -1,4 +1,7 @@
 import random
+import ./composing {
+  choose, choose_any, composed, expect_exact, mostly_methods, said, said_separately,
+}
 import ./drafted
 import ./instruction { Instruction }
 import ./label
@@ -10,35 +13,6 @@ import ./renamings { Renaming }
 import ./rising
 import ./samples { Sample }
 import ./wording
-
-fn composed(original: [Text], edited: [Text], chosen: Choices = Choices {}) -> CheckedList {
-  compose(original, edited, chosen) else panic("the instructions failed their check")
-}
-
-// Returns the instructions for two texts, one to a line, with what's set out after a slash.
-fn said(original: Str, edited: Str, chosen: Choices = Choices {}) -> List<Text> {
-  composed(lines.of(original), lines.of(edited), chosen).entries
-    .map(entry => { entry.text().replace("\n    ", " / ") })
-}
-
-// The same, once she has chosen separate instructions in place of every run.
-fn said_separately(original: Str, edited: Str) -> List<Text> {
-  var chosen = Choices {}
-  for entry in composed(lines.of(original), lines.of(edited)).entries {
-    for offer in entry.offers {
-      if offer.choice is :omit_separately(_, true) { chosen.make(offer.choice) }
-    }
-  }
-
-  said(original, edited, chosen)
-}
-
-// Follows the English of the instructions, and not the values that it was made from.
-fn expect_exact(made: CheckedList, original: [Text], edited: [Text]) {
-  var text = Regulation.new(original)
-  for entry in made.entries { reader.read(entry.text()).apply(edit text) }
-  expect text.lines == edited
-}
 
 const list = "1. Sit.\n2. Bring—\n(a) a lead;\n(b) a bowl.\n3. Stay."
 
@@ -1475,7 +1449,8 @@ test "wherever covers only what she changed, whatever the change and whatever is
   for _ in 0..5 {
     made = composed(drawn.original, drawn.edited, chosen)
     _ = expect_only_her_changes(made, drawn)
-    choose_any(edit chosen, made, edit rng)
+    kind = mostly_methods(edit rng)
+    _ = choose_any(edit chosen, made.entries, kind, edit rng)
   }
 }
 
@@ -1523,15 +1498,6 @@ test "any way of beginning a line can be changed to any other" {
   for edited in texts { expect_exact(composed(original, edited), original, edited) }
 }
 
-// Takes the first offer, for any instruction, whose label has these words.
-fn choose(edit chosen: Choices, original: Str, edited: Str, words: Str) {
-  offers =
-    composed(lines.of(original), lines.of(edited), chosen).entries.flat_map(entry => entry.offers)
-  chosen.make(
-    offers.first_where(offer => offer.label.contains(words))?.choice else panic("no {words}")
-  )
-}
-
 test "a chosen phrasing lasts through other edits" {
   var chosen = Choices {}
   edited = notices.replace("notice to the owner", "notice in writing to the owner")
@@ -1568,10 +1534,8 @@ test "whatever she edits next, her last choice is used for as long as it's on of
   words.insert(first, "also")
   var wanted = ""
   for _ in 0..=rng.below(3) {
-    offers = composed(original, [words.join(" ")], chosen).entries[0].offers
-    offer = rng.choice(offers.filter(one => one.choice is :wording(_, _))) else return
-    chosen.make(offer.choice)
-    wanted = offer.label
+    entries = composed(original, [words.join(" ")], chosen).entries
+    wanted = choose_any(edit chosen, entries[..1], :wording, edit rng)?.label else return
   }
 
   for at in 1..words.size {
@@ -1610,9 +1574,8 @@ test "every instruction has another phrasing, and any choices give the edited te
   for _ in 0..12 {
     expect made.entries.all(entry => entry.offers.any(offer => offer.label != entry.text()))
     at = rng.below(max(made.entries.size, 1))
-    offers = made.entries.get(at)?.offers else return
-    offer = copy offers[rng.below(offers.size)]
-    chosen.make(offer.choice)
+    offer =
+      choose_any(edit chosen, made.entries[at..].first_items(1), :either, edit rng) else return
     made = composed(original, edited, chosen)
     expect_exact(made, original, edited)
     if offer.choice is :wording(_, _) { expect made.entries[at].text() == offer.label }
@@ -1709,17 +1672,9 @@ fn expect_numbers_apart_with_choices(original: [Text], edited: [Text], edit rng:
   for _ in 0..8 {
     made = composed(original, edited, chosen)
     expect_numbers_apart(made)
-    choose_any(edit chosen, made, edit rng)
+    kind = mostly_methods(edit rng)
+    _ = choose_any(edit chosen, made.entries, kind, edit rng)
   }
-}
-
-// Most offers are wordings, so the other kinds get their own turns.
-fn choose_any(edit chosen: Choices, made: CheckedList, edit rng: random.Rng) {
-  wants_wording = rng.below(3) == 0
-  offers = made.entries
-    .flat_map(entry => entry.offers)
-    .filter(offer => (offer.choice is :wording(_, _)) == wants_wording)
-  if rng.choice(offers) is some(offer) { chosen.make(offer.choice) }
 }
 
 test "no instruction doubles a rising number or alters a schedule unnamed, whatever is chosen" (

@@ -1,6 +1,5 @@
 import random
-import ./choices { Choices }
-import ./compose
+import ./composing { composed }
 import ./reader
 import ./regulation { Citation }
 
@@ -43,7 +42,7 @@ fn continued(cited: Citation, next: Citation) -> List<Citation> {
 // Returns how many lists were offered whose places have an "of" or an "in" before the last.
 fn expect_one_reading(edit rng: random.Rng) -> Size {
   (original, edited) = drawn(edit rng)
-  made = compose.compose(original, edited, Choices {}) else panic("the list failed its check")
+  made = composed(original, edited)
   var text = Regulation.new(original), count: Size = 0
   for entry in made.entries {
     for offer in entry.offers.filter(one => one.choice is :wording(_, _)) {

@@ -1,17 +1,13 @@
 import random
 import ./checked_list { Entry }
 import ./choices { Choice, Choices }
-import ./compose
+import ./composing { choose_any, composed, said }
 import ./lines
 import ./reader
 import ./rising
 import ./samples
 
-fn entries(original: [Text], edited: [Text], chosen: Choices) -> List<Entry> {
-  compose.compose(original, edited, chosen)?.entries else panic("the list failed its check")
-}
-
-fn said(all: [Entry]) -> List<Text> { all.map(entry => entry.text()) }
+fn english(entries: [Entry]) -> List<Text> { entries.map(entry => entry.text()) }
 
 // A regulation that's drafted from the top down, with the list that a drafter would write for the
 // paragraphs that she deletes from it.
@@ -69,16 +65,16 @@ fn Deletions.omit(edit self, noun: Str, parent: Str, gone: [Text], home: Str) {
 test "the deleted neighbours of each list are omitted together, and no others are" (seed: u64) {
   var rng = random.new(seed), drawn = Deletions {}
   for level in [1, 0] { drawn.add_list(level, "", "", false, edit rng) }
-  expect said(entries(drawn.original, drawn.edited, Choices {})) == drawn.wanted
+  expect english(composed(drawn.original, drawn.edited).entries) == drawn.wanted
 }
 
 test "of the paragraphs that are replaced together, only deleted ones make a run" {
   original = "2. Bring—\n(a) a lead;\n(b) a bowl;\n3. Sit.\n3A. Stay.\n4. Wash—\n(a) a bed."
   edited = "3. Bring—\n(a) a lead;\n4. Clean—\n(a) a bowl;\n(b) a bed."
-  expect said(entries(lines.of(original), lines.of(edited), Choices {})) == [
+  expect said(original, edited) == [
     "Omit paragraph 2.",
     "Omit paragraphs 3 and 3A.",
-    "For paragraph 4, substitute—\n    {edited.replace("\n", "\n    ")}",
+    "For paragraph 4, substitute— / {edited.replace("\n", " / ")}",
   ]
 }
 
@@ -86,11 +82,11 @@ test "a run isn't separated along with another that lay inside it" {
   kept = lines.of("1. Rules\n(3) Sit—\n(i) here;")
   original =
     kept + lines.of("(5) Stay;\nand then.\n(a) eat;\n(c) drink;\nand so.\n(6) Heel;\n(7) Fetch.")
-  together = entries(original, kept, Choices {})
-  expect said(together) == ["Omit paragraphs 1(a) and (c).", "Omit paragraphs 1(5) to (7)."]
+  together = composed(original, kept).entries
+  expect english(together) == ["Omit paragraphs 1(a) and (c).", "Omit paragraphs 1(5) to (7)."]
   var chosen = Choices {}
   chosen.make(other_way(together[0]))
-  expect said(entries(original, kept, chosen))
+  expect english(composed(original, kept, chosen).entries)
     == ["Omit paragraph 1(a).", "Omit paragraph 1(c).", "Omit paragraphs 1(5) to (7)."]
 }
 
@@ -129,24 +125,23 @@ fn expect_runs_come_back(edit rng: random.Rng) -> Size {
   (original, edited) = with_deletions(edit rng)
   var chosen = Choices {}, count: Size = 0
   for _ in 0..rng.below(4) {
-    offers = entries(original, edited, chosen).flat_map(entry => entry.offers)
-    if rng.choice(offers) is some(offer) { chosen.make(offer.choice) }
+    _ = choose_any(edit chosen, composed(original, edited, chosen).entries, :either, edit rng)
   }
 
-  together = entries(original, edited, chosen)
+  together = composed(original, edited, chosen).entries
   expect text_after(original, together) == edited
   for at, entry in together {
     if entry.instruction is not :omit_run(_) { continue }
     count += 1
     chosen.make(other_way(entry))
-    apart = entries(original, edited, chosen)
+    apart = composed(original, edited, chosen).entries
     end = at + 1 + apart.size - together.size
     expect end >= at + 2
     expect apart[at..end].all(one => one.instruction is :replace(:whole(_), []))
-    expect said(apart[..at] + [entry] + apart[end..]) == said(together)
+    expect english(apart[..at] + [entry] + apart[end..]) == english(together)
     expect text_after(original, apart[..end]) == text_after(original, together[..at + 1])
     chosen.make(other_way(apart[at + rng.below(end - at)]))
-    expect said(entries(original, edited, chosen)) == said(together)
+    expect english(composed(original, edited, chosen).entries) == english(together)
   }
 
   count

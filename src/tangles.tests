@@ -1,6 +1,6 @@
 import random
 import ./choices { Choices }
-import ./compose
+import ./composing { choose_any, composed }
 import ./instruction { Instruction }
 import ./reader
 import ./rising
@@ -129,7 +129,7 @@ fn Memory.expect_decimals_in_place(self) {
 fn expect_parts_stay(original: [Text], edited: [Text], edit rng: random.Rng) {
   var chosen = Choices {}
   for _ in 0..4 {
-    made = compose.compose(original, edited, chosen) else panic("the list failed its check")
+    made = composed(original, edited, chosen)
     var memory = Memory {
       original: Regulation.new(original),
       text: Regulation.new(original),
@@ -142,9 +142,7 @@ fn expect_parts_stay(original: [Text], edited: [Text], edit rng: random.Rng) {
     }
 
     memory.expect_decimals_in_place()
-    offers = made.entries.flat_map(entry => entry.offers)
-    offer = rng.choice(offers.filter(one => one.choice is not :wording(_, _))) else return
-    chosen.make(offer.choice)
+    _ = choose_any(edit chosen, made.entries, :method, edit rng) else return
   }
 }
 
