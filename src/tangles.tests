@@ -1,7 +1,8 @@
 import random
 import ./choices { Choices }
-import ./composing { choose_any, composed }
+import ./composing { choose_any, composed, said }
 import ./instruction { Instruction }
+import ./lines
 import ./reader
 import ./rising
 
@@ -147,18 +148,20 @@ fn expect_parts_stay(original: [Text], edited: [Text], edit rng: random.Rng) {
 }
 
 test "a numbered line stays under its parent until it's set out, whatever is chosen" (seed: u64) {
-  expect_parts_stay_in_drawn_texts(seed)
-}
-
-test "a paragraph isn't taken apart while a substitution has made it seem longer" {
-  expect_parts_stay_in_drawn_texts(4877358879517799025)
-}
-
-fn expect_parts_stay_in_drawn_texts(seed: u64) {
   var rng = random.new(seed)
   for _ in 0..5 {
     (original, edited) = rising.texts(edit rng)
     expect_parts_stay(original, edited, edit rng)
     expect_parts_stay(original, rising.texts(edit rng).1, edit rng)
   }
+}
+
+// Once the last (i) has been substituted, (d)(i) seems to go on past its own passage.
+test "a paragraph isn't taken apart while a substitution has made it seem longer" (seed: u64) {
+  original = "(d) must warden pay—\n(i) court;\n(2) warden;\n(i) must;"
+  edited = "(h)the must warden;\n(1) pay;\n(i)cat warden;\nProvided licence—"
+  var rng = random.new(seed)
+  expect_parts_stay(lines.of(original), lines.of(edited), edit rng)
+  expect said(original, edited)
+    == ["Omit paragraph (d).", "For paragraph (i), substitute— / {edited.replace("\n", " / ")}"]
 }
