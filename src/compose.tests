@@ -3,6 +3,10 @@ import ./composing {
   choose, choose_any, composed, expect_exact, mostly_methods, said, said_separately,
 }
 import ./drafted
+import ./fixtures {
+  about, council, definitions, dogs, fees, forms, licences, licences_numbered, list, notices,
+  stalls, strays, trading, trading_body, trading_conditions, trading_fees, without,
+}
 import ./instruction { Instruction }
 import ./label
 import ./lines
@@ -13,8 +17,6 @@ import ./renamings { Renaming }
 import ./rising
 import ./samples { Sample }
 import ./wording
-
-const list = "1. Sit.\n2. Bring—\n(a) a lead;\n(b) a bowl.\n3. Stay."
 
 test "a change of layout needs no instruction" {
   expect said(list, "\n" + list.replace("\n", " \n\n  ")).is_empty()
@@ -140,18 +142,6 @@ test "a definition isn't part of the list in the definition before it" {
   ]
 }
 
-const council = "“council” means—\n(a) a district council; or\n(b) a London borough council;\n"
-
-const definitions = """
-  2.—(1) In these Regulations—
-  {council}“pitch” means a place marked out for trading;
-  “trader” means a person who—
-  (a) sells goods in a street; or
-  (b) offers goods for sale in a street,
-  but does not include a pedlar.
-  (2) A notice must be in writing.
-  """
-
 test "a definition is cited by its term, and its items by the definition" {
   expect said(definitions, definitions.replace("marked", "set"))
     == ["In the definition of “pitch” in paragraph 2(1), for “marked”, substitute “set”."]
@@ -226,17 +216,6 @@ test "a definition is cited with no paragraph, with a schedule, or by count" {
   expect said(head + dog, head + cat)
     == ["In the second definition of “dog” in paragraph 1 of Schedule 1, {change}"]
 }
-
-const stalls = """
-  Fees
-  3. A trader who—
-  (a) holds a licence; or
-  (b) stores goods on a pitch,
-  must show the licence to a warden.
-  SCHEDULE
-  Fees
-  1. The fee is £40.
-  """
 
 test "a change to closing words cites their paragraph, and counts through all of it" {
   expect said(stalls, stalls.replace("show", "produce"))
@@ -321,8 +300,6 @@ test "a rewritten paragraph is replaced" {
     == ["For paragraph 3, substitute— / 3. Roll over."]
 }
 
-const notices = "4. The keeper must give notice to the council, and the council must give notice to the owner of the dog."
-
 test "a few changes are made piecemeal, each worded for the text that the last one left" {
   edited = notices.replace("keeper", "owner").replace("the owner of", "the finder of")
   expect said(notices, edited) == [
@@ -404,10 +381,6 @@ test "paragraphs move up to make room, and no number is ever used twice" {
     ]
 }
 
-const dogs_file: [u8] = embed "../examples/dogs.txt"
-
-fn dogs() -> Text { dogs_file.utf8_lossy() }
-
 test "the example in README.md gives its two instructions, and offers to count the notices" {
   edited = dogs()
     .replace("local authority", "council")
@@ -444,8 +417,6 @@ test "a new heading waits for the number of the paragraph under it" {
   ]
 }
 
-const fees = "1. Dogs must be kept on a lead.\n2. The fee is £15 for each dog."
-
 test "a paragraph that makes room for several lines isn't cited by count" {
   first = each("Appeals", "1A. Cats need no lead.")
   edited = fees.replace("2.", "{first}\n2. A keeper may appeal.\n3.").replace("£15", "£20")
@@ -477,6 +448,7 @@ test "a substitution waits for the numbers that it brings in" {
 }
 
 const one_list = "1. Bring—\n(a) a lead;\n(b) a bowl.\n2. Stay."
+
 const two_lists = "1. Bring—\n(a) a lead;\n2. Wash—\n(a) a bowl.\n3. Stay."
 
 test "a list that's split is set out, with the paragraph that takes its second half" {
@@ -577,30 +549,6 @@ test "an item that's in no paragraph is counted among all that have its letter" 
     == ["In the second paragraph numbered (a), for “keeper”, substitute “owner”."]
 }
 
-const trading_body = """
-  1. A trader must pay the fees in Schedule 1.
-  2. Schedule 2 applies to every trader.
-
-  """
-
-const trading_fees = """
-  SCHEDULE 1
-  Fees
-  1. The fee for a licence is £40.
-  2. The fee for a renewal is £25.
-  3. The fee for a copy is £5.
-
-  """
-
-const trading_conditions = """
-  SCHEDULE 2 Conditions
-  1. A trader must keep the pitch clean.
-  2. A trader must not sell after dark.
-
-  """
-
-const trading = trading_body + trading_fees + trading_conditions
-
 test "a paragraph is cited with its schedule, and without one is in the body" {
   edited = trading.replace("pay", "send").replace("£40", "£45").replace("dark", "dusk")
   expect said(trading, edited) == [
@@ -622,8 +570,6 @@ test "a schedule makes room for new paragraphs, whatever the body's numbers do" 
   ]
 }
 
-const forms = "1. An application is made in writing."
-
 test "a whole schedule is omitted, inserted or renumbered" {
   expect said(trading, trading_body + trading_conditions) == ["Omit Schedule 1."]
   expect said(trading, "{trading}SCHEDULE 3\nForms\n{forms}")
@@ -632,29 +578,6 @@ test "a whole schedule is omitted, inserted or renumbered" {
     "Renumber Schedule 2 as Schedule 3.",
     "After Schedule 1, insert— / SCHEDULE 2 Forms / {forms}",
   ]
-}
-
-const licences = """
-  1. The Schedules have effect.
-  SCHEDULE 1 Fees
-  1. A licence costs £40.
-  2. A renewal costs £25.
-  3. A copy costs £5.
-  4. A transfer costs £30.
-  SCHEDULE 2 Conditions
-  1. A pitch must be kept clean.
-  SCHEDULE 3 Forms
-  1. An application is made in writing.
-  """
-
-// Returns a text without these lines, which are counted from 1.
-fn without(text: Str, first: Size, last: Size) -> Text {
-  all = lines.of(text)
-  (all[..first - 1] + all[last..]).join("\n")
-}
-
-fn licences_numbered(a: Str, b: Str, c: Str) -> Text {
-  licences.replace("E 1", "E {a}").replace("E 2", "E {b}").replace("E 3", "E {c}")
 }
 
 test "a schedule is cited by its capital or its Roman numeral" {
@@ -710,22 +633,6 @@ test "paragraphs that are deleted outright are left out when a schedule's words 
   expect said(licences, without(licences, 4, 6).replace("1. A licence costs £40.", rewritten))
     == ["For Schedule 1, substitute— / SCHEDULE 1 Fees / {rewritten}"]
 }
-
-const strays = """
-  1. A keeper must register a dog.
-  2. The fee is £15.
-  3. A dog must wear a tag.
-  4.—(1) A notice must give—
-  (a) the name of the keeper;
-  (b) the address of the keeper;
-  (c) the breed of the dog;
-  (d) its age;
-  (e) the date.
-  (2) A notice must be in writing.
-  5. A warden may seize a stray.
-  6. The council keeps a register.
-  7. An appeal lies to the court.
-  """
 
 test "a run can be said plainly, or as separate instructions and then as a run again" {
   var chosen = Choices {}
@@ -1169,13 +1076,6 @@ test "items that are in no paragraph can go, though every order turns a letter i
   original = "(a) sit.\n(x) stay\n(i) bring—\n(i) a lead;\n(1) a bowl;"
   expect said(original, "")
     == ["Omit the first paragraph numbered (i).", "Omit paragraphs (a) and (x)."]
-}
-
-// Returns a regulation in which paragraph n is about the nth of these.
-fn about(subjects: [Text]) -> Text {
-  List
-    .filled_by(subjects.size, n => "{n + 1}. Rule {n + 1} binds the {subjects[n]} in full.")
-    .join("\n")
 }
 
 fn said_about(before: Str, after: Str) -> List<Text> {
