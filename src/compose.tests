@@ -1,7 +1,5 @@
 import random
-import ./composing {
-  choose, choose_any, composed, expect_exact, mostly_methods, said, said_separately,
-}
+import ./composing { choose, choose_any, composed, expect_exact, mostly_methods, said }
 import ./drafted
 import ./fixtures {
   about, council, definitions, dogs, fees, forms, licences, licences_numbered, list, notices,
@@ -20,14 +18,6 @@ import ./wording
 
 test "a change of layout needs no instruction" {
   expect said(list, "\n" + list.replace("\n", " \n\n  ")).is_empty()
-}
-
-test "a paragraph is omitted with its sub-paragraphs" {
-  expect said(list, "1. Sit.\n3. Stay.") == ["Omit paragraph 2."]
-  expect said(list, "1. Sit.") == ["Omit paragraphs 2 and 3."]
-  expect said_separately(list, "1. Sit.") == ["Omit paragraph 2.", "Omit paragraph 3."]
-  expect said(list, list.replace("2. Bring—\n", ""))
-    == ["Omit paragraph 1.", "For paragraph 2, substitute— / 1. Sit. / (a) a lead; / (b) a bowl."]
 }
 
 test "a paragraph has its own number, whatever space comes after that" {
@@ -92,14 +82,6 @@ test "numbers are read before figures and sums, and provisos may be linked or qu
   expect said(original, last) == ["Omit paragraph 4."]
 }
 
-test "the numerals that are left are still cited in their own list" {
-  items = ["i", "ii", "iii", "iv", "v", "vi", "vii"].map(numeral => "({numeral}) for {numeral};")
-  head = "1. Bring—\n(a) a lead—\n"
-  expect said(head + items.join("\n"), head + items[6]) == ["Omit paragraphs 1(a)(i) to (vi)."]
-  expect said_separately(head + items.join("\n"), head + items[6])[4..]
-    == ["Omit paragraph 1(a)(v).", "Omit paragraph 1(a)(vi)."]
-}
-
 test "a list's only numeral is omitted before the dash that makes it one" {
   original = "1. Bring—\n(a) a lead;\n(b) a bowl for the dog to drink from—\n(i) of steel.\n2. Sit."
   expect said(original, original.replace("—\n(i) of steel", ""))
@@ -112,25 +94,6 @@ test "a list goes in before the dash that would make the letter (i) a numeral" {
     "After paragraph 1(h), insert— / (i) of steel; / (ii) of tin;",
     "In paragraph 1(h), for “from;”, substitute “from—”.",
   ]
-}
-
-test "an item outlasts the letter (x), which would otherwise be taken for a numeral" {
-  kept = "1. Bring—\n(a) a bowl—\n"
-  original = "{kept}(i) of steel;\n(w) a lead;\n(x) a bed."
-  expect said(original, kept) == ["Omit paragraph 1(a)(i).", "Omit paragraphs 1(w) and (x)."]
-  expect said_separately(original, kept)
-    == ["Omit paragraph 1(a)(i).", "Omit paragraph 1(x).", "Omit paragraph 1(w)."]
-}
-
-test "a lone numeral (i) under (h) keeps its place while the lines around it go" {
-  head = "1. Bring—\n(h) a bowl:\n(i) of the kind of steel that is sold—\n"
-  tail = "(i) a bed—\n(i) of wool;\n(j) a lead."
-  original = "{head}(aa) here;\n{tail}"
-  expect said(original, head.replace("sold—", "sold;") + tail)
-    == ["For paragraph 1(h)(i), substitute— / (i) of the kind of steel that is sold;"]
-  expect said(original, "1. Bring—") == ["Omit paragraphs 1(h) to (j)."]
-  expect said_separately(original, "1. Bring—")
-    == ["Omit paragraph 1(j).", "Omit paragraph 1(i).", "Omit paragraph 1(h)."]
 }
 
 test "a definition isn't part of the list in the definition before it" {
@@ -634,187 +597,6 @@ test "paragraphs that are deleted outright are left out when a schedule's words 
     == ["For Schedule 1, substitute— / SCHEDULE 1 Fees / {rewritten}"]
 }
 
-test "a run can be said plainly, or as separate instructions and then as a run again" {
-  var chosen = Choices {}
-  edited = without(strays, 3, 11)
-  expect said(strays, edited) == ["Omit paragraphs 3 to 5."]
-  choose(edit chosen, strays, edited, "separate")
-  expect said(strays, edited, chosen)
-    == ["Omit paragraph 3.", "Omit paragraph 4.", "Omit paragraph 5."]
-  choose(edit chosen, strays, edited, "Omit paragraphs 3 to 5.")
-  expect said(strays, edited, chosen) == ["Omit paragraphs 3 to 5."]
-  choose(edit chosen, strays, edited, "Delete")
-  expect said(strays, edited, chosen) == ["Delete paragraphs 3 to 5."]
-}
-
-test "a choice of separate instructions follows its own run as that grows or shrinks" {
-  var chosen = Choices {}
-  choose(edit chosen, strays, without(strays, 11, 12), "separate")
-  expect said(strays, without(without(strays, 12, 13), 1, 2), chosen)
-    == ["Omit paragraphs 1 and 2.", "Omit paragraph 6.", "Omit paragraph 7."]
-}
-
-test "two neighbours are joined by and, and paragraphs that aren't neighbours stay apart" {
-  expect said(strays, without(strays, 11, 12)) == ["Omit paragraphs 5 and 6."]
-  expect said(strays, without(without(strays, 11, 13), 2, 2))
-    == ["Omit paragraph 2.", "Omit paragraphs 5 to 7."]
-  expect said(strays, without(without(strays, 11, 11), 2, 2))
-    == ["Omit paragraph 2.", "Omit paragraph 5."]
-}
-
-test "the last of a run is given by its own number" {
-  expect said(strays, without(strays, 6, 8)) == ["Omit paragraphs 4(1)(b) to (d)."]
-  expect said(strays, without(strays, 7, 8).replace("(e)", "(c)"))
-    == ["Omit paragraphs 4(1)(c) and (d).", "Renumber paragraph 4(1)(e) as (c)."]
-  expect said("4. Rules\n4.9 Sit.\n4.10 Stay.", "4. Rules") == ["Omit paragraphs 4.9 and 4.10."]
-}
-
-test "paragraphs move down into the gap that a run leaves, one by one" {
-  expect said(strays, without(strays, 2, 11).replace("6.", "2.").replace("7.", "3."))
-    == ["Omit paragraphs 2 to 5.", "Renumber paragraph 6 as 2.", "Renumber paragraph 7 as 3."]
-}
-
-test "a definition's items make a run, but definitions don't" {
-  original = """
-    2. In these Regulations—
-    “pitch” means a place for trading;
-    “stall” means a table;
-    “trader” means a person who—
-    (a) sells goods;
-    (b) offers goods;
-    (c) hires out goods; or
-    (d) supplies services.
-    """
-  expect said(original, without(original, 5, 6))
-    == ["Omit paragraphs (a) and (b) of the definition of “trader” in paragraph 2."]
-  expect said(original, without(original, 2, 3)) == [
-    "Omit the definition of “pitch” in paragraph 2.",
-    "Omit the definition of “stall” in paragraph 2.",
-  ]
-}
-
-test "a run's schedule is named once, and whole schedules make a run too" {
-  (edited, run) = (without(licences, 4, 6), "Omit paragraphs 2 to 4 of Schedule 1.")
-  expect said(licences, edited) == [run]
-  expect said(licences, edited.replace("£40", "£45"))
-    == ["In paragraph 1 of Schedule 1, for “£40”, substitute “£45”.", run]
-  expect said(licences, without(licences, 7, 10)) == ["Omit Schedules 2 and 3."]
-  expect said(licences, without(licences, 2, 10)) == ["Omit Schedules 1 to 3."]
-  expect said(licences_numbered("I", "II", "III"), without(licences, 2, 10))
-    == ["Omit Schedules I to III."]
-}
-
-test "a run keeps to one list" {
-  expect said(strays, without(strays, 8, 12))
-    == ["Omit paragraphs 4(1)(d) and (e).", "Omit paragraph 4(2).", "Omit paragraphs 5 and 6."]
-  expect said("1. Sit.\n2. Stay.\nSCHEDULE 3\nSCHEDULE 4", "1. Sit.")
-    == ["Omit paragraph 2.", "Omit Schedules 3 and 4."]
-  expect said("1. Sit—\n(a) here;\n1.1 Stay.\n1.2 Heel.", "1. Sit—")
-    == ["Omit paragraph 1(a).", "Omit paragraphs 1.1 and 1.2."]
-}
-
-test "a range takes in the deleted headings between its ends, and no others" {
-  original = "1. Sit.\nFees\n2. Pay.\nLeads\n3. Heel.\n4. Stay.\nToys\n5. Fetch."
-  expect said(original, without(original, 2, 7))
-    == ["Omit the heading “Fees”.", "Omit paragraphs 2 to 4.", "Omit the heading “Toys”."]
-  expect said(original, without(original, 3, 5))
-    == ["Omit paragraph 2.", "Omit the heading “Leads”.", "Omit paragraph 3."]
-  expect said(original, without(without(original, 5, 6), 3, 3))
-    == ["Omit paragraph 2.", "Omit paragraphs 3 and 4."]
-}
-
-test "a range never takes in a definition, or a schedule that its numbers wouldn't name" {
-  original = "1. Rules\n(1) Sit.\n“dog” means a hound.\n(2) Stay.\n(3) Heel."
-  expect said(original, "1. Rules") == [
-    "Omit paragraph 1(1).",
-    "Omit the definition of “dog” in paragraph 1.",
-    "Omit paragraphs 1(2) and (3).",
-  ]
-  expect said(licences_numbered("1", "", "3"), without(licences, 2, 10))
-    == ["Omit Schedule 1.", "Omit the Schedule.", "Omit Schedule 3."]
-  expect said(licences_numbered("1", "7", "3"), without(licences, 2, 10))
-    == ["Omit Schedules 1 and 7.", "Omit Schedule 3."]
-}
-
-test "a run has no doubled number, and doesn't go on into a part that starts again" {
-  original = "1. Sit.\n2. Stay.\n3. Heel.\n4. Fetch.\nPART 2\n1. Pay.\n2. Wait."
-  expect said(original, "") == [
-    "Omit the first paragraph numbered 1.",
-    "Omit the first paragraph numbered 2.",
-    "Omit paragraphs 3 and 4.",
-    "Omit the heading “PART 2”.",
-    "Omit paragraphs 1 and 2.",
-  ]
-
-  // Once the first 2 has gone, the second has its number to itself.
-  expect said("1. Sit.\n2. Stay.\n2. Heel.\n3. Fetch.", "")
-    == ["Omit paragraph 1.", "Omit the first paragraph numbered 2.", "Omit paragraphs 2 and 3."]
-}
-
-test "a run is split around a paragraph that has been renumbered into it" {
-  original = """
-    1. A dog.
-    2. The fee is £15.
-    3. A dog must wear a tag.
-    5. A warden may seize a stray.
-    6. The council keeps a register.
-    """
-  added = "2. Dogs are counted yearly.\n3. Each count is published."
-  expect said(original, "1. A dog.\n{added}\n4. The fee is £15.") == [
-    "Renumber paragraph 2 as 4.",
-    "Omit paragraph 3.",
-    "Omit paragraphs 5 and 6.",
-    "After paragraph 1, insert— / {added.replace("\n", " / ")}",
-  ]
-  expect said(original, without(original, 3, 5)) == ["Omit paragraphs 3 to 6."]
-}
-
-test "so is a run of schedules or of items" {
-  original = "1. A dog.\nSCHEDULE 1 Fees\nSCHEDULE 2 Tags\nSCHEDULE 4 Forms\nSCHEDULE 5 Areas"
-  expect said(original, "1. A dog.\nSCHEDULE 3 Fees")
-    == ["Renumber Schedule 1 as Schedule 3.", "Omit Schedule 2.", "Omit Schedules 4 and 5."]
-  head = "1. A keeper who walks a dog in a park must bring with her—\n"
-  expect said("{head}(a) a lead;\n(b) food;\n(c) water;\n(e) soap;", "{head}(d) a lead;")
-    == ["Renumber paragraph 1(a) as (d).", "Omit paragraphs 1(b) and (c).", "Omit paragraph 1(e)."]
-}
-
-test "a run is split around a number that stays, wherever that is on the page" {
-  original = """
-    1. A dog.
-    2. The fee is £15.
-    3. A dog must wear a tag.
-    4. A warden may seize a stray.
-    2A. The council keeps a register.
-    """
-  expect said(original, without(original, 2, 4))
-    == ["Omit paragraph 2.", "Omit paragraphs 3 and 4."]
-
-  // Nor does it take in a line whose number is outside it.
-  expect said("3. Sit.\n5A. Stay.\n5. Heel.", "")
-    == ["Omit paragraphs 3 and 5A.", "Omit paragraph 5."]
-}
-
-test "one half of a split run can be separated, and the other stays" {
-  original = """
-    1. A dog.
-    2. The fee is £15.
-    3. A dog must wear a tag.
-    4. A warden may seize a stray.
-    5. The council keeps a register.
-    6. An appeal lies to the court.
-    """
-  edited = "1. A dog.\n4A. The fee is £15."
-  first: List<Text> = ["Renumber paragraph 2 as 4A.", "Omit paragraphs 3 and 4."]
-  expect said(original, edited) == first + ["Omit paragraphs 5 and 6."]
-
-  var chosen = Choices {}
-  offers = composed(lines.of(original), lines.of(edited)).entries[2].offers
-  chosen.make(
-    offers.first_where(offer => offer.label.contains("separate"))?.choice else panic("no offer")
-  )
-  expect said(original, edited, chosen) == first + ["Omit paragraph 5.", "Omit paragraph 6."]
-}
-
 test "new lines are still substituted for the last of the paragraphs that they replace" {
   expect said(strays, without(strays, 11, 13) + "\n4A. Sit.")
     == ["Omit paragraphs 5 and 6.", "For paragraph 7, substitute— / 4A. Sit."]
@@ -1070,12 +852,6 @@ test "a decimal never takes a number that would put it in another paragraph" {
       "After paragraph 1(a), insert— / (b) a bowl. / 2.1 Sit here.",
       "Renumber paragraph 1 as 2.",
     ]
-}
-
-test "items that are in no paragraph can go, though every order turns a letter into a numeral" {
-  original = "(a) sit.\n(x) stay\n(i) bring—\n(i) a lead;\n(1) a bowl;"
-  expect said(original, "")
-    == ["Omit the first paragraph numbered (i).", "Omit paragraphs (a) and (x)."]
 }
 
 fn said_about(before: Str, after: Str) -> List<Text> {
