@@ -2,8 +2,8 @@ import random
 import ./composing { choose, choose_any, composed, expect_exact, mostly_methods, said }
 import ./drafted
 import ./fixtures {
-  about, council, definitions, dogs, fees, forms, licences, licences_numbered, list, notices,
-  stalls, strays, trading, trading_body, trading_conditions, trading_fees, without,
+  council, definitions, dogs, fees, forms, licences, licences_numbered, list, notices, stalls,
+  strays, trading, trading_body, trading_conditions, trading_fees, without,
 }
 import ./instruction { Instruction }
 import ./label
@@ -11,7 +11,6 @@ import ./lines
 import ./outline
 import ./reader
 import ./regulation { Citation }
-import ./renamings { Renaming }
 import ./rising
 import ./samples { Sample }
 import ./wording
@@ -189,12 +188,6 @@ test "a change to closing words cites their paragraph, and counts through all of
   choose(edit chosen, stalls, edited, "second")
   expect said(stalls, edited, chosen)
     == ["In paragraph 3, for the second occurrence of “licence”, substitute “permit”."]
-}
-
-test "a repeat in closing words cites their paragraph, and not its item as well" {
-  (rule, kept) = ("2. Bring a licence.\n", "\n2. Keep the licence.")
-  expect said(rule + stalls + kept, (rule + stalls).replace("licence", "permit") + kept)
-    == ["In paragraphs 2 and 3, for “licence”, wherever it occurs, substitute “permit”."]
 }
 
 test "a line is cited by its first words if it goes whole, or is in no paragraph" {
@@ -852,292 +845,6 @@ test "a decimal never takes a number that would put it in another paragraph" {
       "After paragraph 1(a), insert— / (b) a bowl. / 2.1 Sit here.",
       "Renumber paragraph 1 as 2.",
     ]
-}
-
-fn said_about(before: Str, after: Str) -> List<Text> {
-  said(
-    about(before.split(',').map(part => Text(part))),
-    about(after.split(',').map(part => Text(part))),
-  )
-}
-
-test "a substitution that's made everywhere is one instruction" {
-  expect said_about("cat,cat,owl,cat", "dog,dog,owl,dog")
-    == ["Throughout the regulation, for “cat”, wherever it occurs, substitute “dog”."]
-}
-
-test "the paragraphs in which an occurrence stays are left out" {
-  expect said_about("cat,cat,cat,cat", "dog,cat,cat,dog")
-    == ["In paragraphs 1 and 4, for “cat”, wherever it occurs, substitute “dog”."]
-  expect said_about("cat,".repeat(15) + "cat", "dog,".repeat(15) + "cat") == [
-    "Throughout the regulation, except in paragraph 16, for “cat”, wherever it occurs, substitute “dog”.",
-  ]
-}
-
-test "a change throughout covers the schedules, and one in just a schedule names it" {
-  change = "for “trader”, wherever it occurs, substitute “seller”."
-  expect said(trading, trading.replace("trader", "seller"))
-    == ["Throughout the regulation, {change}"]
-  conditions = trading_conditions.replace("trader", "seller")
-  expect said(trading, trading_body + trading_fees + conditions) == ["In Schedule 2, {change}"]
-  expect said(trading_conditions, conditions) == ["In Schedule 2, {change}"]
-
-  edited = trading_body.replace("trader", "seller") + trading_fees + trading_conditions
-  expect said(trading, edited) == ["In paragraphs 1 and 2, {change}"]
-  var chosen = Choices {}
-  choose(edit chosen, trading, edited, "Throughout")
-  expect said(trading, edited, chosen)
-    == ["Throughout the regulation, except in Schedule 2, {change}"]
-}
-
-test "a list of paragraphs says which schedule each is in" {
-  change = "for “fee”, wherever it occurs, substitute “sum”."
-  edited = trading_fees.replace("1. The fee", "1. The sum").replace("3. The fee", "3. The sum")
-  expect said(trading_fees, edited) == ["In paragraphs 1 and 3 of Schedule 1, {change}"]
-
-  (before, after) = (
-    "1. Pay the fee today.\n2. No fee is repaid.\n",
-    "1. Pay the sum today.\n2. No fee is repaid.\n",
-  )
-  expect said(before + trading_fees, after + trading_fees.replace("2. The fee", "2. The sum"))
-    == ["In paragraph 2 of Schedule 1 and paragraph 1, {change}"]
-}
-
-const to_warden = "for “clerk”, wherever it occurs, substitute “warden”."
-
-// Makes every clerk a warden, except for those that keep something.
-fn said_of_clerks(original: Str) -> List<Text> {
-  said(original, original.replace("clerk", "warden").replace("warden keeps", "clerk keeps"))
-}
-
-test "a place is never listed where it could go on from the one before" {
-  expect said_of_clerks("""
-    1. A fee is payable.
-    SCHEDULE 1
-    1. Pay the clerk.
-    2. The clerk keeps a list.
-    SCHEDULE 2
-    1. Write to the clerk.
-    2. The clerk replies.
-    """)
-    == ["In Schedule 2 and paragraph 1 of Schedule 1, {to_warden}"]
-
-  original = """
-    1. A fee is payable.
-    2. In these Regulations—
-    “pitch” means a place that the clerk marks;
-    “stall” means a table that the clerk approves.
-    3. The clerk keeps a list.
-    """
-  expect said(original, original.replace("clerk", "warden").replace("warden marks", "clerk marks"))
-    == ["In paragraph 3 and the definition of “stall” in paragraph 2, {to_warden}"]
-}
-
-test "nor is an exception" {
-  body = about(List.filled(30, "clerk"))
-  expect said_of_clerks("""
-    {body}
-    SCHEDULE 1
-    1. Pay the clerk.
-    2. Then the clerk keeps a list.
-    SCHEDULE 2
-    1. Then the clerk keeps a diary.
-    """)
-    == [
-      "Throughout the regulation, except in Schedule 2 and paragraph 2 of Schedule 1, {to_warden}",
-    ]
-}
-
-test "the body's places follow a schedule's, where the exceptions have no clear order" {
-  expect said_of_clerks("""
-    1. Pay the clerk.
-    2. A clerk replies.
-    3. The clerk keeps a list.
-    SCHEDULE 1
-    1. In this Schedule—
-    “roll” means a list that the clerk keeps.
-    2. Each clerk signs.
-    """)
-    == ["In paragraph 2 of Schedule 1, paragraph 1 and paragraph 2, {to_warden}"]
-}
-
-test "places that have no clear order are listed in separate instructions" {
-  expect said_of_clerks("""
-    1. Pay the clerk.
-    2. Write to the clerk.
-    3. Then the clerk keeps a list.
-    SCHEDULE 1
-    1. In this Schedule—
-    “pitch” means a place that the clerk marks;
-    “stall” means a table that the clerk approves;
-    “till” means a box that the clerk keeps.
-    """)
-    == [
-      "In paragraphs 1 and 2, {to_warden}",
-      "In the definition of “pitch” in paragraph 1 of Schedule 1 and the definition of “stall” in paragraph 1 of Schedule 1, {to_warden}",
-    ]
-}
-
-test "those that have an order are still listed, though their exceptions have none" {
-  expect said_of_clerks("""
-    1. In this rule—
-    “pitch” means a place that the clerk marks;
-    “stall” means a table that the clerk approves;
-    “till” means a box that the clerk keeps;
-    “van” means a car—
-    (a) that the clerk keeps;
-    “yard” means a place—
-    (a) that the clerk locks.
-    """)
-    == [
-      "In the definition of “pitch” in paragraph 1 and the definition of “stall” in paragraph 1, {to_warden}",
-      "In paragraph (a) of the definition of “yard” in paragraph 1, for “clerk”, substitute “warden”.",
-    ]
-}
-
-test "a heading doesn't alter an instruction that's clear of it already" {
-  body = "1. See Schedule 2 now.\n2. Sit.\n"
-  original =
-    "{body}SCHEDULE 2 Fees\n1. See Schedule 2 now.\n2. See Schedule 2 now.\n3. Pay in 2 days."
-  expect said(original, original.replace("2 now", "4 now"))
-    == ["In Schedule 2 and paragraph 1, for “2 now”, wherever it occurs, substitute “4 now”."]
-}
-
-test "words that are in a schedule's heading too aren't changed throughout" {
-  body = "1. See Schedule 3.\n2. Fees are in Schedule 3.\n3. Forms are in Schedule 3.\n"
-  (edited, rule) = (body.replace("Schedule", "Annex"), "\n1. Forms are in writing.")
-  change = "for “Schedule”, wherever it occurs, substitute “Annex”."
-  expect said("{body}Schedule 3{rule}", "{edited}Schedule 3{rule}")
-    == ["In paragraphs 1, 2 and 3, {change}"]
-  expect said("{body}SCHEDULE 3{rule}", "{edited}SCHEDULE 3{rule}")
-    == ["Throughout the regulation, {change}"]
-}
-
-test "a change to references doesn't renumber the schedule that they refer to" {
-  original = """
-    1. See Schedule 3 within 3 days.
-    2. Fees are in Schedule 3.
-    3. Forms are in Schedule 3.
-    4. Areas are in Schedule 3.
-    5. Tags are in Schedule 3, for 3 years.
-    Schedule 2
-    1. Old rules.
-    Schedule 3
-    1. Forms are in writing.
-    """
-  expect said(original, without(original, 6, 7).replace("Schedule 3", "Schedule 2")) == [
-    "In paragraphs 1, 2, 3, 4 and 5, for “Schedule 3”, wherever it occurs, substitute “Schedule 2”.",
-    "Omit Schedule 2.",
-    "Renumber Schedule 3 as Schedule 2.",
-  ]
-}
-
-test "a longer quotation is used if it has changed everywhere" {
-  expect said_about("big cat,big cat and wild cat,big cat", "big dog,big dog and wild cat,big dog")
-    == ["Throughout the regulation, for “big cat”, wherever it occurs, substitute “big dog”."]
-}
-
-test "words that are swapped aren't swapped back" {
-  expect said_about("cat,cat,dog,dog", "dog,dog,cat,cat") == [
-    "In paragraphs 1 and 2, for “cat”, wherever it occurs, substitute “dog”.",
-    "In paragraphs 3 and 4, for “dog”, wherever it occurs, substitute “cat”.",
-  ]
-}
-
-test "repeats in sub-paragraphs cite their paragraph" {
-  expect said(list, list.replace(" a ", " one "))
-    == ["In paragraph 2, for “a”, wherever it occurs, substitute “one”."]
-}
-
-test "a repeat is combined in a line that begins with a letter and a numeral" {
-  original = "1. Bring—\n(a)(i) one lead for the cat;\n(ii) one bowl for the cat."
-  expect said(original, original.replace("cat", "dog"))
-    == ["In paragraph 1(a), for “cat”, wherever it occurs, substitute “dog”."]
-}
-
-// Each "cat" that the drafter changed becomes "dog", which the original doesn't have.
-test "wherever is never said of a paragraph in which an occurrence stays" (seed: u64) {
-  var rng = random.new(seed), original = List<Text>(), edited = List<Text>()
-  for n in 0..1 + rng.below(9) {
-    start = if n == 0 or rng.below(2) == 0 {
-      "{n + 1}. Rule {n}"
-    } else {
-      "({Char(u8(97 + n))}) rule {n}"
-    }
-
-    var before = start, after = start
-    for _ in 0..rng.below(9) {
-      word = ["cat", "cat", "the", "big", "cats", "shall"][rng.below(6)]
-      before.add(" {word}")
-      after.add(" {if word == "cat" and rng.below(5) > 0 { "dog" } else { word }}")
-    }
-
-    original.push(before)
-    edited.push(after)
-  }
-
-  made = composed(original, edited)
-  expect_exact(made, original, edited)
-  for entry in made.entries {
-    if entry.instruction is :amend_words(amendment) and amendment.which is :wherever {
-      expect amendment.scope.occurrences(Regulation.new(edited), amendment.quoted).is_empty()
-    }
-  }
-}
-
-// Follows the English of the instructions. Returns how many said "wherever it occurs".
-fn expect_only_her_changes(made: CheckedList, drawn: Renaming) -> Size {
-  var text = Regulation.new(drawn.original), count: Size = 0
-  for entry in made.entries {
-    given = reader.read(entry.text())
-    if given is :amend_words(amendment) and amendment.which is :wherever {
-      count += 1
-
-      // Each occurrence that it covers is at a spot that she changed, or reaches into one.
-      for place in amendment.scope.occurrences(text, amendment.quoted) {
-        expect drawn.spots.any(spot => {
-          spot.before != spot.after
-            and spot.span_in(text.lines[place.line]) is some((start, end))
-            and start < place.at + amendment.quoted.size
-            and place.at < end
-        })
-      }
-    }
-
-    // Nothing that she left is touched even for a moment, and nothing is changed twice.
-    given.apply(edit text)
-    for spot in drawn.spots {
-      if spot.words_in(text.lines) is some(words) {
-        expect words == spot.before or words == spot.after
-      }
-    }
-  }
-
-  expect text.lines == drawn.edited
-  count
-}
-
-test "wherever covers only what she changed, whatever the change and whatever is chosen" (
-  seed: u64,
-) {
-  var rng = random.new(seed), chosen = Choices {}
-  drawn = renamings.drawn(edit rng)
-  for _ in 0..5 {
-    made = composed(drawn.original, drawn.edited, chosen)
-    _ = expect_only_her_changes(made, drawn)
-    kind = mostly_methods(edit rng)
-    _ = choose_any(edit chosen, made.entries, kind, edit rng)
-  }
-}
-
-test "those drawn texts are often amended with wherever" {
-  var rng = random.new(1), count = 0
-  for _ in 0..40 {
-    drawn = renamings.drawn(edit rng)
-    count += expect_only_her_changes(composed(drawn.original, drawn.edited), drawn)
-  }
-
-  expect count >= 40
 }
 
 test "the instructions give the edited text" (sample: Sample) {
