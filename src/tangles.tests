@@ -1,10 +1,189 @@
 import random
 import ./choices { Choices }
-import ./composing { choose_any, composed, said }
+import ./composing { choose, choose_any, composed, said }
+import ./fixtures { list }
 import ./instruction { Instruction }
 import ./lines
 import ./reader
 import ./rising
+
+const one_list = "1. Bring—\n(a) a lead;\n(b) a bowl.\n2. Stay."
+
+const two_lists = "1. Bring—\n(a) a lead;\n2. Wash—\n(a) a bowl.\n3. Stay."
+
+test "a list that's split is set out, with the paragraph that takes its second half" {
+  expect said(one_list, two_lists) == [
+    "Renumber paragraph 2 as 3.",
+    "For paragraph 1, substitute— / 1. Bring— / (a) a lead; / 2. Wash— / (a) a bowl.",
+  ]
+}
+
+test "two lists that are joined are set out, whether or not a letter changes" {
+  original = each(two_lists, two_lists.replace("(a) a bowl", "(a) the dog;\n(b) a bowl"))
+  expect said(original, one_list) == [
+    "Omit paragraph 1.",
+    "For paragraph 2, substitute— / 1. Bring— / (a) a lead; / (b) a bowl.",
+    "Renumber paragraph 3 as 2.",
+  ]
+}
+
+test "a numeral that becomes a letter is set out, and is never a second letter (i)" {
+  original = "1. Bring—\n(a) a lead of your own—\n(i) a collar;\n(h) a bowl;\n(i) a bed."
+  expect said(original, original.replace("own—\n(i)", "own;\n(b)"))
+    == ["For paragraph 1(a), substitute— / (a) a lead of your own; / (b) a collar;"]
+}
+
+test "paragraphs are replaced together if every order would double a number" {
+  original = "1. Bring—\n(a) a lead;\n(b) a bowl;\n2. Wash—\n(a) a bed.\n3. Stay—\n(a) here."
+  edited =
+    "1. Bring—\n(a) a lead;\n2. Sit.\n3. Clean—\n(a) a bowl;\n(b) a bed.\n4. Stay—\n(a) here."
+  expect said(original, edited) == [
+    "Omit paragraph 1.",
+    "Renumber paragraph 3 as 4.",
+    "For paragraph 2, substitute— / 1. Bring— / (a) a lead; / 2. Sit. / 3. Clean— / (a) a bowl; / (b) a bed.",
+  ]
+}
+
+test "a paragraph that only waits for those is just renumbered" {
+  original =
+    "1. Stay—\n(a) here.\n2. Bring—\n(a) a lead;\n(b) a bowl;\n3. Sit.\n4. Wash—\n(a) a bed."
+  edited = "2. Stay—\n(a) here.\n3. Bring—\n(a) a lead;\n4. Clean—\n(a) a bowl;\n(b) a bed."
+  expect said(original, edited) == [
+    "Omit paragraph 2.",
+    "Omit paragraph 3.",
+    "For paragraph 4, substitute— / 3. Bring— / (a) a lead; / 4. Clean— / (a) a bowl; / (b) a bed.",
+    "Renumber paragraph 1 as 2.",
+  ]
+}
+
+test "sub-paragraphs are replaced together without the rest of their paragraph" {
+  original = "1.—(1) Sit.\n(2) Bring—\n(a) a lead;\n(b) a bowl;\n(3) Wash—\n(a) a bed.\n(4) Stay."
+  edited = original.replace("(b) a bowl;\n(3) Wash—\n(a)", "(3) Clean—\n(a) a bowl;\n(b)")
+  expect said(original, edited) == [
+    "Omit paragraph 1(2).",
+    "For paragraph 1(3), substitute— / (2) Bring— / (a) a lead; / (3) Clean— / (a) a bowl; / (b) a bed.",
+  ]
+
+  var chosen = Choices {}
+  choose(edit chosen, original, edited, "Replace paragraph 1 as")
+  expect said(original, edited, chosen).size == 1
+}
+
+test "a paragraph is replaced if two of its letters are swapped" {
+  expect said(list, "1. Sit.\n2. Bring—\n(b) a lead;\n(a) a bowl.\n3. Stay.")
+    == ["For paragraph 2, substitute— / 2. Bring— / (b) a lead; / (a) a bowl."]
+}
+
+test "the whole text is replaced if swapped letters are in no paragraph" {
+  expect said("(a) a lead;\n(b) a bowl.", "(b) a lead;\n(a) a bowl.")
+    == ["Omit paragraph (a).", "For paragraph (b), substitute— / (b) a lead; / (a) a bowl."]
+}
+
+test "only the body or the schedule is replaced if it has such letters" {
+  (before, after) = ("(a) a lead;\n(b) a bowl.", "(b) a lead;\n(a) a bowl.")
+  original = "{before}\nSCHEDULE\n{before}"
+  expect said(original, "{after}\nSCHEDULE\n{before}") == said(before, after)
+  expect said(original, "{before}\nSCHEDULE\n{after}")
+    == ["For the Schedule, substitute— / SCHEDULE / (b) a lead; / (a) a bowl."]
+}
+
+const register = "1. A keeper must register a dog.\n"
+
+const tags =
+  "{register}2. The fee is £15.\n3.—(1) A dog must wear a tag.\n(2) A warden may seize a stray."
+
+test "a sub-paragraph never loses the line that has its parent's number" {
+  expect said(tags, "{register}2. A warden may seize a stray.")
+    == ["Omit paragraph 2.", "For paragraph 3, substitute— / 2. A warden may seize a stray."]
+  expect said(tags, "{register}2.—(1) The fee is £15.\n(2) A warden may seize a stray.") == [
+    "Omit paragraph 2.",
+    "For paragraph 3, substitute— / 2.—(1) The fee is £15. / (2) A warden may seize a stray.",
+  ]
+  expect said(tags, tags.replace("2. The fee is £15.\n3.", "2."))
+    == ["Omit paragraph 2.", "Renumber paragraph 3 as 2."]
+}
+
+test "a line isn't set down before its parent is there" {
+  rest = "2. Dogs are counted yearly.\n3.—(1) Each tag has a number.\n(2) The fee is £15."
+  expect said("{register}2. The fee is £15.", register + rest)
+    == ["For paragraph 2, substitute— / {rest.replace("\n", " / ")}"]
+
+  notice = """
+    give the council, within 28 days—
+    (i) the name of the dog;
+    (ii) the address at which it is kept;
+    """
+  last = """
+    (b) pay the fee;
+    (c) control it, and so—
+    (i) keep the dog on a lead in a park;
+    (ii) muzzle it in a street.
+    """
+  expect said(
+    "1. A keeper must—\n(a) pay the fee;\n(b) {notice}\n(c) keep the dog on a lead in a park.",
+    "1. A keeper must—\n(a) {notice}\n{last}",
+  )
+    == [
+      "Omit paragraph 1(a).",
+      "Renumber paragraph 1(b) as (a).",
+      "For paragraph 1(c), substitute— / {last.replace("\n", " / ")}",
+    ]
+}
+
+test "a paragraph that's substituted whole isn't taken apart first" {
+  (clean, duty) = ("1. A pitch must be kept clean.\n", "remove all waste from the pitch each day")
+  original = """
+    {clean}2. A stall must be safe.
+    3. A trader must—
+    (a) display the licence;
+    (b) {duty};
+    (c) keep a record of sales.
+    """
+  expect said(original, "{clean}2. A trader must {duty}.")
+    == ["Omit paragraph 2.", "For paragraph 3, substitute— / 2. A trader must {duty}."]
+
+  inside = each(
+    "(a) the name;\n(b) the address; and\n(c) the date.",
+    "“name” means a full name;\n“address” means a home address;\n“date” means the day of posting.",
+  )
+  form = "2. Schedule 3 sets out the form."
+  expect said("{register}2. A notice must give—\n{inside}", register + form)
+    == ["For paragraph 2, substitute— / {form}"]
+}
+
+test "a paragraph isn't omitted after one of its parts has been substituted" {
+  (kept, moved) = ("1.—(1) Sit.\n(2) Stay.\n", "2.—(1) Keep it on a lead.")
+  expect said("{kept}3.—(1) Heel.\n(2) Keep it on a lead.", kept + moved)
+    == ["For paragraph 3, substitute— / {moved}"]
+}
+
+const particulars = "2. A notice must give—\n(a) the name;\n(b) the address; and\n(c) the date."
+
+test "the paragraphs that are deleted after one that's substituted are still omitted by themselves" {
+  expect said("{particulars}\n3. Sit.\n4. Stay.", "2. Schedule 3 sets out the form.") == [
+    "For paragraph 2, substitute— / 2. Schedule 3 sets out the form.",
+    "Omit paragraphs 3 and 4.",
+  ]
+}
+
+test "a choice that has a paragraph replaced with its items can be taken back" {
+  var chosen = Choices {}
+  edited = "2. A notice must give details."
+  choose(edit chosen, particulars, edited, "Replace the number and opening words")
+  expect said(particulars, edited, chosen) == ["For paragraph 2, substitute— / {edited}"]
+  choose(edit chosen, particulars, edited, "one at a time")
+  expect said(particulars, edited, chosen) == said(particulars, edited)
+  expect said(particulars, edited).size == 2
+}
+
+test "passages are merged if renumbering one before it's substituted would move an item out of it" {
+  original = "(c) sit.\n(a)(v) stay.\n(3) heel—\n(x)(x) fetch.\n(h) beg.\n(y)(y) roll;\n(1) wait—"
+  expect said(original, "(c) sit.\n(u)(v) lie down—\n(x)(x) fetch.\n(1) wait—") == [
+    "Omit paragraph (a).",
+    "Omit paragraph (h).",
+    "For the first paragraph numbered (y), substitute— / (u)(v) lie down— / (x)(x) fetch. / (1) wait—",
+  ]
+}
 
 // A reader who remembers where each line came from, as its line in the original, or else as a
 // number beyond those.
