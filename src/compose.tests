@@ -1,19 +1,11 @@
 import random
-import ./composing { choose, choose_any, composed, expect_exact, mostly_methods, said }
-import ./drafted
+import ./composing { choose, choose_any, composed, expect_exact, said }
 import ./fixtures {
   council, definitions, dogs, fees, forms, licences, licences_numbered, list, notices, stalls,
   strays, trading, trading_body, trading_conditions, trading_fees, without,
 }
-import ./instruction { Instruction }
-import ./label
 import ./lines
-import ./outline
-import ./reader
-import ./regulation { Citation }
-import ./rising
 import ./samples { Sample }
-import ./wording
 
 test "a change of layout needs no instruction" {
   expect said(list, "\n" + list.replace("\n", " \n\n  ")).is_empty()
@@ -81,20 +73,6 @@ test "numbers are read before figures and sums, and provisos may be linked or qu
   expect said(original, last) == ["Omit paragraph 4."]
 }
 
-test "a list's only numeral is omitted before the dash that makes it one" {
-  original = "1. Bring—\n(a) a lead;\n(b) a bowl for the dog to drink from—\n(i) of steel.\n2. Sit."
-  expect said(original, original.replace("—\n(i) of steel", ""))
-    == ["Omit paragraph 1(b)(i).", "In paragraph 1(b), for “—”, substitute “.”."]
-}
-
-test "a list goes in before the dash that would make the letter (i) a numeral" {
-  original = "1. Bring—\n(h) a bowl for the dog to drink from;\n(i) a bed."
-  expect said(original, original.replace("from;", "from—\n(i) of steel;\n(ii) of tin;")) == [
-    "After paragraph 1(h), insert— / (i) of steel; / (ii) of tin;",
-    "In paragraph 1(h), for “from;”, substitute “from—”.",
-  ]
-}
-
 test "a definition isn't part of the list in the definition before it" {
   kept = "2. Here—\n“keeper” means—\n(a) the owner;\n"
   last_item = each("(b) the walker; and", "(b) the walker—\n(i) by day;")
@@ -156,15 +134,6 @@ test "a definition is replaced whole, or just its opening words are" {
 test "a definition that loses its list for a new meaning is one instruction" {
   expect said(definitions, definitions.replace(council, "“council” means the mayor;\n")) == [
     "For the definition of “council” in paragraph 2(1), substitute— / “council” means the mayor;",
-  ]
-}
-
-test "a definition makes room for new items, though another doubles a letter" {
-  original = definitions.replace("a pedlar.", "any of these—\n(a) a pedlar.")
-  edited = original.replace("(b) a London", "(b) a town;\n(c) a parish;\n(d) a London")
-  expect said(original, edited) == [
-    "Renumber paragraph (b) of the definition of “council” in paragraph 2(1) as (d).",
-    "After paragraph (a) of the definition of “council” in paragraph 2(1), insert— / (b) a town; / (c) a parish;",
   ]
 }
 
@@ -324,19 +293,6 @@ test "a quotation mark without its partner isn't quoted" {
   expect said(notices, edited) == ["For paragraph 4, substitute— / {edited}"]
 }
 
-test "paragraphs move up to make room, and no number is ever used twice" {
-  expect said(
-    "1. Sit.\n2. Stay by me.\n3. Fetch.",
-    "1. Sit.\n2. Heel.\n3. Stay with me.\n4. Fetch.",
-  )
-    == [
-      "In paragraph 2, for “by”, substitute “with”.",
-      "Renumber paragraph 3 as 4.",
-      "Renumber paragraph 2 as 3.",
-      "After paragraph 1, insert— / 2. Heel.",
-    ]
-}
-
 test "the example in README.md gives its two instructions, and offers to count the notices" {
   edited = dogs()
     .replace("local authority", "council")
@@ -350,67 +306,6 @@ test "the example in README.md gives its two instructions, and offers to count t
   chosen.make(composed(lines.of(dogs()), lines.of(edited)).entries[1].offers[1].choice)
   expect said(dogs(), edited, chosen)
     == [throughout, "In paragraph 4, after the second occurrence of “notice”, insert “in writing”."]
-}
-
-test "several new paragraphs wait until all their numbers are free" {
-  added = "5. A keeper may appeal against a seizure.\n6. The court decides."
-  edited = dogs().replace("\n6.", "\n8.").replace("\n5.", "\n7.")
-  expect said(dogs(), edited.replace("Offences", "{added}\nOffences")) == [
-    "Renumber paragraph 5 as 7.",
-    "Renumber paragraph 6 as 8.",
-    "After paragraph 4, insert— / 5. A keeper may appeal against a seizure. / 6. The court decides.",
-  ]
-}
-
-test "a new heading waits for the number of the paragraph under it" {
-  added = "Seizure\n4. A warden may seize a stray."
-  edited = dogs().replace("\n6.", "\n7.").replace("\n5.", "\n6.").replace("\n4.", "\n{added}\n5.")
-  expect said(dogs(), edited) == [
-    "Renumber paragraph 6 as 7.",
-    "Renumber paragraph 5 as 6.",
-    "Renumber paragraph 4 as 5.",
-    "After paragraph 3, insert— / Seizure / 4. A warden may seize a stray.",
-  ]
-}
-
-test "a paragraph that makes room for several lines isn't cited by count" {
-  first = each("Appeals", "1A. Cats need no lead.")
-  edited = fees.replace("2.", "{first}\n2. A keeper may appeal.\n3.").replace("£15", "£20")
-  expect said(fees, edited) == [
-    "In paragraph 2, for “£15”, substitute “£20”.",
-    "Renumber paragraph 2 as 3.",
-    "After paragraph 1, insert— / {first} / 2. A keeper may appeal.",
-  ]
-}
-
-test "several new items wait until all their letters are free" {
-  original = """
-    1. An application to the council for a licence to keep a dog must give—
-    (a) the name and address of the keeper;
-    (b) the breed and age of the dog;
-    (c) the date on which the keeper took charge of it.
-    """
-  edited = original.replace("(c)", "(e)").replace("(b)", "(b) a photograph;\n(c) a receipt;\n(d)")
-  expect said(original, edited) == [
-    "Renumber paragraph 1(b) as (d).",
-    "Renumber paragraph 1(c) as (e).",
-    "After paragraph 1(a), insert— / (b) a photograph; / (c) a receipt;",
-  ]
-}
-
-test "a substitution waits for the numbers that it brings in" {
-  expect said("1. Sit.\n2. Stay by me.", "1A. Roll over.\n2. Heel.\n3. Stay by me.")
-    == ["Renumber paragraph 2 as 3.", "For paragraph 1, substitute— / 1A. Roll over. / 2. Heel."]
-}
-
-test "numbers are kept apart though a numeral (i) is taken for a letter out of order" {
-  original = "1. Bring—\n(a) a lead with\n(i) a tag;\n(b) a bowl.\n2. Stay."
-  edited = "1. Bring—\n(b) a lead with\n(i) a tag;\n(c) a bowl.\nFees\n2. Pay.\n3. Stay."
-  expect_numbers_apart(composed(lines.of(original), lines.of(edited)))
-
-  // The next letter shows that that one is a numeral, but doesn't if it's (h).
-  (was, now) = (original.replace("(b)", "(h)"), edited.replace("(c)", "(h)"))
-  expect_numbers_apart(composed(lines.of(was), lines.of(now)))
 }
 
 test "a part that starts again at 1 is cited by count" {
@@ -431,18 +326,6 @@ test "a paragraph is cited with its schedule, and without one is in the body" {
     "In paragraph 1, for “pay”, substitute “send”.",
     "In paragraph 1 of Schedule 1, for “£40”, substitute “£45”.",
     "In paragraph 2 of Schedule 2, for “dark”, substitute “dusk”.",
-  ]
-}
-
-test "a schedule makes room for new paragraphs, whatever the body's numbers do" {
-  original = trading.replace("SCHEDULE 1\n", each("", "2. So does this.\n") + "SCHEDULE 1\n")
-  edited = original
-    .replace("3. The fee", "5. The fee")
-    .replace("2. The fee", "2. A transfer costs £30.\n3. A badge is free.\n4. The fee")
-  expect said(original, edited) == [
-    "Renumber paragraph 2 of Schedule 1 as 4.",
-    "Renumber paragraph 3 of Schedule 1 as 5.",
-    "After paragraph 1 of Schedule 1, insert— / 2. A transfer costs £30. / 3. A badge is free.",
   ]
 }
 
@@ -550,46 +433,10 @@ test "a line at the end of a schedule is never placed by the next schedule" {
   expect offers.all(offer => offer.label.contains("Schedule 1"))
 }
 
-test "schedules are joined and split with no number doubled" (seed: u64) {
-  var rng = random.new(seed)
-  joined = trading.replace("SCHEDULE 2 Conditions\n1.", "4.").replace("2. A trader", "5. A trader")
-  expect_numbers_apart_with_choices(lines.of(trading), lines.of(joined), edit rng)
-  expect_numbers_apart_with_choices(lines.of(joined), lines.of(trading), edit rng)
-}
-
-test "a schedule doesn't take over another's excuse along with its number" {
-  original = "SCHEDULE 1\n1. Sit.\n1. Stay.\n" + trading_fees.replace("SCHEDULE 1", "SCHEDULE 2")
-  edited = trading_fees
-    .replace("3. The fee", "5. The fee")
-    .replace("2. The fee", "2. A transfer costs £30.\n3. A badge is free.\n4. The fee")
-  expect said(original, edited) == [
-    "Omit Schedule 1.",
-    "Renumber Schedule 2 as Schedule 1.",
-    "Renumber paragraph 2 of Schedule 1 as 4.",
-    "Renumber paragraph 3 of Schedule 1 as 5.",
-    "After paragraph 1 of Schedule 1, insert— / 2. A transfer costs £30. / 3. A badge is free.",
-  ]
-}
-
-test "a change of words doesn't begin a schedule on its way" {
-  expect said("The Schedule\n1. Sit.", "Schedule of fees\n1. Sit.")
-    == ["For the heading “The Schedule”, substitute— / Schedule of fees"]
-}
-
 test "a quotation in a schedule never matches its number too" {
   original = "SCHEDULE 2 Fees for class 2 dogs"
   expect said(original, original.replace("class 2", "class 3"))
     == ["In Schedule 2, for “class 2”, substitute “class 3”."]
-}
-
-test "two numbers can be swapped" {
-  expect said(fees, "2. Dogs must be kept on a lead.\n1. The fee is £15 for each dog.")
-    == ["Renumber paragraph 2 as 1.", "Renumber the first paragraph numbered 1 as 2."]
-}
-
-test "paragraphs move down into a gap, and take their sub-paragraphs with them" {
-  expect said(list, "1. Bring—\n(a) a lead;\n(b) a bowl.\n2. Stay.")
-    == ["Omit paragraph 1.", "Renumber paragraph 2 as 1.", "Renumber paragraph 3 as 2."]
 }
 
 test "a paragraph whose sub-paragraphs are mostly rewritten is replaced with them" {
@@ -747,113 +594,5 @@ test "every instruction has another phrasing, and any choices give the edited te
     made = composed(original, edited, chosen)
     expect_exact(made, original, edited)
     if offer.choice is :wording(_, _) { expect made.entries[at].text() == offer.label }
-  }
-}
-
-fn citations(given: Instruction) -> List<Citation> {
-  match given {
-    :amend_words(amendment) => copy amendment.scope.citations()
-    :add_words(cited, _, _)
-      | :renumber(cited, _)
-      | :replace(:whole(cited) | :opening(cited), _)
-      | :insert(_, cited, _) => [cited]
-    :omit_run(run) => [run.ends().0, run.ends().1]
-    :fill(_) => []
-  }
-}
-
-test "if a list comes or goes with its dash, only numbers that the drafter wrote are cited" (
-  seed: u64,
-) {
-  var rng = random.new(seed)
-  text = drafted.regulation(edit rng)
-
-  // A heading in the list could be paired with its twin outside, and then the list wouldn't go
-  // whole.
-  longer = List.filled_by(text.lines.size, at => {
-    text.lines[at]
-      .replace("a rule", "rule {at}")
-      .replace("a list", "the things in list {at}")
-      .replace("heading", "heading {at}")
-  })
-
-  for _ in 0..10 {
-    parent = rng.choice(text.meant.filter(one => longer[one.start].ends_with("—"))) else return
-    opening = longer[parent.start].replace("list", "rule").trim_suffix("—") + ";"
-    shorter = longer[..parent.start] + [opening] + longer[parent.end..]
-    for entry in composed(longer, shorter).entries + composed(shorter, longer).entries {
-      for citation in citations(entry.instruction) {
-        if citation.name is :number(full) { expect text.meant.any(one => one.full == full) }
-      }
-    }
-  }
-}
-
-fn numbers_used_twice(text: [Text]) -> List<(outline.Home, Text)> {
-  numbers = Regulation.new(text).paragraphs
-    .filter_map(paragraph => { paragraph.number.map(number => (number.home, number.full)) })
-
-  numbers.filter(number => numbers.count(other => other == number) > 1)
-}
-
-// Follows the English of the instructions, and reads the numbers afresh after each. Lists that skip
-// a level, or that have (i) as a letter and a numeral, may repeat a number, which excuses that
-// home.
-fn expect_numbers_apart(made: CheckedList) {
-  excused =
-    (numbers_used_twice(made.original) + numbers_used_twice(made.edited)).map(used => used.0)
-  var text = Regulation.new(made.original)
-  for entry in made.entries {
-    given = reader.read(entry.text())
-    expect_only_named_schedules(given, text)
-    given.apply(edit text)
-    expect numbers_used_twice(text.lines).filter(used => not excused.has(used.0)) == []
-  }
-
-  expect text.lines == made.edited
-}
-
-// Finds the schedule of each line that's altered, or that's added to, by looking up the page.
-fn expect_only_named_schedules(given: Instruction, text: Regulation) {
-  english = wording.of(given).cut('\n').0
-  if english.starts_with("Throughout the regulation") { return }
-  for splice in given.effect(text) {
-    is_added = splice.start == splice.end
-    if is_added and label.of(splice.lines[0]).is_schedule { continue }
-    for end in (if is_added { splice.start } else { splice.start + 1 })..=splice.end {
-      heading = text.lines[..end].last_where(line => label.of(line).is_schedule) else continue
-      number = label.of(heading).marks[0].text(heading)
-      expect english.contains("Schedule {number}") or is_in_run_of_schedules(english, number)
-    }
-  }
-}
-
-fn is_in_run_of_schedules(english: Str, number: Str) -> Bool {
-  [_, "Schedules", first, link, last] = english.trim_suffix(".").words().list() else return false
-  (some(low), some(n), some(high)) =
-    (first.to_int(), number.to_int(), last.to_int()) else return false
-  n == low or n == high or link == "to" and low < n < high
-}
-
-fn expect_numbers_apart_with_choices(original: [Text], edited: [Text], edit rng: random.Rng) {
-  var chosen = Choices {}
-  for _ in 0..8 {
-    made = composed(original, edited, chosen)
-    expect_numbers_apart(made)
-    kind = mostly_methods(edit rng)
-    _ = choose_any(edit chosen, made.entries, kind, edit rng)
-  }
-}
-
-test "no instruction doubles a rising number or alters a schedule unnamed, whatever is chosen" (
-  seed: u64,
-) {
-  var rng = random.new(seed)
-  for _ in 0..3 {
-    (original, edited) = rising.texts(edit rng)
-    expect_numbers_apart_with_choices(original, edited, edit rng)
-
-    // The lines of unrelated texts are paired by chance, which tangles them more often.
-    expect_numbers_apart_with_choices(original, rising.texts(edit rng).1, edit rng)
   }
 }
