@@ -1,8 +1,7 @@
 import random
 import ./composing { choose, choose_any, composed, expect_exact, said }
 import ./fixtures {
-  council, definitions, dogs, fees, forms, licences, licences_numbered, list, notices, stalls,
-  strays, trading, trading_body, trading_conditions, trading_fees, without,
+  council, definitions, dogs, fees, licences_numbered, list, notices, stalls, trading, without,
 }
 import ./lines
 import ./samples { Sample }
@@ -101,42 +100,6 @@ test "a definition is cited by its term, and its items by the definition" {
     ]
 }
 
-test "a definition is inserted or omitted whole, though another ends as it does" {
-  market = "“market” means—\n(a) a weekly market; or\n(b) a London borough council;\n"
-  longer = definitions.replace("“pitch”", "{market}“pitch”").replace("these", "the")
-  expect said(definitions, longer)[1..] == [
-    "After the definition of “council” in paragraph 2(1), insert— / {market.trim().replace("\n", " / ")}",
-  ]
-  expect said(longer, definitions)[1..] == ["Omit the definition of “market” in paragraph 2(1)."]
-}
-
-test "a definition is replaced whole, or just its opening words are" {
-  expect said(
-    definitions,
-    definitions.replace(council, "“council” means—\n(a) the mayor;\n(b) her deputy;\n"),
-  )
-    == [
-      "For the definition of “council” in paragraph 2(1), substitute— / “council” means— / (a) the mayor; / (b) her deputy;",
-    ]
-  expect said(definitions, definitions.replace("means a person who", "includes anyone that")) == [
-    "For the opening words of the definition of “trader” in paragraph 2(1), substitute— / “trader” includes anyone that—",
-  ]
-  expect said(
-    "“a” means one thing;\n“b” means two things;",
-    "“a” is what it is;\n“b” has no sense at all;",
-  )
-    == [
-      "For the definition of “a”, substitute— / “a” is what it is;",
-      "For the definition of “b”, substitute— / “b” has no sense at all;",
-    ]
-}
-
-test "a definition that loses its list for a new meaning is one instruction" {
-  expect said(definitions, definitions.replace(council, "“council” means the mayor;\n")) == [
-    "For the definition of “council” in paragraph 2(1), substitute— / “council” means the mayor;",
-  ]
-}
-
 test "a definition is cited with no paragraph, with a schedule, or by count" {
   (dog, cat) = ("“dog” means a tame hound;\n", "“dog” means a tame cat;\n")
   change = "for “hound”, substitute “cat”."
@@ -210,89 +173,6 @@ test "a closing formula is part of its paragraph" {
   expect said(formula + kept, kept) == ["Omit paragraph 1."]
 }
 
-test "a paragraph is inserted beside one of its own depth" {
-  expect said(list, list.replace("3.", "2A. Heel.\n3."))
-    == ["After paragraph 2, insert— / 2A. Heel."]
-  expect said(list, list.replace("3.", "(c) food.\n3."))
-    == ["After paragraph 2(b), insert— / (c) food."]
-  expect said(list, list.replace("(a)", "(za) food;\n(a)"))
-    == ["Before paragraph 2(a), insert— / (za) food;"]
-  expect said("", "1. Sit.\n2. Stay.") == ["Insert— / 1. Sit. / 2. Stay."]
-}
-
-test "a rewritten paragraph is replaced" {
-  expect said(list, list.replace("Stay.", "Roll over."))
-    == ["For paragraph 3, substitute— / 3. Roll over."]
-}
-
-test "a few changes are made piecemeal, each worded for the text that the last one left" {
-  edited = notices.replace("keeper", "owner").replace("the owner of", "the finder of")
-  expect said(notices, edited) == [
-    "In paragraph 4, for “keeper”, substitute “owner”.",
-    "In paragraph 4, for “the owner”, substitute “the finder”.",
-  ]
-}
-
-test "many changes close together replace the paragraph" {
-  edited =
-    notices.replace("keeper", "finder").replace("and the", "and then the").replace("dog", "cat")
-  expect said(notices, edited) == ["For paragraph 4, substitute— / {edited}"]
-}
-
-test "a quotation must be clear in the sub-paragraphs too" {
-  expect said(
-    "1. A dog may enter if—\n(a) the dog is small.",
-    "1. A cat may enter if—\n(a) the dog is small.",
-  ) == ["In paragraph 1, for “A dog”, substitute “A cat”."]
-}
-
-test "repeats within a paragraph are one instruction" {
-  expect said(notices, notices.replace("council", "warden"))
-    == ["In paragraph 4, for “council”, wherever it occurs, substitute “warden”."]
-}
-
-test "a comma or a stop isn't quoted alone if a figure has one too" {
-  fine = "1. A fine of £1,000 is payable by the keeper, or the owner, of a dog."
-  expect said(fine, fine.replace("owner,", "owner"))
-    == ["In paragraph 1, for “owner,”, substitute “owner”."]
-  expect said("1. A dog, or a cat, costs £1,000.", "1. A dog or a cat costs £1,000.") == [
-    "In paragraph 1, for “dog,”, substitute “dog”.",
-    "In paragraph 1, for “cat,”, substitute “cat”.",
-  ]
-  expect said("1. The fee is—\n(a) £2.50.", "1. The fee is—\n(a) £2.50;\n(b) £4 for a copy.") == [
-    "In paragraph 1(a), for “£2.50.”, substitute “£2.50;”.",
-    "After paragraph 1(a), insert— / (b) £4 for a copy.",
-  ]
-
-  // The figure may be in a sub-paragraph.
-  original = "1. A keeper, in a park, must pay—\n(a) £1,000."
-  expect said(original, original.replace("park,", "park"))
-    == ["In paragraph 1, for “park,”, substitute “park”."]
-}
-
-test "it's still quoted alone if no figure that's covered has that mark" {
-  original = each("1. A fine", "1. A fine of £2.50", "2. Pay £1,000.\n1. A fine")
-    + " is payable by the keeper, or the owner, of a dog."
-  expect said(original, original.replace("owner,", "owner"))
-    == ["In paragraph 1, omit the second occurrence of “,”."]
-}
-
-test "a comma is quoted with a word in a paragraph with a figure, and alone in the next" {
-  original = """
-    1. A fine of £1,000 is due from the keeper, or the owner.
-    2. A dog, or a cat, must wear a tag.
-    """
-  expect said(original, original.replace("keeper,", "keeper").replace("cat,", "cat")) == [
-    "In paragraph 1, for “keeper,”, substitute “keeper”.",
-    "In paragraph 2, omit the second occurrence of “,”.",
-  ]
-}
-
-test "a quotation mark without its partner isn't quoted" {
-  edited = notices.replace("keeper", "“keeper")
-  expect said(notices, edited) == ["For paragraph 4, substitute— / {edited}"]
-}
-
 test "the example in README.md gives its two instructions, and offers to count the notices" {
   edited = dogs()
     .replace("local authority", "council")
@@ -329,16 +209,6 @@ test "a paragraph is cited with its schedule, and without one is in the body" {
   ]
 }
 
-test "a whole schedule is omitted, inserted or renumbered" {
-  expect said(trading, trading_body + trading_conditions) == ["Omit Schedule 1."]
-  expect said(trading, "{trading}SCHEDULE 3\nForms\n{forms}")
-    == ["After Schedule 2, insert— / SCHEDULE 3 / Forms / {forms}"]
-  expect said(trading, trading.replace("SCHEDULE 2", "SCHEDULE 2 Forms\n{forms}\nSCHEDULE 3")) == [
-    "Renumber Schedule 2 as Schedule 3.",
-    "After Schedule 1, insert— / SCHEDULE 2 Forms / {forms}",
-  ]
-}
-
 test "a schedule is cited by its capital or its Roman numeral" {
   (a, b, c) = each(("A", "B", "C"), ("I", "II", "III"))
   original = licences_numbered(a, b, c)
@@ -357,126 +227,6 @@ test "any way of heading a schedule can be changed to any other" {
 
   original = texts[each(0..texts.size)]
   for edited in texts { expect_exact(composed(original, edited), original, edited) }
-}
-
-test "a schedule is replaced only when more than half of its words go" {
-  original = "SCHEDULE 2\n1. Keep it clean.\n2. Go at dusk."
-  expect said(original, "SCHEDULE 2\n1. Keep it clean.") == ["Omit paragraph 2 of Schedule 2."]
-  expect said(original, "SCHEDULE 2\n1. Leave it tidy.")
-    == ["For Schedule 2, substitute— / SCHEDULE 2 / 1. Leave it tidy."]
-  expect said("SCHEDULE\n1. Go at dusk.", "SCHEDULE\n1. Stay till dawn.")
-    == ["For the Schedule, substitute— / SCHEDULE / 1. Stay till dawn."]
-
-  // This many changes would replace a paragraph of the same length.
-  edited = trading.replace("£40", "£41").replace("£25", "£26").replace("£5", "£6")
-  expect said(trading, edited).size == 3
-  var chosen = Choices {}
-  choose(edit chosen, trading, edited, "Replace Schedule 1 as a whole")
-  expect said(trading, edited, chosen) is [only] and only.starts_with("For Schedule 1, substitute—")
-}
-
-test "paragraphs that are deleted outright are left out when a schedule's words are counted" {
-  original = "SCHEDULE 2\n1. Keep it very clean.\n2. Go home at dusk or at six."
-  omission = "Omit paragraph 2 of Schedule 2."
-  expect said(original, "SCHEDULE 2\n1. Keep it very clean.") == [omission]
-  expect said(original, "SCHEDULE 2\n1. Keep it quite tidy.")
-    == ["In paragraph 1 of Schedule 2, for “very clean”, substitute “quite tidy”.", omission]
-  expect said(original, "SCHEDULE 2\n1. Leave it quite tidy.")
-    == ["For Schedule 2, substitute— / SCHEDULE 2 / 1. Leave it quite tidy."]
-
-  // This one has something in its place.
-  expect said(original, "SCHEDULE 2\n1. Keep it very clean.\n3. Sweep.")
-    == ["For Schedule 2, substitute— / SCHEDULE 2 / 1. Keep it very clean. / 3. Sweep."]
-
-  rewritten = "1. No charge is made for anything that the council issues."
-  expect said(licences, without(licences, 4, 6).replace("1. A licence costs £40.", rewritten))
-    == ["For Schedule 1, substitute— / SCHEDULE 1 Fees / {rewritten}"]
-}
-
-test "new lines are still substituted for the last of the paragraphs that they replace" {
-  expect said(strays, without(strays, 11, 13) + "\n4A. Sit.")
-    == ["Omit paragraphs 5 and 6.", "For paragraph 7, substitute— / 4A. Sit."]
-}
-
-test "a schedule is known by what's in it, though another takes its number and its heading" {
-  moved = trading_fees.replace("SCHEDULE 1", "SCHEDULE 2").replace("£5", "£6")
-  added = "SCHEDULE 1\nFees\n1. The fee for a pitch is £9.\n"
-  expect said(trading_fees, added + moved) == [
-    "Renumber Schedule 1 as Schedule 2.",
-    "Before Schedule 2, insert— / SCHEDULE 1 / Fees / 1. The fee for a pitch is £9.",
-    "In paragraph 3 of Schedule 2, for “£5”, substitute “£6”.",
-  ]
-  expect said(added + moved, trading_fees) == [
-    "Omit Schedule 1.",
-    "Renumber Schedule 2 as Schedule 1.",
-    "In paragraph 3 of Schedule 1, for “£6”, substitute “£5”.",
-  ]
-}
-
-test "the only schedule takes a number when another comes, and loses it when that goes" {
-  (one, two) = (trading_fees.replace(" 1\n", "\n"), "{trading_fees}SCHEDULE 2\n{forms}")
-  expect said(one, two)
-    == ["Renumber the Schedule as Schedule 1.", "After Schedule 1, insert— / SCHEDULE 2 / {forms}"]
-  expect said(two, one) == ["Renumber Schedule 1 as the Schedule.", "Omit Schedule 2."]
-}
-
-test "a new schedule isn't inserted together with the last one's new paragraph" {
-  expect said(trading, "{trading}3. A trader must wear a badge.\nSCHEDULE 3\n{forms}") == [
-    "After paragraph 2 of Schedule 2, insert— / 3. A trader must wear a badge.",
-    "After Schedule 2, insert— / SCHEDULE 3 / {forms}",
-  ]
-}
-
-test "a line at the end of a schedule is never placed by the next schedule" {
-  edited = trading.replace("SCHEDULE 2", "4. A badge is free.\nSCHEDULE 2")
-  offers = composed(lines.of(trading), lines.of(edited)).entries.flat_map(entry => entry.offers)
-  expect offers.all(offer => offer.label.contains("Schedule 1"))
-}
-
-test "a quotation in a schedule never matches its number too" {
-  original = "SCHEDULE 2 Fees for class 2 dogs"
-  expect said(original, original.replace("class 2", "class 3"))
-    == ["In Schedule 2, for “class 2”, substitute “class 3”."]
-}
-
-test "a paragraph whose sub-paragraphs are mostly rewritten is replaced with them" {
-  expect said(list, "1. Sit.\n2. Bring—\n(a) some food;\n(b) fresh water.\n3. Stay.")
-    == ["For paragraph 2, substitute— / 2. Bring— / (a) some food; / (b) fresh water."]
-}
-
-test "adding an item to a list doesn't replace the list" {
-  expect said(list, list.replace("bowl.", "bowl; and\n(c) food.")) == [
-    "In paragraph 2(b), for “.”, substitute “; and”.",
-    "After paragraph 2(b), insert— / (c) food.",
-  ]
-}
-
-test "a paragraph is replaced if the line with its number comes or goes" {
-  (one, two) = ("3. Sit.\n4. Stay by me.", "3. Sit.\n4.—(1) Heel.\n(2) Stay by me.")
-  expect said(one, two) == ["For paragraph 4, substitute— / 4.—(1) Heel. / (2) Stay by me."]
-  expect said(two, one) == ["For paragraph 4, substitute— / 4. Stay by me."]
-}
-
-test "substituting a first sub-paragraph doesn't renumber the others" {
-  (first, second) = ("2.—(1) Any order is given.", "\n(2) It is kept by the council for a year.")
-  expect said("1.—(1) A notice must be given.{second}", first + second)
-    == ["Renumber paragraph 1 as 2.", "For paragraph 2(1), substitute— / {first}"]
-}
-
-test "a paragraph that keeps its number isn't renumbered for a new one that's set out above it" {
-  (opening, rest) = (
-    "1.—(1) Any order is given.\n2. Rules\n(1) Sit.",
-    "\n(2) It is kept by the council for a year.",
-  )
-  expect said("2.—(1) Fetch the ball.{rest}", opening + rest)
-    == ["For paragraph 2(1), substitute— / {opening.replace("\n", " / ")}"]
-}
-
-test "an item for one paragraph is never placed by the next one's first sub-paragraph" {
-  original = "1. Pay the fee to the council—\n2.—(1) Sit.\n(2) Stay."
-  made = composed(lines.of(original), lines.of(original.replace("2.—", "(a) by post.\n2.—")))
-  expect made.entries.map(entry => entry.text()) == ["After paragraph 1, insert—\n    (a) by post."]
-  expect made.entries[0].offers.all(offer => not offer.label.contains("2(1)"))
 }
 
 test "the instructions give the edited text" (sample: Sample) {

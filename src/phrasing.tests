@@ -1,3 +1,5 @@
+import ./composing { said }
+
 fn ways(before: Text, after: Text) -> List<Text> {
   phrasings(Regulation.new([before]), 0, edits.between(before, after))
     .map(found => Text(wording.of(found).trim_prefix("In paragraph 4, ")))
@@ -60,4 +62,54 @@ test "repeats are said once, and wherever only if no occurrence is left" {
 test "every way to change a mark that a figure has too quotes a word" {
   expect ways("4. Pay £2.50 (or less).", "4. Pay £2.50 (or less);")
     == ["for “less).”, substitute “less);”."]
+}
+
+test "a quotation must be clear in the sub-paragraphs too" {
+  expect said(
+    "1. A dog may enter if—\n(a) the dog is small.",
+    "1. A cat may enter if—\n(a) the dog is small.",
+  ) == ["In paragraph 1, for “A dog”, substitute “A cat”."]
+}
+
+test "a comma or a stop isn't quoted alone if a figure has one too" {
+  fine = "1. A fine of £1,000 is payable by the keeper, or the owner, of a dog."
+  expect said(fine, fine.replace("owner,", "owner"))
+    == ["In paragraph 1, for “owner,”, substitute “owner”."]
+  expect said("1. A dog, or a cat, costs £1,000.", "1. A dog or a cat costs £1,000.") == [
+    "In paragraph 1, for “dog,”, substitute “dog”.",
+    "In paragraph 1, for “cat,”, substitute “cat”.",
+  ]
+  expect said("1. The fee is—\n(a) £2.50.", "1. The fee is—\n(a) £2.50;\n(b) £4 for a copy.") == [
+    "In paragraph 1(a), for “£2.50.”, substitute “£2.50;”.",
+    "After paragraph 1(a), insert— / (b) £4 for a copy.",
+  ]
+
+  // The figure may be in a sub-paragraph.
+  original = "1. A keeper, in a park, must pay—\n(a) £1,000."
+  expect said(original, original.replace("park,", "park"))
+    == ["In paragraph 1, for “park,”, substitute “park”."]
+}
+
+test "it's still quoted alone if no figure that's covered has that mark" {
+  original = each("1. A fine", "1. A fine of £2.50", "2. Pay £1,000.\n1. A fine")
+    + " is payable by the keeper, or the owner, of a dog."
+  expect said(original, original.replace("owner,", "owner"))
+    == ["In paragraph 1, omit the second occurrence of “,”."]
+}
+
+test "a comma is quoted with a word in a paragraph with a figure, and alone in the next" {
+  original = """
+    1. A fine of £1,000 is due from the keeper, or the owner.
+    2. A dog, or a cat, must wear a tag.
+    """
+  expect said(original, original.replace("keeper,", "keeper").replace("cat,", "cat")) == [
+    "In paragraph 1, for “keeper,”, substitute “keeper”.",
+    "In paragraph 2, omit the second occurrence of “,”.",
+  ]
+}
+
+test "a quotation in a schedule never matches its number too" {
+  original = "SCHEDULE 2 Fees for class 2 dogs"
+  expect said(original, original.replace("class 2", "class 3"))
+    == ["In Schedule 2, for “class 2”, substitute “class 3”."]
 }
