@@ -7,7 +7,7 @@ test "a change of layout needs no instruction" {
   expect said(list, "\n" + list.replace("\n", " \n\n  ")).is_empty()
 }
 
-test "the example in README.md gives its two instructions, and offers to count the notices" {
+test "a change throughout comes before an insertion, whose second phrasing counts occurrences" {
   edited = dogs()
     .replace("local authority", "council")
     .replace("notice to the police", "notice in writing to the police")

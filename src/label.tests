@@ -99,7 +99,7 @@ test "a schedule's number may be one capital or a Roman numeral" {
   expect not of("Schedule {number} applies.").is_schedule
 }
 
-test "other capitals are a schedule's words" {
+test "anything but a figure, one capital or a numeral begins a schedule's words" {
   words = each("AB", "A1", "IIA", "XL", "INDEX", "VISITS", "Index", "Aé", "b", "ii")
   expect parts("SCHEDULE {words}") == "|{words}"
   expect not of("Schedule {words}").is_schedule

@@ -274,13 +274,13 @@ test "of two drafters who save one draft at once, the second is warned before sh
     and file("draft.txt") == tied("{texts[second]}\n", "")
 }
 
-test "it says so if the regulation can't be read" {
+test "the program says so if the regulation can't be read" {
   run_as_written()
   Fs.files["dogs.txt"] = [0xff]
   expect main() == 1 and Log.lines.any(line => line.contains("dogs.txt"))
 }
 
-test "it says so if there's no terminal" {
+test "the program says so if there's no terminal" {
   Terminal.attached = false
   expect main() == 1 and Log.lines.any(line => line.contains("can't use the terminal"))
 }

@@ -90,7 +90,7 @@ test "a comma or a stop isn't quoted alone if a figure has one too" {
     == ["In paragraph 1, for “park,”, substitute “park”."]
 }
 
-test "it's still quoted alone if no figure that's covered has that mark" {
+test "a comma is quoted alone if no figure that's covered has one" {
   original = each("1. A fine", "1. A fine of £2.50", "2. Pay £1,000.\n1. A fine")
     + " is payable by the keeper, or the owner, of a dog."
   expect said(original, original.replace("owner,", "owner"))

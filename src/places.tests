@@ -46,7 +46,7 @@ test "a place is never listed where it could go on from the one before" {
     == ["In paragraph 3 and the definition of “stall” in paragraph 2, {to_warden}"]
 }
 
-test "nor is an exception" {
+test "an exception is never listed where it could go on from the one before" {
   body = about(List.filled(30, "clerk"))
   expect said_of_clerks("""
     {body}
@@ -91,7 +91,7 @@ test "places that have no clear order are listed in separate instructions" {
     ]
 }
 
-test "those that have an order are still listed, though their exceptions have none" {
+test "places that have a clear order are listed together, though their exceptions have none" {
   expect said_of_clerks("""
     1. In this rule—
     “pitch” means a place that the clerk marks;
@@ -169,7 +169,7 @@ test "no place that's offered could be followed as going on from the one before"
   for _ in 0..5 { _ = expect_one_reading(edit rng) }
 }
 
-test "those drawn texts often have such lists" {
+test "the drawn texts often have a list with an of or an in before its last place" {
   var rng = random.new(1), count = 0
   for _ in 0..50 { count += expect_one_reading(edit rng) }
   expect count >= 25

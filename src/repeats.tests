@@ -50,7 +50,7 @@ test "a change throughout covers the schedules, and one in just a schedule names
     == ["Throughout the regulation, except in Schedule 2, {change}"]
 }
 
-test "a heading doesn't alter an instruction that's clear of it already" {
+test "a schedule's heading doesn't alter an instruction that doesn't match it" {
   body = "1. See Schedule 2 now.\n2. Sit.\n"
   original =
     "{body}SCHEDULE 2 Fees\n1. See Schedule 2 now.\n2. See Schedule 2 now.\n3. Pay in 2 days."
@@ -185,7 +185,7 @@ test "wherever covers only what she changed, whatever the change and whatever is
   }
 }
 
-test "those drawn texts are often amended with wherever" {
+test "the drawn renamings are often amended with wherever" {
   var rng = random.new(1), count = 0
   for _ in 0..40 {
     drawn = renamings.drawn(edit rng)

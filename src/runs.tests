@@ -143,7 +143,7 @@ test "a run is split around a paragraph that has been renumbered into it" {
   expect said(original, without(original, 3, 5)) == ["Omit paragraphs 3 to 6."]
 }
 
-test "so is a run of schedules or of items" {
+test "a run of schedules or of items is split around one that has been renumbered into it" {
   original = "1. A dog.\nSCHEDULE 1 Fees\nSCHEDULE 2 Tags\nSCHEDULE 4 Forms\nSCHEDULE 5 Areas"
   expect said(original, "1. A dog.\nSCHEDULE 3 Fees")
     == ["Renumber Schedule 1 as Schedule 3.", "Omit Schedule 2.", "Omit Schedules 4 and 5."]
@@ -334,7 +334,7 @@ test "any run can be separated and chosen again, and the rest of the list stays"
   for _ in 0..5 { _ = expect_runs_come_back(edit rng) }
 }
 
-test "those drawn texts often have runs" {
+test "the texts that are drawn with deletions often have runs" {
   var rng = random.new(1), count = 0
   for _ in 0..100 { count += expect_runs_come_back(edit rng) }
   expect count >= 25

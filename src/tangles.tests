@@ -44,7 +44,7 @@ test "paragraphs are replaced together if every order would double a number" {
   ]
 }
 
-test "a paragraph that only waits for those is just renumbered" {
+test "a paragraph that only waits for tangled ones is just renumbered" {
   original =
     "1. Stay—\n(a) here.\n2. Bring—\n(a) a lead;\n(b) a bowl;\n3. Sit.\n4. Wash—\n(a) a bed."
   edited = "2. Stay—\n(a) here.\n3. Bring—\n(a) a lead;\n4. Clean—\n(a) a bowl;\n(b) a bed."
@@ -79,7 +79,7 @@ test "the whole text is replaced if swapped letters are in no paragraph" {
     == ["Omit paragraph (a).", "For paragraph (b), substitute— / (b) a lead; / (a) a bowl."]
 }
 
-test "only the body or the schedule is replaced if it has such letters" {
+test "only the body or the schedule is replaced if it has swapped letters in no paragraph" {
   (before, after) = ("(a) a lead;\n(b) a bowl.", "(b) a lead;\n(a) a bowl.")
   original = "{before}\nSCHEDULE\n{before}"
   expect said(original, "{after}\nSCHEDULE\n{before}") == said(before, after)

@@ -28,7 +28,7 @@ fn in_four(which: Which, change: Change) -> Instruction {
   :amend_words(Amendment { scope: :paragraphs([four]), quoted: "notice", which, change })
 }
 
-test "the example in the specification" {
+test "the example in the specification is worded as it's given there" {
   example = in_four(:counted([2]), :insert(:after, "in writing"))
   expect of(example)
     == "In paragraph 4, after the second occurrence of “notice”, insert “in writing”."
@@ -36,7 +36,7 @@ test "the example in the specification" {
     == "In paragraph 4, add “in writing” after the second occurrence of “notice”."
 }
 
-test "several occurrences" {
+test "several occurrences are said by wherever, or by their ordinals" {
   expect of(in_four(:wherever, :substitute("order")))
     == "In paragraph 4, for “notice”, wherever it occurs, substitute “order”."
   expect of(in_four(:counted([1, 13, 22]), :omit))
@@ -69,7 +69,7 @@ test "an amendment of words reads back as itself" {
   }
 }
 
-test "every other instruction reads back as itself" {
+test "an addition, a renumbering or a change of whole lines reads back as itself" {
   cited = citations[each(0..citations.size)]
   side = each(Side.all)
   lines: List<Text> = ["5. “If—", "Omit paragraph 4."]

@@ -14,7 +14,7 @@ test "repeats within a paragraph are one instruction" {
     == ["In paragraph 4, for “council”, wherever it occurs, substitute “warden”."]
 }
 
-test "new lines are still substituted for the last of the paragraphs that they replace" {
+test "new lines are substituted for the last of the paragraphs that they replace" {
   expect said(strays, without(strays, 11, 13) + "\n4A. Sit.")
     == ["Omit paragraphs 5 and 6.", "For paragraph 7, substitute— / 4A. Sit."]
 }
