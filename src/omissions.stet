@@ -72,11 +72,6 @@ fn try_omit(
   if not is_worth_trying { return none }
   lines = copy progress.left(index)[part.start - span.start..part.end - span.start]
   given: Instruction = :replace(extent, [])
-  trial = try trials.try_apply(edit progress, index, given)
-  if trial.leaves_strays and leeway is not :strays {
-    progress.take_back(trial.undo)
-    return none
-  }
-
-  Omission { instruction: given, lines, misleads: trial.misleads() }
+  verdict = try trials.try_apply(edit progress, index, given, may_leave_strays: leeway is :strays)
+  Omission { instruction: given, lines, misleads: verdict is :misleads }
 }

@@ -6,25 +6,25 @@ import ./label
 import ./outline { Home, Paragraph }
 import ./parentage { Parentage }
 import ./plan { Passage, Span }
-import ./progress { Progress, Undo }
+import ./progress { Progress }
 import ./regulation { Splice }
 
-// An instruction that has been applied. It may still mislead a reader, and waiting wouldn't mend
-// that.
-pub data Trial {
-  leaves_strays: Bool,  // a numbered line is now under another parent
-  takes_apart: Bool,    // a paragraph is now partly omitted and partly substituted
-  undo: Undo,
-}
-
-pub fn Trial.misleads(self) -> Bool { @leaves_strays or @takes_apart }
+// An instruction that `misleads` has left a numbered line under another parent, or taken a
+// paragraph apart. It stands for now, and its passage is then merged with others.
+pub type Verdict = sound | misleads
 
 // Applies one of a passage's instructions. Returns none, and leaves the text as it was, if it
 // would:
 // - begin a schedule by a change of words,
+// - leave a numbered line under another parent, unless it `may_leave_strays`,
 // - double a number where the numbers rise, or
 // - give a line a decimal while another paragraph has its parent's number.
-pub fn try_apply(edit progress: Progress, index: Size, given: Instruction) -> Trial? {
+pub fn try_apply(
+  edit progress: Progress,
+  index: Size,
+  given: Instruction,
+  may_leave_strays: Bool,
+) -> Verdict? {
   splices = given.effect(progress.text) catch _ {
     panic("only instructions that apply are written")
   }
@@ -37,12 +37,15 @@ pub fn try_apply(edit progress: Progress, index: Size, given: Instruction) -> Tr
   parents = Parentage.before(given, progress.text) else panic("the instruction applies")
   takes_apart = given is :replace(_, _) and takes_paragraph_apart(progress, index, splices[0])
   undo = progress.apply(index, splices)
-  if doubles_number(progress, index, doubled) or has_early_decimal(progress, index, given) {
+  has_strays = not parents.is_kept(progress.text)
+  if has_strays and not may_leave_strays
+      or doubles_number(progress, index, doubled)
+      or has_early_decimal(progress, index, given) {
     progress.take_back(undo)
     return none
   }
 
-  Trial { leaves_strays: not parents.is_kept(progress.text), takes_apart, undo }
+  if has_strays or takes_apart { :misleads } else { :sound }
 }
 
 // "The Schedule" mustn't be just "Schedule" on its way to "Schedule of fees".

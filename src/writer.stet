@@ -10,7 +10,7 @@ import ./phrasing
 import ./progress { Progress }
 import ./repeats { Repeat }
 import ./runs
-import ./steps { Step, Subject, Work }
+import ./steps { Step, Subject }
 import ./trials
 
 pub type Writer {
@@ -93,10 +93,17 @@ fn Writer.try_edits(edit self, index: Size, made: [Edit]) -> Bool {
   true
 }
 
-// Returns false, and writes nothing, if `trials.try_apply` refuses the instruction.
+// Returns false, and writes nothing, if `trials.try_apply` refuses the instruction. It isn't
+// refused for leaving strays, since only an omission has other orders to try.
 fn Writer.try_write(edit self, index: Size, phrasings: [Instruction], subject: Subject) -> Bool {
-  trial = trials.try_apply(edit @progress, index, phrasings[0]) else return false
-  @steps.push(Step { passage: index, work: :one(phrasings, subject), misleads: trial.misleads() })
+  verdict =
+    trials.try_apply(edit @progress, index, phrasings[0], may_leave_strays: true) else return false
+  @steps.push(Step {
+    passage: index,
+    work: :one(phrasings, subject),
+    misleads: verdict is :misleads,
+  })
+
   true
 }
 
@@ -105,8 +112,9 @@ fn Writer.try_write(edit self, index: Size, phrasings: [Instruction], subject: S
 fn Writer.try_replace(edit self, index: Size) -> Bool {
   (made, is_held) = omissions.make(edit @progress, index)
   if not made.is_empty() {
-    work: Work = :omissions(made, runs.among(made, @progress, index))
-    @steps.push(Step { passage: index, work, misleads: made.any(omission => omission.misleads) })
+    (found, misleads) =
+      (runs.among(made, @progress, index), made.any(omission => omission.misleads))
+    @steps.push(Step { passage: index, work: :omissions(made, found), misleads })
   }
 
   if is_held { return false }
