@@ -1,19 +1,36 @@
 # Amendments From Edits
-A terminal editor for a regulation. You change the text on the left, and the right pane composes the
-formal instructions that make those changes:
+This is a terminal editor for people who draft amendments to regulations. Those have to be published as formal
+instructions, which say exactly what to omit, insert or replace. You edit the regulation itself in the left pane, and the
+program composes the instructions in the right one.
+
+It picks short quotations that identify each place, combines repeated changes, omits neighbouring
+paragraphs together, renumbers, and replaces a whole paragraph when that's easier to read. You can choose
+another phrasing for any instruction before you export the list. Every list is first checked, by code that's proved, to
+give exactly your text. That a reader will take its English in the same way is only tested.
+
+## A first amendment
+Build the program, and open the example:
+
+    stet build
+    tmp/main examples/dogs.txt
+
+1. Change each “local authority” to “council”. Press Ctrl-F, type `local authority` and press Enter. Press Delete 15 times,
+   and type `council`. There are three more, and Ctrl-F and then Enter finds each.
+2. Add “in writing” after the second “notice” in paragraph 4. Press Ctrl-F, and Ctrl-U to clear the box. Type
+   `to the police` and press Enter. Then type `in writing` and a space.
+3. The second instruction now says `after “and must give notice”`. Press Ctrl-P to see its other phrasings, and then Down
+   and Enter to choose the second.
+4. Press Ctrl-E to export the list, and Ctrl-Q to quit.
+
+Now `cat dogs.amendments.txt` prints:
 
     1. Throughout the regulation, for “local authority”, wherever it occurs, substitute “council”.
 
     2. In paragraph 4, after the second occurrence of “notice”, insert “in writing”.
 
-It picks short quotations that identify each place, combines repeated changes, omits neighbouring
-paragraphs together, renumbers, and replaces a whole paragraph when that's easier to read. You can choose
-another phrasing for any instruction before you export the list.
+Your edits are in `dogs.draft.txt`. Delete that to begin the example again.
 
-## Running it
-    stet build
-    tmp/main examples/dogs.txt
-
+## How a regulation is read
 The regulation is a UTF-8 text file with a line for each paragraph or sub-paragraph, numbered like
 `4.`, `4A.`, `4.2`, `4.—(1)`, `(a)`, `(ii)` or `(iia)`. A bracketed number needs no space before a letter, a
 figure, a currency sign or an opening quotation mark, as in `(2)The fee` or `(a)28 days`. A number and a stop
@@ -35,6 +52,7 @@ formula is part of its paragraph.
 A citation that names no schedule means the body. The body, each schedule and each definition have their own
 numbers.
 
+## Omitting and moving paragraphs
 Neighbouring numbered paragraphs of one list that you delete are omitted in a *run*, and so are whole schedules:
 
     Omit paragraphs 3 and 4.
@@ -48,6 +66,7 @@ Ctrl-P offers "Delete paragraphs 3 and 4.", and a separate instruction for each.
 A sub-paragraph or an item that changes parents is set out again, along with the paragraphs around it. So if you
 split a list or join two, those paragraphs are substituted whole.
 
+## Your files
 The regulation's file is never changed. Your edits are saved in `dogs.draft.txt`, and picked up from there next
 time. The instructions go to `dogs.amendments.txt`. Both are in the current folder, unless you name
 others with `--draft FILE` and `--out FILE`. If the program is stopped and can't save the draft, it puts
@@ -62,6 +81,7 @@ that change, so the program refuses to start, exits with 1 and changes no file. 
 Layout, line endings and the file's date and folder don't count. A draft always opens if its text is the
 same as the regulation's, or if it has no tie yet.
 
+## Keys
 | Key | What it does |
 |-|-|
 | Ctrl-P | Offers other phrasings of the selected instruction, which follows the cursor |
@@ -77,35 +97,60 @@ same as the regulation's, or if it has no tie yet.
 In the margin, `~` marks a changed line, `+` a new one, and `^` a line that follows an omitted one.
 
 ## Limits
-- Layout isn't text. No instruction speaks of blank lines or indentation, and the program lays the regulation
-  out itself. Everything within a line is exact, down to a doubled space.
-- A line is a paragraph. If a file's paragraphs are wrapped over several lines, those are cited one by one.
+
+### Limits that can cost you work
+- The draft's file isn't looked at when you quit. If something else has overwritten or deleted it since you saved,
+  your edits are gone. And once a save has been refused, the next overwrites any later change too, with no new warning.
+- A draft that's been cut short opens as an edit, so an empty one omits the whole regulation.
+- An export replaces the last one without asking, even if that had your chosen phrasings, or was for a regulation of
+  the same name in another folder.
+- Ctrl-Y puts back only the last cut. Ctrl-Z recovers earlier ones.
+- A kill or a power cut loses what you haven't saved.
+
+### Limits that can mislead a reader
+- Where paragraphs have identical lines, and you also reword or renumber those that you keep, a different one may be
+  taken for the one that you deleted. The list still gives your text, but its run isn't the one that you'd expect,
+  and may repeal the paragraph that you kept while another is amended to match it.
 - An occurrence is whole words, with the same capitals. "notice" doesn't occur in "notices" or "Notice", but
   does in "notice's" and "notice-board". Nor do two words occur with a no-break space or a line break between them,
   so "wherever it occurs" passes over those.
 - A paragraph's own number isn't an occurrence, and the export doesn't say so. "Throughout the regulation, for “3”"
   is meant to leave paragraph 3 its number.
-- Only a line feed ends a line. A file with bare carriage returns or U+2028 is one line, with no warning.
-- A line that's misread, in any of the ways below, gives a wrong citation with no warning.
-- A heading that ends in a stop, even one inside brackets, is taken for part of the paragraph above.
-- `a)`, `(zza)` and `Article 4` aren't read as numbers, and the (ii) after (hh) is taken for a numeral.
-  `30 days later`, `1 April 2027` and `4 May be renewed` are unnumbered, but `10 Downing Street` is paragraph 10.
-  So a line that begins with a decimal, such as `2.5 per cent` or a table's `25.00`, is a paragraph.
+- A schedule with no number is "the Schedule", even while there are numbered ones too. So deleting `SCHEDULE A1`
+  beside `SCHEDULE 1` gives just "Omit the Schedule."
+- A signature or a note belongs to the paragraph or the schedule above it. Deleting just that paragraph omits its
+  "number and opening words", and deleting that schedule inserts the note again.
 - When paragraph 4 becomes 5, its 4.1 is renumbered by an instruction of its own. Between the two, their numbers
   don't match.
 - A stray (i), (v) or (x) is read from the text as it stands, with no memory of what it was. So a list that's
   rearranged can pass through a state that a person would read otherwise. A lone (i) under 1(b), with no dash
   before it and no (c) after it, is cited as 1(i).
+
+### Lines that are misread
+A line that's misread, in any of these ways, gives a wrong citation with no warning.
+- Only a line feed ends a line. A file with bare carriage returns or U+2028 is one line, with no warning.
+- A heading that ends in a stop, even one inside brackets, is taken for part of the paragraph above.
+- `a)`, `(zza)` and `Article 4` aren't read as numbers, and the (ii) after (hh) is taken for a numeral.
+  `30 days later`, `1 April 2027` and `4 May be renewed` are unnumbered, but `10 Downing Street` is paragraph 10.
+  So a line that begins with a decimal, such as `2.5 per cent` or a table's `25.00`, is a paragraph.
 - A schedule's number is like `2`, `2A` or `2.1`, one capital from A to Z, or a Roman numeral made of I, V and X.
   So `SCHEDULE A LIST OF FEES` is Schedule A, and `SCHEDULE A1`, `SCHEDULE IIA` and `SCHEDULE XL` have no number.
   `Schedule 2 Fees` and `ANNEX` aren't schedules. A list of contents that has `SCHEDULE 1` on a line begins a
   schedule there, and `SCHEDULE V.A.T. rates` is Schedule V.
-- A schedule with no number is "the Schedule", even while there are numbered ones too. So deleting `SCHEDULE A1`
-  beside `SCHEDULE 1` gives just "Omit the Schedule."
-- A signature or a note belongs to the paragraph or the schedule above it. Deleting just that paragraph omits its
-  "number and opening words", and deleting that schedule inserts the note again.
 - Text that's quoted from another regulation is read as this one's. A quoted item is taken for a definition, and a
   quoted schedule's paragraph 1 is "the second paragraph numbered 1".
+- Any line that begins with quoted words is taken for a definition, and one with two terms is cited by the first.
+  A numbered line never is. A term in single marks ends at an apostrophe such as the one in `‘traders’ body’`.
+- A definition whose first line ends in a stop, a comma or a semicolon introduces no list. One that does have a
+  list takes in a closing proviso that comes next, even if that was meant for the whole paragraph.
+- Of the terms that follow "where—" at the end of a definition, only the first is taken to be inside it. And if
+  a definition's list is lettered like the list that it's in, an item that could be in either may be misplaced.
+
+### Lists that are longer than they might be
+- If the exceptions to a repeated change have no clear order, the instruction can't say "Throughout the regulation", and
+  lists every changed place instead. Sparing one schedule's definition and one paragraph of the body can give an
+  instruction that cites hundreds of places.
+- A line is a paragraph. If a file's paragraphs are wrapped over several lines, those are cited one by one.
 - A part is only a heading. If one starts again at 1, its first paragraph is "the second paragraph numbered 1".
   Once a full number is used twice like that, instructions may double others for a while, and count them, but
   only in that body, schedule or definition.
@@ -116,25 +161,28 @@ In the margin, `~` marks a changed line, `+` a new one, and `^` a line that foll
   omitted one by one. So are just two paragraphs with a deleted heading or other line between them.
 - A run is split if omitting one of its paragraphs has to wait for another change, so as not to double a number.
   It's also split around a number that's elsewhere on the page, as when 2 has just become 4 and 3, 5 and 6 go.
-- Where paragraphs have identical lines, and you also reword or renumber those that you keep, a different one may be
-  taken for the one that you deleted. The list still gives your text, but its run isn't the one that you'd expect,
-  and may repeal the paragraph that you kept while another is amended to match it.
 - When you split a schedule or join two, the paragraphs that change schedules are omitted and inserted again.
-- Any line that begins with quoted words is taken for a definition, and one with two terms is cited by the first.
-  A numbered line never is. A term in single marks ends at an apostrophe such as the one in `‘traders’ body’`.
-- A definition whose first line ends in a stop, a comma or a semicolon introduces no list. One that does have a
-  list takes in a closing proviso that comes next, even if that was meant for the whole paragraph.
-- Of the terms that follow "where—" at the end of a definition, only the first is taken to be inside it. And if
-  a definition's list is lettered like the list that it's in, an item that could be in either may be misplaced.
+
+### What the instructions can't say
+- Layout isn't text. No instruction speaks of blank lines or indentation, and the program lays the regulation
+  out itself. Everything within a line is exact, down to a doubled space.
 - If items such as (i), (v) and (x) are jumbled and in no paragraph, omitting some may change how the others nest in
   every order. Very rarely there's then no list that passes the check below.
-- An export replaces the last one without asking, even if that had your chosen phrasings, or was for a regulation of
-  the same name in another folder.
-- The draft's file isn't looked at when you quit. If something else has overwritten or deleted it since you saved,
-  your edits are gone. And once a save has been refused, the next overwrites any later change too, with no new warning.
-- A draft that's been cut short opens as an edit, so an empty one omits the whole regulation.
-- Ctrl-Y puts back only the last cut. Ctrl-Z recovers earlier ones.
-- Rewrapping a long file holds up the screen at each pause in the typing, for 35 to 44 s with 1,000 wrapped paragraphs.
+
+### Speed
+A key takes about 4 ms at 1,000 paragraphs (370 KB). But the instructions are composed when the program opens, at each
+pause in the typing and for each export, and the screen is held up meanwhile. These times were measured in January 2027,
+and each is for opening a draft and then exporting it. A pause in the typing takes about half as long.
+
+| The regulation | The edits | Time |
+|-|-|-|
+| 1,000 paragraphs | One word is changed nearly everywhere | 0.5 s |
+| 1,000 paragraphs | There are 500 scattered edits, or every paragraph is renumbered | about 1 s |
+| 1,000 paragraphs | Everything is rewritten, or items are moved between lists and all are renumbered | 2 to 3 s |
+| 518 KB, with definitions and 20 schedules | There are 300 edits, and one word is changed in 4,300 more places | 6 to 7 s |
+| 1,000 paragraphs, wrapped at 72 columns | They're all wrapped at 80 instead | about 145 s |
+
+Much depends on the text and the machine. Another regulation of 515 KB, with edits like the fourth row's, has taken 25 s.
 
 ## How sure it is
 The check and the proofs are about the instructions as the program means them. They don't show that a reader will
@@ -185,39 +233,55 @@ always finds a list that passes is only tested. If it didn't, it would say so an
   comparing it are only tested.
 
 **Only tested:**
-- What those proofs take as given: which lines begin schedules, how lines nest into paragraphs, which name a
+- The proofs take as given which lines begin schedules, how lines nest into paragraphs, which name a
   paragraph has, where a word begins and ends, and how changed lines are put together and put back. The check
   shares the composer's reading of the numbers, so that's tested on drawn texts whose numbers are known
   beforehand. The limits above, and NOTES.md, have the cases in which it can still differ from yours.
-- That the English says what the instruction does. The tests read each wording back. And test/clerk.py,
+- The English says what the instruction does. The tests read each wording back. And test/clerk.py,
   which shares no code with the program, follows the exported lists, with chosen phrasings too. It's
   given five levels of numbering, definitions with lists, provisos, formulas, sub-headings, quotation marks,
   parts that start again at 1, runs, and schedules that come, go, split and join.
-- That a schedule which is renumbered doubles no number just because another schedule, which had or takes its
+- A schedule which is renumbered doubles no number just because another schedule, which had or takes its
   number, has one doubled.
-- That "wherever it occurs" covers only occurrences that you changed.
-- That new lines go only into a schedule that's named.
-- That the check can tell when a line changes parents or a list of places has two readings. That a decimal such as
-  4.1 keeps its parent, and that a paragraph isn't taken apart before it's substituted.
-- That two paragraphs aren't joined by "and" across a number that stays.
-- That a run keeps to one list, that the numbers in it are in order, and that the "(d)" of "4(1)(b) to (d)" is read
-  as 4(1)(d).
-- That the neighbours that you delete make a run, and that you can always choose separate instructions and then
+- "Wherever it occurs" covers only occurrences that you changed.
+- New lines go only into a schedule that's named.
+- The check can tell when a line changes parents or a list of places has two readings. A decimal such as
+  4.1 keeps its parent, and a paragraph isn't taken apart before it's substituted.
+- Two paragraphs aren't joined by "and" across a number that stays.
+- A run keeps to one list, the numbers in it are in order, and the "(d)" of "4(1)(b) to (d)" is read as 4(1)(d).
+- The neighbours that you delete make a run, and you can always choose separate instructions and then
   the run again, with no change to the rest of the list.
-- That the saved draft reads back as the same text, outlasts a power cut, and isn't overwritten from
-  another terminal without a warning. A kill or a power cut still loses what you haven't saved.
-- The choice of phrasings, that yours are the ones used, and the screen and its keys.
+- The saved draft reads back as the same text, outlasts a power cut, and isn't overwritten from
+  another terminal without a warning.
+- The phrasings on offer, the use of those that you chose, and the screen and its keys all work as described.
 
-At 1,000 paragraphs (370 KB), a key takes 2 to 15 ms. The instructions are composed when typing pauses,
-which holds up the screen for a second or two if there are more than a thousand of them.
+`stet prove --thorough` runs the proofs, and `stet test --thorough --scripts` runs the tests.
 
 ## The code
-| In src/ | What it has |
+| In src/ | What it does |
 |-|-|
-| lines, label, outline, regulation | The text, its numbering, and citations |
-| quotation, instruction, wording | What an instruction means, and its English |
-| align, pairing, edits, plan | What changed, and whether to say it piecemeal or whole |
-| phrasing, repeats, choices, compose, runs, tangles | Finding, combining and ordering the instructions |
-| checked_list, parentage | The check that every list must pass |
-| draft, page, pager, app, view | The editor and the screen |
-| tie, store, main | Files and the terminal |
+| lines, label, outline, regulation | These read the text and its numbering, and cite its paragraphs. |
+| quotation, instruction, wording | These say what an instruction means, and put it into English. |
+| align, pairing, edits, plan | These find what changed, and divide it into passages that are amended piecemeal or whole. |
+| compose, tangles | These have the list written, and merge any passages that turn out to be tangled before trying again. |
+| turns, writer, steps, progress | These decide which passage is next, write its instructions as steps, and keep the text as it then stands. |
+| phrasing, repeats, places | These word a change within a line, combine its repeats, and order their places. |
+| omissions, runs, insertions | These omit whole lines, gather omissions into runs, and place new lines. |
+| trials, parentage | These judge each instruction by the rules, including that a line keeps its parent. |
+| offers, choices | These turn the steps into entries, with the phrasings on offer and those that were chosen. |
+| checked_list | This is the check that every list must pass. |
+| draft, page, pager, app, view | These are the editor and the screen. |
+| tie, store, main | These deal with files and the terminal. |
+
+A module's tests are beside it, as runs.tests is beside runs.stet. These files have no module:
+
+| File | What it is |
+|-|-|
+| src/citing.tests | It tests how each kind of line is read and cited, through whole edits. |
+| src/samples.tests, rising.tests, renamings.tests, drafted.tests | They're generators, which draw regulations and edits. |
+| src/reader.tests | It's a reader, which turns English back into an instruction. |
+| src/composing.tests, fixtures.tests | They have the helpers and the regulations that several modules' tests share. |
+| test/regulations.py, statutes.py | They're generators for the scripts. |
+| test/clerk.py, numbering.py | They're a reader that follows an exported list, and its own way to read numbers. |
+| test/keyboard.py | It types into the built program. |
+| test/follow.py, follow_deep.py, large.py, signal_while_composing.py | They're the scripts, which run the built program. |

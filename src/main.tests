@@ -7,6 +7,7 @@ import unix { FakeTerminal }
 import extra/tui
 import ./choices
 import ./compose
+import ./fixtures
 import ./lines
 import ./tie
 
@@ -520,4 +521,22 @@ test "a failed export doesn't quit, and the draft is saved all the same" {
   (_, seen) = run_watching([add_a_year, ctrl_q, "e", ctrl_q])
   expect not seen[3].has_ended and seen[3].bottom_row().starts_with("Not exported:")
   expect file("dogs.draft.txt") == tied("1. The fee is £15 a year.\n", fee)
+}
+
+test "the keys in README.md's first amendment give its export" {
+  write("dogs.txt", fixtures.dogs())
+  (ctrl_f, ctrl_u, to_council) = ("\x06", "\x15", "\x1b[3~".repeat(15) + "council")
+  expect run_with([
+    "{ctrl_f}local authority\r{to_council}",
+    "{ctrl_f}\r{to_council}".repeat(3),
+    "{ctrl_f}{ctrl_u}to the police\rin writing ",
+    "{ctrl_p}\x1b[B\r",
+    ctrl_e + ctrl_q,
+  ]) == 0
+  expect file("dogs.amendments.txt") == """
+    1. Throughout the regulation, for “local authority”, wherever it occurs, substitute “council”.
+
+    2. In paragraph 4, after the second occurrence of “notice”, insert “in writing”.
+
+    """
 }
