@@ -70,8 +70,8 @@ fn try_omit(
   }
 
   if not is_worth_trying { return none }
-  lines = copy progress.left(index)[part.start - span.start..part.end - span.start]
   given: Instruction = :replace(extent, [])
   verdict = try trials.try_apply(edit progress, index, given, may_leave_strays: leeway is :strays)
+  lines = progress.mark_omitted(index, part)
   Omission { instruction: given, lines, misleads: verdict is :misleads }
 }

@@ -13,9 +13,6 @@ pub type Progress {
   remains: List<List<Size>>,  // each passage's lines of the original that haven't been omitted
 }
 
-// What it takes to put the text and one passage back as they were.
-pub type Undo { index: Size, inverses: List<Splice>, size: Size, remains: List<Size> }
-
 pub fn Progress.new(original: Regulation, edited: Regulation, passages: [Passage]) -> Progress {
   sizes = passages.map(passage => passage.before.size())
   remains = passages.map(
@@ -33,27 +30,16 @@ pub fn Progress.span(self, index: Size) -> Span {
 // Returns which line of the original each of a passage's is, until new lines are set out for it.
 pub fn Progress.left(self, index: Size) -> [Size] { @remains[index] }
 
-// Makes an instruction's splices. Any lines that it omits must be this passage's. If it sets out
-// new ones, and is kept, `mark_set_out` has to follow.
-pub fn Progress.apply(edit self, index: Size, splices: [Splice]) -> Undo {
+// Makes an instruction's splices, and returns those that would undo them. If it's kept, and lines
+// come or go, `mark_omitted` or `mark_set_out` has to follow.
+pub fn Progress.apply(edit self, splices: [Splice]) -> List<Splice> {
   inverses = splices.map(splice => @text.inverse(splice))
-  undo = Undo { index, inverses, size: @sizes[index], remains: @remains[index] }
-  for _, splice in reverse splices {
-    if splice.lines.is_empty() {
-      start = @span(index).start
-      @remains[index].remove_range(splice.start - start, splice.end - start)
-      @sizes[index] -= splice.end - splice.start
-    }
-
-    @text.splice(splice)
-  }
-
-  undo
+  for _, splice in reverse splices { @text.splice(splice) }
+  inverses
 }
 
-pub fn Progress.take_back(edit self, undo: Undo) {
-  for inverse in undo.inverses { @text.splice(inverse) }
-  (@sizes[undo.index], @remains[undo.index]) = (undo.size, undo.remains)
+pub fn Progress.take_back(edit self, inverses: [Splice]) {
+  for inverse in inverses { @text.splice(inverse) }
 }
 
 pub fn Progress.would_shift(edit self, splice: Splice, span: Span) -> Bool {
@@ -63,6 +49,15 @@ pub fn Progress.would_shift(edit self, splice: Splice, span: Span) -> Bool {
 pub fn Progress.mark_done(edit self, index: Size, made: [Edit]) {
   :piecemeal(pending) = @passages[index].method else panic("edits come from a piecemeal passage")
   @passages[index].method = :piecemeal(edits.remaining(pending, made))
+}
+
+// Notes that this part of a passage has gone, and returns which lines of the original it was.
+pub fn Progress.mark_omitted(edit self, index: Size, part: Span) -> List<Size> {
+  first = part.start - @span(index).start
+  lines = copy @remains[index][first..first + part.size()]
+  @remains[index].remove_range(first, first + part.size())
+  @sizes[index] -= part.size()
+  lines
 }
 
 pub fn Progress.mark_set_out(edit self, index: Size) {

@@ -36,12 +36,12 @@ pub fn try_apply(
   doubled = copy progress.text.doubled
   parents = Parentage.before(given, progress.text) else panic("the instruction applies")
   takes_apart = given is :replace(_, _) and takes_paragraph_apart(progress, index, splices[0])
-  undo = progress.apply(index, splices)
+  inverses = progress.apply(splices)
   has_strays = not parents.is_kept(progress.text)
   if has_strays and not may_leave_strays
       or doubles_number(progress, index, doubled)
       or has_early_decimal(progress, index, given) {
-    progress.take_back(undo)
+    progress.take_back(inverses)
     return none
   }
 
